@@ -1,0 +1,18 @@
+// The square cells that the graphite electrode and the separator are divided into. Column 0 touches
+// the copper, and the last column touches the other electrode.
+
+pub const electrode_columns = 120
+pub const separator_columns = 8
+pub const columns = electrode_columns + separator_columns
+pub const rows = 80
+pub const cell_count = columns * rows
+
+pub type Column = Int where 0 <= it < columns
+pub type Row = Int where 0 <= it < rows
+
+// A cell's number, counting along each row from the top left.
+pub type Spot = Int where 0 <= it < cell_count
+
+pub fn spot_at(column: Column, row: Row) -> Spot { row * columns + column }
+pub fn column_of(spot: Spot) -> Column { spot % columns }
+pub fn row_of(spot: Spot) -> Row { spot / columns }

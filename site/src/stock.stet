@@ -1,0 +1,117 @@
+// Where every unit of lithium is. Other modules decide how much ought to move, but they can only
+// move it through these methods, so nothing that they ask for can break the rules here.
+import ./grid { Spot, cell_count }
+
+// The units in the whole battery, and the most that one cell of graphite can hold.
+pub const supply = 1_500_000_000
+pub const capacity = 100_000
+
+// What a cell of liquid holds when all is still.
+pub const liquid_level = 80_000
+
+// In one tick, a surface can fill this fraction of the room that it has left.
+pub const intake_divisor = 16
+
+pub type Units = Int where 0 <= it <= supply
+pub type Material = liquid | graphite
+
+// `lithium` is dissolved in the liquid or lodged in the graphite, and `metal` is plated on top.
+pub type Cell {
+  pub readonly material: Material,
+  pub readonly lithium: Units = 0,
+  pub readonly metal: Units = 0,
+}
+  // No grain cell holds more than its capacity, and only graphite can be plated.
+  claim if @material == :graphite { @lithium <= capacity } else { @metal == 0 }
+
+pub fn Cell.room(self) -> Int {
+  (if @material == :graphite { capacity } else { supply }) - @lithium
+}
+
+// The most that this cell can take in through its surface in one tick.
+pub fn Cell.intake(self) -> Int {
+  claim if @material == :graphite { result == (capacity - @lithium) / intake_divisor }
+
+  @room() / intake_divisor
+}
+
+pub fn Cell.held(self) -> Int { @lithium + @metal }
+
+// The other electrode is one well-mixed store, `cathode`.
+pub type Stock { pub readonly cells: List<Cell>, pub readonly cathode: Units }
+  where cells.size == cell_count
+  // No lithium is ever made or lost.
+  claim @cathode + @cells.sum(Cell.held) == supply
+
+pub spec fn has_no_new_metal(before: Stock, after: Stock) -> Bool {
+  every spot in 0..cell_count { after.cells[spot].metal <= before.cells[spot].metal }
+}
+
+// Every cell is dry, and all the lithium is in the cathode.
+pub fn Stock.new() -> Stock {
+  Stock { cells: List.filled(cell_count, Cell { material: :liquid }), cathode: supply }
+}
+
+// Moves as much of `wanted` as one cell has and the other has room for, and returns how much.
+pub fn Stock.move(edit self, from: Spot, to: Spot, wanted: Int) -> Int {
+  claim result == wanted.clamp(0, min(old @cells[from].lithium, old @cells[to].room()))
+  claim if from != to { @cells[to].lithium == old @cells[to].lithium + result }
+  claim has_no_new_metal(old self, self)
+
+  moved = wanted.clamp(0, min(@cells[from].lithium, @cells[to].room()))
+  @cells[from].lithium -= moved
+  @cells[to].lithium += moved
+  moved
+}
+
+// Brings lithium from a pore to the surface of a grain, and returns how much arrived. The grain
+// takes what it can in one tick, and the rest plates onto it. This is the only way to make metal.
+pub fn Stock.deliver(edit self, pore: Spot, grain: Spot, wanted: Int) -> Int {
+  spec before = old @cells[grain]
+  spec is_surface = before.material == :graphite and old @cells[pore].material == :liquid
+
+  claim result == (if is_surface { wanted.clamp(0, old @cells[pore].lithium) } else { 0 })
+  claim @cells[grain].lithium == before.lithium + min(result, before.intake())
+  claim @cells[grain].metal == before.metal + max(result - before.intake(), 0)
+  claim every spot in 0..cell_count {
+    spot == grain or @cells[spot].metal == (old @cells)[spot].metal
+  }
+
+  if @cells[grain].material != :graphite or @cells[pore].material != :liquid { return 0 }
+  arrived = wanted.clamp(0, @cells[pore].lithium)
+  taken = min(arrived, @cells[grain].intake())
+  @cells[pore].lithium -= arrived
+  @cells[grain].lithium += taken
+  @cells[grain].metal += arrived - taken
+  arrived
+}
+
+// Lets plated metal soak into the graphite under it.
+pub fn Stock.absorb_metal(edit self, grain: Spot, wanted: Int) {
+  claim has_no_new_metal(old self, self)
+
+  absorbed = wanted.clamp(0, min(@cells[grain].metal, @cells[grain].room()))
+  @cells[grain].metal -= absorbed
+  @cells[grain].lithium += absorbed
+}
+
+// Moves lithium from the cathode into a cell, or back if `wanted` is negative.
+pub fn Stock.trade_with_cathode(edit self, spot: Spot, wanted: Int) {
+  claim has_no_new_metal(old self, self)
+
+  moved = wanted.clamp(-@cells[spot].lithium, min(@cathode, @cells[spot].room()))
+  @cathode -= moved
+  @cells[spot].lithium += moved
+}
+
+// Replaces a cell with empty graphite or fresh liquid. Whatever it held goes back to the cathode,
+// which also supplies the new liquid.
+pub fn Stock.renew(edit self, spot: Spot, material: Material) {
+  claim @cells[spot].material == material
+  claim has_no_new_metal(old self, self)
+
+  available = @cathode + @cells[spot].held()
+  lithium = if material == :liquid { min(liquid_level, available) } else { 0 }
+  @cells[spot] = Cell { material, lithium }
+  @cathode = available - lithium
+}
