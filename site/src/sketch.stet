@@ -1,0 +1,78 @@
+// The outlines of the grains, as they were drawn. The battery is rebuilt from them a cell at a
+// time, and the picture uses them for edges that are smoother than the cells.
+import shading { Vec2, noise, random, saturate, vec2 }
+import ./grid { Spot, cell_count }
+
+// The width of the pore that a new grain clears around itself, in cells.
+pub const gap: F32 = 2.2
+
+const far_outside: F32 = -8
+
+// `depth` is how far a cell's center is inside a grain, so it's negative in a pore. `tilt` is the
+// angle of the graphite's layers there.
+pub data Mark { depth: F32 = far_outside, tilt: F32 = 0 }
+
+// `stroke` has each cell's depth inside the one grain that's being drawn.
+pub type Sketch { pub readonly marks: List<Mark>, stroke: List<F32>, stroke_count: Int = 0 }
+  where marks.size == cell_count and stroke.size == cell_count
+
+pub fn center_of(spot: Spot) -> Vec2 {
+  vec2(F32(grid.column_of(spot)), F32(grid.row_of(spot))) + 0.5
+}
+
+// The cell at a place, unless that's outside the grid.
+pub fn spot_under(at: Vec2) -> Spot? {
+  column = try grid.Column.of(try at.x.floor().to_int())
+  grid.spot_at(column, try grid.Row.of(try at.y.floor().to_int()))
+}
+
+pub fn Sketch.new(mark_at: fn(Vec2) -> Mark) -> Sketch {
+  marks = List.filled_by(cell_count, spot => {
+    mark = mark_at(center_of(spot))
+    Mark { ..mark, depth: clear_of_separator(mark.depth, center_of(spot)) }
+  })
+
+  Sketch { marks, stroke: List.filled(cell_count, far_outside) }
+}
+
+fn clear_of_separator(depth: F32, at: Vec2) -> F32 {
+  max(min(depth, F32(grid.electrode_columns) - 0.8 - at.x), far_outside)
+}
+
+pub fn Sketch.is_graphite(self, spot: Spot) -> Bool { @marks[spot].depth > 0 }
+
+// What's drawn after this is a separate grain.
+pub fn Sketch.start_grain(edit self) {
+  @stroke.fill(far_outside)
+  @stroke_count += 1
+}
+
+// Adds to the grain that's being drawn, and cuts older ones back to leave a pore around it.
+pub fn Sketch.draw_grain(edit self, from: Vec2, to: Vec2, radius: F32) {
+  tilt = random(@stroke_count) * 3
+  for spot in 0..cell_count {
+    at = center_of(spot)
+    brush_depth = radius - distance_to_stroke(at, from, to)
+    if brush_depth < far_outside { continue }
+
+    lumps = (noise(at / radius + tilt * 9) - 0.5) * radius * 0.35
+    inside = max(@stroke[spot], brush_depth + lumps)
+    @stroke[spot] = inside
+    edit mark = @marks[spot]
+    mark.depth = clear_of_separator(max(inside, min(mark.depth, -inside - gap)), at)
+    if inside > -gap / 2 { mark.tilt = tilt }
+  }
+}
+
+pub fn Sketch.cut_channel(edit self, from: Vec2, to: Vec2, radius: F32) {
+  for spot in 0..cell_count {
+    edit mark = @marks[spot]
+    mark.depth = min(mark.depth, distance_to_stroke(center_of(spot), from, to) - radius)
+  }
+}
+
+pub fn distance_to_stroke(at: Vec2, from: Vec2, to: Vec2) -> F32 {
+  span = to - from
+  along = saturate((at - from).dot(span) / max(span.length_squared(), 0.0001))
+  (at - from - span * along).length()
+}
