@@ -16,3 +16,7 @@ pub type Spot = Int where 0 <= it < cell_count
 pub fn spot_at(column: Column, row: Row) -> Spot { row * columns + column }
 pub fn column_of(spot: Spot) -> Column { spot % columns }
 pub fn row_of(spot: Spot) -> Row { spot / columns }
+
+pub fn neighbor(spot: Spot, right: Int, down: Int) -> Spot? {
+  spot_at(try Column.of(column_of(spot) + right), try Row.of(row_of(spot) + down))
+}
