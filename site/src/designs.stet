@@ -8,7 +8,7 @@ pub table Design | label: Str {
   mixed          | "Mixed grains"
   boulders       | "Boulders"
   powder         | "Fine powder"
-  channels       | "Powder with channels"
+  comb           | "Laser-cut comb"
   slab           | "Solid slab"
   blank          | "Blank"
 }
@@ -17,20 +17,24 @@ pub fn Design.sketch(self) -> Sketch {
   match self {
     :mixed => packed(scatter(seed: 4, radii: [11, 8.5, 6.5, 5], tries: 14))
     :boulders => packed(scatter(seed: 2, radii: [15, 12], tries: 200))
-    :powder => powder()
-    :channels => with_channels(powder())
-    :slab => Sketch(_ => Mark { depth: 99, tilt: 1.2 })
+    :powder => packed(scatter(seed: 3, radii: [5.2, 4.2], tries: 400))
+    :comb => comb()
+    :slab => slab()
     :blank => Sketch(_ => Mark {})
   }
 }
 
-fn powder() -> Sketch { packed(scatter(seed: 3, radii: [5.2, 4.2], tries: 400)) }
+fn slab() -> Sketch { Sketch(_ => Mark { depth: 99, tilt: 1.2 }) }
 
-// Channels like these are cut into real electrodes by laser.
-fn with_channels(take electrode: Sketch) -> Sketch {
-  for y in [F32(20), 60] {
-    electrode.cut_channel(vec2(14, y), vec2(120, y), 2.2)
-    electrode.cut_channel(vec2(60, y), vec2(120, y), 3.2)
+// Channels like these are cut into real electrodes by laser. They widen toward the separator, where
+// they have the most to carry.
+fn comb() -> Sketch {
+  var electrode = slab()
+  for row in 8..grid.rows by 16 {
+    for step in 0..12 {
+      from = vec2(F32(7 + step * 10), F32(row))
+      electrode.cut_channel(from, from + vec2(10, 0), 1.1 + F32(step) * 0.1)
+    }
   }
 
   electrode
@@ -81,5 +85,5 @@ fn Seed.depth_at(self, at: Vec2, seeds: [Seed]) -> F32 {
     }
   }
 
-  -ln(nearness + 1e-20) * rounding - sketch.gap * 0.42
+  -ln(nearness + 1e-20) * rounding - sketch.gap / 2
 }

@@ -4,7 +4,7 @@ import shading { Vec2, noise, random, saturate, vec2 }
 import ./grid { Spot, cell_count }
 
 // The width of the pore that a new grain clears around itself, in cells.
-pub const gap: F32 = 2.2
+pub const gap: F32 = 2.4
 
 const far_outside: F32 = -8
 

@@ -7,13 +7,13 @@ import ./stock { Stock, has_no_new_metal, liquid_level }
 const seep_divisor = 64
 
 // Plated metal soaks into the graphite under it by up to this much in a tick.
-const soak_rate = 60
+const soak_rate = 30
 
 pub const sweeps_per_tick = 4
 
 // Plain diffusion would take thousands of sweeps to cross the electrode. So each flow keeps most of
 // its strength from one sweep to the next, which reaches the same steady state far sooner.
-const flow_memory = 0.955
+const flow_memory = 0.98
 const flow_gain = 0.42
 
 // The units that cross the right side and the bottom of a cell in one sweep.

@@ -1,0 +1,131 @@
+// The whole battery, a tick at a time.
+import ./charger { Drive, Rate }
+import ./grid { Spot, cell_count }
+import ./network { Network }
+import ./sketch { Sketch }
+import ./stock { Material, Stock, capacity, has_no_new_metal }
+import ./transport { Currents }
+
+// `arrivals` says how much lithium reached each cell's surface in the last tick. It's negative
+// where lithium left.
+pub type Battery {
+  pub readonly lithium: Stock,
+  pub readonly network: Network,
+  pub readonly currents: Currents = Currents(),
+  pub readonly arrivals: List<Int> = List.filled(cell_count, 0),
+  pub readonly is_at_limit: Bool = false,
+} where arrivals.size == cell_count
+
+// An empty battery, whose graphite has this shape.
+pub fn Battery.new(shape: Sketch) -> Battery {
+  var lithium = Stock()
+  for spot in 0..cell_count { lithium.renew(spot, material_in(shape, spot)) }
+  network = Network(lithium.cells)
+  Battery { lithium, network }
+}
+
+fn material_in(shape: Sketch, spot: Spot) -> Material {
+  if shape.is_graphite(spot) { :graphite } else { :liquid }
+}
+
+// Follows a change to the sketch. Cells that are still of the same material keep what they hold.
+pub fn Battery.reshape(edit self, shape: Sketch) {
+  claim has_no_new_metal(old @lithium, @lithium)
+
+  for spot in 0..cell_count {
+    material = material_in(shape, spot)
+    if @lithium.cells[spot].material != material { @lithium.renew(spot, material) }
+  }
+
+  @network = Network(@lithium.cells)
+  for spot in 0..cell_count {
+    if not @network.is_open[spot] { @currents.stop_at(spot) }
+  }
+}
+
+pub fn Battery.tick(edit self, rate: Rate) {
+  // Metal only plates where lithium arrived faster than the surface could take it, and no more
+  // plates than the excess.
+  claim only_excess_plated(old @lithium, @lithium, @arrivals)
+
+  // Resting a battery or using it never harms it.
+  claim if rate <= 0 { has_no_new_metal(old @lithium, @lithium) }
+
+  drive = charger.drive(@lithium, @network, rate, @graphite_cells(), @charge())
+  @is_at_limit = drive.is_at_limit
+  @feed_skin(drive)
+  @drain_skin(drive)
+  transport.seep(edit @lithium, @network)
+  @currents.flow(edit @lithium, @network)
+}
+
+spec fn only_excess_plated(before: Stock, after: Stock, arrivals: [Int]) -> Bool {
+  every spot in 0..cell_count {
+    after.cells[spot].metal - before.cells[spot].metal
+      <= max(arrivals[spot] - before.cells[spot].intake(), 0)
+  }
+}
+
+fn Battery.feed_skin(edit self, drive: Drive) {
+  claim only_excess_plated(old @lithium, @lithium, @arrivals)
+  claim if drive.pressure <= capacity { has_no_new_metal(old @lithium, @lithium) }
+
+  @arrivals.fill(0)
+  for grain in 0..cell_count {
+    invariant only_excess_plated(old @lithium, @lithium, @arrivals)
+    invariant if drive.pressure <= capacity { has_no_new_metal(old @lithium, @lithium) }
+    invariant every spot in grain..cell_count {
+      if (old @lithium).cells[spot].material == :graphite {
+        @lithium.cells[spot] == (old @lithium).cells[spot]
+      } else {
+        @lithium.cells[spot].material == :liquid
+      }
+    }
+
+    pore = @network.feeders[grain] else continue
+    @arrivals[grain] = @lithium.deliver(pore, grain, @wanted(drive, pore, grain))
+  }
+}
+
+fn Battery.drain_skin(edit self, drive: Drive) {
+  for surface in @network.skin {
+    (pore, grain) = (surface.pore, surface.grain)
+    if @arrivals[grain] > 0 { continue }
+    @arrivals[grain] = -@lithium.move(grain, pore, -@wanted(drive, pore, grain))
+  }
+}
+
+fn Battery.wanted(self, drive: Drive, pore: Spot, grain: Spot) -> Int {
+  drive.wanted(@lithium.cells[pore].lithium, @lithium.cells[grain].lithium)
+}
+
+// ## Measurements
+
+pub fn Battery.graphite_cells(self) -> Int {
+  @lithium.cells.count(cell => cell.material == :graphite)
+}
+
+pub fn Battery.in_graphite(self) -> Int {
+  @lithium.cells.sum(cell => if cell.material == :graphite { cell.lithium } else { 0 })
+}
+
+pub fn Battery.in_liquid(self) -> Int {
+  @lithium.cells.sum(cell => if cell.material == :liquid { cell.lithium } else { 0 })
+}
+
+pub fn Battery.in_metal(self) -> Int { @lithium.cells.sum(cell => cell.metal) }
+
+// How full the graphite really is, from 0.0 to 1.0.
+pub fn Battery.charge(self) -> F64 { fullness(@in_graphite(), @graphite_cells()) }
+
+// How full it seems. A gauge goes by voltage, which only depends on the grains' skins.
+pub fn Battery.gauge(self) -> F64 {
+  fullness(@network.skin.sum(surface => @lithium.cells[surface.grain].lithium), @network.skin.size)
+}
+
+// The rate that really flowed in the last tick, in C.
+pub fn Battery.current(self) -> F64 {
+  fullness(@arrivals.sum(), @graphite_cells()) * F64(charger.ticks_per_hour)
+}
+
+fn fullness(units: Int, cells: Int) -> F64 { F64(units) / F64(max(cells, 1) * capacity) }

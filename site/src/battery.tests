@@ -1,0 +1,104 @@
+import shading { vec2 }
+import ./designs { Design }
+
+fn Battery.run(edit self, rate: Rate, minutes: Int) {
+  for _ in 0..minutes * charger.ticks_per_minute { @tick(rate) }
+}
+
+fn after(design: Design, rate: Rate, minutes: Int) -> Battery {
+  var battery = Battery(design.sketch())
+  battery.run(rate, minutes)
+  battery
+}
+
+// The lithium in graphite that's at least this deep inside a grain, for each cell of it.
+fn Battery.mean_below(self, shape: Sketch, depth: F32) -> Int {
+  var total = 0, count = 0
+  for spot, mark in shape.marks {
+    if mark.depth < depth { continue }
+    total += @lithium.cells[spot].lithium
+    count += 1
+  }
+
+  total / count
+}
+
+test "a rate of 2C stores a tenth of a charge in three minutes" {
+  battery = after(:mixed, 20, 3)
+  expect 0.099 < battery.charge() < 0.101
+  expect 1.98 < battery.current() < 2.02
+  expect not battery.is_at_limit
+}
+
+test "rushing fills only the skins, and the charger has to slow down" {
+  battery = after(:mixed, 60, 5)
+  expect battery.gauge() > 0.85 and battery.charge() < 0.45
+  expect battery.mean_below(Design.mixed.sketch(), 6) < capacity / 20
+  expect battery.is_at_limit and battery.current() < 3.5
+}
+
+test "in a rest the gauge falls as the cores fill, though no charge is lost" {
+  shape = Design.mixed.sketch()
+  rushed = after(:mixed, 60, 5)
+  var rested = copy rushed
+  rested.run(0, 10)
+  expect rested.gauge() < rushed.gauge() - 0.25
+  expect rushed.charge() <= rested.charge() < rushed.charge() + 0.01
+  expect rested.mean_below(shape, 6) > rushed.mean_below(shape, 6) + capacity / 10
+  expect rested.in_metal() < rushed.in_metal()
+}
+
+test "rushing plates metal, and more of it near the separator" {
+  battery = after(:mixed, 60, 5)
+  var front = 0, back = 0
+  for spot, cell in battery.lithium.cells {
+    if grid.column_of(spot) >= 60 { front += cell.metal } else { back += cell.metal }
+  }
+
+  expect front > 10 * capacity and front > 5 * back
+}
+
+test "a gentle charge fills the grains and never plates" {
+  set_time_limit(120s)
+  var battery = Battery(Design.mixed.sketch())
+  for _ in 0..55 {
+    battery.run(10, 1)
+    expect battery.in_metal() == 0
+  }
+
+  expect battery.charge() > 0.8
+}
+
+test "small grains take a fast charge better than large ones" {
+  expect after(:powder, 60, 5).charge() > 1.5 * after(:boulders, 60, 5).charge()
+}
+
+test "after a hard drain the gauge bounces back up" {
+  var battery = after(:mixed, 30, 10)
+  battery.run(-40, 5)
+  drained = battery.gauge()
+  expect battery.current() < 0
+  battery.run(0, 4)
+  expect battery.gauge() > drained + 0.03
+}
+
+test "the cathode gives what the graphite takes, and the liquid stays as rich as it was" {
+  (before, charged) = (after(:mixed, 0, 0), after(:mixed, 30, 2))
+  expect (charged.in_liquid() - before.in_liquid()).abs() < 1000
+  expect (before.lithium.cathode - charged.lithium.cathode - charged.in_graphite()).abs() < 1000
+}
+
+test "with no graphite, nothing charges" {
+  battery = after(:blank, 80, 1)
+  expect (battery.gauge(), battery.charge(), battery.current()) == (0, 0, 0)
+}
+
+test "a channel cut in mid charge opens new skin, and leaves the rest as full as it was" {
+  var shape = Design.slab.sketch(), battery = after(:slab, 40, 2)
+  (skin_before, far_corner) = (battery.network.skin.size, grid.spot_at(118, 2))
+  held = battery.lithium.cells[far_corner]
+  shape.cut_channel(vec2(60, 40), vec2(125, 40), 2)
+  battery.reshape(shape)
+  expect battery.network.skin.size > skin_before + 100
+  expect held.lithium > 0 and battery.lithium.cells[far_corner] == held
+}

@@ -1,0 +1,65 @@
+// The charger. It can't see inside the grains, so it just presses as hard as it takes to drive the
+// current that was asked for, up to a limit. Pressure stands for voltage, and is measured as the
+// amount of lithium at which a cell of skin would push back equally hard.
+import ./network { Network }
+import ./stock { Stock, capacity, intake_divisor }
+
+// A tick is one second of the battery's time. The page runs 60 of them in each of ours.
+pub const ticks_per_minute = 60
+pub const ticks_per_hour = 60 * ticks_per_minute
+
+// A charging rate in tenths of C, where 1C would fill the graphite in an hour. A negative rate
+// drains it.
+pub type Rate = Int where -40 <= it <= 80
+
+// A real charger limits the voltage between the two electrodes. While the cathode is still well
+// stocked, that leaves it free to press harder than even full graphite pushes back.
+const headroom = 0.15
+const headroom_ends_at = 0.75
+
+// A pore that has only this much lithium left passes on half of the pressure.
+const half_starved = 20_000.0
+
+// `pressure` is felt at the best fed surface, and `best_supply` is that surface's `supply_from`.
+pub data Drive { pressure: stock.Units, best_supply: F64, is_at_limit: Bool }
+
+fn supply_from(in_pore: stock.Units) -> F64 { F64(in_pore) / (F64(in_pore) + half_starved) }
+
+// `graphite_cells` and `charge`, from 0.0 to 1.0, describe the whole electrode.
+pub fn drive(
+  lithium: Stock,
+  network: Network,
+  rate: Rate,
+  graphite_cells: Int,
+  charge: F64,
+) -> Drive {
+  claim if rate <= 0 { result.pressure <= capacity }
+
+  var best_supply = 0.001, all_supply = 0.001, in_skin = 0
+  for surface in network.skin {
+    supply = supply_from(lithium.cells[surface.pore].lithium)
+    best_supply = max(best_supply, supply)
+    all_supply += supply
+    in_skin += lithium.cells[surface.grain].lithium
+  }
+
+  // This is `Drive.wanted`, added up over the skin and solved for the pressure.
+  current = rate * graphite_cells * capacity / (10 * ticks_per_hour)
+  needed = (F64(current * intake_divisor + in_skin) * best_supply / all_supply).to_int_clamped()
+  limit = if rate > 0 { pressure_limit(charge) } else { capacity }
+  Drive { pressure: needed.clamp(0, limit), best_supply, is_at_limit: needed < 0 or needed > limit }
+}
+
+fn pressure_limit(charge: F64) -> Int {
+  extra = F64(capacity) * headroom * (headroom_ends_at - charge)
+  capacity + extra.to_int_clamped(0, capacity)
+}
+
+// How much lithium is sent to a cell of skin in one tick, or drawn from it if that's negative. A
+// pore that's running short passes on less of the pressure.
+pub fn Drive.wanted(self, in_pore: stock.Units, in_skin: stock.Units) -> Int {
+  claim result <= max(@pressure - in_skin, 0) / intake_divisor
+
+  reaching = (F64(@pressure) * supply_from(in_pore) / @best_supply).to_int_clamped(0, @pressure)
+  (reaching - in_skin) / intake_divisor
+}
