@@ -32,9 +32,9 @@ test "a rate of 2C stores a tenth of a charge in three minutes" {
 
 test "rushing fills only the skins, and the charger has to slow down" {
   battery = after(:mixed, 60, 5)
-  expect battery.gauge() > 0.85 and battery.charge() < 0.45
+  expect battery.gauge() > 0.85 and battery.charge() < 0.5
   expect battery.mean_below(Design.mixed.sketch(), 6) < capacity / 20
-  expect battery.is_at_limit and battery.current() < 3.5
+  expect battery.is_at_limit and battery.current() < 4
 }
 
 test "in a rest the gauge falls as the cores fill, though no charge is lost" {

@@ -15,7 +15,7 @@ pub table Design | label: Str {
 
 pub fn Design.sketch(self) -> Sketch {
   match self {
-    :mixed => packed(scatter(seed: 4, radii: [11, 8.5, 6.5, 5], tries: 14))
+    :mixed => packed(scatter(seed: 4, radii: [10, 7.5, 5.5, 4.4], tries: 9))
     :boulders => packed(scatter(seed: 2, radii: [15, 12], tries: 200))
     :powder => packed(scatter(seed: 3, radii: [5.2, 4.2], tries: 400))
     :comb => comb()

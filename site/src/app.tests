@@ -1,0 +1,65 @@
+import shading { vec2 }
+import test_tabs { BrowserTab, TestColor, css, open_blank_tab, wait }
+import ./picture/layout
+
+with test_tabs
+
+fn open_with_gpu() -> BrowserTab {
+  tab = open_blank_tab()
+  tab.add_gpu()
+  tab.resize(800, 600)
+  tab.set_frame_rate(15)
+  tab.visit("/")
+  tab.set_gpu_drawing(false)
+  tab
+}
+
+// The test's GPU is slow, so it only draws when there's something to look at.
+fn develop(tab: BrowserTab) {
+  tab.set_gpu_drawing(true)
+  wait(140ms)
+  tab.set_gpu_drawing(false)
+}
+
+// A place in the battery, in pixels from the canvas's corner.
+fn pixel_of(tab: BrowserTab, x: F32, y: F32) -> (F64, F64) {
+  (box, uv) = (tab.bounding_box(css("canvas")), layout.to_picture(vec2(x, y)))
+  (F64(uv.x) * box.width, F64(uv.y) * box.height)
+}
+
+fn color_at(tab: BrowserTab, x: F32, y: F32) -> TestColor {
+  (across, down) = pixel_of(tab, x, y)
+  tab.color_at(css("canvas"), across, down)
+}
+
+// The colors along a row, a step apart.
+fn colors_along(tab: BrowserTab, y: F32, from: F32, step: F32, count: Size) -> List<TestColor> {
+  List.filled_by(count, k => color_at(tab, from + F32(k) * step, y))
+}
+
+fn is_gray(c: TestColor) -> Bool { 55 < c.g < 120 and (c.r - c.g).abs() < 15 and c.b - c.g < 25 }
+fn is_blue(c: TestColor) -> Bool { c.b > 140 and c.b > c.r + 60 and c.b > c.g + 50 }
+fn is_red(c: TestColor) -> Bool { c.r > 140 and c.r > c.g + 80 and c.g < 100 and c.b < 110 }
+fn is_gold(c: TestColor) -> Bool { c.r > 170 and c.g > 115 and c.r > c.b + 90 }
+fn is_teal(c: TestColor) -> Bool { c.g > c.r + 15 and c.b > c.r + 15 and c.b < c.g + 25 }
+fn is_ion(c: TestColor) -> Bool { c.g > 150 and c.g > c.r + 20 and c.b > c.r + 15 }
+
+test "the picture has every part of the battery, and gray grains that gain colored skins" {
+  set_time_limit(3m)
+  tab = open_with_gpu()
+  develop(tab)
+  (copper, aluminum) = (color_at(tab, -2, 40), color_at(tab, 151, 40))
+  expect copper.r > copper.b + 80
+  expect aluminum.r > 120 and aluminum.b > aluminum.r
+  expect is_teal(color_at(tab, 120.3, 40))
+  expect colors_along(tab, 30, 40, 2, 20).count(is_gray) >= 10
+  sheet = color_at(tab, 139, 40)
+  expect sheet.b > sheet.r > sheet.g
+  beads_before = colors_along(tab, 42, 129, 2, 11).count(is_ion)
+
+  wait(4s)
+  develop(tab)
+  row = colors_along(tab, 30, 70, 0.5, 80)
+  expect row.any(is_gold) and row.any(is_red) and row.any(is_blue) and row.any(is_gray)
+  expect 0 < colors_along(tab, 42, 129, 2, 11).count(is_ion) < beads_before
+}

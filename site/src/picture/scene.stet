@@ -1,0 +1,72 @@
+// Puts the picture together, and keeps the things in it that move but are only for show.
+import browser
+import graphics { Frame }
+import shading { Rgb, Vec2, saturate, srgb }
+import ../battery { Battery }
+import ../sketch { Sketch }
+import ../stock
+import ./electrode
+import ./fields { Fields }
+import ./hardware
+import ./layout
+
+// This matches the page around the picture.
+const backdrop = srgb(0x0a0e16)
+
+const tick_seconds: F32 = 1.0 / 60.0
+
+// The shaders' clock starts again after this long, while an F32 can still tell its frames apart.
+const clock_period: F32 = 3600
+
+// `current` is the battery's, in C, and `travel` is how far that has moved the wire's electrons.
+pub type Scene { time: F32 = 0, current: F32 = 0, travel: F32 = 0 }
+
+pub fn Scene.new() -> Scene { Scene {} }
+
+// Call this after each of the battery's ticks.
+pub fn Scene.follow(edit self, battery: Battery) {
+  @time = shading.modulo(@time + tick_seconds, clock_period)
+  @current = F32(battery.current())
+  @travel = shading.modulo(@travel + @current * 6 * tick_seconds, hardware.electron_pitch)
+}
+
+// What the shaders need besides the cells.
+data Instant { time: F32, travel: F32, current: F32, stocked: F32, pixel_size: F32 }
+
+pub fn Scene.draw(self, canvas: HTMLCanvasElement, sketch: Sketch, battery: Battery) {
+  var frame = Frame.new(canvas)
+  cells = Fields(edit frame, sketch, battery)
+  now = Instant {
+    time: @time,
+    travel: @travel,
+    current: @current,
+    stocked: F32(battery.lithium.cathode) / stock.supply,
+    pixel_size: layout.camera.size.y / F32(frame.height),
+  }
+
+  frame.render_to_screen(backdrop, (edit pass) => {
+    pass.camera = layout.camera
+    pass.fill(pixel => color_at(pixel.position_2d(), cells, now))
+  })
+}
+
+fn color_at(at: Vec2, cells: Fields, now: Instant) -> Rgb {
+  var color = backdrop
+  if at.y < 0 {
+    brightness = 0.12 + saturate(now.current.abs() / 3) * 0.9
+    color = hardware.wire(color, at, now.travel, brightness, now.pixel_size)
+  } else if at.y < layout.bottom and 0 <= at.x < layout.cathode_right {
+    color = interior(at, cells, now)
+  }
+
+  hardware.foils(color, at, now.pixel_size)
+}
+
+fn interior(at: Vec2, cells: Fields, now: Instant) -> Rgb {
+  if at.x >= layout.cathode_left {
+    return hardware.cathode(at, now.stocked, now.time, now.pixel_size)
+  }
+
+  color = electrode.color_at(at, cells.at(at), now.time, now.pixel_size)
+  if at.x < layout.separator_left { color } else { hardware.separator(color, at, now.pixel_size) }
+}

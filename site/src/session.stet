@@ -1,0 +1,55 @@
+// Runs the lab 60 times a second, and draws it. The views send it commands.
+import browser
+import gpu
+import graphics
+import ./lab { Command, Lab }
+import ./picture/scene { Scene }
+
+const tick_seconds = 1.0 / 60.0
+
+// A slow machine gets a slower battery, and not an ever longer queue of ticks.
+const most_ticks_per_frame = 4.25
+
+pub var has_gpu: Bool? = none
+var screen: HTMLCanvasElement? = none
+var commands: List<Command> = []
+
+pub fn send(command: Command) { @commands.push(command) }
+
+// A browser may take its GPU away, as after a long sleep, and then have none for a while.
+task find_gpu {
+  loop {
+    @has_gpu = await gpu.start()
+    if @has_gpu == true {
+      await gpu.lost()
+      @has_gpu = none
+    }
+
+    await sleep(2s)
+  }
+}
+
+// Nothing is kept on the GPU from one frame to the next, so losing it loses nobody's drawing.
+task play {
+  var lab = Lab(), scene = Scene()
+  var last_frame = await Window.next_frame(), ticks_due = 0.25
+  loop {
+    now = await Window.next_frame()
+    ticks_due = min(ticks_due + (now - last_frame) / 1000.0 / tick_seconds, most_ticks_per_frame)
+    last_frame = now
+
+    for command in replace(edit @commands, []) { lab.obey(command) }
+    while ticks_due >= 1 {
+      lab.tick()
+      scene.follow(lab.battery)
+      ticks_due -= 1
+    }
+
+    if @has_gpu == true and @screen is some(canvas) {
+      graphics.resize_to_display(canvas, most_pixels: 2_500_000)
+      scene.draw(canvas, lab.sketch, lab.battery)
+    }
+  }
+}
+
+pub view Picture(...canvas) {<canvas on.mount={@screen = element} ...></canvas>}
