@@ -1,2 +1,46 @@
-body { margin: 0; color: white; background: #0a0e16; }
-canvas { display: block; width: 100%; aspect-ratio: 160 / 92; }
+/* The page's frame, and the colors that its panels share. Each panel has a sheet of its own. */
+@import "stet/look";
+@palette { color: #ffbe32; gray: cool }
+
+:root {
+  --font-size: 14px;
+  --backdrop: #0a0e16;
+  --panel: #111824;
+  --rule: #232d3f;
+  --quiet: #97a3b8;
+  --gold: #ffbe32;
+  --gauge: #7be08a;
+  --silver: #e4ecf5;
+}
+
+html, body { background: var(--backdrop); }
+
+main {
+  display: grid;
+  grid-template-columns: minmax(0, calc((100dvh - 17.5rem) * 160 / 92)) 21rem;
+  justify-content: center;
+  align-content: safe center;
+  gap: 1rem;
+  min-height: 100dvh;
+  padding: 0.75rem 1rem;
+  background: var(--backdrop);
+  font-variant-numeric: tabular-nums;
+}
+
+.bench, aside { display: flex; flex-direction: column; gap: 0.5rem; min-width: 0; }
+aside > section { padding: 0.7rem 0.9rem; border-radius: 0.7rem; background: var(--panel); }
+
+h1, h2, p, figure { margin: 0; }
+h1 { font-size: 1.4rem; }
+h2 { font-size: 0.9rem; font-weight: 600; }
+section > header { display: flex; justify-content: space-between; align-items: baseline; gap: 0.5rem; }
+
+.title { display: flex; flex-wrap: wrap; align-items: baseline; gap: 0 1rem; padding-inline: 1.25%; }
+.title p { color: var(--quiet); }
+
+canvas { display: block; width: 100%; aspect-ratio: 160 / 92; touch-action: none; }
+
+@media (max-width: 900px), (max-height: 600px) {
+  main { display: flex; flex-direction: column; justify-content: start; gap: 0.5rem; padding: 0.5rem; }
+  .bench, aside { display: contents; }
+}

@@ -1,5 +1,5 @@
 import shading { vec2 }
-import test_tabs { BrowserTab, TestColor, css, open_blank_tab, wait }
+import test_tabs { BrowserTab, TestColor, css, open_blank_tab, open_tab, wait }
 import ./picture/layout
 
 with test_tabs
@@ -62,4 +62,54 @@ test "the picture has every part of the battery, and gray grains that gain color
   row = colors_along(tab, 30, 70, 0.5, 80)
   expect row.any(is_gold) and row.any(is_red) and row.any(is_blue) and row.any(is_gray)
   expect 0 < colors_along(tab, 42, 129, 2, 11).count(is_ion) < beads_before
+}
+
+// The gauge's figure and the true one, in percent.
+fn figures(tab: BrowserTab) -> (Int, Int) {
+  [says, inside] = tab.texts(css(".meter strong"))
+      .filter_map(text => text.replace("%", "").to_int())
+    else panic("two figures")
+  (says, inside)
+}
+
+fn headline(tab: BrowserTab) -> Text { tab.texts(css(".narrator h2")).join("") }
+
+test "the gauge runs ahead in a rush, and slips back in a rest" {
+  set_time_limit(2m)
+  tab = open_tab("/")
+  tab.click("Rush")
+  wait(2s)
+  expect tab.is_visible("6.0C, a fill in 10 min") and tab.is_visible("6.0C flowing in")
+  expect 19 <= figures(tab).1 <= 21
+  wait(3s)
+  (rushed, stored) = figures(tab)
+  expect rushed > stored + 35
+  expect headline(tab) == "Metal is plating"
+
+  tab.type("Charging rate", "0")
+  wait(4s)
+  (rested, still_stored) = figures(tab)
+  expect rested < rushed - 15 and stored <= still_stored <= stored + 1
+  expect tab.texts(css(".slip")) == ["▼ {rushed - rested} at rest"]
+  expect tab.is_visible("No current") and headline(tab) == "The gauge is slipping back"
+
+  tab.click("Drain")
+  wait(500ms)
+  expect tab.is_visible("3.0C flowing out") and headline(tab) == "Running a lamp"
+}
+
+test "the ledger's rows add up to the same total as the lithium moves" {
+  set_time_limit(2m)
+  tab = open_tab("/")
+  tab.click("Rush")
+  wait(5s)
+  [graphite, metal, liquid, cathode, total] = tab.texts(css(".ledger dd"))
+      .filter_map(text => text.replace(",", "").to_int())
+    else panic("five figures")
+  expect 0 < metal < liquid < graphite < cathode
+  expect graphite + metal + liquid + cathode == total == 1_500_000_000
+}
+
+test "without a GPU, the page says so" {
+  expect open_tab("/").is_visible("The picture needs a browser with WebGPU.")
 }

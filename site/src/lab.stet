@@ -2,7 +2,11 @@
 import ./battery { Battery }
 import ./charger { Rate }
 import ./designs { Design }
+import ./readings { Readings }
 import ./sketch { Sketch }
+
+// Figures that changed at every tick would be a blur.
+const ticks_per_reading = 6
 
 pub type Command = set_rate(Rate)
 
@@ -10,6 +14,8 @@ pub type Lab {
   pub readonly sketch: Sketch,
   pub readonly battery: Battery,
   pub readonly rate: Rate = 60,
+  pub readonly readings: Readings = Readings {},
+  ticks: Int = 0,
 }
 
 pub fn Lab.new() -> Lab {
@@ -24,4 +30,8 @@ pub fn Lab.obey(edit self, command: Command) {
   }
 }
 
-pub fn Lab.tick(edit self) { @battery.tick(@rate) }
+pub fn Lab.tick(edit self) {
+  @battery.tick(@rate)
+  if @ticks % ticks_per_reading == 0 { @readings = @readings.next(@battery, @rate) }
+  @ticks += 1
+}

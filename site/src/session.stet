@@ -3,6 +3,8 @@ import browser
 import gpu
 import graphics
 import ./lab { Command, Lab }
+import ./readings { Readings }
+import ./charger { Rate }
 import ./picture/scene { Scene }
 
 const tick_seconds = 1.0 / 60.0
@@ -11,10 +13,18 @@ const tick_seconds = 1.0 / 60.0
 const most_ticks_per_frame = 4.25
 
 pub var has_gpu: Bool? = none
+pub var rate: Rate = 0
+pub var latest = Readings {}
 var screen: HTMLCanvasElement? = none
 var commands: List<Command> = []
 
 pub fn send(command: Command) { @commands.push(command) }
+
+// Gives the views what they show.
+fn publish(lab: Lab) {
+  @rate = lab.rate
+  @latest = lab.readings
+}
 
 // A browser may take its GPU away, as after a long sleep, and then have none for a while.
 task find_gpu {
@@ -45,6 +55,7 @@ task play {
       ticks_due -= 1
     }
 
+    publish(lab)
     if @has_gpu == true and @screen is some(canvas) {
       graphics.resize_to_display(canvas, most_pixels: 2_500_000)
       scene.draw(canvas, lab.sketch, lab.battery)

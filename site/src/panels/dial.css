@@ -1,0 +1,20 @@
+.dial { display: grid; gap: 0.45rem; }
+.asked { color: var(--quiet); }
+.segmented { display: flex; width: 100%; }
+.segmented button { flex: 1; }
+
+/* A rate of zero is a third of the way along, and the track is marked there. */
+input {
+  appearance: none;
+  width: 100%;
+  height: 1.5rem;
+  background:
+    linear-gradient(var(--silver) 0 0) 33.33% 50% / 2px 100% no-repeat,
+    linear-gradient(90deg, #5b8cff, #39445a 33%, var(--gold) 65%, #ff5a4a) 0 50% / 100% 8px no-repeat;
+  cursor: grab;
+}
+
+input::-webkit-slider-runnable-track { height: 22px; background: none; }
+input::-moz-range-track { background: none; }
+input::-webkit-slider-thumb { appearance: none; width: 22px; height: 22px; margin: 0; border: 3px solid var(--panel); border-radius: 50%; background: white; }
+input::-moz-range-thumb { width: 16px; height: 16px; border: 3px solid var(--panel); border-radius: 50%; background: white; }

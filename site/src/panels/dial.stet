@@ -1,0 +1,42 @@
+// The slider that sets the charging rate, and buttons for the usual rates.
+import ../charger { Rate }
+import ../session
+
+table Setting | label: Str | rate: Rate {
+  drain       | "Drain"    | -30
+  rest        | "Rest"     | 0
+  gentle      | "Gentle"   | 10
+  rush        | "Rush"     | 60
+}
+
+fn describe(rate: Rate) -> Text {
+  if rate == 0 { return "Resting" }
+  (multiple, minutes) = ((F64(rate.abs()) / 10).to_fixed(1), (600 / F64(rate.abs())).to_fixed(0))
+  "{multiple}C, {if rate > 0 { "a fill" } else { "a drain" }} in {minutes} min"
+}
+
+pub view Dial() {
+  <section class="dial">
+    <header><h2>"Charging rate"</h2><span class="asked">{describe(session.rate)}</span></header>
+    <input
+      type="range"
+      aria-label="Charging rate"
+      aria-valuetext={describe(session.rate)}
+      min="-40"
+      max="80"
+      step="5"
+      value={session.rate}
+      on.input={session.send(:set_rate(value))}
+    />
+    <div class="segmented">
+      for setting in Setting.all {
+        <button
+          aria-pressed={session.rate == setting.rate}
+          on.click={session.send(:set_rate(setting.rate))}
+        >
+          {setting.label}
+        </button>
+      }
+    </div>
+  </section>
+}

@@ -1,0 +1,25 @@
+// What the gauge says, beside what's really inside.
+import ../readings { Readings, percent }
+
+pub view Gauge(now: Readings) {
+  (says, inside, slip) = (percent(now.gauge), percent(now.charge), now.slip())
+
+  <section class="gauges" aria-label="Charge">
+    <div class="meter says">
+      <h2>"The gauge says"</h2>
+      <span class="slip">
+        if slip > 0 { "▼ {slip} at rest" } else if slip < 0 { "▲ {-slip} at rest" }
+      </span>
+      <strong>"{says}%"</strong>
+      <div class="cell">
+        <div class="ghost-level" style.width="{now.gauge_at_stop * 100}%"></div>
+        <div class="level" style.width="{now.gauge * 100}%"></div>
+      </div>
+    </div>
+    <div class="meter inside">
+      <h2>"Really inside"</h2>
+      <strong>"{inside}%"</strong>
+      <div class="cell"><div class="level" style.width="{now.charge * 100}%"></div></div>
+    </div>
+  </section>
+}

@@ -1,0 +1,31 @@
+/* The percentages here follow the positions in picture/layout.stet. */
+.stage { position: relative; container-type: inline-size; }
+
+.on-wire {
+  position: absolute;
+  top: 2.5cqw;
+  left: 50%;
+  translate: -50% -50%;
+  display: flex;
+  justify-content: center;
+  align-items: center;
+  gap: 0.4em;
+  width: 12em;
+  padding-block: 0.2em;
+  border: 1px solid var(--rule);
+  border-radius: 1em;
+  background: var(--panel);
+  color: var(--quiet);
+  font-size: clamp(11px, 1.7cqw, 15px);
+  pointer-events: none;
+}
+
+.on-wire.live { border-color: #8a6d2a; color: #ffe9a8; }
+.no-gpu { position: absolute; inset: 45% 0 auto; text-align: center; }
+
+figcaption { position: relative; height: 1.5em; margin: 0; color: var(--quiet); font-size: clamp(9px, 1.5cqw, 14px); }
+figcaption > span { position: absolute; white-space: nowrap; }
+.legend { left: 3.1%; display: flex; align-items: center; gap: 0.5em; }
+.legend i { width: 20cqw; height: 0.6em; border-radius: 3px; background: linear-gradient(90deg, #565b66 6%, #2f5fd6 28% 33%, #d2372f 52% 58%, #ffbe32 88%); }
+.separator-label { right: 16.5%; }
+.cathode-label { left: 90%; translate: -50%; }

@@ -1,0 +1,93 @@
+// What the instruments show, and what to make of it.
+import ./battery { Battery }
+import ./charger { Rate }
+import ./stock
+
+// Where the lithium is, in units.
+pub data Tally { cathode: Int, liquid: Int, graphite: Int, metal: Int }
+
+pub fn Tally.total(self) -> Int { @cathode + @liquid + @graphite + @metal }
+
+pub fn Tally.of(lithium: stock.Stock) -> Tally {
+  claim result.total() == stock.supply
+
+  var tally = Tally { cathode: lithium.cathode, liquid: 0, graphite: 0, metal: 0 }
+  for spot, cell in lithium.cells {
+    invariant tally.total() == lithium.cathode + lithium.cells[..spot].sum(stock.Cell.held)
+
+    match cell.material {
+      :liquid => tally.liquid += cell.lithium
+      :graphite => tally.graphite += cell.lithium
+    }
+
+    tally.metal += cell.metal
+  }
+
+  tally
+}
+
+// `rate` is what was asked for, and `current` is what flows, in C. `gauge_at_stop` is what the
+// gauge said when the battery was last left to rest.
+pub data Readings {
+  rate: Rate = 0,
+  current: F64 = 0,
+  gauge: F64 = 0,
+  charge: F64 = 0,
+  gauge_at_stop: F64 = 0,
+  tally: Tally = Tally { cathode: stock.supply, liquid: 0, graphite: 0, metal: 0 },
+  has_skin: Bool = true,
+  is_at_limit: Bool = false,
+  is_plating: Bool = false,
+}
+
+pub fn Readings.next(self, battery: Battery, rate: Rate) -> Readings {
+  (tally, gauge) = (Tally.of(battery.lithium), battery.gauge())
+  Readings {
+    rate,
+    current: battery.current(),
+    gauge,
+    charge: battery.charge(),
+    gauge_at_stop: if rate == 0 { @gauge_at_stop } else { gauge },
+    tally,
+    has_skin: not battery.network.skin.is_empty(),
+    is_at_limit: battery.is_at_limit,
+    is_plating: tally.metal > @tally.metal,
+  }
+}
+
+pub fn percent(fraction: F64) -> Int { (fraction * 100).round().to_int_clamped(0, 100) }
+
+// How many points the gauge has fallen in this rest. It's negative if the gauge has risen.
+pub fn Readings.slip(self) -> Int { percent(@gauge_at_stop) - percent(@gauge) }
+
+pub type Situation =
+  | no_graphite
+  | gentle
+  | rushing
+  | plating
+  | throttled
+  | topping_off
+  | slipping
+  | rebounding
+  | settled
+  | draining
+  | spent
+
+pub fn Readings.situation(self) -> Situation {
+  lead = @gauge - @charge
+  if not @has_skin { return :no_graphite }
+  if @rate < 0 {
+    return if @is_at_limit { :spent } else { :draining }
+  }
+
+  if @rate == 0 {
+    return if lead > 0.025 { :slipping } else if lead < -0.025 { :rebounding } else { :settled }
+  }
+
+  if @is_plating { return :plating }
+  if @is_at_limit {
+    return if @charge > 0.85 { :topping_off } else { :throttled }
+  }
+
+  if lead > 0.25 or @rate > 25 { :rushing } else { :gentle }
+}

@@ -1,0 +1,36 @@
+import ./designs { Design }
+
+// Each situation that a run passes through, and the readings at its end.
+fn story_of(design: Design, stages: [(Rate, Int)]) -> (List<Situation>, Readings) {
+  var battery = Battery(design.sketch()), readings = Readings {}, story = List<Situation>()
+  for (rate, minutes) in stages {
+    for _ in 0..minutes * 4 {
+      for _ in 0..15 { battery.tick(rate) }
+      readings = readings.next(battery, rate)
+      if story.last() != readings.situation() { story.push(readings.situation()) }
+    }
+  }
+
+  (story, readings)
+}
+
+test "a rush plates and is throttled, and then the gauge slips" {
+  (story, readings) = story_of(:mixed, [(60, 14), (0, 6)])
+  expect story == [:rushing, :plating, :throttled, :slipping]
+  expect readings.slip() > 10
+  expect readings.tally.metal > 0 and readings.tally.total() == 1_500_000_000
+}
+
+test "a drain empties the skins, and then the gauge rebounds" {
+  (story, readings) = story_of(:mixed, [(20, 15), (-40, 6), (0, 1)])
+  expect story == [:gentle, :draining, :spent, :rebounding]
+  expect readings.slip() < 0
+}
+
+test "small grains fill all the way, and settle" {
+  (story, _) = story_of(:powder, [(20, 30), (0, 4)])
+  expect story[0] == :gentle and story[story.size - 3..] == [:topping_off, :slipping, :settled]
+}
+
+expect story_of(:blank, [(60, 1)]).0 == [:no_graphite]
+expect (percent(0.004), percent(0.666), percent(1)) == (0, 67, 100)
