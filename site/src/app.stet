@@ -1,19 +1,41 @@
 // The page.
+import widgets/shortcuts
+import widgets/tooltips
 import ./panels/dial { Dial }
 import ./panels/gauge { Gauge }
 import ./panels/ledger { Ledger }
 import ./panels/narrator { Narrator }
 import ./panels/stage { Stage }
+import ./panels/toolbar { Toolbar }
 import ./session
 
+type Shortcut = grain | channel | undo
+
+const keys: List<shortcuts.Command<Shortcut>> = [
+  shortcuts.Command { id: :grain, label: "Draw grains", keys: "g" },
+  shortcuts.Command { id: :channel, label: "Cut channels", keys: "c" },
+  shortcuts.Command { id: :undo, label: "Undo", keys: "mod+z" },
+]
+
+fn run(shortcut: Shortcut) {
+  match shortcut {
+    :grain => toolbar.pick(:grain)
+    :channel => toolbar.pick(:channel)
+    :undo => session.send(:draw(:undo))
+  }
+}
+
 view Page() {
-  <main class="dark">
+  var listener = shortcuts.Listener()
+
+  <main class="dark" on.keydown={if @listener.press(event, keys) is some(id) { run(id) }}>
     <div class="bench">
       <header class="title">
         <h1>"Inside a Charging Battery"</h1>
         <p>"A second here is a minute in the battery."</p>
       </header>
       <Stage/>
+      <Toolbar/>
     </div>
     <aside>
       <Gauge now={session.latest}/>
@@ -21,5 +43,6 @@ view Page() {
       <Narrator situation={session.latest.situation()}/>
       <Ledger tally={session.latest.tally}/>
     </aside>
+    <tooltips.Tooltips/>
   </main>
 }

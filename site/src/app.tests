@@ -113,3 +113,72 @@ test "the ledger's rows add up to the same total as the lithium moves" {
 test "without a GPU, the page says so" {
   expect open_tab("/").is_visible("The picture needs a browser with WebGPU.")
 }
+
+fn point_at(tab: BrowserTab, x: F32, y: F32) {
+  (across, down) = pixel_of(tab, x, y)
+  tab.point_at(css("canvas"), across, down)
+}
+
+fn drag_along(tab: BrowserTab, y: F32, from: F32, to: F32) {
+  point_at(tab, from, y)
+  tab.pointer_down()
+  point_at(tab, to, y)
+  tab.pointer_up()
+}
+
+fn load(tab: BrowserTab, design: Str) {
+  tab.click("Electrodes")
+  tab.click(design)
+}
+
+test "a grain and a channel appear where they're drawn, and can be undone" {
+  set_time_limit(3m)
+  tab = open_with_gpu()
+  tab.click("Rest")
+  load(tab, "Blank")
+  drag_along(tab, 20, 30, 60)
+  develop(tab)
+  expect is_gray(color_at(tab, 45, 20))
+  expect [(F32(45), F32(60)), (45, 29), (70, 20), (20, 20)].all(
+    ((x, y)) => is_teal(color_at(tab, x, y))
+  )
+
+  tab.press("c")
+  drag_along(tab, 20, 20, 45)
+  develop(tab)
+  expect is_teal(color_at(tab, 40, 20)) and is_gray(color_at(tab, 55, 20))
+
+  tab.click("Undo")
+  develop(tab)
+  expect is_gray(color_at(tab, 40, 20))
+}
+
+test "a pore stays dark until a channel joins it to the separator" {
+  set_time_limit(3m)
+  tab = open_with_gpu()
+  tab.click("Rush")
+  load(tab, "Solid slab")
+  tab.click("Channel")
+  drag_along(tab, 40, 60, 90)
+  wait(1s)
+  develop(tab)
+  expect color_at(tab, 75, 40).g < 35 and is_gray(color_at(tab, 75, 43))
+
+  drag_along(tab, 40, 90, 124)
+  wait(1s)
+  develop(tab)
+  expect is_teal(color_at(tab, 75, 40)) and not is_gray(color_at(tab, 75, 43))
+}
+
+test "the drawing outlasts the GPU" {
+  set_time_limit(3m)
+  tab = open_with_gpu()
+  tab.click("Rest")
+  load(tab, "Blank")
+  drag_along(tab, 60, 30, 60)
+  wait(200ms)
+  tab.lose_gpu(missing_for: 1s)
+  wait(3s)
+  develop(tab)
+  expect is_gray(color_at(tab, 45, 60)) and is_teal(color_at(tab, 45, 20))
+}

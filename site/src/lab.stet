@@ -2,16 +2,16 @@
 import ./battery { Battery }
 import ./charger { Rate }
 import ./designs { Design }
+import ./easel { Easel, Gesture }
 import ./readings { Readings }
-import ./sketch { Sketch }
 
 // Figures that changed at every tick would be a blur.
 const ticks_per_reading = 6
 
-pub type Command = set_rate(Rate)
+pub type Command = set_rate(Rate) | draw(Gesture) | load(Design) | empty
 
 pub type Lab {
-  pub readonly sketch: Sketch,
+  pub readonly easel: Easel,
   pub readonly battery: Battery,
   pub readonly rate: Rate = 60,
   pub readonly readings: Readings = Readings {},
@@ -21,13 +21,33 @@ pub type Lab {
 pub fn Lab.new() -> Lab {
   sketch = Design.mixed.sketch()
   battery = Battery(sketch)
-  Lab { sketch, battery }
+  Lab { easel: Easel(sketch), battery }
 }
 
-pub fn Lab.obey(edit self, command: Command) {
-  match command {
-    :set_rate(rate) => @rate = rate
+// A quick pointer sends several commands in one frame, and the battery is only rebuilt once for all
+// of them.
+pub fn Lab.obey(edit self, commands: [Command]) {
+  for command in commands {
+    match command {
+      :set_rate(rate) => @rate = rate
+      :draw(gesture) => @easel.follow(gesture)
+      :load(design) => @load(design)
+      :empty => @empty()
+    }
   }
+
+  if commands.any(command => command is :draw(_)) { @battery.reshape(@easel.sketch) }
+}
+
+fn Lab.load(edit self, design: Design) {
+  @easel = Easel(design.sketch())
+  @empty()
+}
+
+fn Lab.empty(edit self) {
+  @battery = Battery(@easel.sketch)
+  @readings = Readings {}
+  @ticks = 0
 }
 
 pub fn Lab.tick(edit self) {

@@ -2,9 +2,9 @@
 import browser
 import gpu
 import graphics
+import ./charger { Rate }
 import ./lab { Command, Lab }
 import ./readings { Readings }
-import ./charger { Rate }
 import ./picture/scene { Scene }
 
 const tick_seconds = 1.0 / 60.0
@@ -14,6 +14,7 @@ const most_ticks_per_frame = 4.25
 
 pub var has_gpu: Bool? = none
 pub var rate: Rate = 0
+pub var can_undo = false
 pub var latest = Readings {}
 var screen: HTMLCanvasElement? = none
 var commands: List<Command> = []
@@ -23,6 +24,7 @@ pub fn send(command: Command) { @commands.push(command) }
 // Gives the views what they show.
 fn publish(lab: Lab) {
   @rate = lab.rate
+  @can_undo = lab.easel.can_undo()
   @latest = lab.readings
 }
 
@@ -48,7 +50,7 @@ task play {
     ticks_due = min(ticks_due + (now - last_frame) / 1000.0 / tick_seconds, most_ticks_per_frame)
     last_frame = now
 
-    for command in replace(edit @commands, []) { lab.obey(command) }
+    lab.obey(replace(edit @commands, []))
     while ticks_due >= 1 {
       lab.tick()
       scene.follow(lab.battery)
@@ -58,7 +60,7 @@ task play {
     publish(lab)
     if @has_gpu == true and @screen is some(canvas) {
       graphics.resize_to_display(canvas, most_pixels: 2_500_000)
-      scene.draw(canvas, lab.sketch, lab.battery)
+      scene.draw(canvas, lab.easel.sketch, lab.battery)
     }
   }
 }

@@ -29,3 +29,13 @@ figcaption > span { position: absolute; white-space: nowrap; }
 .legend i { width: 20cqw; height: 0.6em; border-radius: 3px; background: linear-gradient(90deg, #565b66 6%, #2f5fd6 28% 33%, #d2372f 52% 58%, #ffbe32 88%); }
 .separator-label { right: 16.5%; }
 .cathode-label { left: 90%; translate: -50%; }
+
+.cursor {
+  position: absolute;
+  aspect-ratio: 1;
+  translate: -50% -50%;
+  border: 1.5px solid #fffc;
+  border-radius: 50%;
+  box-shadow: 0 0 0 1px #0008;
+  pointer-events: none;
+}

@@ -1,0 +1,40 @@
+import shading { vec2 }
+import ./battery { Battery }
+import ./designs { Design }
+import ./grid
+
+fn Easel.has_graphite_at(self, column: grid.Column, row: grid.Row) -> Bool {
+  @sketch.is_graphite(grid.spot_at(column, row))
+}
+
+const pencil = Brush { tool: :grain, size: 2 }
+
+test "only a drag between a press and a lift draws" {
+  var easel = Easel(Design.blank.sketch())
+  gestures: List<Gesture> = [:drag(vec2(10, 10)), :press(pencil, vec2(30, 10)), :drag(vec2(50, 10))]
+  for gesture in gestures + [:lift, :drag(vec2(70, 10))] { easel.follow(gesture) }
+  expect easel.has_graphite_at(40, 10)
+  expect not easel.has_graphite_at(each(20, 60), 10)
+}
+
+test "undo takes back one whole stroke" {
+  var easel = Easel(Design.blank.sketch())
+  for row in [F32(10), 40] {
+    easel.follow(:press(pencil, vec2(30, row)))
+    easel.follow(:drag(vec2(50, row)))
+    easel.follow(:lift)
+  }
+
+  easel.follow(:undo)
+  expect easel.has_graphite_at(50, 10) and not easel.has_graphite_at(30, 40)
+  easel.follow(:undo)
+  expect not easel.has_graphite_at(50, 10) and not easel.can_undo()
+}
+
+test "the thinnest channel is open to its end at any slant" {
+  row = each(2, 17, 40, 63, 78)
+  var easel = Easel(Design.slab.sketch())
+  easel.follow(:press(Brush { tool: :channel, size: 1 }, vec2(122, 40)))
+  easel.follow(:drag(vec2(84.5, F32(row) + 0.5)))
+  expect Battery(easel.sketch).network.is_open[grid.spot_at(84, row)]
+}

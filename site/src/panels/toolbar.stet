@@ -1,0 +1,52 @@
+// The drawing tools, and the ready-made electrodes.
+import icons { Icon }
+import widgets/menus
+import ../designs { Design }
+import ../easel { Brush, BrushSize, Tool }
+import ../session
+
+var tool = Tool.grain
+var size: BrushSize = 3
+pub live brush = Brush { tool: @tool, size: @size }
+
+pub fn pick(chosen: Tool) { @tool = chosen }
+
+pub view Toolbar() {
+  <div class="tools">
+    <div class="segmented">
+      <button
+        aria-pressed={@tool == :grain}
+        data-tip="Click or drag to draw a grain of graphite"
+        data-tip-keys="G"
+        on.click={pick(:grain)}
+      >
+        <Icon name={icons.hexagon}/>"Grain"
+      </button>
+      <button
+        aria-pressed={@tool == :channel}
+        data-tip="Drag to cut a channel for the liquid"
+        data-tip-keys="C"
+        on.click={pick(:channel)}
+      >
+        <Icon name={icons.spline}/>"Channel"
+      </button>
+    </div>
+    <label>"Size" <input type="range" min="1" max="6" value={edit @size}/></label>
+    <button class="ghost" disabled={not session.can_undo} on.click={session.send(:draw(:undo))}>
+      <Icon name={icons.undo_2}/>"Undo"
+    </button>
+    <button
+      class="ghost push"
+      data-tip="Send all the lithium back, and keep the drawing"
+      on.click={session.send(:empty)}
+    >
+      <Icon name={icons.battery}/>"Empty"
+    </button>
+    <menus.Menu>
+      view label() { "Electrodes" <Icon name={icons.chevron_down}/> }
+      for design in Design.all {
+        <menus.MenuItem on.click={session.send(:load(design))}>{design.label}</menus.MenuItem>
+      }
+    </menus.Menu>
+  </div>
+}
