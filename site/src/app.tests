@@ -182,3 +182,11 @@ test "the drawing outlasts the GPU" {
   develop(tab)
   expect is_gray(color_at(tab, 45, 60)) and is_teal(color_at(tab, 45, 20))
 }
+
+test "ions glow in the liquid" {
+  set_time_limit(3m)
+  tab = open_with_gpu()
+  load(tab, "Solid slab")
+  develop(tab)
+  expect colors_along(tab, 30, 120, 0.25, 30).any(is_ion)
+}

@@ -17,6 +17,9 @@ pub fn spot_at(column: Column, row: Row) -> Spot { row * columns + column }
 pub fn column_of(spot: Spot) -> Column { spot % columns }
 pub fn row_of(spot: Spot) -> Row { spot / columns }
 
+// The steps to the right and down that lead to each of a cell's neighbors.
+pub const sides = [(1, 0), (0, 1), (0, -1), (-1, 0)]
+
 pub fn neighbor(spot: Spot, right: Int, down: Int) -> Spot? {
   spot_at(try Column.of(column_of(spot) + right), try Row.of(row_of(spot) + down))
 }

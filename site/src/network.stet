@@ -39,10 +39,8 @@ pub fn Network.new(cells: [Cell]) -> Network {
   Network { is_open, feeders, open_pores, skin, liquid_links, solid_links }
 }
 
-const sides = [(1, 0), (0, 1), (0, -1), (-1, 0)]
-
 fn open_neighbor(spot: Spot, is_open: [Bool]) -> Spot? {
-  for (right, down) in sides {
+  for (right, down) in grid.sides {
     if grid.neighbor(spot, right, down) is some(next) and is_open[next] { return next }
   }
 
@@ -56,7 +54,7 @@ fn flood(cells: [Cell]) -> List<Bool> {
   while frontier.pop() is some(spot) {
     if is_open[spot] or cells[spot].material != :liquid { continue }
     is_open[spot] = true
-    for (right, down) in sides {
+    for (right, down) in grid.sides {
       if grid.neighbor(spot, right, down) is some(next) { frontier.push(next) }
     }
   }

@@ -43,7 +43,7 @@ task find_gpu {
 
 // Nothing is kept on the GPU from one frame to the next, so losing it loses nobody's drawing.
 task play {
-  var lab = Lab(), scene = Scene()
+  var lab = Lab(), scene = Scene(lab.battery)
   var last_frame = await Window.next_frame(), ticks_due = 0.25
   loop {
     now = await Window.next_frame()

@@ -15,7 +15,7 @@ const starved_liquid = srgb(0x03080f)
 const calm_liquid = srgb(0x09343f)
 const rich_liquid = srgb(0x10707a)
 const sealed_liquid = srgb(0x120d12)
-pub const ion_light = srgb(0x9ffff0)
+pub const ion_light = srgb(0x62f5dc)
 
 const toward_light = vec3(-0.45, -0.6, 0.66)
 

@@ -1,13 +1,15 @@
 // Puts the picture together, and keeps the things in it that move but are only for show.
 import browser
+import gpu
 import graphics { Frame }
-import shading { Rgb, Vec2, saturate, srgb }
+import shading { Rgb, Rgba, Vec2, saturate, srgb }
 import ../battery { Battery }
 import ../sketch { Sketch }
 import ../stock
 import ./electrode
 import ./fields { Fields }
 import ./hardware
+import ./ions { Swarm }
 import ./layout
 
 // This matches the page around the picture.
@@ -19,15 +21,16 @@ const tick_seconds: F32 = 1.0 / 60.0
 const clock_period: F32 = 3600
 
 // `current` is the battery's, in C, and `travel` is how far that has moved the wire's electrons.
-pub type Scene { time: F32 = 0, current: F32 = 0, travel: F32 = 0 }
+pub type Scene { swarm: Swarm, time: F32 = 0, current: F32 = 0, travel: F32 = 0 }
 
-pub fn Scene.new() -> Scene { Scene {} }
+pub fn Scene.new(battery: Battery) -> Scene { Scene { swarm: Swarm(battery) } }
 
 // Call this after each of the battery's ticks.
 pub fn Scene.follow(edit self, battery: Battery) {
   @time = shading.modulo(@time + tick_seconds, clock_period)
   @current = F32(battery.current())
   @travel = shading.modulo(@travel + @current * 6 * tick_seconds, hardware.electron_pitch)
+  @swarm.follow(battery, @current)
 }
 
 // What the shaders need besides the cells.
@@ -47,7 +50,20 @@ pub fn Scene.draw(self, canvas: HTMLCanvasElement, sketch: Sketch, battery: Batt
   frame.render_to_screen(backdrop, (edit pass) => {
     pass.camera = layout.camera
     pass.fill(pixel => color_at(pixel.position_2d(), cells, now))
+    pass.draw_quads(
+      gpu.Buffer.of(@swarm.ions),
+      :add,
+      ion => ion.quad(),
+      (pixel, ion) => within_electrode(
+        pixel.position_2d(),
+        ion.color_at(pixel.position_2d(), now.pixel_size),
+      ),
+    )
   })
+}
+
+fn within_electrode(at: Vec2, color: Rgba) -> Rgba? {
+  if at.x > 0 and 0 < at.y < layout.bottom { color } else { none }
 }
 
 fn color_at(at: Vec2, cells: Fields, now: Instant) -> Rgb {
