@@ -42,6 +42,7 @@ fn is_blue(c: TestColor) -> Bool { c.b > 140 and c.b > c.r + 60 and c.b > c.g + 
 fn is_red(c: TestColor) -> Bool { c.r > 140 and c.r > c.g + 80 and c.g < 100 and c.b < 110 }
 fn is_gold(c: TestColor) -> Bool { c.r > 170 and c.g > 115 and c.r > c.b + 90 }
 fn is_teal(c: TestColor) -> Bool { c.g > c.r + 15 and c.b > c.r + 15 and c.b < c.g + 25 }
+fn is_silver(c: TestColor) -> Bool { c.r > 150 and c.r <= c.g <= c.b < c.r + 30 }
 fn is_ion(c: TestColor) -> Bool { c.g > 150 and c.g > c.r + 20 and c.b > c.r + 15 }
 
 test "the picture has every part of the battery, and gray grains that gain colored skins" {
@@ -189,4 +190,20 @@ test "ions glow in the liquid" {
   load(tab, "Solid slab")
   develop(tab)
   expect colors_along(tab, 30, 120, 0.25, 30).any(is_ion)
+}
+
+test "metal grows out into the liquid in a rush, but not in a gentle charge" {
+  set_time_limit(3m)
+  tab = open_with_gpu()
+  load(tab, "Solid slab")
+  tab.click("Rush")
+  wait(3s)
+  develop(tab)
+  expect List.filled_by(40, k => color_at(tab, 120.3, 20 + F32(k) * 0.4)).count(is_silver) >= 5
+
+  load(tab, "Mixed grains")
+  tab.click("Gentle")
+  wait(3s)
+  develop(tab)
+  expect not List.filled_by(40, k => color_at(tab, 120.3, 20 + F32(k) * 0.4)).any(is_silver)
 }

@@ -41,6 +41,17 @@ fn clear_of_separator(depth: F32, at: Vec2) -> F32 {
 
 pub fn Sketch.is_graphite(self, spot: Spot) -> Bool { @marks[spot].depth > 0 }
 
+// The direction in which the depth falls fastest, which leads out of a grain.
+pub fn Sketch.outward(self, spot: Spot) -> Vec2 {
+  var slope = Vec2.zero()
+  for (right, down) in grid.sides {
+    next = grid.neighbor(spot, right, down) else spot
+    slope -= vec2(F32(right), F32(down)) * @marks[next].depth
+  }
+
+  slope.normalize() else vec2(1, 0)
+}
+
 // What's drawn after this is a separate grain.
 pub fn Sketch.start_grain(edit self) {
   @stroke.fill(far_outside)

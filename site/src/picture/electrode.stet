@@ -9,7 +9,7 @@ const gray = srgb(0x565b66)
 const blue = srgb(0x2f5fd6)
 const red = srgb(0xd2372f)
 const gold = srgb(0xffbe32)
-const silver = srgb(0xe4ecf5)
+pub const silver = srgb(0xe4ecf5)
 
 const starved_liquid = srgb(0x03080f)
 const calm_liquid = srgb(0x09343f)

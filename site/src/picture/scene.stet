@@ -1,7 +1,7 @@
 // Puts the picture together, and keeps the things in it that move but are only for show.
 import browser
 import gpu
-import graphics { Frame }
+import graphics { Frame, RenderPass }
 import shading { Rgb, Rgba, Vec2, saturate, srgb }
 import ../battery { Battery }
 import ../sketch { Sketch }
@@ -9,8 +9,9 @@ import ../stock
 import ./electrode
 import ./fields { Fields }
 import ./hardware
-import ./ions { Swarm }
+import ./ions { Ion, Swarm }
 import ./layout
+import ./whiskers { Whisker }
 
 // This matches the page around the picture.
 const backdrop = srgb(0x0a0e16)
@@ -50,16 +51,33 @@ pub fn Scene.draw(self, canvas: HTMLCanvasElement, sketch: Sketch, battery: Batt
   frame.render_to_screen(backdrop, (edit pass) => {
     pass.camera = layout.camera
     pass.fill(pixel => color_at(pixel.position_2d(), cells, now))
-    pass.draw_quads(
-      gpu.Buffer.of(@swarm.ions),
-      :add,
-      ion => ion.quad(),
-      (pixel, ion) => within_electrode(
-        pixel.position_2d(),
-        ion.color_at(pixel.position_2d(), now.pixel_size),
-      ),
-    )
+    draw_ions(edit pass, @swarm.ions, now)
+    draw_whiskers(edit pass, whiskers.all(sketch, battery), now)
   })
+}
+
+fn draw_ions(edit pass: RenderPass, swarm: [Ion], now: Instant) {
+  pass.draw_quads(
+    gpu.Buffer.of(swarm),
+    :add,
+    ion => ion.quad(),
+    (pixel, ion) => {
+      at = pixel.position_2d()
+      within_electrode(at, ion.color_at(at, now.pixel_size))
+    },
+  )
+}
+
+fn draw_whiskers(edit pass: RenderPass, grown: [Whisker], now: Instant) {
+  pass.draw_quads(
+    gpu.Buffer.of(grown),
+    :premultiplied,
+    whisker => whisker.quad(),
+    (pixel, whisker) => {
+      at = pixel.position_2d()
+      within_electrode(at, whisker.color_at(at, now.time, now.pixel_size))
+    },
+  )
 }
 
 fn within_electrode(at: Vec2, color: Rgba) -> Rgba? {
