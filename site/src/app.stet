@@ -1,6 +1,7 @@
 // The page.
 import widgets/shortcuts
 import widgets/tooltips
+import ./panels/charts { Charts }
 import ./panels/dial { Dial }
 import ./panels/gauge { Gauge }
 import ./panels/ledger { Ledger }
@@ -36,6 +37,7 @@ view Page() {
       </header>
       <Stage/>
       <Toolbar/>
+      <Charts past={session.past}/>
     </div>
     <aside>
       <Gauge now={session.latest}/>

@@ -3,6 +3,7 @@ import ./battery { Battery }
 import ./charger { Rate }
 import ./designs { Design }
 import ./easel { Easel, Gesture }
+import ./history { History, ticks_per_entry }
 import ./readings { Readings }
 
 // Figures that changed at every tick would be a blur.
@@ -15,6 +16,7 @@ pub type Lab {
   pub readonly battery: Battery,
   pub readonly rate: Rate = 60,
   pub readonly readings: Readings = Readings {},
+  pub readonly history: History = History(),
   ticks: Int = 0,
 }
 
@@ -53,5 +55,6 @@ fn Lab.empty(edit self) {
 pub fn Lab.tick(edit self) {
   @battery.tick(@rate)
   if @ticks % ticks_per_reading == 0 { @readings = @readings.next(@battery, @rate) }
+  if @ticks % ticks_per_entry == 0 { @history.record(@readings) }
   @ticks += 1
 }

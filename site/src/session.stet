@@ -3,6 +3,7 @@ import browser
 import gpu
 import graphics
 import ./charger { Rate }
+import ./history { History }
 import ./lab { Command, Lab }
 import ./readings { Readings }
 import ./picture/scene { Scene }
@@ -16,6 +17,7 @@ pub var has_gpu: Bool? = none
 pub var rate: Rate = 0
 pub var can_undo = false
 pub var latest = Readings {}
+pub var past = History()
 var screen: HTMLCanvasElement? = none
 var commands: List<Command> = []
 
@@ -26,6 +28,7 @@ fn publish(lab: Lab) {
   @rate = lab.rate
   @can_undo = lab.easel.can_undo()
   @latest = lab.readings
+  if @past != lab.history { @past = lab.history }
 }
 
 // A browser may take its GPU away, as after a long sleep, and then have none for a while.
