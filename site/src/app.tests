@@ -225,3 +225,16 @@ test "the charts show the gauge above the true charge, and less current than was
   expect line_end(tab, ".rate polyline.apparent") == 16.7
   expect 30 < line_end(tab, ".rate polyline.real") < 45
 }
+
+test "the demo drives until the rate is set by hand, and can be asked to drive again" {
+  set_time_limit(2m)
+  tab = open_tab("/")
+  wait(200ms)
+  expect tab.is_checked("Let the demo drive") and tab.value("Charging rate") == "60"
+  tab.type("Charging rate", "25")
+  wait(200ms)
+  expect not tab.is_checked("Let the demo drive") and tab.is_visible("2.5C, a fill in 24 min")
+  tab.click("Let the demo drive")
+  wait(200ms)
+  expect tab.is_checked("Let the demo drive") and tab.value("Charging rate") == "60"
+}

@@ -15,6 +15,7 @@ const most_ticks_per_frame = 4.25
 
 pub var has_gpu: Bool? = none
 pub var rate: Rate = 0
+pub var is_demo = true
 pub var can_undo = false
 pub var latest = Readings {}
 pub var past = History()
@@ -26,6 +27,7 @@ pub fn send(command: Command) { @commands.push(command) }
 // Gives the views what they show.
 fn publish(lab: Lab) {
   @rate = lab.rate
+  @is_demo = lab.driver is :demo(_)
   @can_undo = lab.easel.can_undo()
   @latest = lab.readings
   if @past != lab.history { @past = lab.history }

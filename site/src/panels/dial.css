@@ -1,10 +1,11 @@
 .dial { display: grid; gap: 0.45rem; }
 .asked { color: var(--quiet); }
+label { color: var(--quiet); font-weight: normal; }
 .segmented { display: flex; width: 100%; }
 .segmented button { flex: 1; }
 
 /* A rate of zero is a third of the way along, and the track is marked there. */
-input {
+[type=range] {
   appearance: none;
   width: 100%;
   height: 1.5rem;
@@ -14,7 +15,7 @@ input {
   cursor: grab;
 }
 
-input::-webkit-slider-runnable-track { height: 22px; background: none; }
-input::-moz-range-track { background: none; }
-input::-webkit-slider-thumb { appearance: none; width: 22px; height: 22px; margin: 0; border: 3px solid var(--panel); border-radius: 50%; background: white; }
-input::-moz-range-thumb { width: 16px; height: 16px; border: 3px solid var(--panel); border-radius: 50%; background: white; }
+[type=range]::-webkit-slider-runnable-track { height: 22px; background: none; }
+[type=range]::-moz-range-track { background: none; }
+[type=range]::-webkit-slider-thumb { appearance: none; width: 22px; height: 22px; margin: 0; border: 3px solid var(--panel); border-radius: 50%; background: white; }
+[type=range]::-moz-range-thumb { width: 16px; height: 16px; border: 3px solid var(--panel); border-radius: 50%; background: white; }

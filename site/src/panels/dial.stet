@@ -38,5 +38,14 @@ pub view Dial() {
         </button>
       }
     </div>
+    <label>
+      <input
+        type="checkbox"
+        role="switch"
+        checked={session.is_demo}
+        on.change={session.send(if checked { :start_demo } else { :set_rate(session.rate) })}
+      />
+      "Let the demo drive"
+    </label>
   </section>
 }
