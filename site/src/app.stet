@@ -1,6 +1,7 @@
 // The page.
 import widgets/shortcuts
 import widgets/tooltips
+import ./panels/challenge { Challenge }
 import ./panels/charts { Charts }
 import ./panels/dial { Dial }
 import ./panels/gauge { Gauge }
@@ -43,6 +44,7 @@ view Page() {
       <Gauge now={session.latest}/>
       <Dial/>
       <Narrator situation={session.latest.situation()}/>
+      <Challenge/>
       <Ledger tally={session.latest.tally}/>
     </aside>
     <tooltips.Tooltips/>

@@ -4,16 +4,23 @@ import ./charger { Rate }
 import ./designs { Design }
 import ./easel { Easel, Gesture }
 import ./history { History, ticks_per_entry }
+import ./pit_stop { Outcome }
 import ./readings { Readings }
 import ./tour
 
 // Figures that changed at every tick would be a blur.
 const ticks_per_reading = 6
 
-pub type Command = set_rate(Rate) | draw(Gesture) | load(Design) | empty | start_demo
+pub type Command =
+  | set_rate(Rate)
+  | draw(Gesture)
+  | load(Design)
+  | empty
+  | start_demo
+  | start_pit_stop
 
-// Who sets the rate, and for how many ticks they've been at it.
-pub type Driver = person | demo(Size)
+// A demo or a pit stop counts the ticks that it has run for.
+pub type Mode = free_play | demo(Size) | pit_stop(Size)
 
 // Once somebody has drawn an electrode or chosen one, `is_personal` keeps the demo from replacing
 // it.
@@ -21,9 +28,12 @@ pub type Lab {
   pub readonly easel: Easel,
   pub readonly battery: Battery,
   pub readonly rate: Rate = 0,
-  pub readonly driver: Driver = :demo(0),
+  pub readonly mode: Mode = :demo(0),
   pub readonly readings: Readings = Readings {},
   pub readonly history: History = History(),
+  pub readonly last_outcome: Outcome? = none,
+  pub readonly best_score: Int = 0,
+  last_pit_rate: Rate = pit_stop.usual_rate,
   is_personal: Bool = false,
   ticks: Int = 0,
 }
@@ -46,16 +56,19 @@ fn Lab.obey_one(edit self, command: Command) {
   match command {
     :set_rate(rate) => {
       @rate = rate
-      if @driver is :demo(_) { @driver = :person }
+      if @mode is :demo(_) { @mode = :free_play }
     }
     :draw(gesture) => @easel.follow(gesture)
     :load(design) => @load(design)
     :empty => @empty()
-    :start_demo => @driver = :demo(0)
+    :start_demo => @mode = :demo(0)
+    :start_pit_stop => @start_pit_stop()
   }
 
-  // A new battery is best seen from the demo's start.
-  if command is :load(_) | :empty and @driver is :demo(_) { @driver = :demo(0) }
+  // A new battery starts the demo over, and calls a pit stop off.
+  if command is :load(_) | :empty {
+    @mode = if @mode is :demo(_) { :demo(0) } else { :free_play }
+  }
 }
 
 fn Lab.load(edit self, design: Design) {
@@ -70,8 +83,9 @@ fn Lab.empty(edit self) {
 }
 
 pub fn Lab.tick(edit self) {
-  if @driver is :demo(elapsed) { @follow_tour(elapsed) }
+  if @mode is :demo(elapsed) { @follow_tour(elapsed) }
   @battery.tick(@rate)
+  if @mode is :pit_stop(elapsed) { @judge_pit_stop(elapsed + 1) }
   if @ticks % ticks_per_reading == 0 { @readings = @readings.next(@battery, @rate) }
   if @ticks % ticks_per_entry == 0 { @history.record(@readings) }
   @ticks += 1
@@ -80,5 +94,20 @@ pub fn Lab.tick(edit self) {
 fn Lab.follow_tour(edit self, elapsed: Size) {
   if not @is_personal and tour.new_design_at(elapsed) is some(design) { @load(design) }
   @rate = tour.rate_at(elapsed)
-  @driver = :demo(elapsed + 1)
+  @mode = :demo(elapsed + 1)
+}
+
+fn Lab.start_pit_stop(edit self) {
+  @empty()
+  @mode = :pit_stop(0)
+  if @rate <= 0 { @rate = @last_pit_rate }
+  @last_pit_rate = @rate
+}
+
+fn Lab.judge_pit_stop(edit self, elapsed: Size) {
+  @mode = :pit_stop(elapsed)
+  outcome = pit_stop.outcome(@battery, elapsed) else return
+  @last_outcome = outcome
+  @best_score = max(@best_score, outcome.score)
+  (@mode, @rate) = (:free_play, 0)
 }

@@ -1,6 +1,7 @@
 import shading { vec2 }
 import ./charger { ticks_per_minute }
 import ./easel { Brush }
+import ./pit_stop { Medal }
 
 fn Lab.run(edit self, minutes: Int) {
   for _ in 0..minutes * ticks_per_minute { @tick() }
@@ -27,12 +28,63 @@ test "the demo never replaces an electrode that somebody drew or chose" {
   lab.obey([each(:draw(:press(Brush { tool: :grain, size: 3 }, vec2(40, 40))), :load(:powder))])
   theirs = copy lab.easel.sketch
   lab.run(67)
-  expect lab.driver is :demo(_) and lab.easel.sketch == theirs
+  expect lab.mode is :demo(_) and lab.easel.sketch == theirs
 }
 
 test "setting the rate ends the demo" {
   var lab = Lab()
   lab.obey([:set_rate(15)])
   lab.run(9)
-  expect lab.rate == 15 and lab.driver == :person
+  expect lab.rate == 15 and lab.mode == :free_play
+}
+
+fn Lab.pit_stop_at(edit self, rate: Rate) -> Outcome {
+  @obey([:set_rate(rate), :start_pit_stop])
+  while @mode is :pit_stop(_) { @tick() }
+  @last_outcome else panic("A stop that ends has an outcome.")
+}
+
+fn lab_with(design: Design) -> Lab {
+  var lab = Lab()
+  lab.obey([:load(design)])
+  lab
+}
+
+// A slab that's cut into thin fingers with the thinnest channel.
+fn fine_comb(pitch: Int) -> Lab {
+  var lab = lab_with(:slab)
+  for row in pitch / 2..80 by pitch {
+    press = Gesture.press(Brush { tool: :channel, size: 1 }, vec2(124, F32(row)))
+    lab.obey([:draw(press), :draw(:drag(vec2(3, F32(row)))), :draw(:lift)])
+  }
+
+  lab
+}
+
+test "a clean pit stop lasts ten minutes, and a hasty one ends when metal plates" {
+  var lab = lab_with(:mixed)
+  clean = lab.pit_stop_at(30)
+  expect clean.ticks == 600 and not clean.has_plated and lab.rate == 0
+
+  // Ten minutes at 3C is half a charge, and each cell holds a tenth of a million units.
+  expect (clean.score - lab.battery.graphite_cells() / 20).abs() <= 2
+
+  hasty = lab.pit_stop_at(80)
+  expect hasty.has_plated and hasty.ticks < 200 and hasty.score < clean.score
+  expect lab.best_score == clean.score
+}
+
+test "each medal can be won, but not by the way that wins the one before" {
+  var mixed = lab_with(:mixed), powder = lab_with(:powder), drawn = fine_comb(8)
+  expect Medal.bronze.score <= mixed.pit_stop_at(30).score < Medal.silver.score
+  expect Medal.silver.score <= powder.pit_stop_at(45).score < Medal.gold.score
+  expect Medal.gold.score <= drawn.pit_stop_at(50).score
+}
+
+test "changing the battery calls a pit stop off" {
+  var lab = lab_with(:mixed)
+  lab.obey([:start_pit_stop])
+  lab.run(1)
+  lab.obey([each(:empty, :load(:powder))])
+  expect lab.mode == :free_play and lab.last_outcome is none and lab.battery.in_graphite() == 0
 }

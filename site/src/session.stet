@@ -4,7 +4,8 @@ import gpu
 import graphics
 import ./charger { Rate }
 import ./history { History }
-import ./lab { Command, Lab }
+import ./lab { Command, Lab, Mode }
+import ./pit_stop { Outcome }
 import ./readings { Readings }
 import ./picture/scene { Scene }
 
@@ -15,7 +16,9 @@ const most_ticks_per_frame = 4.25
 
 pub var has_gpu: Bool? = none
 pub var rate: Rate = 0
-pub var is_demo = true
+pub var mode: Mode = :demo(0)
+pub var last_outcome: Outcome? = none
+pub var best_score = 0
 pub var can_undo = false
 pub var latest = Readings {}
 pub var past = History()
@@ -27,7 +30,9 @@ pub fn send(command: Command) { @commands.push(command) }
 // Gives the views what they show.
 fn publish(lab: Lab) {
   @rate = lab.rate
-  @is_demo = lab.driver is :demo(_)
+  @mode = lab.mode
+  @last_outcome = lab.last_outcome
+  @best_score = lab.best_score
   @can_undo = lab.easel.can_undo()
   @latest = lab.readings
   if @past != lab.history { @past = lab.history }

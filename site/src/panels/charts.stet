@@ -46,7 +46,12 @@ view Chart(
     <div class="plot">
       <small>{top}</small>
       <small style.top="{zero}%">"0"</small>
-      <svg viewBox="0 0 {chart_width} {chart_height}" preserveAspectRatio="none" role="img" aria-label={title}>
+      <svg
+        viewBox="0 0 {chart_width} {chart_height}"
+        preserveAspectRatio="none"
+        role="img"
+        aria-label={title}
+      >
         <line x1="0" x2={chart_width} y1="0" y2="0"/>
         <line x1="0" x2={chart_width} y1={zero} y2={zero}/>
         <polygon points={between(apparent, real)}/>

@@ -42,7 +42,7 @@ pub view Dial() {
       <input
         type="checkbox"
         role="switch"
-        checked={session.is_demo}
+        checked={session.mode is :demo(_)}
         on.change={session.send(if checked { :start_demo } else { :set_rate(session.rate) })}
       />
       "Let the demo drive"
