@@ -3,9 +3,11 @@ import browser
 import gpu
 import graphics
 import ./charger { Rate }
+import ./grid { Spot }
 import ./history { History }
 import ./lab { Command, Lab, Mode }
 import ./pit_stop { Outcome }
+import ./probe
 import ./readings { Readings }
 import ./picture/scene { Scene }
 
@@ -22,10 +24,14 @@ pub var best_score = 0
 pub var can_undo = false
 pub var latest = Readings {}
 pub var past = History()
+pub var under_probe = ""
+var probed: Spot? = none
 var screen: HTMLCanvasElement? = none
 var commands: List<Command> = []
 
 pub fn send(command: Command) { @commands.push(command) }
+
+pub fn probe_at(spot: Spot?) { @probed = spot }
 
 // Gives the views what they show.
 fn publish(lab: Lab) {
@@ -35,6 +41,7 @@ fn publish(lab: Lab) {
   @best_score = lab.best_score
   @can_undo = lab.easel.can_undo()
   @latest = lab.readings
+  @under_probe = @probed.map(spot => probe.describe(lab.battery, spot)) else ""
   if @past != lab.history { @past = lab.history }
 }
 

@@ -39,3 +39,15 @@ figcaption > span { position: absolute; white-space: nowrap; }
   box-shadow: 0 0 0 1px #0008;
   pointer-events: none;
 }
+
+.cursor span {
+  position: absolute;
+  bottom: calc(100% + 0.35rem);
+  left: 50%;
+  translate: -50%;
+  padding: 0.1rem 0.5rem;
+  border-radius: 0.4rem;
+  background: #0a0e16dd;
+  font-size: 0.85rem;
+  white-space: nowrap;
+}

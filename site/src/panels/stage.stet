@@ -26,6 +26,7 @@ pub view Stage() {
   fn move(event: PointerEvent) {
     at = place_of(event)
     @hover = if is_drawable(at) and not event.touch { at } else { none }
+    session.probe_at(sketch.spot_under(at))
     if @drawing_pointer == event.id { session.send(:draw(:drag(at))) }
   }
 
@@ -45,7 +46,7 @@ pub view Stage() {
       on.pointercancel={lift(event)}
       on.pointerleave={@hover = none}
     />
-    if @hover is some(at) { <Cursor at={at} brush={toolbar.brush}/> }
+    if @hover is some(at) { <Cursor at={at} brush={toolbar.brush} note={session.under_probe}/> }
     <Meter current={session.latest.current}/>
     if session.has_gpu == false {
       <p class="no-gpu">"The picture needs a browser with WebGPU."</p>
@@ -61,7 +62,7 @@ pub view Stage() {
 // A stroke may start in the separator, since that's where a channel has to lead.
 fn is_drawable(at: Vec2) -> Bool { sketch.spot_under(at) is not none }
 
-view Cursor(at: Vec2, brush: Brush) {
+view Cursor(at: Vec2, brush: Brush, note: Str) {
   // The picture is as wide as the stage, so a length of 100cqw spans the camera.
   corner = (at - layout.camera.top_left) * 100 / layout.camera.size.x
   width = brush.radius() * 200 / layout.camera.size.x
@@ -71,7 +72,7 @@ view Cursor(at: Vec2, brush: Brush) {
     style.left="{corner.x}cqw"
     style.top="{corner.y}cqw"
     style.width="{width}cqw"
-  ></div>
+  ><span>{note}</span></div>
 }
 
 // This sits on the wire, and shows the current that really flows.

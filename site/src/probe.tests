@@ -1,0 +1,15 @@
+import shading { vec2 }
+import ./designs { Design }
+
+test "the probe tells skin from core, and open liquid from sealed" {
+  var shape = Design.slab.sketch()
+  shape.cut_channel(vec2(30, 40), vec2(30, 40), 3)
+  var battery = Battery(shape)
+  expect describe(battery, grid.spot_at(118, 40)) == "Skin: 0% full"
+  expect describe(battery, grid.spot_at(124, 40)) == "Liquid: 100% of its usual lithium"
+
+  for _ in 0..120 { battery.tick(80) }
+  expect describe(battery, grid.spot_at(118, 40)).ends_with("% full, plated")
+  expect describe(battery, grid.spot_at(60, 40)) == "Inside: 0% full"
+  expect describe(battery, grid.spot_at(30, 40)) == "Sealed pore: cut a channel to it"
+}
