@@ -3,7 +3,7 @@
 @palette { color: #ffbe32; gray: cool }
 
 :root {
-  --font-size: 14px;
+  --font-size: 0.875rem;
   --backdrop: #0a0e16;
   --panel: #111824;
   --rule: #232d3f;
@@ -28,7 +28,7 @@ main {
 }
 
 .bench, aside { display: flex; flex-direction: column; gap: 0.5rem; min-width: 0; }
-aside > section { padding: 0.7rem 0.9rem; border-radius: 0.7rem; background: var(--panel); }
+aside > section { flex-grow: 1; align-content: center; padding: 0.7rem 0.9rem; border-radius: 0.7rem; background: var(--panel); }
 
 h1, h2, p, figure { margin: 0; }
 h1 { font-size: 1.4rem; }
@@ -43,4 +43,14 @@ canvas { display: block; width: 100%; aspect-ratio: 160 / 92; touch-action: none
 @media (max-width: 900px), (max-height: 600px) {
   main { display: flex; flex-direction: column; justify-content: start; gap: 0.5rem; padding: 0.5rem; }
   .bench, aside { display: contents; }
+
+  /* The slider and the gauge have to be in sight of the picture. */
+  .title, .stage { order: -2; }
+  .dial, .gauges { order: -1; }
+  .stage { width: 100%; max-width: calc(80dvh * 160 / 92); margin-inline: auto; }
+}
+
+/* On a larger screen, the panels grow and shrink with the window's height, so that all of them fit. */
+@media (min-width: 901px) and (min-height: 601px) {
+  :root { font-size: clamp(0.85rem, min(2vh, 1.25vw), 1.35rem); }
 }

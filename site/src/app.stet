@@ -34,7 +34,7 @@ view Page() {
     <div class="bench">
       <header class="title">
         <h1>"Inside a Charging Battery"</h1>
-        <p>"A second here is a minute in the battery."</p>
+        <p>"Draw on it, and drag the charging rate. A second here is a minute inside."</p>
       </header>
       <Stage/>
       <Toolbar/>

@@ -248,7 +248,8 @@ test "a pit stop counts down, and then shows its score and its medal" {
   expect tab.has_text(css(".challenge p"), "7:") and tab.count(css(".won")) == 0
   wait(8s)
   expect tab.has_text(css(".challenge p"), "A clean stop, with 334 million stored.")
-  expect tab.texts(css(".challenge li")) == ["★ Bronze 320", "☆ Silver 400", "☆ Gold 550", "Best 334"]
+  expect tab.texts(css(".challenge li"))
+    == ["★ Bronze 320", "☆ Silver 400", "☆ Gold 550", "Best 334"]
 }
 
 test "the brush follows the pointer, and says what's under it" {
@@ -257,16 +258,27 @@ test "the brush follows the pointer, and says what's under it" {
   tab.click("Rest")
   load(tab, "Laser-cut comb")
   tab.type("Size", "5")
-  point_at(tab, 100, 16)
+  point_at(tab, 100, 14)
   wait(100ms)
   expect tab.texts(css(".cursor")) == ["Inside: 0% full"]
 
   // A brush of this size is 18 cells wide.
   (canvas, brush) = (tab.bounding_box(css("canvas")), tab.bounding_box(css(".cursor")))
-  (left, top) = pixel_of(tab, 91, 7)
+  (left, top) = pixel_of(tab, 91, 5)
   expect (brush.x - canvas.x - left).abs() < 2 and (brush.y - canvas.y - top).abs() < 2
 
-  point_at(tab, 100, 24)
+  point_at(tab, 100, 20.5)
   wait(100ms)
   expect tab.has_text(css(".cursor"), "Liquid: ")
+}
+
+test "on a phone, the picture, the gauge and the slider are all in sight" {
+  set_time_limit(2m)
+  tab = open_tab("/")
+  tab.resize(390, 700)
+  expect not tab.overflows_horizontally(css("html"))
+  for part in [css("canvas"), css(".gauges"), css(".dial")] {
+    box = tab.bounding_box(part)
+    expect box.y + box.height < 700
+  }
 }

@@ -26,15 +26,12 @@ pub fn Design.sketch(self) -> Sketch {
 
 fn slab() -> Sketch { Sketch(_ => Mark { depth: 99, tilt: 1.2 }) }
 
-// Channels like these are cut into real electrodes by laser. They widen toward the separator, where
-// they have the most to carry.
+// Channels like these are cut into real electrodes by laser.
 fn comb() -> Sketch {
   var electrode = slab()
-  for row in 8..grid.rows by 16 {
-    for step in 0..12 {
-      from = vec2(F32(7 + step * 10), F32(row))
-      electrode.cut_channel(from, from + vec2(10, 0), 1.1 + F32(step) * 0.1)
-    }
+  for row in 7..grid.rows by 13 {
+    y = F32(row) + 0.5
+    electrode.cut_channel(vec2(6, y), vec2(F32(grid.columns), y), 1.5)
   }
 
   electrode

@@ -29,7 +29,12 @@ var probed: Spot? = none
 var screen: HTMLCanvasElement? = none
 var commands: List<Command> = []
 
-pub fn send(command: Command) { @commands.push(command) }
+pub fn send(command: Command) {
+  @commands.push(command)
+
+  // Otherwise the slider would jump back until the next frame.
+  if command is :set_rate(asked) { @rate = asked }
+}
 
 pub fn probe_at(spot: Spot?) { @probed = spot }
 

@@ -46,7 +46,9 @@ pub view Stage() {
       on.pointercancel={lift(event)}
       on.pointerleave={@hover = none}
     />
-    if @hover is some(at) { <Cursor at={at} brush={toolbar.brush} note={session.under_probe}/> }
+    if @hover is some(at) {
+      <Cursor at={at} brush={toolbar.brush} note={session.under_probe}/>
+    }
     <Meter current={session.latest.current}/>
     if session.has_gpu == false {
       <p class="no-gpu">"The picture needs a browser with WebGPU."</p>
@@ -67,12 +69,9 @@ view Cursor(at: Vec2, brush: Brush, note: Str) {
   corner = (at - layout.camera.top_left) * 100 / layout.camera.size.x
   width = brush.radius() * 200 / layout.camera.size.x
 
-  <div
-    class="cursor"
-    style.left="{corner.x}cqw"
-    style.top="{corner.y}cqw"
-    style.width="{width}cqw"
-  ><span>{note}</span></div>
+  <div class="cursor" style.left="{corner.x}cqw" style.top="{corner.y}cqw" style.width="{width}cqw">
+    <span>{note}</span>
+  </div>
 }
 
 // This sits on the wire, and shows the current that really flows.
