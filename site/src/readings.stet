@@ -38,6 +38,7 @@ pub data Readings {
   has_skin: Bool = true,
   is_at_limit: Bool = false,
   is_plating: Bool = false,
+  is_gauge_steady: Bool = false,
 }
 
 pub fn Readings.next(self, battery: Battery, rate: Rate) -> Readings {
@@ -52,6 +53,7 @@ pub fn Readings.next(self, battery: Battery, rate: Rate) -> Readings {
     has_skin: not battery.network.skin.is_empty(),
     is_at_limit: battery.is_at_limit,
     is_plating: tally.metal > @tally.metal,
+    is_gauge_steady: (gauge - @gauge).abs() < 0.000005,
   }
 }
 
@@ -70,18 +72,15 @@ pub type Situation =
   | slipping
   | rebounding
   | settled
+  | out_of_reach
   | draining
   | spent
 
 pub fn Readings.situation(self) -> Situation {
-  lead = @gauge - @charge
   if not @has_skin { return :no_graphite }
+  if @rate == 0 { return @situation_at_rest() }
   if @rate < 0 {
     return if @is_at_limit { :spent } else { :draining }
-  }
-
-  if @rate == 0 {
-    return if lead > 0.025 { :slipping } else if lead < -0.025 { :rebounding } else { :settled }
   }
 
   if @is_plating { return :plating }
@@ -89,5 +88,11 @@ pub fn Readings.situation(self) -> Situation {
     return if @charge > 0.85 { :topping_off } else { :throttled }
   }
 
-  if lead > 0.25 or @rate > 25 { :rushing } else { :gentle }
+  if @gauge - @charge > 0.25 or @rate > 25 { :rushing } else { :gentle }
+}
+
+fn Readings.situation_at_rest(self) -> Situation {
+  if (@gauge - @charge).abs() <= 0.025 { return :settled }
+  if @is_gauge_steady { return :out_of_reach }
+  if @gauge > @charge { :slipping } else { :rebounding }
 }

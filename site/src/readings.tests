@@ -1,4 +1,5 @@
 import ./designs { Design }
+import ./sketch
 
 // Each situation that a run passes through, and the readings at its end.
 fn story_of(design: Design, stages: [(Rate, Int)]) -> (List<Situation>, Readings) {
@@ -34,3 +35,16 @@ test "small grains fill all the way, and settle" {
 
 expect story_of(:blank, [(60, 1)]).0 == [:no_graphite]
 expect (percent(0.004), percent(0.666), percent(1)) == (0, 67, 100)
+
+test "graphite that the liquid can't reach leaves the gauge wrong for good" {
+  // A thin wall by the separator seals off a block at the back.
+  shape = sketch.Sketch(at => sketch.Mark { depth: if at.x < 20 or at.x > 116 { 1 } else { -1 } })
+  var battery = Battery(shape), readings = Readings {}
+  for tick in 0..900 {
+    rate: Rate = if tick < 200 { 10 } else { 0 }
+    battery.tick(rate)
+    if tick % 6 == 0 { readings = readings.next(battery, rate) }
+  }
+
+  expect readings.situation() == :out_of_reach
+}

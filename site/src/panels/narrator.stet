@@ -2,31 +2,33 @@
 import ../readings { Situation }
 
 table headline(situation: Situation) -> Str {
-  :no_graphite => "There's no graphite yet"
-  :gentle      => "Charging gently"
-  :rushing     => "Only the skins are filling"
-  :plating     => "Metal is plating"
-  :throttled   => "The charger has to slow down"
-  :topping_off => "Nearly full"
-  :slipping    => "The gauge is slipping back"
-  :rebounding  => "The gauge is creeping up"
-  :settled     => "All is still"
-  :draining    => "Running a lamp"
-  :spent       => "The skins are empty"
+  :no_graphite  => "There's no graphite yet"
+  :gentle       => "Charging gently"
+  :rushing      => "Only the skins are filling"
+  :plating      => "Metal is plating"
+  :throttled    => "The charger has to slow down"
+  :topping_off  => "Nearly full"
+  :slipping     => "The gauge is slipping back"
+  :rebounding   => "The gauge is creeping up"
+  :settled      => "All is still"
+  :out_of_reach => "The gauge is still wrong"
+  :draining     => "Running a lamp"
+  :spent        => "The skins are empty"
 }
 
 table explanation(situation: Situation) -> Str {
-  :no_graphite => "Draw some grains, so that the lithium has somewhere to go."
-  :gentle      => "Lithium has time to seep inward, so each grain fills almost as a whole."
-  :rushing     => "Lithium crosses the liquid far faster than it seeps into graphite. The gauge only feels the skins, so it runs ahead."
-  :plating     => "Lithium is arriving faster than the fullest skins can take it, and the rest piles up as silver metal. Try a rest."
-  :throttled   => "The skins are full, though the cores aren't. More can only go in as fast as it seeps inward."
-  :topping_off => "The last of the room is deep in the largest grains, so the current dwindles to a trickle."
-  :slipping    => "Nothing is leaking. Lithium is sinking from the skins into the cores, where the gauge can't feel it."
-  :rebounding  => "Lithium is seeping back out from the cores. That's why a dead phone can wake up again."
-  :settled     => "Skins and cores have evened out, so the gauge is telling the truth."
-  :draining    => "Lithium leaves the skins first, and crosses back to the cathode."
-  :spent       => "The lamp dims, since whatever is left has to seep out from the cores."
+  :no_graphite  => "Draw some grains, so that the lithium has somewhere to go."
+  :gentle       => "Lithium has time to seep inward, so each grain fills almost as a whole."
+  :rushing      => "Lithium crosses the liquid far faster than it seeps into graphite. The gauge only feels the skins, so it runs ahead."
+  :plating      => "The skins are nearly full, which slows the charger. Where lithium still arrives faster than a skin can take it, the excess piles up as silver metal."
+  :throttled    => "The skins are full, though the cores aren't. More can only go in as fast as it seeps inward."
+  :topping_off  => "The last of the room is deep in the largest grains, so the current dwindles to a trickle."
+  :slipping     => "Nothing is leaking. Lithium is sinking from the skins into the cores, where the gauge can't feel it."
+  :rebounding   => "Lithium is seeping back out from the cores. That's why a dead phone can wake up again."
+  :settled      => "Skins and cores have evened out, so the gauge is about right."
+  :out_of_reach => "Some graphite is sealed off or buried too deep for the gauge to feel. Try cutting a channel to it."
+  :draining     => "Lithium leaves the skins first, and crosses back to the cathode."
+  :spent        => "The lamp dims, since whatever is left has to seep out from the cores."
 }
 
 pub view Narrator(situation: Situation) {
