@@ -249,7 +249,7 @@ test "a pit stop counts down, and then shows its score and its medal" {
   wait(8s)
   expect tab.has_text(css(".challenge p"), "A clean stop, with 334 million stored.")
   expect tab.texts(css(".challenge li"))
-    == ["★ Bronze 320", "☆ Silver 400", "☆ Gold 550", "Best 334"]
+    == ["★ Bronze 320", "☆ Silver 400", "☆ Gold 520", "Best 334"]
 }
 
 test "the brush follows the pointer, and says what's under it" {

@@ -102,3 +102,10 @@ test "a channel cut in mid charge opens new skin, and leaves the rest as full as
   expect battery.network.skin.size > skin_before + 100
   expect held.lithium > 0 and battery.lithium.cells[far_corner] == held
 }
+
+test "a drain takes the metal away" {
+  var battery = after(:mixed, 60, 8)
+  expect battery.in_metal() > 10 * capacity
+  battery.run(-30, 15)
+  expect battery.in_metal() == 0
+}

@@ -78,7 +78,7 @@ test "each medal can be won, but not by the way that wins the one before" {
   var mixed = lab_with(:mixed), powder = lab_with(:powder), drawn = fine_comb(8)
   expect Medal.bronze.score <= mixed.pit_stop_at(30).score < Medal.silver.score
   expect Medal.silver.score <= powder.pit_stop_at(45).score < Medal.gold.score
-  expect Medal.gold.score <= drawn.pit_stop_at(50).score
+  expect Medal.gold.score <= drawn.pit_stop_at(45).score
 }
 
 test "changing the battery calls a pit stop off" {

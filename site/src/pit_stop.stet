@@ -24,5 +24,5 @@ pub fn outcome(battery: Battery, ticks: Int) -> Outcome? {
 pub table Medal | label: Str | score: Int {
   bronze        | "Bronze"   | 320
   silver        | "Silver"   | 400
-  gold          | "Gold"     | 550
+  gold          | "Gold"     | 520
 }

@@ -6,8 +6,9 @@ import ./stock { Stock, has_no_new_metal, liquid_level }
 // In each tick, this fraction of the difference between two cells of graphite crosses over.
 const seep_divisor = 64
 
-// Plated metal soaks into the graphite under it by up to this much in a tick.
-const soak_rate = 30
+// In each tick, plated metal can fill this fraction of the room in the graphite under it. So it
+// lingers on a full grain, and soon goes from one that's being drained.
+const soak_divisor = 512
 
 pub const sweeps_per_tick = 4
 
@@ -31,7 +32,8 @@ pub fn seep(edit lithium: Stock, network: Network) {
   }
 
   for spot in 0..cell_count {
-    if lithium.cells[spot].metal > 0 { lithium.absorb_metal(spot, soak_rate) }
+    if lithium.cells[spot].metal == 0 { continue }
+    lithium.absorb_metal(spot, lithium.cells[spot].room() / soak_divisor)
   }
 }
 
