@@ -50,6 +50,7 @@ pub fn Battery.tick(edit self, rate: Rate) {
 
   // Resting a battery or using it never harms it.
   claim if rate <= 0 { has_no_new_metal(old @lithium, @lithium) }
+  claim never panics
 
   drive = charger.drive(@lithium, @network, rate, @graphite_cells(), @charge())
   @is_at_limit = drive.is_at_limit
@@ -101,7 +102,7 @@ fn Battery.wanted(self, drive: Drive, pore: Spot, grain: Spot) -> Int {
 
 // ## Measurements
 
-pub fn Battery.graphite_cells(self) -> Int {
+pub fn Battery.graphite_cells(self) -> grid.CellCount {
   @lithium.cells.count(cell => cell.material == :graphite)
 }
 

@@ -1,6 +1,7 @@
 // The charger. It can't see inside the grains, so it just presses as hard as it takes to drive the
 // current that was asked for, up to a limit. Pressure stands for voltage, and is measured as the
 // amount of lithium at which a cell of skin would push back equally hard.
+import ./grid
 import ./network { Network }
 import ./stock { Stock, capacity, intake_divisor }
 
@@ -30,7 +31,7 @@ pub fn drive(
   lithium: Stock,
   network: Network,
   rate: Rate,
-  graphite_cells: Int,
+  graphite_cells: grid.CellCount,
   charge: F64,
 ) -> Drive {
   claim if rate <= 0 { result.pressure <= capacity }

@@ -7,6 +7,7 @@ pub const columns = electrode_columns + separator_columns
 pub const rows = 80
 pub const cell_count = columns * rows
 
+pub type CellCount = Int where 0 <= it <= cell_count
 pub type Column = Int where 0 <= it < columns
 pub type Row = Int where 0 <= it < rows
 

@@ -71,6 +71,7 @@ pub fn Stock.deliver(edit self, pore: Spot, grain: Spot, wanted: Int) -> Int {
   spec is_surface = before.material == :graphite and old @cells[pore].material == :liquid
 
   claim result == (if is_surface { wanted.clamp(0, old @cells[pore].lithium) } else { 0 })
+  claim @cells[pore].lithium == old @cells[pore].lithium - result
   claim @cells[grain].lithium == before.lithium + min(result, before.intake())
   claim @cells[grain].metal == before.metal + max(result - before.intake(), 0)
   claim every spot in 0..cell_count {

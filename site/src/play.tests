@@ -1,0 +1,80 @@
+// Plays with the lab at random, and checks the world's rules on the running code.
+import shading { Vec2, vec2 }
+import ./charger { Rate }
+import ./designs { Design }
+import ./easel { Brush }
+import ./lab { Command, Lab }
+import ./picture/ions { Swarm }
+import ./picture/whiskers
+import ./stock { Cell }
+
+// A drag can leave the picture on any side.
+fn place(x: u8, y: u8) -> Vec2 { vec2(F32(x) * 0.7 - 20, F32(y) * 0.45 - 15) }
+
+type Move = stroke(Brush, u8, u8, u8, u8) | undo | empty | pit_stop | demo
+
+fn commands_for(move: Move) -> List<Command> {
+  match move {
+    :stroke(brush, x, y, to_x, to_y) => [
+      :draw(:press(brush, place(x, y))),
+      :draw(:drag(place(to_x, to_y))),
+      :draw(:lift),
+    ]
+    :undo => [:draw(:undo)]
+    :empty => [:empty]
+    :pit_stop => [:start_pit_stop]
+    :demo => [:start_demo]
+  }
+}
+
+fn check_rules(before: [Cell], lab: Lab) {
+  var units = lab.battery.lithium.cathode
+  for spot, cell in lab.battery.lithium.cells {
+    units += cell.lithium + cell.metal
+    if cell.material == :liquid { continue }
+    expect cell.lithium <= 100_000
+
+    // A surface can take a sixteenth of its room in a tick.
+    if cell.metal > before[spot].metal {
+      expect lab.battery.arrivals[spot] > (100_000 - before[spot].lithium) / 16
+    }
+  }
+
+  expect units == 1_500_000_000
+  expect 0 <= lab.readings.gauge <= 1 and 0 <= lab.readings.charge <= 1
+}
+
+test "no way of playing breaks the rules" (design: Design, turns: [(Move, Rate); 3]) {
+  set_time_limit(5m)
+  var lab = Lab(), swarm = Swarm(lab.battery)
+  lab.obey([:load(design), :set_rate(80)])
+  for _ in 0..30 { lab.tick() }
+
+  for (move, rate) in turns {
+    lab.obey([Command.set_rate(rate)] + commands_for(move))
+    for _ in 0..8 {
+      before = copy lab.battery.lithium.cells
+      lab.tick()
+      check_rules(before, lab)
+      swarm.follow(lab.battery, F32(lab.readings.current))
+    }
+
+    expect whiskers.all(lab.easel.sketch, lab.battery).all(whisker => whisker.length < 8)
+  }
+}
+
+test "the liquid settles again after the worst that can be done to it" {
+  set_time_limit(2m)
+  var lab = Lab()
+  lab.obey([:load(each(:boulders, :comb, :slab))])
+  for rate in [Rate(80), -40, 80, -40, 80] {
+    lab.obey([:set_rate(rate)])
+    for _ in 0..100 { lab.tick() }
+  }
+
+  lab.obey([:set_rate(0)])
+  for _ in 0..500 { lab.tick() }
+  for pore in lab.battery.network.open_pores {
+    expect 70_000 < lab.battery.lithium.cells[pore].lithium < 90_000
+  }
+}
