@@ -1,58 +1,24 @@
-import shading { vec2 }
-import test_tabs { BrowserTab, TestColor, css, open_blank_tab, open_tab, wait }
+import test_tabs { css, open_tab, wait }
+import ./looking {
+  color_at, colors_along, develop, drag_along, figures, headline, is_blue, is_electron, is_fiber,
+  is_gold, is_gray, is_ion, is_red, is_silver, is_teal, line_end, load, open_with_gpu, pixel_of,
+  point_at,
+}
 import ./picture/layout
 
 with test_tabs
 
-fn open_with_gpu() -> BrowserTab {
-  tab = open_blank_tab()
-  tab.add_gpu()
-  tab.resize(800, 600)
-  tab.set_frame_rate(15)
-  tab.visit("/")
-  tab.set_gpu_drawing(false)
-  tab
-}
+// ## The picture
 
-// The test's GPU is slow, so it only draws when there's something to look at.
-fn develop(tab: BrowserTab) {
-  tab.set_gpu_drawing(true)
-  wait(140ms)
-  tab.set_gpu_drawing(false)
-}
-
-// A place in the battery, in pixels from the canvas's corner.
-fn pixel_of(tab: BrowserTab, x: F32, y: F32) -> (F64, F64) {
-  (box, uv) = (tab.bounding_box(css("canvas")), layout.to_picture(vec2(x, y)))
-  (F64(uv.x) * box.width, F64(uv.y) * box.height)
-}
-
-fn color_at(tab: BrowserTab, x: F32, y: F32) -> TestColor {
-  (across, down) = pixel_of(tab, x, y)
-  tab.color_at(css("canvas"), across, down)
-}
-
-// The colors along a row, a step apart.
-fn colors_along(tab: BrowserTab, y: F32, from: F32, step: F32, count: Size) -> List<TestColor> {
-  List.filled_by(count, k => color_at(tab, from + F32(k) * step, y))
-}
-
-fn is_gray(c: TestColor) -> Bool { 55 < c.g < 120 and (c.r - c.g).abs() < 15 and c.b - c.g < 25 }
-fn is_blue(c: TestColor) -> Bool { c.b > 140 and c.b > c.r + 60 and c.b > c.g + 50 }
-fn is_red(c: TestColor) -> Bool { c.r > 140 and c.r > c.g + 80 and c.g < 100 and c.b < 110 }
-fn is_gold(c: TestColor) -> Bool { c.r > 170 and c.g > 115 and c.r > c.b + 90 }
-fn is_teal(c: TestColor) -> Bool { c.g > c.r + 15 and c.b > c.r + 15 and c.b < c.g + 25 }
-fn is_silver(c: TestColor) -> Bool { c.r > 150 and c.r <= c.g <= c.b < c.r + 30 }
-fn is_ion(c: TestColor) -> Bool { c.g > 150 and c.g > c.r + 20 and c.b > c.r + 15 }
-
-test "the picture has every part of the battery, and gray grains that gain colored skins" {
-  set_time_limit(3m)
+test "the picture has every part of the battery, and its grains fill from the skin inward" {
+  set_time_limit(5m)
   tab = open_with_gpu()
   develop(tab)
   (copper, aluminum) = (color_at(tab, -2, 40), color_at(tab, 151, 40))
   expect copper.r > copper.b + 80
   expect aluminum.r > 120 and aluminum.b > aluminum.r
   expect is_teal(color_at(tab, 120.3, 40))
+  expect colors_along(tab, 50, 121, 0.25, 24).count(is_fiber) >= 3
   expect colors_along(tab, 30, 40, 2, 20).count(is_gray) >= 10
   sheet = color_at(tab, 139, 40)
   expect sheet.b > sheet.r > sheet.g
@@ -63,17 +29,94 @@ test "the picture has every part of the battery, and gray grains that gain color
   row = colors_along(tab, 30, 70, 0.5, 80)
   expect row.any(is_gold) and row.any(is_red) and row.any(is_blue) and row.any(is_gray)
   expect 0 < colors_along(tab, 42, 129, 2, 11).count(is_ion) < beads_before
+  expect colors_along(tab, layout.wire_y, 30, 0.25, 20).any(is_electron)
+
+  // In a rest, the gold skins fade as the gray cores fill, and the wire goes dim.
+  tab.click("Rest")
+  wait(4s)
+  develop(tab)
+  rested = colors_along(tab, 30, 70, 0.5, 80)
+  expect rested.count(is_gold) < row.count(is_gold) and rested.count(is_gray) < row.count(is_gray)
+  expect not colors_along(tab, layout.wire_y, 30, 0.25, 20).any(is_electron)
 }
 
-// The gauge's figure and the true one, in percent.
-fn figures(tab: BrowserTab) -> (Int, Int) {
-  [says, inside] = tab.texts(css(".meter strong"))
-      .filter_map(text => text.replace("%", "").to_int())
-    else panic("two figures")
-  (says, inside)
+test "a grain and a channel appear where they're drawn, and can be undone" {
+  set_time_limit(5m)
+  tab = open_with_gpu()
+  tab.click("Rest")
+  load(tab, "Blank")
+  drag_along(tab, 20, 30, 60)
+  develop(tab)
+  expect is_gray(color_at(tab, 45, 20))
+  expect [(F32(45), F32(60)), (45, 29), (70, 20), (20, 20)].all(
+    ((x, y)) => is_teal(color_at(tab, x, y))
+  )
+
+  tab.press("c")
+  drag_along(tab, 20, 20, 45)
+  develop(tab)
+  expect is_teal(color_at(tab, 40, 20)) and is_gray(color_at(tab, 55, 20))
+
+  tab.click("Undo")
+  develop(tab)
+  expect is_gray(color_at(tab, 40, 20))
 }
 
-fn headline(tab: BrowserTab) -> Text { tab.texts(css(".narrator h2")).join("") }
+test "a pore stays dark until a channel joins it to the separator" {
+  set_time_limit(5m)
+  tab = open_with_gpu()
+  tab.click("Rush")
+  load(tab, "Solid slab")
+  tab.click("Channel")
+  drag_along(tab, 40, 60, 90)
+  wait(1s)
+  develop(tab)
+  expect color_at(tab, 75, 40).g < 35 and is_gray(color_at(tab, 75, 43))
+
+  drag_along(tab, 40, 90, 124)
+  wait(1s)
+  develop(tab)
+  expect is_teal(color_at(tab, 75, 40)) and not is_gray(color_at(tab, 75, 43))
+}
+
+test "the drawing outlasts the GPU" {
+  set_time_limit(5m)
+  tab = open_with_gpu()
+  tab.click("Rest")
+  load(tab, "Blank")
+  drag_along(tab, 60, 30, 60)
+  wait(200ms)
+  tab.lose_gpu(missing_for: 1s)
+  wait(3s)
+  develop(tab)
+  expect is_gray(color_at(tab, 45, 60)) and is_teal(color_at(tab, 45, 20))
+}
+
+test "ions glow in the liquid" {
+  set_time_limit(5m)
+  tab = open_with_gpu()
+  load(tab, "Solid slab")
+  develop(tab)
+  expect colors_along(tab, 30, 120, 0.25, 30).any(is_ion)
+}
+
+test "metal grows out into the liquid in a rush, but not in a gentle charge" {
+  set_time_limit(5m)
+  tab = open_with_gpu()
+  load(tab, "Solid slab")
+  tab.click("Rush")
+  wait(3s)
+  develop(tab)
+  expect List.filled_by(40, k => color_at(tab, 120.3, 20 + F32(k) * 0.4)).count(is_silver) >= 5
+
+  load(tab, "Mixed grains")
+  tab.click("Gentle")
+  wait(3s)
+  develop(tab)
+  expect not List.filled_by(40, k => color_at(tab, 120.3, 20 + F32(k) * 0.4)).any(is_silver)
+}
+
+// ## The panels
 
 test "the gauge runs ahead in a rush, and slips back in a rest" {
   set_time_limit(2m)
@@ -113,105 +156,6 @@ test "the ledger's rows add up to the same total as the lithium moves" {
 
 test "without a GPU, the page says so" {
   expect open_tab("/").is_visible("The picture needs a browser with WebGPU.")
-}
-
-fn point_at(tab: BrowserTab, x: F32, y: F32) {
-  (across, down) = pixel_of(tab, x, y)
-  tab.point_at(css("canvas"), across, down)
-}
-
-fn drag_along(tab: BrowserTab, y: F32, from: F32, to: F32) {
-  point_at(tab, from, y)
-  tab.pointer_down()
-  point_at(tab, to, y)
-  tab.pointer_up()
-}
-
-fn load(tab: BrowserTab, design: Str) {
-  tab.click("Electrodes")
-  tab.click(design)
-}
-
-test "a grain and a channel appear where they're drawn, and can be undone" {
-  set_time_limit(3m)
-  tab = open_with_gpu()
-  tab.click("Rest")
-  load(tab, "Blank")
-  drag_along(tab, 20, 30, 60)
-  develop(tab)
-  expect is_gray(color_at(tab, 45, 20))
-  expect [(F32(45), F32(60)), (45, 29), (70, 20), (20, 20)].all(
-    ((x, y)) => is_teal(color_at(tab, x, y))
-  )
-
-  tab.press("c")
-  drag_along(tab, 20, 20, 45)
-  develop(tab)
-  expect is_teal(color_at(tab, 40, 20)) and is_gray(color_at(tab, 55, 20))
-
-  tab.click("Undo")
-  develop(tab)
-  expect is_gray(color_at(tab, 40, 20))
-}
-
-test "a pore stays dark until a channel joins it to the separator" {
-  set_time_limit(3m)
-  tab = open_with_gpu()
-  tab.click("Rush")
-  load(tab, "Solid slab")
-  tab.click("Channel")
-  drag_along(tab, 40, 60, 90)
-  wait(1s)
-  develop(tab)
-  expect color_at(tab, 75, 40).g < 35 and is_gray(color_at(tab, 75, 43))
-
-  drag_along(tab, 40, 90, 124)
-  wait(1s)
-  develop(tab)
-  expect is_teal(color_at(tab, 75, 40)) and not is_gray(color_at(tab, 75, 43))
-}
-
-test "the drawing outlasts the GPU" {
-  set_time_limit(3m)
-  tab = open_with_gpu()
-  tab.click("Rest")
-  load(tab, "Blank")
-  drag_along(tab, 60, 30, 60)
-  wait(200ms)
-  tab.lose_gpu(missing_for: 1s)
-  wait(3s)
-  develop(tab)
-  expect is_gray(color_at(tab, 45, 60)) and is_teal(color_at(tab, 45, 20))
-}
-
-test "ions glow in the liquid" {
-  set_time_limit(3m)
-  tab = open_with_gpu()
-  load(tab, "Solid slab")
-  develop(tab)
-  expect colors_along(tab, 30, 120, 0.25, 30).any(is_ion)
-}
-
-test "metal grows out into the liquid in a rush, but not in a gentle charge" {
-  set_time_limit(3m)
-  tab = open_with_gpu()
-  load(tab, "Solid slab")
-  tab.click("Rush")
-  wait(3s)
-  develop(tab)
-  expect List.filled_by(40, k => color_at(tab, 120.3, 20 + F32(k) * 0.4)).count(is_silver) >= 5
-
-  load(tab, "Mixed grains")
-  tab.click("Gentle")
-  wait(3s)
-  develop(tab)
-  expect not List.filled_by(40, k => color_at(tab, 120.3, 20 + F32(k) * 0.4)).any(is_silver)
-}
-
-// How far down its chart the newest point of a line is, from 0 to 100.
-fn line_end(tab: BrowserTab, line: Str) -> F64 {
-  points = tab.attribute(css(line), "points") else panic("no points")
-  points.cut_last(',').1?.to_float() else panic("no last point")
 }
 
 test "the charts show the gauge above the true charge, and less current than was asked for" {

@@ -1,0 +1,80 @@
+// Helpers for the tests that open the page, draw on it and look at it.
+import shading { vec2 }
+import test_tabs { BrowserTab, TestColor, css, open_blank_tab, wait }
+import ./picture/layout
+
+pub fn open_with_gpu() -> BrowserTab {
+  tab = open_blank_tab()
+  tab.add_gpu()
+  tab.resize(800, 600)
+  tab.set_frame_rate(15)
+  tab.visit("/")
+  tab.set_gpu_drawing(false)
+  tab
+}
+
+// The test's GPU is slow, so it only draws when there's something to look at.
+pub fn develop(tab: BrowserTab) {
+  tab.set_gpu_drawing(true)
+  wait(140ms)
+  tab.set_gpu_drawing(false)
+}
+
+// A place in the battery, in pixels from the canvas's corner.
+pub fn pixel_of(tab: BrowserTab, x: F32, y: F32) -> (F64, F64) {
+  (box, uv) = (tab.bounding_box(css("canvas")), layout.to_picture(vec2(x, y)))
+  (F64(uv.x) * box.width, F64(uv.y) * box.height)
+}
+
+pub fn color_at(tab: BrowserTab, x: F32, y: F32) -> TestColor {
+  (across, down) = pixel_of(tab, x, y)
+  tab.color_at(css("canvas"), across, down)
+}
+
+// The colors along a row, a step apart.
+pub fn colors_along(tab: BrowserTab, y: F32, from: F32, step: F32, count: Size) -> List<TestColor> {
+  List.filled_by(count, k => color_at(tab, from + F32(k) * step, y))
+}
+
+pub fn is_gray(c: TestColor) -> Bool { 55 < c.g < 120 and (c.r - c.g).abs() < 15 and c.b - c.g < 25 }
+pub fn is_blue(c: TestColor) -> Bool { c.b > 140 and c.b > c.r + 60 and c.b > c.g + 50 }
+pub fn is_red(c: TestColor) -> Bool { c.r > 140 and c.r > c.g + 80 and c.g < 100 and c.b < 110 }
+pub fn is_gold(c: TestColor) -> Bool { c.r > 170 and c.g > 115 and c.r > c.b + 90 }
+pub fn is_teal(c: TestColor) -> Bool { c.g > c.r + 15 and c.b > c.r + 15 and c.b < c.g + 25 }
+pub fn is_silver(c: TestColor) -> Bool { c.r > 150 and c.r <= c.g <= c.b < c.r + 30 }
+pub fn is_fiber(c: TestColor) -> Bool { c.r > 40 and c.g < c.r + 35 }
+pub fn is_electron(c: TestColor) -> Bool { c.r > 235 and c.g > 215 }
+pub fn is_ion(c: TestColor) -> Bool { c.g > 150 and c.g > c.r + 20 and c.b > c.r + 15 }
+
+// The gauge's figure and the true one, in percent.
+pub fn figures(tab: BrowserTab) -> (Int, Int) {
+  [says, inside] = tab.texts(css(".meter strong"))
+      .filter_map(text => text.replace("%", "").to_int())
+    else panic("two figures")
+  (says, inside)
+}
+
+pub fn headline(tab: BrowserTab) -> Text { tab.texts(css(".narrator h2")).join("") }
+
+pub fn point_at(tab: BrowserTab, x: F32, y: F32) {
+  (across, down) = pixel_of(tab, x, y)
+  tab.point_at(css("canvas"), across, down)
+}
+
+pub fn drag_along(tab: BrowserTab, y: F32, from: F32, to: F32) {
+  point_at(tab, from, y)
+  tab.pointer_down()
+  point_at(tab, to, y)
+  tab.pointer_up()
+}
+
+pub fn load(tab: BrowserTab, design: Str) {
+  tab.click("Electrodes")
+  tab.click(design)
+}
+
+// How far down its chart the newest point of a line is, from 0 to 100.
+pub fn line_end(tab: BrowserTab, line: Str) -> F64 {
+  points = tab.attribute(css(line), "points") else panic("no points")
+  points.cut_last(',').1?.to_float() else panic("no last point")
+}
