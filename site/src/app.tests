@@ -71,7 +71,8 @@ test "a pore stays dark until a channel joins it to the separator" {
   drag_along(tab, 40, 60, 90)
   wait(1s)
   develop(tab)
-  expect color_at(tab, 75, 40).g < 35 and is_gray(color_at(tab, 75, 43))
+  sealed = color_at(tab, 75, 40)
+  expect sealed.g < sealed.r < 35 and is_gray(color_at(tab, 75, 43))
 
   drag_along(tab, 40, 90, 124)
   wait(1s)
