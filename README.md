@@ -17,7 +17,7 @@ These are **proved**, for every shape of electrode and every rate:
 
 1. **The count of lithium units never changes.** The cathode, the liquid, the graphite and the metal on it always hold 1,500,000,000 between them, through drawing and erasing too. The four figures that the ledger is given add up to that.
 2. **No cell of graphite holds more than its capacity** of 100,000 units, and no amount is ever negative. Metal lies on top of a cell, and is counted separately.
-3. **Metal only plates when lithium arrives faster than a surface can take it.** A surface can take a sixteenth of its remaining room in a tick. When lithium is delivered, the surface takes all that it can, and exactly the rest plates. Over a whole tick, no cell gains more metal than that excess.
+3. **Metal only plates when lithium arrives faster than a surface can take it.** A surface can take a sixteenth of its remaining room in a tick. When lithium is delivered, the surface takes all that it can, and exactly the rest plates. Over a whole tick, no cell gains more metal than the excess in what's recorded as arriving there. That the record matches what was delivered is only tested.
 4. **Resting, draining and drawing never plate any metal.**
 5. A tick of the battery never panics.
 

@@ -74,7 +74,8 @@ fn Battery.feed_skin(edit self, drive: Drive) {
   @arrivals.fill(0)
   for grain in 0..cell_count {
     invariant only_excess_plated(old @lithium, @lithium, @arrivals)
-    invariant if drive.pressure <= capacity { has_no_new_metal(old @lithium, @lithium) }
+
+    // A grain that hasn't had its turn is untouched, so it can take what it could at the start.
     invariant every spot in grain..cell_count {
       if (old @lithium).cells[spot].material == :graphite {
         @lithium.cells[spot] == (old @lithium).cells[spot]

@@ -109,3 +109,10 @@ test "a drain takes the metal away" {
   battery.run(-30, 15)
   expect battery.in_metal() == 0
 }
+
+test "the recorded arrivals are what the graphite and its metal really gained" {
+  var battery = after(:mixed, 60, 4)
+  before = battery.in_graphite() + battery.in_metal()
+  battery.tick(each(60, 0, -40))
+  expect battery.arrivals.sum() == battery.in_graphite() + battery.in_metal() - before
+}

@@ -36,7 +36,10 @@ pub fn colors_along(tab: BrowserTab, y: F32, from: F32, step: F32, count: Size) 
   List.filled_by(count, k => color_at(tab, from + F32(k) * step, y))
 }
 
-pub fn is_gray(c: TestColor) -> Bool { 55 < c.g < 120 and (c.r - c.g).abs() < 15 and c.b - c.g < 25 }
+pub fn is_gray(c: TestColor) -> Bool {
+  55 < c.g < 120 and (c.r - c.g).abs() < 15 and c.b - c.g < 25
+}
+
 pub fn is_blue(c: TestColor) -> Bool { c.b > 140 and c.b > c.r + 60 and c.b > c.g + 50 }
 pub fn is_red(c: TestColor) -> Bool { c.r > 140 and c.r > c.g + 80 and c.g < 100 and c.b < 110 }
 pub fn is_gold(c: TestColor) -> Bool { c.r > 170 and c.g > 115 and c.r > c.b + 90 }

@@ -16,7 +16,11 @@ pub data Network {
   skin: List<Surface>,
   liquid_links: List<Link>,
   solid_links: List<Link>,
-} where is_open.size == cell_count and feeders.size == cell_count and open_pores.size <= cell_count and skin.size <= cell_count
+}
+  where is_open.size == cell_count
+    and feeders.size == cell_count
+    and open_pores.size <= cell_count
+    and skin.size <= cell_count
 
 pub data Surface { grain: Spot, pore: Spot }
 

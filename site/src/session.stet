@@ -6,10 +6,10 @@ import ./charger { Rate }
 import ./grid { Spot }
 import ./history { History }
 import ./lab { Command, Lab, Mode }
+import ./picture/scene { Scene }
 import ./pit_stop { Outcome }
 import ./probe
 import ./readings { Readings }
-import ./picture/scene { Scene }
 
 const tick_seconds = 1.0 / 60.0
 

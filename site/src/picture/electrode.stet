@@ -55,8 +55,8 @@ fn grain(at: Vec2, here: Sample, pixel_size: F32) -> Rgb {
   layers = sin(wavy_height * 7) * smoothstep(0.45, 0.15, pixel_size)
   flakes = noise(vec2(along * 0.16, wavy_height * 1.3)) - 0.5
 
-  // The grain is lit as if it were a low dome with a rounded rim. It flattens out on top, or a large
-  // one would show a crease where its slopes meet.
+  // The grain is lit as if it were a low dome with a rounded rim. It flattens out on top, or a
+  // large one would show a crease where its slopes meet.
   steepness = exp(-max(here.depth, 0) * 1.7) * 1.5 + smoothstep(9, 2, here.depth) * 0.17
   normal = Vec3.of(here.outward * steepness + across * (flakes * 0.22), 1).normalize_or_zero()
   facing = saturate(normal.dot(toward_light))
