@@ -1,8 +1,8 @@
 import test_tabs { css, open_tab, wait }
 import ./looking {
   color_at, colors_along, develop, drag_along, figures, headline, is_blue, is_electron, is_fiber,
-  is_gold, is_gray, is_ion, is_red, is_silver, is_teal, line_end, load, open_with_gpu, pixel_of,
-  point_at,
+  is_gold, is_gray, is_ion, is_red, is_silver, is_teal, ledger, line_end, load, open_with_gpu,
+  pixel_of, point_at,
 }
 import ./picture/layout
 
@@ -148,11 +148,26 @@ test "the ledger's rows add up to the same total as the lithium moves" {
   tab = open_tab("/")
   tab.click("Rush")
   wait(5s)
-  [graphite, metal, liquid, cathode, total] = tab.texts(css(".ledger dd"))
-      .filter_map(text => text.replace(",", "").to_int())
-    else panic("five figures")
+  [graphite, metal, liquid, cathode, total] = ledger(tab) else panic("five figures")
   expect 0 < metal < liquid < graphite < cathode
   expect graphite + metal + liquid + cathode == total == 1_500_000_000
+}
+
+test "in a rest the ledger's graphite stands still, while the gauge slips" {
+  set_time_limit(2m)
+  tab = open_tab("/")
+  tab.click("Gentle")
+  wait(3s)
+  tab.click("Rest")
+  wait(200ms)
+  (graphite, (says, inside)) = (ledger(tab)[0], figures(tab))
+  for _ in 0..8 {
+    wait(500ms)
+    expect ledger(tab)[..2] == [graphite, 0] and figures(tab).1 == inside
+    expect tab.is_visible("No current")
+  }
+
+  expect graphite > 30_000_000 and figures(tab).0 < says - 2
 }
 
 test "without a GPU, the page says so" {

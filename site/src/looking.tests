@@ -57,6 +57,11 @@ pub fn figures(tab: BrowserTab) -> (Int, Int) {
   (says, inside)
 }
 
+// The units in the graphite, the metal, the liquid and the cathode, and then their total.
+pub fn ledger(tab: BrowserTab) -> List<Int> {
+  tab.texts(css(".ledger dd")).filter_map(text => text.replace(",", "").to_int())
+}
+
 pub fn headline(tab: BrowserTab) -> Text { tab.texts(css(".narrator h2")).join("") }
 
 pub fn point_at(tab: BrowserTab, x: F32, y: F32) {

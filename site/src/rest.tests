@@ -1,0 +1,106 @@
+// What a rest may change, and what it may not. Every battery here starts from empty.
+import shading { Vec2, vec2 }
+import ./battery { Battery }
+import ./charger { Rate, ticks_per_minute }
+import ./designs { Design }
+import ./grid
+import ./readings { percent }
+import ./sketch { Sketch }
+
+fn Battery.run(edit self, rate: Rate, minutes: Int) {
+  for _ in 0..minutes * ticks_per_minute { @tick(rate) }
+}
+
+fn after(design: Design, rate: Rate, minutes: Int) -> Battery {
+  var battery = Battery(design.sketch())
+  battery.run(rate, minutes)
+  battery
+}
+
+// Checks at every tick that no metal plates, and that the graphite gains just what the metal loses.
+fn Battery.rest(edit self, minutes: Int) {
+  var metal = @in_metal()
+  stored = @in_graphite() + metal
+  for _ in 0..minutes * ticks_per_minute {
+    @tick(0)
+    before = replace(edit metal, @in_metal())
+    expect metal <= before
+    expect @in_graphite() + metal == stored
+  }
+}
+
+test "in a long rest after a gentle charge, only the gauge moves" {
+  set_time_limit(5m)
+  var battery = after(:mixed, 10, 20)
+  expect battery.in_metal() == 0 and percent(battery.charge()) == 33 and battery.gauge() > 0.4
+  battery.rest(4 * 60)
+  expect percent(battery.charge()) == 33 and (battery.gauge() - battery.charge()).abs() < 0.02
+}
+
+test "a nearly empty battery gains nothing in a long rest" {
+  set_time_limit(5m)
+  var battery = after(:mixed, 10, 3)
+  expect battery.in_metal() == 0 and 33_350_000 < battery.in_graphite() < 33_450_000
+  battery.rest(4 * 60)
+}
+
+test "in a rest after a rush, the graphite gains exactly the metal that soaks in" {
+  set_time_limit(5m)
+  var battery = after(:mixed, 60, 8)
+  (graphite, metal, gauge) = (battery.in_graphite(), battery.in_metal(), battery.gauge())
+  expect metal > 9_000_000
+  battery.rest(10)
+  expect battery.gauge() < gauge - 0.2
+  battery.rest(110)
+  expect battery.in_metal() == 0 and battery.in_graphite() == graphite + metal
+}
+
+test "in a rest after a drain, the gauge rebounds with no more lithium inside" {
+  set_time_limit(5m)
+  var battery = after(:mixed, 30, 10)
+  battery.run(-40, 5)
+  drained = battery.gauge()
+  battery.rest(4)
+  expect battery.gauge() > drained + 0.03
+  battery.rest(56)
+}
+
+fn add_grain(edit shape: Sketch, at: Vec2) {
+  shape.start_grain()
+  shape.draw_grain(at, at, 9)
+}
+
+// What each cell of graphite holds, in a range of columns.
+fn Battery.graphite_between(self, left: Int, right: Int) -> List<Int> {
+  var amounts = List<Int>()
+  for spot, cell in @lithium.cells {
+    if cell.material == :graphite and left <= grid.column_of(spot) < right {
+      amounts.push(cell.lithium)
+    }
+  }
+
+  amounts
+}
+
+test "a grain that's drawn in a rest fills with exactly what the first one loses" {
+  set_time_limit(5m)
+  var shape = Design.blank.sketch()
+  add_grain(edit shape, vec2(90, 40))
+  var battery = Battery(shape)
+  battery.run(10, 30)
+  in_first = battery.in_graphite()
+  battery.rest(1)
+
+  add_grain(edit shape, vec2(30, 40))
+  battery.reshape(shape)
+  battery.rest(2 * 60)
+  (first, second) = (battery.graphite_between(60, 120), battery.graphite_between(0, 60))
+  expect second.sum() > second.size * 15_000 and second.sum() == in_first - first.sum()
+}
+
+test "a plated slab keeps its lithium in a rest" {
+  set_time_limit(5m)
+  var battery = after(:slab, 80, 10)
+  expect battery.in_metal() > 0
+  battery.rest(60)
+}
