@@ -50,6 +50,9 @@ pub fn Battery.tick(edit self, rate: Rate) {
 
   // Resting a battery or using it never harms it.
   claim if rate <= 0 { has_no_new_metal(old @lithium, @lithium) }
+
+  // A resting battery neither gains nor loses charge.
+  claim if rate == 0 { @lithium.stored() == (old @lithium).stored() }
   claim never panics
 
   drive = charger.drive(@lithium, @network, rate, @graphite_cells(), @charge())

@@ -63,6 +63,30 @@ test "no way of playing breaks the rules" (design: Design, turns: [(Move, Rate);
   }
 }
 
+test "no way of playing leads to a rest that changes the charge" (
+  design: Design,
+  turns: [(Rate, Move); 2],
+) {
+  set_time_limit(5m)
+  var lab = Lab()
+  lab.obey([:load(design), :set_rate(80)])
+  for _ in 0..30 { lab.tick() }
+
+  for (rate, move) in turns {
+    lab.obey([:set_rate(rate)])
+    for _ in 0..8 { lab.tick() }
+
+    lab.obey(commands_for(move) + [Command.set_rate(0)])
+    stored = lab.battery.in_graphite() + lab.battery.in_metal()
+    for _ in 0..8 {
+      before = copy lab.battery.lithium.cells
+      lab.tick()
+      check_rules(before, lab)
+      expect lab.battery.in_graphite() + lab.battery.in_metal() == stored
+    }
+  }
+}
+
 test "the liquid settles again after the worst that can be done to it" {
   set_time_limit(2m)
   var lab = Lab()

@@ -10,10 +10,12 @@ pub fn Tally.total(self) -> Int { @cathode + @liquid + @graphite + @metal }
 
 pub fn Tally.of(lithium: stock.Stock) -> Tally {
   claim result.total() == stock.supply
+  claim result.graphite + result.metal == lithium.stored()
 
   var tally = Tally { cathode: lithium.cathode, liquid: 0, graphite: 0, metal: 0 }
   for spot, cell in lithium.cells {
     invariant tally.total() == lithium.cathode + lithium.cells[..spot].sum(stock.Cell.held)
+    invariant tally.graphite + tally.metal == lithium.cells[..spot].sum(stock.Cell.stored)
 
     match cell.material {
       :liquid => tally.liquid += cell.lithium

@@ -37,11 +37,16 @@ pub fn Cell.intake(self) -> Int {
 
 pub fn Cell.held(self) -> Int { @lithium + @metal }
 
+pub spec fn Cell.stored(self) -> Int { if @material == :graphite { @held() } else { 0 } }
+
 // The other electrode is one well-mixed store, `cathode`.
 pub type Stock { pub readonly cells: List<Cell>, pub readonly cathode: Units }
   where cells.size == cell_count
   // No lithium is ever made or lost.
   claim @cathode + @cells.sum(Cell.held) == supply
+
+// The lithium in the graphite, together with the metal on it.
+pub spec fn Stock.stored(self) -> Int { @cells.sum(Cell.stored) }
 
 pub spec fn has_no_new_metal(before: Stock, after: Stock) -> Bool {
   every spot in 0..cell_count { after.cells[spot].metal <= before.cells[spot].metal }
