@@ -2,6 +2,7 @@
 import ./charger { Drive, Rate }
 import ./grid { Spot, cell_count }
 import ./network { Network }
+import ./shares { Wish, share_out }
 import ./sketch { Sketch }
 import ./stock { Material, Stock, capacity, has_no_new_metal }
 import ./transport { Currents }
@@ -57,8 +58,13 @@ pub fn Battery.tick(edit self, rate: Rate) {
 
   drive = charger.drive(@lithium, @network, rate, @graphite_cells(), @charge())
   @is_at_limit = drive.is_at_limit
-  @feed_skin(drive)
-  @drain_skin(drive)
+  if rate == 0 {
+    @even_out_skin(drive)
+  } else {
+    @feed_skin(drive)
+    @drain_skin(drive)
+  }
+
   transport.seep(edit @lithium, @network)
   @currents.flow(edit @lithium, @network)
 }
@@ -97,6 +103,29 @@ fn Battery.drain_skin(edit self, drive: Drive) {
     (pore, grain) = (surface.pore, surface.grain)
     if @arrivals[grain] > 0 { continue }
     @arrivals[grain] = -@lithium.move(grain, pore, -@wanted(drive, pore, grain))
+  }
+}
+
+// The charger's pressure only balances the skin roughly, which is no good when no current flows at
+// all. So in a rest, the emptier cells take no more than the fuller ones offer, and those then give
+// up exactly what was taken.
+fn Battery.even_out_skin(edit self, drive: Drive) {
+  wanted = @network.skin.map(surface => @wanted(drive, surface.pore, surface.grain))
+  asks: List<Wish> = wanted.map(units => max(units, 0))
+  offers: List<Wish> = wanted.map(units => max(-units, 0))
+  @arrivals.fill(0)
+
+  // A pore that's running short may not have a cell's whole share.
+  var taken = 0
+  for index, share in share_out(offers.sum(), asks) {
+    surface = @network.skin[index]
+    @arrivals[surface.grain] = @lithium.move(surface.pore, surface.grain, share)
+    taken += @arrivals[surface.grain]
+  }
+
+  for index, share in share_out(taken, offers) {
+    surface = @network.skin[index]
+    @arrivals[surface.grain] -= @lithium.move(surface.grain, surface.pore, share)
   }
 }
 
