@@ -16,6 +16,7 @@ pub type Battery {
   pub readonly arrivals: List<Int> = List.filled(cell_count, 0),
   pub readonly is_at_limit: Bool = false,
 } where arrivals.size == cell_count
+  claim @network.fits(@lithium.cells)
 
 // An empty battery, whose graphite has this shape.
 pub fn Battery.new(shape: Sketch) -> Battery {
@@ -110,22 +111,61 @@ fn Battery.drain_skin(edit self, drive: Drive) {
 // all. So in a rest, the emptier cells take no more than the fuller ones offer, and those then give
 // up exactly what was taken.
 fn Battery.even_out_skin(edit self, drive: Drive) {
-  wanted = @network.skin.map(surface => @wanted(drive, surface.pore, surface.grain))
-  asks: List<Wish> = wanted.map(units => max(units, 0))
-  offers: List<Wish> = wanted.map(units => max(-units, 0))
-  @arrivals.fill(0)
+  proved require drive.pressure <= capacity
+  claim @lithium.stored() == (old @lithium).stored()
+  claim has_no_new_metal(old @lithium, @lithium)
 
-  // A pore that's running short may not have a cell's whole share.
+  var asks = List<Wish>(), offers = List<Wish>()
+  for index, surface in @network.skin {
+    invariant asks.size == index and offers.size == index
+    invariant every i in 0..index { offers[i] <= @in_skin(i) }
+
+    wanted = @wanted(drive, surface.pore, surface.grain)
+    asks.push(max(wanted, 0))
+    offers.push(max(-wanted, 0))
+  }
+
+  @arrivals.fill(0)
+  taken = @take_from_pores(share_out(offers.sum(), asks))
+  @give_to_pores(share_out(taken, offers))
+}
+
+spec fn Battery.in_skin(self, index: Int) -> Int {
+  @lithium.cells[@network.skin[index].grain].lithium
+}
+
+// Each cell of skin takes its share, unless its pore runs short. Returns how much they all took.
+fn Battery.take_from_pores(edit self, shares: [Wish]) -> Int {
+  proved require shares.size == @network.skin.size
+  claim 0 <= result <= shares.sum() and @lithium.stored() == (old @lithium).stored() + result
+  claim every i in 0..shares.size { @in_skin(i) >= (old self).in_skin(i) }
+  claim has_no_new_metal(old @lithium, @lithium)
+
   var taken = 0
-  for index, share in share_out(offers.sum(), asks) {
-    surface = @network.skin[index]
-    @arrivals[surface.grain] = @lithium.move(surface.pore, surface.grain, share)
+  for index, surface in @network.skin {
+    invariant 0 <= taken <= shares[..index].sum()
+    invariant @lithium.stored() == (old @lithium).stored() + taken
+    invariant every i in 0..shares.size { @in_skin(i) >= (old self).in_skin(i) }
+
+    @arrivals[surface.grain] = @lithium.move(surface.pore, surface.grain, shares[index])
     taken += @arrivals[surface.grain]
   }
 
-  for index, share in share_out(taken, offers) {
-    surface = @network.skin[index]
-    @arrivals[surface.grain] -= @lithium.move(surface.grain, surface.pore, share)
+  taken
+}
+
+fn Battery.give_to_pores(edit self, shares: [Wish]) {
+  proved require shares.size == @network.skin.size
+  proved require every i in 0..shares.size { shares[i] <= @in_skin(i) }
+  claim @lithium.stored() == (old @lithium).stored() - shares.sum()
+  claim has_no_new_metal(old @lithium, @lithium)
+
+  for index, surface in @network.skin {
+    invariant @lithium.stored() == (old @lithium).stored() - shares[..index].sum()
+    invariant every i in index..shares.size { shares[i] <= @in_skin(i) }
+
+    if shares[index] == 0 { continue }
+    @arrivals[surface.grain] = -@lithium.move(surface.grain, surface.pore, shares[index])
   }
 }
 

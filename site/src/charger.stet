@@ -60,6 +60,7 @@ fn pressure_limit(charge: F64) -> Int {
 // pore that's running short passes on less of the pressure.
 pub fn Drive.wanted(self, in_pore: stock.Units, in_skin: stock.Units) -> Int {
   claim result <= max(@pressure - in_skin, 0) / intake_divisor
+  claim result >= -in_skin
 
   reaching = (F64(@pressure) * supply_from(in_pore) / @best_supply).to_int_clamped(0, @pressure)
   (reaching - in_skin) / intake_divisor

@@ -8,11 +8,13 @@ pub data Link { from: Spot, to: Spot }
 pub fn Link.is_sideways(self) -> Bool { @to == @from + 1 }
 
 // A pore is open if liquid joins it to the separator. A cell of graphite is skin if it touches an
-// open pore, and `feeders` then says which one it trades with.
+// open pore, and `feeders` then says which one it trades with. `inlets` are the pores that touch
+// the cathode.
 pub data Network {
   is_open: List<Bool>,
   feeders: List<Spot?>,
   open_pores: List<Spot>,
+  inlets: List<Spot>,
   skin: List<Surface>,
   liquid_links: List<Link>,
   solid_links: List<Link>,
@@ -26,6 +28,7 @@ pub data Surface { grain: Spot, pore: Spot }
 
 pub fn Network.new(cells: [Cell]) -> Network {
   require cells.size == cell_count
+  claim result.fits(cells)
 
   is_open = flood(cells)
   feeders = List.filled_by(cell_count, spot => {
@@ -38,9 +41,24 @@ pub fn Network.new(cells: [Cell]) -> Network {
     if feeders[spot] is some(pore) { skin.push(Surface { grain: spot, pore }) }
   }
 
+  inlets = open_pores.filter(spot => grid.column_of(spot) == grid.columns - 1)
   liquid_links = links_among(spot => is_open[spot])
   solid_links = links_among(spot => cells[spot].material == :graphite)
-  Network { is_open, feeders, open_pores, skin, liquid_links, solid_links }
+  Network { is_open, feeders, open_pores, inlets, skin, liquid_links, solid_links }
+}
+
+// Links join cells of one material, and each cell of skin is listed once, with a pore of liquid.
+pub spec fn Network.fits(self, cells: [Cell]) -> Bool {
+  cells.size == cell_count
+    and (every spot in @inlets { cells[spot].material == :liquid })
+    and (every link in @liquid_links { cells[link.from].material == cells[link.to].material })
+    and (every link in @solid_links { cells[link.from].material == cells[link.to].material })
+    and (every surface in @skin {
+      cells[surface.grain].material == :graphite and cells[surface.pore].material == :liquid
+    })
+    and every later in 0..@skin.size {
+      every earlier in 0..later { @skin[earlier].grain < @skin[later].grain }
+    }
 }
 
 fn open_neighbor(spot: Spot, is_open: [Bool]) -> Spot? {
@@ -53,6 +71,12 @@ fn open_neighbor(spot: Spot, is_open: [Bool]) -> Spot? {
 
 // Finds the liquid that can be reached from the cathode's side.
 fn flood(cells: [Cell]) -> List<Bool> {
+  proved require cells.size == cell_count
+  claim result.size == cell_count
+  claim every spot in 0..cell_count {
+    if result[spot] { cells[spot].material == :liquid }
+  }
+
   var is_open = List.filled(cell_count, false)
   var frontier: List<Spot> = List.filled_by(grid.rows, row => grid.spot_at(grid.columns - 1, row))
   while frontier.pop() is some(spot) {

@@ -37,7 +37,9 @@ pub fn Cell.intake(self) -> Int {
 
 pub fn Cell.held(self) -> Int { @lithium + @metal }
 
-pub spec fn Cell.stored(self) -> Int { if @material == :graphite { @held() } else { 0 } }
+pub spec fn Cell.stored(self) -> Int {
+  if @material == :graphite { @held() } else { 0 }
+}
 
 // The other electrode is one well-mixed store, `cathode`.
 pub type Stock { pub readonly cells: List<Cell>, pub readonly cathode: Units }
@@ -52,6 +54,10 @@ pub spec fn has_no_new_metal(before: Stock, after: Stock) -> Bool {
   every spot in 0..cell_count { after.cells[spot].metal <= before.cells[spot].metal }
 }
 
+pub spec fn has_same_shape(before: Stock, after: Stock) -> Bool {
+  every spot in 0..cell_count { after.cells[spot].material == before.cells[spot].material }
+}
+
 // Every cell is dry, and all the lithium is in the cathode.
 pub fn Stock.new() -> Stock {
   Stock { cells: List.filled(cell_count, Cell { material: :liquid }), cathode: supply }
@@ -61,6 +67,10 @@ pub fn Stock.new() -> Stock {
 pub fn Stock.move(edit self, from: Spot, to: Spot, wanted: Int) -> Int {
   claim result == wanted.clamp(0, min(old @cells[from].lithium, old @cells[to].room()))
   claim if from != to { @cells[to].lithium == old @cells[to].lithium + result }
+  claim if from != to and @cells[to].material == :liquid {
+    result == wanted.clamp(0, old @cells[from].lithium)
+  }
+
   claim has_no_new_metal(old self, self)
 
   moved = wanted.clamp(0, min(@cells[from].lithium, @cells[to].room()))

@@ -1,7 +1,7 @@
 // How lithium spreads: quickly through the liquid, and slowly through the graphite.
 import ./grid { Spot, cell_count }
 import ./network { Link, Network }
-import ./stock { Stock, has_no_new_metal, liquid_level }
+import ./stock { Stock, has_no_new_metal, has_same_shape, liquid_level }
 
 // In each tick, this fraction of the difference between two cells of graphite crosses over.
 const seep_divisor = 64
@@ -25,7 +25,9 @@ pub type Currents { pub readonly flows: List<Flow> } where flows.size == cell_co
 pub fn Currents.new() -> Currents { Currents { flows: List.filled(cell_count, Flow {}) } }
 
 pub fn seep(edit lithium: Stock, network: Network) {
+  proved require network.fits(lithium.cells)
   claim has_no_new_metal(old lithium, lithium)
+  claim has_same_shape(old lithium, lithium) and lithium.stored() == (old lithium).stored()
 
   for link in network.solid_links {
     _ = shift(edit lithium, link, difference(lithium, link) / seep_divisor)
@@ -38,14 +40,13 @@ pub fn seep(edit lithium: Stock, network: Network) {
 }
 
 pub fn Currents.flow(edit self, edit lithium: Stock, network: Network) {
+  proved require network.fits(lithium.cells)
   claim has_no_new_metal(old lithium, lithium)
+  claim has_same_shape(old lithium, lithium) and lithium.stored() == (old lithium).stored()
 
   top_up = shortfall(lithium, network) / (grid.rows * sweeps_per_tick)
   for _ in 0..sweeps_per_tick {
-    for row in 0..grid.rows {
-      lithium.trade_with_cathode(grid.spot_at(grid.columns - 1, row), top_up)
-    }
-
+    for inlet in network.inlets { lithium.trade_with_cathode(inlet, top_up) }
     @steer(lithium, network)
     @carry(edit lithium, network)
   }
@@ -63,7 +64,9 @@ fn Currents.steer(edit self, lithium: Stock, network: Network) {
 }
 
 fn Currents.carry(edit self, edit lithium: Stock, network: Network) {
+  proved require network.fits(lithium.cells)
   claim has_no_new_metal(old lithium, lithium)
+  claim has_same_shape(old lithium, lithium) and lithium.stored() == (old lithium).stored()
 
   for link in network.liquid_links {
     wanted = @across(link).to_int_clamped(-liquid_level, liquid_level)
