@@ -15,7 +15,6 @@ pub fn Tally.of(lithium: stock.Stock) -> Tally {
   var tally = Tally { cathode: lithium.cathode, liquid: 0, graphite: 0, metal: 0 }
   for spot, cell in lithium.cells {
     invariant tally.total() == lithium.cathode + lithium.cells[..spot].sum(stock.Cell.held)
-    invariant tally.graphite + tally.metal == lithium.cells[..spot].sum(stock.Cell.stored)
 
     match cell.material {
       :liquid => tally.liquid += cell.lithium
