@@ -88,3 +88,17 @@ test "changing the battery calls a pit stop off" {
   lab.obey([each(:empty, :load(:powder))])
   expect lab.mode == :free_play and lab.last_outcome is none and lab.battery.in_graphite() == 0
 }
+
+fn Lab.stored_in_ledger(self) -> Int { @readings.tally.graphite + @readings.tally.metal }
+
+test "the ledger stops as soon as Rest is pressed, though that's between two readings" {
+  var lab = lab_with(:mixed)
+  lab.obey([:set_rate(10)])
+  for _ in 0..10 { lab.tick() }
+
+  lab.obey([:set_rate(0)])
+  lab.tick()
+  at_first = lab.stored_in_ledger()
+  lab.run(1)
+  expect lab.stored_in_ledger() == at_first
+}
