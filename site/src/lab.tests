@@ -102,3 +102,20 @@ test "the ledger stops as soon as Rest is pressed, though that's between two rea
   lab.run(1)
   expect lab.stored_in_ledger() == at_first
 }
+
+test "however and whenever a rest begins, the ledger shows what's stored all through it" {
+  set_time_limit(2m)
+  var lab = lab_with(:mixed)
+  lab.obey([:set_rate(80)])
+  for _ in 0..10 + each(0..ticks_per_reading) { lab.tick() }
+
+  lab.obey([each(:set_rate(0), :start_demo, :start_pit_stop)])
+  lab.tick()
+  while lab.rate != 0 { lab.tick() }
+
+  stored = lab.battery.in_graphite() + lab.battery.in_metal()
+  for _ in 0..2 * ticks_per_reading {
+    expect lab.stored_in_ledger() == stored
+    lab.tick()
+  }
+}
