@@ -86,7 +86,13 @@ pub fn Lab.tick(edit self) {
   if @mode is :demo(elapsed) { @follow_tour(elapsed) }
   @battery.tick(@rate)
   if @mode is :pit_stop(elapsed) { @judge_pit_stop(elapsed + 1) }
-  if @ticks % ticks_per_reading == 0 { @readings = @readings.next(@battery, @rate) }
+
+  // A rest is read at once, or the last of the charge would seem to arrive during it.
+  has_just_stopped = @rate == 0 and @readings.rate != 0
+  if has_just_stopped or @ticks % ticks_per_reading == 0 {
+    @readings = @readings.next(@battery, @rate)
+  }
+
   if @ticks % ticks_per_entry == 0 { @history.record(@readings) }
   @ticks += 1
 }
