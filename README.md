@@ -19,14 +19,16 @@ These are **proved**, for every shape of electrode and every rate:
 2. **No cell of graphite holds more than its capacity** of 100,000 units, and no amount is ever negative. Metal lies on top of a cell, and is counted separately.
 3. **Metal only plates when lithium arrives faster than a surface can take it.** A surface can take a sixteenth of its remaining room in a tick. When lithium is delivered, the surface takes all that it can, and exactly the rest plates. Over a whole tick, no cell gains more metal than the excess in what's recorded as arriving there. That the record matches what was delivered is only tested.
 4. **Resting, draining and drawing never plate any metal.**
-5. A tick of the battery never panics.
+5. **A resting battery neither gains nor loses charge.** No tick at a rate of zero changes Graphite plus Plated metal, by even one unit. So the graphite's figure only rises by what soaks in from the metal. Liquid and Cathode may still trade as the liquid settles. Drawing, emptying or changing the electrode can change the sum, which then holds at its new value.
+6. A tick of the battery never panics.
 
-The first two are claims on the types in stock.stet, so they also cover code that's added later. The others are claims on the functions in stock.stet and battery.stet.
+The first two are claims on the types in stock.stet, so they also cover code that's added later. The others are claims on the functions in stock.stet and battery.stet, and readings.stet ties the sums to the ledger's figures.
 
 The proofs don't say that any lithium moves, or where to. These are only **tested**:
 
 - Which pores are open, and which cells are skin.
-- The battery charges at the rate that's asked for until its skins fill. A rush fills the skins first and plates near the separator, and 1C fills the mixed grains without plating. The gauge falls in a rest, and rebounds after a drain. The liquid settles after abuse.
+- The battery charges at the rate that's asked for until its skins fill. A rush fills the skins first and plates near the separator, and 1C fills the mixed grains without plating. The liquid settles after abuse.
+- In a rest, gold fades inward, metal soaks in, and fuller grains pass lithium to emptier ones through the open pores. The gauge falls after a charge, and rebounds after a drain. The lab does nothing to a resting battery but tick it, and the ledger is up to date from the rest's first tick.
 - Drawing, undo, the demo, the pit stop, the captions, the charts and the figures on the page.
 - The picture. Tests open it on a software GPU, and look for each color of graphite, open and sealed pores, ions, whiskers, the separator, the cathode's beads, the foils and the wire's electrons. It hasn't been run on a real GPU.
 
@@ -38,6 +40,6 @@ Erasing graphite sends its lithium back to the cathode, and new graphite starts 
 
 ## The code
 
-It's all in site/src. Start with battery.stet, which runs one tick: charger.stet decides how hard to press, transport.stet spreads the lithium along the routes in network.stet, and every unit moves through stock.stet. lab.stet adds the drawing, the demo and the pit stop, and session.stet runs it. picture/ has the shaders, and panels/ has the rest of the page.
+It's all in site/src. Start with battery.stet, which runs one tick: charger.stet decides how hard to press, shares.stet keeps a rest's trades exact, transport.stet spreads the lithium along the routes in network.stet, and every unit moves through stock.stet. lab.stet adds the drawing, the demo and the pit stop, and session.stet runs it. picture/ has the shaders, and panels/ has the rest of the page.
 
 The page uses Stet's look, icons, menus, tooltips, shortcuts and undo. It leaves out extra/data_table, since the ledger is the key to a bar and has nothing to sort or filter, and extra/zoomable, since dragging on the picture draws.

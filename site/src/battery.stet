@@ -130,6 +130,7 @@ fn Battery.even_out_skin(edit self, drive: Drive) {
   @give_to_pores(share_out(taken, offers))
 }
 
+// The lithium in one cell of skin, by its place in the network's list.
 spec fn Battery.in_skin(self, index: Int) -> Int {
   @lithium.cells[@network.skin[index].grain].lithium
 }

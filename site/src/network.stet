@@ -47,7 +47,8 @@ pub fn Network.new(cells: [Cell]) -> Network {
   Network { is_open, feeders, open_pores, inlets, skin, liquid_links, solid_links }
 }
 
-// Links join cells of one material, and each cell of skin is listed once, with a pore of liquid.
+// Inlets are liquid, and links join cells of one material. Each cell of skin is graphite, has a
+// pore of liquid, and is listed once.
 pub spec fn Network.fits(self, cells: [Cell]) -> Bool {
   cells.size == cell_count
     and (every spot in @inlets { cells[spot].material == :liquid })
