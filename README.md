@@ -28,7 +28,7 @@ The proofs don't say that any lithium moves, or where to. These are only **teste
 
 - Which pores are open, and which cells are skin.
 - The battery charges at the rate that's asked for until its skins fill. A rush fills the skins first and plates near the separator, and 1C fills the mixed grains without plating. The liquid settles after abuse.
-- In a rest, gold fades inward, metal soaks in, and fuller grains pass lithium to emptier ones through the open pores. The gauge falls after a charge, and rebounds after a drain. The lab does nothing to a resting battery but tick it, and the ledger is up to date from the rest's first tick.
+- In a rest, gold fades inward, metal soaks in, and fuller grains pass lithium to emptier ones through the open pores. The gauge falls after a charge, and rebounds after a drain. The ledger shows the resting sum from the first tick, whether the rest begins by hand, in the demo or after a pit stop.
 - Drawing, undo, the demo, the pit stop, the captions, the charts and the figures on the page.
 - The picture. Tests open it on a software GPU, and look for each color of graphite, open and sealed pores, ions, whiskers, the separator, the cathode's beads, the foils and the wire's electrons. It hasn't been run on a real GPU.
 
