@@ -18,6 +18,11 @@ pub fn spot_at(column: Column, row: Row) -> Spot { row * columns + column }
 pub fn column_of(spot: Spot) -> Column { spot % columns }
 pub fn row_of(spot: Spot) -> Row { spot / columns }
 
+// Two cells touch if they share a side. A corner isn't enough, and the rows don't wrap around.
+pub spec fn are_touching(a: Spot, b: Spot) -> Bool {
+  (a % columns - b % columns).abs() + (a / columns - b / columns).abs() == 1
+}
+
 // The steps to the right and down that lead to each of a cell's neighbors.
 pub const sides = [(1, 0), (0, 1), (0, -1), (-1, 0)]
 

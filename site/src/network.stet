@@ -1,28 +1,55 @@
 // The routes that lithium can take through an electrode. They only change when its shape does.
-import ./grid { Spot, cell_count }
-import ./stock { Cell }
+import ./grid { Spot, are_touching, cell_count }
+import ./stock { Cell, Material }
 
 // Two cells that share a side. `to` is on the right of `from`, or below it.
-pub data Link { from: Spot, to: Spot }
+pub type Link { pub readonly from: Spot, pub readonly to: Spot }
+  claim are_touching(@from, @to) and @from < @to
 
 pub fn Link.is_sideways(self) -> Bool { @to == @from + 1 }
 
 // A pore is open if liquid joins it to the separator. A cell of graphite is skin if it touches an
 // open pore, and `feeders` then says which one it trades with. `inlets` are the pores that touch
-// the cathode.
-pub data Network {
-  is_open: List<Bool>,
-  feeders: List<Spot?>,
-  open_pores: List<Spot>,
-  inlets: List<Spot>,
-  skin: List<Surface>,
-  liquid_links: List<Link>,
-  solid_links: List<Link>,
+// the cathode. `shape` has the materials that all of this was worked out for.
+pub type Network {
+  pub readonly shape: ProofOnly<List<Material>>,
+  pub readonly is_open: List<Bool>,
+  pub readonly feeders: List<Spot?>,
+  pub readonly open_pores: List<Spot>,
+  pub readonly inlets: List<Spot>,
+  pub readonly skin: List<Surface>,
+  pub readonly liquid_links: List<Link>,
+  pub readonly solid_links: List<Link>,
 }
   where is_open.size == cell_count
     and feeders.size == cell_count
     and open_pores.size <= cell_count
     and skin.size <= cell_count
+  claim @shape.size == cell_count
+  claim every spot in 0..cell_count {
+    if @is_open[spot] { @shape[spot] == :liquid }
+  }
+  // Only graphite is fed, and only by an open pore that touches it.
+  claim every grain in 0..cell_count {
+    if @feeders[grain] is some(pore) {
+      @shape[grain] == :graphite and @is_open[pore] and are_touching(grain, pore)
+    }
+  }
+  // All the graphite that touches an open pore is fed.
+  claim every grain in 0..cell_count {
+    if @shape[grain] == :graphite and @feeders[grain] is none { is_out_of_reach(grain, @is_open) }
+  }
+  // `skin` lists cells that are fed, and none of them twice.
+  claim every surface in @skin { @feeders[surface.grain] == surface.pore }
+  claim every later in 0..@skin.size {
+    every earlier in 0..later { @skin[earlier].grain < @skin[later].grain }
+  }
+  claim every spot in @inlets { @is_open[spot] and spot % grid.columns == grid.columns - 1 }
+  // No link leads into a sealed pore, or crosses a grain's surface.
+  claim every link in @liquid_links { @is_open[link.from] and @is_open[link.to] }
+  claim every link in @solid_links {
+    @shape[link.from] == :graphite and @shape[link.to] == :graphite
+  }
 
 pub data Surface { grain: Spot, pore: Spot }
 
@@ -44,25 +71,26 @@ pub fn Network.new(cells: [Cell]) -> Network {
   inlets = open_pores.filter(spot => grid.column_of(spot) == grid.columns - 1)
   liquid_links = links_among(spot => is_open[spot])
   solid_links = links_among(spot => cells[spot].material == :graphite)
-  Network { is_open, feeders, open_pores, inlets, skin, liquid_links, solid_links }
+  shape: ProofOnly<List<Material>> = proof_only(cells.map(cell => cell.material))
+  Network { shape, is_open, feeders, open_pores, inlets, skin, liquid_links, solid_links }
 }
 
-// Inlets are liquid, and links join cells of one material. Each cell of skin is graphite, has a
-// pore of liquid, and is listed once.
+// These cells have the shape that the network was worked out for.
 pub spec fn Network.fits(self, cells: [Cell]) -> Bool {
-  cells.size == cell_count
-    and (every spot in @inlets { cells[spot].material == :liquid })
-    and (every link in @liquid_links { cells[link.from].material == cells[link.to].material })
-    and (every link in @solid_links { cells[link.from].material == cells[link.to].material })
-    and (every surface in @skin {
-      cells[surface.grain].material == :graphite and cells[surface.pore].material == :liquid
-    })
-    and every later in 0..@skin.size {
-      every earlier in 0..later { @skin[earlier].grain < @skin[later].grain }
-    }
+  cells.size == cell_count and every spot in 0..cell_count { cells[spot].material == @shape[spot] }
+}
+
+spec fn is_out_of_reach(spot: Spot, is_open: [Bool]) -> Bool {
+  every pore in 0..cell_count {
+    if are_touching(spot, pore) { not is_open[pore] }
+  }
 }
 
 fn open_neighbor(spot: Spot, is_open: [Bool]) -> Spot? {
+  proved require is_open.size == cell_count
+  claim if result is some(pore) { is_open[pore] and are_touching(spot, pore) }
+  claim if result is none { is_out_of_reach(spot, is_open) }
+
   for (right, down) in grid.sides {
     if grid.neighbor(spot, right, down) is some(next) and is_open[next] { return next }
   }

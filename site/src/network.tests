@@ -20,3 +20,15 @@ test "no link wraps around from the end of one row to the start of the next" {
   network = Network(stock_with((_, _) => false).cells)
   expect network.liquid_links.size == 2 * cell_count - grid.rows - grid.columns
 }
+
+test "a cell that meets an open pore only at a corner isn't skin" {
+  network = Network(stock_with((x, y) => x < 60 and (x, y) != (59, 40)).cells)
+  expect network.feeders[grid.spot_at(58, 40)] == grid.spot_at(59, 40)
+  expect network.feeders[grid.spot_at(58, each(39, 41))] is none
+}
+
+test "a sealed pore feeds none of the graphite around it" {
+  network = Network(stock_with((x, y) => x < 60 and (x, y) != (30, 40)).cells)
+  expect network.skin.size == grid.rows
+  expect network.skin.all(surface => surface.pore == surface.grain + 1)
+}
