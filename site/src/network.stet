@@ -2,6 +2,8 @@
 import ./grid { Spot, are_touching, cell_count }
 import ./stock { Cell, Material }
 
+part proofs/network
+
 // Two cells that share a side. `to` is on the right of `from`, or below it.
 pub type Link { pub readonly from: Spot, pub readonly to: Spot }
   claim are_touching(@from, @to) and @from < @to
@@ -26,9 +28,12 @@ pub type Network {
     and open_pores.size <= cell_count
     and skin.size <= cell_count
   claim @shape.size == cell_count
+  // The open pores are exactly those that a path of liquid joins to the cathode.
+  claim every spot in 0..cell_count { @is_open[spot] == is_joined(spot, @shape) }
   claim every spot in 0..cell_count {
     if @is_open[spot] { @shape[spot] == :liquid }
   }
+  claim every spot in 0..cell_count { @open_pores.has(spot) == @is_open[spot] }
   // Only graphite is fed, and only by an open pore that touches it.
   claim every grain in 0..cell_count {
     if @feeders[grain] is some(pore) {
@@ -39,7 +44,10 @@ pub type Network {
   claim every grain in 0..cell_count {
     if @shape[grain] == :graphite and @feeders[grain] is none { is_out_of_reach(grain, @is_open) }
   }
-  // `skin` lists cells that are fed, and none of them twice.
+  // `skin` lists all the cells that are fed, and none of them twice.
+  claim every grain in 0..cell_count {
+    if @feeders[grain] is not none { @skin.any(surface => surface.grain == grain) }
+  }
   claim every surface in @skin { @feeders[surface.grain] == surface.pore }
   claim every later in 0..@skin.size {
     every earlier in 0..later { @skin[earlier].grain < @skin[later].grain }
@@ -71,13 +79,31 @@ pub fn Network.new(cells: [Cell]) -> Network {
   inlets = open_pores.filter(spot => grid.column_of(spot) == grid.columns - 1)
   liquid_links = links_among(spot => is_open[spot])
   solid_links = links_among(spot => cells[spot].material == :graphite)
-  shape: ProofOnly<List<Material>> = proof_only(cells.map(cell => cell.material))
+  shape: ProofOnly<List<Material>> = proof_only(shape_of(cells))
   Network { shape, is_open, feeders, open_pores, inlets, skin, liquid_links, solid_links }
 }
 
 // These cells have the shape that the network was worked out for.
 pub spec fn Network.fits(self, cells: [Cell]) -> Bool {
   cells.size == cell_count and every spot in 0..cell_count { cells[spot].material == @shape[spot] }
+}
+
+spec fn shape_of(cells: [Cell]) -> [Material] { cells.map(cell => cell.material) }
+
+// A cell is joined to the cathode if some number of steps through the liquid leads there.
+pub spec fn is_joined(spot: Spot, shape: [Material]) -> Bool {
+  opaque
+
+  any steps: Steps { is_within(steps.count, spot, shape) }
+}
+
+spec data Steps { count: Int }
+
+spec fn is_within(steps: Int, spot: Spot, shape: [Material]) -> Bool {
+  if steps < 0 or shape.get(spot) != :liquid { return false }
+  spot % grid.columns == grid.columns - 1 or any next in 0..cell_count {
+    are_touching(spot, next) and is_within(steps - 1, next, shape)
+  }
 }
 
 spec fn is_out_of_reach(spot: Spot, is_open: [Bool]) -> Bool {
@@ -106,17 +132,51 @@ fn flood(cells: [Cell]) -> List<Bool> {
     if result[spot] { cells[spot].material == :liquid }
   }
 
+  claim every spot in 0..cell_count { result[spot] == is_joined(spot, shape_of(cells)) }
+
+  spec shape = shape_of(cells)
+  proof inlets_are_joined(shape)
+
   var is_open = List.filled(cell_count, false)
   var frontier: List<Spot> = List.filled_by(grid.rows, row => grid.spot_at(grid.columns - 1, row))
-  while frontier.pop() is some(spot) {
-    if is_open[spot] or cells[spot].material != :liquid { continue }
-    is_open[spot] = true
-    for (right, down) in grid.sides {
-      if grid.neighbor(spot, right, down) is some(next) { frontier.push(next) }
-    }
+  prove every spot in 0..cell_count {
+    if spot % grid.columns == grid.columns - 1 { frontier[spot / grid.columns] == spot }
   }
 
+  while frontier.pop() is some(spot) {
+    invariant every found in 0..cell_count {
+      if is_open[found] { is_joined(found, shape) }
+    }
+
+    invariant every next in frontier {
+      if shape[next] == :liquid { is_joined(next, shape) }
+    }
+
+    invariant misses_nothing(is_open, frontier, shape)
+
+    if is_open[spot] or cells[spot].material != :liquid { continue }
+    prove every next in 0..cell_count {
+      if are_touching(spot, next) and shape[next] == :liquid { is_joined(next, shape) }
+    } by {
+      neighbor_is_joined(spot, next, shape)
+    }
+
+    is_open[spot] = true
+    push_neighbors(edit frontier, spot)
+  }
+
+  proof joined_is_open(is_open, shape)
   is_open
+}
+
+fn push_neighbors(edit spots: List<Spot>, spot: Spot) {
+  claim every next in 0..cell_count {
+    spots.has(next) == ((old spots).has(next) or are_touching(spot, next))
+  }
+
+  for (right, down) in grid.sides {
+    if grid.neighbor(spot, right, down) is some(next) { spots.push(next) }
+  }
 }
 
 fn links_among(is_member: fn(Spot) -> Bool) -> List<Link> {
