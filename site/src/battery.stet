@@ -50,6 +50,11 @@ pub fn Battery.tick(edit self, rate: Rate) {
   // plates than the excess.
   claim only_excess_plated(old @lithium, @lithium, @arrivals)
 
+  // Metal only plates on skin, and a sealed pore has no part in anything.
+  claim only_skin_plated(old @lithium, @lithium, old @network)
+  claim @network.keeps_sealed(old @lithium, @lithium)
+  claim identical(@network, old @network)
+
   // Resting a battery or using it never harms it.
   claim if rate <= 0 { has_no_new_metal(old @lithium, @lithium) }
 
@@ -77,13 +82,33 @@ spec fn only_excess_plated(before: Stock, after: Stock, arrivals: [Int]) -> Bool
   }
 }
 
+// A cell that gains metal touches an open pore, which held enough both to give the surface all that
+// it could take and to make that metal. This doesn't rely on `arrivals`.
+spec fn only_skin_plated(before: Stock, after: Stock, network: Network) -> Bool {
+  every grain in 0..cell_count {
+    gained = after.cells[grain].metal - before.cells[grain].metal
+    gained <= 0
+      or network.feeders[grain] is some(pore)
+        and network.is_open[pore]
+        and grid.are_touching(grain, pore)
+        and before.cells[grain].intake() + gained <= before.cells[pore].lithium
+  }
+}
+
 fn Battery.feed_skin(edit self, drive: Drive) {
   claim only_excess_plated(old @lithium, @lithium, @arrivals)
+  claim only_skin_plated(old @lithium, @lithium, @network)
+  claim @network.keeps_sealed(old @lithium, @lithium)
   claim if drive.pressure <= capacity { has_no_new_metal(old @lithium, @lithium) }
 
   @arrivals.fill(0)
   for grain in 0..cell_count {
     invariant only_excess_plated(old @lithium, @lithium, @arrivals)
+    invariant every spot in 0..cell_count {
+      if @network.is_open[spot] {
+        @lithium.cells[spot].lithium <= (old @lithium).cells[spot].lithium
+      }
+    }
 
     // A grain that hasn't had its turn is untouched, so it can take what it could at the start.
     invariant every spot in grain..cell_count {
@@ -100,6 +125,10 @@ fn Battery.feed_skin(edit self, drive: Drive) {
 }
 
 fn Battery.drain_skin(edit self, drive: Drive) {
+  claim every spot in 0..cell_count { max(@arrivals[spot], 0) == max((old @arrivals)[spot], 0) }
+  claim has_no_new_metal(old @lithium, @lithium)
+  claim @network.keeps_sealed(old @lithium, @lithium)
+
   for surface in @network.skin {
     (pore, grain) = (surface.pore, surface.grain)
     if @arrivals[grain] > 0 { continue }
@@ -114,6 +143,7 @@ fn Battery.even_out_skin(edit self, drive: Drive) {
   proved require drive.pressure <= capacity
   claim @lithium.stored() == (old @lithium).stored()
   claim has_no_new_metal(old @lithium, @lithium)
+  claim @network.keeps_sealed(old @lithium, @lithium)
 
   var asks = List<Wish>(), offers = List<Wish>()
   for index, surface in @network.skin {
@@ -141,6 +171,7 @@ fn Battery.take_from_pores(edit self, shares: [Wish]) -> Int {
   claim 0 <= result <= shares.sum() and @lithium.stored() == (old @lithium).stored() + result
   claim every i in 0..shares.size { @in_skin(i) >= (old self).in_skin(i) }
   claim has_no_new_metal(old @lithium, @lithium)
+  claim @network.keeps_sealed(old @lithium, @lithium)
 
   var taken = 0
   for index, surface in @network.skin {
@@ -160,6 +191,7 @@ fn Battery.give_to_pores(edit self, shares: [Wish]) {
   proved require every i in 0..shares.size { shares[i] <= @in_skin(i) }
   claim @lithium.stored() == (old @lithium).stored() - shares.sum()
   claim has_no_new_metal(old @lithium, @lithium)
+  claim @network.keeps_sealed(old @lithium, @lithium)
 
   for index, surface in @network.skin {
     invariant @lithium.stored() == (old @lithium).stored() - shares[..index].sum()

@@ -116,3 +116,21 @@ test "the recorded arrivals are what the graphite and its metal really gained" {
   battery.tick(each(60, 0, -40))
   expect battery.arrivals.sum() == battery.in_graphite() + battery.in_metal() - before
 }
+
+test "a pore that's sealed in mid charge keeps what it held, and the metal around it stops growing" {
+  var shape = Design.slab.sketch()
+  shape.cut_channel(vec2(90, 40), vec2(125, 40), 2)
+  var battery = Battery(shape)
+  battery.run(80, 2)
+
+  shape = Design.slab.sketch()
+  shape.cut_channel(vec2(90, 40), vec2(112, 40), 2)
+  battery.reshape(shape)
+  (pore, wall) = (grid.spot_at(110, 38), grid.spot_at(110, 37))
+  before = copy battery.lithium.cells
+  expect before[pore].lithium != stock.liquid_level and before[wall].metal > 0
+
+  battery.run(each(80, 0, -40), 1)
+  expect battery.lithium.cells[pore] == before[pore]
+  expect battery.lithium.cells[wall].metal < before[wall].metal
+}

@@ -1,6 +1,6 @@
 // The routes that lithium can take through an electrode. They only change when its shape does.
 import ./grid { Spot, are_touching, cell_count }
-import ./stock { Cell, Material }
+import ./stock { Cell, Material, Stock }
 
 part proofs/network
 
@@ -86,6 +86,13 @@ pub fn Network.new(cells: [Cell]) -> Network {
 // These cells have the shape that the network was worked out for.
 pub spec fn Network.fits(self, cells: [Cell]) -> Bool {
   cells.size == cell_count and every spot in 0..cell_count { cells[spot].material == @shape[spot] }
+}
+
+// No lithium has entered a sealed pore, or left one.
+pub spec fn Network.keeps_sealed(self, before: Stock, after: Stock) -> Bool {
+  every spot in 0..cell_count {
+    if @shape[spot] == :liquid and not @is_open[spot] { after.cells[spot] == before.cells[spot] }
+  }
 }
 
 spec fn shape_of(cells: [Cell]) -> [Material] { cells.map(cell => cell.material) }

@@ -28,6 +28,7 @@ pub fn seep(edit lithium: Stock, network: Network) {
   proved require network.fits(lithium.cells)
   claim has_no_new_metal(old lithium, lithium)
   claim has_same_shape(old lithium, lithium) and lithium.stored() == (old lithium).stored()
+  claim network.keeps_sealed(old lithium, lithium)
 
   for link in network.solid_links {
     _ = shift(edit lithium, link, difference(lithium, link) / seep_divisor)
@@ -43,6 +44,7 @@ pub fn Currents.flow(edit self, edit lithium: Stock, network: Network) {
   proved require network.fits(lithium.cells)
   claim has_no_new_metal(old lithium, lithium)
   claim has_same_shape(old lithium, lithium) and lithium.stored() == (old lithium).stored()
+  claim network.keeps_sealed(old lithium, lithium)
 
   top_up = shortfall(lithium, network) / (grid.rows * sweeps_per_tick)
   for _ in 0..sweeps_per_tick {
@@ -67,6 +69,7 @@ fn Currents.carry(edit self, edit lithium: Stock, network: Network) {
   proved require network.fits(lithium.cells)
   claim has_no_new_metal(old lithium, lithium)
   claim has_same_shape(old lithium, lithium) and lithium.stored() == (old lithium).stored()
+  claim network.keeps_sealed(old lithium, lithium)
 
   for link in network.liquid_links {
     wanted = @across(link).to_int_clamped(-liquid_level, liquid_level)
