@@ -5,6 +5,7 @@ import ./network { Network }
 import ./shares { Wish, share_out }
 import ./sketch { Sketch }
 import ./stock { Material, Stock, capacity, has_no_new_metal }
+import ./surfaces { only_excess_plated, only_skin_plated }
 import ./transport { Currents }
 
 // `arrivals` says how much lithium reached each cell's surface in the last tick. It's negative
@@ -73,26 +74,6 @@ pub fn Battery.tick(edit self, rate: Rate) {
 
   transport.seep(edit @lithium, @network)
   @currents.flow(edit @lithium, @network)
-}
-
-spec fn only_excess_plated(before: Stock, after: Stock, arrivals: [Int]) -> Bool {
-  every spot in 0..cell_count {
-    after.cells[spot].metal - before.cells[spot].metal
-      <= max(arrivals[spot] - before.cells[spot].intake(), 0)
-  }
-}
-
-// A cell that gains metal touches an open pore, which held enough both to give the surface all that
-// it could take and to make that metal. This doesn't rely on `arrivals`.
-spec fn only_skin_plated(before: Stock, after: Stock, network: Network) -> Bool {
-  every grain in 0..cell_count {
-    gained = after.cells[grain].metal - before.cells[grain].metal
-    gained <= 0
-      or network.feeders[grain] is some(pore)
-        and network.is_open[pore]
-        and grid.are_touching(grain, pore)
-        and before.cells[grain].intake() + gained <= before.cells[pore].lithium
-  }
 }
 
 fn Battery.feed_skin(edit self, drive: Drive) {
