@@ -5,7 +5,7 @@ import ./network { Network }
 import ./shares { Wish, share_out }
 import ./sketch { Sketch }
 import ./stock { Material, Stock, capacity, has_no_new_metal }
-import ./surfaces { only_excess_plated, only_skin_plated }
+import ./surfaces { is_traded, only_excess_plated, only_skin_plated }
 import ./transport { Currents }
 
 // `arrivals` says how much lithium reached each cell's surface in the last tick. It's negative
@@ -51,6 +51,14 @@ pub fn Battery.tick(edit self, rate: Rate) {
   // plates than the excess.
   claim only_excess_plated(old @lithium, @lithium, @arrivals)
 
+  // The record of arrivals is true of every cell. Make just the trades that it lists, let the
+  // lithium spread, and you have the battery as it is now.
+  claim any midway: Stock {
+    is_traded(old @lithium, midway, @network, @arrivals)
+      and @network.fits(midway.cells)
+      and @lithium == after_spreading(midway, old @currents, @network)
+  }
+
   // Metal only plates on skin, and a sealed pore has no part in anything.
   claim only_skin_plated(old @lithium, @lithium, old @network)
   claim @network.keeps_sealed(old @lithium, @lithium)
@@ -72,11 +80,28 @@ pub fn Battery.tick(edit self, rate: Rate) {
     @drain_skin(drive)
   }
 
+  prove is_traded(old @lithium, @lithium, @network, @arrivals)
   transport.seep(edit @lithium, @network)
   @currents.flow(edit @lithium, @network)
 }
 
+// What spreading alone makes of the lithium. It's for claims, which can't edit anything.
+fn after_spreading(take lithium: Stock, take currents: Currents, network: Network) -> Stock {
+  proved require network.fits(lithium.cells)
+
+  transport.seep(edit lithium, network)
+  currents.flow(edit lithium, network)
+  lithium
+}
+
+// The record of arrivals accounts for all that has changed since `start`.
+spec fn Battery.has_traded_from(self, start: Stock) -> Bool {
+  is_traded(start, @lithium, @network, @arrivals)
+}
+
 fn Battery.feed_skin(edit self, drive: Drive) {
+  claim @has_traded_from(old @lithium)
+  claim every spot in 0..cell_count { @arrivals[spot] >= 0 }
   claim only_excess_plated(old @lithium, @lithium, @arrivals)
   claim only_skin_plated(old @lithium, @lithium, @network)
   claim @network.keeps_sealed(old @lithium, @lithium)
@@ -84,7 +109,8 @@ fn Battery.feed_skin(edit self, drive: Drive) {
 
   @arrivals.fill(0)
   for grain in 0..cell_count {
-    invariant only_excess_plated(old @lithium, @lithium, @arrivals)
+    invariant @has_traded_from(old @lithium)
+    invariant every spot in grain..cell_count { @arrivals[spot] == 0 }
     invariant every spot in 0..cell_count {
       if @network.is_open[spot] {
         @lithium.cells[spot].lithium <= (old @lithium).cells[spot].lithium
@@ -106,11 +132,22 @@ fn Battery.feed_skin(edit self, drive: Drive) {
 }
 
 fn Battery.drain_skin(edit self, drive: Drive) {
+  proved require every spot in 0..cell_count { @arrivals[spot] >= 0 }
+  claim every start: Stock {
+    if (old self).has_traded_from(start) { @has_traded_from(start) }
+  }
+
   claim every spot in 0..cell_count { max(@arrivals[spot], 0) == max((old @arrivals)[spot], 0) }
   claim has_no_new_metal(old @lithium, @lithium)
   claim @network.keeps_sealed(old @lithium, @lithium)
 
-  for surface in @network.skin {
+  for index, surface in @network.skin {
+    invariant every start: Stock {
+      if (old self).has_traded_from(start) { @has_traded_from(start) }
+    }
+
+    invariant every i in index..@network.skin.size { @arrived_at(i) >= 0 }
+
     (pore, grain) = (surface.pore, surface.grain)
     if @arrivals[grain] > 0 { continue }
     @arrivals[grain] = -@lithium.move(grain, pore, -@wanted(drive, pore, grain))
@@ -122,6 +159,7 @@ fn Battery.drain_skin(edit self, drive: Drive) {
 // up exactly what was taken.
 fn Battery.even_out_skin(edit self, drive: Drive) {
   proved require drive.pressure <= capacity
+  claim @has_traded_from(old @lithium)
   claim @lithium.stored() == (old @lithium).stored()
   claim has_no_new_metal(old @lithium, @lithium)
   claim @network.keeps_sealed(old @lithium, @lithium)
@@ -130,6 +168,9 @@ fn Battery.even_out_skin(edit self, drive: Drive) {
   for index, surface in @network.skin {
     invariant asks.size == index and offers.size == index
     invariant every i in 0..index { offers[i] <= @in_skin(i) }
+    invariant every i in 0..index {
+      asks[i] <= @intake_at(i) and (asks[i] == 0 or offers[i] == 0)
+    }
 
     wanted = @wanted(drive, surface.pore, surface.grain)
     asks.push(max(wanted, 0))
@@ -146,9 +187,19 @@ spec fn Battery.in_skin(self, index: Int) -> Int {
   @lithium.cells[@network.skin[index].grain].lithium
 }
 
+spec fn Battery.intake_at(self, index: Int) -> Int {
+  @lithium.cells[@network.skin[index].grain].intake()
+}
+
+spec fn Battery.arrived_at(self, index: Int) -> Int { @arrivals[@network.skin[index].grain] }
+
 // Each cell of skin takes its share, unless its pore runs short. Returns how much they all took.
 fn Battery.take_from_pores(edit self, shares: [Wish]) -> Int {
   proved require shares.size == @network.skin.size
+  proved require every i in 0..shares.size { shares[i] <= @intake_at(i) }
+  proved require every spot in 0..cell_count { @arrivals[spot] == 0 }
+  claim @has_traded_from(old @lithium)
+  claim every i in 0..shares.size { 0 <= @arrived_at(i) <= shares[i] }
   claim 0 <= result <= shares.sum() and @lithium.stored() == (old @lithium).stored() + result
   claim every i in 0..shares.size { @in_skin(i) >= (old self).in_skin(i) }
   claim has_no_new_metal(old @lithium, @lithium)
@@ -156,6 +207,9 @@ fn Battery.take_from_pores(edit self, shares: [Wish]) -> Int {
 
   var taken = 0
   for index, surface in @network.skin {
+    invariant @has_traded_from(old @lithium)
+    invariant every i in 0..shares.size { 0 <= @arrived_at(i) <= shares[i] }
+    invariant every i in index..shares.size { @arrived_at(i) == 0 }
     invariant 0 <= taken <= shares[..index].sum()
     invariant @lithium.stored() == (old @lithium).stored() + taken
     invariant every i in 0..shares.size { @in_skin(i) >= (old self).in_skin(i) }
@@ -170,6 +224,11 @@ fn Battery.take_from_pores(edit self, shares: [Wish]) -> Int {
 fn Battery.give_to_pores(edit self, shares: [Wish]) {
   proved require shares.size == @network.skin.size
   proved require every i in 0..shares.size { shares[i] <= @in_skin(i) }
+  proved require every i in 0..shares.size { shares[i] == 0 or @arrived_at(i) == 0 }
+  claim every start: Stock {
+    if (old self).has_traded_from(start) { @has_traded_from(start) }
+  }
+
   claim @lithium.stored() == (old @lithium).stored() - shares.sum()
   claim has_no_new_metal(old @lithium, @lithium)
   claim @network.keeps_sealed(old @lithium, @lithium)
@@ -177,6 +236,10 @@ fn Battery.give_to_pores(edit self, shares: [Wish]) {
   for index, surface in @network.skin {
     invariant @lithium.stored() == (old @lithium).stored() - shares[..index].sum()
     invariant every i in index..shares.size { shares[i] <= @in_skin(i) }
+    invariant every i in index..shares.size { shares[i] == 0 or @arrived_at(i) == 0 }
+    invariant every start: Stock {
+      if (old self).has_traded_from(start) { @has_traded_from(start) }
+    }
 
     if shares[index] == 0 { continue }
     @arrivals[surface.grain] = -@lithium.move(surface.grain, surface.pore, shares[index])

@@ -1,5 +1,6 @@
 import shading { vec2 }
 import ./designs { Design }
+import ./sketch
 
 fn Battery.run(edit self, rate: Rate, minutes: Int) {
   for _ in 0..minutes * charger.ticks_per_minute { @tick(rate) }
@@ -133,4 +134,43 @@ test "a pore that's sealed in mid charge keeps what it held, and the metal aroun
   battery.run(each(80, 0, -40), 1)
   expect battery.lithium.cells[pore] == before[pore]
   expect battery.lithium.cells[wall].metal < before[wall].metal
+}
+
+test "replaying the recorded arrivals gives every cell what the tick gave it" {
+  var battery = after(:mixed, 60, 4)
+  expect battery.in_metal() > 0
+  var replayed = copy battery.lithium
+  currents = copy battery.currents
+  battery.tick(each(60, 5, 0, -40))
+
+  for grain, arrived in battery.arrivals {
+    if arrived == 0 { continue }
+    pore = battery.network.feeders[grain] else panic("Only skin has arrivals.")
+    expect replayed.deliver(pore, grain, arrived) - replayed.move(grain, pore, -arrived) == arrived
+  }
+
+  expect after_spreading(replayed, currents, battery.network) == battery.lithium
+}
+
+// Nothing seeps out of a grain that's a single cell, so all that it gains has crossed its surface.
+// The slab behind the specks keeps the charger pressing, and gives them somewhere to rest into.
+test "a speck of graphite gains what's recorded for it, and plates only the excess" {
+  shape = Sketch(at => {
+    sketch.Mark { depth: if at.x < 58 or (at.x % 4 < 1 and at.y % 4 < 1) { 1 } else { -1 } }
+  })
+
+  var battery = Battery(shape)
+  battery.run(80, 1)
+  (before, rate) = (copy battery.lithium.cells, each(Rate(80), 0, -40))
+  battery.tick(rate)
+
+  specks = battery.network.skin.map(surface => surface.grain).filter(spot => spot % 128 >= 60)
+  expect specks.size == 300 and specks.any(speck => battery.arrivals[speck] != 0)
+  expect specks.any(speck => battery.lithium.cells[speck].metal > before[speck].metal) == (rate > 0)
+  for speck in specks {
+    (was, now) = (before[speck], battery.lithium.cells[speck])
+    gained = now.lithium + now.metal - was.lithium - was.metal
+    expect gained == battery.arrivals[speck]
+    expect now.metal - was.metal <= max(gained - (100_000 - was.lithium) / 16, 0)
+  }
 }

@@ -1,8 +1,8 @@
 // What may happen at the grains' surfaces in a tick. The battery's claims are written in these
 // words, and none of this runs.
-import ./grid { are_touching, cell_count }
+import ./grid { Spot, are_touching, cell_count, columns }
 import ./network { Network }
-import ./stock { Stock }
+import ./stock { Stock, has_same_shape }
 
 pub spec fn only_excess_plated(before: Stock, after: Stock, arrivals: [Int]) -> Bool {
   every spot in 0..cell_count {
@@ -22,4 +22,36 @@ pub spec fn only_skin_plated(before: Stock, after: Stock, network: Network) -> B
         and are_touching(grain, pore)
         and before.cells[grain].intake() + gained <= before.cells[pore].lithium
   }
+}
+
+// `arrivals` tells the whole story of how `before` became `after`. Each cell of skin gained what's
+// recorded for it, and its own pore lost that. Exactly the excess plated, and nothing else moved.
+pub spec fn is_traded(before: Stock, after: Stock, network: Network, arrivals: [Int]) -> Bool {
+  has_same_shape(before, after)
+    and after.cathode == before.cathode
+    and is_on_skin(arrivals, network)
+    and (every spot in 0..cell_count {
+      after.cells[spot].held() == before.cells[spot].held() + net_inflow(spot, network, arrivals)
+    })
+    and every spot in 0..cell_count {
+      after.cells[spot].metal
+        == before.cells[spot].metal + max(arrivals[spot] - before.cells[spot].intake(), 0)
+    }
+}
+
+pub spec fn is_on_skin(arrivals: [Int], network: Network) -> Bool {
+  every spot in 0..cell_count { arrivals[spot] == 0 or network.feeders[spot] is not none }
+}
+
+// What the record says that a cell gained, less what it passed to the four cells around it.
+pub spec fn net_inflow(spot: Spot, network: Network, arrivals: [Int]) -> Int {
+  arrivals[spot]
+    - passed(spot, spot - 1, network, arrivals)
+    - passed(spot, spot + 1, network, arrivals)
+    - passed(spot, spot - columns, network, arrivals)
+    - passed(spot, spot + columns, network, arrivals)
+}
+
+spec fn passed(pore: Spot, grain: Int, network: Network, arrivals: [Int]) -> Int {
+  if 0 <= grain < cell_count and network.feeders[grain] == pore { arrivals[grain] } else { 0 }
 }
