@@ -4,7 +4,7 @@ import ./grid { Spot, cell_count }
 import ./network { Network }
 import ./shares { Wish, share_out }
 import ./sketch { Sketch }
-import ./stock { Material, Stock, capacity, has_no_new_metal }
+import ./stock { Material, Stock, capacity, has_no_new_metal, is_redrawn }
 import ./surfaces { is_traded, only_excess_plated, only_skin_plated }
 import ./transport { Currents }
 
@@ -21,10 +21,19 @@ pub type Battery {
 
 // An empty battery, whose graphite has this shape.
 pub fn Battery.new(shape: Sketch) -> Battery {
+  claim result.has_shape(shape) and result.lithium.stored() == 0
+  claim every cell in result.lithium.cells { cell.metal == 0 }
+
   var lithium = Stock()
   for spot in 0..cell_count { lithium.renew(spot, material_in(shape, spot)) }
   network = Network(lithium.cells)
   Battery { lithium, network }
+}
+
+pub spec fn Battery.has_shape(self, shape: Sketch) -> Bool {
+  every spot in 0..cell_count {
+    (@lithium.cells[spot].material == :graphite) == shape.is_graphite(spot)
+  }
 }
 
 fn material_in(shape: Sketch, spot: Spot) -> Material {
@@ -34,6 +43,7 @@ fn material_in(shape: Sketch, spot: Spot) -> Material {
 // Follows a change to the sketch. Cells that are still of the same material keep what they hold.
 pub fn Battery.reshape(edit self, shape: Sketch) {
   claim has_no_new_metal(old @lithium, @lithium)
+  claim @has_shape(shape) and is_redrawn(old @lithium, @lithium)
 
   for spot in 0..cell_count {
     material = material_in(shape, spot)

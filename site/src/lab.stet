@@ -6,6 +6,7 @@ import ./easel { Easel, Gesture }
 import ./history { History, ticks_per_entry }
 import ./pit_stop { Outcome }
 import ./readings { Readings }
+import ./stock { has_no_new_metal, is_redrawn }
 import ./tour
 
 // Figures that changed at every tick would be a blur.
@@ -47,9 +48,28 @@ pub fn Lab.new() -> Lab {
 // A quick pointer sends several commands in one frame, and the battery is only rebuilt once for all
 // of them.
 pub fn Lab.obey(edit self, commands: [Command]) {
-  for command in commands { @obey_one(command) }
+  // No command plates any metal.
+  claim has_no_new_metal(old @battery.lithium, @battery.lithium)
+
+  // Choosing a rate moves no lithium, and drawing only affects the cells that it changes.
+  claim if commands.all(only_steers) { identical(@battery, old @battery) }
+  claim if not commands.any(empties) { is_redrawn(old @battery.lithium, @battery.lithium) }
+  claim if commands.any(command => command is :draw(_)) { @battery.has_shape(@easel.sketch) }
+
+  // The rate that was just chosen is the one that runs, even if the demo was driving.
+  claim if commands.last() is some(:set_rate(rate)) { @rate == rate and @mode is not :demo(_) }
+
+  for command in commands {
+    invariant if not commands.any(empties) { identical(@battery, old @battery) }
+
+    @obey_one(command)
+  }
+
   if commands.any(command => command is :draw(_)) { @battery.reshape(@easel.sketch) }
 }
+
+spec fn only_steers(command: Command) -> Bool { command is :set_rate(_) | :start_demo }
+spec fn empties(command: Command) -> Bool { command is :load(_) | :empty | :start_pit_stop }
 
 fn Lab.obey_one(edit self, command: Command) {
   if command is :draw(_) | :load(_) { @is_personal = true }
@@ -82,7 +102,36 @@ fn Lab.empty(edit self) {
   @ticks = 0
 }
 
+// The rate at which the next tick will run.
+spec fn Lab.next_rate(self) -> Rate {
+  if @mode is :demo(elapsed) { tour.rate_at(elapsed) } else { @rate }
+}
+
+// The battery that the next tick will start from. It's a new one if the demo is about to move on.
+fn Lab.next_battery(self) -> Battery {
+  if @mode is :demo(elapsed) and not @is_personal and tour.new_design_at(elapsed) is some(design) {
+    return Battery(design.sketch())
+  }
+
+  @battery
+}
+
 pub fn Lab.tick(edit self) {
+  spec rate = (old self).next_rate()
+
+  // The lab does nothing to its battery but tick it once, so all that's claimed of that holds here.
+  claim identical(@battery, after_tick((old self).next_battery(), rate))
+
+  // Resting and draining plate no metal, and a rest keeps the charge, even in the demo.
+  claim if rate <= 0 { has_no_new_metal(old @battery.lithium, @battery.lithium) }
+  claim if rate == 0 { @battery.lithium.stored() == (old @battery.lithium).stored() }
+
+  // The dial shows the rate that ran, unless a pit stop has just ended and turned it to rest.
+  claim @rate == rate or (old @mode is :pit_stop(_) and @mode == :free_play and @rate == 0)
+
+  // The demo never starts by itself, so a rest lasts until somebody ends it.
+  claim (@mode is :demo(_)) == (old @mode is :demo(_))
+
   if @mode is :demo(elapsed) { @follow_tour(elapsed) }
   @battery.tick(@rate)
   if @mode is :pit_stop(elapsed) { @judge_pit_stop(elapsed + 1) }
@@ -95,6 +144,11 @@ pub fn Lab.tick(edit self) {
 
   if @ticks % ticks_per_entry == 0 { @history.record(@readings) }
   @ticks += 1
+}
+
+fn after_tick(take battery: Battery, rate: Rate) -> Battery {
+  battery.tick(rate)
+  battery
 }
 
 fn Lab.follow_tour(edit self, elapsed: Size) {

@@ -119,3 +119,30 @@ test "however and whenever a rest begins, the ledger shows what's stored all thr
     lab.tick()
   }
 }
+
+fn Lab.stored(self) -> Int { @battery.in_graphite() + @battery.in_metal() }
+
+test "a command that changes no cell leaves a plated battery just as it was" {
+  var lab = lab_with(:mixed)
+  lab.obey([:set_rate(80)])
+  lab.run(3)
+  before = copy lab.battery.lithium
+  lab.obey([each(:set_rate(0), :set_rate(-40), :start_demo, :draw(:lift), :draw(:undo))])
+  expect lab.battery.in_metal() > 0 and lab.battery.lithium == before
+}
+
+test "the demo's rests keep the charge, and nothing plates unless it's charging" {
+  set_time_limit(2m)
+  var lab = Lab(), resting_ticks = 0
+  for _ in 0..67 * ticks_per_minute {
+    (stored, metal) = (lab.stored(), lab.battery.in_metal())
+    lab.tick()
+    if lab.rate <= 0 { expect lab.battery.in_metal() <= metal }
+    if lab.rate == 0 {
+      expect lab.stored() == stored
+      resting_ticks += 1
+    }
+  }
+
+  expect resting_ticks == 17 * ticks_per_minute
+}

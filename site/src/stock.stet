@@ -58,6 +58,17 @@ pub spec fn has_same_shape(before: Stock, after: Stock) -> Bool {
   every spot in 0..cell_count { after.cells[spot].material == before.cells[spot].material }
 }
 
+// A cell that's still of the same material holds what it did, and new graphite is empty.
+pub spec fn is_redrawn(before: Stock, after: Stock) -> Bool {
+  every spot, cell in after.cells {
+    if cell.material == before.cells[spot].material {
+      cell == before.cells[spot]
+    } else {
+      cell.stored() == 0
+    }
+  }
+}
+
 // Every cell is dry, and all the lithium is in the cathode.
 pub fn Stock.new() -> Stock {
   Stock { cells: List.filled(cell_count, Cell { material: :liquid }), cathode: supply }

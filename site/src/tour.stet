@@ -29,6 +29,9 @@ pub fn rate_at(tick: Size) -> Rate {
 
 // The electrode to change to, if a round has just ended.
 pub fn new_design_at(tick: Size) -> Design? {
+  // A new electrode is empty, so it mustn't arrive in a rest.
+  claim if result is not none { rate_at(tick) > 0 }
+
   if tick == 0 or tick % ticks_per_round != 0 { return none }
   electrodes[tick / ticks_per_round % electrodes.size]
 }
