@@ -5,7 +5,7 @@ import ./designs { Design }
 import ./easel { Easel, Gesture }
 import ./history { History, ticks_per_entry }
 import ./pit_stop { Outcome }
-import ./readings { Readings }
+import ./readings { Readings, Tally }
 import ./stock { has_no_new_metal, is_redrawn }
 import ./tour
 
@@ -24,7 +24,7 @@ pub type Command =
 pub type Mode = free_play | demo(Size) | pit_stop(Size)
 
 // Once somebody has drawn an electrode or chosen one, `is_personal` keeps the demo from replacing
-// it.
+// it. `has_run` says that a current has been asked for since the last rest was read.
 pub type Lab {
   pub readonly easel: Easel,
   pub readonly battery: Battery,
@@ -36,7 +36,15 @@ pub type Lab {
   pub readonly best_score: Int = 0,
   last_pit_rate: Rate = pit_stop.usual_rate,
   is_personal: Bool = false,
+  has_run: Bool = false,
   ticks: Int = 0,
+}
+  // The ledger always adds up, and only a current can make it lag behind the charge.
+  claim @readings.tally.adds_up()
+  claim @has_run or @is_ledger_up_to_date()
+
+spec fn Lab.is_ledger_up_to_date(self) -> Bool {
+  @readings.tally.graphite + @readings.tally.metal == @battery.lithium.stored()
 }
 
 pub fn Lab.new() -> Lab {
@@ -65,7 +73,10 @@ pub fn Lab.obey(edit self, commands: [Command]) {
     @obey_one(command)
   }
 
-  if commands.any(command => command is :draw(_)) { @battery.reshape(@easel.sketch) }
+  if commands.any(command => command is :draw(_)) {
+    @battery.reshape(@easel.sketch)
+    @readings.tally = Tally.of(@battery.lithium)
+  }
 }
 
 spec fn only_steers(command: Command) -> Bool { command is :set_rate(_) | :start_demo }
@@ -129,15 +140,20 @@ pub fn Lab.tick(edit self) {
   // The dial shows the rate that ran, unless a pit stop has just ended and turned it to rest.
   claim @rate == rate or (old @mode is :pit_stop(_) and @mode == :free_play and @rate == 0)
 
+  // Whenever the dial is at rest, the ledger shows all that's stored.
+  claim if @rate == 0 { @is_ledger_up_to_date() }
+
   // The demo never starts by itself, so a rest lasts until somebody ends it.
   claim (@mode is :demo(_)) == (old @mode is :demo(_))
 
   if @mode is :demo(elapsed) { @follow_tour(elapsed) }
   @battery.tick(@rate)
+  if @rate != 0 { @has_run = true }
   if @mode is :pit_stop(elapsed) { @judge_pit_stop(elapsed + 1) }
 
   // A rest is read at once, or the last of the charge would seem to arrive during it.
-  has_just_stopped = @rate == 0 and @readings.rate != 0
+  has_just_stopped = @rate == 0 and @has_run
+  if has_just_stopped { @has_run = false }
   if has_just_stopped or @ticks % ticks_per_reading == 0 {
     @readings = @readings.next(@battery, @rate)
   }

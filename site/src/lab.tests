@@ -146,3 +146,28 @@ test "the demo's rests keep the charge, and nothing plates unless it's charging"
 
   expect resting_ticks == 17 * ticks_per_minute
 }
+
+test "a dab of current that falls between two readings doesn't turn up during the next rest" {
+  var lab = lab_with(:mixed)
+  lab.obey([:set_rate(0)])
+  lab.tick()
+  lab.obey([:set_rate(80)])
+  for _ in 0..each(1..ticks_per_reading) { lab.tick() }
+
+  lab.obey([:set_rate(0)])
+  lab.tick()
+  expect lab.stored() > 0 and lab.stored_in_ledger() == lab.stored()
+}
+
+test "after a stroke in a rest, the ledger shows the new sum at once" {
+  var lab = lab_with(:mixed)
+  lab.obey([:set_rate(60)])
+  lab.run(1)
+  lab.obey([:set_rate(0)])
+  lab.tick()
+  before = lab.stored()
+
+  lab.obey([:draw(:press(Brush { tool: :channel, size: 6 }, vec2(100, 40)))])
+  lab.tick()
+  expect lab.stored() < before and lab.stored_in_ledger() == lab.stored()
+}

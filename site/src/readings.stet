@@ -8,9 +8,12 @@ pub data Tally { cathode: Int, liquid: Int, graphite: Int, metal: Int }
 
 pub fn Tally.total(self) -> Int { @cathode + @liquid + @graphite + @metal }
 
+pub spec fn Tally.adds_up(self) -> Bool { @cathode + @liquid + @graphite + @metal == stock.supply }
+
 pub fn Tally.of(lithium: stock.Stock) -> Tally {
-  claim result.total() == stock.supply
+  claim result.adds_up() and result.total() == stock.supply
   claim result.graphite + result.metal == lithium.stored()
+  claim result.cathode == lithium.cathode and result.metal == lithium.cells.sum(cell => cell.metal)
 
   var tally = Tally { cathode: lithium.cathode, liquid: 0, graphite: 0, metal: 0 }
   for spot, cell in lithium.cells {
