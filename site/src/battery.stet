@@ -44,6 +44,8 @@ fn material_in(shape: Sketch, spot: Spot) -> Material {
 pub fn Battery.reshape(edit self, shape: Sketch) {
   claim has_no_new_metal(old @lithium, @lithium)
   claim @has_shape(shape) and is_redrawn(old @lithium, @lithium)
+  claim never panics
+  claim terminates
 
   for spot in 0..cell_count {
     material = material_in(shape, spot)
@@ -80,6 +82,7 @@ pub fn Battery.tick(edit self, rate: Rate) {
   // A resting battery neither gains nor loses charge.
   claim if rate == 0 { @lithium.stored() == (old @lithium).stored() }
   claim never panics
+  claim terminates
 
   drive = charger.drive(@lithium, @network, rate, @graphite_cells(), @charge())
   @is_at_limit = drive.is_at_limit

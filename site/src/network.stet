@@ -151,6 +151,7 @@ fn flood(cells: [Cell]) -> List<Bool> {
   }
 
   while frontier.pop() is some(spot) {
+    decreases (is_open.count(is_found => not is_found), frontier.size)
     invariant every found in 0..cell_count {
       if is_open[found] { is_joined(found, shape) }
     }
