@@ -174,3 +174,34 @@ test "a speck of graphite gains what's recorded for it, and plates only the exce
     expect now.metal - was.metal <= max(gained - (100_000 - was.lithium) / 16, 0)
   }
 }
+
+test "a drain runs at the rate that's asked for while the skins last" {
+  var battery = after(:mixed, 20, 10)
+  battery.run(-20, 1)
+  expect -2.02 < battery.current() < -1.98 and 0.299 < battery.charge() < 0.301
+}
+
+test "plated metal doesn't count as charge" {
+  battery = after(:mixed, 60, 5)
+  in_graphite = battery.charge() * F64(battery.graphite_cells() * capacity)
+  expect battery.in_metal() > capacity and (in_graphite - F64(battery.in_graphite())).abs() < 1
+}
+
+test "a grain that's drawn in a current stops the flows into it and out of it, and no others" {
+  var shape = Design.mixed.sketch(), battery = after(:mixed, 60, 1)
+  before = copy battery.currents.flows
+  shape.start_grain()
+  shape.draw_grain(vec2(90, 20), vec2(100, 60), 8)
+  battery.reshape(shape)
+
+  var kept = List.filled(cell_count, transport.Flow {})
+  for link in battery.network.liquid_links {
+    if link.is_sideways() {
+      kept[link.from].right = before[link.from].right
+    } else {
+      kept[link.from].down = before[link.from].down
+    }
+  }
+
+  expect kept != before and battery.currents.flows == kept
+}

@@ -23,3 +23,12 @@ test "the liquid refills a drained corner from the cathode" {
   for _ in 0..600 { currents.flow(edit lithium, network) }
   expect network.open_pores.all(spot => (lithium.cells[spot].lithium - liquid_level).abs() < 200)
 }
+
+test "a flow out of a pore that runs dry drops to what the pore could give" {
+  var lithium = stock_with((_, _) => false), currents = Currents()
+  network = Network(lithium.cells)
+  lithium.trade_with_cathode(0, 30 - liquid_level)
+  currents.flows[0].right = 500
+  currents.carry(edit lithium, network)
+  expect currents.flows[0].right == 30 and lithium.cells[1].lithium == liquid_level + 30
+}
