@@ -38,3 +38,10 @@ test "the thinnest channel is open to its end at any slant" {
   easel.follow(:drag(vec2(84.5, F32(row) + 0.5)))
   expect Battery(easel.sketch).network.is_open[grid.spot_at(84, row)]
 }
+
+test "an undo in the middle of a stroke ends it" {
+  var easel = Easel(Design.blank.sketch())
+  gestures: List<Gesture> = [:press(pencil, vec2(30, 10)), :undo, :drag(vec2(50, 10))]
+  for gesture in gestures { easel.follow(gesture) }
+  expect easel.sketch == Design.blank.sketch() and not easel.can_undo()
+}

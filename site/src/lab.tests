@@ -171,3 +171,56 @@ test "after a stroke in a rest, the ledger shows the new sum at once" {
   lab.tick()
   expect lab.stored() < before and lab.stored_in_ledger() == lab.stored()
 }
+
+test "a pit stop ends on the very tick that metal first plates" {
+  var lab = lab_with(:mixed), ticks = 0
+  lab.obey([:set_rate(each(45, 80)), :start_pit_stop])
+  while lab.battery.in_metal() == 0 {
+    expect lab.mode == :pit_stop(ticks)
+    lab.tick()
+    ticks += 1
+  }
+
+  score = lab.battery.in_graphite() / 1_000_000
+  expect lab.last_outcome == Outcome { score, ticks, has_plated: true }
+  expect lab.mode == :free_play and lab.rate == 0 and lab.stored_in_ledger() == lab.stored()
+}
+
+test "plated metal earns no score" {
+  var lab = lab_with(:mixed)
+  lab.obey([:set_rate(80)])
+  lab.run(5)
+  expect lab.battery.in_metal() > 2_000_000
+  expect pit_stop.outcome(lab.battery, 300)?.score == lab.battery.in_graphite() / 1_000_000
+}
+
+test "a pit stop that's started in a rest or a drain charges at the last stop's rate" {
+  var lab = lab_with(:mixed)
+  idle = each(Rate(0), -30)
+  lab.obey([:set_rate(idle), :start_pit_stop])
+  expect lab.rate == 20
+  lab.obey([:set_rate(45), :start_pit_stop, :set_rate(idle), :start_pit_stop])
+  expect lab.rate == 45
+}
+
+test "a pit stop's clock runs on through a change of rate, a rest and a stroke" {
+  var lab = lab_with(:mixed)
+  lab.obey([:set_rate(20), :start_pit_stop])
+  lab.run(1)
+  press = Gesture.press(Brush { tool: :channel, size: 3 }, vec2(100, 40))
+  lab.obey([each(:set_rate(30), :set_rate(0), :draw(press))])
+  lab.run(1)
+  expect lab.mode == :pit_stop(120)
+}
+
+test "emptying keeps the drawing, and starts the demo over" {
+  var lab = lab_with(:blank)
+  lab.obey([:draw(:press(Brush { tool: :grain, size: 3 }, vec2(40, 40)))])
+  lab.run(1)
+  drawing = copy lab.easel.sketch
+  expect lab.stored() > 0
+
+  lab.obey([:empty])
+  expect lab.easel.sketch == drawing and lab.easel.can_undo() and lab.mode == :demo(0)
+  expect lab.battery.lithium == Battery(drawing).lithium
+}
