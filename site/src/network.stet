@@ -188,6 +188,8 @@ fn push_neighbors(edit spots: List<Spot>, spot: Spot) {
 }
 
 fn links_among(is_member: fn(Spot) -> Bool) -> List<Link> {
+  claim every link in result { is_member(link.from) and is_member(link.to) }
+
   var links = List<Link>()
   for from in 0..cell_count {
     if not is_member(from) { continue }

@@ -14,8 +14,6 @@ proof fn inlets_are_joined(shape: [Material]) {
   require shape.size == cell_count
   claim every spot in 0..cell_count {
     if shape[spot] == :liquid and spot % grid.columns == grid.columns - 1 { is_joined(spot, shape) }
-  } by {
-    joined_within(Steps { count: 0 }, spot, shape)
   }
 }
 
