@@ -67,6 +67,11 @@ pub fn Lab.obey(edit self, commands: [Command]) {
   // The rate that was just chosen is the one that runs, even if the demo was driving.
   claim if commands.last() is some(:set_rate(rate)) { @rate == rate and @mode is not :demo(_) }
 
+  // Drawing, emptying and changing the electrode don't end a rest.
+  claim if commands.all(leaves_the_dial) {
+    @rate == old @rate and (@mode is :demo(_)) == (old @mode is :demo(_))
+  }
+
   for command in commands {
     invariant if not commands.any(empties) { identical(@battery, old @battery) }
 
@@ -80,6 +85,7 @@ pub fn Lab.obey(edit self, commands: [Command]) {
 }
 
 spec fn only_steers(command: Command) -> Bool { command is :set_rate(_) | :start_demo }
+spec fn leaves_the_dial(command: Command) -> Bool { command is :draw(_) | :load(_) | :empty }
 spec fn empties(command: Command) -> Bool { command is :load(_) | :empty | :start_pit_stop }
 
 fn Lab.obey_one(edit self, command: Command) {
@@ -162,6 +168,7 @@ pub fn Lab.tick(edit self) {
   @ticks += 1
 }
 
+// This is for claims, which can't edit anything.
 fn after_tick(take battery: Battery, rate: Rate) -> Battery {
   battery.tick(rate)
   battery
