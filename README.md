@@ -17,19 +17,23 @@ These are **proved**, for every shape of electrode and every rate:
 
 1. **The count of lithium units never changes.** The cathode, the liquid, the graphite and the metal on it always hold 1,500,000,000 between them, through drawing and erasing too. The four figures that the ledger is given add up to that.
 2. **No cell of graphite holds more than its capacity** of 100,000 units, and no amount is ever negative. Metal lies on top of a cell, and is counted separately.
-3. **Metal only plates when lithium arrives faster than a surface can take it.** A surface can take a sixteenth of its remaining room in a tick. When lithium is delivered, the surface takes all that it can, and exactly the rest plates. Over a whole tick, no cell gains more metal than the excess in what's recorded as arriving there. That the record matches what was delivered is only tested.
-4. **Resting, draining and drawing never plate any metal.**
-5. **A resting battery neither gains nor loses charge.** No tick at a rate of zero changes Graphite plus Plated metal, by even one unit. So the graphite's figure only rises by what soaks in from the metal. Liquid and Cathode may still trade as the liquid settles. Drawing, emptying or changing the electrode can change the sum, which then holds at its new value.
-6. A tick of the battery never panics.
+3. **Metal only plates when lithium arrives faster than a surface can take it.** A surface can take a sixteenth of its remaining room in a tick. It takes all that it can of what arrives, and exactly the rest plates. The record of arrivals is true of every cell: a tick is just the recorded trades between each cell of skin and its pore, and then the spreading, which plates nothing.
+4. **Resting, draining and drawing never plate any metal,** in free play, the demo or a pit stop. Nor does any other command. The tick that ends a pit stop may plate, since it runs at the stop's rate before the dial turns to rest.
+5. **A resting battery neither gains nor loses charge.** No tick at a rate of zero changes Graphite plus Plated metal, by even one unit. So the graphite's figure only rises by what soaks in from the metal. Liquid and Cathode may still trade as the liquid settles. Choosing a rate moves no lithium, and the demo never changes the electrode in a rest. Drawing, emptying, changing the electrode or starting a pit stop can change the sum, which then holds at its new value. After every tick that leaves the dial at rest, the ledger's two figures add up to what's really stored.
+6. Ticking the battery, or fitting it to a drawing, never panics or hangs.
+7. **Metal only plates on skin, and its lithium comes from an open pore that touches that cell.** Cells touch if they share a side. A pore is open just when a path of touching liquid joins it to the cathode, and skin is just the graphite that touches an open pore. No tick changes what a sealed pore holds. Metal that's already there can outlast its skin, if a stroke seals it in.
+8. **Drawing only affects the cells that it changes,** and the cathode. The battery takes the drawing's shape, new graphite starts empty, and every cell whose material stays the same keeps what it holds.
 
-The first two are claims on the types in stock.stet, so they also cover code that's added later. The others are claims on the functions in stock.stet and battery.stet, and readings.stet ties the sums to the ledger's figures.
+The first two are claims on the types in stock.stet and lab.stet, and which pores are open and which cells are skin are claims on the type in network.stet, so those also cover code that's added later. The others are claims on the functions in battery.stet, in the words of surfaces.stet. They're carried up to `Lab.tick` and `Lab.obey`, the only two calls by which the page changes its lab. A third would need claims of its own.
 
-The proofs don't say that any lithium moves, or where to. These are only **tested**:
+The proofs stop at the lab. They don't cover session.stet, which calls it and copies its figures to the page, or what's then drawn. Outside rule 6, indexes and arithmetic that the compiler couldn't prove safe are **checked at run time**, and the rules say nothing about a call that panics.
 
-- Which pores are open, and which cells are skin.
+Nor do the proofs say that any lithium moves, or how much. These are only **tested**:
+
+- Lithium has a route between every two open pores that touch, between every two cells of graphite that touch, and from the cathode to every pore beside it.
 - The battery charges at the rate that's asked for until its skins fill. A rush fills the skins first and plates near the separator, and 1C fills the mixed grains without plating. The liquid settles after abuse.
-- In a rest, gold fades inward, metal soaks in, and fuller grains pass lithium to emptier ones through the open pores. The gauge falls after a charge, and rebounds after a drain. The ledger shows the resting sum from the first tick, whether the rest begins by hand, in the demo or after a pit stop.
-- Drawing, undo, the demo, the pit stop, the captions, the charts and the figures on the page.
+- In a rest, gold fades inward, metal soaks in, and fuller grains pass lithium to emptier ones through the open pores. The gauge falls after a charge, and rebounds after a drain.
+- The shapes that strokes make, undo, the demo's schedule, the pit stop, the captions, the charts and the figures on the page.
 - The picture. Tests open it on a software GPU, and look for each color of graphite, open and sealed pores, ions, whiskers, the separator, the cathode's beads, the foils and the wire's electrons. It hasn't been run on a real GPU.
 
 ## What's simplified
@@ -40,6 +44,6 @@ Erasing graphite sends its lithium back to the cathode, and new graphite starts 
 
 ## The code
 
-It's all in site/src. Start with battery.stet, which runs one tick: charger.stet decides how hard to press, shares.stet keeps a rest's trades exact, transport.stet spreads the lithium along the routes in network.stet, and every unit moves through stock.stet. lab.stet adds the drawing, the demo and the pit stop, and session.stet runs it. picture/ has the shaders, and panels/ has the rest of the page.
+It's all in site/src. Start with battery.stet, which runs one tick: charger.stet decides how hard to press, shares.stet keeps a rest's trades exact, transport.stet spreads the lithium along the routes in network.stet, and every unit moves through stock.stet. surfaces.stet and proofs/ are only for the proofs. lab.stet adds the drawing, the demo and the pit stop, and session.stet runs it. picture/ has the shaders, and panels/ has the rest of the page.
 
 The page uses Stet's look, icons, menus, tooltips, shortcuts and undo. It leaves out extra/data_table, since the ledger is the key to a bar and has nothing to sort or filter, and extra/zoomable, since dragging on the picture draws.
