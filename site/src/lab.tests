@@ -224,3 +224,16 @@ test "emptying keeps the drawing, and starts the demo over" {
   expect lab.easel.sketch == drawing and lab.easel.can_undo() and lab.mode == :demo(0)
   expect lab.battery.lithium == Battery(drawing).lithium
 }
+
+test "choosing an electrode can be undone, which brings back the drawing and its strokes" {
+  var lab = lab_with(:blank)
+  lab.obey([:draw(:press(Brush { tool: :grain, size: 3 }, vec2(40, 40))), :draw(:lift)])
+  drawing = copy lab.easel.sketch
+
+  lab.obey([:load(:powder)])
+  lab.obey([:draw(:undo)])
+  expect lab.easel.sketch == drawing
+    and lab.battery.lithium.cells[40 * 128 + 40].material == :graphite
+  lab.obey([:draw(:undo)])
+  expect lab.battery.graphite_cells() == 0
+}
