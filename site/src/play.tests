@@ -6,12 +6,13 @@ import ./easel { Brush }
 import ./lab { Command, Lab }
 import ./picture/ions { Swarm }
 import ./picture/whiskers
+import ./sketch { Sketch }
 import ./stock { Cell }
 
 // A drag can leave the picture on any side.
 fn place(x: u8, y: u8) -> Vec2 { vec2(F32(x) * 0.7 - 20, F32(y) * 0.45 - 15) }
 
-type Move = stroke(Brush, u8, u8, u8, u8) | undo | empty | pit_stop | demo
+type Move = stroke(Brush, u8, u8, u8, u8) | undo | load(Design) | empty | pit_stop | demo
 
 fn commands_for(move: Move) -> List<Command> {
   match move {
@@ -21,6 +22,7 @@ fn commands_for(move: Move) -> List<Command> {
       :draw(:lift),
     ]
     :undo => [:draw(:undo)]
+    :load(design) => [:load(design)]
     :empty => [:empty]
     :pit_stop => [:start_pit_stop]
     :demo => [:start_demo]
@@ -85,6 +87,28 @@ test "no way of playing leads to a rest that changes the charge" (
       expect lab.battery.in_graphite() + lab.battery.in_metal() == stored
     }
   }
+}
+
+test "whatever replaces a drawing, Undo brings it back" (moves: [Move; 4]) {
+  set_time_limit(5m)
+  var lab = Lab(), replaced = List<Sketch>()
+  for move in moves {
+    before = copy lab.easel.sketch
+    lab.obey(commands_for(move))
+    lab.tick()
+    if move == :undo {
+      expect lab.easel.sketch == (replaced.pop() else before)
+    } else if lab.easel.sketch != before {
+      replaced.push(before)
+    }
+  }
+
+  while replaced.pop() is some(drawing) {
+    lab.obey([:draw(:undo)])
+    expect lab.easel.sketch == drawing
+  }
+
+  expect not lab.easel.can_undo()
 }
 
 test "the liquid settles again after the worst that can be done to it" {
