@@ -31,6 +31,12 @@ pub fn Easel.new(take sketch: Sketch) -> Easel {
 
 pub fn Easel.can_undo(self) -> Bool { @earlier.can_undo() }
 
+// Starts from another sketch. That's a step that can be undone, as a stroke is.
+pub fn Easel.switch_to(edit self, sketch: Sketch) {
+  @stroke = none
+  if sketch != @sketch { @earlier.record(replace(edit @sketch, sketch)) }
+}
+
 pub fn Easel.follow(edit self, gesture: Gesture) {
   match gesture {
     :press(brush, at) => {

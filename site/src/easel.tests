@@ -45,3 +45,14 @@ test "an undo in the middle of a stroke ends it" {
   for gesture in gestures { easel.follow(gesture) }
   expect easel.sketch == Design.blank.sketch() and not easel.can_undo()
 }
+
+test "switching sketches ends the stroke, and is no step if it changes nothing" {
+  var easel = Easel(Design.blank.sketch())
+  easel.switch_to(Design.blank.sketch())
+  expect not easel.can_undo()
+
+  easel.follow(:press(pencil, vec2(30, 10)))
+  easel.switch_to(Design.blank.sketch())
+  easel.follow(:drag(vec2(50, 10)))
+  expect easel.sketch == Design.blank.sketch()
+}

@@ -96,7 +96,10 @@ fn Lab.obey_one(edit self, command: Command) {
       if @mode is :demo(_) { @mode = :free_play }
     }
     :draw(gesture) => @easel.follow(gesture)
-    :load(design) => @load(design)
+    :load(design) => {
+      @easel.switch_to(design.sketch())
+      @empty()
+    }
     :empty => @empty()
     :start_demo => @mode = :demo(0)
     :start_pit_stop => @start_pit_stop()
@@ -106,11 +109,6 @@ fn Lab.obey_one(edit self, command: Command) {
   if command is :load(_) | :empty {
     @mode = if @mode is :demo(_) { :demo(0) } else { :free_play }
   }
-}
-
-fn Lab.load(edit self, design: Design) {
-  @easel = Easel(design.sketch())
-  @empty()
 }
 
 fn Lab.empty(edit self) {
@@ -175,7 +173,12 @@ fn after_tick(take battery: Battery, rate: Rate) -> Battery {
 }
 
 fn Lab.follow_tour(edit self, elapsed: Size) {
-  if not @is_personal and tour.new_design_at(elapsed) is some(design) { @load(design) }
+  // The demo's own changes of electrode aren't steps to undo.
+  if not @is_personal and tour.new_design_at(elapsed) is some(design) {
+    @easel = Easel(design.sketch())
+    @empty()
+  }
+
   @rate = tour.rate_at(elapsed)
   @mode = :demo(elapsed + 1)
 }

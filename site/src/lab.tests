@@ -20,6 +20,7 @@ test "the demo rushes, rests, fills and drains, and then changes the electrode" 
   expect lab.readings.charge < 0.2 and lab.easel.sketch == Design.mixed.sketch()
   lab.run(1)
   expect lab.easel.sketch == Design.boulders.sketch() and lab.rate == 60
+  expect not lab.easel.can_undo()
 }
 
 test "the demo never replaces an electrode that somebody drew or chose" {
