@@ -238,3 +238,13 @@ test "choosing an electrode can be undone, which brings back the drawing and its
   lab.obey([:draw(:undo)])
   expect lab.battery.graphite_cells() == 0
 }
+
+test "a gauge that falls after a short rush isn't said to have risen" {
+  var lab = lab_with(:boulders)
+  lab.obey([:set_rate(60)])
+  for _ in 0..12 { lab.tick() }
+
+  lab.obey([:set_rate(0)])
+  for _ in 0..13 { lab.tick() }
+  expect lab.readings.slip() == 4
+}
