@@ -2,6 +2,7 @@ import shading { vec2 }
 import ./charger { ticks_per_minute }
 import ./easel { Brush }
 import ./pit_stop { Medal }
+import ./readings { percent }
 
 fn Lab.run(edit self, minutes: Int) {
   for _ in 0..minutes * ticks_per_minute { @tick() }
@@ -247,4 +248,34 @@ test "a gauge that falls after a short rush isn't said to have risen" {
   lab.obey([:set_rate(0)])
   for _ in 0..13 { lab.tick() }
   expect lab.readings.slip() == 4
+}
+
+type Stop = after_rush | after_drain | after_pit_stop
+
+// A lab whose next tick is the first of a rest. `delay` moves that against the lab's readings.
+fn just_stopped(stop: Stop, delay: Int) -> Lab {
+  var lab = lab_with(:boulders)
+  lab.obey([:start_pit_stop, :set_rate(0)])
+  for _ in 0..delay { lab.tick() }
+
+  lab.obey([:set_rate(80)])
+  while lab.mode is :pit_stop(_) { lab.tick() }
+  if stop == :after_pit_stop { return lab }
+
+  lab.obey([:set_rate(if stop == :after_rush { 80 } else { -40 })])
+  for _ in 0..20 { lab.tick() }
+
+  lab.obey([:set_rate(0)])
+  lab
+}
+
+test "however and whenever a rest begins, the slip is how far the gauge has fallen since" {
+  set_time_limit(2m)
+  var lab = just_stopped(each(Stop.all), each(0..ticks_per_reading))
+  at_stop = lab.battery.gauge()
+  for _ in 0..3 * ticks_per_reading {
+    lab.tick()
+    expect lab.readings.gauge_at_stop == at_stop
+    expect lab.readings.slip() == percent(at_stop) - percent(lab.readings.gauge)
+  }
 }
