@@ -24,7 +24,7 @@ pub type Command =
 pub type Mode = free_play | demo(Size) | pit_stop(Size)
 
 // Once somebody has drawn an electrode or chosen one, `is_personal` keeps the demo from replacing
-// it. `has_run` says that a current has been asked for since the last rest was read.
+// it. `has_run` says that the last tick was asked for a current.
 pub type Lab {
   pub readonly easel: Easel,
   pub readonly battery: Battery,
@@ -151,15 +151,18 @@ pub fn Lab.tick(edit self) {
   claim (@mode is :demo(_)) == (old @mode is :demo(_))
 
   if @mode is :demo(elapsed) { @follow_tour(elapsed) }
-  @battery.tick(@rate)
-  if @rate != 0 { @has_run = true }
+  ran_at = @rate
+  begins_rest = ran_at == 0 and @has_run
+  if begins_rest { @readings.mark_stop(@battery) }
+
+  @battery.tick(ran_at)
+  @has_run = ran_at != 0
   if @mode is :pit_stop(elapsed) { @judge_pit_stop(elapsed + 1) }
 
-  // A rest is read at once, or the last of the charge would seem to arrive during it.
-  has_just_stopped = @rate == 0 and @has_run
-  if has_just_stopped { @has_run = false }
-  if has_just_stopped or @ticks % ticks_per_reading == 0 {
-    @readings = @readings.next(@battery, @rate)
+  // The end of a pit stop and the start of a rest are read at once, or the last of the charge would
+  // seem to arrive during the rest.
+  if begins_rest or @rate != ran_at or @ticks % ticks_per_reading == 0 {
+    @readings = @readings.next(@battery, ran_at)
   }
 
   if @ticks % ticks_per_entry == 0 { @history.record(@readings) }

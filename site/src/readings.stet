@@ -61,6 +61,12 @@ pub fn Readings.next(self, battery: Battery, rate: Rate) -> Readings {
   }
 }
 
+// The last reading may be a few ticks old when a current stops, and a rest is measured from here.
+pub fn Readings.mark_stop(edit self, battery: Battery) {
+  (@tally, @gauge) = (Tally.of(battery.lithium), battery.gauge())
+  @gauge_at_stop = @gauge
+}
+
 pub fn percent(fraction: F64) -> Int { (fraction * 100).round().to_int_clamped(0, 100) }
 
 // How many points the gauge has fallen in this rest. It's negative if the gauge has risen.
