@@ -279,3 +279,14 @@ test "however and whenever a rest begins, the slip is how far the gauge has fall
     expect lab.readings.slip() == percent(at_stop) - percent(lab.readings.gauge)
   }
 }
+
+test "a gauge that climbs while it's above the true charge isn't said to be slipping back" {
+  var lab = lab_with(:boulders)
+  for (rate, minutes) in [(Rate(60), 15), (-30, 2), (0, 1)] {
+    lab.obey([:set_rate(rate)])
+    lab.run(minutes)
+  }
+
+  expect lab.readings.gauge > lab.readings.charge and lab.readings.slip() < -10
+  expect lab.readings.situation() == :rebounding
+}
