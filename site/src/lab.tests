@@ -290,3 +290,28 @@ test "a gauge that climbs while it's above the true charge isn't said to be slip
   expect lab.readings.gauge > lab.readings.charge and lab.readings.slip() < -10
   expect lab.readings.situation() == :rebounding
 }
+
+test "whatever came before a rest, the caption says what the gauge is doing" {
+  set_time_limit(2m)
+  var lab = lab_with(each(:mixed, :boulders, :slab))
+  for (rate, ticks) in [(Rate(80), 300), (-40, each(0, 20, 70, 150)), (80, each(0, 15))] {
+    lab.obey([:set_rate(rate)])
+    for _ in 0..ticks { lab.tick() }
+  }
+
+  lab.obey([:set_rate(0)])
+  var shown = lab.battery.gauge()
+  for _ in 0..2 * ticks_per_minute {
+    lab.tick()
+    rise = lab.readings.gauge - replace(edit shown, lab.readings.gauge)
+    if rise == 0 { continue }
+    match lab.readings.situation() {
+      :slipping => expect rise < 0
+      :rebounding => expect rise > 0
+
+      // At ten readings a second, that's less than two points a second.
+      :settled | :out_of_reach => expect rise.abs() < 0.002
+      else => panic("That's no caption for a rest.")
+    }
+  }
+}
