@@ -5,7 +5,7 @@ import ./designs { Design }
 import ./easel { Easel, Gesture }
 import ./history { History, ticks_per_entry }
 import ./pit_stop { Outcome }
-import ./readings { Readings, Tally }
+import ./readings { Readings }
 import ./stock { has_no_new_metal, is_redrawn }
 import ./tour
 
@@ -80,7 +80,7 @@ pub fn Lab.obey(edit self, commands: [Command]) {
 
   if commands.any(command => command is :draw(_)) {
     @battery.reshape(@easel.sketch)
-    @readings.tally = Tally.of(@battery.lithium)
+    @readings.recount(@battery)
   }
 }
 

@@ -293,7 +293,7 @@ test "a gauge that climbs while it's above the true charge isn't said to be slip
 
 test "whatever came before a rest, the caption says what the gauge is doing" {
   set_time_limit(2m)
-  var lab = lab_with(each(:mixed, :boulders, :slab))
+  var lab = lab_with(each(:mixed, :boulders, :powder, :slab))
   for (rate, ticks) in [(Rate(80), 300), (-40, each(0, 20, 70, 150)), (80, each(0, 15))] {
     lab.obey([:set_rate(rate)])
     for _ in 0..ticks { lab.tick() }
@@ -314,4 +314,20 @@ test "whatever came before a rest, the caption says what the gauge is doing" {
       else => panic("That's no caption for a rest.")
     }
   }
+}
+
+test "a stroke that raises the gauge isn't taken for a rebound, or in a charge for a rest" {
+  var lab = lab_with(:blank)
+  lab.obey([:draw(:press(Brush { tool: :grain, size: 6 }, vec2(90, 40))), :set_rate(20)])
+  lab.run(3)
+  lab.obey([:draw(:press(Brush { tool: :grain, size: 6 }, vec2(30, 40)))])
+  expect lab.readings.gauge == lab.battery.gauge() and lab.readings.slip() == 0
+
+  lab.obey([:set_rate(0)])
+  for _ in 0..ticks_per_reading { lab.tick() }
+
+  before = lab.readings.gauge
+  lab.obey([:draw(:undo)])
+  lab.tick()
+  expect lab.readings.gauge > before and lab.readings.situation() == :slipping
 }

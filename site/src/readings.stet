@@ -31,18 +31,19 @@ pub fn Tally.of(lithium: stock.Stock) -> Tally {
 }
 
 // `rate` is what was asked for, and `current` is what flows, in C. `gauge_at_stop` is what the
-// gauge said when the battery was last left to rest.
+// gauge said when the battery was last left to rest, and `gauge_rise` is how far it has moved by
+// itself since the reading before.
 pub data Readings {
   rate: Rate = 0,
   current: F64 = 0,
   gauge: F64 = 0,
   charge: F64 = 0,
   gauge_at_stop: F64 = 0,
+  gauge_rise: F64 = 0,
   tally: Tally = Tally { cathode: stock.supply, liquid: 0, graphite: 0, metal: 0 },
   has_skin: Bool = true,
   is_at_limit: Bool = false,
   is_plating: Bool = false,
-  is_gauge_steady: Bool = false,
 }
 
 pub fn Readings.next(self, battery: Battery, rate: Rate) -> Readings {
@@ -53,17 +54,23 @@ pub fn Readings.next(self, battery: Battery, rate: Rate) -> Readings {
     gauge,
     charge: battery.charge(),
     gauge_at_stop: if rate == 0 { @gauge_at_stop } else { gauge },
+    gauge_rise: gauge - @gauge,
     tally,
     has_skin: not battery.network.skin.is_empty(),
     is_at_limit: battery.is_at_limit,
     is_plating: tally.metal > @tally.metal,
-    is_gauge_steady: (gauge - @gauge).abs() < 0.000005,
   }
+}
+
+// Brings the figures up to date between two readings, so that the next one starts from here.
+pub fn Readings.recount(edit self, battery: Battery) {
+  (@tally, @gauge, @charge) = (Tally.of(battery.lithium), battery.gauge(), battery.charge())
+  if @rate != 0 { @gauge_at_stop = @gauge }
 }
 
 // The last reading may be a few ticks old when a current stops, and a rest is measured from here.
 pub fn Readings.mark_stop(edit self, battery: Battery) {
-  (@tally, @gauge) = (Tally.of(battery.lithium), battery.gauge())
+  @recount(battery)
   @gauge_at_stop = @gauge
 }
 
@@ -102,7 +109,8 @@ pub fn Readings.situation(self) -> Situation {
 }
 
 fn Readings.situation_at_rest(self) -> Situation {
-  if (@gauge - @charge).abs() <= 0.025 { return :settled }
-  if @is_gauge_steady { return :out_of_reach }
-  if @gauge > @charge { :slipping } else { :rebounding }
+  // The gauge needn't head for the true charge. After a rush and a drain it can sweep right past.
+  if (@gauge - @charge).abs() <= 0.025 and @gauge_rise.abs() < 0.002 { return :settled }
+  if @gauge_rise.abs() < 0.000005 { return :out_of_reach }
+  if @gauge_rise < 0 { :slipping } else { :rebounding }
 }

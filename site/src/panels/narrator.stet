@@ -24,7 +24,7 @@ table explanation(situation: Situation) -> Str {
   :throttled    => "The skins are full, though the cores aren't. More can only go in as fast as it seeps inward."
   :topping_off  => "The last of the room is deep in the largest grains, so the current dwindles to a trickle."
   :slipping     => "Nothing is leaking. Lithium is sinking from the skins into the cores, where the gauge can't feel it."
-  :rebounding   => "Lithium is seeping back out from the cores. That's why a dead phone can wake up again."
+  :rebounding   => "Lithium is seeping back into the skins, from the cores or from any metal on them. That's why a dead phone can wake up again."
   :settled      => "Skins and cores have evened out, so the gauge is about right."
   :out_of_reach => "Some graphite is sealed off or buried too deep for the gauge to feel. Try cutting a channel to it."
   :draining     => "Lithium leaves the skins first, and crosses back to the cathode."
