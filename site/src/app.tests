@@ -242,3 +242,16 @@ test "on a phone, the picture, the gauge and the slider are all in sight" {
     expect box.y + box.height < 700
   }
 }
+
+test "on a fast screen, emptying doesn't flash a ledger with no liquid, or the caption for a rest" {
+  set_time_limit(2m)
+  tab = open_tab("/")
+  tab.set_frame_rate(144)
+  tab.click("Rush")
+  wait(100ms)
+  for _ in 0..5 {
+    tab.click("Empty")
+    wait(7ms)
+    expect ledger(tab)[2] > 280_000_000 and headline(tab) == "Only the skins are filling"
+  }
+}
