@@ -5,7 +5,7 @@ import ./designs { Design }
 import ./easel { Easel, Gesture }
 import ./history { History, ticks_per_entry }
 import ./pit_stop { Outcome }
-import ./readings { Readings }
+import ./readings { Readings, Tally }
 import ./stock { has_no_new_metal, is_redrawn }
 import ./tour
 
@@ -48,6 +48,8 @@ spec fn Lab.is_ledger_up_to_date(self) -> Bool {
 }
 
 pub fn Lab.new() -> Lab {
+  claim result.readings.tally == Tally.of(result.battery.lithium)
+
   sketch = Design.mixed.sketch()
   battery = Battery(sketch)
   Lab { easel: Easel(sketch), battery }
@@ -63,6 +65,9 @@ pub fn Lab.obey(edit self, commands: [Command]) {
   claim if commands.all(only_steers) { identical(@battery, old @battery) }
   claim if not commands.any(empties) { is_redrawn(old @battery.lithium, @battery.lithium) }
   claim if commands.any(command => command is :draw(_)) { @battery.has_shape(@easel.sketch) }
+
+  // Whatever a command does to the battery, all four of the ledger's figures show it at once.
+  claim commands.all(only_steers) or @readings.tally == Tally.of(@battery.lithium)
 
   // The rate that was just chosen is the one that runs, even if the demo was driving.
   claim if commands.last() is some(:set_rate(rate)) { @rate == rate and @mode is not :demo(_) }
