@@ -255,3 +255,7 @@ test "on a fast screen, emptying doesn't flash a ledger with no liquid, or the c
     expect ledger(tab)[2] > 280_000_000 and headline(tab) == "Only the skins are filling"
   }
 }
+
+test "the ledger has the liquid's lithium before the first frame" {
+  expect ledger(open_tab("/")) == [0, 0, 283_280_000, 1_216_720_000, 1_500_000_000]
+}

@@ -30,7 +30,7 @@ pub type Lab {
   pub readonly battery: Battery,
   pub readonly rate: Rate = 0,
   pub readonly mode: Mode = :demo(0),
-  pub readonly readings: Readings = Readings {},
+  pub readonly readings: Readings,
   pub readonly history: History = History(),
   pub readonly last_outcome: Outcome? = none,
   pub readonly best_score: Int = 0,
@@ -52,7 +52,7 @@ pub fn Lab.new() -> Lab {
 
   sketch = Design.mixed.sketch()
   battery = Battery(sketch)
-  Lab { easel: Easel(sketch), battery }
+  Lab { easel: Easel(sketch), readings: Readings.first(battery, 0), battery }
 }
 
 // A quick pointer sends several commands in one frame, and the battery is only rebuilt once for all
@@ -77,8 +77,9 @@ pub fn Lab.obey(edit self, commands: [Command]) {
     @rate == old @rate and (@mode is :demo(_)) == (old @mode is :demo(_))
   }
 
-  for command in commands {
+  for index, command in commands {
     invariant if not commands.any(empties) { identical(@battery, old @battery) }
+    invariant if commands[..index].any(empties) { @readings.tally == Tally.of(@battery.lithium) }
 
     @obey_one(command)
   }
@@ -118,7 +119,7 @@ fn Lab.obey_one(edit self, command: Command) {
 
 fn Lab.empty(edit self) {
   @battery = Battery(@easel.sketch)
-  @readings = Readings {}
+  @readings = Readings.first(@battery, @rate)
   @ticks = 0
 }
 
@@ -192,10 +193,10 @@ fn Lab.follow_tour(edit self, elapsed: Size) {
 }
 
 fn Lab.start_pit_stop(edit self) {
-  @empty()
-  @mode = :pit_stop(0)
   if @rate <= 0 { @rate = @last_pit_rate }
   @last_pit_rate = @rate
+  @empty()
+  @mode = :pit_stop(0)
 }
 
 fn Lab.judge_pit_stop(edit self, elapsed: Size) {

@@ -46,6 +46,8 @@ pub data Readings {
   is_plating: Bool = false,
 }
 
+pub fn Readings.first(battery: Battery, rate: Rate) -> Readings { Readings {}.next(battery, rate) }
+
 pub fn Readings.next(self, battery: Battery, rate: Rate) -> Readings {
   (tally, gauge) = (Tally.of(battery.lithium), battery.gauge())
   Readings {

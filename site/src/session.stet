@@ -66,6 +66,8 @@ task find_gpu {
 // Nothing is kept on the GPU from one frame to the next, so losing it loses nobody's drawing.
 task play {
   var lab = Lab(), scene = Scene(lab.battery)
+  publish(lab)
+
   var last_frame = await Window.next_frame(), ticks_due = 0.25
   loop {
     now = await Window.next_frame()
