@@ -331,3 +331,11 @@ test "a stroke that raises the gauge isn't taken for a rebound, or in a charge f
   lab.tick()
   expect lab.readings.gauge > before and lab.readings.situation() == :slipping
 }
+
+test "an undo with nothing to undo doesn't keep the demo on one electrode" {
+  set_time_limit(2m)
+  var lab = Lab()
+  lab.obey([:draw(:undo)])
+  lab.run(67)
+  expect lab.easel.sketch == Design.boulders.sketch()
+}
