@@ -339,3 +339,23 @@ test "an undo with nothing to undo doesn't keep the demo on one electrode" {
   lab.run(67)
   expect lab.easel.sketch == Design.boulders.sketch()
 }
+
+test "the demo moves on after any commands that neither draw nor choose an electrode" (
+  picks: [u8; 3],
+) {
+  set_time_limit(2m)
+  harmless: List<Command> = [
+    :draw(:undo),
+    :draw(:lift),
+    :draw(:drag(vec2(40, 40))),
+    :set_rate(0),
+    :empty,
+    :start_pit_stop,
+  ]
+
+  var lab = Lab()
+  lab.obey(picks.map(pick => harmless[Int(pick) % harmless.size]))
+  lab.mode = :demo(66 * ticks_per_minute)
+  lab.tick()
+  expect lab.easel.sketch == Design.boulders.sketch()
+}
