@@ -95,7 +95,7 @@ spec fn leaves_the_dial(command: Command) -> Bool { command is :draw(_) | :load(
 spec fn empties(command: Command) -> Bool { command is :load(_) | :empty | :start_pit_stop }
 
 fn Lab.obey_one(edit self, command: Command) {
-  if command is :draw(_) | :load(_) { @is_personal = true }
+  if command is :draw(:press(_, _)) | :load(_) { @is_personal = true }
   match command {
     :set_rate(rate) => {
       @rate = rate
