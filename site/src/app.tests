@@ -259,3 +259,20 @@ test "on a fast screen, emptying doesn't flash a ledger with no liquid, or the c
 test "the ledger has the liquid's lithium before the first frame" {
   expect ledger(open_tab("/")) == [0, 0, 283_280_000, 1_216_720_000, 1_500_000_000]
 }
+
+// ## The keyboard
+
+test "a grain can be drawn, and a cell read, with the keyboard alone" {
+  set_time_limit(2m)
+  tab = open_tab("/")
+  tab.click("Rest")
+  load(tab, "Blank")
+  tab.focus(css("canvas"))
+  tab.press("right")
+  wait(100ms)
+  expect tab.texts(css(".cursor")) == ["Liquid: 100% of its usual lithium"]
+
+  tab.press("space")
+  wait(100ms)
+  expect tab.texts(css(".cursor")) == ["Inside: 0% full"]
+}
