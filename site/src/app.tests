@@ -276,3 +276,37 @@ test "a grain can be drawn, and a cell read, with the keyboard alone" {
   wait(100ms)
   expect tab.texts(css(".cursor")) == ["Inside: 0% full"]
 }
+
+test "the keyboard makes the same stroke as the mouse, with any brush and in any direction" {
+  set_time_limit(2m)
+  (tool, size) = each(("Grain", "1"), ("Grain", "6"), ("Channel", "1"), ("Channel", "4"))
+  (key, right, down) =
+    each(("left", F32(-1), F32(0)), ("right", 1, 0), ("up", 0, -1), ("down", 0, 1))
+
+  tab = open_tab("/")
+  tab.set_frame_rate(15)
+  tab.click("Rest")
+  load(tab, "Solid slab")
+  tab.click(tool)
+  tab.type("Size", size)
+  wait(100ms)
+  untouched = ledger(tab)
+
+  // The keyboard's brush starts in the middle of the electrode, and Shift takes it 8 cells.
+  tab.focus(css("canvas"))
+  tab.press(key)
+  tab.key_down("space")
+  for step in [key, "shift+{key}"] { tab.press(step) }
+  tab.key_up("space")
+  tab.press("shift+{key}")
+  wait(100ms)
+  by_keyboard = ledger(tab)
+
+  tab.click("Undo")
+  point_at(tab, 60.5 + right, 40.5 + down)
+  tab.pointer_down()
+  point_at(tab, 60.5 + right * 10, 40.5 + down * 10)
+  tab.pointer_up()
+  wait(100ms)
+  expect ledger(tab) == by_keyboard and by_keyboard != untouched
+}
