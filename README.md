@@ -8,7 +8,7 @@ The gauge only feels the grains' skins. Rush, and it runs ahead of the true char
 
 - **Watch.** A demo rushes, rests, fills and drains one electrode after another, and a caption says what's happening.
 - **Drag the charging rate,** from a hard drain to 8C. That takes over from the demo.
-- **Draw** grains (G) and channels (C), even in mid charge, on any of six electrodes. Ctrl+Z undoes a stroke or a choice of electrode, up to 30 steps back. Point at a cell to see how full it is.
+- **Draw** grains (G) and channels (C), even in mid charge, on any of six electrodes. Ctrl+Z undoes a stroke or a choice of electrode, up to 30 steps back. Point at a cell to see how full it is. With no mouse, tab to the picture, move the brush with the arrow keys and hold Space to draw.
 - **Try the ten-minute pit stop:** store all that you can before time runs out or metal plates. The gold medal is meant for an electrode of your own.
 
 ## The rules

@@ -38,7 +38,8 @@ section > header { display: flex; justify-content: space-between; align-items: b
 .title { display: flex; flex-wrap: wrap; align-items: baseline; gap: 0 1rem; padding-inline: 1.25%; }
 .title p { color: var(--quiet); }
 
-canvas { display: block; width: 100%; aspect-ratio: 160 / 92; touch-action: none; cursor: crosshair; }
+canvas { display: block; width: 100%; aspect-ratio: 160 / 92; touch-action: none; cursor: crosshair; outline-offset: -2px; }
+canvas:not(:focus-visible) + #brush-keys { display: none; }
 
 @media (max-width: 900px), (max-height: 600px) {
   main { display: flex; flex-direction: column; justify-content: start; gap: 0.5rem; padding: 0.5rem; }

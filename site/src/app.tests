@@ -277,6 +277,13 @@ test "a grain can be drawn, and a cell read, with the keyboard alone" {
   expect tab.texts(css(".cursor")) == ["Inside: 0% full"]
 }
 
+test "the first Tab reaches the picture, which then says what its keys do" {
+  tab = open_tab("/")
+  expect not tab.is_visible(css("#brush-keys"))
+  tab.press("tab")
+  expect tab.is_focused(css("canvas")) and tab.is_visible(css("#brush-keys"))
+}
+
 test "the keyboard makes the same stroke as the mouse, with any brush and in any direction" {
   set_time_limit(2m)
   (tool, size) = each(("Grain", "1"), ("Grain", "6"), ("Channel", "1"), ("Channel", "4"))
@@ -309,4 +316,25 @@ test "the keyboard makes the same stroke as the mouse, with any brush and in any
   tab.pointer_up()
   wait(100ms)
   expect ledger(tab) == by_keyboard and by_keyboard != untouched
+}
+
+test "the keyboard's brush stays in the battery, and its stroke ends when the focus leaves" {
+  set_time_limit(2m)
+  tab = open_tab("/")
+  tab.click("Rest")
+  load(tab, "Blank")
+  tab.focus(css("canvas"))
+  for _ in 0..12 { tab.press("shift+left") }
+  tab.key_down("space")
+  wait(100ms)
+  expect tab.texts(css(".cursor")) == ["Inside: 0% full"]
+  dabbed = ledger(tab)
+
+  tab.focus("Size")
+  tab.key_up("space")
+  expect tab.count(css(".cursor")) == 0
+  tab.focus(css("canvas"))
+  tab.press("right")
+  wait(100ms)
+  expect ledger(tab) == dabbed
 }

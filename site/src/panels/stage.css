@@ -23,6 +23,19 @@
 .on-wire.live { border-color: #8a6d2a; color: #ffe9a8; }
 .no-gpu { position: absolute; inset: 45% 0 auto; text-align: center; }
 
+#brush-keys {
+  position: absolute;
+  bottom: 2.5em;
+  left: 50%;
+  translate: -50%;
+  width: max-content;
+  max-width: 95%;
+  padding: 0.1rem 0.5rem;
+  border-radius: 0.4rem;
+  background: #0a0e16dd;
+  pointer-events: none;
+}
+
 figcaption { position: relative; height: 1.5em; margin: 0; color: var(--quiet); font-size: clamp(9px, 1.5cqw, 14px); }
 figcaption > span { position: absolute; white-space: nowrap; }
 .legend { left: 3.1%; display: flex; align-items: center; gap: 0.5em; }

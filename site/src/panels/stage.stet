@@ -2,6 +2,7 @@
 import icons { Icon }
 import shading { Vec2, vec2 }
 import ../easel { Brush }
+import ../grid
 import ../picture/layout
 import ../session
 import ../sketch
@@ -11,41 +12,85 @@ fn place_of(event: PointerEvent) -> Vec2 {
   layout.from_picture(vec2(F32(event.x / max(event.width, 1)), F32(event.y / max(event.height, 1))))
 }
 
+// The keyboard's brush starts here, and moves by a cell at a time, or by a stride with Shift.
+const middle = sketch.center_of(grid.spot_at(grid.electrode_columns / 2, grid.rows / 2))
+const stride: F32 = 8
+
+fn direction_of(key: Str) -> Vec2? {
+  match key {
+    "ArrowLeft" => vec2(-1, 0)
+    "ArrowRight" => vec2(1, 0)
+    "ArrowUp" => vec2(0, -1)
+    "ArrowDown" => vec2(0, 1)
+    else => none
+  }
+}
+
+fn nearest_drawable(at: Vec2) -> Vec2 {
+  vec2(at.x.clamp(0.5, F32(grid.columns) - 0.5), at.y.clamp(0.5, F32(grid.rows) - 0.5))
+}
+
+type Hand = pointer(Int) | keyboard
+
 pub view Stage() {
-  // Only one pointer draws at a time, so a second finger doesn't pull the stroke across to itself.
-  var drawing_pointer: Int? = none
+  // Only one hand draws at a time, so a second finger doesn't pull the stroke across to itself.
+  var drawing_hand: Hand? = none
   var hover: Vec2? = none
 
-  fn press(event: PointerEvent) {
-    at = place_of(event)
-    if event.button != 0 or @drawing_pointer is not none or not is_drawable(at) { return }
-    @drawing_pointer = event.id
+  fn press(hand: Hand, at: Vec2) {
+    if @drawing_hand is not none or not is_drawable(at) { return }
+    @drawing_hand = hand
     session.send(:draw(:press(toolbar.brush, at)))
   }
 
-  fn move(event: PointerEvent) {
-    at = place_of(event)
-    @hover = if is_drawable(at) and not event.touch { at } else { none }
+  fn move(hand: Hand, at: Vec2, shows_brush: Bool) {
+    if @drawing_hand is some(other) and other != hand { return }
+    @hover = if shows_brush and is_drawable(at) { at } else { none }
     session.probe_at(sketch.spot_under(at))
-    if @drawing_pointer == event.id { session.send(:draw(:drag(at))) }
+    if @drawing_hand == hand { session.send(:draw(:drag(at))) }
   }
 
-  fn lift(event: PointerEvent) {
-    if @drawing_pointer != event.id { return }
-    @drawing_pointer = none
+  fn lift(hand: Hand) {
+    if @drawing_hand != hand { return }
+    @drawing_hand = none
     session.send(:draw(:lift))
+  }
+
+  fn hide_brush() {
+    if @drawing_hand is none { @hover = none }
+  }
+
+  fn hear_key(event: KeyEvent) {
+    if event.ctrl or event.alt or event.meta { return }
+    if direction_of(event.key) is some(direction) {
+      step = if event.shift { direction * stride } else { direction }
+      move(:keyboard, nearest_drawable((@hover else middle) + step), true)
+      event.prevent_default()
+    } else if event.key == " " and @hover is some(at) {
+      press(:keyboard, at)
+      event.prevent_default()
+    }
   }
 
   <figure class="stage">
     <session.Picture
-      role="img"
+      role="application"
+      tabindex="0"
       aria-label="A slice through a battery, with grains of graphite that change color as they fill."
-      on.pointerdown={press(event)}
-      on.pointermove={move(event)}
-      on.pointerup={lift(event)}
-      on.pointercancel={lift(event)}
-      on.pointerleave={@hover = none}
+      aria-describedby="brush-keys"
+      on.pointerdown={if event.button == 0 { press(:pointer(event.id), place_of(event)) }}
+      on.pointermove={move(:pointer(event.id), place_of(event), not event.touch)}
+      on.pointerup={lift(:pointer(event.id))}
+      on.pointercancel={lift(:pointer(event.id))}
+      on.pointerleave={hide_brush()}
+      on.keydown={hear_key(event)}
+      on.keyup={if event.key == " " { lift(:keyboard) }}
+      on.blur={
+        lift(:keyboard)
+        hide_brush()
+      }
     />
+    <p id="brush-keys">"Arrow keys move the brush, and Shift hurries it. Hold Space to draw."</p>
     if @hover is some(at) {
       <Cursor at={at} brush={toolbar.brush} note={session.under_probe}/>
     }
