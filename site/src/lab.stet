@@ -66,6 +66,9 @@ pub fn Lab.obey(edit self, commands: [Command]) {
   claim if not commands.any(empties) { is_redrawn(old @battery.lithium, @battery.lithium) }
   claim if commands.any(command => command is :draw(_)) { @battery.has_shape(@easel.sketch) }
 
+  // Emptying, changing the electrode and starting a pit stop leave nothing stored.
+  claim if commands.any(empties) { @battery.lithium.stored() == 0 }
+
   // Whatever a command does to the battery, all four of the ledger's figures show it at once.
   claim commands.all(only_steers) or @readings.tally == Tally.of(@battery.lithium)
 
@@ -79,7 +82,9 @@ pub fn Lab.obey(edit self, commands: [Command]) {
 
   for index, command in commands {
     invariant if not commands.any(empties) { identical(@battery, old @battery) }
-    invariant if commands[..index].any(empties) { @readings.tally == Tally.of(@battery.lithium) }
+    invariant if commands[..index].any(empties) {
+      @battery.lithium.stored() == 0 and @readings.tally == Tally.of(@battery.lithium)
+    }
 
     @obey_one(command)
   }

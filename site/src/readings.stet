@@ -46,6 +46,7 @@ pub data Readings {
   is_plating: Bool = false,
 }
 
+// The readings of a new, empty battery.
 pub fn Readings.first(battery: Battery, rate: Rate) -> Readings { Readings {}.next(battery, rate) }
 
 pub fn Readings.next(self, battery: Battery, rate: Rate) -> Readings {
