@@ -11,15 +11,21 @@ The gauge only feels the grains' skins. Rush, and it runs ahead of the true char
 - **Draw** grains (G) and channels (C), even in mid charge, on any of six electrodes. Ctrl+Z undoes a stroke or a choice of electrode, up to 30 steps back. Point at a cell to see how full it is. With no mouse, tab to the picture, move the brush with the arrow keys and hold Space to draw.
 - **Try the ten-minute pit stop:** store all that you can before time runs out or metal plates. The gold medal is meant for an electrode of your own.
 
+## Questions for the owner
+
+- **Should plating stop by itself?** Today only the graphite's charge eases the charger off, and metal doesn't count. Charge the solid slab at 1C for eight of our minutes, and 1.3 billion units lie on it as metal, more than its graphite could ever hold. The cathode and the liquid are then dry, the meter flickers to "flowing out", and the caption wrongly blames full skins. Counting the metal as charge would curb that, but would also change every rush that plates.
+- **Should a drawing outlast a reload?** Today it's lost with no warning, and so is the best score. There's no Redo, and Undo forgets what's more than 30 steps back.
+- **Should the caption wait before it changes?** After some 13 of our minutes of rest, the slab's gauge moves so little that the caption flickers between "slipping back" and "still wrong", several times a second. Both are true. Holding each for a second would calm it, and make every caption that much late.
+
 ## The rules
 
 These are **proved**, for every shape of electrode and every rate:
 
-1. **The count of lithium units never changes.** The cathode, the liquid, the graphite and the metal on it always hold 1,500,000,000 between them, through drawing and erasing too. The four figures that the ledger is given add up to that.
+1. **The count of lithium units never changes.** The cathode, the liquid, the graphite and the metal on it always hold 1,500,000,000 between them, through drawing and erasing too. The four figures that the ledger is given add up to that, and all four are right as soon as a command has changed the battery.
 2. **No cell of graphite holds more than its capacity** of 100,000 units, and no amount is ever negative. Metal lies on top of a cell, and is counted separately.
 3. **Metal only plates when lithium arrives faster than a surface can take it.** A surface can take a sixteenth of its remaining room in a tick. It takes all that it can of what arrives, and exactly the rest plates. The record of arrivals is true of every cell: a tick is just the recorded trades between each cell of skin and its pore, and then the spreading, which plates nothing.
 4. **Resting, draining and drawing never plate any metal,** in free play, the demo or a pit stop. Nor does any other command. The tick that ends a pit stop may plate, since it runs at the stop's rate before the dial turns to rest.
-5. **A resting battery neither gains nor loses charge.** No tick at a rate of zero changes Graphite plus Plated metal, by even one unit. So the graphite's figure only rises by what soaks in from the metal. Liquid and Cathode may still trade as the liquid settles. Choosing a rate moves no lithium, and the demo never changes the electrode in a rest. Drawing, emptying, changing the electrode or starting a pit stop can change the sum, which then holds at its new value. After every tick that leaves the dial at rest, the ledger's two figures add up to what's really stored.
+5. **A resting battery neither gains nor loses charge.** No tick at a rate of zero changes Graphite plus Plated metal, by even one unit. So the graphite's figure only rises by what soaks in from the metal. Liquid and Cathode may still trade as the liquid settles. Choosing a rate moves no lithium, and the demo never changes the electrode in a rest. Drawing can change the sum, which then holds at its new value. Emptying, choosing an electrode or starting a pit stop makes it zero. After every tick that leaves the dial at rest, the ledger's two figures add up to what's really stored.
 6. Ticking the battery, or fitting it to a drawing, never panics or hangs.
 7. **Metal only plates on skin, and its lithium comes from an open pore that touches that cell.** Cells touch if they share a side. A pore is open just when a path of touching liquid joins it to the cathode, and skin is just the graphite that touches an open pore. No tick changes what a sealed pore holds. Metal that's already there can outlast its skin, if a stroke seals it in.
 8. **Drawing only affects the cells that it changes,** and the cathode. The battery takes the drawing's shape, new graphite starts empty, and every cell whose material stays the same keeps what it holds.
@@ -33,14 +39,15 @@ Nor do the proofs say that any lithium moves, or how much. These are only **test
 - Lithium has a route between every two open pores that touch, between every two cells of graphite that touch, and from the cathode to every pore beside it.
 - The battery charges at the rate that's asked for until its skins fill. A rush fills the skins first and plates near the separator, and 1C fills the mixed grains without plating. The liquid settles after abuse.
 - In a rest, gold fades inward, metal soaks in, and fuller grains pass lithium to emptier ones through the open pores. The gauge falls after a charge, and rebounds after a drain.
-- The shapes that strokes make, undo, the demo's schedule, the pit stop, the captions, the charts and the figures on the page.
+- The slip at rest is measured from the moment that the current stopped, and a rest's caption goes by the way that the gauge is moving.
+- The shapes that strokes make, by pointer or by keyboard, undo, the demo's schedule, the pit stop, the other captions, the charts and the figures on the page.
 - The picture. Tests open it on a software GPU, and look for each color of graphite, open and sealed pores, ions, whiskers, the separator, the cathode's beads, the foils and the wire's electrons. It hasn't been run on a real GPU.
 
 ## What's simplified
 
 The numbers are chosen to be seen, and aren't measurements. The cathode is one well-mixed store, and the liquid holds far more lithium than a real one. Every grain counts as wired to the copper. Plated metal all soaks back in once there's room, and never blocks a pore or shorts the battery. The ions and the whiskers follow the real flows and the real metal, but are only for show.
 
-Erasing graphite sends its lithium back to the cathode, and new graphite starts empty, so Undo brings back a shape but not its charge. Drawings and scores last until the page is reloaded.
+Erasing graphite sends its lithium back to the cathode, and new graphite starts empty, so Undo brings back a shape but not its charge. Choosing an electrode empties the battery, even if that's then undone. Drawings and scores last until the page is reloaded.
 
 ## The code
 
