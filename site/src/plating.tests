@@ -31,3 +31,24 @@ test "a slab that's left charging stops plating, and goes on filling" {
 
   expect lab.readings.tally.graphite > 185_000_000 and lab.readings.tally.cathode > 1_000_000_000
 }
+
+// ## Below the limit
+
+fn Lab.stored(self) -> (Int, Int) { (@battery.in_graphite(), @battery.in_metal()) }
+
+test "a rush that stays below the limit stores and plates just what it would with no limit" {
+  set_time_limit(2m)
+  expect after(:mixed, 60, 8).stored() == (396_124_290, 9_621_860)
+  expect after(:slab, 80, 10).stored() == (29_837_812, 31_905_636)
+}
+
+test "the boulders stay below their limit in the hardest rush" {
+  set_time_limit(5m)
+  var lab = after(:boulders, 80, 0), peak = 0
+  for _ in 0..120 * ticks_per_minute {
+    lab.tick()
+    peak = max(peak, lab.battery.in_metal())
+  }
+
+  expect 91_000_000 < peak < 92_000_000 and lab.battery.graphite_cells() * 15_000 == 121_200_000
+}
