@@ -79,6 +79,9 @@ pub fn Battery.tick(edit self, rate: Rate) {
   // Resting a battery or using it never harms it.
   claim if rate <= 0 { has_no_new_metal(old @lithium, @lithium) }
 
+  // However hard it's charged, a battery that has reached its limit of metal plates no more.
+  claim if (old self).has_reached_metal_limit() { has_no_new_metal(old @lithium, @lithium) }
+
   // A resting battery neither gains nor loses charge.
   claim if rate == 0 { @lithium.stored() == (old @lithium).stored() }
   claim never panics
@@ -96,6 +99,12 @@ pub fn Battery.tick(edit self, rate: Rate) {
   prove is_traded(old @lithium, @lithium, @network, @arrivals)
   transport.seep(edit @lithium, @network)
   @currents.flow(edit @lithium, @network)
+}
+
+// The metal is at least 15% of what the graphite could hold, as it's drawn now.
+pub spec fn Battery.has_reached_metal_limit(self) -> Bool {
+  could_hold = @lithium.cells.count(cell => cell.material == :graphite) * capacity
+  @lithium.cells.sum(cell => cell.metal) * 100 >= could_hold * 15
 }
 
 // What spreading alone makes of the lithium. It's for claims, which can't edit anything.

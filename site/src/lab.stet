@@ -144,13 +144,17 @@ fn Lab.next_battery(self) -> Battery {
 
 pub fn Lab.tick(edit self) {
   spec rate = (old self).next_rate()
+  spec start = (old self).next_battery()
 
   // The lab does nothing to its battery but tick it once, so all that's claimed of that holds here.
-  claim identical(@battery, after_tick((old self).next_battery(), rate))
+  claim identical(@battery, after_tick(start, rate))
 
   // Resting and draining plate no metal, and a rest keeps the charge, even in the demo.
   claim if rate <= 0 { has_no_new_metal(old @battery.lithium, @battery.lithium) }
   claim if rate == 0 { @battery.lithium.stored() == (old @battery.lithium).stored() }
+
+  // Nor does any rate, once the metal has reached its limit.
+  claim if start.has_reached_metal_limit() { has_no_new_metal(start.lithium, @battery.lithium) }
 
   // The dial shows the rate that ran, unless a pit stop has just ended and turned it to rest.
   claim @rate == rate or (old @mode is :pit_stop(_) and @mode == :free_play and @rate == 0)
