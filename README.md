@@ -13,7 +13,6 @@ The gauge only feels the grains' skins. Rush, and it runs ahead of the true char
 
 ## Questions for the owner
 
-- **Should plating stop by itself?** Today only the graphite's charge eases the charger off, and metal doesn't count. Charge the solid slab at 1C for eight of our minutes, and 1.3 billion units lie on it as metal, more than its graphite could ever hold. The cathode and the liquid are then dry, the meter flickers to "flowing out", and the caption wrongly blames full skins. Counting the metal as charge would curb that, but would also change every rush that plates.
 - **Should a drawing outlast a reload?** Today it's lost with no warning, and so is the best score. There's no Redo, and Undo forgets what's more than 30 steps back.
 - **Should the caption wait before it changes?** After some 13 of our minutes of rest, the slab's gauge moves so little that the caption flickers between "slipping back" and "still wrong", several times a second. Both are true. Holding each for a second would calm it, and make every caption that much late.
 
@@ -29,6 +28,7 @@ These are **proved**, for every shape of electrode and every rate:
 6. Ticking the battery, or fitting it to a drawing, never panics or hangs.
 7. **Metal only plates on skin, and its lithium comes from an open pore that touches that cell.** Cells touch if they share a side. A pore is open just when a path of touching liquid joins it to the cathode, and skin is just the graphite that touches an open pore. No tick changes what a sealed pore holds. Metal that's already there can outlast its skin, if a stroke seals it in.
 8. **Drawing only affects the cells that it changes,** and the cathode. The battery takes the drawing's shape, new graphite starts empty, and every cell whose material stays the same keeps what it holds.
+9. **Plating stops at a limit,** which is 15% of what the graphite could hold, as it's drawn now. No tick that begins with the metal at or over the limit plates any more, on any cell. The tick that crosses it may finish, and erasing graphite may leave the metal over it. Metal may plate again once some has soaked in, or more graphite is drawn.
 
 The first two are claims on the types in stock.stet and lab.stet, and which pores are open and which cells are skin are claims on the type in network.stet, so those also cover code that's added later. The others are claims on the functions in battery.stet, in the words of surfaces.stet. They're carried up to `Lab.tick` and `Lab.obey`, the only two calls by which the page changes its lab. A third would need claims of its own.
 
@@ -38,6 +38,7 @@ Nor do the proofs say that any lithium moves, or how much. These are only **test
 
 - Lithium has a route between every two open pores that touch, between every two cells of graphite that touch, and from the cathode to every pore beside it.
 - The battery charges at the rate that's asked for until its skins fill. A rush fills the skins first and plates near the separator, and 1C fills the mixed grains without plating. The liquid settles after abuse.
+- At the limit of metal, each surface is still sent all that it can take, so the graphite goes on filling and the cathode doesn't run dry. Below it, the limit changes no figure.
 - In a rest, gold fades inward, metal soaks in, and fuller grains pass lithium to emptier ones through the open pores. The gauge falls after a charge, and rebounds after a drain.
 - The slip at rest is measured from the moment that the current stopped, and a rest's caption goes by the way that the gauge is moving.
 - The shapes that strokes make, by pointer or by keyboard, undo, the demo's schedule, the pit stop, the other captions, the charts and the figures on the page.
@@ -45,7 +46,7 @@ Nor do the proofs say that any lithium moves, or how much. These are only **test
 
 ## What's simplified
 
-The numbers are chosen to be seen, and aren't measurements. The cathode is one well-mixed store, and the liquid holds far more lithium than a real one. Every grain counts as wired to the copper. Plated metal all soaks back in once there's room, and never blocks a pore or shorts the battery. The ions and the whiskers follow the real flows and the real metal, but are only for show.
+The numbers are chosen to be seen, and aren't measurements. The cathode is one well-mixed store, and the liquid holds far more lithium than a real one. Every grain counts as wired to the copper. Plated metal all soaks back in once there's room, and never blocks a pore or shorts the battery. The charger cuts back when the metal reaches 15% of what the graphite could hold, though a real charger can't see the metal. The ions and the whiskers follow the real flows and the real metal, but are only for show.
 
 Erasing graphite sends its lithium back to the cathode, and new graphite starts empty, so Undo brings back a shape but not its charge. Choosing an electrode empties the battery, even if that's then undone. Drawings and scores last until the page is reloaded.
 

@@ -87,7 +87,7 @@ pub fn Battery.tick(edit self, rate: Rate) {
   claim never panics
   claim terminates
 
-  drive = charger.drive(@lithium, @network, rate, @graphite_cells(), @charge())
+  drive = charger.drive(@lithium, @network, rate, @graphite_cells(), @in_metal(), @charge())
   @is_at_limit = drive.is_at_limit
   if rate == 0 {
     @even_out_skin(drive)
@@ -127,7 +127,7 @@ fn Battery.feed_skin(edit self, drive: Drive) {
   claim only_excess_plated(old @lithium, @lithium, @arrivals)
   claim only_skin_plated(old @lithium, @lithium, @network)
   claim @network.keeps_sealed(old @lithium, @lithium)
-  claim if drive.pressure <= capacity { has_no_new_metal(old @lithium, @lithium) }
+  claim if drive.ceiling() <= capacity { has_no_new_metal(old @lithium, @lithium) }
 
   @arrivals.fill(0)
   for grain in 0..cell_count {
@@ -180,7 +180,7 @@ fn Battery.drain_skin(edit self, drive: Drive) {
 // all. So in a rest, the emptier cells take no more than the fuller ones offer, and those then give
 // up exactly what was taken.
 fn Battery.even_out_skin(edit self, drive: Drive) {
-  proved require drive.pressure <= capacity
+  proved require drive.ceiling() <= capacity
   claim @has_traded_from(old @lithium)
   claim @lithium.stored() == (old @lithium).stored()
   claim has_no_new_metal(old @lithium, @lithium)

@@ -1,6 +1,7 @@
 // The charger. It can't see inside the grains, so it just presses as hard as it takes to drive the
 // current that was asked for, up to a limit. Pressure stands for voltage, and is measured as the
-// amount of lithium at which a cell of skin would push back equally hard.
+// amount of lithium at which a cell of skin would push back equally hard. Unlike a real charger, it
+// also knows how much metal has plated.
 import ./grid
 import ./network { Network }
 import ./stock { Stock, capacity, intake_divisor }
@@ -22,19 +23,31 @@ const headroom_ends_at = 0.75
 const half_starved = 20_000.0
 
 // `pressure` is felt at the best fed surface, and `best_supply` is that surface's `supply_from`.
-pub data Drive { pressure: stock.Units, best_supply: F64, is_at_limit: Bool }
+// `is_cut_back` says that there's too much metal to let all of that pressure through.
+pub data Drive { pressure: stock.Units, best_supply: F64, is_at_limit: Bool, is_cut_back: Bool }
+
+// The most pressure that any surface feels. A cut only affects those that would plate, since
+// lowering the pressure for all would draw lithium back out of the ones that are poorly fed.
+pub fn Drive.ceiling(self) -> stock.Units {
+  if @is_cut_back { capacity } else { @pressure }
+}
+
+// With this much metal, the charger sends no surface more than it can take, so no more plates.
+pub fn metal_limit(graphite_cells: grid.CellCount) -> Int { graphite_cells * capacity * 15 / 100 }
 
 fn supply_from(in_pore: stock.Units) -> F64 { F64(in_pore) / (F64(in_pore) + half_starved) }
 
-// `graphite_cells` and `charge`, from 0.0 to 1.0, describe the whole electrode.
+// `graphite_cells`, `metal` and `charge`, from 0.0 to 1.0, describe the whole electrode.
 pub fn drive(
   lithium: Stock,
   network: Network,
   rate: Rate,
   graphite_cells: grid.CellCount,
+  metal: Int,
   charge: F64,
 ) -> Drive {
-  claim if rate <= 0 { result.pressure <= capacity }
+  claim if rate <= 0 or metal >= metal_limit(graphite_cells) { result.ceiling() <= capacity }
+  claim if metal < metal_limit(graphite_cells) { result.ceiling() == result.pressure }
 
   var best_supply = 0.001, all_supply = 0.001, in_skin = 0
   for surface in network.skin {
@@ -48,7 +61,9 @@ pub fn drive(
   current = rate * graphite_cells * capacity / (10 * ticks_per_hour)
   needed = (F64(current * intake_divisor + in_skin) * best_supply / all_supply).to_int_clamped()
   limit = if rate > 0 { pressure_limit(charge) } else { capacity }
-  Drive { pressure: needed.clamp(0, limit), best_supply, is_at_limit: needed < 0 or needed > limit }
+  pressure = needed.clamp(0, limit)
+  is_cut_back = pressure > capacity and metal >= metal_limit(graphite_cells)
+  Drive { pressure, best_supply, is_at_limit: needed < 0 or needed > limit, is_cut_back }
 }
 
 fn pressure_limit(charge: F64) -> Int {
@@ -59,9 +74,9 @@ fn pressure_limit(charge: F64) -> Int {
 // How much lithium is sent to a cell of skin in one tick, or drawn from it if that's negative. A
 // pore that's running short passes on less of the pressure.
 pub fn Drive.wanted(self, in_pore: stock.Units, in_skin: stock.Units) -> Int {
-  claim result <= max(@pressure - in_skin, 0) / intake_divisor
+  claim result <= max(@ceiling() - in_skin, 0) / intake_divisor
   claim result >= -in_skin
 
-  reaching = (F64(@pressure) * supply_from(in_pore) / @best_supply).to_int_clamped(0, @pressure)
+  reaching = (F64(@pressure) * supply_from(in_pore) / @best_supply).to_int_clamped(0, @ceiling())
   (reaching - in_skin) / intake_divisor
 }

@@ -1,6 +1,8 @@
 // Where plating stops. Times are in the battery's minutes, and every lab here starts from empty.
+import shading { vec2 }
 import ./charger { Rate, ticks_per_minute }
 import ./designs { Design }
+import ./easel { Brush, Gesture, Tool }
 import ./lab { Lab }
 
 fn Lab.run(edit self, minutes: Int) {
@@ -32,9 +34,37 @@ test "a slab that's left charging stops plating, and goes on filling" {
   expect lab.readings.tally.graphite > 185_000_000 and lab.readings.tally.cathode > 1_000_000_000
 }
 
-// ## Below the limit
-
 fn Lab.stored(self) -> (Int, Int) { (@battery.in_graphite(), @battery.in_metal()) }
+
+// A long patch in the middle of the slab, far from its face, with the largest brush.
+fn Lab.draw_patch(edit self, tool: Tool) {
+  press = Gesture.press(Brush { tool, size: 6 }, vec2(20, 40))
+  @obey([:draw(press), :draw(:drag(vec2(90, 40))), :draw(:lift)])
+}
+
+test "erasing graphite takes no metal away, and no more plates until there's graphite for it" {
+  set_time_limit(5m)
+  var lab = after(:slab, 80, 60)
+  (graphite, plated) = lab.stored()
+  lab.draw_patch(:channel)
+  expect lab.battery.in_metal() == plated and lab.battery.graphite_cells() * 15_000 < 130_000_000
+
+  for _ in 0..10 * ticks_per_minute {
+    before = lab.battery.in_metal()
+    lab.tick()
+    expect lab.battery.in_metal() <= before
+  }
+
+  expect lab.battery.in_graphite() > graphite and lab.battery.in_metal() > 142_000_000
+
+  // Once the graphite is back, the metal that has soaked in is made up again.
+  lab.obey([:draw(:undo)])
+  expect lab.battery.in_metal() < 142_800_000
+  lab.run(1)
+  expect lab.battery.in_metal() >= 142_800_000
+}
+
+// ## Below the limit
 
 test "a rush that stays below the limit stores and plates just what it would with no limit" {
   set_time_limit(2m)
