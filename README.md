@@ -38,7 +38,7 @@ Nor do the proofs say that any lithium moves, or how much. These are only **test
 
 - Lithium has a route between every two open pores that touch, between every two cells of graphite that touch, and from the cathode to every pore beside it.
 - The battery charges at the rate that's asked for until its skins fill. A rush fills the skins first and plates near the separator, and 1C fills the mixed grains without plating. The liquid settles after abuse.
-- At the limit of metal, each surface is still sent all that it can take, so the graphite goes on filling and the cathode doesn't run dry. Below it, the limit changes no figure.
+- At the limit of metal, each surface is still sent all that it can take, so the graphite goes on filling and the cathode doesn't run dry. Below it, the limit changes no figure. The caption says that the charger has cut back from the first cut until it no longer presses hard enough to plate, or the metal is 0.1% under the limit.
 - In a rest, gold fades inward, metal soaks in, and fuller grains pass lithium to emptier ones through the open pores. The gauge falls after a charge, and rebounds after a drain.
 - The slip at rest is measured from the moment that the current stopped, and a rest's caption goes by the way that the gauge is moving.
 - The shapes that strokes make, by pointer or by keyboard, undo, the demo's schedule, the pit stop, the other captions, the charts and the figures on the page.

@@ -170,6 +170,25 @@ test "in a rest the ledger's graphite stands still, while the gauge slips" {
   expect graphite > 30_000_000 and figures(tab).0 < says - 2
 }
 
+test "the page says when the charger has cut back, and a rest then keeps what's stored" {
+  set_time_limit(5m)
+  tab = open_tab("/")
+  tab.set_frame_rate(15)
+  load(tab, "Solid slab")
+  tab.type("Charging rate", "80")
+  wait(60s)
+  expect headline(tab) == "Too much metal has plated"
+  expect tab.has_text(css(".narrator p"), "the charger has cut back")
+  expect 142_790_000 < ledger(tab)[1] < 143_000_000
+
+  tab.click("Rest")
+  wait(200ms)
+  expect headline(tab) == "The gauge is slipping back"
+  stored = ledger(tab)[..2].sum()
+  wait(2s)
+  expect ledger(tab)[..2].sum() == stored
+}
+
 test "without a GPU, the page says so" {
   expect open_tab("/").is_visible("The picture needs a browser with WebGPU.")
 }

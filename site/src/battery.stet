@@ -9,13 +9,14 @@ import ./surfaces { is_traded, only_excess_plated, only_skin_plated }
 import ./transport { Currents }
 
 // `arrivals` says how much lithium reached each cell's surface in the last tick. It's negative
-// where lithium left.
+// where lithium left. `is_held_back` says that the charger is holding the metal at about its limit.
 pub type Battery {
   pub readonly lithium: Stock,
   pub readonly network: Network,
   pub readonly currents: Currents = Currents(),
   pub readonly arrivals: List<Int> = List.filled(cell_count, 0),
   pub readonly is_at_limit: Bool = false,
+  pub readonly is_held_back: Bool = false,
 } where arrivals.size == cell_count
   claim @network.fits(@lithium.cells)
 
@@ -87,8 +88,10 @@ pub fn Battery.tick(edit self, rate: Rate) {
   claim never panics
   claim terminates
 
-  drive = charger.drive(@lithium, @network, rate, @graphite_cells(), @in_metal(), @charge())
+  (graphite_cells, metal) = (@graphite_cells(), @in_metal())
+  drive = charger.drive(@lithium, @network, rate, graphite_cells, metal, @charge())
   @is_at_limit = drive.is_at_limit
+  @is_held_back = drive.is_cut_back or (@is_held_back and drive.tops_up(metal, graphite_cells))
   if rate == 0 {
     @even_out_skin(drive)
   } else {

@@ -71,6 +71,11 @@ fn pressure_limit(charge: F64) -> Int {
   capacity + extra.to_int_clamped(0, capacity)
 }
 
+// Metal keeps soaking in, so between two cuts it dips just under its limit and is made up again.
+pub fn Drive.tops_up(self, metal: Int, graphite_cells: grid.CellCount) -> Bool {
+  @pressure > capacity and metal >= metal_limit(graphite_cells) * 999 / 1000
+}
+
 // How much lithium is sent to a cell of skin in one tick, or drawn from it if that's negative. A
 // pore that's running short passes on less of the pressure.
 pub fn Drive.wanted(self, in_pore: stock.Units, in_skin: stock.Units) -> Int {

@@ -3,7 +3,8 @@ import shading { vec2 }
 import ./charger { Rate, ticks_per_minute }
 import ./designs { Design }
 import ./easel { Brush, Gesture, Tool }
-import ./lab { Lab }
+import ./lab { Command, Lab }
+import ./readings { Situation }
 
 fn Lab.run(edit self, minutes: Int) {
   for _ in 0..minutes * ticks_per_minute { @tick() }
@@ -29,6 +30,7 @@ test "a slab that's left charging stops plating, and goes on filling" {
 
     // The meter would say "flowing out".
     expect lab.readings.current > -0.05
+    expect lab.readings.situation() == :held_back
   }
 
   expect lab.readings.tally.graphite > 185_000_000 and lab.readings.tally.cathode > 1_000_000_000
@@ -52,7 +54,7 @@ test "erasing graphite takes no metal away, and no more plates until there's gra
   for _ in 0..10 * ticks_per_minute {
     before = lab.battery.in_metal()
     lab.tick()
-    expect lab.battery.in_metal() <= before
+    expect lab.battery.in_metal() <= before and lab.readings.situation() == :held_back
   }
 
   expect lab.battery.in_graphite() > graphite and lab.battery.in_metal() > 142_000_000
@@ -62,6 +64,43 @@ test "erasing graphite takes no metal away, and no more plates until there's gra
   expect lab.battery.in_metal() < 142_800_000
   lab.run(1)
   expect lab.battery.in_metal() >= 142_800_000
+}
+
+test "the limit's caption gives way to a rest, a drain, or plating on more graphite" {
+  set_time_limit(5m)
+  var held = after(:slab, 80, 0)
+  held.draw_patch(:channel)
+  held.run(45)
+  expect held.readings.situation() == :held_back
+
+  for (command, next) in [
+    (Command.set_rate(0), Situation.slipping),
+    (:set_rate(-30), :spent),  // The slab has too little skin to keep up with a drain.
+    (:draw(:undo), :plating),
+    (:set_rate(5), :held_back),
+  ] {
+    var lab = copy held
+    lab.obey([command])
+    for _ in 0..12 { lab.tick() }
+    expect lab.readings.situation() == next
+  }
+}
+
+test "the limit's caption gives way once the charger would have eased off anyway" {
+  set_time_limit(5m)
+  var lab = after(:slab, 80, 20)
+
+  // This leaves a thin wall, which has far more metal than its limit and soon fills.
+  for row in 0..=80 by 8 {
+    press = Gesture.press(Brush { tool: :channel, size: 6 }, vec2(0, F32(row)))
+    lab.obey([:draw(press), :draw(:drag(vec2(104, F32(row))))])
+  }
+
+  lab.run(1)
+  expect lab.readings.situation() == :held_back
+  while lab.readings.charge < 0.76 { lab.tick() }
+  expect lab.battery.in_metal() > lab.battery.graphite_cells() * 15_000
+  expect lab.readings.situation() == :throttled
 }
 
 // ## Below the limit
@@ -78,6 +117,7 @@ test "the boulders stay below their limit in the hardest rush" {
   for _ in 0..120 * ticks_per_minute {
     lab.tick()
     peak = max(peak, lab.battery.in_metal())
+    expect lab.readings.situation() != :held_back
   }
 
   expect 91_000_000 < peak < 92_000_000 and lab.battery.graphite_cells() * 15_000 == 121_200_000

@@ -43,6 +43,7 @@ pub data Readings {
   tally: Tally = Tally { cathode: stock.supply, liquid: 0, graphite: 0, metal: 0 },
   has_skin: Bool = true,
   is_at_limit: Bool = false,
+  is_held_back: Bool = false,
   is_plating: Bool = false,
 }
 
@@ -61,6 +62,7 @@ pub fn Readings.next(self, battery: Battery, rate: Rate) -> Readings {
     tally,
     has_skin: not battery.network.skin.is_empty(),
     is_at_limit: battery.is_at_limit,
+    is_held_back: battery.is_held_back,
     is_plating: tally.metal > @tally.metal,
   }
 }
@@ -87,6 +89,7 @@ pub type Situation =
   | gentle
   | rushing
   | plating
+  | held_back
   | throttled
   | topping_off
   | slipping
@@ -103,6 +106,7 @@ pub fn Readings.situation(self) -> Situation {
     return if @is_at_limit { :spent } else { :draining }
   }
 
+  if @is_held_back { return :held_back }
   if @is_plating { return :plating }
   if @is_at_limit {
     return if @charge > 0.85 { :topping_off } else { :throttled }
