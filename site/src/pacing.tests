@@ -1,10 +1,13 @@
 // When the caption changes. Times are by the clock, in which a second is 60 ticks.
+import shading { vec2 }
 import ./charger { Rate }
 import ./designs { Design }
-import ./lab { Lab }
+import ./easel { Brush }
+import ./lab { Command, Lab }
 import ./readings { Situation }
 
 const second = 60
+const fifth = second / 5
 
 // The caption that's on the page.
 fn Lab.shown(self) -> Situation { @readings.situation() }
@@ -37,4 +40,92 @@ test "the caption doesn't flicker as the slab's gauge creeps to a stop" {
   changes = lab.watch(0, 500 * second)
   expect changes.count(change => change.tick >= 10 * second) <= 3
   expect changes.map(change => change.to) == [:slipping, :out_of_reach]
+}
+
+// Runs the lab with no commands, and checks every tick against the rules for the caption's pace.
+fn Lab.check_pace(edit self, ticks: Int, edit pace: Pace) {
+  for _ in 0..ticks {
+    (before, had) = (@shown(), copy @readings)
+    @tick()
+    if replace(edit pace.rate, @rate) != @rate { pace.left_alone_for = 0 }
+    pace.left_alone_for += 1
+    pace.up_for += 1
+
+    // It's prompt for a fifth of a second, and when metal plates. It's never a second out of date.
+    is_prompt = pace.left_alone_for <= fifth or @readings.situation() == :plating
+    is_true = @shown() == @readings.situation() or @is_as_good_as_stopped()
+    pace.wrong_for = if is_true { 0 } else { pace.wrong_for + 1 }
+    if is_prompt and @readings != had { expect is_true }
+    expect pace.wrong_for < second
+
+    if @shown() != before {
+      expect is_prompt or pace.up_for >= second
+      pace.up_for = 0
+    }
+  }
+}
+
+// How many ticks each of these has lasted, and the last tick's rate.
+data Pace { left_alone_for: Int = 0, up_for: Int = 0, wrong_for: Int = 0, rate: Rate = 0 }
+
+// The caption says that the gauge has stopped, and it moves by less than a tenth of a point a
+// second.
+fn Lab.is_as_good_as_stopped(self) -> Bool {
+  @shown() == :out_of_reach
+    and @readings.situation() is :slipping | :rebounding
+    and @readings.gauge_rise.abs() < 0.0001
+}
+
+type Move = turn_to(Rate) | rest | dab(Brush, u8) | undo | empty | demo
+
+fn command_for(move: Move) -> Command {
+  match move {
+    :turn_to(rate) => :set_rate(rate)
+    :rest => :set_rate(0)
+    :dab(brush, place) => :draw(:press(brush, vec2(F32(place) / 2, 40)))
+    :undo => :draw(:undo)
+    :empty => :empty
+    :demo => :start_demo
+  }
+}
+
+test "however it's played, each caption is up for a second, and is prompt when it should be" (
+  design: Design,
+  first_rate: Rate,
+  turns: [(Move, u8); 2],
+) {
+  set_time_limit(5m)
+  var lab = lab_with(design), pace = Pace {}
+  lab.obey([:set_rate(first_rate)])
+  lab.check_pace(90, edit pace)
+  for (move, ticks) in turns {
+    before = lab.shown()
+    lab.obey([command_for(move)])
+    if move is :dab(_, _) | :undo | :empty { pace.left_alone_for = 0 }
+    if lab.shown() != before { pace.up_for = 0 }
+    lab.check_pace(Int(ticks) / 2, edit pace)
+  }
+}
+
+test "the caption keeps its pace through a round of the demo, and as a gauge turns round" {
+  set_time_limit(5m)
+  var lab = Lab(), pace = Pace {}
+  lab.check_pace(67 * second, edit pace)
+  for (rate, seconds) in [(Rate(60), 14), (-30, 2), (0, 15)] {
+    lab.obey([:set_rate(rate)])
+    lab.check_pace(seconds * second, edit pace)
+  }
+}
+
+// Metal soaks in by whole units, so the slab's gauge speeds up and stalls every few seconds.
+// Holding each caption for a second doesn't hide that.
+test "no caption comes back while a battery goes on doing the same thing" {
+  set_time_limit(10m)
+  (design, rate, seconds) =
+    each((Design.slab, Rate(10), 25), (:slab, 80, 60), (:boulders, 80, 60), (:comb, 20, 30))
+  var lab = lab_with(design)
+  for changes in [lab.watch(rate, seconds * second), lab.watch(0, 130 * second)] {
+    captions = changes.map(change => change.to)
+    expect captions.all(caption => captions.count(other => other == caption) == 1)
+  }
 }
