@@ -14,7 +14,6 @@ The gauge only feels the grains' skins. Rush, and it runs ahead of the true char
 ## Questions for the owner
 
 - **Should a drawing outlast a reload?** Today it's lost with no warning, and so is the best score. There's no Redo, and Undo forgets what's more than 30 steps back.
-- **Should the caption wait before it changes?** After some 13 of our minutes of rest, the slab's gauge moves so little that the caption flickers between "slipping back" and "still wrong", several times a second. Both are true. Holding each for a second would calm it, and make every caption that much late.
 
 ## The rules
 
@@ -41,6 +40,8 @@ Nor do the proofs say that any lithium moves, or how much. These are only **test
 - At the limit of metal, each surface is still sent all that it can take, so the graphite goes on filling and the cathode doesn't run dry. Below it, the limit changes no figure. The caption says that the charger has cut back from the first cut until it no longer presses hard enough to plate, or the metal is 0.1% under the limit.
 - In a rest, gold fades inward, metal soaks in, and fuller grains pass lithium to emptier ones through the open pores. The gauge falls after a charge, and rebounds after a drain.
 - The slip at rest is measured from the moment that the current stopped, and a rest's caption goes by the way that the gauge is moving.
+- Left alone, a caption stays up until a second after it was last true. It follows the readings at once when metal plates, and for a fifth of a second after a new rate, a stroke or an emptied battery.
+- Captions don't take turns. Once one says that the gauge is still wrong, the gauge only counts as moving again at a tenth of a point a second. A caption can come back if the battery really changes, as when the last metal soaks in and the gauge drops.
 - The shapes that strokes make, by pointer or by keyboard, undo, the demo's schedule, the pit stop, the other captions, the charts and the figures on the page.
 - The picture. Tests open it on a software GPU, and look for each color of graphite, open and sealed pores, ions, whiskers, the separator, the cathode's beads, the foils and the wire's electrons. It hasn't been run on a real GPU.
 
@@ -52,6 +53,6 @@ Erasing graphite sends its lithium back to the cathode, and new graphite starts 
 
 ## The code
 
-It's all in site/src. Start with battery.stet, which runs one tick: charger.stet decides how hard to press, shares.stet keeps a rest's trades exact, transport.stet spreads the lithium along the routes in network.stet, and every unit moves through stock.stet. surfaces.stet and proofs/ are only for the proofs. lab.stet adds the drawing, the demo and the pit stop, and session.stet runs it. picture/ has the shaders, and panels/ has the rest of the page.
+It's all in site/src. Start with battery.stet, which runs one tick: charger.stet decides how hard to press, shares.stet keeps a rest's trades exact, transport.stet spreads the lithium along the routes in network.stet, and every unit moves through stock.stet. surfaces.stet and proofs/ are only for the proofs. lab.stet adds the drawing, the demo and the pit stop, caption.stet paces the caption, and session.stet runs it all. picture/ has the shaders, and panels/ has the rest of the page.
 
 The page uses Stet's look, icons, menus, tooltips, shortcuts and undo. It leaves out extra/data_table, since the ledger is the key to a bar and has nothing to sort or filter, and extra/zoomable, since dragging on the picture draws.

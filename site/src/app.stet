@@ -43,7 +43,7 @@ view Page() {
     <aside>
       <Gauge now={session.latest}/>
       <Dial/>
-      <Narrator situation={session.latest.situation()}/>
+      <Narrator situation={session.caption}/>
       <Challenge/>
       <Ledger tally={session.latest.tally}/>
     </aside>

@@ -189,6 +189,30 @@ test "the page says when the charger has cut back, and a rest then keeps what's 
   expect ledger(tab)[..2].sum() == stored
 }
 
+test "the caption answers Rest and Drain at once, but otherwise stays up for a second" {
+  set_time_limit(2m)
+  tab = open_tab("/")
+  tab.click("Rush")
+  wait(3s)
+  tab.click("Rest")
+  wait(200ms)
+  expect headline(tab) == "The gauge is slipping back"
+  wait(300ms)
+  tab.click("Drain")
+  wait(200ms)
+  expect headline(tab) == "Running a lamp"
+
+  // At this rate, the slab's gauge is well ahead in a third of a second, and metal plates after one.
+  load(tab, "Solid slab")
+  tab.type("Charging rate", "5")
+  wait(200ms)
+  expect headline(tab) == "Charging gently"
+  wait(800ms)
+  expect headline(tab) == "Charging gently" and figures(tab).0 - figures(tab).1 > 25
+  wait(2s)
+  expect headline(tab) == "Metal is plating"
+}
+
 test "without a GPU, the page says so" {
   expect open_tab("/").is_visible("The picture needs a browser with WebGPU.")
 }

@@ -1,5 +1,6 @@
 // The battery on its bench, with everything that a person can do to it.
 import ./battery { Battery }
+import ./caption { Caption }
 import ./charger { Rate }
 import ./designs { Design }
 import ./easel { Easel, Gesture }
@@ -24,24 +25,25 @@ pub type Command =
 pub type Mode = free_play | demo(Size) | pit_stop(Size)
 
 // Once somebody has drawn an electrode or chosen one, `is_personal` keeps the demo from replacing
-// it. `has_run` says that the last tick was asked for a current.
+// it. `last_rate` is the one that the last tick ran at.
 pub type Lab {
   pub readonly easel: Easel,
   pub readonly battery: Battery,
   pub readonly rate: Rate = 0,
   pub readonly mode: Mode = :demo(0),
   pub readonly readings: Readings,
+  pub readonly caption: Caption,
   pub readonly history: History = History(),
   pub readonly last_outcome: Outcome? = none,
   pub readonly best_score: Int = 0,
   last_pit_rate: Rate = pit_stop.usual_rate,
   is_personal: Bool = false,
-  has_run: Bool = false,
+  last_rate: Rate = 0,
   ticks: Int = 0,
 }
   // The ledger always adds up, and only a current can make it lag behind the charge.
   claim @readings.tally.adds_up()
-  claim @has_run or @is_ledger_up_to_date()
+  claim @last_rate != 0 or @is_ledger_up_to_date()
 
 spec fn Lab.is_ledger_up_to_date(self) -> Bool {
   @readings.tally.graphite + @readings.tally.metal == @battery.lithium.stored()
@@ -52,7 +54,8 @@ pub fn Lab.new() -> Lab {
 
   sketch = Design.mixed.sketch()
   battery = Battery(sketch)
-  Lab { easel: Easel(sketch), readings: Readings.first(battery, 0), battery }
+  first = Readings.first(battery, 0)
+  Lab { easel: Easel(sketch), caption: Caption(first), readings: first, battery }
 }
 
 // A quick pointer sends several commands in one frame, and the battery is only rebuilt once for all
@@ -92,6 +95,8 @@ pub fn Lab.obey(edit self, commands: [Command]) {
   if commands.any(command => command is :draw(_)) {
     @battery.reshape(@easel.sketch)
     @readings.recount(@battery)
+    @caption.disturb(@ticks)
+    @caption.follow(@readings, @ticks)
   }
 }
 
@@ -125,6 +130,7 @@ fn Lab.obey_one(edit self, command: Command) {
 fn Lab.empty(edit self) {
   @battery = Battery(@easel.sketch)
   @readings = Readings.first(@battery, @rate)
+  @caption = Caption(@readings)
   @ticks = 0
 }
 
@@ -167,17 +173,19 @@ pub fn Lab.tick(edit self) {
 
   if @mode is :demo(elapsed) { @follow_tour(elapsed) }
   ran_at = @rate
-  begins_rest = ran_at == 0 and @has_run
+  begins_rest = ran_at == 0 and @last_rate != 0
   if begins_rest { @readings.mark_stop(@battery) }
+  if ran_at != @last_rate { @caption.disturb(@ticks) }
 
   @battery.tick(ran_at)
-  @has_run = ran_at != 0
+  @last_rate = ran_at
   if @mode is :pit_stop(elapsed) { @judge_pit_stop(elapsed + 1) }
 
   // The end of a pit stop and the start of a rest are read at once, or the last of the charge would
   // seem to arrive during the rest.
   if begins_rest or @rate != ran_at or @ticks % ticks_per_reading == 0 {
     @readings = @readings.next(@battery, ran_at)
+    @caption.follow(@readings, @ticks)
   }
 
   if @ticks % ticks_per_entry == 0 { @history.record(@readings) }

@@ -9,9 +9,6 @@ import ./readings { Situation }
 const second = 60
 const fifth = second / 5
 
-// The caption that's on the page.
-fn Lab.shown(self) -> Situation { @readings.situation() }
-
 data Change { tick: Int, to: Situation }
 
 // Runs at a new rate, and returns each change of caption.
@@ -19,9 +16,9 @@ fn Lab.watch(edit self, rate: Rate, ticks: Int) -> List<Change> {
   var changes = List<Change>()
   @obey([:set_rate(rate)])
   for tick in 0..ticks {
-    before = @shown()
+    before = @caption.situation
     @tick()
-    if @shown() != before { changes.push(Change { tick, to: @shown() }) }
+    if @caption.situation != before { changes.push(Change { tick, to: @caption.situation }) }
   }
 
   changes
@@ -39,13 +36,23 @@ test "the caption doesn't flicker as the slab's gauge creeps to a stop" {
   _ = lab.watch(60, second)
   changes = lab.watch(0, 500 * second)
   expect changes.count(change => change.tick >= 10 * second) <= 3
-  expect changes.map(change => change.to) == [:slipping, :out_of_reach]
+
+  // It's slow, but it goes on falling for nearly 800 seconds.
+  expect changes.map(change => change.to) == [:slipping]
+}
+
+test "a gauge that really stalls, climbs, and drops once the metal is gone has a caption for each" {
+  set_time_limit(5m)
+  var lab = lab_with(:slab)
+  _ = lab.watch(60, 8 * second)
+  story = lab.watch(0, 75 * second).map(change => change.to)
+  expect story == [:slipping, :out_of_reach, :rebounding, :slipping] and lab.battery.in_metal() == 0
 }
 
 // Runs the lab with no commands, and checks every tick against the rules for the caption's pace.
 fn Lab.check_pace(edit self, ticks: Int, edit pace: Pace) {
   for _ in 0..ticks {
-    (before, had) = (@shown(), copy @readings)
+    (before, had) = (@caption.situation, copy @readings)
     @tick()
     if replace(edit pace.rate, @rate) != @rate { pace.left_alone_for = 0 }
     pace.left_alone_for += 1
@@ -53,12 +60,12 @@ fn Lab.check_pace(edit self, ticks: Int, edit pace: Pace) {
 
     // It's prompt for a fifth of a second, and when metal plates. It's never a second out of date.
     is_prompt = pace.left_alone_for <= fifth or @readings.situation() == :plating
-    is_true = @shown() == @readings.situation() or @is_as_good_as_stopped()
+    is_true = @caption.situation == @readings.situation() or @is_as_good_as_stopped()
     pace.wrong_for = if is_true { 0 } else { pace.wrong_for + 1 }
     if is_prompt and @readings != had { expect is_true }
     expect pace.wrong_for < second
 
-    if @shown() != before {
+    if @caption.situation != before {
       expect is_prompt or pace.up_for >= second
       pace.up_for = 0
     }
@@ -71,7 +78,7 @@ data Pace { left_alone_for: Int = 0, up_for: Int = 0, wrong_for: Int = 0, rate: 
 // The caption says that the gauge has stopped, and it moves by less than a tenth of a point a
 // second.
 fn Lab.is_as_good_as_stopped(self) -> Bool {
-  @shown() == :out_of_reach
+  @caption.situation == :out_of_reach
     and @readings.situation() is :slipping | :rebounding
     and @readings.gauge_rise.abs() < 0.0001
 }
@@ -99,10 +106,10 @@ test "however it's played, each caption is up for a second, and is prompt when i
   lab.obey([:set_rate(first_rate)])
   lab.check_pace(90, edit pace)
   for (move, ticks) in turns {
-    before = lab.shown()
+    before = lab.caption.situation
     lab.obey([command_for(move)])
     if move is :dab(_, _) | :undo | :empty { pace.left_alone_for = 0 }
-    if lab.shown() != before { pace.up_for = 0 }
+    if lab.caption.situation != before { pace.up_for = 0 }
     lab.check_pace(Int(ticks) / 2, edit pace)
   }
 }

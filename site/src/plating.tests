@@ -24,13 +24,14 @@ test "a slab that's left charging stops plating, and goes on filling" {
   lab.run(1)
   expect lab.battery.in_metal() >= 142_800_000
 
-  for _ in 46 * ticks_per_minute..480 * ticks_per_minute {
+  for tick in 46 * ticks_per_minute..480 * ticks_per_minute {
     lab.tick()
     expect lab.battery.in_metal() <= 143_000_000
 
     // The meter would say "flowing out".
     expect lab.readings.current > -0.05
     expect lab.readings.situation() == :held_back
+    if tick >= 47 * ticks_per_minute { expect lab.caption.situation == :held_back }
   }
 
   expect lab.readings.tally.graphite > 185_000_000 and lab.readings.tally.cathode > 1_000_000_000
@@ -82,7 +83,7 @@ test "the limit's caption gives way to a rest, a drain, or plating on more graph
     var lab = copy held
     lab.obey([command])
     for _ in 0..12 { lab.tick() }
-    expect lab.readings.situation() == next
+    expect lab.caption.situation == next
   }
 }
 

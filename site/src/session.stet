@@ -9,7 +9,7 @@ import ./lab { Command, Lab, Mode }
 import ./picture/scene { Scene }
 import ./pit_stop { Outcome }
 import ./probe
-import ./readings { Readings }
+import ./readings { Readings, Situation }
 
 const tick_seconds = 1.0 / 60.0
 
@@ -23,6 +23,7 @@ pub var last_outcome: Outcome? = none
 pub var best_score = 0
 pub var can_undo = false
 pub var latest = Readings {}
+pub var caption = Situation.settled
 pub var past = History()
 pub var under_probe = ""
 var probed: Spot? = none
@@ -46,6 +47,7 @@ fn publish(lab: Lab) {
   @best_score = lab.best_score
   @can_undo = lab.easel.can_undo()
   @latest = lab.readings
+  @caption = lab.caption.situation
   @under_probe = @probed.map(spot => probe.describe(lab.battery, spot)) else ""
   if @past != lab.history { @past = lab.history }
 }
