@@ -202,7 +202,8 @@ test "the caption answers Rest and Drain at once, but otherwise stays up for a s
   wait(200ms)
   expect headline(tab) == "Running a lamp"
 
-  // At this rate, the slab's gauge is well ahead in a third of a second, and metal plates after one.
+  // At this rate, the slab's gauge is well ahead in a third of a second, and metal plates after
+  // one.
   load(tab, "Solid slab")
   tab.type("Charging rate", "5")
   wait(200ms)
@@ -380,4 +381,18 @@ test "the keyboard's brush stays in the battery, and its stroke ends when the fo
   tab.press("right")
   wait(100ms)
   expect ledger(tab) == dabbed
+}
+
+// ## The brush's label
+
+test "in a narrow window, the label for a grain beside the copper isn't cut off" {
+  set_time_limit(2m)
+  tab = open_tab("/")
+  tab.resize(420, 800)
+  tab.click("Rest")
+  load(tab, "Solid slab")
+  point_at(tab, 0.5, 20)
+  wait(100ms)
+  expect tab.texts(css(".cursor")) == ["Inside: 0% full"]
+  expect tab.bounding_box(css(".cursor span")).x >= 0
 }
