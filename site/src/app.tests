@@ -1,4 +1,4 @@
-import test_tabs { css, open_tab, wait }
+import test_tabs { BrowserTab, css, open_tab, wait }
 import ./looking {
   color_at, colors_along, develop, drag_along, figures, headline, is_blue, is_electron, is_fiber,
   is_gold, is_gray, is_ion, is_red, is_silver, is_teal, ledger, line_end, load, open_with_gpu,
@@ -395,4 +395,61 @@ test "in a narrow window, the label for a grain beside the copper isn't cut off"
   wait(100ms)
   expect tab.texts(css(".cursor")) == ["Inside: 0% full"]
   expect tab.bounding_box(css(".cursor span")).x >= 0
+}
+
+fn expect_whole_label(tab: BrowserTab, width: Int, height: Int) {
+  wait(140ms)
+  box = tab.bounding_box(css(".cursor span"))
+  expect box.width > 60 and 0 <= box.x and box.x + box.width <= F64(width)
+  expect 0 <= box.y and box.y + box.height <= F64(height)
+  expect not tab.overflows_horizontally(css("html"))
+}
+
+// Every cell of a blank electrode is an open pore, which has the longest label.
+fn open_blank_electrode(width: Int, height: Int, brush_size: Str) -> BrowserTab {
+  tab = open_tab("/")
+  tab.set_frame_rate(15)
+  tab.click("Rest")
+  load(tab, "Blank")
+  tab.type("Size", brush_size)
+  tab.resize(width, height)
+  tab.scroll_by(css("html"), 0, -2000)
+  tab
+}
+
+test "wherever the pointer puts the brush, all of its label is in the window" {
+  set_time_limit(5m)
+  (width, height) = each((360, 700), (420, 800), (1280, 720))
+  tab = open_blank_electrode(width, height, each("1", "6"))
+  for x in [F32(0.5), 64, 127.5] {
+    for y in [F32(0.5), 20, 79.5] {
+      point_at(tab, x, y)
+      expect_whole_label(tab, width, height)
+      expect tab.texts(css(".cursor")) == ["Liquid: 100% of its usual lithium"]
+    }
+  }
+}
+
+test "wherever the keyboard puts the brush, all of its label is in the window" {
+  set_time_limit(5m)
+  (width, height) = each((360, 700), (420, 800), (1280, 720))
+  tab = open_blank_electrode(width, height, "6")
+  tab.focus(css("canvas"))
+  for (key, strides) in [("left", 8), ("up", 5), ("right", 16), ("down", 10), ("left", 16)] {
+    for _ in 0..strides { tab.press("shift+{key}") }
+    expect_whole_label(tab, width, height)
+  }
+}
+
+test "the label stays in the window when the top of the picture is scrolled out of it" {
+  set_time_limit(2m)
+  tab = open_blank_electrode(420, 600, "6")
+  tab.focus(css("canvas"))
+  tab.scroll_by(css("canvas"), 0, 150)
+  wait(500ms)
+  expect tab.bounding_box(css("canvas")).y < -50
+  for _ in 0..5 {
+    tab.press("shift+up")
+    expect_whole_label(tab, 420, 600)
+  }
 }
