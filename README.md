@@ -43,6 +43,7 @@ Nor do the proofs say that any lithium moves, or how much. These are only **test
 - Left alone, a caption stays up until a second after it was last true. It follows the readings at once when metal plates, and for a fifth of a second after a new rate, a stroke or an emptied battery.
 - Captions don't take turns. Once one says that the gauge is still wrong, the gauge only counts as moving again at a tenth of a point a second. A caption can come back if the battery really changes, as when the last metal soaks in and the gauge drops.
 - The shapes that strokes make, by pointer or by keyboard, undo, the demo's schedule, the pit stop, the other captions, the charts and the figures on the page.
+- All of the brush's label is in the window, wherever the pointer or the keyboard puts the brush. The arrow keys scroll the picture into sight.
 - The picture. Tests open it on a software GPU, and look for each color of graphite, open and sealed pores, ions, whiskers, the separator, the cathode's beads, the foils and the wire's electrons. It hasn't been run on a real GPU.
 
 ## What's simplified
@@ -55,4 +56,4 @@ Erasing graphite sends its lithium back to the cathode, and new graphite starts 
 
 It's all in site/src. Start with battery.stet, which runs one tick: charger.stet decides how hard to press, shares.stet keeps a rest's trades exact, transport.stet spreads the lithium along the routes in network.stet, and every unit moves through stock.stet. surfaces.stet and proofs/ are only for the proofs. lab.stet adds the drawing, the demo and the pit stop, caption.stet paces the caption, and session.stet runs it all. picture/ has the shaders, and panels/ has the rest of the page.
 
-The page uses Stet's look, icons, menus, tooltips, shortcuts and undo. It leaves out extra/data_table, since the ledger is the key to a bar and has nothing to sort or filter, and extra/zoomable, since dragging on the picture draws.
+The page uses Stet's look, icons, menus, tooltips, floating panel, shortcuts and undo. It leaves out extra/data_table, since the ledger is the key to a bar and has nothing to sort or filter, and extra/zoomable, since dragging on the picture draws.

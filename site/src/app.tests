@@ -394,12 +394,12 @@ test "in a narrow window, the label for a grain beside the copper isn't cut off"
   point_at(tab, 0.5, 20)
   wait(100ms)
   expect tab.texts(css(".cursor")) == ["Inside: 0% full"]
-  expect tab.bounding_box(css(".cursor span")).x >= 0
+  expect tab.bounding_box(css(".cursor p")).x >= 0
 }
 
 fn expect_whole_label(tab: BrowserTab, width: Int, height: Int) {
   wait(140ms)
-  box = tab.bounding_box(css(".cursor span"))
+  box = tab.bounding_box(css(".cursor p"))
   expect box.width > 60 and 0 <= box.x and box.x + box.width <= F64(width)
   expect 0 <= box.y and box.y + box.height <= F64(height)
   expect not tab.overflows_horizontally(css("html"))
@@ -430,6 +430,21 @@ test "wherever the pointer puts the brush, all of its label is in the window" {
   }
 }
 
+test "the label sits just above the brush, and doesn't get in the pointer's way" {
+  set_time_limit(2m)
+  tab = open_blank_electrode(1280, 720, "1")
+  for y in [F32(70), 65, 60] {
+    point_at(tab, 64, y)
+    wait(140ms)
+    (label, brush) = (tab.bounding_box(css(".cursor p")), tab.bounding_box(css(".cursor")))
+    expect (label.x + label.width / 2 - brush.x - brush.width / 2).abs() < 2
+    expect 0 < brush.y - label.y - label.height < 8
+
+    // The next place is under the label.
+    expect label.y < tab.bounding_box(css("canvas")).y + pixel_of(tab, 64, y - 5).1 < brush.y - 8
+  }
+}
+
 test "wherever the keyboard puts the brush, all of its label is in the window" {
   set_time_limit(5m)
   (width, height) = each((360, 700), (420, 800), (1280, 720))
@@ -447,7 +462,12 @@ test "the label stays in the window when the top of the picture is scrolled out 
   tab.focus(css("canvas"))
   tab.scroll_by(css("canvas"), 0, 150)
   wait(500ms)
-  expect tab.bounding_box(css("canvas")).y < -50
+  hidden = -tab.bounding_box(css("canvas")).y
+  expect hidden > 50
+  tab.point_at(css("canvas"), 15, hidden + 2)
+  expect_whole_label(tab, 420, 600)
+
+  tab.hover("Charging rate")
   for _ in 0..5 {
     tab.press("shift+up")
     expect_whole_label(tab, 420, 600)

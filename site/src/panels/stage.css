@@ -53,11 +53,7 @@ figcaption > span { position: absolute; white-space: nowrap; }
   pointer-events: none;
 }
 
-.cursor span {
-  position: absolute;
-  bottom: calc(100% + 0.35rem);
-  left: 50%;
-  translate: -50%;
+.cursor p {
   padding: 0.1rem 0.5rem;
   border-radius: 0.4rem;
   background: #0a0e16dd;

@@ -1,6 +1,7 @@
 // The picture, and the labels on it.
 import icons { Icon }
 import shading { Vec2, vec2 }
+import widgets/floating
 import ../easel { Brush }
 import ../grid
 import ../picture/layout
@@ -65,6 +66,9 @@ pub view Stage() {
     if direction_of(event.key) is some(direction) {
       step = if event.shift { direction * stride } else { direction }
       move(:keyboard, nearest_drawable((@hover else middle) + step), true)
+
+      // Unlike a pointer, the keys could take the brush to a part that's scrolled out of sight.
+      Window.scroll_into_view("picture")
       event.prevent_default()
     } else if event.key == " " and @hover is some(at) {
       press(:keyboard, at)
@@ -74,6 +78,7 @@ pub view Stage() {
 
   <figure class="stage">
     <session.Picture
+      id="picture"
       role="application"
       tabindex="0"
       aria-label="A slice through a battery, with grains of graphite that change color as they fill."
@@ -115,7 +120,13 @@ view Cursor(at: Vec2, brush: Brush, note: Str) {
   width = brush.radius() * 200 / layout.camera.size.x
 
   <div class="cursor" style.left="{corner.x}cqw" style.top="{corner.y}cqw" style.width="{width}cqw">
-    <span>{note}</span>
+    <floating.Panel
+      id="brush-label"
+      anchor={:element(".cursor")}
+      placement={floating.Placement { side: :top, align: :center }}
+    >
+      <p>{note}</p>
+    </floating.Panel>
   </div>
 }
 
