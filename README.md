@@ -2,7 +2,7 @@
 
 A slice through a simplified lithium battery, drawn in the browser by WebGPU. Lithium leaves the cathode, streams through liquid pores and seeps into grains of graphite, which turn from gray through blue and red to gold as they fill. A second on the page is a minute in the battery.
 
-The gauge only feels the grains' skins. Rush, and it runs ahead of the true charge, the charger has to slow down, and silver whiskers of metal grow on the front grains. Rest, and the gold fades inward while the gauge slips back.
+The gauge only feels the grains' skins. Rush, and it runs ahead of the true charge, the charger has to slow down, and silver whiskers of metal grow on the front grains, up to a limit. Rest, and the gold fades inward while the gauge slips back.
 
     stet run    # serves it at http://127.0.0.1:8080
 
@@ -10,10 +10,6 @@ The gauge only feels the grains' skins. Rush, and it runs ahead of the true char
 - **Drag the charging rate,** from a hard drain to 8C. That takes over from the demo.
 - **Draw** grains (G) and channels (C), even in mid charge, on any of six electrodes. Ctrl+Z undoes a stroke or a choice of electrode, up to 30 steps back. Point at a cell to see how full it is. With no mouse, tab to the picture, move the brush with the arrow keys and hold Space to draw.
 - **Try the ten-minute pit stop:** store all that you can before time runs out or metal plates. The gold medal is meant for an electrode of your own.
-
-## Questions for the owner
-
-- **Should a drawing outlast a reload?** Today it's lost with no warning, and so is the best score. There's no Redo, and Undo forgets what's more than 30 steps back.
 
 ## The rules
 
