@@ -4,12 +4,12 @@ import ./readings { Readings, Situation }
 // A caption stays up for a second after it was last true, which also bridges any shorter lapse.
 const lingering_ticks = 60
 
-// Just after a disturbance, it follows the readings. This covers two of them, since the first may be
-// partly about what came before.
+// Just after a disturbance, it follows the readings. This covers two of them, since the first may
+// be partly about what came before.
 const prompt_ticks = 12
 
-// Lithium moves in whole units, so a gauge that has all but stopped goes by fits and starts. It only
-// counts as moving again at this much in a reading, which is a tenth of a point a second.
+// Lithium moves in whole units, so a gauge that has all but stopped goes by fits and starts. It
+// only counts as moving again at this much in a reading, which is a tenth of a point a second.
 const clear_movement = 0.0001
 
 // Its times are in ticks since the battery was new.
