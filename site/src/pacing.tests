@@ -136,3 +136,21 @@ test "no caption comes back while a battery goes on doing the same thing" {
     expect captions.all(caption => captions.count(other => other == caption) == 1)
   }
 }
+
+test "a gauge that metal drives up past the true charge isn't said to be still on the way" {
+  set_time_limit(5m)
+  var lab = lab_with(:boulders)
+  _ = lab.watch(60, each(8, 20) * second)
+  _ = lab.watch(-30, 8 * second)
+  expect lab.watch(0, 12 * second).map(change => change.to) == [:rebounding]
+  expect lab.readings.gauge > lab.readings.charge + 0.025
+}
+
+test "however a rest falls between two readings, its first caption isn't a flash" {
+  set_time_limit(5m)
+  var lab = lab_with(each(:mixed, :powder, :comb))
+  _ = lab.watch(60, 3 * second)
+  _ = lab.watch(-10, 5 * second + each(0..6))
+  changes = lab.watch(0, second - 1)
+  expect changes.size == 1 and changes[0].tick == 0
+}
