@@ -37,7 +37,7 @@ Nor do the proofs say that any lithium moves, or how much. These are only **test
 - In a rest, gold fades inward, metal soaks in, and fuller grains pass lithium to emptier ones through the open pores. The gauge falls after a charge, and rebounds after a drain.
 - The slip at rest is measured from the moment that the current stopped, and a rest's caption goes by the way that the gauge is moving.
 - Left alone, a caption stays up until a second after it was last true. It follows the readings at once when metal plates, and for a fifth of a second after a new rate, a stroke or an emptied battery.
-- Captions don't take turns. Once one says that the gauge is still wrong, the gauge only counts as moving again at a tenth of a point a second. A caption can come back if the battery really changes, as when the last metal soaks in and the gauge drops.
+- Captions don't take turns. Once one says that the gauge is still wrong, the gauge only counts as moving again at a tenth of a point a second. One that climbs that fast while metal soaks in isn't called still. A caption can come back if the battery really changes, as when the last metal soaks in and the gauge drops.
 - The shapes that strokes make, by pointer or by keyboard, undo, the demo's schedule, the pit stop, the other captions, the charts and the figures on the page.
 - All of the brush's label is in the window, wherever the pointer or the keyboard puts the brush. The arrow keys scroll the picture into sight.
 - The picture. Tests open it on a software GPU, and look for each color of graphite, open and sealed pores, ions, whiskers, the separator, the cathode's beads, the foils and the wire's electrons. It hasn't been run on a real GPU.

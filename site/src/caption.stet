@@ -28,8 +28,17 @@ pub fn Caption.follow(edit self, now: Readings, tick: Int) {
   }
 }
 
+// What the readings say, unless that would only interrupt this caption and then give way to it again.
 fn Caption.situation_in(self, now: Readings) -> Situation {
   found = now.situation()
-  is_twitch = found is :slipping | :rebounding and now.gauge_rise.abs() < clear_movement
-  if @situation == :out_of_reach and is_twitch { :out_of_reach } else { found }
+  is_moving = now.gauge_rise.abs() >= clear_movement
+  is_same = match (@situation, found) {
+    (:out_of_reach, :slipping | :rebounding) => not is_moving
+
+    // Metal that's soaking in can drive the gauge right past the true charge.
+    (:rebounding, :settled) => is_moving and now.gauge_rise > 0 and now.tally.metal > 0
+    else => false
+  }
+
+  if is_same { @situation } else { found }
 }

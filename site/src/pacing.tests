@@ -60,7 +60,7 @@ fn Lab.check_pace(edit self, ticks: Int, edit pace: Pace) {
 
     // It's prompt for a fifth of a second, and when metal plates. It's never a second out of date.
     is_prompt = pace.left_alone_for <= fifth or @readings.situation() == :plating
-    is_true = @caption.situation == @readings.situation() or @is_as_good_as_stopped()
+    is_true = @caption.situation == @readings.situation() or @is_true_of_gauge()
     pace.wrong_for = if is_true { 0 } else { pace.wrong_for + 1 }
     if is_prompt and @readings != had { expect is_true }
     expect pace.wrong_for < second
@@ -75,12 +75,14 @@ fn Lab.check_pace(edit self, ticks: Int, edit pace: Pace) {
 // How many ticks each of these has lasted, and the last tick's rate.
 data Pace { left_alone_for: Int = 0, up_for: Int = 0, wrong_for: Int = 0, rate: Rate = 0 }
 
-// The caption says that the gauge has stopped, and it moves by less than a tenth of a point a
-// second.
-fn Lab.is_as_good_as_stopped(self) -> Bool {
-  @caption.situation == :out_of_reach
-    and @readings.situation() is :slipping | :rebounding
-    and @readings.gauge_rise.abs() < 0.0001
+// Near a border between two of a rest's captions, either may be true of the gauge.
+fn Lab.is_true_of_gauge(self) -> Bool {
+  (found, rise) = (@readings.situation(), @readings.gauge_rise)
+  match @caption.situation {
+    :out_of_reach => found is :slipping | :rebounding and rise.abs() < 0.0001
+    :rebounding => found == :settled and rise > 0 and @readings.tally.metal > 0
+    else => false
+  }
 }
 
 type Move = turn_to(Rate) | rest | dab(Brush, u8) | undo | empty | demo
