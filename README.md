@@ -36,7 +36,7 @@ Nor do the proofs say that any lithium moves, or how much. These are only **test
 - At the limit of metal, each surface is still sent all that it can take, so the graphite goes on filling and the cathode doesn't run dry. Below it, the limit changes no figure. The caption says that the charger has cut back from the first cut until it no longer presses hard enough to plate, or the metal is 0.1% under the limit.
 - In a rest, gold fades inward, metal soaks in, and fuller grains pass lithium to emptier ones through the open pores. The gauge falls after a charge, and rebounds after a drain.
 - The slip at rest is measured from the moment that the current stopped, and a rest's caption goes by the way that the gauge is moving.
-- Left alone, a caption stays up until a second after it was last true. It follows the readings at once when metal plates, and for a fifth of a second after a new rate, a stroke or an emptied battery.
+- Left alone, a caption stays up until a second after it was last true. It doesn't wait when metal plates, or after a new rate, a stroke or an emptied battery.
 - Captions don't take turns. Once one says that the gauge is still wrong, the gauge only counts as moving again at a tenth of a point a second. One that climbs that fast while metal soaks in isn't called still. A caption can come back if the battery really changes, as when the last metal soaks in and the gauge drops.
 - The shapes that strokes make, by pointer or by keyboard, undo, the demo's schedule, the pit stop, the other captions, the charts and the figures on the page.
 - All of the brush's label is in the window, wherever the pointer or the keyboard puts the brush. The arrow keys scroll the picture into sight.

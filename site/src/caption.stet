@@ -4,31 +4,38 @@ import ./readings { Readings, Situation }
 // A caption stays up for a second after it was last true, which also bridges any shorter lapse.
 const lingering_ticks = 60
 
-// Just after a disturbance, it follows the readings. This covers two of them, since the first may
-// be partly about what came before.
-const prompt_ticks = 12
-
 // Lithium moves in whole units, so a gauge that has all but stopped goes by fits and starts. It
 // only counts as moving again at this much in a reading, which is a tenth of a point a second.
 const clear_movement = 0.0001
 
-// Its times are in ticks since the battery was new.
-pub type Caption { pub readonly situation: Situation, true_at: Int = 0, disturbed_at: Int = 0 }
+// `true_at` is in ticks since the battery was new. The caption will follow the next
+// `prompt_readings` without waiting.
+pub type Caption { pub readonly situation: Situation, true_at: Int = 0, prompt_readings: Int = 1 }
 
 pub fn Caption.new(first: Readings) -> Caption { Caption { situation: first.situation() } }
 
-// There's a new rate or a stroke, so somebody is looking to see what it does.
-pub fn Caption.disturb(edit self, tick: Int) { @disturbed_at = tick }
+// The first reading at a new rate may count metal that plated at the old one, and then it takes a
+// second reading to tell.
+pub fn Caption.expect_new_rate(edit self) { @prompt_readings = 2 }
+
+// A stroke changes some of the figures at once, and the rest at the next reading.
+pub fn Caption.follow_stroke(edit self, now: Readings, tick: Int) {
+  (@situation, @true_at) = (@situation_in(now), tick)
+  @prompt_readings = max(@prompt_readings, 1)
+}
 
 pub fn Caption.follow(edit self, now: Readings, tick: Int) {
   found = @situation_in(now)
-  is_urgent = found == :plating or tick - @disturbed_at < prompt_ticks
-  if found == @situation or is_urgent or tick - @true_at >= lingering_ticks {
+  is_prompt = @prompt_readings > 0 or found == :plating
+  if is_prompt or found == @situation or tick - @true_at >= lingering_ticks {
     (@situation, @true_at) = (found, tick)
   }
+
+  @prompt_readings = if found == :plating and @prompt_readings == 2 { 1 } else { 0 }
 }
 
-// What the readings say, unless that would only interrupt this caption and then give way to it again.
+// What the readings say, unless that would only interrupt this caption and then give way to it
+// again.
 fn Caption.situation_in(self, now: Readings) -> Situation {
   found = now.situation()
   is_moving = now.gauge_rise.abs() >= clear_movement

@@ -6,12 +6,9 @@ import ./designs { Design }
 import ./easel { Easel, Gesture }
 import ./history { History, ticks_per_entry }
 import ./pit_stop { Outcome }
-import ./readings { Readings, Tally }
+import ./readings { Readings, Tally, ticks_per_reading }
 import ./stock { has_no_new_metal, is_redrawn }
 import ./tour
-
-// Figures that changed at every tick would be a blur.
-const ticks_per_reading = 6
 
 pub type Command =
   | set_rate(Rate)
@@ -25,7 +22,8 @@ pub type Command =
 pub type Mode = free_play | demo(Size) | pit_stop(Size)
 
 // Once somebody has drawn an electrode or chosen one, `is_personal` keeps the demo from replacing
-// it. `last_rate` is the one that the last tick ran at.
+// it. `last_rate` is the one that the last tick ran at, and `unread_ticks` is the age of the
+// readings.
 pub type Lab {
   pub readonly easel: Easel,
   pub readonly battery: Battery,
@@ -40,6 +38,7 @@ pub type Lab {
   is_personal: Bool = false,
   last_rate: Rate = 0,
   ticks: Int = 0,
+  unread_ticks: Int = 0,
 }
   // The ledger always adds up, and only a current can make it lag behind the charge.
   claim @readings.tally.adds_up()
@@ -95,8 +94,8 @@ pub fn Lab.obey(edit self, commands: [Command]) {
   if commands.any(command => command is :draw(_)) {
     @battery.reshape(@easel.sketch)
     @readings.recount(@battery)
-    @caption.disturb(@ticks)
-    @caption.follow(@readings, @ticks)
+    @unread_ticks = 0
+    @caption.follow_stroke(@readings, @ticks)
   }
 }
 
@@ -131,7 +130,7 @@ fn Lab.empty(edit self) {
   @battery = Battery(@easel.sketch)
   @readings = Readings.first(@battery, @rate)
   @caption = Caption(@readings)
-  @ticks = 0
+  (@ticks, @unread_ticks) = (0, 0)
 }
 
 // The rate at which the next tick will run.
@@ -175,16 +174,17 @@ pub fn Lab.tick(edit self) {
   ran_at = @rate
   begins_rest = ran_at == 0 and @last_rate != 0
   if begins_rest { @readings.mark_stop(@battery) }
-  if ran_at != @last_rate { @caption.disturb(@ticks) }
+  if ran_at != @last_rate { @caption.expect_new_rate() }
 
   @battery.tick(ran_at)
   @last_rate = ran_at
+  @unread_ticks = if begins_rest { 1 } else { @unread_ticks + 1 }
   if @mode is :pit_stop(elapsed) { @judge_pit_stop(elapsed + 1) }
 
   // The end of a pit stop and the start of a rest are read at once, or the last of the charge would
   // seem to arrive during the rest.
   if begins_rest or @rate != ran_at or @ticks % ticks_per_reading == 0 {
-    @readings = @readings.next(@battery, ran_at)
+    @readings = @readings.next(@battery, ran_at, ticks: replace(edit @unread_ticks, 0))
     @caption.follow(@readings, @ticks)
   }
 

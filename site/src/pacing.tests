@@ -54,26 +54,39 @@ fn Lab.check_pace(edit self, ticks: Int, edit pace: Pace) {
   for _ in 0..ticks {
     (before, had) = (@caption.situation, copy @readings)
     @tick()
-    if replace(edit pace.rate, @rate) != @rate { pace.left_alone_for = 0 }
+    if replace(edit pace.rate, @rate) != @rate { pace.disturb() }
     pace.left_alone_for += 1
     pace.up_for += 1
 
-    // It's prompt for a fifth of a second, and when metal plates. It's never a second out of date.
-    is_prompt = pace.left_alone_for <= fifth or @readings.situation() == :plating
+    // It answers a disturbance at the first reading, and shows plating at once.
+    is_read = @readings != had
+    is_answer = is_read and replace(edit pace.awaits_answer, false) and pace.left_alone_for <= 6
+    is_prompt = is_answer or @readings.situation() == :plating
     is_true = @caption.situation == @readings.situation() or @is_true_of_gauge()
+    if is_prompt and is_read { expect is_true }
+
     pace.wrong_for = if is_true { 0 } else { pace.wrong_for + 1 }
-    if is_prompt and @readings != had { expect is_true }
     expect pace.wrong_for < second
 
     if @caption.situation != before {
-      expect is_prompt or pace.up_for >= second
+      expect is_prompt
+        or pace.up_for >= second
+        or (before == :plating and pace.left_alone_for <= fifth)
       pace.up_for = 0
     }
   }
 }
 
 // How many ticks each of these has lasted, and the last tick's rate.
-data Pace { left_alone_for: Int = 0, up_for: Int = 0, wrong_for: Int = 0, rate: Rate = 0 }
+data Pace {
+  left_alone_for: Int = 0,
+  up_for: Int = 0,
+  wrong_for: Int = 0,
+  rate: Rate = 0,
+  awaits_answer: Bool = true,
+}
+
+fn Pace.disturb(edit self) { (@left_alone_for, @awaits_answer) = (0, true) }
 
 // Near a border between two of a rest's captions, either may be true of the gauge.
 fn Lab.is_true_of_gauge(self) -> Bool {
@@ -110,7 +123,7 @@ test "however it's played, each caption is up for a second, and is prompt when i
   for (move, ticks) in turns {
     before = lab.caption.situation
     lab.obey([command_for(move)])
-    if move is :dab(_, _) | :undo | :empty { pace.left_alone_for = 0 }
+    if move is :dab(_, _) | :undo | :empty { pace.disturb() }
     if lab.caption.situation != before { pace.up_for = 0 }
     lab.check_pace(Int(ticks) / 2, edit pace)
   }
@@ -155,4 +168,26 @@ test "however a rest falls between two readings, its first caption isn't a flash
   _ = lab.watch(-10, 5 * second + each(0..6))
   changes = lab.watch(0, second - 1)
   expect changes.size == 1 and changes[0].tick == 0
+}
+
+test "turning a plating rush down changes the caption within a fifth of a second" {
+  set_time_limit(2m)
+  var lab = lab_with(:mixed)
+  _ = lab.watch(80, 3 * second + each(0..6))
+  expect lab.caption.situation == :plating
+  _ = lab.watch(5, fifth)
+  expect lab.caption.situation == :rushing
+}
+
+test "a long stroke that's far from any skin doesn't set a stalled gauge's caption flickering" {
+  set_time_limit(5m)
+  var lab = lab_with(:slab)
+  _ = lab.watch(10, 25 * second)
+  _ = lab.watch(0, 60 * second)
+  lab.obey([:draw(:press(Brush { tool: :channel, size: 1 }, vec2(10, 10)))])
+  for tick in 0..15 * second {
+    lab.obey([:draw(:drag(vec2(10, 10 + F32(tick) / 20)))])
+    lab.tick()
+    expect lab.caption.situation == :out_of_reach
+  }
 }

@@ -3,6 +3,9 @@ import ./battery { Battery }
 import ./charger { Rate }
 import ./stock
 
+// Figures that changed at every tick would be a blur.
+pub const ticks_per_reading = 6
+
 // Where the lithium is, in units.
 pub data Tally { cathode: Int, liquid: Int, graphite: Int, metal: Int }
 
@@ -31,8 +34,8 @@ pub fn Tally.of(lithium: stock.Stock) -> Tally {
 }
 
 // `rate` is what was asked for, and `current` is what flows, in C. `gauge_at_stop` is what the
-// gauge said when the battery was last left to rest, and `gauge_rise` is how far it has moved by
-// itself since the reading before.
+// gauge said when the battery was last left to rest, and `gauge_rise` is how far it moves by
+// itself in a reading's usual time.
 pub data Readings {
   rate: Rate = 0,
   current: F64 = 0,
@@ -50,7 +53,13 @@ pub data Readings {
 // The readings of a new, empty battery.
 pub fn Readings.first(battery: Battery, rate: Rate) -> Readings { Readings {}.next(battery, rate) }
 
-pub fn Readings.next(self, battery: Battery, rate: Rate) -> Readings {
+// `ticks` is how long it's been since these figures, which a rest's start or a stroke cuts short.
+pub fn Readings.next(
+  self,
+  battery: Battery,
+  rate: Rate,
+  ticks: Int = ticks_per_reading,
+) -> Readings {
   (tally, gauge) = (Tally.of(battery.lithium), battery.gauge())
   Readings {
     rate,
@@ -58,7 +67,7 @@ pub fn Readings.next(self, battery: Battery, rate: Rate) -> Readings {
     gauge,
     charge: battery.charge(),
     gauge_at_stop: if rate == 0 { @gauge_at_stop } else { gauge },
-    gauge_rise: gauge - @gauge,
+    gauge_rise: (gauge - @gauge) * (F64(ticks_per_reading) / F64(ticks)),
     tally,
     has_skin: not battery.network.skin.is_empty(),
     is_at_limit: battery.is_at_limit,
