@@ -11,6 +11,24 @@ The gauge only feels the grains' skins. Rush, and it runs ahead of the true char
 - **Draw** grains (G) and channels (C), even in mid charge, on any of six electrodes. Ctrl+Z undoes a stroke or a choice of electrode, up to 30 steps back. Point at a cell to see how full it is. With no mouse, tab to the picture, move the brush with the arrow keys and hold Space to draw.
 - **Try the ten-minute pit stop:** store all that you can before time runs out or metal plates. The gold medal is meant for an electrode of your own.
 
+## Wear
+
+**Dead lithium.** In a drain, a cell of skin gives up its metal before any lithium in its graphite. For each unit of metal that it gives its pore, one more, if any is left, snaps off and is dead. So metal that soaks in first is saved. Dead lithium stays on its cell, as a dull brown crust, and is the ledger's fifth figure. It doesn't slow a surface, or count toward the gauge, Really inside or the limit of metal.
+
+**Health** is 100% less dead lithium's share of what the graphite could hold, as it's drawn now. It's rounded to one decimal, is never under 0, and is 100 with no graphite. The lost part is marked on Really inside's bar.
+
+**The battery is full** when graphite, metal and dead lithium together reach what the graphite could hold. The tick that crosses may finish. A charging tick that begins full moves lithium as a rest would. The caption then says that it's full, and blames dead lithium if Health shows under 100.
+
+**What clears it.** Empty leaves dead lithium where it is. Erasing a cell sends its dead lithium to the cathode, and Undo doesn't bring that back. New battery is Empty that clears dead lithium too. A change of electrode, a pit stop and a wear test each start with a new battery.
+
+**The wear test** takes over from whatever is running, and runs five cycles. Each empties the battery, charges for ten minutes, and drains at 4C for three. It charges at the rate that the dial had at Start, or 6C if that wasn't a charge. It wins no medal, and ends at rest with the battery still worn.
+
+- Its chart plots Health at the start and after each cycle, for the running test and the last three that finished.
+- A finished line is labeled with its electrode, its rate, the whole millions in the graphite after its last charge, and its final Health. The electrode is "Your own" unless just the same cells are graphite as in a ready-made one.
+- Choosing a rate or an electrode, drawing, Undo, Empty, New battery, the demo or a pit stop calls a test off, and its line goes. Drawing, Undo, Empty, New battery and an electrode leave the dial where the test had it. Ctrl+Z with nothing to undo does nothing.
+
+The meter reads "A trickle" for a current under 0.05C, either way, that isn't zero.
+
 ## The rules
 
 These are **proved**, for every shape of electrode and every rate:
