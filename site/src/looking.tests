@@ -86,3 +86,5 @@ pub fn line_end(tab: BrowserTab, line: Str) -> F64 {
   points = tab.attribute(css(line), "points") else panic("no points")
   points.cut_last(',').1?.to_float() else panic("no last point")
 }
+
+pub fn meter(tab: BrowserTab) -> Text { tab.texts(css(".on-wire")).join("") }

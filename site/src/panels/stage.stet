@@ -139,6 +139,8 @@ view Meter(current: F64) {
       <Icon name={icons.zap}/>"{multiple}C flowing in"
     } else if current <= -0.05 {
       <Icon name={icons.lightbulb}/>"{multiple}C flowing out"
+    } else if current != 0 {
+      <Icon name={icons.droplet}/>"A trickle"
     } else {
       <Icon name={icons.unplug}/>"No current"
     }
