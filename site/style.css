@@ -11,6 +11,7 @@
   --gold: #ffbe32;
   --gauge: #7be08a;
   --silver: #e4ecf5;
+  --crust: #96744c;
 }
 
 html, body { background: var(--backdrop); }

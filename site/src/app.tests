@@ -148,9 +148,9 @@ test "the ledger's rows add up to the same total as the lithium moves" {
   tab = open_tab("/")
   tab.click("Rush")
   wait(5s)
-  [graphite, metal, liquid, cathode, total] = ledger(tab) else panic("five figures")
+  [graphite, metal, liquid, cathode, dead, total] = ledger(tab) else panic("six figures")
   expect 0 < metal < liquid < graphite < cathode
-  expect graphite + metal + liquid + cathode == total == 1_500_000_000
+  expect graphite + metal + liquid + cathode == total == 1_500_000_000 and dead == 0
 }
 
 test "in a rest the ledger's graphite stands still, while the gauge slips" {
@@ -301,7 +301,7 @@ test "on a fast screen, emptying doesn't flash a ledger with no liquid, or the c
 }
 
 test "the ledger has the liquid's lithium before the first frame" {
-  expect ledger(open_tab("/")) == [0, 0, 283_280_000, 1_216_720_000, 1_500_000_000]
+  expect ledger(open_tab("/")) == [0, 0, 283_280_000, 1_216_720_000, 0, 1_500_000_000]
 }
 
 // ## The keyboard

@@ -4,8 +4,8 @@ import ./grid { Spot, cell_count }
 import ./network { Network }
 import ./shares { Wish, share_out }
 import ./sketch { Sketch }
-import ./stock { Material, Stock, capacity, has_no_new_metal, is_redrawn }
-import ./surfaces { is_traded, only_excess_plated, only_skin_plated }
+import ./stock { Material, Stock, capacity, has_no_new_metal, has_same_dead, is_redrawn }
+import ./surfaces { is_traded, only_excess_plated, only_skin_metal_died, only_skin_plated }
 import ./transport { Currents }
 
 // `arrivals` says how much lithium reached each cell's surface in the last tick. It's negative
@@ -23,7 +23,7 @@ pub type Battery {
 // An empty battery, whose graphite has this shape.
 pub fn Battery.new(shape: Sketch) -> Battery {
   claim result.has_shape(shape) and result.lithium.stored() == 0
-  claim every cell in result.lithium.cells { cell.metal == 0 }
+  claim every cell in result.lithium.cells { cell.metal == 0 and cell.dead == 0 }
 
   var lithium = Stock()
   for spot in 0..cell_count { lithium.renew(spot, material_in(shape, spot)) }
@@ -67,7 +67,7 @@ pub fn Battery.tick(edit self, rate: Rate) {
   // The record of arrivals is true of every cell. Make just the trades that it lists, let the
   // lithium spread, and you have the battery as it is now.
   claim any midway: Stock {
-    is_traded(old @lithium, midway, @network, @arrivals)
+    is_traded(old @lithium, midway, @network, @arrivals, rate < 0)
       and @network.fits(midway.cells)
       and @lithium == after_spreading(midway, old @currents, @network)
   }
@@ -77,7 +77,12 @@ pub fn Battery.tick(edit self, rate: Rate) {
   claim @network.keeps_sealed(old @lithium, @lithium)
   claim identical(@network, old @network)
 
-  // Resting a battery or using it never harms it.
+  // Lithium dies only in a drain, from a skin's metal, and never more than that cell gave its pore.
+  // No tick revives it or moves it.
+  claim only_skin_metal_died(old @lithium, @lithium, @network, @arrivals)
+  claim if rate >= 0 { has_same_dead(old @lithium, @lithium) }
+
+  // Resting a battery or using it never plates it.
   claim if rate <= 0 { has_no_new_metal(old @lithium, @lithium) }
 
   // However hard it's charged, a battery that has reached its limit of metal plates no more.
@@ -96,10 +101,10 @@ pub fn Battery.tick(edit self, rate: Rate) {
     @even_out_skin(drive)
   } else {
     @feed_skin(drive)
-    @drain_skin(drive)
+    @drain_skin(drive, rate < 0)
   }
 
-  prove is_traded(old @lithium, @lithium, @network, @arrivals)
+  prove is_traded(old @lithium, @lithium, @network, @arrivals, rate < 0)
   transport.seep(edit @lithium, @network)
   @currents.flow(edit @lithium, @network)
 }
@@ -120,12 +125,12 @@ fn after_spreading(take lithium: Stock, take currents: Currents, network: Networ
 }
 
 // The record of arrivals accounts for all that has changed since `start`.
-spec fn Battery.has_traded_from(self, start: Stock) -> Bool {
-  is_traded(start, @lithium, @network, @arrivals)
+spec fn Battery.has_traded_from(self, start: Stock, is_drain: Bool) -> Bool {
+  is_traded(start, @lithium, @network, @arrivals, is_drain)
 }
 
 fn Battery.feed_skin(edit self, drive: Drive) {
-  claim @has_traded_from(old @lithium)
+  claim @has_traded_from(old @lithium, false)
   claim every spot in 0..cell_count { @arrivals[spot] >= 0 }
   claim only_excess_plated(old @lithium, @lithium, @arrivals)
   claim only_skin_plated(old @lithium, @lithium, @network)
@@ -134,7 +139,7 @@ fn Battery.feed_skin(edit self, drive: Drive) {
 
   @arrivals.fill(0)
   for grain in 0..cell_count {
-    invariant @has_traded_from(old @lithium)
+    invariant @has_traded_from(old @lithium, false)
     invariant every spot in grain..cell_count { @arrivals[spot] == 0 }
     invariant every spot in 0..cell_count {
       if @network.is_open[spot] {
@@ -156,10 +161,11 @@ fn Battery.feed_skin(edit self, drive: Drive) {
   }
 }
 
-fn Battery.drain_skin(edit self, drive: Drive) {
+// Even in a charge, a poorly fed cell may give lithium back. But only a drain takes its metal.
+fn Battery.drain_skin(edit self, drive: Drive, is_drain: Bool) {
   proved require every spot in 0..cell_count { @arrivals[spot] >= 0 }
   claim every start: Stock {
-    if (old self).has_traded_from(start) { @has_traded_from(start) }
+    if (old self).has_traded_from(start, false) { @has_traded_from(start, is_drain) }
   }
 
   claim every spot in 0..cell_count { max(@arrivals[spot], 0) == max((old @arrivals)[spot], 0) }
@@ -168,14 +174,19 @@ fn Battery.drain_skin(edit self, drive: Drive) {
 
   for index, surface in @network.skin {
     invariant every start: Stock {
-      if (old self).has_traded_from(start) { @has_traded_from(start) }
+      if (old self).has_traded_from(start, false) { @has_traded_from(start, is_drain) }
     }
 
     invariant every i in index..@network.skin.size { @arrived_at(i) >= 0 }
 
     (pore, grain) = (surface.pore, surface.grain)
     if @arrivals[grain] > 0 { continue }
-    @arrivals[grain] = -@lithium.move(grain, pore, -@wanted(drive, pore, grain))
+    wanted = -@wanted(drive, pore, grain)
+    @arrivals[grain] = -(if is_drain {
+      @lithium.strip(grain, pore, wanted)
+    } else {
+      @lithium.move(grain, pore, wanted)
+    })
   }
 }
 
@@ -184,7 +195,7 @@ fn Battery.drain_skin(edit self, drive: Drive) {
 // up exactly what was taken.
 fn Battery.even_out_skin(edit self, drive: Drive) {
   proved require drive.ceiling() <= capacity
-  claim @has_traded_from(old @lithium)
+  claim @has_traded_from(old @lithium, false)
   claim @lithium.stored() == (old @lithium).stored()
   claim has_no_new_metal(old @lithium, @lithium)
   claim @network.keeps_sealed(old @lithium, @lithium)
@@ -223,7 +234,7 @@ fn Battery.take_from_pores(edit self, shares: [Wish]) -> Int {
   proved require shares.size == @network.skin.size
   proved require every i in 0..shares.size { shares[i] <= @intake_at(i) }
   proved require every spot in 0..cell_count { @arrivals[spot] == 0 }
-  claim @has_traded_from(old @lithium)
+  claim @has_traded_from(old @lithium, false)
   claim every i in 0..shares.size { 0 <= @arrived_at(i) <= shares[i] }
   claim 0 <= result <= shares.sum() and @lithium.stored() == (old @lithium).stored() + result
   claim every i in 0..shares.size { @in_skin(i) >= (old self).in_skin(i) }
@@ -232,7 +243,7 @@ fn Battery.take_from_pores(edit self, shares: [Wish]) -> Int {
 
   var taken = 0
   for index, surface in @network.skin {
-    invariant @has_traded_from(old @lithium)
+    invariant @has_traded_from(old @lithium, false)
     invariant every i in 0..shares.size { 0 <= @arrived_at(i) <= shares[i] }
     invariant every i in index..shares.size { @arrived_at(i) == 0 }
     invariant 0 <= taken <= shares[..index].sum()
@@ -251,7 +262,7 @@ fn Battery.give_to_pores(edit self, shares: [Wish]) {
   proved require every i in 0..shares.size { shares[i] <= @in_skin(i) }
   proved require every i in 0..shares.size { shares[i] == 0 or @arrived_at(i) == 0 }
   claim every start: Stock {
-    if (old self).has_traded_from(start) { @has_traded_from(start) }
+    if (old self).has_traded_from(start, false) { @has_traded_from(start, false) }
   }
 
   claim @lithium.stored() == (old @lithium).stored() - shares.sum()
@@ -263,7 +274,7 @@ fn Battery.give_to_pores(edit self, shares: [Wish]) {
     invariant every i in index..shares.size { shares[i] <= @in_skin(i) }
     invariant every i in index..shares.size { shares[i] == 0 or @arrived_at(i) == 0 }
     invariant every start: Stock {
-      if (old self).has_traded_from(start) { @has_traded_from(start) }
+      if (old self).has_traded_from(start, false) { @has_traded_from(start, false) }
     }
 
     if shares[index] == 0 { continue }
@@ -290,6 +301,8 @@ pub fn Battery.in_liquid(self) -> Int {
 }
 
 pub fn Battery.in_metal(self) -> Int { @lithium.cells.sum(cell => cell.metal) }
+
+pub fn Battery.in_dead(self) -> Int { @lithium.cells.sum(cell => cell.dead) }
 
 // How full the graphite really is, from 0.0 to 1.0.
 pub fn Battery.charge(self) -> F64 { fullness(@in_graphite(), @graphite_cells()) }

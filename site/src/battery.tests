@@ -111,11 +111,12 @@ test "a drain takes the metal away" {
   expect battery.in_metal() == 0
 }
 
-test "the recorded arrivals are what the graphite and its metal really gained" {
+test "the recorded arrivals are what the graphite and all that's on it really gained" {
   var battery = after(:mixed, 60, 4)
   before = battery.in_graphite() + battery.in_metal()
   battery.tick(each(60, 0, -40))
-  expect battery.arrivals.sum() == battery.in_graphite() + battery.in_metal() - before
+  expect battery.arrivals.sum()
+    == battery.in_graphite() + battery.in_metal() + battery.in_dead() - before
 }
 
 test "a pore that's sealed in mid charge keeps what it held, and the metal around it stops growing" {
@@ -140,13 +141,19 @@ test "replaying the recorded arrivals gives every cell what the tick gave it" {
   var battery = after(:mixed, 60, 4)
   expect battery.in_metal() > 0
   var replayed = copy battery.lithium
-  currents = copy battery.currents
-  battery.tick(each(60, 5, 0, -40))
+  (currents, rate) = (copy battery.currents, each(Rate(60), 5, 0, -40))
+  battery.tick(rate)
 
   for grain, arrived in battery.arrivals {
     if arrived == 0 { continue }
     pore = battery.network.feeders[grain] else panic("Only skin has arrivals.")
-    expect replayed.deliver(pore, grain, arrived) - replayed.move(grain, pore, -arrived) == arrived
+    given = if rate < 0 {
+      replayed.strip(grain, pore, -arrived)
+    } else {
+      replayed.move(grain, pore, -arrived)
+    }
+
+    expect replayed.deliver(pore, grain, arrived) - given == arrived
   }
 
   expect after_spreading(replayed, currents, battery.network) == battery.lithium
@@ -169,7 +176,7 @@ test "a speck of graphite gains what's recorded for it, and plates only the exce
   expect specks.any(speck => battery.lithium.cells[speck].metal > before[speck].metal) == (rate > 0)
   for speck in specks {
     (was, now) = (before[speck], battery.lithium.cells[speck])
-    gained = now.lithium + now.metal - was.lithium - was.metal
+    gained = now.lithium + now.metal + now.dead - was.lithium - was.metal - was.dead
     expect gained == battery.arrivals[speck]
     expect now.metal - was.metal <= max(gained - (100_000 - was.lithium) / 16, 0)
   }

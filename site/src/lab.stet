@@ -71,7 +71,7 @@ pub fn Lab.obey(edit self, commands: [Command]) {
   // Emptying, changing the electrode and starting a pit stop leave nothing stored.
   claim if commands.any(empties) { @battery.lithium.stored() == 0 }
 
-  // Whatever a command does to the battery, all four of the ledger's figures show it at once.
+  // Whatever a command does to the battery, all five of the ledger's figures show it at once.
   claim commands.all(only_steers) or @readings.tally == Tally.of(@battery.lithium)
 
   // The rate that was just chosen is the one that runs, even if the demo was driving.

@@ -57,7 +57,7 @@ pub fn figures(tab: BrowserTab) -> (Int, Int) {
   (says, inside)
 }
 
-// The units in the graphite, the metal, the liquid and the cathode, and then their total.
+// The units in the graphite, the metal, the liquid, the cathode and dead, and then their total.
 pub fn ledger(tab: BrowserTab) -> List<Int> {
   tab.texts(css(".ledger dd")).filter_map(text => text.replace(",", "").to_int())
 }

@@ -32,7 +32,7 @@ fn commands_for(move: Move) -> List<Command> {
 fn check_rules(before: [Cell], lab: Lab) {
   var units = lab.battery.lithium.cathode
   for spot, cell in lab.battery.lithium.cells {
-    units += cell.lithium + cell.metal
+    units += cell.lithium + cell.metal + cell.dead
     if cell.material == :liquid { continue }
     expect cell.lithium <= 100_000
 

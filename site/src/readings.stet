@@ -7,18 +7,21 @@ import ./stock
 pub const ticks_per_reading = 6
 
 // Where the lithium is, in units.
-pub data Tally { cathode: Int, liquid: Int, graphite: Int, metal: Int }
+pub data Tally { cathode: Int, liquid: Int, graphite: Int, metal: Int, dead: Int }
 
-pub fn Tally.total(self) -> Int { @cathode + @liquid + @graphite + @metal }
+pub fn Tally.total(self) -> Int { @cathode + @liquid + @graphite + @metal + @dead }
 
-pub spec fn Tally.adds_up(self) -> Bool { @cathode + @liquid + @graphite + @metal == stock.supply }
+pub spec fn Tally.adds_up(self) -> Bool {
+  @cathode + @liquid + @graphite + @metal + @dead == stock.supply
+}
 
 pub fn Tally.of(lithium: stock.Stock) -> Tally {
   claim result.adds_up() and result.total() == stock.supply
   claim result.graphite + result.metal == lithium.stored()
   claim result.cathode == lithium.cathode and result.metal == lithium.cells.sum(cell => cell.metal)
+  claim result.dead == lithium.cells.sum(cell => cell.dead)
 
-  var tally = Tally { cathode: lithium.cathode, liquid: 0, graphite: 0, metal: 0 }
+  var tally = Tally { cathode: lithium.cathode, liquid: 0, graphite: 0, metal: 0, dead: 0 }
   for spot, cell in lithium.cells {
     invariant tally.total() == lithium.cathode + lithium.cells[..spot].sum(stock.Cell.held)
 
@@ -28,6 +31,7 @@ pub fn Tally.of(lithium: stock.Stock) -> Tally {
     }
 
     tally.metal += cell.metal
+    tally.dead += cell.dead
   }
 
   tally
@@ -43,7 +47,7 @@ pub data Readings {
   charge: F64 = 0,
   gauge_at_stop: F64 = 0,
   gauge_rise: F64 = 0,
-  tally: Tally = Tally { cathode: stock.supply, liquid: 0, graphite: 0, metal: 0 },
+  tally: Tally = Tally { cathode: stock.supply, liquid: 0, graphite: 0, metal: 0, dead: 0 },
   has_skin: Bool = true,
   is_at_limit: Bool = false,
   is_held_back: Bool = false,

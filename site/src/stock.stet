@@ -16,13 +16,15 @@ pub type Units = Int where 0 <= it <= supply
 pub type Material = liquid | graphite
 
 // `lithium` is dissolved in the liquid or lodged in the graphite, and `metal` is plated on top.
+// `dead` is metal that has snapped off, and no longer has a part in anything.
 pub type Cell {
   pub readonly material: Material,
   pub readonly lithium: Units = 0,
   pub readonly metal: Units = 0,
+  pub readonly dead: Units = 0,
 }
   // No grain cell holds more than its capacity, and only graphite can be plated.
-  claim if @material == :graphite { @lithium <= capacity } else { @metal == 0 }
+  claim if @material == :graphite { @lithium <= capacity } else { @metal == 0 and @dead == 0 }
 
 pub fn Cell.room(self) -> Int {
   (if @material == :graphite { capacity } else { supply }) - @lithium
@@ -35,10 +37,10 @@ pub fn Cell.intake(self) -> Int {
   @room() / intake_divisor
 }
 
-pub fn Cell.held(self) -> Int { @lithium + @metal }
+pub fn Cell.held(self) -> Int { @lithium + @metal + @dead }
 
 pub spec fn Cell.stored(self) -> Int {
-  if @material == :graphite { @held() } else { 0 }
+  if @material == :graphite { @lithium + @metal } else { 0 }
 }
 
 // The other electrode is one well-mixed store, `cathode`.
@@ -54,6 +56,10 @@ pub spec fn has_no_new_metal(before: Stock, after: Stock) -> Bool {
   every spot in 0..cell_count { after.cells[spot].metal <= before.cells[spot].metal }
 }
 
+pub spec fn has_same_dead(before: Stock, after: Stock) -> Bool {
+  every spot in 0..cell_count { after.cells[spot].dead == before.cells[spot].dead }
+}
+
 pub spec fn has_same_shape(before: Stock, after: Stock) -> Bool {
   every spot in 0..cell_count { after.cells[spot].material == before.cells[spot].material }
 }
@@ -64,7 +70,7 @@ pub spec fn is_redrawn(before: Stock, after: Stock) -> Bool {
     if cell.material == before.cells[spot].material {
       cell == before.cells[spot]
     } else {
-      cell.stored() == 0
+      cell.stored() == 0 and cell.dead == 0
     }
   }
 }
@@ -111,6 +117,28 @@ pub fn Stock.deliver(edit self, pore: Spot, grain: Spot, wanted: Int) -> Int {
   @cells[grain].lithium += taken
   @cells[grain].metal += arrived - taken
   arrived
+}
+
+// Drains a grain into a pore, and returns how much it gave. Its metal goes first, and each unit of
+// that snaps off one more, while any is left. This is the only way that lithium dies.
+pub fn Stock.strip(edit self, grain: Spot, pore: Spot, wanted: Int) -> Int {
+  proved require @cells[grain].material == :graphite and @cells[pore].material == :liquid
+  spec before = old @cells[grain]
+
+  claim result == wanted.clamp(0, before.metal - before.metal / 2 + before.lithium)
+  claim @cells[pore].lithium == old @cells[pore].lithium + result
+  claim @cells[grain].held() == before.held() - result
+  claim @cells[grain].metal == max(before.metal - 2 * result, 0)
+  claim @cells[grain].dead == before.dead + min(result, before.metal / 2)
+  claim has_no_new_metal(old self, self)
+
+  // Units go and snap by turns, so the cell can only give half of its metal, and any odd unit.
+  stripped = wanted.clamp(0, (@cells[grain].metal + 1) / 2)
+  snapped = min(stripped, @cells[grain].metal - stripped)
+  @cells[grain].metal -= stripped + snapped
+  @cells[grain].dead += snapped
+  @cells[pore].lithium += stripped
+  stripped + @move(grain, pore, max(wanted, 0) - stripped)
 }
 
 // Lets plated metal soak into the graphite under it.

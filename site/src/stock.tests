@@ -45,3 +45,44 @@ test "erasing a plated grain returns its lithium and its metal to the cathode" {
   stock.renew(grain, :liquid)
   expect stock.cathode == supply - 2 * liquid_level + 70
 }
+
+// What a full cell with 71 units of metal gives in a drain, and then its lithium, metal and dead.
+fn drained(wanted: Int) -> (Int, Int, Int, Int) {
+  var stock = surface(capacity)
+  _ = stock.deliver(pore, grain, 71)
+  given = stock.strip(grain, pore, wanted)
+  (given, stock.cells[grain].lithium, stock.cells[grain].metal, stock.cells[grain].dead)
+}
+
+test drained {
+  -5 => (0, 100_000, 71, 0)
+  10 => (10, 100_000, 51, 10)
+  35 => (35, 100_000, 1, 35)
+  36 => (36, 100_000, 0, 35)
+  50 => (50, 99_986, 0, 35)
+}
+
+test "a drain does to a cell just what it would do a unit at a time" (
+  plated: u8,
+  held: u8,
+  wanted: u8,
+) {
+  var stock = surface(capacity)
+  _ = stock.deliver(pore, grain, plated)
+  stock.trade_with_cathode(grain, Int(held) - capacity)
+
+  var lithium = Int(held), metal = Int(plated), dead = 0, given = 0
+  while given < wanted and lithium + metal > 0 {
+    given += 1
+    if metal == 0 {
+      lithium -= 1
+      continue
+    }
+
+    metal -= 1
+    if metal > 0 { (metal, dead) = (metal - 1, dead + 1) }
+  }
+
+  expect stock.strip(grain, pore, wanted) == given
+  expect stock.cells[grain] == Cell { material: :graphite, lithium, metal, dead }
+}

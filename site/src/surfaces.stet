@@ -2,7 +2,7 @@
 // words, and none of this runs.
 import ./grid { Spot, are_touching, cell_count, columns }
 import ./network { Network }
-import ./stock { Stock, has_same_shape }
+import ./stock { Cell, Stock, has_same_shape }
 
 pub spec fn only_excess_plated(before: Stock, after: Stock, arrivals: [Int]) -> Bool {
   every spot in 0..cell_count {
@@ -24,9 +24,33 @@ pub spec fn only_skin_plated(before: Stock, after: Stock, network: Network) -> B
   }
 }
 
+// No cell's dead lithium falls. Where it rises, the cell is skin, it has lost at least that much
+// metal, and it gave its pore at least that much.
+pub spec fn only_skin_metal_died(
+  before: Stock,
+  after: Stock,
+  network: Network,
+  arrivals: [Int],
+) -> Bool {
+  every grain in 0..cell_count {
+    died = after.cells[grain].dead - before.cells[grain].dead
+    died == 0
+      or network.feeders[grain] is not none
+        and 0 < died <= -arrivals[grain]
+        and died <= before.cells[grain].metal - after.cells[grain].metal
+  }
+}
+
 // `arrivals` tells the whole story of how `before` became `after`. Each cell of skin gained what's
-// recorded for it, and its own pore lost that. Exactly the excess plated, and nothing else moved.
-pub spec fn is_traded(before: Stock, after: Stock, network: Network, arrivals: [Int]) -> Bool {
+// recorded for it, and its own pore lost that. Exactly the excess plated, a drain took metal first
+// and killed as much again of what was left, and nothing else moved.
+pub spec fn is_traded(
+  before: Stock,
+  after: Stock,
+  network: Network,
+  arrivals: [Int],
+  is_drain: Bool,
+) -> Bool {
   has_same_shape(before, after)
     and after.cathode == before.cathode
     and is_on_skin(arrivals, network)
@@ -34,9 +58,15 @@ pub spec fn is_traded(before: Stock, after: Stock, network: Network, arrivals: [
       after.cells[spot].held() == before.cells[spot].held() + net_inflow(spot, network, arrivals)
     })
     and every spot in 0..cell_count {
-      after.cells[spot].metal
-        == before.cells[spot].metal + max(arrivals[spot] - before.cells[spot].intake(), 0)
+      is_coated(before.cells[spot], after.cells[spot], arrivals[spot], is_drain)
     }
+}
+
+spec fn is_coated(before: Cell, after: Cell, arrived: Int, is_drain: Bool) -> Bool {
+  plated = max(arrived - before.intake(), 0)
+  drained = if is_drain { max(-arrived, 0) } else { 0 }
+  after.metal == max(before.metal - 2 * drained, 0) + plated
+    and after.dead == before.dead + min(drained, before.metal / 2)
 }
 
 pub spec fn is_on_skin(arrivals: [Int], network: Network) -> Bool {

@@ -3,6 +3,7 @@
 .in-metal { background: var(--silver); }
 .in-liquid { background: #1f9aa3; }
 .in-cathode { background: #7a62c4; }
+.in-dead { background: var(--crust); }
 
 dl { display: block; margin: 0; font-size: 0.85rem; }
 dl > div { display: flex; justify-content: space-between; }

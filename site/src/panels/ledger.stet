@@ -6,6 +6,7 @@ table Place | label: Str {
   metal     | "Plated metal"
   liquid    | "Liquid"
   cathode   | "Cathode"
+  dead | "Dead lithium"
 }
 
 fn units_in(place: Place, tally: Tally) -> Int {
@@ -14,6 +15,7 @@ fn units_in(place: Place, tally: Tally) -> Int {
     :metal => tally.metal
     :liquid => tally.liquid
     :cathode => tally.cathode
+    :dead => tally.dead
   }
 }
 
