@@ -41,6 +41,15 @@ fn material_in(shape: Sketch, spot: Spot) -> Material {
   if shape.is_graphite(spot) { :graphite } else { :liquid }
 }
 
+// The same battery with no charge. It's as good as new, but for its dead lithium.
+pub fn Battery.emptied(self) -> Battery {
+  claim result.lithium.stored() == 0 and has_same_dead(@lithium, result.lithium)
+
+  var lithium = @lithium
+  lithium.empty()
+  Battery { lithium, network: @network }
+}
+
 // Follows a change to the sketch. Cells that are still of the same material keep what they hold.
 pub fn Battery.reshape(edit self, shape: Sketch) {
   claim has_no_new_metal(old @lithium, @lithium)

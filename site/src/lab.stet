@@ -7,7 +7,7 @@ import ./easel { Easel, Gesture }
 import ./history { History, ticks_per_entry }
 import ./pit_stop { Outcome }
 import ./readings { Readings, Tally, ticks_per_reading }
-import ./stock { has_no_new_metal, is_redrawn }
+import ./stock { has_no_new_metal, is_redrawn, keeps_dead }
 import ./tour
 
 pub type Command =
@@ -15,6 +15,7 @@ pub type Command =
   | draw(Gesture)
   | load(Design)
   | empty
+  | new_battery
   | start_demo
   | start_pit_stop
 
@@ -71,6 +72,13 @@ pub fn Lab.obey(edit self, commands: [Command]) {
   // Emptying, changing the electrode and starting a pit stop leave nothing stored.
   claim if commands.any(empties) { @battery.lithium.stored() == 0 }
 
+  // A new battery has no dead lithium. Otherwise it stays on its cell until that's erased.
+  claim if commands.any(renews) {
+    @battery.lithium.is_unworn()
+  } else {
+    keeps_dead(old @battery.lithium, @battery.lithium)
+  }
+
   // Whatever a command does to the battery, all five of the ledger's figures show it at once.
   claim commands.all(only_steers) or @readings.tally == Tally.of(@battery.lithium)
 
@@ -100,8 +108,13 @@ pub fn Lab.obey(edit self, commands: [Command]) {
 }
 
 spec fn only_steers(command: Command) -> Bool { command is :set_rate(_) | :start_demo }
-spec fn leaves_the_dial(command: Command) -> Bool { command is :draw(_) | :load(_) | :empty }
-spec fn empties(command: Command) -> Bool { command is :load(_) | :empty | :start_pit_stop }
+
+spec fn leaves_the_dial(command: Command) -> Bool {
+  command is :draw(_) | :load(_) | :empty | :new_battery
+}
+
+spec fn empties(command: Command) -> Bool { command == :empty or renews(command) }
+spec fn renews(command: Command) -> Bool { command is :load(_) | :new_battery | :start_pit_stop }
 
 fn Lab.obey_one(edit self, command: Command) {
   if command is :draw(:press(_, _)) | :load(_) { @is_personal = true }
@@ -113,21 +126,24 @@ fn Lab.obey_one(edit self, command: Command) {
     :draw(gesture) => @easel.follow(gesture)
     :load(design) => {
       @easel.switch_to(design.sketch())
-      @empty()
+      @renew()
     }
-    :empty => @empty()
+    :empty => @start_from(@battery.emptied())
+    :new_battery => @renew()
     :start_demo => @mode = :demo(0)
     :start_pit_stop => @start_pit_stop()
   }
 
-  // A new battery starts the demo over, and calls a pit stop off.
-  if command is :load(_) | :empty {
+  // An empty battery starts the demo over, and calls a pit stop off.
+  if command is :load(_) | :empty | :new_battery {
     @mode = if @mode is :demo(_) { :demo(0) } else { :free_play }
   }
 }
 
-fn Lab.empty(edit self) {
-  @battery = Battery(@easel.sketch)
+fn Lab.renew(edit self) { @start_from(Battery(@easel.sketch)) }
+
+fn Lab.start_from(edit self, take empty: Battery) {
+  @battery = empty
   @readings = Readings.first(@battery, @rate)
   @caption = Caption(@readings)
   (@ticks, @unread_ticks) = (0, 0)
@@ -202,7 +218,7 @@ fn Lab.follow_tour(edit self, elapsed: Size) {
   // The demo's own changes of electrode aren't steps to undo.
   if not @is_personal and tour.new_design_at(elapsed) is some(design) {
     @easel = Easel(design.sketch())
-    @empty()
+    @renew()
   }
 
   @rate = tour.rate_at(elapsed)
@@ -212,7 +228,7 @@ fn Lab.follow_tour(edit self, elapsed: Size) {
 fn Lab.start_pit_stop(edit self) {
   if @rate <= 0 { @rate = @last_pit_rate }
   @last_pit_rate = @rate
-  @empty()
+  @renew()
   @mode = :pit_stop(0)
 }
 

@@ -87,7 +87,7 @@ test "changing the battery calls a pit stop off" {
   var lab = lab_with(:mixed)
   lab.obey([:start_pit_stop])
   lab.run(1)
-  lab.obey([each(:empty, :load(:powder))])
+  lab.obey([each(:empty, :new_battery, :load(:powder))])
   expect lab.mode == :free_play and lab.last_outcome is none and lab.battery.in_graphite() == 0
 }
 
@@ -222,7 +222,7 @@ test "emptying keeps the drawing, and starts the demo over" {
   drawing = copy lab.easel.sketch
   expect lab.stored() > 0
 
-  lab.obey([:empty])
+  lab.obey([each(:empty, :new_battery)])
   expect lab.easel.sketch == drawing and lab.easel.can_undo() and lab.mode == :demo(0)
   expect lab.battery.lithium == Battery(drawing).lithium
 }
@@ -282,9 +282,9 @@ test "however and whenever a rest begins, the slip is how far the gauge has fall
 
 test "a gauge that climbs while it's above the true charge isn't said to be slipping back" {
   var lab = lab_with(:boulders)
-  for (rate, minutes) in [(Rate(60), 15), (-30, 2), (0, 1)] {
+  for (rate, ticks) in [(Rate(60), 900), (-30, 150), (0, 60)] {
     lab.obey([:set_rate(rate)])
-    lab.run(minutes)
+    for _ in 0..ticks { lab.tick() }
   }
 
   expect lab.readings.gauge > lab.readings.charge and lab.readings.slip() < -10

@@ -155,8 +155,10 @@ test "no caption comes back while a battery goes on doing the same thing" {
 test "a gauge that metal drives up past the true charge isn't said to be still on the way" {
   set_time_limit(5m)
   var lab = lab_with(:boulders)
-  _ = lab.watch(60, each(8, 20) * second)
-  _ = lab.watch(-30, 8 * second)
+
+  // A drain takes the metal first, so it takes a long rush to leave enough.
+  _ = lab.watch(60, 80 * second)
+  _ = lab.watch(-30, each(138, 140))
   expect lab.watch(0, 12 * second).map(change => change.to) == [:rebounding]
   expect lab.readings.gauge > lab.readings.charge + 0.025
 }

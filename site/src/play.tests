@@ -12,7 +12,14 @@ import ./stock { Cell }
 // A drag can leave the picture on any side.
 fn place(x: u8, y: u8) -> Vec2 { vec2(F32(x) * 0.7 - 20, F32(y) * 0.45 - 15) }
 
-type Move = stroke(Brush, u8, u8, u8, u8) | undo | load(Design) | empty | pit_stop | demo
+type Move =
+  | stroke(Brush, u8, u8, u8, u8)
+  | undo
+  | load(Design)
+  | empty
+  | new_battery
+  | pit_stop
+  | demo
 
 fn commands_for(move: Move) -> List<Command> {
   match move {
@@ -24,6 +31,7 @@ fn commands_for(move: Move) -> List<Command> {
     :undo => [:draw(:undo)]
     :load(design) => [:load(design)]
     :empty => [:empty]
+    :new_battery => [:new_battery]
     :pit_stop => [:start_pit_stop]
     :demo => [:start_demo]
   }

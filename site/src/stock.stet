@@ -60,6 +60,15 @@ pub spec fn has_same_dead(before: Stock, after: Stock) -> Bool {
   every spot in 0..cell_count { after.cells[spot].dead == before.cells[spot].dead }
 }
 
+pub spec fn Stock.is_unworn(self) -> Bool { every cell in @cells { cell.dead == 0 } }
+
+// Each cell has the dead lithium that it had, unless it has been erased.
+pub spec fn keeps_dead(before: Stock, after: Stock) -> Bool {
+  every spot, cell in after.cells {
+    cell.dead == (if cell.material == :graphite { before.cells[spot].dead } else { 0 })
+  }
+}
+
 pub spec fn has_same_shape(before: Stock, after: Stock) -> Bool {
   every spot in 0..cell_count { after.cells[spot].material == before.cells[spot].material }
 }
@@ -169,4 +178,19 @@ pub fn Stock.renew(edit self, spot: Spot, material: Material) {
   lithium = if material == :liquid { min(liquid_level, available) } else { 0 }
   @cells[spot] = Cell { material, lithium }
   @cathode = available - lithium
+}
+
+// Leaves the graphite with nothing but its dead lithium, and fills the pores afresh.
+pub fn Stock.empty(edit self) {
+  claim has_same_shape(old self, self) and has_same_dead(old self, self)
+  claim @stored() == 0 and has_no_new_metal(old self, self)
+
+  for spot in 0..cell_count {
+    @cathode += @cells[spot].lithium + @cells[spot].metal
+    (@cells[spot].lithium, @cells[spot].metal) = (0, 0)
+  }
+
+  for spot in 0..cell_count {
+    if @cells[spot].material == :liquid { @renew(spot, :liquid) }
+  }
 }

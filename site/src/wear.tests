@@ -1,7 +1,10 @@
 // How a battery wears. Times are by the clock, in which a second is 60 ticks.
+import shading { vec2 }
+import ./battery { Battery }
 import ./charger { Rate }
 import ./designs { Design }
-import ./lab { Lab }
+import ./easel { Brush }
+import ./lab { Command, Lab }
 
 const second = 60
 
@@ -48,4 +51,82 @@ test "a plated slab gives up its metal before the lithium in its graphite" {
   expect lab.battery.in_graphite() > 70_000_000 and lab.battery.in_metal() > 0
   lab.run(-30, 2)
   expect lab.battery.in_metal() == 0 and 71_000_000 <= lab.battery.in_dead() <= 71_500_000
+}
+
+// ## What clears it
+
+fn worn() -> Lab { after(:mixed, [(60, 8), (-30, 3)]) }
+
+fn Lab.dead_by_cell(self) -> List<Int> { @battery.lithium.cells.map(cell => cell.dead) }
+
+const erase_the_front = Command.draw(:press(Brush { tool: :channel, size: 6 }, vec2(112, 40)))
+
+test "Empty leaves the dead lithium where it is, and it doesn't slow the next charge" {
+  set_time_limit(2m)
+  var lab = worn()
+  dead = lab.dead_by_cell()
+  lab.obey([:empty])
+  expect lab.dead_by_cell() == dead and lab.readings.tally.dead == dead.sum()
+  expect (lab.readings.tally.graphite, lab.readings.tally.metal) == (0, 0)
+  expect (lab.readings.gauge, lab.readings.charge) == (0, 0)
+
+  lab.run(60, 8)
+  expect (lab.battery.in_graphite(), lab.battery.in_metal()) == (396_124_290, 9_621_860)
+}
+
+test "erasing sends a cell's dead lithium to the cathode, and Undo doesn't bring it back" {
+  set_time_limit(2m)
+  var lab = worn()
+  lab.obey([:empty])
+  (before, had) = (copy lab.battery.lithium, lab.readings.tally.dead)
+  lab.obey([erase_the_front])
+
+  var erased = 0, held = 0
+  for spot, cell in lab.battery.lithium.cells {
+    if cell.material == before.cells[spot].material { continue }
+    erased += 1
+    held += before.cells[spot].dead
+  }
+
+  expect held > 0 and lab.readings.tally.dead == had - held
+  expect lab.readings.tally.cathode == before.cathode + held - erased * 80_000
+  lab.obey([:draw(:undo)])
+  expect lab.easel.sketch == Design.mixed.sketch() and lab.readings.tally.dead == had - held
+}
+
+test "a stroke and Empty in one frame come to the same in either order" {
+  set_time_limit(2m)
+  var first = worn()
+  var second_way = copy first
+  first.obey([erase_the_front, :empty])
+  second_way.obey([:empty, erase_the_front])
+  expect first.battery.in_dead() > 0 and first.battery.lithium == second_way.battery.lithium
+}
+
+test "New battery, an electrode and a pit stop each clear the dead lithium" {
+  set_time_limit(2m)
+  var lab = worn()
+  lab.obey([each(:new_battery, :load(:mixed), :start_pit_stop)])
+  expect lab.battery.lithium == Battery(Design.mixed.sketch()).lithium
+  expect lab.readings.tally.dead == 0
+}
+
+test "a pit stop after a harmful drain scores what it always did" {
+  set_time_limit(2m)
+  var lab = worn()
+  lab.obey([:set_rate(30), :start_pit_stop])
+  while lab.mode is :pit_stop(_) { lab.tick() }
+  expect lab.best_score == 334
+}
+
+test "the demo starts on a worn battery as it is, and its next electrode is new" {
+  set_time_limit(2m)
+  var lab = Lab()
+  lab.run(60, 8)
+  lab.run(-30, 3)
+  lab.obey([:start_demo])
+  for _ in 0..66 * second { lab.tick() }
+  expect lab.battery.in_dead() >= 4_700_000
+  lab.tick()
+  expect lab.battery.in_dead() == 0
 }

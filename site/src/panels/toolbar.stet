@@ -37,10 +37,13 @@ pub view Toolbar() {
     </button>
     <button
       class="ghost push"
-      data-tip="Send all the lithium back, and keep the drawing"
+      data-tip="Send the charge back, and keep the drawing and any dead lithium"
       on.click={session.send(:empty)}
     >
       <Icon name={icons.battery}/>"Empty"
+    </button>
+    <button class="ghost" data-tip="Empty the battery, and clear its dead lithium too" on.click={session.send(:new_battery)}>
+      <Icon name={icons.battery_plus}/>"New battery"
     </button>
     <menus.Menu>
       view label() { "Electrodes" <Icon name={icons.chevron_down}/> }
