@@ -301,6 +301,8 @@ pub fn Battery.graphite_cells(self) -> grid.CellCount {
   @lithium.cells.count(cell => cell.material == :graphite)
 }
 
+pub fn Battery.could_hold(self) -> stock.Units { @graphite_cells() * capacity }
+
 pub fn Battery.in_graphite(self) -> Int {
   @lithium.cells.sum(cell => if cell.material == :graphite { cell.lithium } else { 0 })
 }
@@ -312,6 +314,10 @@ pub fn Battery.in_liquid(self) -> Int {
 pub fn Battery.in_metal(self) -> Int { @lithium.cells.sum(cell => cell.metal) }
 
 pub fn Battery.in_dead(self) -> Int { @lithium.cells.sum(cell => cell.dead) }
+
+pub fn Battery.has_metal_on_skin(self) -> Bool {
+  @network.skin.any(surface => @lithium.cells[surface.grain].metal > 0)
+}
 
 // How full the graphite really is, from 0.0 to 1.0.
 pub fn Battery.charge(self) -> F64 { fullness(@in_graphite(), @graphite_cells()) }

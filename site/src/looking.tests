@@ -88,3 +88,5 @@ pub fn line_end(tab: BrowserTab, line: Str) -> F64 {
 }
 
 pub fn meter(tab: BrowserTab) -> Text { tab.texts(css(".on-wire")).join("") }
+
+pub fn health_shown(tab: BrowserTab) -> Text { tab.texts(css(".health")).join("") }

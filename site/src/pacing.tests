@@ -193,3 +193,38 @@ test "a long stroke that's far from any skin doesn't set a stalled gauge's capti
     expect lab.caption.situation == :out_of_reach
   }
 }
+
+// ## Dying lithium
+
+test "however a drain falls between two readings, dying lithium is told of at once, and once" {
+  set_time_limit(5m)
+  var lab = lab_with(:mixed)
+  _ = lab.watch(60, 8 * second + each(0..6))
+  changes = lab.watch(each(-30, -10), 5 * second)
+  expect changes.map(change => change.to) == [:dying, :draining] and changes[0].tick < fifth
+}
+
+test "the skins aren't called empty while there's metal on them" {
+  set_time_limit(5m)
+  var lab = lab_with(:slab)
+  _ = lab.watch(80, 60 * second)
+  lab.obey([:set_rate(-30)])
+  while lab.battery.in_metal() > 0 {
+    expect lab.caption.situation != :spent
+    lab.tick()
+  }
+
+  _ = lab.watch(-30, 2 * second)
+  expect lab.caption.situation == :spent
+}
+
+test "a worn battery that's emptied in a drain isn't said to be dying" {
+  var lab = lab_with(:mixed)
+  _ = lab.watch(60, 4 * second)
+  _ = lab.watch(-30, fifth)
+  expect lab.caption.situation == :dying
+  lab.obey([:empty])
+  expect lab.caption.situation != :dying
+  _ = lab.watch(-30, 1)
+  expect lab.caption.situation == :spent
+}

@@ -76,7 +76,7 @@ test "the limit's caption gives way to a rest, a drain, or plating on more graph
 
   for (command, next) in [
     (Command.set_rate(0), Situation.slipping),
-    (:set_rate(-30), :spent),  // The slab has too little skin to keep up with a drain.
+    (:set_rate(-30), :dying),
     (:draw(:undo), :plating),
     (:set_rate(5), :held_back),
   ] {

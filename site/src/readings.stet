@@ -1,6 +1,7 @@
 // What the instruments show, and what to make of it.
 import ./battery { Battery }
 import ./charger { Rate }
+import ./health { Health, health_of }
 import ./stock
 
 // Figures that changed at every tick would be a blur.
@@ -48,14 +49,19 @@ pub data Readings {
   gauge_at_stop: F64 = 0,
   gauge_rise: F64 = 0,
   tally: Tally = Tally { cathode: stock.supply, liquid: 0, graphite: 0, metal: 0, dead: 0 },
+  could_hold: stock.Units = 0,
   has_skin: Bool = true,
+  has_metal_on_skin: Bool = false,
   is_at_limit: Bool = false,
   is_held_back: Bool = false,
   is_plating: Bool = false,
+  is_dying: Bool = false,
 }
 
-// The readings of a new, empty battery.
-pub fn Readings.first(battery: Battery, rate: Rate) -> Readings { Readings {}.next(battery, rate) }
+// The readings of an empty battery. Any dead lithium in it didn't die just now.
+pub fn Readings.first(battery: Battery, rate: Rate) -> Readings {
+  Readings { tally: Tally.of(battery.lithium) }.next(battery, rate)
+}
 
 // `ticks` is how long it's been since these figures, which a rest's start or a stroke cuts short.
 pub fn Readings.next(
@@ -73,16 +79,20 @@ pub fn Readings.next(
     gauge_at_stop: if rate == 0 { @gauge_at_stop } else { gauge },
     gauge_rise: (gauge - @gauge) * (F64(ticks_per_reading) / F64(ticks)),
     tally,
+    could_hold: battery.could_hold(),
     has_skin: not battery.network.skin.is_empty(),
+    has_metal_on_skin: battery.has_metal_on_skin(),
     is_at_limit: battery.is_at_limit,
     is_held_back: battery.is_held_back,
     is_plating: tally.metal > @tally.metal,
+    is_dying: tally.dead > @tally.dead,
   }
 }
 
 // Brings the figures up to date between two readings, so that the next one starts from here.
 pub fn Readings.recount(edit self, battery: Battery) {
   (@tally, @gauge, @charge) = (Tally.of(battery.lithium), battery.gauge(), battery.charge())
+  @could_hold = battery.could_hold()
   if @rate != 0 { @gauge_at_stop = @gauge }
 }
 
@@ -91,6 +101,8 @@ pub fn Readings.mark_stop(edit self, battery: Battery) {
   @recount(battery)
   @gauge_at_stop = @gauge
 }
+
+pub fn Readings.health(self) -> Health { health_of(@tally.dead, @could_hold) }
 
 pub fn percent(fraction: F64) -> Int { (fraction * 100).round().to_int_clamped(0, 100) }
 
@@ -110,13 +122,15 @@ pub type Situation =
   | settled
   | out_of_reach
   | draining
+  | dying
   | spent
 
 pub fn Readings.situation(self) -> Situation {
   if not @has_skin { return :no_graphite }
   if @rate == 0 { return @situation_at_rest() }
   if @rate < 0 {
-    return if @is_at_limit { :spent } else { :draining }
+    if @is_dying { return :dying }
+    return if @is_at_limit and not @has_metal_on_skin { :spent } else { :draining }
   }
 
   if @is_held_back { return :held_back }

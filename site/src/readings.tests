@@ -48,3 +48,6 @@ test "graphite that the liquid can't reach leaves the gauge wrong for good" {
 
   expect readings.situation() == :out_of_reach
 }
+
+// A cell's last unit of metal leaves with none to snap off behind it.
+expect Readings { rate: -30, is_at_limit: true, has_metal_on_skin: true }.situation() == :draining

@@ -3,7 +3,7 @@ import shading { vec2 }
 import ./battery { Battery }
 import ./charger { Rate }
 import ./designs { Design }
-import ./easel { Brush }
+import ./easel { Brush, Gesture }
 import ./lab { Command, Lab }
 
 const second = 60
@@ -129,4 +129,30 @@ test "the demo starts on a worn battery as it is, and its next electrode is new"
   expect lab.battery.in_dead() >= 4_700_000
   lab.tick()
   expect lab.battery.in_dead() == 0
+}
+
+// ## Health
+
+test "Health goes by the graphite as it's drawn now, and follows a stroke at once" {
+  set_time_limit(2m)
+  var lab = after(:slab, [(80, 60), (-30, 4)])
+  expect lab.readings.health() == 925
+
+  // The dead lithium is all on the slab's face, which is the last thing to be erased.
+  lab.erase_up_to(59)
+  expect lab.battery.graphite_cells() == 54 * 80 and lab.readings.health() == 835
+  lab.erase_up_to(109)
+  expect lab.battery.in_dead() > lab.battery.graphite_cells() * 100_000
+    and lab.readings.health() == 0
+  lab.erase_up_to(120)
+  expect lab.battery.graphite_cells() == 0 and lab.readings.health() == 1000
+}
+
+// Cuts upright channels, which reach six cells past this column.
+fn Lab.erase_up_to(edit self, column: Int) {
+  for back in 0..=column by 5 {
+    x = F32(column - back)
+    press = Gesture.press(Brush { tool: :channel, size: 6 }, vec2(x, -9))
+    @obey([:draw(press), :draw(:drag(vec2(x, 89))), :draw(:lift)])
+  }
 }

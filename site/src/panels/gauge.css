@@ -4,6 +4,8 @@
 .inside { --level: var(--gold); }
 strong { grid-column: 3; color: var(--level); font-size: 1.5rem; line-height: 1.2; }
 .slip { color: #ff9a8a; font-weight: 600; }
+.health { color: var(--quiet); font-weight: 600; white-space: nowrap; }
+.health.worn { color: #d9ae78; }
 
 /* Each bar is shaped like the battery on a phone's screen. */
 .cell {
@@ -19,3 +21,4 @@ strong { grid-column: 3; color: var(--level); font-size: 1.5rem; line-height: 1.
 .cell > div { position: absolute; inset: 0 auto 0 0; border-block: 2px solid var(--panel); border-radius: 4px; transition: width 0.1s linear; }
 .level { background: var(--level); }
 .ghost-level { background: repeating-linear-gradient(135deg, #ff9a8a99 0 3px, transparent 3px 7px); }
+.cell > .lost { inset: 0 0 0 auto; border-radius: 0 4px 4px 0; background: repeating-linear-gradient(135deg, var(--crust) 0 3px, #5c462d 3px 5px); }

@@ -1,4 +1,5 @@
-// What the gauge says, beside what's really inside.
+// What the gauge says, beside what's really inside and how much room has been lost.
+import ../health
 import ../readings { Readings, percent }
 
 pub view Gauge(now: Readings) {
@@ -18,8 +19,12 @@ pub view Gauge(now: Readings) {
     </div>
     <div class="meter inside">
       <h2>"Really inside"</h2>
+      <span class="health" class.worn={now.health() < health.perfect}>"Health {health.describe(now.health())}"</span>
       <strong>"{inside}%"</strong>
-      <div class="cell"><div class="level" style.width="{now.charge * 100}%"></div></div>
+      <div class="cell">
+        <div class="level" style.width="{now.charge * 100}%"></div>
+        <div class="lost" style.width="{F64(health.perfect - now.health()) / 10}%"></div>
+      </div>
     </div>
   </section>
 }

@@ -14,6 +14,7 @@ table headline(situation: Situation) -> Str {
   :settled      => "All is still"
   :out_of_reach => "The gauge is still wrong"
   :draining     => "Running a lamp"
+  :dying => "Lithium is dying"
   :spent        => "The skins are empty"
 }
 
@@ -30,11 +31,12 @@ table explanation(situation: Situation) -> Str {
   :settled      => "Skins and cores have evened out, so the gauge is about right."
   :out_of_reach => "Some graphite is sealed off or buried too deep for the gauge to feel. Try cutting a channel to it."
   :draining     => "Lithium leaves the skins first, and crosses back to the cathode."
+  :dying => "A drain takes the plated metal first, and the whiskers snap off as they thin. What breaks away is dead for good. A rest would have let it soak in."
   :spent        => "The lamp dims, since whatever is left has to seep out from the cores."
 }
 
 pub view Narrator(situation: Situation) {
-  <section class="narrator" class.alarm={situation == :plating} role="status">
+  <section class="narrator" class.alarm={situation is :plating | :dying} role="status">
     <h2>{headline(situation)}</h2>
     <p>{explanation(situation)}</p>
   </section>
