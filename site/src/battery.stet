@@ -99,15 +99,24 @@ pub fn Battery.tick(edit self, rate: Rate) {
 
   // A resting battery neither gains nor loses charge.
   claim if rate == 0 { @lithium.stored() == (old @lithium).stored() }
+
+  // A full battery takes no more, at any rate, and charging it keeps the charge as a rest does.
+  claim if (old self).is_full() { @lithium.taken_up() <= (old @lithium).taken_up() }
+  claim if (old self).is_full() and rate > 0 {
+    @lithium.stored() == (old @lithium).stored() and has_no_new_metal(old @lithium, @lithium)
+  }
+
   claim never panics
   claim terminates
 
   (graphite_cells, metal) = (@graphite_cells(), @in_metal())
-  drive = charger.drive(@lithium, @network, rate, graphite_cells, metal, @charge())
+  is_full = @on_electrode() >= graphite_cells * capacity
+  allowed = if is_full { min(rate, 0) } else { rate }
+  drive = charger.drive(@lithium, @network, allowed, graphite_cells, metal, @charge())
   @is_at_limit = drive.is_at_limit
   @is_held_back = drive.is_cut_back or (@is_held_back and drive.tops_up(metal, graphite_cells))
-  if rate == 0 {
-    @even_out_skin(drive)
+  if rate == 0 or is_full {
+    @even_out_skin(drive, rate < 0)
   } else {
     @feed_skin(drive)
     @drain_skin(drive, rate < 0)
@@ -122,6 +131,11 @@ pub fn Battery.tick(edit self, rate: Rate) {
 pub spec fn Battery.has_reached_metal_limit(self) -> Bool {
   could_hold = @lithium.cells.count(cell => cell.material == :graphite) * capacity
   @lithium.cells.sum(cell => cell.metal) * 100 >= could_hold * 15
+}
+
+// Graphite, metal and dead lithium together reach what the graphite could hold.
+pub spec fn Battery.is_full(self) -> Bool {
+  @lithium.taken_up() >= @lithium.cells.count(cell => cell.material == :graphite) * capacity
 }
 
 // What spreading alone makes of the lithium. It's for claims, which can't edit anything.
@@ -170,7 +184,6 @@ fn Battery.feed_skin(edit self, drive: Drive) {
   }
 }
 
-// Even in a charge, a poorly fed cell may give lithium back. But only a drain takes its metal.
 fn Battery.drain_skin(edit self, drive: Drive, is_drain: Bool) {
   proved require every spot in 0..cell_count { @arrivals[spot] >= 0 }
   claim every start: Stock {
@@ -190,22 +203,18 @@ fn Battery.drain_skin(edit self, drive: Drive, is_drain: Bool) {
 
     (pore, grain) = (surface.pore, surface.grain)
     if @arrivals[grain] > 0 { continue }
-    wanted = -@wanted(drive, pore, grain)
-    @arrivals[grain] = -(if is_drain {
-      @lithium.strip(grain, pore, wanted)
-    } else {
-      @lithium.move(grain, pore, wanted)
-    })
+    @arrivals[grain] = -@lithium.release(grain, pore, -@wanted(drive, pore, grain), is_drain)
   }
 }
 
 // The charger's pressure only balances the skin roughly, which is no good when no current flows at
-// all. So in a rest, the emptier cells take no more than the fuller ones offer, and those then give
-// up exactly what was taken.
-fn Battery.even_out_skin(edit self, drive: Drive) {
+// all, or when the battery is full. So then the emptier cells take no more than the fuller ones
+// offer. Those give up exactly what was taken, or in a drain all that they offered.
+fn Battery.even_out_skin(edit self, drive: Drive, is_drain: Bool) {
   proved require drive.ceiling() <= capacity
-  claim @has_traded_from(old @lithium, false)
-  claim @lithium.stored() == (old @lithium).stored()
+  claim @has_traded_from(old @lithium, is_drain)
+  claim is_drain or @lithium.stored() == (old @lithium).stored()
+  claim @lithium.taken_up() <= (old @lithium).taken_up()
   claim has_no_new_metal(old @lithium, @lithium)
   claim @network.keeps_sealed(old @lithium, @lithium)
 
@@ -224,7 +233,7 @@ fn Battery.even_out_skin(edit self, drive: Drive) {
 
   @arrivals.fill(0)
   taken = @take_from_pores(share_out(offers.sum(), asks))
-  @give_to_pores(share_out(taken, offers))
+  @give_to_pores(if is_drain { offers } else { share_out(taken, offers) }, is_drain)
 }
 
 // The lithium in one cell of skin, by its place in the network's list.
@@ -246,6 +255,7 @@ fn Battery.take_from_pores(edit self, shares: [Wish]) -> Int {
   claim @has_traded_from(old @lithium, false)
   claim every i in 0..shares.size { 0 <= @arrived_at(i) <= shares[i] }
   claim 0 <= result <= shares.sum() and @lithium.stored() == (old @lithium).stored() + result
+  claim @lithium.taken_up() == (old @lithium).taken_up() + result
   claim every i in 0..shares.size { @in_skin(i) >= (old self).in_skin(i) }
   claim has_no_new_metal(old @lithium, @lithium)
   claim @network.keeps_sealed(old @lithium, @lithium)
@@ -257,6 +267,7 @@ fn Battery.take_from_pores(edit self, shares: [Wish]) -> Int {
     invariant every i in index..shares.size { @arrived_at(i) == 0 }
     invariant 0 <= taken <= shares[..index].sum()
     invariant @lithium.stored() == (old @lithium).stored() + taken
+    invariant @lithium.taken_up() == (old @lithium).taken_up() + taken
     invariant every i in 0..shares.size { @in_skin(i) >= (old self).in_skin(i) }
 
     @arrivals[surface.grain] = @lithium.move(surface.pore, surface.grain, shares[index])
@@ -266,28 +277,31 @@ fn Battery.take_from_pores(edit self, shares: [Wish]) -> Int {
   taken
 }
 
-fn Battery.give_to_pores(edit self, shares: [Wish]) {
+fn Battery.give_to_pores(edit self, shares: [Wish], is_drain: Bool) {
   proved require shares.size == @network.skin.size
   proved require every i in 0..shares.size { shares[i] <= @in_skin(i) }
   proved require every i in 0..shares.size { shares[i] == 0 or @arrived_at(i) == 0 }
   claim every start: Stock {
-    if (old self).has_traded_from(start, false) { @has_traded_from(start, false) }
+    if (old self).has_traded_from(start, false) { @has_traded_from(start, is_drain) }
   }
 
-  claim @lithium.stored() == (old @lithium).stored() - shares.sum()
+  claim is_drain or @lithium.stored() == (old @lithium).stored() - shares.sum()
+  claim @lithium.taken_up() == (old @lithium).taken_up() - shares.sum()
   claim has_no_new_metal(old @lithium, @lithium)
   claim @network.keeps_sealed(old @lithium, @lithium)
 
   for index, surface in @network.skin {
-    invariant @lithium.stored() == (old @lithium).stored() - shares[..index].sum()
+    invariant is_drain or @lithium.stored() == (old @lithium).stored() - shares[..index].sum()
+    invariant @lithium.taken_up() == (old @lithium).taken_up() - shares[..index].sum()
     invariant every i in index..shares.size { shares[i] <= @in_skin(i) }
     invariant every i in index..shares.size { shares[i] == 0 or @arrived_at(i) == 0 }
     invariant every start: Stock {
-      if (old self).has_traded_from(start, false) { @has_traded_from(start, false) }
+      if (old self).has_traded_from(start, false) { @has_traded_from(start, is_drain) }
     }
 
     if shares[index] == 0 { continue }
-    @arrivals[surface.grain] = -@lithium.move(surface.grain, surface.pore, shares[index])
+    @arrivals[surface.grain] =
+      -@lithium.release(surface.grain, surface.pore, shares[index], is_drain)
   }
 }
 
@@ -314,6 +328,11 @@ pub fn Battery.in_liquid(self) -> Int {
 pub fn Battery.in_metal(self) -> Int { @lithium.cells.sum(cell => cell.metal) }
 
 pub fn Battery.in_dead(self) -> Int { @lithium.cells.sum(cell => cell.dead) }
+
+// The graphite's lithium, its metal and its dead lithium.
+fn Battery.on_electrode(self) -> Int {
+  @lithium.cells.sum(cell => if cell.material == :graphite { cell.held() } else { 0 })
+}
 
 pub fn Battery.has_metal_on_skin(self) -> Bool {
   @network.skin.any(surface => @lithium.cells[surface.grain].metal > 0)

@@ -147,12 +147,7 @@ test "replaying the recorded arrivals gives every cell what the tick gave it" {
   for grain, arrived in battery.arrivals {
     if arrived == 0 { continue }
     pore = battery.network.feeders[grain] else panic("Only skin has arrivals.")
-    given = if rate < 0 {
-      replayed.strip(grain, pore, -arrived)
-    } else {
-      replayed.move(grain, pore, -arrived)
-    }
-
+    given = replayed.release(grain, pore, -arrived, rate < 0)
     expect replayed.deliver(pore, grain, arrived) - given == arrived
   }
 

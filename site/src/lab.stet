@@ -7,7 +7,8 @@ import ./easel { Easel, Gesture }
 import ./history { History, ticks_per_entry }
 import ./pit_stop { Outcome }
 import ./readings { Readings, Tally, ticks_per_reading }
-import ./stock { has_no_new_metal, is_redrawn, keeps_dead }
+import ./stock { has_no_new_metal, has_same_dead, is_redrawn, keeps_dead }
+import ./surfaces { only_skin_metal_died }
 import ./tour
 
 pub type Command =
@@ -176,6 +177,11 @@ pub fn Lab.tick(edit self) {
 
   // Nor does any rate, once the metal has reached its limit.
   claim if start.has_reached_metal_limit() { has_no_new_metal(start.lithium, @battery.lithium) }
+
+  // Lithium only dies in a drain, and a full battery takes no more.
+  claim only_skin_metal_died(start.lithium, @battery.lithium, start.network, @battery.arrivals)
+  claim if rate >= 0 { has_same_dead(start.lithium, @battery.lithium) }
+  claim if start.is_full() { @battery.lithium.taken_up() <= start.lithium.taken_up() }
 
   // The dial shows the rate that ran, unless a pit stop has just ended and turned it to rest.
   claim @rate == rate or (old @mode is :pit_stop(_) and @mode == :free_play and @rate == 0)

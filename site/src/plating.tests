@@ -89,9 +89,9 @@ test "the limit's caption gives way to a rest, a drain, or plating on more graph
 
 test "the limit's caption gives way once the charger would have eased off anyway" {
   set_time_limit(5m)
-  var lab = after(:slab, 80, 20)
+  var lab = after(:slab, 80, 5)
 
-  // This leaves a thin wall, which has far more metal than its limit and soon fills.
+  // This leaves a thin wall, which has more metal than its limit, but not enough to make it full.
   for row in 0..=80 by 8 {
     press = Gesture.press(Brush { tool: :channel, size: 6 }, vec2(0, F32(row)))
     lab.obey([:draw(press), :draw(:drag(vec2(104, F32(row))))])

@@ -111,6 +111,8 @@ pub fn Readings.slip(self) -> Int { percent(@gauge_at_stop) - percent(@gauge) }
 
 pub type Situation =
   | no_graphite
+  | full
+  | full_and_worn
   | gentle
   | rushing
   | plating
@@ -131,6 +133,10 @@ pub fn Readings.situation(self) -> Situation {
   if @rate < 0 {
     if @is_dying { return :dying }
     return if @is_at_limit and not @has_metal_on_skin { :spent } else { :draining }
+  }
+
+  if @tally.graphite + @tally.metal + @tally.dead >= @could_hold {
+    return if @health() < health.perfect { :full_and_worn } else { :full }
   }
 
   if @is_held_back { return :held_back }

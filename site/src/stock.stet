@@ -43,6 +43,10 @@ pub spec fn Cell.stored(self) -> Int {
   if @material == :graphite { @lithium + @metal } else { 0 }
 }
 
+pub spec fn Cell.taken_up(self) -> Int {
+  if @material == :graphite { @lithium + @metal + @dead } else { 0 }
+}
+
 // The other electrode is one well-mixed store, `cathode`.
 pub type Stock { pub readonly cells: List<Cell>, pub readonly cathode: Units }
   where cells.size == cell_count
@@ -52,6 +56,9 @@ pub type Stock { pub readonly cells: List<Cell>, pub readonly cathode: Units }
 // The lithium in the graphite, together with the metal on it.
 pub spec fn Stock.stored(self) -> Int { @cells.sum(Cell.stored) }
 
+// The same, and the dead lithium too.
+pub spec fn Stock.taken_up(self) -> Int { @cells.sum(Cell.taken_up) }
+
 pub spec fn has_no_new_metal(before: Stock, after: Stock) -> Bool {
   every spot in 0..cell_count { after.cells[spot].metal <= before.cells[spot].metal }
 }
@@ -60,7 +67,9 @@ pub spec fn has_same_dead(before: Stock, after: Stock) -> Bool {
   every spot in 0..cell_count { after.cells[spot].dead == before.cells[spot].dead }
 }
 
-pub spec fn Stock.is_unworn(self) -> Bool { every cell in @cells { cell.dead == 0 } }
+pub spec fn Stock.is_unworn(self) -> Bool {
+  every cell in @cells { cell.dead == 0 }
+}
 
 // Each cell has the dead lithium that it had, unless it has been erased.
 pub spec fn keeps_dead(before: Stock, after: Stock) -> Bool {
@@ -128,9 +137,17 @@ pub fn Stock.deliver(edit self, pore: Spot, grain: Spot, wanted: Int) -> Int {
   arrived
 }
 
+// Passes lithium from a grain to its pore, and returns how much. A poorly fed grain may give some
+// back even in a charge, but only a drain takes its metal.
+pub fn Stock.release(edit self, grain: Spot, pore: Spot, wanted: Int, is_drain: Bool) -> Int {
+  proved require @cells[grain].material == :graphite and @cells[pore].material == :liquid
+
+  if is_drain { @strip(grain, pore, wanted) } else { @move(grain, pore, wanted) }
+}
+
 // Drains a grain into a pore, and returns how much it gave. Its metal goes first, and each unit of
 // that snaps off one more, while any is left. This is the only way that lithium dies.
-pub fn Stock.strip(edit self, grain: Spot, pore: Spot, wanted: Int) -> Int {
+fn Stock.strip(edit self, grain: Spot, pore: Spot, wanted: Int) -> Int {
   proved require @cells[grain].material == :graphite and @cells[pore].material == :liquid
   spec before = old @cells[grain]
 

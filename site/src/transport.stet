@@ -1,7 +1,7 @@
 // How lithium spreads: quickly through the liquid, and slowly through the graphite.
 import ./grid { Spot, cell_count }
 import ./network { Link, Network }
-import ./stock { Stock, has_no_new_metal, has_same_shape, liquid_level }
+import ./stock { Stock, has_no_new_metal, has_same_dead, has_same_shape, liquid_level }
 
 // In each tick, this fraction of the difference between two cells of graphite crosses over.
 const seep_divisor = 64
@@ -28,6 +28,7 @@ pub fn seep(edit lithium: Stock, network: Network) {
   proved require network.fits(lithium.cells)
   claim has_no_new_metal(old lithium, lithium)
   claim has_same_shape(old lithium, lithium) and lithium.stored() == (old lithium).stored()
+  claim has_same_dead(old lithium, lithium) and lithium.taken_up() == (old lithium).taken_up()
   claim network.keeps_sealed(old lithium, lithium)
 
   for link in network.solid_links {
@@ -44,6 +45,7 @@ pub fn Currents.flow(edit self, edit lithium: Stock, network: Network) {
   proved require network.fits(lithium.cells)
   claim has_no_new_metal(old lithium, lithium)
   claim has_same_shape(old lithium, lithium) and lithium.stored() == (old lithium).stored()
+  claim has_same_dead(old lithium, lithium) and lithium.taken_up() == (old lithium).taken_up()
   claim network.keeps_sealed(old lithium, lithium)
 
   top_up = shortfall(lithium, network) / (grid.rows * sweeps_per_tick)
@@ -69,6 +71,7 @@ fn Currents.carry(edit self, edit lithium: Stock, network: Network) {
   proved require network.fits(lithium.cells)
   claim has_no_new_metal(old lithium, lithium)
   claim has_same_shape(old lithium, lithium) and lithium.stored() == (old lithium).stored()
+  claim has_same_dead(old lithium, lithium) and lithium.taken_up() == (old lithium).taken_up()
   claim network.keeps_sealed(old lithium, lithium)
 
   for link in network.liquid_links {

@@ -5,6 +5,7 @@ import ./charger { Rate }
 import ./designs { Design }
 import ./easel { Brush, Gesture }
 import ./lab { Command, Lab }
+import ./readings { Readings, Situation, Tally }
 
 const second = 60
 
@@ -156,3 +157,70 @@ fn Lab.erase_up_to(edit self, column: Int) {
     @obey([:draw(press), :draw(:drag(vec2(x, 89))), :draw(:lift)])
   }
 }
+
+// ## A full battery
+
+fn Battery.taken(self) -> Int { @in_graphite() + @in_metal() + @in_dead() }
+
+test "boulders in the hardest rush are full in the 113th second, and then take no more" {
+  set_time_limit(5m)
+  var lab = after(:boulders, [(80, 112)])
+  expect lab.battery.taken() < 808_000_000 and lab.caption.situation != :full
+  lab.run(80, 1)
+  stored = lab.battery.taken()
+  expect 808_000_000 <= stored < 808_100_000 and lab.battery.in_dead() == 0
+  expect 89_000_000 < lab.battery.in_metal() < 91_000_000
+
+  var resting = copy lab.battery
+  for _ in 0..5 * second {
+    lab.tick()
+    resting.tick(0)
+    expect lab.battery.lithium == resting.lithium and lab.battery.taken() == stored
+  }
+
+  expect lab.caption.situation == :full and lab.readings.current == 0
+}
+
+// A thin wall with far more metal than it could hold, and a gap that leads to a new, empty grain.
+fn overfull() -> Lab {
+  var lab = after(:slab, [(80, 40)])
+  lab.erase_up_to(109)
+  lab.obey([:draw(:press(Brush { tool: :channel, size: 6 }, vec2(118, 40)))])
+  lab.obey([:draw(:press(Brush { tool: :grain, size: 3 }, vec2(100, 40)))])
+  lab
+}
+
+test "no rate adds to a full battery, though its emptier cells still draw on the others" {
+  set_time_limit(5m)
+  var battery = overfull().battery
+  rate = each(Rate(80), 5, 0, -1, -5, -20)
+  for _ in 0..20 {
+    before = battery.taken()
+    expect before > battery.could_hold()
+    battery.tick(rate)
+    expect battery.arrivals.any(arrived => arrived > 0)
+    expect battery.taken() <= before and (battery.taken() < before) == (rate < 0)
+  }
+}
+
+test "a full battery drains at the rate that's asked for, and its metal dies as usual" {
+  set_time_limit(2m)
+  var lab = overfull()
+  lab.run(-20, 1)
+  expect lab.battery.taken() > lab.battery.could_hold()
+  expect -2.02 < lab.readings.current < -1.98 and lab.caption.situation == :dying
+}
+
+// The caption for a charge, when all but this much of a full battery's lithium is in its graphite.
+fn when_full(dead: Int) -> Situation {
+  tally = Tally { cathode: 0, liquid: 0, graphite: 1_000_000 - dead, metal: 0, dead }
+  Readings {
+    rate: 10,
+    tally,
+    could_hold: 1_000_000,
+    is_plating: true,
+    is_held_back: true,
+  }.situation()
+}
+
+expect [0, 499, 501].map(when_full) == [:full, :full, :full_and_worn]

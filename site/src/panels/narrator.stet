@@ -3,6 +3,8 @@ import ../readings { Situation }
 
 table headline(situation: Situation) -> Str {
   :no_graphite  => "There's no graphite yet"
+  :full => "The battery is full"
+  :full_and_worn => "The battery is full too soon"
   :gentle       => "Charging gently"
   :rushing      => "Only the skins are filling"
   :plating      => "Metal is plating"
@@ -20,6 +22,8 @@ table headline(situation: Situation) -> Str {
 
 table explanation(situation: Situation) -> Str {
   :no_graphite  => "Draw some grains, so that the lithium has somewhere to go."
+  :full => "The graphite and any metal on it add up to all that the graphite could hold, so the charger has stopped."
+  :full_and_worn => "Dead lithium takes up part of what it could hold, so the charger has stopped early. That's why an old phone runs out sooner."
   :gentle       => "Lithium has time to seep inward, so each grain fills almost as a whole."
   :rushing      => "Lithium crosses the liquid far faster than it seeps into graphite. The gauge only feels the skins, so it runs ahead."
   :plating      => "The skins are nearly full, which slows the charger. Where lithium still arrives faster than a skin can take it, the excess piles up as silver metal."
