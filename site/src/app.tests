@@ -405,7 +405,7 @@ fn expect_whole_label(tab: BrowserTab, width: Int, height: Int) {
   expect not tab.overflows_horizontally(css("html"))
 }
 
-// Every cell of a blank electrode is an open pore, which has the longest label.
+// Every cell of a blank electrode is an open pore, which has a long label.
 fn open_blank_electrode(width: Int, height: Int, brush_size: Str) -> BrowserTab {
   tab = open_tab("/")
   tab.set_frame_rate(15)

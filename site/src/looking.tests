@@ -45,6 +45,7 @@ pub fn is_red(c: TestColor) -> Bool { c.r > 140 and c.r > c.g + 80 and c.g < 100
 pub fn is_gold(c: TestColor) -> Bool { c.r > 170 and c.g > 115 and c.r > c.b + 90 }
 pub fn is_teal(c: TestColor) -> Bool { c.g > c.r + 15 and c.b > c.r + 15 and c.b < c.g + 25 }
 pub fn is_silver(c: TestColor) -> Bool { c.r > 150 and c.r <= c.g <= c.b < c.r + 30 }
+pub fn is_brown(c: TestColor) -> Bool { 80 < c.r < 170 and c.r > c.g + 15 and c.g > c.b + 15 }
 pub fn is_fiber(c: TestColor) -> Bool { c.r > 40 and c.g < c.r + 35 }
 pub fn is_electron(c: TestColor) -> Bool { c.r > 235 and c.g > 215 }
 pub fn is_ion(c: TestColor) -> Bool { c.g > 150 and c.g > c.r + 20 and c.b > c.r + 15 }

@@ -9,7 +9,8 @@ pub fn describe(battery: Battery, spot: Spot) -> Text {
   if cell.material == :graphite {
     part = if battery.network.feeders[spot] is none { "Inside" } else { "Skin" }
     plating = if cell.metal > 0 { ", plated" } else { "" }
-    return "{part}: {percent(F64(cell.lithium) / capacity)}% full{plating}"
+    crust = if cell.dead > 0 { ", with dead lithium" } else { "" }
+    return "{part}: {percent(F64(cell.lithium) / capacity)}% full{plating}{crust}"
   }
 
   if not battery.network.is_open[spot] { return "Sealed pore: cut a channel to it" }

@@ -13,3 +13,14 @@ test "the probe tells skin from core, and open liquid from sealed" {
   expect describe(battery, grid.spot_at(60, 40)) == "Inside: 0% full"
   expect describe(battery, grid.spot_at(30, 40)) == "Sealed pore: cut a channel to it"
 }
+
+test "the probe mentions dead lithium, with or without metal beside it" {
+  var battery = Battery(Design.slab.sketch())
+  face = grid.spot_at(118, 40)
+  for tick in 0..122 {
+    battery.tick(if tick < 120 { 80 } else { -40 })
+  }
+
+  expect describe(battery, face).ends_with("% full, plated, with dead lithium")
+  expect describe(battery.emptied(), face) == "Skin: 0% full, with dead lithium"
+}

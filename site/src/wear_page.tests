@@ -1,6 +1,9 @@
 // Wear, as the page shows it. Times are by the clock.
-import test_tabs { BrowserTab, css, open_tab, wait }
-import ./looking { headline, health_shown, ledger, load, meter }
+import test_tabs { BrowserTab, TestColor, css, open_tab, wait }
+import ./looking {
+  color_at, develop, headline, health_shown, is_brown, is_silver, ledger, load, meter,
+  open_with_gpu, point_at,
+}
 
 with test_tabs
 
@@ -67,4 +70,46 @@ test "a drain after a rush costs Health, which Empty doesn't give back and New b
   tab.click("New battery")
   wait(200ms)
   expect ledger(tab)[4] == 0 and health_shown(tab) == "Health 100.0%"
+}
+
+// The colors just off the slab's face.
+fn along_the_face(tab: BrowserTab) -> List<TestColor> {
+  develop(tab)
+  List.filled_by(40, k => color_at(tab, 119.6, 20 + F32(k) * 0.4))
+}
+
+test "a drain leaves a brown crust where the whiskers were, until there's a new battery" {
+  set_time_limit(5m)
+  tab = open_with_gpu()
+  expect tab.texts(css(".legend > span"))[1..] == ["Whiskers of metal", "Crust of dead lithium"]
+  load(tab, "Solid slab")
+  tab.click("Rush")
+  wait(5s)
+  rushed = along_the_face(tab)
+  expect rushed.count(is_silver) >= 5 and rushed.count(is_brown) < 10
+
+  tab.click("Drain")
+  wait(1s)
+  tab.click("Empty")
+  drained = along_the_face(tab)
+  expect drained.count(is_brown) > 35 and not drained.any(is_silver)
+  tab.click("New battery")
+  expect not along_the_face(tab).any(is_brown)
+}
+
+test "the label for a cell with both metal and crust fits a narrow window" {
+  set_time_limit(2m)
+  tab = open_with("Solid slab", "80")
+  tab.resize(360, 700)
+  for (rate, time) in [("80", 2s), ("-40", 500ms), ("80", 2s)] {
+    tab.type("Charging rate", rate)
+    wait(time)
+  }
+
+  tab.scroll_by(css("html"), 0, -2000)
+  point_at(tab, 118.5, 20)
+  wait(140ms)
+  expect tab.has_text(css(".cursor"), "% full, plated, with dead lithium")
+  box = tab.bounding_box(css(".cursor p"))
+  expect 0 <= box.x and box.x + box.width <= 360 and not tab.overflows_horizontally(css("html"))
 }

@@ -19,7 +19,9 @@ pub view Gauge(now: Readings) {
     </div>
     <div class="meter inside">
       <h2>"Really inside"</h2>
-      <span class="health" class.worn={now.health() < health.perfect}>"Health {health.describe(now.health())}"</span>
+      <span class="health" class.worn={now.health() < health.perfect}>
+        "Health {health.describe(now.health())}"
+      </span>
       <strong>"{inside}%"</strong>
       <div class="cell">
         <div class="level" style.width="{now.charge * 100}%"></div>

@@ -6,7 +6,7 @@ table Place | label: Str {
   metal     | "Plated metal"
   liquid    | "Liquid"
   cathode   | "Cathode"
-  dead | "Dead lithium"
+  dead      | "Dead lithium"
 }
 
 fn units_in(place: Place, tally: Tally) -> Int {

@@ -36,10 +36,15 @@
   pointer-events: none;
 }
 
-figcaption { position: relative; height: 1.5em; margin: 0; color: var(--quiet); font-size: clamp(9px, 1.5cqw, 14px); }
-figcaption > span { position: absolute; white-space: nowrap; }
-.legend { left: 3.1%; display: flex; align-items: center; gap: 0.5em; }
-.legend i { width: 20cqw; height: 0.6em; border-radius: 3px; background: linear-gradient(90deg, #565b66 6%, #2f5fd6 28% 33%, #d2372f 52% 58%, #ffbe32 88%); }
+figcaption { position: relative; margin: 0; color: var(--quiet); font-size: clamp(9px, 1.5cqw, 14px); }
+figcaption span { white-space: nowrap; }
+.legend { display: flex; flex-wrap: wrap; gap: 0 1.2em; width: 71%; margin-left: 3.1%; }
+.legend > span { display: flex; align-items: center; gap: 0.5em; }
+.legend i { width: 1.1em; height: 0.6em; border-radius: 3px; }
+.legend .whiskers { background: repeating-linear-gradient(100deg, var(--silver) 0 2px, transparent 2px 4px); }
+.legend .crust { background: var(--crust); }
+.legend .fill { width: 14cqw; background: linear-gradient(90deg, #565b66 6%, #2f5fd6 28% 33%, #d2372f 52% 58%, #ffbe32 88%); }
+.separator-label, .cathode-label { position: absolute; top: 0; }
 .separator-label { right: 16.5%; }
 .cathode-label { left: 90%; translate: -50%; }
 

@@ -104,7 +104,11 @@ pub view Stage() {
       <p class="no-gpu">"The picture needs a browser with WebGPU."</p>
     }
     <figcaption>
-      <span class="legend">"Graphite: empty" <i></i> "full"</span>
+      <span class="legend">
+        <span>"Graphite: empty" <i class="fill"></i> "full"</span>
+        <span><i class="whiskers"></i>"Whiskers of metal"</span>
+        <span><i class="crust"></i>"Crust of dead lithium"</span>
+      </span>
       <span class="separator-label">"Separator"</span>
       <span class="cathode-label">"Cathode"</span>
     </figcaption>

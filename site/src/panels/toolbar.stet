@@ -42,7 +42,11 @@ pub view Toolbar() {
     >
       <Icon name={icons.battery}/>"Empty"
     </button>
-    <button class="ghost" data-tip="Empty the battery, and clear its dead lithium too" on.click={session.send(:new_battery)}>
+    <button
+      class="ghost"
+      data-tip="Empty the battery, and clear its dead lithium too"
+      on.click={session.send(:new_battery)}
+    >
       <Icon name={icons.battery_plus}/>"New battery"
     </button>
     <menus.Menu>

@@ -62,8 +62,7 @@ fn grain(at: Vec2, here: Sample, pixel_size: F32) -> Rgb {
   facing = saturate(normal.dot(toward_light))
   gleam = saturate(normal.dot(vec3(-0.25, -0.33, 0.91))).powi(28)
 
-  plating =
-    smoothstep(0, 0.08, here.metal) * smoothstep(0.25, -0.25, here.depth - crust(here.metal))
+  plating = smoothstep(0, 0.08, here.metal) * smoothstep(0.25, -0.25, here.depth - coat(here.metal))
   body = graphite_color(here.fill + flakes * 0.035).mix(silver, plating)
   lit = body * ((0.22 + facing * 0.95) * (1 + layers * 0.1 + flakes * 0.25))
   busy_rim = saturate(here.inflow.abs() * 2.5) * exp(-max(here.depth, 0) * 5)
@@ -71,4 +70,4 @@ fn grain(at: Vec2, here: Sample, pixel_size: F32) -> Rgb {
 }
 
 // How thick a coat of metal looks, in cells.
-fn crust(metal: F32) -> F32 { min(max(metal, 0).sqrt() * 0.8, 0.8) }
+fn coat(metal: F32) -> F32 { min(max(metal, 0).sqrt() * 0.8, 0.8) }

@@ -6,6 +6,7 @@ import shading { Rgb, Rgba, Vec2, saturate, srgb }
 import ../battery { Battery }
 import ../sketch { Sketch }
 import ../stock
+import ./crust { Patch }
 import ./electrode
 import ./fields { Fields }
 import ./hardware
@@ -52,6 +53,7 @@ pub fn Scene.draw(self, canvas: HTMLCanvasElement, sketch: Sketch, battery: Batt
     pass.camera = layout.camera
     pass.fill(pixel => color_at(pixel.position_2d(), cells, now))
     draw_ions(edit pass, @swarm.ions, now)
+    draw_crust(edit pass, crust.all(sketch, battery), now)
     draw_whiskers(edit pass, whiskers.all(sketch, battery), now)
   })
 }
@@ -64,6 +66,18 @@ fn draw_ions(edit pass: RenderPass, swarm: [Ion], now: Instant) {
     (pixel, ion) => {
       at = pixel.position_2d()
       within_electrode(at, ion.color_at(at, now.pixel_size))
+    },
+  )
+}
+
+fn draw_crust(edit pass: RenderPass, patches: [Patch], now: Instant) {
+  pass.draw_quads(
+    gpu.Buffer.of(patches),
+    :alpha,
+    patch => patch.quad(),
+    (pixel, patch) => {
+      at = pixel.position_2d()
+      within_electrode(at, patch.color_at(at, now.pixel_size))
     },
   )
 }
