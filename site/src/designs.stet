@@ -24,6 +24,11 @@ pub fn Design.sketch(self) -> Sketch {
   }
 }
 
+// The design that has graphite in just the same cells as a drawing.
+pub fn matching(drawing: Sketch) -> Design? {
+  Design.all.first_where(design => design.sketch().has_same_graphite(drawing))
+}
+
 fn slab() -> Sketch { Sketch(_ => Mark { depth: 99, tilt: 1.2 }) }
 
 // Channels like these are cut into real electrodes by laser.

@@ -31,6 +31,16 @@ pub fn Easel.new(take sketch: Sketch) -> Easel {
 
 pub fn Easel.can_undo(self) -> Bool { @earlier.can_undo() }
 
+// A drag does nothing once its stroke has ended, and nor does an undo with nothing to undo.
+pub fn Easel.would_draw(self, gesture: Gesture) -> Bool {
+  match gesture {
+    :press(_, _) => true
+    :drag(_) => @stroke is not none
+    :lift => false
+    :undo => @can_undo()
+  }
+}
+
 // Starts from another sketch. That's a step that can be undone, as a stroke is.
 pub fn Easel.switch_to(edit self, sketch: Sketch) {
   @stroke = none

@@ -10,6 +10,7 @@ import ./readings { Readings, Tally, ticks_per_reading }
 import ./stock { has_no_new_metal, has_same_dead, is_redrawn, keeps_dead }
 import ./surfaces { only_skin_metal_died }
 import ./tour
+import ./wear_test { Trial }
 
 pub type Command =
   | set_rate(Rate)
@@ -19,13 +20,14 @@ pub type Command =
   | new_battery
   | start_demo
   | start_pit_stop
+  | start_wear_test
 
 // A demo or a pit stop counts the ticks that it has run for.
-pub type Mode = free_play | demo(Size) | pit_stop(Size)
+pub type Mode = free_play | demo(Size) | pit_stop(Size) | wear_test(Trial)
 
 // Once somebody has drawn an electrode or chosen one, `is_personal` keeps the demo from replacing
 // it. `last_rate` is the one that the last tick ran at, and `unread_ticks` is the age of the
-// readings.
+// readings. `trials` are the last few wear tests that finished, oldest first.
 pub type Lab {
   pub readonly easel: Easel,
   pub readonly battery: Battery,
@@ -36,6 +38,7 @@ pub type Lab {
   pub readonly history: History = History(),
   pub readonly last_outcome: Outcome? = none,
   pub readonly best_score: Int = 0,
+  pub readonly trials: List<Trial> = [],
   last_pit_rate: Rate = pit_stop.usual_rate,
   is_personal: Bool = false,
   last_rate: Rate = 0,
@@ -70,7 +73,7 @@ pub fn Lab.obey(edit self, commands: [Command]) {
   claim if not commands.any(empties) { is_redrawn(old @battery.lithium, @battery.lithium) }
   claim if commands.any(command => command is :draw(_)) { @battery.has_shape(@easel.sketch) }
 
-  // Emptying, changing the electrode and starting a pit stop leave nothing stored.
+  // Emptying, changing the electrode and starting a pit stop or a wear test leave nothing stored.
   claim if commands.any(empties) { @battery.lithium.stored() == 0 }
 
   // A new battery has no dead lithium. Otherwise it stays on its cell until that's erased.
@@ -115,16 +118,22 @@ spec fn leaves_the_dial(command: Command) -> Bool {
 }
 
 spec fn empties(command: Command) -> Bool { command == :empty or renews(command) }
-spec fn renews(command: Command) -> Bool { command is :load(_) | :new_battery | :start_pit_stop }
+
+spec fn renews(command: Command) -> Bool {
+  command is :load(_) | :new_battery | :start_pit_stop | :start_wear_test
+}
 
 fn Lab.obey_one(edit self, command: Command) {
   if command is :draw(:press(_, _)) | :load(_) { @is_personal = true }
   match command {
     :set_rate(rate) => {
       @rate = rate
-      if @mode is :demo(_) { @mode = :free_play }
+      if @mode is :demo(_) | :wear_test(_) { @mode = :free_play }
     }
-    :draw(gesture) => @easel.follow(gesture)
+    :draw(gesture) => {
+      if @mode is :wear_test(_) and @easel.would_draw(gesture) { @mode = :free_play }
+      @easel.follow(gesture)
+    }
     :load(design) => {
       @easel.switch_to(design.sketch())
       @renew()
@@ -133,9 +142,10 @@ fn Lab.obey_one(edit self, command: Command) {
     :new_battery => @renew()
     :start_demo => @mode = :demo(0)
     :start_pit_stop => @start_pit_stop()
+    :start_wear_test => @start_wear_test()
   }
 
-  // An empty battery starts the demo over, and calls a pit stop off.
+  // An empty battery starts the demo over, and calls a pit stop or a wear test off.
   if command is :load(_) | :empty | :new_battery {
     @mode = if @mode is :demo(_) { :demo(0) } else { :free_play }
   }
@@ -152,16 +162,21 @@ fn Lab.start_from(edit self, take empty: Battery) {
 
 // The rate at which the next tick will run.
 spec fn Lab.next_rate(self) -> Rate {
-  if @mode is :demo(elapsed) { tour.rate_at(elapsed) } else { @rate }
+  match @mode {
+    :demo(elapsed) => tour.rate_at(elapsed)
+    :wear_test(trial) => trial.next_rate()
+    else => @rate
+  }
 }
 
-// The battery that the next tick will start from. It's a new one if the demo is about to move on.
+// The battery that the next tick will start from. It's a new one if the demo is about to move on,
+// and an emptied one if a wear test is about to begin a cycle.
 fn Lab.next_battery(self) -> Battery {
   if @mode is :demo(elapsed) and not @is_personal and tour.new_design_at(elapsed) is some(design) {
     return Battery(design.sketch())
   }
 
-  @battery
+  if @mode is :wear_test(trial) and trial.begins_cycle() { @battery.emptied() } else { @battery }
 }
 
 pub fn Lab.tick(edit self) {
@@ -183,8 +198,9 @@ pub fn Lab.tick(edit self) {
   claim if rate >= 0 { has_same_dead(start.lithium, @battery.lithium) }
   claim if start.is_full() { @battery.lithium.taken_up() <= start.lithium.taken_up() }
 
-  // The dial shows the rate that ran, unless a pit stop has just ended and turned it to rest.
-  claim @rate == rate or (old @mode is :pit_stop(_) and @mode == :free_play and @rate == 0)
+  // The dial shows the rate that ran, unless a pit stop or a wear test has just turned it to rest.
+  claim @rate == rate
+    or (old @mode is :pit_stop(_) | :wear_test(_) and @mode == :free_play and @rate == 0)
 
   // Whenever the dial is at rest, the ledger shows all that's stored.
   claim if @rate == 0 { @is_ledger_up_to_date() }
@@ -192,7 +208,15 @@ pub fn Lab.tick(edit self) {
   // The demo never starts by itself, so a rest lasts until somebody ends it.
   claim (@mode is :demo(_)) == (old @mode is :demo(_))
 
+  // Only a pit stop wins a medal.
+  claim old @mode is :pit_stop(_) or @best_score == old @best_score
+
   if @mode is :demo(elapsed) { @follow_tour(elapsed) }
+  if @mode is :wear_test(trial) {
+    @rate = trial.next_rate()
+    if trial.begins_cycle() { @start_from(@battery.emptied()) }
+  }
+
   ran_at = @rate
   begins_rest = ran_at == 0 and @last_rate != 0
   if begins_rest { @readings.mark_stop(@battery) }
@@ -202,9 +226,10 @@ pub fn Lab.tick(edit self) {
   @last_rate = ran_at
   @unread_ticks = if begins_rest { 1 } else { @unread_ticks + 1 }
   if @mode is :pit_stop(elapsed) { @judge_pit_stop(elapsed + 1) }
+  if @mode is :wear_test(trial) { @record_wear(trial) }
 
-  // The end of a pit stop and the start of a rest are read at once, or the last of the charge would
-  // seem to arrive during the rest.
+  // The end of a pit stop or a wear test and the start of a rest are read at once, or the last of
+  // the current would seem to flow during the rest.
   if begins_rest or @rate != ran_at or @ticks % ticks_per_reading == 0 {
     @readings = @readings.next(@battery, ran_at, ticks: replace(edit @unread_ticks, 0))
     @caption.follow(@readings, @ticks)
@@ -243,5 +268,25 @@ fn Lab.judge_pit_stop(edit self, elapsed: Size) {
   outcome = pit_stop.outcome(@battery, elapsed) else return
   @last_outcome = outcome
   @best_score = max(@best_score, outcome.score)
+  (@mode, @rate) = (:free_play, 0)
+}
+
+fn Lab.start_wear_test(edit self) {
+  number = @trials.last().map(last => last.number + 1) else 0
+  trial = Trial(number, @easel.sketch, @rate)
+  @rate = trial.rate
+  @renew()
+  @mode = :wear_test(trial)
+}
+
+fn Lab.record_wear(edit self, take trial: Trial) {
+  trial.follow(@battery)
+  if not trial.is_over() {
+    @mode = :wear_test(trial)
+    return
+  }
+
+  if @trials.size >= wear_test.most_kept { _ = @trials.remove(0) }
+  @trials.push(trial)
   (@mode, @rate) = (:free_play, 0)
 }

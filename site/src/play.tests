@@ -19,6 +19,7 @@ type Move =
   | empty
   | new_battery
   | pit_stop
+  | wear_test
   | demo
 
 fn commands_for(move: Move) -> List<Command> {
@@ -33,6 +34,7 @@ fn commands_for(move: Move) -> List<Command> {
     :empty => [:empty]
     :new_battery => [:new_battery]
     :pit_stop => [:start_pit_stop]
+    :wear_test => [:start_wear_test]
     :demo => [:start_demo]
   }
 }

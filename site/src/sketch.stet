@@ -41,6 +41,14 @@ fn clear_of_separator(depth: F32, at: Vec2) -> F32 {
 
 pub fn Sketch.is_graphite(self, spot: Spot) -> Bool { @marks[spot].depth > 0 }
 
+pub fn Sketch.has_same_graphite(self, other: Sketch) -> Bool {
+  for spot in 0..cell_count {
+    if @is_graphite(spot) != other.is_graphite(spot) { return false }
+  }
+
+  true
+}
+
 // The direction in which the depth falls fastest, which leads out of a grain.
 pub fn Sketch.outward(self, spot: Spot) -> Vec2 {
   var slope = Vec2.zero()
