@@ -18,7 +18,7 @@ html, body { background: var(--backdrop); }
 
 main {
   display: grid;
-  grid-template-columns: minmax(0, calc((100dvh - 17.5rem) * 160 / 92)) 21rem;
+  grid-template-columns: minmax(0, calc((100dvh - 19.5rem) * 160 / 92)) 21rem;
   justify-content: center;
   align-content: safe center;
   gap: 1rem;

@@ -9,6 +9,7 @@ import ./panels/ledger { Ledger }
 import ./panels/narrator { Narrator }
 import ./panels/stage { Stage }
 import ./panels/toolbar { Toolbar }
+import ./panels/wear { Wear }
 import ./session
 
 type Shortcut = grain | channel | undo
@@ -38,7 +39,7 @@ view Page() {
       </header>
       <Stage/>
       <Toolbar/>
-      <Charts past={session.past}/>
+      <Charts past={session.past}><Wear/></Charts>
     </div>
     <aside>
       <Gauge now={session.latest}/>

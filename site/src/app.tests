@@ -140,6 +140,8 @@ test "the gauge runs ahead in a rush, and slips back in a rest" {
 
   tab.click("Drain")
   wait(500ms)
+  expect tab.is_visible("3.0C flowing out") and headline(tab) == "Lithium is dying"
+  wait(1s)
   expect tab.is_visible("3.0C flowing out") and headline(tab) == "Running a lamp"
 }
 

@@ -10,6 +10,7 @@ import ./picture/scene { Scene }
 import ./pit_stop { Outcome }
 import ./probe
 import ./readings { Readings, Situation }
+import ./wear_test { Trial }
 
 const tick_seconds = 1.0 / 60.0
 
@@ -21,6 +22,7 @@ pub var rate: Rate = 0
 pub var mode: Mode = :demo(0)
 pub var last_outcome: Outcome? = none
 pub var best_score = 0
+pub var trials: List<Trial> = []
 pub var can_undo = false
 pub var latest = Readings {}
 pub var caption = Situation.settled
@@ -49,6 +51,7 @@ fn publish(lab: Lab) {
   @latest = lab.readings
   @caption = lab.caption.situation
   @under_probe = @probed.map(spot => probe.describe(lab.battery, spot)) else ""
+  if @trials != lab.trials { @trials = lab.trials }
   if @past != lab.history { @past = lab.history }
 }
 

@@ -1,7 +1,7 @@
 // Wear, as the page shows it. Times are by the clock.
 import test_tabs { BrowserTab, TestColor, css, open_tab, wait }
 import ./looking {
-  color_at, develop, headline, health_shown, is_brown, is_silver, ledger, load, meter,
+  color_at, develop, drag_along, headline, health_shown, is_brown, is_silver, ledger, load, meter,
   open_with_gpu, point_at,
 }
 
@@ -112,4 +112,75 @@ test "the label for a cell with both metal and crust fits a narrow window" {
   expect tab.has_text(css(".cursor"), "% full, plated, with dead lithium")
   box = tab.bounding_box(css(".cursor p"))
   expect 0 <= box.x and box.x + box.width <= 360 and not tab.overflows_horizontally(css("html"))
+}
+
+// ## The wear test
+
+fn wear_lines(tab: BrowserTab) -> Int { tab.count(css(".wear polyline")) }
+
+test "a wear test plots each cycle and is labeled when it ends, and one that's called off goes" {
+  set_time_limit(10m)
+  tab = open_with("Mixed grains", "60")
+  expect wear_lines(tab) == 0 and tab.count(css(".wear li")) == 0
+  tab.click("Start the wear test")
+  wait(1s)
+  expect tab.is_visible("Cycle 1 of 5")
+    and tab.attribute(css(".wear polyline"), "points") == "0,0.0"
+  wait(24s)
+  expect tab.is_visible("Cycle 2 of 5") and tab.is_visible("4.0C flowing out")
+
+  // The chart runs from 100% down to 95%, so each tenth of a point is two units.
+  wait(41s)
+  expect tab.attribute(css(".wear polyline"), "points")
+    == "0,0.0 60,16.0 120,34.0 180,50.0 240,68.0 300,84.0"
+  expect tab.texts(css(".wear .level")) == ["100%", "95%"] and tab.count(css(".cycle")) == 0
+  labels: List<Text> = ["Mixed grains, 6.0C", "435 million, Health 95.8%"]
+  expect tab.texts(css(".wear li > *")) == labels
+  expect tab.is_visible("Resting")
+    and tab.is_visible("Best 0")
+    and health_shown(tab) == "Health 95.8%"
+
+  tab.click("Start the wear test")
+  wait(19500ms)
+  expect wear_lines(tab) == 2
+  tab.click("Rest")
+  wait(1s)
+  expect wear_lines(tab) == 1 and tab.count(css(".cycle")) == 0
+  expect tab.texts(css(".wear li > *")) == labels and health_shown(tab) == "Health 99.2%"
+}
+
+test "a drawing's line is labeled as your own, and the page fits a laptop and a phone" {
+  set_time_limit(10m)
+  tab = open_with("Solid slab", "45")
+  tab.resize(1280, 800)
+  tab.click("Channel")
+  drag_along(tab, 20, 60, 124)
+  tab.click("Start the wear test")
+  wait(66s)
+  expect tab.texts(css(".wear li b")) == ["Your own, 4.5C"]
+
+  tab.click("Start the wear test")
+  wait(200ms)
+  for part in ["canvas", ".says", ".inside", ".health", ".dial", ".narrator", ".wear"] {
+    box = tab.bounding_box(css(part))
+    expect 0 <= box.y and box.y + box.height <= 800 and 0 <= box.x and box.x + box.width <= 1280
+  }
+
+  tab.resize(360, 700)
+  expect wear_lines(tab) == 2 and not tab.overflows_horizontally(css("html"))
+}
+
+test "the page says when the battery is full, and only blames dead lithium if there's some" {
+  set_time_limit(10m)
+  tab = open_with("Boulders", "80")
+  wait(115s)
+  expect headline(tab) == "The battery is full" and meter(tab) == "No current"
+  expect not tab.has_text(css(".narrator"), "Dead lithium")
+
+  tab.click("Drain")
+  wait(100ms)
+  tab.click("Rush")
+  wait(8s)
+  expect headline(tab) == "The battery is full too soon" and meter(tab) == "No current"
+  expect tab.has_text(css(".narrator"), "Dead lithium")
 }

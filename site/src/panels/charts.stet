@@ -1,7 +1,8 @@
 // Two charts of the last hour. In each, the gap between the lines is the thing to see.
 import ../history { History, between, chart_height, chart_width }
 
-pub view Charts(past: History) {
+// `children` go beside them.
+pub view Charts(past: History, children: view()) {
   <div class="charts">
     <Chart
       kind="fullness"
@@ -23,6 +24,7 @@ pub view Charts(past: History) {
       real={past.line(-4, 8, entry => entry.current)}
       zero={chart_height * 8.0 / 12.0}
     />
+    children()
   </div>
 }
 

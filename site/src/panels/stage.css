@@ -48,6 +48,10 @@ figcaption span { white-space: nowrap; }
 .separator-label { right: 16.5%; }
 .cathode-label { left: 90%; translate: -50%; }
 
+@container (max-width: 480px) {
+  .legend > span:first-child { width: 100%; }
+}
+
 .cursor {
   position: absolute;
   aspect-ratio: 1;
