@@ -111,6 +111,7 @@ pub fn Battery.tick(edit self, rate: Rate) {
 
   (graphite_cells, metal) = (@graphite_cells(), @in_metal())
   is_full = @on_electrode() >= graphite_cells * capacity
+  prove is_full == (old self).is_full()
   allowed = if is_full { min(rate, 0) } else { rate }
   drive = charger.drive(@lithium, @network, allowed, graphite_cells, metal, @charge())
   @is_at_limit = drive.is_at_limit
@@ -119,6 +120,7 @@ pub fn Battery.tick(edit self, rate: Rate) {
     @even_out_skin(drive, rate < 0)
   } else {
     @feed_skin(drive)
+    prove @has_traded_from(old @lithium, rate < 0)
     @drain_skin(drive, rate < 0)
   }
 
@@ -136,6 +138,19 @@ pub spec fn Battery.has_reached_metal_limit(self) -> Bool {
 // Graphite, metal and dead lithium together reach what the graphite could hold.
 pub spec fn Battery.is_full(self) -> Bool {
   @lithium.taken_up() >= @lithium.cells.count(cell => cell.material == :graphite) * capacity
+}
+
+// A charging tick that begins full is just a rest.
+pub proof fn full_charge_is_a_rest(battery: Battery, rate: Rate) {
+  claim if battery.is_full() and rate > 0 {
+    identical(after_tick(battery, rate), after_tick(battery, 0))
+  }
+}
+
+// This is for claims, which can't edit anything.
+pub fn after_tick(take battery: Battery, rate: Rate) -> Battery {
+  battery.tick(rate)
+  battery
 }
 
 // What spreading alone makes of the lithium. It's for claims, which can't edit anything.
@@ -187,7 +202,7 @@ fn Battery.feed_skin(edit self, drive: Drive) {
 fn Battery.drain_skin(edit self, drive: Drive, is_drain: Bool) {
   proved require every spot in 0..cell_count { @arrivals[spot] >= 0 }
   claim every start: Stock {
-    if (old self).has_traded_from(start, false) { @has_traded_from(start, is_drain) }
+    if (old self).has_traded_from(start, is_drain) { @has_traded_from(start, is_drain) }
   }
 
   claim every spot in 0..cell_count { max(@arrivals[spot], 0) == max((old @arrivals)[spot], 0) }
@@ -196,10 +211,11 @@ fn Battery.drain_skin(edit self, drive: Drive, is_drain: Bool) {
 
   for index, surface in @network.skin {
     invariant every start: Stock {
-      if (old self).has_traded_from(start, false) { @has_traded_from(start, is_drain) }
+      if (old self).has_traded_from(start, is_drain) { @has_traded_from(start, is_drain) }
     }
 
     invariant every i in index..@network.skin.size { @arrived_at(i) >= 0 }
+    invariant @network.keeps_sealed(old @lithium, @lithium)
 
     (pore, grain) = (surface.pore, surface.grain)
     if @arrivals[grain] > 0 { continue }
@@ -233,6 +249,8 @@ fn Battery.even_out_skin(edit self, drive: Drive, is_drain: Bool) {
 
   @arrivals.fill(0)
   taken = @take_from_pores(share_out(offers.sum(), asks))
+  prove every spot in 0..cell_count { @arrivals[spot] >= 0 }
+  prove @has_traded_from(old @lithium, is_drain)
   @give_to_pores(if is_drain { offers } else { share_out(taken, offers) }, is_drain)
 }
 
@@ -282,7 +300,7 @@ fn Battery.give_to_pores(edit self, shares: [Wish], is_drain: Bool) {
   proved require every i in 0..shares.size { shares[i] <= @in_skin(i) }
   proved require every i in 0..shares.size { shares[i] == 0 or @arrived_at(i) == 0 }
   claim every start: Stock {
-    if (old self).has_traded_from(start, false) { @has_traded_from(start, is_drain) }
+    if (old self).has_traded_from(start, is_drain) { @has_traded_from(start, is_drain) }
   }
 
   claim is_drain or @lithium.stored() == (old @lithium).stored() - shares.sum()
@@ -294,9 +312,10 @@ fn Battery.give_to_pores(edit self, shares: [Wish], is_drain: Bool) {
     invariant is_drain or @lithium.stored() == (old @lithium).stored() - shares[..index].sum()
     invariant @lithium.taken_up() == (old @lithium).taken_up() - shares[..index].sum()
     invariant every i in index..shares.size { shares[i] <= @in_skin(i) }
+    invariant @network.keeps_sealed(old @lithium, @lithium)
     invariant every i in index..shares.size { shares[i] == 0 or @arrived_at(i) == 0 }
     invariant every start: Stock {
-      if (old self).has_traded_from(start, false) { @has_traded_from(start, is_drain) }
+      if (old self).has_traded_from(start, is_drain) { @has_traded_from(start, is_drain) }
     }
 
     if shares[index] == 0 { continue }
@@ -331,6 +350,8 @@ pub fn Battery.in_dead(self) -> Int { @lithium.cells.sum(cell => cell.dead) }
 
 // The graphite's lithium, its metal and its dead lithium.
 fn Battery.on_electrode(self) -> Int {
+  claim result == @lithium.taken_up()
+
   @lithium.cells.sum(cell => if cell.material == :graphite { cell.held() } else { 0 })
 }
 

@@ -1,5 +1,5 @@
 // The battery on its bench, with everything that a person can do to it.
-import ./battery { Battery }
+import ./battery { Battery, after_tick }
 import ./caption { Caption }
 import ./charger { Rate }
 import ./designs { Design }
@@ -7,7 +7,7 @@ import ./easel { Easel, Gesture }
 import ./history { History, ticks_per_entry }
 import ./pit_stop { Outcome }
 import ./readings { Readings, Tally, ticks_per_reading }
-import ./stock { has_no_new_metal, has_same_dead, is_redrawn, keeps_dead }
+import ./stock { has_no_new_metal, has_same_dead, has_same_shape, is_redrawn, keeps_dead }
 import ./surfaces { only_skin_metal_died }
 import ./tour
 import ./wear_test { Trial }
@@ -96,6 +96,12 @@ pub fn Lab.obey(edit self, commands: [Command]) {
 
   for index, command in commands {
     invariant if not commands.any(empties) { identical(@battery, old @battery) }
+    invariant if not commands[..index].any(renews) {
+      has_same_dead(old @battery.lithium, @battery.lithium)
+        and has_same_shape(old @battery.lithium, @battery.lithium)
+    }
+
+    invariant if commands[..index].any(renews) { @battery.lithium.is_unworn() }
     invariant if commands[..index].any(empties) {
       @battery.lithium.stored() == 0 and @readings.tally == Tally.of(@battery.lithium)
     }
@@ -198,6 +204,16 @@ pub fn Lab.tick(edit self) {
   claim if rate >= 0 { has_same_dead(start.lithium, @battery.lithium) }
   claim if start.is_full() { @battery.lithium.taken_up() <= start.lithium.taken_up() }
 
+  // Emptying between a wear test's cycles revives none of it. Only the demo's next electrode is
+  // new.
+  claim old @mode is :demo(_)
+    or only_skin_metal_died(
+      old @battery.lithium,
+      @battery.lithium,
+      @battery.network,
+      @battery.arrivals,
+    )
+
   // The dial shows the rate that ran, unless a pit stop or a wear test has just turned it to rest.
   claim @rate == rate
     or (old @mode is :pit_stop(_) | :wear_test(_) and @mode == :free_play and @rate == 0)
@@ -237,12 +253,6 @@ pub fn Lab.tick(edit self) {
 
   if @ticks % ticks_per_entry == 0 { @history.record(@readings) }
   @ticks += 1
-}
-
-// This is for claims, which can't edit anything.
-fn after_tick(take battery: Battery, rate: Rate) -> Battery {
-  battery.tick(rate)
-  battery
 }
 
 fn Lab.follow_tour(edit self, elapsed: Size) {

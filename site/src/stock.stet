@@ -138,33 +138,34 @@ pub fn Stock.deliver(edit self, pore: Spot, grain: Spot, wanted: Int) -> Int {
 }
 
 // Passes lithium from a grain to its pore, and returns how much. A poorly fed grain may give some
-// back even in a charge, but only a drain takes its metal.
+// back even in a charge, but only a drain takes its metal. That goes first, and each unit of it
+// snaps off one more, while any is left. This is the only way that lithium dies.
 pub fn Stock.release(edit self, grain: Spot, pore: Spot, wanted: Int, is_drain: Bool) -> Int {
   proved require @cells[grain].material == :graphite and @cells[pore].material == :liquid
-
-  if is_drain { @strip(grain, pore, wanted) } else { @move(grain, pore, wanted) }
-}
-
-// Drains a grain into a pore, and returns how much it gave. Its metal goes first, and each unit of
-// that snaps off one more, while any is left. This is the only way that lithium dies.
-fn Stock.strip(edit self, grain: Spot, pore: Spot, wanted: Int) -> Int {
-  proved require @cells[grain].material == :graphite and @cells[pore].material == :liquid
   spec before = old @cells[grain]
+  spec exposed = if is_drain { before.metal } else { 0 }
 
-  claim result == wanted.clamp(0, before.metal - before.metal / 2 + before.lithium)
+  claim result == wanted.clamp(0, exposed - exposed / 2 + before.lithium)
   claim @cells[pore].lithium == old @cells[pore].lithium + result
   claim @cells[grain].held() == before.held() - result
-  claim @cells[grain].metal == max(before.metal - 2 * result, 0)
-  claim @cells[grain].dead == before.dead + min(result, before.metal / 2)
+  claim @cells[grain].metal == before.metal - min(2 * result, exposed)
+  claim @cells[grain].dead == before.dead + min(result, exposed / 2)
+  claim every spot in 0..cell_count {
+    spot == grain or spot == pore or @cells[spot] == (old @cells)[spot]
+  }
+
   claim has_no_new_metal(old self, self)
 
   // Units go and snap by turns, so the cell can only give half of its metal, and any odd unit.
-  stripped = wanted.clamp(0, (@cells[grain].metal + 1) / 2)
-  snapped = min(stripped, @cells[grain].metal - stripped)
-  @cells[grain].metal -= stripped + snapped
+  metal = if is_drain { @cells[grain].metal } else { 0 }
+  from_metal = wanted.clamp(0, (metal + 1) / 2)
+  snapped = min(from_metal, metal - from_metal)
+  from_graphite = min(max(wanted, 0) - from_metal, @cells[grain].lithium)
+  @cells[grain].metal -= from_metal + snapped
   @cells[grain].dead += snapped
-  @cells[pore].lithium += stripped
-  stripped + @move(grain, pore, max(wanted, 0) - stripped)
+  @cells[grain].lithium -= from_graphite
+  @cells[pore].lithium += from_metal + from_graphite
+  from_metal + from_graphite
 }
 
 // Lets plated metal soak into the graphite under it.

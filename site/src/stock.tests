@@ -50,7 +50,7 @@ test "erasing a plated grain returns its lithium and its metal to the cathode" {
 fn drained(wanted: Int) -> (Int, Int, Int, Int) {
   var stock = surface(capacity)
   _ = stock.deliver(pore, grain, 71)
-  given = stock.strip(grain, pore, wanted)
+  given = stock.release(grain, pore, wanted, true)
   (given, stock.cells[grain].lithium, stock.cells[grain].metal, stock.cells[grain].dead)
 }
 
@@ -83,6 +83,13 @@ test "a drain does to a cell just what it would do a unit at a time" (
     if metal > 0 { (metal, dead) = (metal - 1, dead + 1) }
   }
 
-  expect stock.strip(grain, pore, wanted) == given
+  expect stock.release(grain, pore, wanted, true) == given
   expect stock.cells[grain] == Cell { material: :graphite, lithium, metal, dead }
+}
+
+test "outside a drain, a cell gives lithium from its graphite and keeps its metal" {
+  var stock = surface(capacity)
+  _ = stock.deliver(pore, grain, 70)
+  expect stock.release(grain, pore, 50, false) == 50
+  expect stock.cells[grain] == Cell { material: :graphite, lithium: capacity - 50, metal: 70 }
 }
