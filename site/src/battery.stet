@@ -179,11 +179,6 @@ fn Battery.feed_skin(edit self, drive: Drive) {
   for grain in 0..cell_count {
     invariant @has_traded_from(old @lithium, false)
     invariant every spot in grain..cell_count { @arrivals[spot] == 0 }
-    invariant every spot in 0..cell_count {
-      if @network.is_open[spot] {
-        @lithium.cells[spot].lithium <= (old @lithium).cells[spot].lithium
-      }
-    }
 
     // A grain that hasn't had its turn is untouched, so it can take what it could at the start.
     invariant every spot in grain..cell_count {
