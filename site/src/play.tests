@@ -1,5 +1,6 @@
 // Plays with the lab at random, and checks the world's rules on the running code.
 import shading { Vec2, vec2 }
+import ./battery { Battery }
 import ./charger { Rate }
 import ./designs { Design }
 import ./easel { Brush }
@@ -135,4 +136,56 @@ test "the liquid settles again after the worst that can be done to it" {
   for pore in lab.battery.network.open_pores {
     expect 70_000 < lab.battery.lithium.cells[pore].lithium < 90_000
   }
+}
+
+// A slab whose face has both metal and dead lithium on it.
+fn worn_slab() -> Lab {
+  var lab = Lab()
+  lab.obey([:load(:slab)])
+  for (rate, ticks) in [(Rate(80), 200), (-40, 2)] {
+    lab.obey([:set_rate(rate)])
+    for _ in 0..ticks { lab.tick() }
+  }
+
+  lab
+}
+
+test "no way of playing revives lithium, kills it outside a drain, or adds to a full battery" (
+  is_thin: Bool,
+  turns: [(Move, Rate); 2],
+) {
+  set_time_limit(5m)
+  var lab = worn_slab()
+
+  // What's left is two cells thick, and holds so little that it's full.
+  if is_thin {
+    for step in 0..10 {
+      x = 111 - step * 12
+      lab.obey([:draw(:press(Brush { tool: :channel, size: 6 }, vec2(F32(x), -9)))])
+      lab.obey([:draw(:drag(vec2(F32(x), 89)))])
+    }
+
+    expect lab.battery.in_graphite() + lab.battery.in_metal() > lab.battery.could_hold()
+  }
+
+  for (move, rate) in turns {
+    lab.obey(commands_for(move) + [Command.set_rate(rate)])
+    for _ in 0..4 {
+      before = copy lab.battery
+      lab.tick()
+      check_rules(before.lithium.cells, lab)
+      for spot, cell in lab.battery.lithium.cells {
+        died = cell.dead - before.lithium.cells[spot].dead
+        expect 0 <= died <= (if rate < 0 { max(-lab.battery.arrivals[spot], 0) } else { 0 })
+      }
+
+      if taken_in(before) >= before.could_hold() {
+        expect taken_in(lab.battery) <= taken_in(before)
+      }
+    }
+  }
+}
+
+fn taken_in(battery: Battery) -> Int {
+  battery.in_graphite() + battery.in_metal() + battery.in_dead()
 }

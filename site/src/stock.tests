@@ -93,3 +93,15 @@ test "outside a drain, a cell gives lithium from its graphite and keeps its meta
   expect stock.release(grain, pore, 50, false) == 50
   expect stock.cells[grain] == Cell { material: :graphite, lithium: capacity - 50, metal: 70 }
 }
+
+test "emptying keeps the dead lithium, even if the cathode then can't fill every pore" {
+  var stock = surface(capacity)
+  for spot in 2..cell_count { stock.renew(spot, :liquid) }
+  stock.trade_with_cathode(pore, supply)
+  for spot in 2..cell_count { _ = stock.move(spot, pore, supply) }
+  _ = stock.deliver(pore, grain, 1_400_000_000)
+  _ = stock.release(grain, pore, 700_000_000, true)
+  stock.empty()
+  expect stock.cells[grain] == Cell { material: :graphite, dead: 700_000_000 }
+  expect stock.cathode == 0 and stock.cells.sum(Cell.held) == supply
+}
