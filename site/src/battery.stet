@@ -113,7 +113,8 @@ pub fn Battery.tick(edit self, rate: Rate) {
   is_full = @on_electrode() >= graphite_cells * capacity
   prove is_full == (old self).is_full()
   allowed = if is_full { min(rate, 0) } else { rate }
-  drive = charger.drive(@lithium, @network, allowed, graphite_cells, metal, @charge())
+  charge = fullness(@in_graphite(), graphite_cells)
+  drive = charger.drive(@lithium, @network, allowed, graphite_cells, metal, charge)
   @is_at_limit = drive.is_at_limit
   @is_held_back = drive.is_cut_back or (@is_held_back and drive.tops_up(metal, graphite_cells))
   if rate == 0 or is_full {
