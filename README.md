@@ -2,7 +2,7 @@
 
 A slice through a simplified lithium battery, drawn in the browser by WebGPU. Lithium leaves the cathode, streams through liquid pores and seeps into grains of graphite, which turn from gray through blue and red to gold as they fill. A second on the page is a minute in the battery.
 
-The gauge only feels the grains' skins. Rush, and it runs ahead of the true charge, the charger has to slow down, and silver whiskers of metal grow on the front grains, up to a limit. Rest, and the gold fades inward while the gauge slips back.
+The gauge only feels the grains' skins. Rush, and it runs ahead of the true charge, the charger has to slow down, and silver whiskers of metal grow on the front grains, up to a limit. Rest, and the gold fades inward while the gauge slips back. Drain before the whiskers have soaked in, and they leave a crust of dead lithium that wears the battery out.
 
     stet run    # serves it at http://127.0.0.1:8080
 
@@ -10,14 +10,15 @@ The gauge only feels the grains' skins. Rush, and it runs ahead of the true char
 - **Drag the charging rate,** from a hard drain to 8C. That takes over from the demo.
 - **Draw** grains (G) and channels (C), even in mid charge, on any of six electrodes. Ctrl+Z undoes a stroke or a choice of electrode, up to 30 steps back. Point at a cell to see how full it is. With no mouse, tab to the picture, move the brush with the arrow keys and hold Space to draw.
 - **Try the ten-minute pit stop:** store all that you can before time runs out or metal plates. The gold medal is meant for an electrode of your own.
+- **Run the wear test** on different electrodes and at different rates, and compare what each stores with the Health that it costs.
 
 ## Wear
 
-**Dead lithium.** In a drain, a cell of skin gives up its metal before any lithium in its graphite. For each unit of metal that it gives its pore, one more, if any is left, snaps off and is dead. So metal that soaks in first is saved. Dead lithium stays on its cell, as a dull brown crust, and is the ledger's fifth figure. It doesn't slow a surface, or count toward the gauge, Really inside or the limit of metal.
+**Dead lithium.** In a drain, a cell of skin gives up its metal before any lithium in its graphite. For each unit of metal that it gives its pore, one more, if any is left, snaps off and is dead. So metal that soaks in first is saved. Dead lithium stays on its cell, as a dull brown crust, and is the ledger's fifth figure. It doesn't slow a surface, or count toward the gauge, Really inside or the limit of metal. A caption says why while lithium is dying, and the skins aren't called empty while there's metal on them. Metal that a stroke has sealed in can't be drained, so it doesn't die.
 
 **Health** is 100% less dead lithium's share of what the graphite could hold, as it's drawn now. It's rounded to one decimal, is never under 0, and is 100 with no graphite. The lost part is marked on Really inside's bar.
 
-**The battery is full** when graphite, metal and dead lithium together reach what the graphite could hold. The tick that crosses may finish. A charging tick that begins full moves lithium as a rest would. The caption then says that it's full, and blames dead lithium if Health shows under 100.
+**The battery is full** when graphite, metal and dead lithium together reach what the graphite could hold. The tick that crosses may finish. A charging tick that begins full moves lithium as a rest would. The caption then says that it's full, and blames dead lithium if Health shows under 100. Graphite alone only ever comes close to full, so with no metal or dead lithium a long charge ends at "Nearly full".
 
 **What clears it.** Empty leaves dead lithium where it is. Erasing a cell sends its dead lithium to the cathode, and Undo doesn't bring that back. New battery is Empty that clears dead lithium too. A change of electrode, a pit stop and a wear test each start with a new battery.
 
@@ -33,15 +34,19 @@ The meter reads "A trickle" for a current under 0.05C, either way, that isn't ze
 
 These are **proved**, for every shape of electrode and every rate:
 
-1. **The count of lithium units never changes.** The cathode, the liquid, the graphite and the metal on it always hold 1,500,000,000 between them, through drawing and erasing too. The four figures that the ledger is given add up to that, and all four are right as soon as a command has changed the battery.
-2. **No cell of graphite holds more than its capacity** of 100,000 units, and no amount is ever negative. Metal lies on top of a cell, and is counted separately.
+1. **The count of lithium units never changes.** The cathode, the liquid, the graphite, the metal on it and the dead lithium always hold 1,500,000,000 between them, through drawing and erasing too. The five figures that the ledger is given add up to that, and all five are right as soon as a command has changed the battery.
+2. **No cell of graphite holds more than its capacity** of 100,000 units, and no amount is ever negative. Metal and dead lithium lie on top of a cell, and are counted separately.
 3. **Metal only plates when lithium arrives faster than a surface can take it.** A surface can take a sixteenth of its remaining room in a tick. It takes all that it can of what arrives, and exactly the rest plates. The record of arrivals is true of every cell: a tick is just the recorded trades between each cell of skin and its pore, and then the spreading, which plates nothing.
-4. **Resting, draining and drawing never plate any metal,** in free play, the demo or a pit stop. Nor does any other command. The tick that ends a pit stop may plate, since it runs at the stop's rate before the dial turns to rest.
-5. **A resting battery neither gains nor loses charge.** No tick at a rate of zero changes Graphite plus Plated metal, by even one unit. So the graphite's figure only rises by what soaks in from the metal. Liquid and Cathode may still trade as the liquid settles. Choosing a rate moves no lithium, and the demo never changes the electrode in a rest. Drawing can change the sum, which then holds at its new value. Emptying, choosing an electrode or starting a pit stop makes it zero. After every tick that leaves the dial at rest, the ledger's two figures add up to what's really stored.
+4. **Resting, draining and drawing never plate any metal,** in free play, the demo, a pit stop or a wear test. Nor does any other command. The tick that ends a pit stop may plate, since it runs at the stop's rate before the dial turns to rest.
+5. **A resting battery neither gains nor loses charge.** No tick at a rate of zero changes Graphite plus Plated metal, by even one unit. So the graphite's figure only rises by what soaks in from the metal. Liquid and Cathode may still trade as the liquid settles. Choosing a rate moves no lithium, and the demo never changes the electrode in a rest. Drawing can change the sum, which then holds at its new value. Emptying, a new battery, choosing an electrode or starting a pit stop or a wear test makes it zero. After every tick that leaves the dial at rest, the ledger's two figures add up to what's really stored.
 6. Ticking the battery, or fitting it to a drawing, never panics or hangs.
 7. **Metal only plates on skin, and its lithium comes from an open pore that touches that cell.** Cells touch if they share a side. A pore is open just when a path of touching liquid joins it to the cathode, and skin is just the graphite that touches an open pore. No tick changes what a sealed pore holds. Metal that's already there can outlast its skin, if a stroke seals it in.
 8. **Drawing only affects the cells that it changes,** and the cathode. The battery takes the drawing's shape, new graphite starts empty, and every cell whose material stays the same keeps what it holds.
 9. **Plating stops at a limit,** which is 15% of what the graphite could hold, as it's drawn now. No tick that begins with the metal at or over the limit plates any more, on any cell. The tick that crosses it may finish, and erasing graphite may leave the metal over it.
+10. **Lithium dies only in a drain, from a skin's metal,** and never more than that cell gave its pore in that tick. Exactly one unit dies for each that the cell gave, up to half of its metal, and its graphite gives nothing while metal is left. No tick revives or moves dead lithium, even as a wear test empties the battery. The demo's next electrode is a new battery, and has none.
+11. **Only erasing or a new battery clears dead lithium.** After New battery, a choice of electrode, or the start of a pit stop or a wear test, there's none. After any other command, each cell that's still graphite has just what it had.
+12. **No tick that begins full raises the sum of graphite, metal and dead lithium,** at any rate. A charging tick that begins full leaves the battery just as a rest would.
+13. **Only a pit stop's ticks change the best score,** so a wear test wins no medal.
 
 The first two are claims on the types in stock.stet and lab.stet, and which pores are open and which cells are skin are claims on the type in network.stet, so those also cover code that's added later. The others are claims on the functions in battery.stet, in the words of surfaces.stet. They're carried up to `Lab.tick` and `Lab.obey`, the only two calls by which the page changes its lab. A third would need claims of its own.
 
@@ -53,21 +58,24 @@ Nor do the proofs say that any lithium moves, or how much. These are only **test
 - The battery charges at the rate that's asked for until its skins fill. A rush fills the skins first and plates near the separator, and 1C fills the mixed grains without plating. The liquid settles after abuse.
 - At the limit of metal, each surface is still sent all that it can take, so the graphite goes on filling and the cathode doesn't run dry. Below it, the limit changes no figure, so metal plates again once some has soaked in or more graphite is drawn. The caption says that the charger has cut back from the first cut until it no longer presses hard enough to plate, or the metal is 0.1% under the limit.
 - In a rest, gold fades inward, metal soaks in, and fuller grains pass lithium to emptier ones through the open pores. The gauge falls after a charge, and rebounds after a drain.
+- Dead lithium doesn't change what a charge stores. A full battery drains at the rate that's asked for, and then takes charge again.
+- Health's formula is proved, but that it's given the right figures is only tested. So are the wear test's schedule, what calls it off, its chart and its labels.
 - The slip at rest is measured from the moment that the current stopped, and a rest's caption goes by the way that the gauge is moving.
 - Left alone, a caption stays up until a second after it was last true. It doesn't wait when metal plates, or after a new rate, a stroke or an emptied battery.
 - Captions don't take turns. Once one says that the gauge is still wrong, the gauge only counts as moving again at a tenth of a point a second. One that climbs that fast while metal soaks in isn't called still. A caption can come back if the battery really changes, as when the last metal soaks in and the gauge drops.
 - The shapes that strokes make, by pointer or by keyboard, undo, the demo's schedule, the pit stop, the other captions, the charts and the figures on the page.
 - All of the brush's label is in the window, wherever the pointer or the keyboard puts the brush. The arrow keys scroll the picture into sight.
-- The picture. Tests open it on a software GPU, and look for each color of graphite, open and sealed pores, ions, whiskers, the separator, the cathode's beads, the foils and the wire's electrons. It hasn't been run on a real GPU.
+- At 1280 by 800, the picture, both charges, Health, the rate, the caption and the wear test's chart are in sight together. At 360 wide, nothing scrolls sideways.
+- The picture. Tests open it on a software GPU, and look for each color of graphite, open and sealed pores, ions, whiskers, crust, the separator, the cathode's beads, the foils and the wire's electrons. It hasn't been run on a real GPU.
 
 ## What's simplified
 
-The numbers are chosen to be seen, and aren't measurements. The cathode is one well-mixed store, and the liquid holds far more lithium than a real one. Every grain counts as wired to the copper. Plated metal all soaks back in once there's room, and never blocks a pore or shorts the battery. The charger cuts back when the metal reaches 15% of what the graphite could hold, though a real charger can't see the metal. The ions and the whiskers follow the real flows and the real metal, but are only for show.
+The numbers are chosen to be seen, and aren't measurements. The cathode is one well-mixed store, and the liquid holds far more lithium than a real one. Every grain counts as wired to the copper. Plated metal that isn't drained all soaks back in once there's room. Neither metal nor crust ever blocks a pore or shorts the battery. Dead lithium counts against what the battery can hold, as if the cathode had none to spare. The charger cuts back when the metal reaches 15% of what the graphite could hold, though a real charger can't see the metal. The ions, the whiskers and the crust follow the real flows, metal and dead lithium, but are only for show.
 
-Erasing graphite sends its lithium back to the cathode, and new graphite starts empty, so Undo brings back a shape but not its charge. Choosing an electrode empties the battery, even if that's then undone. Drawings and scores last until the page is reloaded.
+Erasing graphite sends its lithium back to the cathode, and new graphite starts empty, so Undo brings back a shape but not its charge. Choosing an electrode starts a new battery, even if that's then undone. Drawings, scores and the wear test's lines last until the page is reloaded.
 
 ## The code
 
-It's all in site/src. Start with battery.stet, which runs one tick: charger.stet decides how hard to press, shares.stet keeps a rest's trades exact, transport.stet spreads the lithium along the routes in network.stet, and every unit moves through stock.stet. surfaces.stet and proofs/ are only for the proofs. lab.stet adds the drawing, the demo and the pit stop, caption.stet paces the caption, and session.stet runs it all. picture/ has the shaders, and panels/ has the rest of the page.
+It's all in site/src. Start with battery.stet, which runs one tick: charger.stet decides how hard to press, shares.stet keeps a rest's trades exact, transport.stet spreads the lithium along the routes in network.stet, and every unit moves through stock.stet. surfaces.stet and proofs/ are only for the proofs. lab.stet adds the drawing, the demo, the pit stop and the wear test, caption.stet paces the caption, and session.stet runs it all. picture/ has the shaders, and panels/ has the rest of the page.
 
 The page uses Stet's look, icons, menus, tooltips, floating panel, shortcuts and undo. It leaves out extra/data_table, since the ledger is the key to a bar and has nothing to sort or filter, and extra/zoomable, since dragging on the picture draws.
