@@ -86,6 +86,9 @@ pub fn Lab.obey(edit self, commands: [Command]) {
   // Whatever a command does to the battery, all five of the ledger's figures show it at once.
   claim commands.all(only_steers) or @readings.tally == Tally.of(@battery.lithium)
 
+  // No command wins a medal.
+  claim @best_score == old @best_score
+
   // The rate that was just chosen is the one that runs, even if the demo was driving.
   claim if commands.last() is some(:set_rate(rate)) { @rate == rate and @mode is not :demo(_) }
 
