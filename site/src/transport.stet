@@ -50,7 +50,15 @@ pub fn Currents.flow(edit self, edit lithium: Stock, network: Network) {
 
   top_up = shortfall(lithium, network) / (grid.rows * sweeps_per_tick)
   for _ in 0..sweeps_per_tick {
-    for inlet in network.inlets { lithium.trade_with_cathode(inlet, top_up) }
+    // These two invariants only make the proof quicker.
+    invariant network.keeps_sealed(old lithium, lithium)
+
+    for inlet in network.inlets {
+      invariant network.keeps_sealed(old lithium, lithium)
+
+      lithium.trade_with_cathode(inlet, top_up)
+    }
+
     @steer(lithium, network)
     @carry(edit lithium, network)
   }
