@@ -8,6 +8,7 @@ The gauge only feels the grains' skins. Rush, and it runs ahead of the true char
 
 - **Watch.** A demo rushes, rests, fills and drains one electrode after another, and a caption says what's happening.
 - **Drag the charging rate,** from a hard drain to 8C. That takes over from the demo.
+- **Flip "A cold day",** under the charging rate, and see why a battery mustn't be rushed in winter.
 - **Draw** grains (G) and channels (C), even in mid charge, on any of six electrodes. Ctrl+Z undoes a stroke or a choice of electrode, up to 30 steps back. Point at a cell to see how full it is. With no mouse, tab to the picture, move the brush with the arrow keys and hold Space to draw.
 - **Try the ten-minute pit stop:** store all that you can before time runs out or metal plates. The gold medal is meant for an electrode of your own.
 - **Run the wear test** on different electrodes and at different rates, and compare what each stores with the Health that it costs.
@@ -22,13 +23,23 @@ The gauge only feels the grains' skins. Rush, and it runs ahead of the true char
 
 **What clears it.** Empty leaves dead lithium where it is. Erasing a cell sends its dead lithium to the cathode, and Undo doesn't bring that back. New battery is Empty that clears dead lithium too. A change of electrode, a pit stop and a wear test each start with a new battery.
 
-**The wear test** takes over from whatever is running, and runs five cycles. Each empties the battery, charges for ten minutes, and drains at 4C for three. It charges at the rate that the dial had at Start, or 6C if that wasn't a charge. It wins no medal, and ends at rest with the battery still worn.
+**The wear test** takes over from whatever is running, and runs five cycles. Each empties the battery, charges for ten minutes, and drains at 4C for three. It charges at the rate that the dial had at Start. If that wasn't a charge, it takes the rate of the last wear test that was started, even one that was called off, and only the first gets 6C. It wins no medal, and ends at rest with the battery still worn.
 
 - Its chart plots Health at the start and after each cycle, for the running test and the last three that finished.
-- A finished line is labeled with its electrode, its rate, the whole millions in the graphite after its last charge, and its final Health. The electrode is "Your own" unless just the same cells are graphite as in a ready-made one.
-- Choosing a rate or an electrode, drawing, Undo, Empty, New battery, the demo or a pit stop calls a test off, and its line goes. Drawing, Undo, Empty, New battery and an electrode leave the dial where the test had it. Ctrl+Z with nothing to undo does nothing.
+- A finished line is labeled with its electrode, its rate, the whole millions in the graphite after its last charge, and its final Health, and says "cold" if it ran in the cold. The electrode is "Your own" unless just the same cells are graphite as in a ready-made one.
+- Choosing a rate or an electrode, drawing, Undo, Empty, New battery, the demo, a pit stop or flipping "A cold day" calls a test off, and its line goes. Drawing, Undo, Empty, New battery, an electrode and that switch leave the dial where the test had it. Ctrl+Z with nothing to undo does nothing.
 
 The meter reads "A trickle" for a current under 0.05C, either way, that isn't zero.
+
+## A cold day
+
+**In the cold, a surface can take only half as much from its pore:** a thirty-second of its remaining room in a tick, rounded down, instead of a sixteenth. The charger has no thermometer and presses just as hard, so a rush plates sooner and far more. Nothing else slows: not the liquid, the seeping, the soaking in of metal, or what a skin gives up.
+
+**The cold only plates metal where the warm could.** In a rest, in a drain, in a full battery and at the limit of metal, a surface is sent no more than its thirty-second, and the rest stays in its pore. A rest still keeps its charge, so there the fuller grains give up just what the emptier ones took.
+
+**The switch** starts off, and acts from the next tick. Only the user flips it, so it outlasts Empty, New battery, a change of electrode, the demo, a pit stop and a wear test. Flipping it leaves the dial alone. The demo and a pit stop carry on, and a wear test is called off. A cold pit stop competes for the same medals.
+
+Where the caption would be "Metal is plating", it's "The cold is plating metal". The picture's edges are frosty while the switch is on, and the frost comes and goes in half a second.
 
 ## The rules
 
