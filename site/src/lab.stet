@@ -10,7 +10,7 @@ import ./readings { Readings, Tally, ticks_per_reading }
 import ./stock { has_no_new_metal, has_same_dead, has_same_shape, is_redrawn, keeps_dead }
 import ./surfaces { only_skin_metal_died }
 import ./tour
-import ./wear_test { Trial }
+import ./wear_test { ChargingRate, Trial }
 
 pub type Command =
   | set_rate(Rate)
@@ -40,6 +40,7 @@ pub type Lab {
   pub readonly best_score: Int = 0,
   pub readonly trials: List<Trial> = [],
   last_pit_rate: Rate = pit_stop.usual_rate,
+  last_wear_rate: ChargingRate = wear_test.usual_rate,
   is_personal: Bool = false,
   last_rate: Rate = 0,
   ticks: Int = 0,
@@ -285,8 +286,12 @@ fn Lab.judge_pit_stop(edit self, elapsed: Size) {
 }
 
 fn Lab.start_wear_test(edit self) {
+  claim @rate == (if old @rate > 0 { old @rate } else { old @last_wear_rate })
+  claim @mode is :wear_test(trial) and trial.rate == @rate == @last_wear_rate
+
+  if @rate > 0 { @last_wear_rate = @rate }
   number = @trials.last().map(last => last.number + 1) else 0
-  trial = Trial(number, @easel.sketch, @rate)
+  trial = Trial(number, @easel.sketch, @last_wear_rate)
   @rate = trial.rate
   @renew()
   @mode = :wear_test(trial)

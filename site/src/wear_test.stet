@@ -15,10 +15,10 @@ const charge_ticks = 10 * ticks_per_minute
 const cycle_ticks = charge_ticks + 3 * ticks_per_minute
 const drain_rate: Rate = -40
 
-type ChargingRate = Int where 1 <= it <= 80
+pub type ChargingRate = Int where 1 <= it <= 80
 
-// A trial that's started without a charging rate gets this.
-const usual_rate: ChargingRate = 60
+// A trial that's started without a charging rate gets the last one's, and the first gets this.
+pub const usual_rate: ChargingRate = 60
 
 // One run of the test. `number` counts the trials that finished before it, and `design` is none for
 // somebody's own drawing. `healths` are from the start and the end of each cycle so far, and
@@ -32,10 +32,8 @@ pub type Trial {
   ticks: Size = 0,
 }
 
-pub fn Trial.new(number: Size, drawing: Sketch, dial: Rate) -> Trial {
-  claim result.rate == (if dial > 0 { dial } else { 60 })
-
-  Trial { number, design: designs.matching(drawing), rate: ChargingRate.of(dial) else usual_rate }
+pub fn Trial.new(number: Size, drawing: Sketch, rate: ChargingRate) -> Trial {
+  Trial { number, design: designs.matching(drawing), rate }
 }
 
 // Which cycle it's in, counting from 1.

@@ -147,6 +147,29 @@ test "a test takes over from whatever is running, with a new battery" {
   expect lab.battery.lithium == Battery(Design.mixed.sketch()).lithium and lab.last_outcome is none
 }
 
+test "a test with no charging rate takes that of the last one started, and only the first gets 6C" {
+  var lab = Lab()
+  lab.obey([:set_rate(25), :start_pit_stop, :set_rate(0), :start_wear_test])
+  expect lab.running().rate == 60
+
+  // Neither a charge by hand nor a pit stop counts, though a test that was called off does.
+  lab.obey([:set_rate(45), :start_wear_test, :set_rate(15), :start_pit_stop, :load(:comb)])
+  lab.obey([:set_rate(each(0, -30)), :start_wear_test])
+  expect lab.running().rate == 45 and lab.rate == 45
+  lab.obey([:set_rate(0), :start_pit_stop])
+  expect lab.rate == 15
+}
+
+test "a test that's started over in its drain keeps its rate" {
+  set_time_limit(2m)
+  var lab = Lab()
+  lab.obey([:set_rate(35), :start_wear_test])
+  lab.run(11)
+  expect lab.rate == -40
+  lab.obey([:start_wear_test])
+  expect lab.running().rate == 35 and lab.rate == 35
+}
+
 test "a drawing is named for the design that it matches, however it got that way" {
   var lab = Lab()
   design = each(Design.all)
