@@ -4,17 +4,19 @@ import ./grid { Spot, cell_count }
 import ./network { Network }
 import ./shares { Wish, share_out }
 import ./sketch { Sketch }
-import ./stock { Material, Stock, capacity, has_no_new_metal, has_same_dead, is_redrawn }
+import ./stock { Material, Stock, Weather, capacity, has_no_new_metal, has_same_dead, is_redrawn }
 import ./surfaces { is_traded, only_excess_plated, only_skin_metal_died, only_skin_plated }
 import ./transport { Currents }
 
 // `arrivals` says how much lithium reached each cell's surface in the last tick. It's negative
-// where lithium left. `is_held_back` says that the charger is holding the metal at about its limit.
+// where lithium left, and `weather` is what that tick ran in. `is_held_back` says that the charger
+// is holding the metal at about its limit.
 pub type Battery {
   pub readonly lithium: Stock,
   pub readonly network: Network,
   pub readonly currents: Currents = Currents(),
   pub readonly arrivals: List<Int> = List.filled(cell_count, 0),
+  pub readonly weather: Weather = :warm,
   pub readonly is_at_limit: Bool = false,
   pub readonly is_held_back: Bool = false,
 } where arrivals.size == cell_count
@@ -68,21 +70,21 @@ pub fn Battery.reshape(edit self, shape: Sketch) {
   }
 }
 
-pub fn Battery.tick(edit self, rate: Rate) {
+pub fn Battery.tick(edit self, rate: Rate, weather: Weather) {
   // Metal only plates where lithium arrived faster than the surface could take it, and no more
   // plates than the excess.
-  claim only_excess_plated(old @lithium, @lithium, @arrivals)
+  claim only_excess_plated(old @lithium, @lithium, @arrivals, weather)
 
   // The record of arrivals is true of every cell. Make just the trades that it lists, let the
   // lithium spread, and you have the battery as it is now.
   claim any midway: Stock {
-    is_traded(old @lithium, midway, @network, @arrivals, rate < 0)
+    is_traded(old @lithium, midway, @network, @arrivals, rate < 0, weather)
       and @network.fits(midway.cells)
       and @lithium == after_spreading(midway, old @currents, @network)
   }
 
   // Metal only plates on skin, and a sealed pore has no part in anything.
-  claim only_skin_plated(old @lithium, @lithium, old @network)
+  claim only_skin_plated(old @lithium, @lithium, old @network, weather)
   claim @network.keeps_sealed(old @lithium, @lithium)
   claim identical(@network, old @network)
 
@@ -115,8 +117,11 @@ pub fn Battery.tick(edit self, rate: Rate) {
   allowed = if is_full { min(rate, 0) } else { rate }
   charge = fullness(@in_graphite(), graphite_cells)
   drive = charger.drive(@lithium, @network, allowed, graphite_cells, metal, charge)
-  @is_at_limit = drive.is_at_limit
-  @is_held_back = drive.is_cut_back or (@is_held_back and drive.tops_up(metal, graphite_cells))
+  (@weather, @is_at_limit) = (weather, drive.is_at_limit)
+  is_limited =
+    not drive.may_plate or (@is_held_back and charger.is_near_limit(metal, graphite_cells))
+  @is_held_back =
+    allowed > 0 and is_limited and drive.is_hard_enough_to_plate(@lithium, @network, weather)
   if rate == 0 or is_full {
     @even_out_skin(drive, rate < 0)
   } else {
@@ -125,7 +130,7 @@ pub fn Battery.tick(edit self, rate: Rate) {
     @drain_skin(drive, rate < 0)
   }
 
-  prove is_traded(old @lithium, @lithium, @network, @arrivals, rate < 0)
+  prove is_traded(old @lithium, @lithium, @network, @arrivals, rate < 0, weather)
   transport.seep(edit @lithium, @network)
   @currents.flow(edit @lithium, @network)
 }
@@ -142,15 +147,15 @@ pub spec fn Battery.is_full(self) -> Bool {
 }
 
 // A charging tick that begins full is just a rest.
-pub proof fn full_charge_is_a_rest(battery: Battery, rate: Rate) {
+pub proof fn full_charge_is_a_rest(battery: Battery, rate: Rate, weather: Weather) {
   claim if battery.is_full() and rate > 0 {
-    identical(after_tick(battery, rate), after_tick(battery, 0))
+    identical(after_tick(battery, rate, weather), after_tick(battery, 0, weather))
   }
 }
 
 // This is for claims, which can't edit anything.
-pub fn after_tick(take battery: Battery, rate: Rate) -> Battery {
-  battery.tick(rate)
+pub fn after_tick(take battery: Battery, rate: Rate, weather: Weather) -> Battery {
+  battery.tick(rate, weather)
   battery
 }
 
@@ -165,16 +170,16 @@ fn after_spreading(take lithium: Stock, take currents: Currents, network: Networ
 
 // The record of arrivals accounts for all that has changed since `start`.
 spec fn Battery.has_traded_from(self, start: Stock, is_drain: Bool) -> Bool {
-  is_traded(start, @lithium, @network, @arrivals, is_drain)
+  is_traded(start, @lithium, @network, @arrivals, is_drain, @weather)
 }
 
 fn Battery.feed_skin(edit self, drive: Drive) {
   claim @has_traded_from(old @lithium, false)
   claim every spot in 0..cell_count { @arrivals[spot] >= 0 }
-  claim only_excess_plated(old @lithium, @lithium, @arrivals)
-  claim only_skin_plated(old @lithium, @lithium, @network)
+  claim only_excess_plated(old @lithium, @lithium, @arrivals, @weather)
+  claim only_skin_plated(old @lithium, @lithium, @network, @weather)
   claim @network.keeps_sealed(old @lithium, @lithium)
-  claim if drive.ceiling() <= capacity { has_no_new_metal(old @lithium, @lithium) }
+  claim if not drive.may_plate { has_no_new_metal(old @lithium, @lithium) }
 
   @arrivals.fill(0)
   for grain in 0..cell_count {
@@ -191,7 +196,7 @@ fn Battery.feed_skin(edit self, drive: Drive) {
     }
 
     pore = @network.feeders[grain] else continue
-    @arrivals[grain] = @lithium.deliver(pore, grain, @wanted(drive, pore, grain))
+    @arrivals[grain] = @lithium.deliver(pore, grain, @wanted(drive, pore, grain), @weather)
   }
 }
 
@@ -223,7 +228,7 @@ fn Battery.drain_skin(edit self, drive: Drive, is_drain: Bool) {
 // all, or when the battery is full. So then the emptier cells take no more than the fuller ones
 // offer. Those give up exactly what was taken, or in a drain all that they offered.
 fn Battery.even_out_skin(edit self, drive: Drive, is_drain: Bool) {
-  proved require drive.ceiling() <= capacity
+  proved require not drive.may_plate
   claim @has_traded_from(old @lithium, is_drain)
   claim is_drain or @lithium.stored() == (old @lithium).stored()
   claim @lithium.taken_up() <= (old @lithium).taken_up()
@@ -256,7 +261,7 @@ spec fn Battery.in_skin(self, index: Int) -> Int {
 }
 
 spec fn Battery.intake_at(self, index: Int) -> Int {
-  @lithium.cells[@network.skin[index].grain].intake()
+  @lithium.cells[@network.skin[index].grain].intake(@weather)
 }
 
 spec fn Battery.arrived_at(self, index: Int) -> Int { @arrivals[@network.skin[index].grain] }
@@ -321,7 +326,7 @@ fn Battery.give_to_pores(edit self, shares: [Wish], is_drain: Bool) {
 }
 
 fn Battery.wanted(self, drive: Drive, pore: Spot, grain: Spot) -> Int {
-  drive.wanted(@lithium.cells[pore].lithium, @lithium.cells[grain].lithium)
+  drive.wanted(@lithium.cells[pore].lithium, @lithium.cells[grain], @weather)
 }
 
 // ## Measurements

@@ -3,7 +3,7 @@ import ./designs { Design }
 import ./sketch
 
 fn Battery.run(edit self, rate: Rate, minutes: Int) {
-  for _ in 0..minutes * charger.ticks_per_minute { @tick(rate) }
+  for _ in 0..minutes * charger.ticks_per_minute { @tick(rate, :warm) }
 }
 
 fn after(design: Design, rate: Rate, minutes: Int) -> Battery {
@@ -114,7 +114,7 @@ test "a drain takes the metal away" {
 test "the recorded arrivals are what the graphite and all that's on it really gained" {
   var battery = after(:mixed, 60, 4)
   before = battery.in_graphite() + battery.in_metal()
-  battery.tick(each(60, 0, -40))
+  battery.tick(each(60, 0, -40), :warm)
   expect battery.arrivals.sum()
     == battery.in_graphite() + battery.in_metal() + battery.in_dead() - before
 }
@@ -142,13 +142,13 @@ test "replaying the recorded arrivals gives every cell what the tick gave it" {
   expect battery.in_metal() > 0
   var replayed = copy battery.lithium
   (currents, rate) = (copy battery.currents, each(Rate(60), 5, 0, -40))
-  battery.tick(rate)
+  battery.tick(rate, :warm)
 
   for grain, arrived in battery.arrivals {
     if arrived == 0 { continue }
     pore = battery.network.feeders[grain] else panic("Only skin has arrivals.")
     given = replayed.release(grain, pore, -arrived, rate < 0)
-    expect replayed.deliver(pore, grain, arrived) - given == arrived
+    expect replayed.deliver(pore, grain, arrived, :warm) - given == arrived
   }
 
   expect after_spreading(replayed, currents, battery.network) == battery.lithium
@@ -164,7 +164,7 @@ test "a speck of graphite gains what's recorded for it, and plates only the exce
   var battery = Battery(shape)
   battery.run(80, 1)
   (before, rate) = (copy battery.lithium.cells, each(Rate(80), 0, -40))
-  battery.tick(rate)
+  battery.tick(rate, :warm)
 
   specks = battery.network.skin.map(surface => surface.grain).filter(spot => spot % 128 >= 60)
   expect specks.size == 300 and specks.any(speck => battery.arrivals[speck] != 0)

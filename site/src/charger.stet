@@ -4,7 +4,7 @@
 // also knows how much metal has plated.
 import ./grid
 import ./network { Network }
-import ./stock { Stock, capacity, intake_divisor }
+import ./stock { Cell, Stock, Weather, capacity }
 
 // A tick is one second of the battery's time. The page runs 60 of them in each of ours.
 pub const ticks_per_minute = 60
@@ -19,18 +19,15 @@ pub type Rate = Int where -40 <= it <= 80
 const headroom = 0.15
 const headroom_ends_at = 0.75
 
+// The charger has no thermometer, so in any weather it expects a surface to respond as a warm one.
+const response_divisor = Weather.warm.intake_divisor
+
 // A pore that has only this much lithium left passes on half of the pressure.
 const half_starved = 20_000.0
 
 // `pressure` is felt at the best fed surface, and `best_supply` is that surface's `supply_from`.
-// `is_cut_back` says that there's too much metal to let all of that pressure through.
-pub data Drive { pressure: stock.Units, best_supply: F64, is_at_limit: Bool, is_cut_back: Bool }
-
-// The most pressure that any surface feels. A cut only affects those that would plate, since
-// lowering the pressure for all would draw lithium back out of the ones that are poorly fed.
-pub fn Drive.ceiling(self) -> stock.Units {
-  if @is_cut_back { capacity } else { @pressure }
-}
+// `may_plate` is false in a rest, in a drain, and when there's too much metal already.
+pub data Drive { pressure: stock.Units, best_supply: F64, is_at_limit: Bool, may_plate: Bool }
 
 // With this much metal, the charger sends no surface more than it can take, so no more plates.
 pub fn metal_limit(graphite_cells: grid.CellCount) -> Int { graphite_cells * capacity * 15 / 100 }
@@ -46,8 +43,7 @@ pub fn drive(
   metal: Int,
   charge: F64,
 ) -> Drive {
-  claim if rate <= 0 or metal >= metal_limit(graphite_cells) { result.ceiling() <= capacity }
-  claim if metal < metal_limit(graphite_cells) { result.ceiling() == result.pressure }
+  claim result.may_plate == (rate > 0 and metal < metal_limit(graphite_cells))
 
   var best_supply = 0.001, all_supply = 0.001, in_skin = 0
   for surface in network.skin {
@@ -57,13 +53,13 @@ pub fn drive(
     in_skin += lithium.cells[surface.grain].lithium
   }
 
-  // This is `Drive.wanted`, added up over the skin and solved for the pressure.
+  // This is `Drive.pressed`, added up over the skin and solved for the pressure.
   current = rate * graphite_cells * capacity / (10 * ticks_per_hour)
-  needed = (F64(current * intake_divisor + in_skin) * best_supply / all_supply).to_int_clamped()
+  needed = (F64(current * response_divisor + in_skin) * best_supply / all_supply).to_int_clamped()
   limit = if rate > 0 { pressure_limit(charge) } else { capacity }
   pressure = needed.clamp(0, limit)
-  is_cut_back = pressure > capacity and metal >= metal_limit(graphite_cells)
-  Drive { pressure, best_supply, is_at_limit: needed < 0 or needed > limit, is_cut_back }
+  may_plate = rate > 0 and metal < metal_limit(graphite_cells)
+  Drive { pressure, best_supply, is_at_limit: needed < 0 or needed > limit, may_plate }
 }
 
 fn pressure_limit(charge: F64) -> Int {
@@ -72,16 +68,38 @@ fn pressure_limit(charge: F64) -> Int {
 }
 
 // Metal keeps soaking in, so between two cuts it dips just under its limit and is made up again.
-pub fn Drive.tops_up(self, metal: Int, graphite_cells: grid.CellCount) -> Bool {
-  @pressure > capacity and metal >= metal_limit(graphite_cells) * 999 / 1000
+pub fn is_near_limit(metal: Int, graphite_cells: grid.CellCount) -> Bool {
+  metal >= metal_limit(graphite_cells) * 999 / 1000
 }
 
-// How much lithium is sent to a cell of skin in one tick, or drawn from it if that's negative. A
-// pore that's running short passes on less of the pressure.
-pub fn Drive.wanted(self, in_pore: stock.Units, in_skin: stock.Units) -> Int {
-  claim result <= max(@ceiling() - in_skin, 0) / intake_divisor
-  claim result >= -in_skin
+// In the warm, that takes more pressure than full graphite pushes back with. In the cold it takes
+// less, by how full each cell of skin is.
+pub fn Drive.is_hard_enough_to_plate(
+  self,
+  lithium: Stock,
+  network: Network,
+  weather: Weather,
+) -> Bool {
+  @pressure > capacity or network.skin.any(surface => {
+    (pore, skin) = (lithium.cells[surface.pore], lithium.cells[surface.grain])
+    @pressed(pore.lithium, skin.lithium) > skin.intake(weather)
+  })
+}
 
-  reaching = (F64(@pressure) * supply_from(in_pore) / @best_supply).to_int_clamped(0, @ceiling())
-  (reaching - in_skin) / intake_divisor
+// How much lithium the pressure would send to a cell of skin in one tick, or draw from it if that's
+// negative. A pore that's running short passes on less of it.
+fn Drive.pressed(self, in_pore: stock.Units, in_skin: stock.Units) -> Int {
+  reaching = (F64(@pressure) * supply_from(in_pore) / @best_supply).to_int_clamped(0, @pressure)
+  (reaching - in_skin) / response_divisor
+}
+
+// How much is really sent or drawn. A cut only affects the cells that would plate, since lowering
+// the pressure for all would draw lithium back out of the ones that are poorly fed.
+pub fn Drive.wanted(self, in_pore: stock.Units, skin: Cell, weather: Weather) -> Int {
+  claim result <= max(@pressure - skin.lithium, 0) / 16
+  claim @may_plate or result <= skin.intake(weather)
+  claim result >= -skin.lithium
+
+  pressed = @pressed(in_pore, skin.lithium)
+  if @may_plate { pressed } else { min(pressed, skin.intake(weather)) }
 }

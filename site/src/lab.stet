@@ -7,13 +7,14 @@ import ./easel { Easel, Gesture }
 import ./history { History, ticks_per_entry }
 import ./pit_stop { Outcome }
 import ./readings { Readings, Tally, ticks_per_reading }
-import ./stock { has_no_new_metal, has_same_dead, has_same_shape, is_redrawn, keeps_dead }
+import ./stock { Weather, has_no_new_metal, has_same_dead, has_same_shape, is_redrawn, keeps_dead }
 import ./surfaces { only_skin_metal_died }
 import ./tour
 import ./wear_test { ChargingRate, Trial }
 
 pub type Command =
   | set_rate(Rate)
+  | set_weather(Weather)
   | draw(Gesture)
   | load(Design)
   | empty
@@ -32,6 +33,7 @@ pub type Lab {
   pub readonly easel: Easel,
   pub readonly battery: Battery,
   pub readonly rate: Rate = 0,
+  pub readonly weather: Weather = :warm,
   pub readonly mode: Mode = :demo(0),
   pub readonly readings: Readings,
   pub readonly caption: Caption,
@@ -69,7 +71,8 @@ pub fn Lab.obey(edit self, commands: [Command]) {
   // No command plates any metal.
   claim has_no_new_metal(old @battery.lithium, @battery.lithium)
 
-  // Choosing a rate moves no lithium, and drawing only affects the cells that it changes.
+  // Choosing a rate or the weather moves no lithium, and drawing only affects the cells that it
+  // changes.
   claim if commands.all(only_steers) { identical(@battery, old @battery) }
   claim if not commands.any(empties) { is_redrawn(old @battery.lithium, @battery.lithium) }
   claim if commands.any(command => command is :draw(_)) { @battery.has_shape(@easel.sketch) }
@@ -93,7 +96,7 @@ pub fn Lab.obey(edit self, commands: [Command]) {
   // The rate that was just chosen is the one that runs, even if the demo was driving.
   claim if commands.last() is some(:set_rate(rate)) { @rate == rate and @mode is not :demo(_) }
 
-  // Drawing, emptying and changing the electrode don't end a rest.
+  // Drawing, emptying and changing the electrode or the weather don't end a rest.
   claim if commands.all(leaves_the_dial) {
     @rate == old @rate and (@mode is :demo(_)) == (old @mode is :demo(_))
   }
@@ -121,10 +124,10 @@ pub fn Lab.obey(edit self, commands: [Command]) {
   }
 }
 
-spec fn only_steers(command: Command) -> Bool { command is :set_rate(_) | :start_demo }
+spec fn only_steers(command: Command) -> Bool { command is :set_rate(_) | :set_weather(_) | :start_demo }
 
 spec fn leaves_the_dial(command: Command) -> Bool {
-  command is :draw(_) | :load(_) | :empty | :new_battery
+  command is :set_weather(_) | :draw(_) | :load(_) | :empty | :new_battery
 }
 
 spec fn empties(command: Command) -> Bool { command == :empty or renews(command) }
@@ -139,6 +142,10 @@ fn Lab.obey_one(edit self, command: Command) {
     :set_rate(rate) => {
       @rate = rate
       if @mode is :demo(_) | :wear_test(_) { @mode = :free_play }
+    }
+    :set_weather(weather) => {
+      if @mode is :wear_test(_) and weather != @weather { @mode = :free_play }
+      @weather = weather
     }
     :draw(gesture) => {
       if @mode is :wear_test(_) and @easel.would_draw(gesture) { @mode = :free_play }
@@ -194,7 +201,7 @@ pub fn Lab.tick(edit self) {
   spec start = (old self).next_battery()
 
   // The lab does nothing to its battery but tick it once, so all that's claimed of that holds here.
-  claim identical(@battery, after_tick(start, rate))
+  claim identical(@battery, after_tick(start, rate, old @weather))
 
   // Resting and draining plate no metal, and a rest keeps the charge, even in the demo.
   claim if rate <= 0 { has_no_new_metal(old @battery.lithium, @battery.lithium) }
@@ -242,7 +249,7 @@ pub fn Lab.tick(edit self) {
   if begins_rest { @readings.mark_stop(@battery) }
   if ran_at != @last_rate { @caption.expect_new_rate() }
 
-  @battery.tick(ran_at)
+  @battery.tick(ran_at, @weather)
   @last_rate = ran_at
   @unread_ticks = if begins_rest { 1 } else { @unread_ticks + 1 }
   if @mode is :pit_stop(elapsed) { @judge_pit_stop(elapsed + 1) }

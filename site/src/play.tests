@@ -8,7 +8,7 @@ import ./lab { Command, Lab }
 import ./picture/ions { Swarm }
 import ./picture/whiskers
 import ./sketch { Sketch }
-import ./stock { Cell }
+import ./stock { Cell, Weather }
 
 // A drag can leave the picture on any side.
 fn place(x: u8, y: u8) -> Vec2 { vec2(F32(x) * 0.7 - 20, F32(y) * 0.45 - 15) }
@@ -22,6 +22,7 @@ type Move =
   | pit_stop
   | wear_test
   | demo
+  | weather(Weather)
 
 fn commands_for(move: Move) -> List<Command> {
   match move {
@@ -37,6 +38,7 @@ fn commands_for(move: Move) -> List<Command> {
     :pit_stop => [:start_pit_stop]
     :wear_test => [:start_wear_test]
     :demo => [:start_demo]
+    :weather(weather) => [:set_weather(weather)]
   }
 }
 
@@ -47,9 +49,10 @@ fn check_rules(before: [Cell], lab: Lab) {
     if cell.material == :liquid { continue }
     expect cell.lithium <= 100_000
 
-    // A surface can take a sixteenth of its room in a tick.
+    // A surface can take a sixteenth of its room in a tick, or a thirty-second in the cold.
     if cell.metal > before[spot].metal {
-      expect lab.battery.arrivals[spot] > (100_000 - before[spot].lithium) / 16
+      divisor = if lab.weather == :cold { 32 } else { 16 }
+      expect lab.battery.arrivals[spot] > (100_000 - before[spot].lithium) / divisor
     }
   }
 
@@ -57,10 +60,14 @@ fn check_rules(before: [Cell], lab: Lab) {
   expect 0 <= lab.readings.gauge <= 1 and 0 <= lab.readings.charge <= 1
 }
 
-test "no way of playing breaks the rules" (design: Design, turns: [(Move, Rate); 3]) {
+test "no way of playing breaks the rules" (
+  design: Design,
+  weather: Weather,
+  turns: [(Move, Rate); 3],
+) {
   set_time_limit(5m)
   var lab = Lab(), swarm = Swarm(lab.battery)
-  lab.obey([:load(design), :set_rate(80)])
+  lab.obey([:load(design), :set_weather(weather), :set_rate(80)])
   for _ in 0..30 { lab.tick() }
 
   for (move, rate) in turns {
@@ -78,11 +85,12 @@ test "no way of playing breaks the rules" (design: Design, turns: [(Move, Rate);
 
 test "no way of playing leads to a rest that changes the charge" (
   design: Design,
+  weather: Weather,
   turns: [(Rate, Move); 2],
 ) {
   set_time_limit(5m)
   var lab = Lab()
-  lab.obey([:load(design), :set_rate(80)])
+  lab.obey([:load(design), :set_weather(weather), :set_rate(80)])
   for _ in 0..30 { lab.tick() }
 
   for (rate, move) in turns {
@@ -125,7 +133,7 @@ test "whatever replaces a drawing, Undo brings it back" (moves: [Move; 4]) {
 test "the liquid settles again after the worst that can be done to it" {
   set_time_limit(2m)
   var lab = Lab()
-  lab.obey([:load(each(:boulders, :comb, :slab))])
+  lab.obey([:load(each(:boulders, :comb, :slab)), :set_weather(each(Weather.all))])
   for rate in [Rate(80), -40, 80, -40, 80] {
     lab.obey([:set_rate(rate)])
     for _ in 0..100 { lab.tick() }
@@ -152,10 +160,12 @@ fn worn_slab() -> Lab {
 
 test "no way of playing revives lithium, kills it outside a drain, or adds to a full battery" (
   is_thin: Bool,
+  weather: Weather,
   turns: [(Move, Rate); 2],
 ) {
   set_time_limit(5m)
   var lab = worn_slab()
+  lab.obey([:set_weather(weather)])
 
   // What's left is two cells thick, and holds so little that it's full.
   if is_thin {

@@ -8,7 +8,7 @@ test "the probe tells skin from core, and open liquid from sealed" {
   expect describe(battery, grid.spot_at(118, 40)) == "Skin: 0% full"
   expect describe(battery, grid.spot_at(124, 40)) == "Liquid: 100% of its usual lithium"
 
-  for _ in 0..120 { battery.tick(80) }
+  for _ in 0..120 { battery.tick(80, :warm) }
   expect describe(battery, grid.spot_at(118, 40)).ends_with("% full, plated")
   expect describe(battery, grid.spot_at(60, 40)) == "Inside: 0% full"
   expect describe(battery, grid.spot_at(30, 40)) == "Sealed pore: cut a channel to it"
@@ -18,7 +18,7 @@ test "the probe mentions dead lithium, with or without metal beside it" {
   var battery = Battery(Design.slab.sketch())
   face = grid.spot_at(118, 40)
   for tick in 0..122 {
-    battery.tick(if tick < 120 { 80 } else { -40 })
+    battery.tick(if tick < 120 { 80 } else { -40 }, :warm)
   }
 
   expect describe(battery, face).ends_with("% full, plated, with dead lithium")

@@ -6,7 +6,7 @@ fn story_of(design: Design, stages: [(Rate, Int)]) -> (List<Situation>, Readings
   var battery = Battery(design.sketch()), readings = Readings {}, story = List<Situation>()
   for (rate, minutes) in stages {
     for _ in 0..minutes * 4 {
-      for _ in 0..15 { battery.tick(rate) }
+      for _ in 0..15 { battery.tick(rate, :warm) }
       readings = readings.next(battery, rate)
       if story.last() != readings.situation() { story.push(readings.situation()) }
     }
@@ -42,7 +42,7 @@ test "graphite that the liquid can't reach leaves the gauge wrong for good" {
   var battery = Battery(shape), readings = Readings {}
   for tick in 0..900 {
     rate: Rate = if tick < 200 { 10 } else { 0 }
-    battery.tick(rate)
+    battery.tick(rate, :warm)
     if tick % 6 == 0 { readings = readings.next(battery, rate) }
   }
 

@@ -8,7 +8,7 @@ import ./readings { percent }
 import ./sketch { Sketch }
 
 fn Battery.run(edit self, rate: Rate, minutes: Int) {
-  for _ in 0..minutes * ticks_per_minute { @tick(rate) }
+  for _ in 0..minutes * ticks_per_minute { @tick(rate, :warm) }
 }
 
 fn after(design: Design, rate: Rate, minutes: Int) -> Battery {
@@ -22,7 +22,7 @@ fn Battery.rest(edit self, minutes: Int) {
   var metal = @in_metal()
   stored = @in_graphite() + metal
   for _ in 0..minutes * ticks_per_minute {
-    @tick(0)
+    @tick(0, :warm)
     before = replace(edit metal, @in_metal())
     expect metal <= before
     expect @in_graphite() + metal == stored

@@ -10,7 +10,10 @@ pub const capacity = 100_000
 pub const liquid_level = 80_000
 
 // In one tick, a surface can fill this fraction of the room that it has left.
-pub const intake_divisor = 16
+pub table Weather | intake_divisor: Int {
+  warm            | 16
+  cold            | 32
+}
 
 pub type Units = Int where 0 <= it <= supply
 pub type Material = liquid | graphite
@@ -31,10 +34,11 @@ pub fn Cell.room(self) -> Int {
 }
 
 // The most that this cell can take in through its surface in one tick.
-pub fn Cell.intake(self) -> Int {
-  claim if @material == :graphite { result == (capacity - @lithium) / intake_divisor }
+pub fn Cell.intake(self, weather: Weather) -> Int {
+  claim if @material == :graphite and weather == :warm { result == (capacity - @lithium) / 16 }
+  claim if @material == :graphite and weather == :cold { result == (capacity - @lithium) / 32 }
 
-  @room() / intake_divisor
+  @room() / weather.intake_divisor
 }
 
 pub fn Cell.held(self) -> Int { @lithium + @metal + @dead }
@@ -116,21 +120,21 @@ pub fn Stock.move(edit self, from: Spot, to: Spot, wanted: Int) -> Int {
 
 // Brings lithium from a pore to the surface of a grain, and returns how much arrived. The grain
 // takes what it can in one tick, and the rest plates onto it. This is the only way to make metal.
-pub fn Stock.deliver(edit self, pore: Spot, grain: Spot, wanted: Int) -> Int {
+pub fn Stock.deliver(edit self, pore: Spot, grain: Spot, wanted: Int, weather: Weather) -> Int {
   spec before = old @cells[grain]
   spec is_surface = before.material == :graphite and old @cells[pore].material == :liquid
 
   claim result == (if is_surface { wanted.clamp(0, old @cells[pore].lithium) } else { 0 })
   claim @cells[pore].lithium == old @cells[pore].lithium - result
-  claim @cells[grain].lithium == before.lithium + min(result, before.intake())
-  claim @cells[grain].metal == before.metal + max(result - before.intake(), 0)
+  claim @cells[grain].lithium == before.lithium + min(result, before.intake(weather))
+  claim @cells[grain].metal == before.metal + max(result - before.intake(weather), 0)
   claim every spot in 0..cell_count {
     spot == grain or @cells[spot].metal == (old @cells)[spot].metal
   }
 
   if @cells[grain].material != :graphite or @cells[pore].material != :liquid { return 0 }
   arrived = wanted.clamp(0, @cells[pore].lithium)
-  taken = min(arrived, @cells[grain].intake())
+  taken = min(arrived, @cells[grain].intake(weather))
   @cells[pore].lithium -= arrived
   @cells[grain].lithium += taken
   @cells[grain].metal += arrived - taken

@@ -12,20 +12,26 @@ fn surface(lithium: Int) -> Stock {
 
 test "lithium that arrives no faster than the surface can take it all goes in" {
   var stock = surface(84_000)
-  expect stock.deliver(pore, grain, 1000) == 1000
+  expect stock.deliver(pore, grain, 1000, :warm) == 1000
   expect stock.cells[grain] == Cell { material: :graphite, lithium: 85_000 }
   expect stock.cells[pore].lithium == liquid_level - 1000
 }
 
 test "only the excess plates" {
   var stock = surface(84_000)
-  expect stock.deliver(pore, grain, 1001) == 1001
+  expect stock.deliver(pore, grain, 1001, :warm) == 1001
   expect stock.cells[grain] == Cell { material: :graphite, lithium: 85_000, metal: 1 }
+}
+
+test "in the cold, a surface takes a thirty-second of its room, rounded down, and the rest plates" {
+  var stock = surface(83_969)
+  expect stock.deliver(pore, grain, 1000, :cold) == 1000
+  expect stock.cells[grain] == Cell { material: :graphite, lithium: 84_469, metal: 500 }
 }
 
 test "a full cell takes no more, by any route" {
   var stock = surface(capacity + 5)
-  _ = stock.deliver(pore, grain, 70)
+  _ = stock.deliver(pore, grain, 70, :warm)
   expect stock.move(pore, grain, 9) == 0
   stock.absorb_metal(grain, 9)
   expect stock.cells[grain] == Cell { material: :graphite, lithium: capacity, metal: 70 }
@@ -33,7 +39,7 @@ test "a full cell takes no more, by any route" {
 
 test "metal soaks in once there is room" {
   var stock = surface(capacity)
-  _ = stock.deliver(pore, grain, 70)
+  _ = stock.deliver(pore, grain, 70, :warm)
   _ = stock.move(grain, pore, 50)
   stock.absorb_metal(grain, 60)
   expect stock.cells[grain] == Cell { material: :graphite, lithium: capacity, metal: 20 }
@@ -41,7 +47,7 @@ test "metal soaks in once there is room" {
 
 test "erasing a plated grain returns its lithium and its metal to the cathode" {
   var stock = surface(capacity)
-  _ = stock.deliver(pore, grain, 70)
+  _ = stock.deliver(pore, grain, 70, :warm)
   stock.renew(grain, :liquid)
   expect stock.cathode == supply - 2 * liquid_level + 70
 }
@@ -49,7 +55,7 @@ test "erasing a plated grain returns its lithium and its metal to the cathode" {
 // What a full cell with 71 units of metal gives in a drain, and then its lithium, metal and dead.
 fn drained(wanted: Int) -> (Int, Int, Int, Int) {
   var stock = surface(capacity)
-  _ = stock.deliver(pore, grain, 71)
+  _ = stock.deliver(pore, grain, 71, :warm)
   given = stock.release(grain, pore, wanted, true)
   (given, stock.cells[grain].lithium, stock.cells[grain].metal, stock.cells[grain].dead)
 }
@@ -68,7 +74,7 @@ test "a drain does to a cell just what it would do a unit at a time" (
   wanted: u8,
 ) {
   var stock = surface(capacity)
-  _ = stock.deliver(pore, grain, plated)
+  _ = stock.deliver(pore, grain, plated, :warm)
   stock.trade_with_cathode(grain, Int(held) - capacity)
 
   var lithium = Int(held), metal = Int(plated), dead = 0, given = 0
@@ -89,7 +95,7 @@ test "a drain does to a cell just what it would do a unit at a time" (
 
 test "outside a drain, a cell gives lithium from its graphite and keeps its metal" {
   var stock = surface(capacity)
-  _ = stock.deliver(pore, grain, 70)
+  _ = stock.deliver(pore, grain, 70, :warm)
   expect stock.release(grain, pore, 50, false) == 50
   expect stock.cells[grain] == Cell { material: :graphite, lithium: capacity - 50, metal: 70 }
 }
@@ -99,7 +105,7 @@ test "emptying keeps the dead lithium, even if the cathode then can't fill every
   for spot in 2..cell_count { stock.renew(spot, :liquid) }
   stock.trade_with_cathode(pore, supply)
   for spot in 2..cell_count { _ = stock.move(spot, pore, supply) }
-  _ = stock.deliver(pore, grain, 1_400_000_000)
+  _ = stock.deliver(pore, grain, 1_400_000_000, :warm)
   _ = stock.release(grain, pore, 700_000_000, true)
   stock.empty()
   expect stock.cells[grain] == Cell { material: :graphite, dead: 700_000_000 }

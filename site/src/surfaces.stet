@@ -2,25 +2,25 @@
 // words, and none of this runs.
 import ./grid { Spot, are_touching, cell_count, columns }
 import ./network { Network }
-import ./stock { Cell, Stock, has_same_shape }
+import ./stock { Cell, Stock, Weather, has_same_shape }
 
-pub spec fn only_excess_plated(before: Stock, after: Stock, arrivals: [Int]) -> Bool {
+pub spec fn only_excess_plated(before: Stock, after: Stock, arrivals: [Int], weather: Weather) -> Bool {
   every spot in 0..cell_count {
     after.cells[spot].metal - before.cells[spot].metal
-      <= max(arrivals[spot] - before.cells[spot].intake(), 0)
+      <= max(arrivals[spot] - before.cells[spot].intake(weather), 0)
   }
 }
 
 // A cell that gains metal touches an open pore, which held enough both to give the surface all that
 // it could take and to make that metal. This doesn't rely on the record of arrivals.
-pub spec fn only_skin_plated(before: Stock, after: Stock, network: Network) -> Bool {
+pub spec fn only_skin_plated(before: Stock, after: Stock, network: Network, weather: Weather) -> Bool {
   every grain in 0..cell_count {
     gained = after.cells[grain].metal - before.cells[grain].metal
     gained <= 0
       or network.feeders[grain] is some(pore)
         and network.is_open[pore]
         and are_touching(grain, pore)
-        and before.cells[grain].intake() + gained <= before.cells[pore].lithium
+        and before.cells[grain].intake(weather) + gained <= before.cells[pore].lithium
   }
 }
 
@@ -50,6 +50,7 @@ pub spec fn is_traded(
   network: Network,
   arrivals: [Int],
   is_drain: Bool,
+  weather: Weather,
 ) -> Bool {
   has_same_shape(before, after)
     and after.cathode == before.cathode
@@ -58,12 +59,12 @@ pub spec fn is_traded(
       after.cells[spot].held() == before.cells[spot].held() + net_inflow(spot, network, arrivals)
     })
     and every spot in 0..cell_count {
-      is_coated(before.cells[spot], after.cells[spot], arrivals[spot], is_drain)
+      is_coated(before.cells[spot], after.cells[spot], arrivals[spot], is_drain, weather)
     }
 }
 
-spec fn is_coated(before: Cell, after: Cell, arrived: Int, is_drain: Bool) -> Bool {
-  plated = max(arrived - before.intake(), 0)
+spec fn is_coated(before: Cell, after: Cell, arrived: Int, is_drain: Bool, weather: Weather) -> Bool {
+  plated = max(arrived - before.intake(weather), 0)
   drained = if is_drain { max(-arrived, 0) } else { 0 }
   after.metal == max(before.metal - 2 * drained, 0) + plated
     and after.dead == before.dead + min(drained, before.metal / 2)

@@ -174,7 +174,7 @@ test "boulders in the hardest rush are full in the 113th second, and then take n
   var resting = copy lab.battery
   for _ in 0..5 * second {
     lab.tick()
-    resting.tick(0)
+    resting.tick(0, :warm)
     expect lab.battery.lithium == resting.lithium and lab.battery.taken() == stored
   }
 
@@ -197,7 +197,7 @@ test "no rate adds to a full battery, though its emptier cells still draw on the
   for _ in 0..20 {
     before = battery.taken()
     expect before > battery.could_hold()
-    battery.tick(rate)
+    battery.tick(rate, :warm)
     expect battery.arrivals.any(arrived => arrived > 0)
     expect battery.taken() <= before and (battery.taken() < before) == (rate < 0)
   }

@@ -4,10 +4,10 @@ test "there's a patch on each cell that had metal, which thickens as more dies t
   shape = Design.mixed.sketch()
   var battery = Battery(shape), last = List<Patch>()
   for _ in 0..2 {
-    for _ in 0..300 { battery.tick(80) }
+    for _ in 0..300 { battery.tick(80, :warm) }
     expect all(shape, battery) == last
     plated = battery.lithium.cells.count(cell => cell.metal > 1000)
-    for _ in 0..120 { battery.tick(-40) }
+    for _ in 0..120 { battery.tick(-40, :warm) }
 
     battery = battery.emptied()
     patches = all(shape, battery)

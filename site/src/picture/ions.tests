@@ -5,7 +5,7 @@ fn swarm_after(stages: [(Rate, Int)]) -> (Swarm, Battery) {
   var battery = Battery(Design.mixed.sketch()), swarm = Swarm(battery)
   for (rate, ticks) in stages {
     for _ in 0..ticks {
-      battery.tick(rate)
+      battery.tick(rate, :warm)
       swarm.follow(battery, F32(battery.current()))
     }
   }

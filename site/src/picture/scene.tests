@@ -11,14 +11,14 @@ fn Scene.electron_x(self) -> F32 {
 fn electron_step(edit battery: Battery, rate: Rate) -> F32 {
   var scene = Scene(battery)
   before = scene.electron_x()
-  battery.tick(rate)
+  battery.tick(rate, :warm)
   scene.follow(battery)
   scene.electron_x() - before
 }
 
 test "electrons run toward the copper in a charge, and away from it in a drain" {
   var battery = Battery(Design.mixed.sketch())
-  for _ in 0..120 { battery.tick(40) }
+  for _ in 0..120 { battery.tick(40, :warm) }
   expect electron_step(edit battery, 40) < -0.2
   expect electron_step(edit battery, -40) > 0.2
 }
