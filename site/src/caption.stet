@@ -14,9 +14,9 @@ pub type Caption { pub readonly situation: Situation, true_at: Int = 0, prompt_r
 
 pub fn Caption.new(first: Readings) -> Caption { Caption { situation: first.situation() } }
 
-// The first reading at a new rate may count metal that plated at the old one, and then it takes a
-// second reading to tell.
-pub fn Caption.expect_new_rate(edit self) { @prompt_readings = 2 }
+// The first reading at a new rate or in new weather may count metal that plated before the change,
+// and then it takes a second reading to tell.
+pub fn Caption.expect_change(edit self) { @prompt_readings = 2 }
 
 // A stroke changes some of the figures at once, and the rest at the next reading.
 pub fn Caption.follow_stroke(edit self, now: Readings, tick: Int) {
@@ -26,12 +26,13 @@ pub fn Caption.follow_stroke(edit self, now: Readings, tick: Int) {
 
 pub fn Caption.follow(edit self, now: Readings, tick: Int) {
   found = @situation_in(now)
-  is_prompt = @prompt_readings > 0 or found == :plating
+  is_plating = found is :plating | :cold_plating
+  is_prompt = @prompt_readings > 0 or is_plating
   if is_prompt or found == @situation or tick - @true_at >= lingering_ticks {
     (@situation, @true_at) = (found, tick)
   }
 
-  @prompt_readings = if found == :plating and @prompt_readings == 2 { 1 } else { 0 }
+  @prompt_readings = if is_plating and @prompt_readings == 2 { 1 } else { 0 }
 }
 
 // What the readings say, unless that would only interrupt this caption and then give way to it

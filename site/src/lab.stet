@@ -143,9 +143,10 @@ fn Lab.obey_one(edit self, command: Command) {
       @rate = rate
       if @mode is :demo(_) | :wear_test(_) { @mode = :free_play }
     }
-    :set_weather(weather) => {
-      if @mode is :wear_test(_) and weather != @weather { @mode = :free_play }
+    :set_weather(weather) => if weather != @weather {
       @weather = weather
+      @caption.expect_change()
+      if @mode is :wear_test(_) { @mode = :free_play }
     }
     :draw(gesture) => {
       if @mode is :wear_test(_) and @easel.would_draw(gesture) { @mode = :free_play }
@@ -247,7 +248,7 @@ pub fn Lab.tick(edit self) {
   ran_at = @rate
   begins_rest = ran_at == 0 and @last_rate != 0
   if begins_rest { @readings.mark_stop(@battery) }
-  if ran_at != @last_rate { @caption.expect_new_rate() }
+  if ran_at != @last_rate { @caption.expect_change() }
 
   @battery.tick(ran_at, @weather)
   @last_rate = ran_at

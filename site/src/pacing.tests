@@ -5,6 +5,7 @@ import ./designs { Design }
 import ./easel { Brush }
 import ./lab { Command, Lab }
 import ./readings { Situation }
+import ./stock { Weather }
 
 const second = 60
 const fifth = second / 5
@@ -61,7 +62,7 @@ fn Lab.check_pace(edit self, ticks: Int, edit pace: Pace) {
     // It answers a disturbance at the first reading, and shows plating at once.
     is_read = @readings != had
     is_answer = is_read and replace(edit pace.awaits_answer, false) and pace.left_alone_for <= 6
-    is_prompt = is_answer or @readings.situation() == :plating
+    is_prompt = is_answer or @readings.situation() is :plating | :cold_plating
     is_true = @caption.situation == @readings.situation() or @is_true_of_gauge()
     if is_prompt and is_read { expect is_true }
 
@@ -71,7 +72,7 @@ fn Lab.check_pace(edit self, ticks: Int, edit pace: Pace) {
     if @caption.situation != before {
       expect is_prompt
         or pace.up_for >= second
-        or (before == :plating and pace.left_alone_for <= fifth)
+        or (before is :plating | :cold_plating and pace.left_alone_for <= fifth)
       pace.up_for = 0
     }
   }
@@ -98,9 +99,9 @@ fn Lab.is_true_of_gauge(self) -> Bool {
   }
 }
 
-type Move = turn_to(Rate) | rest | dab(Brush, u8) | undo | empty | demo
+type Move = turn_to(Rate) | rest | dab(Brush, u8) | undo | empty | demo | flip
 
-fn command_for(move: Move) -> Command {
+fn command_for(move: Move, weather: Weather) -> Command {
   match move {
     :turn_to(rate) => :set_rate(rate)
     :rest => :set_rate(0)
@@ -108,22 +109,24 @@ fn command_for(move: Move) -> Command {
     :undo => :draw(:undo)
     :empty => :empty
     :demo => :start_demo
+    :flip => :set_weather(if weather == :cold { :warm } else { :cold })
   }
 }
 
 test "however it's played, each caption is up for a second, and is prompt when it should be" (
   design: Design,
+  weather: Weather,
   first_rate: Rate,
   turns: [(Move, u8); 2],
 ) {
   set_time_limit(5m)
   var lab = lab_with(design), pace = Pace {}
-  lab.obey([:set_rate(first_rate)])
+  lab.obey([:set_weather(weather), :set_rate(first_rate)])
   lab.check_pace(90, edit pace)
   for (move, ticks) in turns {
     before = lab.caption.situation
-    lab.obey([command_for(move)])
-    if move is :dab(_, _) | :undo | :empty { pace.disturb() }
+    lab.obey([command_for(move, lab.weather)])
+    if move is :dab(_, _) | :undo | :empty | :flip { pace.disturb() }
     if lab.caption.situation != before { pace.up_for = 0 }
     lab.check_pace(Int(ticks) / 2, edit pace)
   }
@@ -227,4 +230,46 @@ test "a worn battery that's emptied in a drain isn't said to be dying" {
   expect lab.caption.situation != :dying
   _ = lab.watch(-30, 1)
   expect lab.caption.situation == :spent
+}
+
+// ## A cold day
+
+test "a cold rush blames the cold at the first reading that finds metal" {
+  set_time_limit(2m)
+  var lab = lab_with(:mixed)
+  lab.obey([:set_weather(:cold), :set_rate(60)])
+  lab.tick()
+  while lab.readings.tally.metal == 0 {
+    expect lab.caption.situation == :rushing
+    lab.tick()
+  }
+
+  expect lab.caption.situation == :cold_plating and lab.watch(60, 5 * second).is_empty()
+}
+
+test "however a flip falls between two readings, the caption follows in a fifth of a second" {
+  set_time_limit(5m)
+  (rate, seconds, in_the_warm) = each((Rate(60), 8, Situation.plating), (30, 11, :rushing))
+  var cold = lab_with(:mixed)
+  cold.obey([:set_weather(:cold)])
+  _ = cold.watch(rate, seconds * second)
+  for _ in 0..6 {
+    cold.tick()
+    var lab = copy cold
+    expect lab.caption.situation == :cold_plating
+    lab.obey([:set_weather(:warm)])
+    _ = lab.watch(rate, fifth)
+    expect lab.caption.situation == in_the_warm
+    lab.obey([:set_weather(:cold)])
+    _ = lab.watch(rate, fifth)
+    expect lab.caption.situation == :cold_plating
+  }
+}
+
+test "no caption comes back in a long, cold charge" {
+  set_time_limit(5m)
+  var lab = lab_with(:mixed)
+  lab.obey([:set_weather(:cold)])
+  story = lab.watch(80, 30 * second).map(change => change.to)
+  expect story == [:rushing, :cold_plating, :held_back, :full]
 }

@@ -56,6 +56,7 @@ pub data Readings {
   is_held_back: Bool = false,
   is_plating: Bool = false,
   is_dying: Bool = false,
+  is_cold: Bool = false,
 }
 
 // The readings of an empty battery. Any dead lithium in it didn't die just now.
@@ -86,6 +87,7 @@ pub fn Readings.next(
     is_held_back: battery.is_held_back,
     is_plating: tally.metal > @tally.metal,
     is_dying: tally.dead > @tally.dead,
+    is_cold: battery.weather == :cold,
   }
 }
 
@@ -116,6 +118,7 @@ pub type Situation =
   | gentle
   | rushing
   | plating
+  | cold_plating
   | held_back
   | throttled
   | topping_off
@@ -140,7 +143,10 @@ pub fn Readings.situation(self) -> Situation {
   }
 
   if @is_held_back { return :held_back }
-  if @is_plating { return :plating }
+  if @is_plating {
+    return if @is_cold { :cold_plating } else { :plating }
+  }
+
   if @is_at_limit {
     return if @charge > 0.85 { :topping_off } else { :throttled }
   }

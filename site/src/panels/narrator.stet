@@ -8,6 +8,7 @@ table headline(situation: Situation) -> Str {
   :gentle        => "Charging gently"
   :rushing       => "Only the skins are filling"
   :plating       => "Metal is plating"
+  :cold_plating  => "The cold is plating metal"
   :held_back     => "Too much metal has plated"
   :throttled     => "The charger has to slow down"
   :topping_off   => "Nearly full"
@@ -27,6 +28,7 @@ table explanation(situation: Situation) -> Str {
   :gentle        => "Lithium has time to seep inward, so each grain fills almost as a whole."
   :rushing       => "Lithium crosses the liquid far faster than it seeps into graphite. The gauge only feels the skins, so it runs ahead."
   :plating       => "The skins are nearly full, which slows the charger. Where lithium still arrives faster than a skin can take it, the excess piles up as silver metal."
+  :cold_plating  => "A cold skin can take only half as much, and the charger doesn't ease off, so the excess piles up as silver metal. That's why winter is no time to rush."
   :held_back     => "So much metal has plated that the charger has cut back. It sends each skin only what it can take, so the graphite still fills, but slowly."
   :throttled     => "The skins are full, though the cores aren't. More can only go in as fast as it seeps inward."
   :topping_off   => "The last of the room is deep in the largest grains, so the current dwindles to a trickle."
@@ -40,7 +42,7 @@ table explanation(situation: Situation) -> Str {
 }
 
 pub view Narrator(situation: Situation) {
-  <section class="narrator" class.alarm={situation is :plating | :dying} role="status">
+  <section class="narrator" class.alarm={situation is :plating | :cold_plating | :dying} role="status">
     <h2>{headline(situation)}</h2>
     <p>{explanation(situation)}</p>
   </section>
