@@ -299,7 +299,7 @@ fn Lab.start_wear_test(edit self) {
 
   if @rate > 0 { @last_wear_rate = @rate }
   number = @trials.last().map(last => last.number + 1) else 0
-  trial = Trial(number, @easel.sketch, @last_wear_rate)
+  trial = Trial(number, @easel.sketch, @last_wear_rate, @weather)
   @rate = trial.rate
   @renew()
   @mode = :wear_test(trial)

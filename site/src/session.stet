@@ -10,6 +10,7 @@ import ./picture/scene { Scene }
 import ./pit_stop { Outcome }
 import ./probe
 import ./readings { Readings, Situation }
+import ./stock { Weather }
 import ./wear_test { Trial }
 
 const tick_seconds = 1.0 / 60.0
@@ -19,6 +20,7 @@ const most_ticks_per_frame = 4.25
 
 pub var has_gpu: Bool? = none
 pub var rate: Rate = 0
+pub var weather = Weather.warm
 pub var mode: Mode = :demo(0)
 pub var last_outcome: Outcome? = none
 pub var best_score = 0
@@ -35,8 +37,9 @@ var commands: List<Command> = []
 pub fn send(command: Command) {
   @commands.push(command)
 
-  // Otherwise the slider would jump back until the next frame.
+  // Otherwise the slider or the switch would jump back until the next frame.
   if command is :set_rate(asked) { @rate = asked }
+  if command is :set_weather(asked) { @weather = asked }
 }
 
 pub fn probe_at(spot: Spot?) { @probed = spot }
@@ -44,6 +47,7 @@ pub fn probe_at(spot: Spot?) { @probed = spot }
 // Gives the views what they show.
 fn publish(lab: Lab) {
   @rate = lab.rate
+  @weather = lab.weather
   @mode = lab.mode
   @last_outcome = lab.last_outcome
   @best_score = lab.best_score

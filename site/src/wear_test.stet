@@ -5,6 +5,7 @@ import ./designs { Design }
 import ./health { Health, health_of }
 import ./pit_stop { score_of }
 import ./sketch { Sketch }
+import ./stock { Weather }
 
 pub const cycles = 5
 
@@ -27,13 +28,14 @@ pub type Trial {
   pub readonly number: Size,
   pub readonly design: Design?,
   pub readonly rate: ChargingRate,
+  pub readonly weather: Weather,
   pub readonly healths: List<Health> = [health.perfect],
   pub readonly score: Int = 0,
   ticks: Size = 0,
 }
 
-pub fn Trial.new(number: Size, drawing: Sketch, rate: ChargingRate) -> Trial {
-  Trial { number, design: designs.matching(drawing), rate }
+pub fn Trial.new(number: Size, drawing: Sketch, rate: ChargingRate, weather: Weather) -> Trial {
+  Trial { number, design: designs.matching(drawing), rate, weather }
 }
 
 // Which cycle it's in, counting from 1.

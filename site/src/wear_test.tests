@@ -143,7 +143,8 @@ test "a test takes over from whatever is running, with a new battery" {
   lab.obey([before])
   lab.run(1)
   lab.obey([:start_wear_test])
-  expect lab.running() == Trial { number: 0, design: :mixed, rate } and lab.rate == rate
+  expect lab.running() == Trial { number: 0, design: :mixed, rate, weather: :warm }
+    and lab.rate == rate
   expect lab.battery.lithium == Battery(Design.mixed.sketch()).lithium and lab.last_outcome is none
 }
 

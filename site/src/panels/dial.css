@@ -1,6 +1,8 @@
 .dial { display: grid; gap: 0.45rem; }
 .asked { color: var(--quiet); }
 label { color: var(--quiet); font-weight: normal; }
+.switches { display: flex; flex-wrap: wrap; justify-content: space-between; gap: 0.45rem; }
+.cold :checked { background-color: #9fd8ff; }
 .segmented { display: flex; width: 100%; }
 .segmented button { flex: 1; }
 

@@ -1,4 +1,4 @@
-// The slider that sets the charging rate, and buttons for the usual rates.
+// The slider that sets the charging rate, buttons for the usual rates, and two switches.
 import ../charger { Rate }
 import ../session
 
@@ -38,14 +38,25 @@ pub view Dial() {
         </button>
       }
     </div>
-    <label>
-      <input
-        type="checkbox"
-        role="switch"
-        checked={session.mode is :demo(_)}
-        on.change={session.send(if checked { :start_demo } else { :set_rate(session.rate) })}
-      />
-      "Let the demo drive"
-    </label>
+    <div class="switches">
+      <label>
+        <input
+          type="checkbox"
+          role="switch"
+          checked={session.mode is :demo(_)}
+          on.change={session.send(if checked { :start_demo } else { :set_rate(session.rate) })}
+        />
+        "Let the demo drive"
+      </label>
+      <label class="cold">
+        <input
+          type="checkbox"
+          role="switch"
+          checked={session.weather == :cold}
+          on.change={session.send(:set_weather(if checked { :cold } else { :warm }))}
+        />
+        "A cold day"
+      </label>
+    </div>
   </section>
 }

@@ -1,4 +1,4 @@
-.wear { flex: 2.5 1 20.5rem; display: grid; grid-template: auto 1fr / minmax(0, 1fr) 10.5rem; gap: 0.2rem 0.9rem; padding: 0.5rem 0.9rem; border-radius: 0.7rem; background: var(--panel); }
+.wear { flex: 2.5 1 20.5rem; display: grid; grid-template: auto 1fr / minmax(0, 1fr) minmax(10.5rem, min-content); gap: 0.2rem 0.9rem; padding: 0.5rem 0.9rem; border-radius: 0.7rem; background: var(--panel); }
 header { grid-column: 1 / -1; }
 header > span { margin-right: auto; color: var(--quiet); font-size: 0.85rem; }
 .cycle { margin-right: auto; color: var(--line); }

@@ -24,7 +24,9 @@ fn points_of(trial: Trial, floor: Health) -> List<Text> {
 fn color_of(trial: Trial) -> Int { trial.number % (most_kept + 1) }
 
 fn name_of(trial: Trial) -> Text {
-  "{trial.design.map(design => design.label) else "Your own"}, {(F64(trial.rate) / 10).to_fixed(1)}C"
+  electrode = trial.design.map(design => design.label) else "Your own"
+  weather = if trial.weather == :cold { ", cold" } else { "" }
+  "{electrode}, {(F64(trial.rate) / 10).to_fixed(1)}C{weather}"
 }
 
 pub view Wear() {
