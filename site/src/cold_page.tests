@@ -1,6 +1,9 @@
 // A cold day, as the page shows it. Times are by the clock.
-import test_tabs { BrowserTab, css, open_tab, wait }
-import ./looking { headline, ledger, load }
+import test_tabs { BrowserTab, TestColor, css, open_tab, wait }
+import ./looking {
+  color_at, colors_along, develop, headline, is_blue, is_gold, is_gray, is_red, ledger, load,
+  open_with_gpu,
+}
 
 with test_tabs
 
@@ -105,4 +108,48 @@ test "with the longest cold label and the cold's caption, the page fits a laptop
   tab.resize(360, 700)
   expect not tab.overflows_horizontally(css("html"))
   expect not tab.overflows_horizontally(css(".wear ul"))
+}
+
+// ## The frost
+
+// The colors just outside the battery's top, bottom, left and right, where it's otherwise dark.
+fn edges(tab: BrowserTab) -> List<List<TestColor>> {
+  develop(tab)
+  [
+    colors_along(tab, -1.5, 20, 2, 20),
+    colors_along(tab, 80.4, 20, 2, 20),
+    List.filled_by(20, k => color_at(tab, -3.5, 20 + F32(k) * 2)),
+    List.filled_by(20, k => color_at(tab, 153.5, 20 + F32(k) * 2)),
+  ]
+}
+
+fn is_icy(c: TestColor) -> Bool { c.b > 80 and c.b > c.g > c.r }
+
+test "every edge is frosty in the cold, and the frost has gone a second after a flip" {
+  set_time_limit(5m)
+  tab = open_with_gpu()
+  bare = edges(tab)
+  expect not bare.any(edge => edge.any(is_icy))
+  tab.click("A cold day")
+  wait(500ms)
+  expect edges(tab).all(edge => edge.count(is_icy) >= 15)
+  tab.click("A cold day")
+  wait(800ms)
+  expect not edges(tab).any(edge => edge.any(is_icy))
+}
+
+// A rush leaves the slab's face gold, and bands of red, blue and gray behind it, from top to
+// bottom.
+test "each color of graphite shows through the frost, two cells in from the edge" {
+  set_time_limit(5m)
+  tab = open_with_gpu()
+  tab.click("A cold day")
+  load(tab, "Solid slab")
+  tab.click("Rush")
+  wait(10s)
+  develop(tab)
+  for y in [F32(2), 78] {
+    row = colors_along(tab, y, 106, 0.25, 52)
+    expect row.any(is_gold) and row.any(is_red) and row.any(is_blue) and row.any(is_gray)
+  }
 }

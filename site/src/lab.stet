@@ -124,7 +124,9 @@ pub fn Lab.obey(edit self, commands: [Command]) {
   }
 }
 
-spec fn only_steers(command: Command) -> Bool { command is :set_rate(_) | :set_weather(_) | :start_demo }
+spec fn only_steers(command: Command) -> Bool {
+  command is :set_rate(_) | :set_weather(_) | :start_demo
+}
 
 spec fn leaves_the_dial(command: Command) -> Bool {
   command is :set_weather(_) | :draw(_) | :load(_) | :empty | :new_battery

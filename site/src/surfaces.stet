@@ -4,7 +4,12 @@ import ./grid { Spot, are_touching, cell_count, columns }
 import ./network { Network }
 import ./stock { Cell, Stock, Weather, has_same_shape }
 
-pub spec fn only_excess_plated(before: Stock, after: Stock, arrivals: [Int], weather: Weather) -> Bool {
+pub spec fn only_excess_plated(
+  before: Stock,
+  after: Stock,
+  arrivals: [Int],
+  weather: Weather,
+) -> Bool {
   every spot in 0..cell_count {
     after.cells[spot].metal - before.cells[spot].metal
       <= max(arrivals[spot] - before.cells[spot].intake(weather), 0)
@@ -13,7 +18,12 @@ pub spec fn only_excess_plated(before: Stock, after: Stock, arrivals: [Int], wea
 
 // A cell that gains metal touches an open pore, which held enough both to give the surface all that
 // it could take and to make that metal. This doesn't rely on the record of arrivals.
-pub spec fn only_skin_plated(before: Stock, after: Stock, network: Network, weather: Weather) -> Bool {
+pub spec fn only_skin_plated(
+  before: Stock,
+  after: Stock,
+  network: Network,
+  weather: Weather,
+) -> Bool {
   every grain in 0..cell_count {
     gained = after.cells[grain].metal - before.cells[grain].metal
     gained <= 0
@@ -63,7 +73,13 @@ pub spec fn is_traded(
     }
 }
 
-spec fn is_coated(before: Cell, after: Cell, arrived: Int, is_drain: Bool, weather: Weather) -> Bool {
+spec fn is_coated(
+  before: Cell,
+  after: Cell,
+  arrived: Int,
+  is_drain: Bool,
+  weather: Weather,
+) -> Bool {
   plated = max(arrived - before.intake(weather), 0)
   drained = if is_drain { max(-arrived, 0) } else { 0 }
   after.metal == max(before.metal - 2 * drained, 0) + plated

@@ -42,7 +42,11 @@ table explanation(situation: Situation) -> Str {
 }
 
 pub view Narrator(situation: Situation) {
-  <section class="narrator" class.alarm={situation is :plating | :cold_plating | :dying} role="status">
+  <section
+    class="narrator"
+    class.alarm={situation is :plating | :cold_plating | :dying}
+    role="status"
+  >
     <h2>{headline(situation)}</h2>
     <p>{explanation(situation)}</p>
   </section>

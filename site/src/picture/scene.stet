@@ -9,6 +9,7 @@ import ../stock
 import ./crust { Patch }
 import ./electrode
 import ./fields { Fields }
+import ./frost
 import ./hardware
 import ./ions { Ion, Swarm }
 import ./layout
@@ -22,8 +23,18 @@ const tick_seconds: F32 = 1.0 / 60.0
 // The shaders' clock starts again after this long, while an F32 can still tell its frames apart.
 const clock_period: F32 = 3600
 
+// The frost takes this long to form, or to thaw.
+const frost_seconds: F32 = 0.5
+
 // `current` is the battery's, in C, and `travel` is how far that has moved the wire's electrons.
-pub type Scene { swarm: Swarm, time: F32 = 0, current: F32 = 0, travel: F32 = 0 }
+// `frostiness` runs from 0.0 to 1.0.
+pub type Scene {
+  swarm: Swarm,
+  time: F32 = 0,
+  current: F32 = 0,
+  travel: F32 = 0,
+  frostiness: F32 = 0,
+}
 
 pub fn Scene.new(battery: Battery) -> Scene { Scene { swarm: Swarm(battery) } }
 
@@ -32,11 +43,20 @@ pub fn Scene.follow(edit self, battery: Battery) {
   @time = shading.modulo(@time + tick_seconds, clock_period)
   @current = F32(battery.current())
   @travel = shading.modulo(@travel + @current * 6 * tick_seconds, hardware.electron_pitch)
+  freezing = if battery.weather == :cold { tick_seconds } else { -tick_seconds }
+  @frostiness = saturate(@frostiness + freezing / frost_seconds)
   @swarm.follow(battery, @current)
 }
 
 // What the shaders need besides the cells.
-data Instant { time: F32, travel: F32, current: F32, stocked: F32, pixel_size: F32 }
+data Instant {
+  time: F32,
+  travel: F32,
+  current: F32,
+  stocked: F32,
+  frostiness: F32,
+  pixel_size: F32,
+}
 
 pub fn Scene.draw(self, canvas: HTMLCanvasElement, sketch: Sketch, battery: Battery) {
   var frame = Frame.new(canvas)
@@ -46,6 +66,7 @@ pub fn Scene.draw(self, canvas: HTMLCanvasElement, sketch: Sketch, battery: Batt
     travel: @travel,
     current: @current,
     stocked: F32(battery.lithium.cathode) / stock.supply,
+    frostiness: @frostiness,
     pixel_size: layout.camera.size.y / F32(frame.height),
   }
 
@@ -107,7 +128,7 @@ fn color_at(at: Vec2, cells: Fields, now: Instant) -> Rgb {
     color = interior(at, cells, now)
   }
 
-  hardware.foils(color, at, now.pixel_size)
+  frost.over(hardware.foils(color, at, now.pixel_size), at, now.frostiness)
 }
 
 fn interior(at: Vec2, cells: Fields, now: Instant) -> Rgb {
