@@ -5,7 +5,9 @@ import ./network { Network }
 import ./shares { Wish, share_out }
 import ./sketch { Sketch }
 import ./stock { Material, Stock, Weather, capacity, has_no_new_metal, has_same_dead, is_redrawn }
-import ./surfaces { is_traded, only_excess_plated, only_skin_metal_died, only_skin_plated }
+import ./surfaces {
+  is_traded, is_within_cold_intake, only_excess_plated, only_skin_metal_died, only_skin_plated,
+}
 import ./transport { Currents }
 
 // `arrivals` says how much lithium reached each cell's surface in the last tick. It's negative
@@ -76,9 +78,11 @@ pub fn Battery.tick(edit self, rate: Rate, weather: Weather) {
   claim only_excess_plated(old @lithium, @lithium, @arrivals, weather)
 
   // The record of arrivals is true of every cell. Make just the trades that it lists, let the
-  // lithium spread, and you have the battery as it is now.
+  // lithium spread, and you have the battery as it is now. The spreading knows nothing of the
+  // weather, and in the cold no surface took more than a thirty-second of its room in the trades.
   claim any midway: Stock {
     is_traded(old @lithium, midway, @network, @arrivals, rate < 0, weather)
+      and (weather == :warm or is_within_cold_intake(old @lithium, midway))
       and @network.fits(midway.cells)
       and @lithium == after_spreading(midway, old @currents, @network)
   }
@@ -131,6 +135,7 @@ pub fn Battery.tick(edit self, rate: Rate, weather: Weather) {
   }
 
   prove is_traded(old @lithium, @lithium, @network, @arrivals, rate < 0, weather)
+  prove weather == :warm or is_within_cold_intake(old @lithium, @lithium)
   transport.seep(edit @lithium, @network)
   @currents.flow(edit @lithium, @network)
 }

@@ -44,6 +44,7 @@ pub fn drive(
   charge: F64,
 ) -> Drive {
   claim result.may_plate == (rate > 0 and metal < metal_limit(graphite_cells))
+  claim if rate <= 0 { result.pressure <= capacity }
 
   var best_supply = 0.001, all_supply = 0.001, in_skin = 0
   for surface in network.skin {
@@ -99,6 +100,11 @@ pub fn Drive.wanted(self, in_pore: stock.Units, skin: Cell, weather: Weather) ->
   claim result <= max(@pressure - skin.lithium, 0) / 16
   claim @may_plate or result <= skin.intake(weather)
   claim result >= -skin.lithium
+
+  // Short of a cut, the weather changes nothing that's sent, and it never changes what's drawn.
+  spec full = @pressed(in_pore, skin.lithium)
+  claim if @may_plate or full <= 0 { result == full }
+  claim if weather == :warm and @pressure <= capacity { result == full }
 
   pressed = @pressed(in_pore, skin.lithium)
   if @may_plate { pressed } else { min(pressed, skin.intake(weather)) }

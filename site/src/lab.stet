@@ -51,6 +51,8 @@ pub type Lab {
   // The ledger always adds up, and only a current can make it lag behind the charge.
   claim @readings.tally.adds_up()
   claim @last_rate != 0 or @is_ledger_up_to_date()
+  // A wear test runs in one weather from start to finish, so its label is true.
+  claim if @mode is :wear_test(trial) { trial.weather == @weather }
 
 spec fn Lab.is_ledger_up_to_date(self) -> Bool {
   @readings.tally.graphite + @readings.tally.metal == @battery.lithium.stored()
@@ -90,6 +92,18 @@ pub fn Lab.obey(edit self, commands: [Command]) {
   // Whatever a command does to the battery, all five of the ledger's figures show it at once.
   claim commands.all(only_steers) or @readings.tally == Tally.of(@battery.lithium)
 
+  // Only the switch changes the weather, and the last flip is the one that counts.
+  claim if not commands.any(flips) { @weather == old @weather }
+  claim every index, command in commands {
+    if command is :set_weather(weather) and not commands[index + 1..].any(flips) {
+      @weather == weather
+    }
+  }
+
+  // The demo and a pit stop carry on through a flip, and a wear test is called off.
+  claim if commands.all(flips) and old @mode is not :wear_test(_) { @mode == old @mode }
+  claim if commands.all(flips) and @weather != old @weather { @mode is not :wear_test(_) }
+
   // No command wins a medal.
   claim @best_score == old @best_score
 
@@ -127,6 +141,8 @@ pub fn Lab.obey(edit self, commands: [Command]) {
 spec fn only_steers(command: Command) -> Bool {
   command is :set_rate(_) | :set_weather(_) | :start_demo
 }
+
+spec fn flips(command: Command) -> Bool { command is :set_weather(_) }
 
 spec fn leaves_the_dial(command: Command) -> Bool {
   command is :set_weather(_) | :draw(_) | :load(_) | :empty | :new_battery
@@ -238,6 +254,9 @@ pub fn Lab.tick(edit self) {
   // The demo never starts by itself, so a rest lasts until somebody ends it.
   claim (@mode is :demo(_)) == (old @mode is :demo(_))
 
+  // Neither the demo nor a test changes the weather.
+  claim @weather == old @weather
+
   // Only a pit stop wins a medal.
   claim old @mode is :pit_stop(_) or @best_score == old @best_score
 
@@ -308,6 +327,8 @@ fn Lab.start_wear_test(edit self) {
 }
 
 fn Lab.record_wear(edit self, take trial: Trial) {
+  proved require trial.weather == @weather
+
   trial.follow(@battery)
   if not trial.is_over() {
     @mode = :wear_test(trial)

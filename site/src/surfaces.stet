@@ -16,6 +16,14 @@ pub spec fn only_excess_plated(
   }
 }
 
+// No cell of graphite has gained more than a thirty-second of the room that it had, rounded down.
+pub spec fn is_within_cold_intake(before: Stock, after: Stock) -> Bool {
+  every spot in 0..cell_count {
+    (had, has) = (before.cells[spot].lithium, after.cells[spot].lithium)
+    before.cells[spot].material == :liquid or has - had <= (100_000 - had) / 32
+  }
+}
+
 // A cell that gains metal touches an open pore, which held enough both to give the surface all that
 // it could take and to make that metal. This doesn't rely on the record of arrivals.
 pub spec fn only_skin_plated(
