@@ -127,7 +127,11 @@ pub fn Lab.obey(edit self, commands: [Command]) {
       @battery.lithium.stored() == 0 and @readings.tally == Tally.of(@battery.lithium)
     }
 
+    spec was_unworn = @battery.lithium.is_unworn()
     @obey_one(command)
+
+    // This step only makes the proof quicker.
+    prove if was_unworn or renews(command) { @battery.lithium.is_unworn() }
   }
 
   if commands.any(command => command is :draw(_)) {
