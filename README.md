@@ -35,7 +35,7 @@ The meter reads "A trickle" for a current under 0.05C, either way, that isn't ze
 
 **In the cold, a surface can take only half as much from its pore:** a thirty-second of its remaining room in a tick, rounded down, instead of a sixteenth. The charger has no thermometer and presses just as hard, so a rush plates sooner and far more. Nothing else slows: not the liquid, the seeping, the soaking in of metal, or what a skin gives up.
 
-**The cold only plates metal where the warm could.** In a rest, in a drain, in a full battery and at the limit of metal, a surface is sent no more than its thirty-second, and the rest stays in its pore. A rest still keeps its charge, so there the fuller grains give up just what the emptier ones took.
+**Even in the cold, only a charge plates.** In a rest, in a drain, in a full battery and at the limit of metal, a surface is sent no more than its thirty-second, and any more stays in its pore. A rest still keeps its charge, so there the fuller grains give up just what the emptier ones took. In a drain they give as much as ever, so it can run over its rate while a much emptier grain catches up.
 
 **The switch** starts off, and acts from the next tick. Only the user flips it, so it outlasts Empty, New battery, a change of electrode, the demo, a pit stop and a wear test. Flipping it leaves the dial alone. The demo and a pit stop carry on, and a wear test is called off. A cold pit stop competes for the same medals.
 
@@ -43,11 +43,11 @@ Where the caption would be "Metal is plating", it's "The cold is plating metal".
 
 ## The rules
 
-These are **proved**, for every shape of electrode and every rate:
+These are **proved**, for every shape of electrode and every rate, warm or cold:
 
 1. **The count of lithium units never changes.** The cathode, the liquid, the graphite, the metal on it and the dead lithium always hold 1,500,000,000 between them, through drawing and erasing too. The five figures that the ledger is given add up to that, and all five are right as soon as a command has changed the battery.
 2. **No cell of graphite holds more than its capacity** of 100,000 units, and no amount is ever negative. Metal and dead lithium lie on top of a cell, and are counted separately.
-3. **Metal only plates when lithium arrives faster than a surface can take it.** A surface can take a sixteenth of its remaining room in a tick. It takes all that it can of what arrives, and exactly the rest plates. The record of arrivals is true of every cell: a tick is just the recorded trades between each cell of skin and its pore, and then the spreading, which plates nothing.
+3. **Metal only plates when lithium arrives faster than a surface can take it.** A surface can take a sixteenth of its remaining room in a tick, or a thirty-second in the cold. It takes all that it can of what arrives, and exactly the rest plates. The record of arrivals is true of every cell: a tick is just the recorded trades between each cell of skin and its pore, and then the spreading, which plates nothing.
 4. **Resting, draining and drawing never plate any metal,** in free play, the demo, a pit stop or a wear test. Nor does any other command. The tick that ends a pit stop may plate, since it runs at the stop's rate before the dial turns to rest.
 5. **A resting battery neither gains nor loses charge.** No tick at a rate of zero changes Graphite plus Plated metal, by even one unit. So the graphite's figure only rises by what soaks in from the metal. Liquid and Cathode may still trade as the liquid settles. Choosing a rate moves no lithium, and the demo never changes the electrode in a rest. Drawing can change the sum, which then holds at its new value. Emptying, a new battery, choosing an electrode or starting a pit stop or a wear test makes it zero. After every tick that leaves the dial at rest, the ledger's two figures add up to what's really stored.
 6. Ticking the battery, or fitting it to a drawing, never panics or hangs.
@@ -58,6 +58,8 @@ These are **proved**, for every shape of electrode and every rate:
 11. **Only erasing or a new battery clears dead lithium.** After New battery, a choice of electrode, or the start of a pit stop or a wear test, there's none. After any other command, each cell that's still graphite has just what it had.
 12. **No tick that begins full raises the sum of graphite, metal and dead lithium,** at any rate. A charging tick that begins full leaves the battery just as a rest would.
 13. **Only a pit stop's ticks change the best score,** so a wear test wins no medal.
+14. **In the cold, no surface takes more from its pore in a tick than a thirty-second of its room,** at any rate. What plates on it is counted separately. The seeping, the soaking in and the liquid's flow are the same in either weather.
+15. **Flipping the switch moves no lithium,** and leaves the dial alone. The demo and a pit stop carry on, and a wear test is called off, so each test runs in the one weather that's recorded for it. Every tick runs in the weather that was last chosen, and no tick or other command changes it.
 
 The first two are claims on the types in stock.stet and lab.stet, and which pores are open and which cells are skin are claims on the type in network.stet, so those also cover code that's added later. The others are claims on the functions in battery.stet, in the words of surfaces.stet. They're carried up to `Lab.tick` and `Lab.obey`, the only two calls by which the page changes its lab. A third would need claims of its own.
 
@@ -69,19 +71,21 @@ Nor do the proofs say that any lithium moves, or how much. These are only **test
 - The battery charges at the rate that's asked for until its skins fill. A rush fills the skins first and plates near the separator, and 1C fills the mixed grains without plating. The liquid settles after abuse.
 - At the limit of metal, each surface is still sent all that it can take, so the graphite goes on filling and the cathode doesn't run dry. Below it, the limit changes no figure, so metal plates again once some has soaked in or more graphite is drawn. The caption says that the charger has cut back from the first cut until it no longer presses hard enough to plate, or the metal is 0.1% under the limit.
 - In a rest, gold fades inward, metal soaks in, and fuller grains pass lithium to emptier ones through the open pores. The gauge falls after a charge, and rebounds after a drain.
+- While it has never been cold, the figures and captions are just what they were before there was a switch. A test compares checksums of a long run on each electrode that has graphite.
+- In a cold charge below the limit of metal, each surface is sent just what it would be in the warm, and a slab drains just as it would. The cold's figures for a gentle charge, a rush, a pit stop and a wear test are tested too.
 - Dead lithium doesn't change what a charge stores. A full battery drains at the rate that's asked for, and then takes charge again.
-- Health's formula is proved, but that it's given the right figures is only tested. So are the wear test's schedule, what calls it off, its chart and its labels.
+- Health's formula is proved, but that it's given the right figures is only tested. So are the wear test's schedule, that it remembers the last one's rate, what else calls it off, its chart and its labels.
 - The slip at rest is measured from the moment that the current stopped, and a rest's caption goes by the way that the gauge is moving.
-- Left alone, a caption stays up until a second after it was last true. It doesn't wait when metal plates, or after a new rate, a stroke or an emptied battery.
+- Left alone, a caption stays up until a second after it was last true. It doesn't wait when metal plates, or after a new rate, a flip of the weather, a stroke or an emptied battery.
 - Captions don't take turns. Once one says that the gauge is still wrong, the gauge only counts as moving again at a tenth of a point a second. One that climbs that fast while metal soaks in isn't called still. A caption can come back if the battery really changes, as when the last metal soaks in and the gauge drops.
 - The shapes that strokes make, by pointer or by keyboard, undo, the demo's schedule, the pit stop, the other captions, the charts and the figures on the page.
 - All of the brush's label is in the window, wherever the pointer or the keyboard puts the brush. The arrow keys scroll the picture into sight.
-- At 1280 by 800, the picture, both charges, Health, the rate, the caption and the wear test's chart are in sight together. At 360 wide, nothing scrolls sideways.
-- The picture. Tests open it on a software GPU, and look for each color of graphite, open and sealed pores, ions, whiskers, crust, the separator, the cathode's beads, the foils and the wire's electrons. It hasn't been run on a real GPU.
+- At 1280 by 800, the picture, both charges, Health, the rate, the cold day's switch, the caption and the wear test's chart are in sight together. At 360 wide, nothing scrolls sideways.
+- The picture. Tests open it on a software GPU, and look for each color of graphite, open and sealed pores, ions, whiskers, crust, frost, the separator, the cathode's beads, the foils and the wire's electrons. It hasn't been run on a real GPU.
 
 ## What's simplified
 
-The numbers are chosen to be seen, and aren't measurements. The cathode is one well-mixed store, and the liquid holds far more lithium than a real one. Every grain counts as wired to the copper. Plated metal that isn't drained all soaks back in once there's room. Neither metal nor crust ever blocks a pore or shorts the battery. Dead lithium counts against what the battery can hold, as if the cathode had none to spare. The charger cuts back when the metal reaches 15% of what the graphite could hold, though a real charger can't see the metal. The ions, the whiskers and the crust follow the real flows, metal and dead lithium, but are only for show.
+The numbers are chosen to be seen, and aren't measurements. The cathode is one well-mixed store, and the liquid holds far more lithium than a real one. Every grain counts as wired to the copper. Plated metal that isn't drained all soaks back in once there's room. Neither metal nor crust ever blocks a pore or shorts the battery. Dead lithium counts against what the battery can hold, as if the cathode had none to spare. The cold only slows the surfaces, though it slows a real battery's liquid and graphite too. The charger cuts back when the metal reaches 15% of what the graphite could hold, though a real charger can't see the metal. The ions, the whiskers and the crust follow the real flows, metal and dead lithium, but are only for show.
 
 Erasing graphite sends its lithium back to the cathode, and new graphite starts empty, so Undo brings back a shape but not its charge. Choosing an electrode starts a new battery, even if that's then undone. Drawings, scores and the wear test's lines last until the page is reloaded.
 
