@@ -128,10 +128,12 @@ pub fn Lab.obey(edit self, commands: [Command]) {
     }
 
     spec was_unworn = @battery.lithium.is_unworn()
+    spec was_empty = @battery.lithium.stored() == 0
     @obey_one(command)
 
-    // This step only makes the proof quicker.
+    // These steps only make the proof quicker.
     prove if was_unworn or renews(command) { @battery.lithium.is_unworn() }
+    prove if was_empty or empties(command) { @battery.lithium.stored() == 0 }
   }
 
   if commands.any(command => command is :draw(_)) {
