@@ -127,13 +127,13 @@ pub fn Lab.obey(edit self, commands: [Command]) {
       @battery.lithium.stored() == 0 and @readings.tally == Tally.of(@battery.lithium)
     }
 
-    spec was_unworn = @battery.lithium.is_unworn()
-    spec was_empty = @battery.lithium.stored() == 0
-    @obey_one(command)
+    invariant every i in 0..index {
+      if commands[i] is :set_weather(weather) and not commands[i + 1..index].any(flips) {
+        @weather == weather
+      }
+    }
 
-    // These steps only make the proof quicker.
-    prove if was_unworn or renews(command) { @battery.lithium.is_unworn() }
-    prove if was_empty or empties(command) { @battery.lithium.stored() == 0 }
+    @obey_one(command)
   }
 
   if commands.any(command => command is :draw(_)) {
@@ -161,6 +161,15 @@ spec fn renews(command: Command) -> Bool {
 }
 
 fn Lab.obey_one(edit self, command: Command) {
+  // These claims only make the proof of `obey` quicker.
+  claim @weather == (if command is :set_weather(weather) { weather } else { old @weather })
+  claim if renews(command) or (old @battery.lithium).is_unworn() { @battery.lithium.is_unworn() }
+  claim if empties(command) {
+    @battery.lithium.stored() == 0 and @readings.tally == Tally.of(@battery.lithium)
+  } else {
+    identical(@battery, old @battery) and @readings.tally == old @readings.tally
+  }
+
   if command is :draw(:press(_, _)) | :load(_) { @is_personal = true }
   match command {
     :set_rate(rate) => {
