@@ -43,29 +43,35 @@ Where the caption would be "Metal is plating", it's "The cold is plating metal".
 
 ## The rules
 
+The battery moves in *ticks*, each a second of its own time. A *command* is anything that the user asks for, such as a stroke, a rate or a button.
+
 These are **proved**, for every shape of electrode and every rate, warm or cold:
 
-1. **The count of lithium units never changes.** The cathode, the liquid, the graphite, the metal on it and the dead lithium always hold 1,500,000,000 between them, through drawing and erasing too. The five figures that the ledger is given add up to that, and all five are right as soon as a command has changed the battery.
+1. **The count of lithium units never changes.** The cathode, the liquid, the graphite, the metal on it and the dead lithium always hold 1,500,000,000 between them, through drawing and erasing too. The ledger's five figures always add up to that, and each is right as soon as a command has changed the battery.
 2. **No cell of graphite holds more than its capacity** of 100,000 units, and no amount is ever negative. Metal and dead lithium lie on top of a cell, and are counted separately.
-3. **Metal only plates when lithium arrives faster than a surface can take it.** A surface can take a sixteenth of its remaining room in a tick, or a thirty-second in the cold. It takes all that it can of what arrives, and exactly the rest plates. The record of arrivals is true of every cell: a tick is just the recorded trades between each cell of skin and its pore, and then the spreading, which plates nothing.
+3. **Metal only plates when lithium arrives faster than a surface can take it.** A surface can take a sixteenth of its remaining room in a tick, or a thirty-second in the cold. It takes all that it can of what its pore sends it, and exactly the rest plates. Nothing else in a tick makes metal.
 4. **Resting, draining and drawing never plate any metal,** in free play, the demo, a pit stop or a wear test. Nor does any other command. The tick that ends a pit stop may plate, since it runs at the stop's rate before the dial turns to rest.
-5. **A resting battery neither gains nor loses charge.** No tick at a rate of zero changes Graphite plus Plated metal, by even one unit. So the graphite's figure only rises by what soaks in from the metal. Liquid and Cathode may still trade as the liquid settles. Choosing a rate moves no lithium, and the demo never changes the electrode in a rest. Drawing can change the sum, which then holds at its new value. Emptying, a new battery, choosing an electrode or starting a pit stop or a wear test makes it zero. After every tick that leaves the dial at rest, the ledger's two figures add up to what's really stored.
-6. Ticking the battery, or fitting it to a drawing, never panics or hangs.
+5. **A resting battery neither gains nor loses charge.** No tick of a rest changes Graphite plus Plated metal by even one unit, and the ledger is given the true sum after each. Liquid and Cathode may still trade as the liquid settles. Choosing a rate moves no lithium, and the demo never changes the electrode in a rest. Drawing can change the sum. Empty, New battery, choosing an electrode or starting a pit stop or a wear test makes it zero.
+6. **Moving the lithium in a tick never panics or hangs,** and nor does fitting the battery to a drawing.
 7. **Metal only plates on skin, and its lithium comes from an open pore that touches that cell.** Cells touch if they share a side. A pore is open just when a path of touching liquid joins it to the cathode, and skin is just the graphite that touches an open pore. No tick changes what a sealed pore holds. Metal that's already there can outlast its skin, if a stroke seals it in.
-8. **Drawing only affects the cells that it changes,** and the cathode. The battery takes the drawing's shape, new graphite starts empty, and every cell whose material stays the same keeps what it holds.
+8. **Drawing only affects the cells that it changes,** and the cathode. After a stroke or Undo, the battery has the drawing's shape, new graphite is empty, and every cell whose material stayed the same keeps what it held.
 9. **Plating stops at a limit,** which is 15% of what the graphite could hold, as it's drawn now. No tick that begins with the metal at or over the limit plates any more, on any cell. The tick that crosses it may finish, and erasing graphite may leave the metal over it.
-10. **Lithium dies only in a drain, from a skin's metal,** and never more than that cell gave its pore in that tick. Exactly one unit dies for each that the cell gave, up to half of its metal, and its graphite gives nothing while metal is left. No tick revives or moves dead lithium, even as a wear test empties the battery. The demo's next electrode is a new battery, and has none.
-11. **Only erasing or a new battery clears dead lithium.** After New battery, a choice of electrode, or the start of a pit stop or a wear test, there's none. After any other command, each cell that's still graphite has just what it had.
-12. **No tick that begins full raises the sum of graphite, metal and dead lithium,** at any rate. A charging tick that begins full leaves the battery just as a rest would.
-13. **Only a pit stop's ticks change the best score,** so a wear test wins no medal.
-14. **In the cold, no surface takes more from its pore in a tick than a thirty-second of its room,** at any rate. What plates on it is counted separately. The seeping, the soaking in and the liquid's flow are the same in either weather.
-15. **Flipping the switch moves no lithium,** and leaves the dial alone. The demo and a pit stop carry on, and a wear test is called off, so each test runs in the one weather that's recorded for it. Every tick runs in the weather that was last chosen, and no tick or other command changes it.
+10. **Lithium dies only in a drain, from a skin's metal.** There a cell gives its pore metal first, and nothing from its graphite while any metal is left. For each unit of metal that it gives, exactly one more dies, if any is left. No tick revives or moves dead lithium, even as a wear test empties the battery.
+11. **Only erasing or a new battery clears dead lithium.** There's none after New battery, a choice of electrode, the start of a pit stop or a wear test, or the demo's move to its next electrode. After any other command, each cell that's still graphite has just the dead lithium that it had.
+12. **A full battery takes no more.** No tick that begins full raises the sum of graphite, metal and dead lithium, at any rate. A charging tick that begins full leaves the battery just as a rest would.
+13. **Only a pit stop changes the best score,** so a wear test wins no medal.
+14. **In the cold, no surface takes more from its pore in a tick than a thirty-second of its room,** at any rate, not counting what plates on it. The seeping, the soaking in and the liquid's flow are the same in either weather.
+15. **Flipping the switch moves no lithium,** and leaves the dial alone. The demo and a pit stop carry on. A wear test is called off, so none runs in both weathers. Every tick runs in the weather that was last chosen, and only the switch changes it.
 
-The first two are claims on the types in stock.stet and lab.stet, and which pores are open and which cells are skin are claims on the type in network.stet, so those also cover code that's added later. The others are claims on the functions in battery.stet, in the words of surfaces.stet. They're carried up to `Lab.tick` and `Lab.obey`, the only two calls by which the page changes its lab. A third would need claims of its own.
+The proofs have these limits:
 
-The proofs stop at the lab. They don't cover session.stet, which calls it and copies its figures to the page, or what's then drawn. Outside rule 6, indexes and arithmetic that the compiler couldn't prove safe are **checked at run time**, and the rules say nothing about a call that panics.
+- **New metal starts to soak in during the tick in which it plates.** So a cell can gain a little more than its sixteenth or thirty-second in a tick, with no metal left to show for it. The ledger, the caption and the pit stop only see metal that's left at the end of a tick.
+- **The demo and the wear test restart the battery between ticks,** with the next electrode or by emptying it. Either refills sealed pores too. The rules about a tick hold from the restarted battery. When the restarts come is only tested.
+- **They don't cover the page:** how clicks and keys become commands, how the figures are copied to the panels, or what's drawn.
+- **Outside rule 6, a panic isn't ruled out,** as in making a stroke or running the demo. Indexes and arithmetic that the compiler couldn't prove safe are **checked at run time**, and the rules say nothing about a call that panics.
+- **They don't say that any lithium moves,** or how much, or that it goes the way that the dial asks.
 
-Nor do the proofs say that any lithium moves, or how much. These are only **tested**:
+These are only **tested**:
 
 - Lithium has a route between every two open pores that touch, between every two cells of graphite that touch, and from the cathode to every pore beside it.
 - The battery charges at the rate that's asked for until its skins fill. A rush fills the skins first and plates near the separator, and 1C fills the mixed grains without plating. The liquid settles after abuse.
@@ -92,5 +98,7 @@ Erasing graphite sends its lithium back to the cathode, and new graphite starts 
 ## The code
 
 It's all in site/src. Start with battery.stet, which runs one tick: charger.stet decides how hard to press, shares.stet keeps a rest's trades exact, transport.stet spreads the lithium along the routes in network.stet, and every unit moves through stock.stet. surfaces.stet and proofs/ are only for the proofs. lab.stet adds the drawing, the demo, the pit stop and the wear test, caption.stet paces the caption, and session.stet runs it all. picture/ has the shaders, and panels/ has the rest of the page.
+
+Rules 1 and 2 are claims on the types in stock.stet and lab.stet, and which pores are open and which cells are skin are claims on the type in network.stet, so those also cover code that's added later. The other rules are claims on the functions in battery.stet, in the words of surfaces.stet, and on `Lab.tick` and `Lab.obey`. Those are the only two calls by which session.stet changes its lab, and a third would need claims of its own.
 
 The page uses Stet's look, icons, menus, tooltips, floating panel, shortcuts and undo. It leaves out extra/data_table, since the ledger is the key to a bar and has nothing to sort or filter, and extra/zoomable, since dragging on the picture draws.
