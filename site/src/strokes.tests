@@ -1,0 +1,64 @@
+// What a whole stroke does to the battery, which runs on from press to release. Times are by the
+// clock, in which a second is 60 ticks.
+import shading { Vec2, vec2 }
+import ./charger { Rate }
+import ./designs { Design }
+import ./easel { Brush }
+import ./lab { Lab }
+
+const second = 60
+const grain = Brush { tool: :grain, size: 3 }
+
+fn Lab.run(edit self, ticks: Int) {
+  for _ in 0..ticks { @tick() }
+}
+
+fn after(design: Design, stages: [(Rate, Int)]) -> Lab {
+  var lab = Lab()
+  lab.obey([:load(design)])
+  for (rate, seconds) in stages {
+    lab.obey([:set_rate(rate)])
+    lab.run(seconds * second)
+  }
+
+  lab
+}
+
+// Draws as the arrow keys do, at twenty moves a second.
+fn Lab.draw_grain(edit self, from: Vec2, to: Vec2, stride: F32) {
+  @obey([:draw(:press(grain, from))])
+  var at = from
+  while at != to {
+    @run(3)
+    at += (to - at).map(left => min(left, stride))
+    @obey([:draw(:drag(at))])
+  }
+
+  @obey([:draw(:lift)])
+}
+
+test "a grain that's drawn down a worn slab's face doesn't paint the wear away, at any speed" {
+  set_time_limit(5m)
+  worn = after(:slab, [(80, 60), (-30, 4), (0, 1)])
+  dead = worn.battery.in_dead()
+  expect dead / 1000 == 71_334 and worn.readings.health() == 925
+
+  for stride in [F32(1), 8] {
+    var lab = copy worn
+    lab.draw_grain(vec2(116.5, 0.5), vec2(116.5, 79.5), stride)
+    expect lab.readings.tally.dead == dead and lab.readings.health() == 923
+    expect 50_000_000 < lab.readings.tally.graphite < 53_000_000
+    lab.obey([:draw(:undo)])
+    expect lab.readings.health() == 925
+  }
+}
+
+test "a grain that's drawn across charged ones keeps their lithium, at any speed" {
+  set_time_limit(5m)
+  charged = after(:mixed, [(10, 60), (0, 1)])
+  for stride in [F32(1), 8] {
+    var lab = copy charged
+    lab.draw_grain(vec2(12.5, 40.5), vec2(108.5, 40.5), stride)
+    expect lab.readings.tally.graphite > 565_000_000
+  }
+}
