@@ -4,7 +4,8 @@ import shading { Vec2, vec2 }
 import ./charger { Rate }
 import ./designs { Design }
 import ./easel { Brush }
-import ./lab { Lab }
+import ./grid { cell_count }
+import ./lab { Command, Lab }
 
 const second = 60
 const grain = Brush { tool: :grain, size: 3 }
@@ -60,5 +61,57 @@ test "a grain that's drawn across charged ones keeps their lithium, at any speed
     var lab = copy charged
     lab.draw_grain(vec2(12.5, 40.5), vec2(108.5, 40.5), stride)
     expect lab.readings.tally.graphite > 565_000_000
+  }
+}
+
+// One move of the hand, by up to 12 cells each way. With no ticks, it shares its frame with the
+// next.
+type Nudge = Int where -12 <= it <= 12
+type Ticks = Int where 0 <= it <= 3
+data Step { right: Nudge, down: Nudge, ticks: Ticks }
+
+// Obeys one frame's commands, and notes each cell that they changed in any way.
+fn Lab.obey_noting(edit self, commands: [Command], edit is_changed: List<Bool>) {
+  before = copy @battery.lithium.cells
+  @obey(commands)
+  for spot, cell in @battery.lithium.cells {
+    if cell != before[spot] { is_changed[spot] = true }
+  }
+}
+
+test "however it's drawn, a stroke leaves alone each cell that's graphite before and after it" (
+  design: Design,
+  size: easel.BrushSize,
+  rate: Rate,
+  start: (grid.Column, grid.Row),
+  steps: [Step; 8],
+) {
+  set_time_limit(5m)
+  var lab = after(design, [(80, 3)])
+  lab.obey([:set_rate(-40)])
+  lab.run(2)
+  lab.obey([:set_rate(rate)])
+  before = copy lab.battery.lithium.cells
+
+  var at = vec2(F32(start.0), F32(start.1)), is_changed = List.filled(cell_count, false)
+  var frame: List<Command> = [:draw(:press(Brush { tool: each(:grain, :channel), size }, at))]
+  var at_once = copy lab, whole = copy frame
+  for step in steps {
+    if step.ticks > 0 { lab.obey_noting(replace(edit frame, []), edit is_changed) }
+    lab.run(step.ticks)
+    at += vec2(F32(step.right), F32(step.down))
+    frame.push(:draw(:drag(at)))
+    whole.push(:draw(:drag(at)))
+  }
+
+  lab.obey_noting(frame + [Command.draw(:lift)], edit is_changed)
+  at_once.obey(whole + [Command.draw(:lift)])
+  for spot, cell in lab.battery.lithium.cells {
+    if before[spot].material == :graphite and cell.material == :graphite {
+      expect not is_changed[spot]
+    }
+
+    // Nor does the speed change the finished shape.
+    expect cell.material == at_once.battery.lithium.cells[spot].material
   }
 }
