@@ -13,6 +13,12 @@ The gauge only feels the grains' skins. Rush, and it runs ahead of the true char
 - **Try the ten-minute pit stop:** store all that you can before time runs out or metal plates. The gold medal is meant for an electrode of your own.
 - **Run the wear test** on different electrodes and at different rates, and compare what each stores with the Health that it costs.
 
+## Drawing
+
+**A stroke takes nothing from a cell that's graphite both before and after it:** not its lithium, its metal or its dead lithium. That goes from press to release, at any speed, and the battery runs on meanwhile.
+
+**A new grain's pore opens at the release.** The grain shows as it's drawn, and joins the battery at once. Where its pore will cut through older graphite, the picture is dark until the release, and the battery still has that graphite. A new battery that starts in the middle of a stroke has the pore that's been drawn so far.
+
 ## Wear
 
 **Dead lithium.** In a drain, a cell of skin gives up its metal before any lithium in its graphite. For each unit of metal that it gives its pore, one more, if any is left, snaps off and is dead. So metal that soaks in first is saved. Dead lithium stays on its cell, as a dull brown crust, and is the ledger's fifth figure. It doesn't slow a surface, or count toward the gauge, Really inside or the limit of metal. A caption says why while lithium is dying, and the skins aren't called empty while there's metal on them. Metal that a stroke has sealed in can't be drained, so it doesn't die.

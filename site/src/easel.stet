@@ -17,7 +17,8 @@ pub fn Brush.radius(self) -> F32 {
 
 pub type Gesture = press(Brush, Vec2) | drag(Vec2) | lift | undo
 
-data Stroke { brush: Brush, tip: Vec2 }
+// `found` is the sketch as the stroke found it.
+data Stroke { brush: Brush, tip: Vec2, found: Sketch }
 
 pub type Easel {
   pub readonly sketch: Sketch,
@@ -30,6 +31,21 @@ pub fn Easel.new(take sketch: Sketch) -> Easel {
 }
 
 pub fn Easel.can_undo(self) -> Bool { @earlier.can_undo() }
+
+// The shape that the battery should have. A grain's pore runs ahead of the brush, through graphite
+// that the brush may yet cover, so the battery keeps all of that graphite until the stroke ends.
+pub fn Easel.shape(self) -> Sketch {
+  if @stroke is some(stroke) and stroke.brush.tool == :grain {
+    @sketch.joined_with(stroke.found)
+  } else {
+    @sketch
+  }
+}
+
+// Stops holding back the pore around what has been drawn so far. The stroke goes on.
+pub fn Easel.open_pore(edit self) {
+  if edit @stroke is some(stroke) { stroke.found = @sketch }
+}
 
 // A drag does nothing once its stroke has ended, and nor does an undo with nothing to undo.
 pub fn Easel.would_draw(self, gesture: Gesture) -> Bool {
@@ -51,8 +67,8 @@ pub fn Easel.follow(edit self, gesture: Gesture) {
   match gesture {
     :press(brush, at) => {
       @earlier.record(@sketch)
+      @stroke = Stroke { brush, tip: at, found: @sketch }
       @sketch.start_grain()
-      @stroke = Stroke { brush, tip: at }
       @extend_to(at)
     }
     :drag(to) => @extend_to(to)
@@ -65,11 +81,10 @@ pub fn Easel.follow(edit self, gesture: Gesture) {
 }
 
 fn Easel.extend_to(edit self, to: Vec2) {
-  Stroke { brush, tip } = @stroke else return
-  match brush.tool {
-    :grain => @sketch.draw_grain(tip, to, brush.radius())
-    :channel => @sketch.cut_channel(tip, to, brush.radius())
+  edit stroke = @stroke else return
+  (from, radius) = (replace(edit stroke.tip, to), stroke.brush.radius())
+  match stroke.brush.tool {
+    :grain => @sketch.draw_grain(from, to, radius)
+    :channel => @sketch.cut_channel(from, to, radius)
   }
-
-  @stroke = Stroke { brush, tip: to }
 }

@@ -77,7 +77,7 @@ pub fn Lab.obey(edit self, commands: [Command]) {
   // changes.
   claim if commands.all(only_steers) { identical(@battery, old @battery) }
   claim if not commands.any(empties) { is_redrawn(old @battery.lithium, @battery.lithium) }
-  claim if commands.any(command => command is :draw(_)) { @battery.has_shape(@easel.sketch) }
+  claim if commands.any(command => command is :draw(_)) { @battery.has_shape(@easel.shape()) }
 
   // Emptying, changing the electrode and starting a pit stop or a wear test leave nothing stored.
   claim if commands.any(empties) { @battery.lithium.stored() == 0 }
@@ -137,7 +137,7 @@ pub fn Lab.obey(edit self, commands: [Command]) {
   }
 
   if commands.any(command => command is :draw(_)) {
-    @battery.reshape(@easel.sketch)
+    @battery.reshape(@easel.shape())
     @readings.recount(@battery)
     @unread_ticks = 0
     @caption.follow_stroke(@readings, @ticks)
@@ -202,7 +202,11 @@ fn Lab.obey_one(edit self, command: Command) {
   }
 }
 
-fn Lab.renew(edit self) { @start_from(Battery(@easel.sketch)) }
+// A new battery has nothing to lose, so a grain that's being drawn has its pore from the start.
+fn Lab.renew(edit self) {
+  @easel.open_pore()
+  @start_from(Battery(@easel.sketch))
+}
 
 fn Lab.start_from(edit self, take empty: Battery) {
   @battery = empty

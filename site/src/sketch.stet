@@ -49,6 +49,15 @@ pub fn Sketch.has_same_graphite(self, other: Sketch) -> Bool {
   true
 }
 
+// A sketch with graphite wherever either of these has it.
+pub fn Sketch.joined_with(self, other: Sketch) -> Sketch {
+  marks = List.filled_by(cell_count, spot => {
+    if @is_graphite(spot) { @marks[spot] } else { other.marks[spot] }
+  })
+
+  Sketch { ..self, marks }
+}
+
 // The direction in which the depth falls fastest, which leads out of a grain.
 pub fn Sketch.outward(self, spot: Spot) -> Vec2 {
   var slope = Vec2.zero()

@@ -3,7 +3,7 @@
 import shading { Vec2, vec2 }
 import ./charger { Rate }
 import ./designs { Design }
-import ./easel { Brush }
+import ./easel { Brush, Gesture }
 import ./grid { cell_count }
 import ./lab { Command, Lab }
 
@@ -114,4 +114,34 @@ test "however it's drawn, a stroke leaves alone each cell that's graphite before
     // Nor does the speed change the finished shape.
     expect cell.material == at_once.battery.lithium.cells[spot].material
   }
+}
+
+test "the battery has a grain as it's drawn, and the pore around it once it's let go" {
+  var lab = after(:comb, [])
+  (middle, beside) = (grid.spot_at(60, 33), grid.spot_at(60, 40))
+  lab.obey([:draw(:press(grain, vec2(60.5, 33.5)))])
+  expect lab.battery.lithium.cells[middle].material == :graphite
+  expect lab.battery.lithium.cells[beside].material == :graphite
+  lab.obey([:draw(:lift)])
+  expect lab.battery.lithium.cells[beside].material == :liquid
+}
+
+test "an undo in the middle of a grain leaves the slab just as it was" {
+  set_time_limit(2m)
+  var lab = after(:slab, [(80, 3)])
+  before = copy lab.battery.lithium
+  for gesture in [Gesture.press(grain, vec2(116, 20)), :drag(vec2(116, 30)), :undo, :lift] {
+    lab.obey([:draw(gesture)])
+  }
+
+  expect lab.battery.lithium == before
+}
+
+test "a wear test that starts in the middle of a grain keeps one shape through the release" {
+  var lab = after(:slab, [])
+  lab.obey([:draw(:press(grain, vec2(116, 20))), :start_wear_test])
+  lab.run(3)
+  before = copy lab.battery.lithium
+  lab.obey([:draw(:lift)])
+  expect lab.mode is :wear_test(_) and lab.battery.lithium == before
 }

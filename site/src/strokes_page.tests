@@ -1,0 +1,65 @@
+// Whole strokes, as the page shows them. Times are by the clock.
+import test_tabs { BrowserTab, css, open_tab, wait }
+import ./looking {
+  color_at, develop, health_shown, is_gray, is_teal, ledger, load, open_with_gpu, point_at,
+}
+
+with test_tabs
+
+fn open_after(design: Str, stages: [(Str, Duration)]) -> BrowserTab {
+  tab = open_tab("/")
+
+  // With any fewer frames, the battery would fall behind the clock.
+  tab.set_frame_rate(20)
+  wait(200ms)
+  load(tab, design)
+  for (rate, time) in stages {
+    tab.type("Charging rate", rate)
+    wait(time)
+  }
+
+  tab
+}
+
+fn press_times(tab: BrowserTab, key: Str, times: Int) {
+  for _ in 0..times {
+    tab.press(key)
+    wait(50ms)
+  }
+}
+
+test "a grain that's drawn slowly down a worn slab's face leaves its dead lithium" {
+  set_time_limit(10m)
+  tab = open_after("Solid slab", [("80", 60s), ("-30", 4s), ("0", 1s)])
+  dead = ledger(tab)[4]
+  expect dead > 71_000_000 and health_shown(tab) == "Health 92.5%"
+
+  tab.focus(css("canvas"))
+  press_times(tab, "shift+right", 7)
+  press_times(tab, "shift+up", 5)
+  tab.key_down("space")
+  press_times(tab, "down", 79)
+  tab.key_up("space")
+  wait(100ms)
+  expect ledger(tab)[4] == dead and 50_000_000 < ledger(tab)[0] < 53_000_000
+  expect health_shown(tab) == "Health 92.3%"
+
+  tab.click("Undo")
+  wait(100ms)
+  expect health_shown(tab) == "Health 92.5%"
+}
+
+test "a grain is in the picture before it's let go, with its outline" {
+  set_time_limit(5m)
+  tab = open_with_gpu()
+  tab.click("Rest")
+  load(tab, "Laser-cut comb")
+  develop(tab)
+  expect is_teal(color_at(tab, 45, 33.5)) and is_gray(color_at(tab, 45, 40.3))
+
+  point_at(tab, 30, 33.5)
+  tab.pointer_down()
+  point_at(tab, 70, 33.5)
+  develop(tab)
+  expect is_gray(color_at(tab, 45, 33.5)) and color_at(tab, 45, 40.3).r < 35
+}
