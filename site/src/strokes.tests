@@ -6,6 +6,7 @@ import ./designs { Design }
 import ./easel { Brush, Gesture }
 import ./grid { cell_count }
 import ./lab { Command, Lab }
+import ./readings { percent }
 
 const second = 60
 const grain = Brush { tool: :grain, size: 3 }
@@ -144,4 +145,28 @@ test "a wear test that starts in the middle of a grain keeps one shape through t
   before = copy lab.battery.lithium
   lab.obey([:draw(:lift)])
   expect lab.mode is :wear_test(_) and lab.battery.lithium == before
+}
+
+// ## The slip at rest
+
+const channel = Brush { tool: :channel, size: 3 }
+const in_separator = vec2(124, 40.5)
+
+test "a channel that's cut in a rest doesn't count as the gauge's slip, and nor does its Undo" {
+  set_time_limit(2m)
+  var lab = after(:slab, [(60, 8), (0, 1)])
+  expect percent(lab.readings.gauge) == 84 and lab.readings.slip() == 11
+  at_stop = lab.readings.gauge_at_stop
+  lab.obey([:draw(:press(channel, in_separator)), :draw(:lift)])
+  expect lab.readings.gauge_at_stop == at_stop
+
+  lab.obey([:draw(:press(channel, in_separator)), :draw(:drag(vec2(12, 40.5))), :draw(:lift)])
+  expect percent(lab.readings.gauge) == 23 and lab.readings.slip() == 0
+  lab.run(second / 5)
+  expect 0 <= lab.readings.slip() <= 1
+  lab.run(10 * second)
+  expect 2 <= lab.readings.slip() <= 3
+
+  lab.obey([:draw(:undo)])
+  expect lab.readings.gauge_at_stop == lab.battery.gauge() and lab.readings.slip() == 0
 }
