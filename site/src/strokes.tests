@@ -7,6 +7,7 @@ import ./easel { Brush, Gesture }
 import ./grid { cell_count }
 import ./lab { Command, Lab }
 import ./readings { percent }
+import ./stock
 
 const second = 60
 const grain = Brush { tool: :grain, size: 3 }
@@ -169,4 +170,35 @@ test "a channel that's cut in a rest doesn't count as the gauge's slip, and nor 
 
   lab.obey([:draw(:undo)])
   expect lab.readings.gauge_at_stop == lab.battery.gauge() and lab.readings.slip() == 0
+}
+
+type Act = press(Brush, grid.Column, grid.Row) | drag(grid.Column, grid.Row) | lift | undo
+
+fn gesture_for(act: Act) -> Gesture {
+  match act {
+    :press(brush, x, y) => :press(brush, vec2(F32(x), F32(y)))
+    :drag(x, y) => :drag(vec2(F32(x), F32(y)))
+    :lift => :lift
+    :undo => :undo
+  }
+}
+
+fn Lab.materials(self) -> List<stock.Material> { @battery.lithium.cells.map(cell => cell.material) }
+
+test "whatever is drawn in a rest, the slip is counted from the last change to any cell" (
+  design: Design,
+  turns: [(Act, Ticks); 6],
+) {
+  set_time_limit(5m)
+  var lab = after(design, [(80, 1)])
+  var counted_from = lab.battery.gauge()
+  lab.obey([:set_rate(0)])
+  for (act, ticks) in turns {
+    before = lab.materials()
+    lab.obey([:draw(gesture_for(act))])
+    if lab.materials() != before { counted_from = lab.battery.gauge() }
+    expect lab.readings.gauge_at_stop == counted_from
+    lab.run(ticks * 3)
+    expect lab.readings.gauge_at_stop == counted_from
+  }
 }
