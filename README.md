@@ -19,6 +19,8 @@ The gauge only feels the grains' skins. Rush, and it runs ahead of the true char
 
 **A new grain's pore opens at the release.** The grain shows as it's drawn, and joins the battery at once. Where its pore will cut through older graphite, the picture is dark until the release, and the battery still has that graphite. A new battery that starts in the middle of a stroke has the pore that's been drawn so far.
 
+**Drawing doesn't count as the gauge's slip.** In a rest, a stroke or Undo that changes any cell starts the count and the bar's hatching afresh, from where the gauge then stands. One that changes no cell leaves them alone.
+
 ## Wear
 
 **Dead lithium.** In a drain, a cell of skin gives up its metal before any lithium in its graphite. For each unit of metal that it gives its pore, one more, if any is left, snaps off and is dead. So metal that soaks in first is saved. Dead lithium stays on its cell, as a dull brown crust, and is the ledger's fifth figure. It doesn't slow a surface, or count toward the gauge, Really inside or the limit of metal. A caption says why while lithium is dying, and the skins aren't called empty while there's metal on them. Metal that a stroke has sealed in can't be drained, so it doesn't die.
@@ -87,7 +89,7 @@ These are only **tested**:
 - In a cold charge below the limit of metal, each surface is sent just what it would be in the warm, and a slab drains just as it would. The cold's figures for a gentle charge, a rush, a pit stop and a wear test are tested too.
 - Dead lithium doesn't change what a charge stores. A full battery drains at the rate that's asked for, and then takes charge again.
 - Health's formula is proved, but that it's given the right figures is only tested. So are the wear test's schedule, that it remembers the last one's rate, what else calls it off, its chart and its labels.
-- The slip at rest is measured from the moment that the current stopped, and a rest's caption goes by the way that the gauge is moving.
+- The slip at rest is measured from the moment that the current stopped or drawing last changed a cell, and a rest's caption goes by the way that the gauge is moving.
 - Left alone, a caption stays up until a second after it was last true. It doesn't wait when metal plates, or after a new rate, a flip of the weather, a stroke or an emptied battery.
 - Captions don't take turns. Once one says that the gauge is still wrong, the gauge only counts as moving again at a tenth of a point a second. One that climbs that fast while metal soaks in isn't called still. A caption can come back if the battery really changes, as when the last metal soaks in and the gauge drops.
 - The shapes that strokes make, by pointer or by keyboard, undo, the demo's schedule, the pit stop, the other captions, the charts and the figures on the page.

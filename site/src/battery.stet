@@ -4,7 +4,7 @@ import ./grid { Spot, cell_count }
 import ./network { Network }
 import ./shares { Wish, share_out }
 import ./sketch { Sketch }
-import ./stock { Material, Stock, Weather, capacity, has_no_new_metal, has_same_dead, is_redrawn }
+import ./stock { Material, Stock, Weather, capacity, has_no_new_metal, has_same_dead, has_same_shape, is_redrawn }
 import ./surfaces {
   is_traded, is_within_cold_intake, only_excess_plated, only_skin_metal_died, only_skin_plated,
 }
@@ -55,21 +55,28 @@ pub fn Battery.emptied(self) -> Battery {
 }
 
 // Follows a change to the sketch. Cells that are still of the same material keep what they hold.
-pub fn Battery.reshape(edit self, shape: Sketch) {
+// Returns whether any cell changed.
+pub fn Battery.reshape(edit self, shape: Sketch) -> ignorable Bool {
+  claim result == not has_same_shape(old @lithium, @lithium)
   claim has_no_new_metal(old @lithium, @lithium)
   claim @has_shape(shape) and is_redrawn(old @lithium, @lithium)
   claim never panics
   claim terminates
 
+  var is_changed = false
   for spot in 0..cell_count {
     material = material_in(shape, spot)
-    if @lithium.cells[spot].material != material { @lithium.renew(spot, material) }
+    if @lithium.cells[spot].material == material { continue }
+    @lithium.renew(spot, material)
+    is_changed = true
   }
 
   @network = Network(@lithium.cells)
   for spot in 0..cell_count {
     if not @network.is_open[spot] { @currents.stop_at(spot) }
   }
+
+  is_changed
 }
 
 pub fn Battery.tick(edit self, rate: Rate, weather: Weather) {

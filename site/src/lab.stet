@@ -137,8 +137,8 @@ pub fn Lab.obey(edit self, commands: [Command]) {
   }
 
   if commands.any(command => command is :draw(_)) {
-    @battery.reshape(@easel.shape())
-    @readings.recount(@battery)
+    is_changed = @battery.reshape(@easel.shape())
+    if is_changed { @readings.restart_slip(@battery) } else { @readings.recount(@battery) }
     @unread_ticks = 0
     @caption.follow_stroke(@readings, @ticks)
   }
@@ -287,7 +287,7 @@ pub fn Lab.tick(edit self) {
 
   ran_at = @rate
   begins_rest = ran_at == 0 and @last_rate != 0
-  if begins_rest { @readings.mark_stop(@battery) }
+  if begins_rest { @readings.restart_slip(@battery) }
   if ran_at != @last_rate { @caption.expect_change() }
 
   @battery.tick(ran_at, @weather)

@@ -39,8 +39,8 @@ pub fn Tally.of(lithium: stock.Stock) -> Tally {
 }
 
 // `rate` is what was asked for, and `current` is what flows, in C. `gauge_at_stop` is what the
-// gauge said when the battery was last left to rest, and `gauge_rise` is how far it moves by
-// itself in a reading's usual time.
+// gauge said when the battery was last left to rest or redrawn, and `gauge_rise` is how far it
+// moves by itself in a reading's usual time.
 pub data Readings {
   rate: Rate = 0,
   current: F64 = 0,
@@ -98,8 +98,9 @@ pub fn Readings.recount(edit self, battery: Battery) {
   if @rate != 0 { @gauge_at_stop = @gauge }
 }
 
-// The last reading may be a few ticks old when a current stops, and a rest is measured from here.
-pub fn Readings.mark_stop(edit self, battery: Battery) {
+// A rest's slip is measured from here: where the current stopped, which may be between two
+// readings, or where drawing last changed a cell.
+pub fn Readings.restart_slip(edit self, battery: Battery) {
   @recount(battery)
   @gauge_at_stop = @gauge
 }

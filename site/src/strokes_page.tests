@@ -1,7 +1,8 @@
 // Whole strokes, as the page shows them. Times are by the clock.
 import test_tabs { BrowserTab, css, open_tab, wait }
 import ./looking {
-  color_at, develop, health_shown, is_gray, is_teal, ledger, load, open_with_gpu, point_at,
+  color_at, develop, drag_along, figures, health_shown, is_gray, is_teal, ledger, load,
+  open_with_gpu, point_at,
 }
 
 with test_tabs
@@ -62,4 +63,27 @@ test "a grain is in the picture before it's let go, with its outline" {
   point_at(tab, 70, 33.5)
   develop(tab)
   expect is_gray(color_at(tab, 45, 33.5)) and color_at(tab, 45, 40.3).r < 35
+}
+
+test "a channel that's cut in a rest starts the count and the hatching afresh, and so does Undo" {
+  set_time_limit(5m)
+  tab = open_after("Solid slab", [("60", 8s), ("0", 1s)])
+  expect figures(tab).0 == 84 and tab.texts(css(".slip")) == ["▼ 11 at rest"]
+  tab.click("Channel")
+  drag_along(tab, 40.5, 124, 12)
+  wait(200ms)
+  expect 22 <= figures(tab).0 <= 23 and (hatched_to(tab) - 23).abs() < 1
+  expect tab.texts(css(".slip")).join("") is "" | "▼ 1 at rest"
+  wait(10s)
+  expect tab.texts(css(".slip")).join("") is "▼ 2 at rest" | "▼ 3 at rest"
+
+  tab.click("Undo")
+  wait(100ms)
+  expect tab.texts(css(".slip")).join("") == ""
+    and (hatched_to(tab) - F64(figures(tab).0)).abs() < 1
+}
+
+fn hatched_to(tab: BrowserTab) -> F64 {
+  style = tab.attribute(css(".ghost-level"), "style") else panic("no hatching")
+  style.replace("width: ", "").replace("%;", "").to_float() else panic("no width")
 }
