@@ -1,0 +1,73 @@
+// The sliders under a finger, on a phone's screen. Times are by the clock.
+import test_tabs { BrowserTab, css, open_blank_tab, wait }
+
+with test_tabs
+
+fn open_phone() -> BrowserTab {
+  tab = open_blank_tab()
+  tab.add_touch_screen()
+  tab.resize(360, 740)
+
+  // With any fewer frames, the battery would fall behind the clock.
+  tab.set_frame_rate(20)
+  tab.visit("/")
+  wait(200ms)
+  tab
+}
+
+fn top_of_page(tab: BrowserTab) -> F64 { tab.bounding_box(css("main")).y }
+
+fn swipe_up_from_rate(tab: BrowserTab) {
+  tab.scroll_by(css("html"), 0, -2000)
+  wait(100ms)
+  tab.finger_down("Charging rate", 50, 10)
+  wait(100ms)
+  tab.finger_move("Charging rate", 50, -190)
+  tab.finger_up()
+  wait(100ms)
+  expect top_of_page(tab) < -100
+}
+
+test "a swipe that starts on the rate's slider scrolls the page, and a wear test carries on" {
+  set_time_limit(10m)
+  tab = open_phone()
+  tab.click("Rush")
+  tab.click("Start the wear test")
+  wait(2200ms)
+  swipe_up_from_rate(tab)
+  expect tab.value("Charging rate") == "60" and tab.is_visible("6.0C, a fill in 10 min")
+  wait(63s)
+  expect tab.texts(css(".wear li > *")) == ["Mixed grains, 6.0C", "435 million, Health 95.8%"]
+}
+
+test "the demo and a pit stop carry on through that swipe too" {
+  set_time_limit(2m)
+  tab = open_phone()
+  swipe_up_from_rate(tab)
+  expect tab.is_checked("Let the demo drive") and tab.value("Charging rate") == "60"
+
+  tab.type("Charging rate", "30")
+  tab.click("Start")
+  swipe_up_from_rate(tab)
+  wait(10s)
+  expect tab.has_text(css(".challenge p"), "A clean stop, with 334 million stored.")
+}
+
+test "a tap sets the rate, and a sideways drag sets it before the finger lifts" {
+  set_time_limit(2m)
+  tab = open_phone()
+  tab.finger_down("Charging rate", 50, 10)
+  tab.finger_up()
+  wait(100ms)
+  expect tab.is_visible("2.5C, a drain in 24 min") and tab.value("Charging rate") == "-25"
+  expect not tab.is_checked("Let the demo drive")
+
+  tab.click("Rest")
+  tab.finger_down("Charging rate", 50, 10)
+  tab.finger_move("Charging rate", tab.bounding_box("Charging rate").width - 1, 10)
+  wait(100ms)
+  expect tab.is_visible("8.0C, a fill in 8 min")
+  tab.finger_up()
+  wait(100ms)
+  expect tab.value("Charging rate") == "80"
+}
