@@ -71,3 +71,45 @@ test "a tap sets the rate, and a sideways drag sets it before the finger lifts" 
   wait(100ms)
   expect tab.value("Charging rate") == "80"
 }
+
+// Where a finger goes, in pixels from where it landed. The browser scrolls for each of these.
+const swipes: List<List<(F64, F64)>> = [
+  [(0, -120)],
+  [(0, 120)],
+  [(50, -120)],
+  [(-13, 0), (-13, -120)],
+  [(5, -40), (140, -50)],
+  [(0, -120), (0, -30), (90, -30)],
+]
+
+fn settings(tab: BrowserTab) -> List<Text> {
+  sliders = ["Charging rate", "Size"].map(slider => tab.value(slider))
+  sliders + tab.texts(css(".asked")) + ["{tab.is_checked("Let the demo drive")}"]
+}
+
+test "however a finger scrolls the page, and whichever slider it lands on, nothing is set" {
+  set_time_limit(5m)
+  tab = open_phone()
+  expect tab.count(css("[type=range]")) == 2
+  (slider, x) = each(("Charging rate", 50.0), ("Charging rate", 230.0), ("Size", 85.0))
+  before = settings(tab)
+  for swipe in swipes {
+    tab.scroll_by(css("html"), 0, -2000)
+    tab.scroll_by(css("html"), 0, 200)
+    wait(100ms)
+    (box, top) = (tab.bounding_box(slider), top_of_page(tab))
+    tab.finger_down(slider, x, 10)
+    wait(100ms)
+    expect settings(tab) == before
+
+    // The slider moves with the page, so the finger is placed by the window.
+    for (right, down) in swipe {
+      now = tab.bounding_box(slider)
+      tab.finger_move(slider, x + right, 10 + down + box.y - now.y)
+    }
+
+    tab.finger_up()
+    wait(100ms)
+    expect top_of_page(tab) != top and settings(tab) == before
+  }
+}
