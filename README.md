@@ -7,7 +7,7 @@ The gauge only feels the grains' skins. Rush, and it runs ahead of the true char
     stet run    # serves it at http://127.0.0.1:8080
 
 - **Watch.** A demo rushes, rests, fills and drains one electrode after another, and a caption says what's happening.
-- **Drag the charging rate,** from a hard drain to 8C. That takes over from the demo.
+- **Drag the charging rate,** from a hard drain to 8C. That takes over from the demo. On a touch screen, a tap or a sideways drag sets it. A swipe that scrolls the page leaves it alone, so the demo, a pit stop or a wear test carries on. The brush's size works the same way.
 - **Flip "A cold day",** under the charging rate, and see why a battery mustn't be rushed in winter.
 - **Draw** grains (G) and channels (C), even in mid charge, on any of six electrodes. Ctrl+Z undoes a stroke or a choice of electrode, up to 30 steps back. Point at a cell to see how full it is. With no mouse, tab to the picture, move the brush with the arrow keys and hold Space to draw.
 - **Try the ten-minute pit stop:** store all that you can before time runs out or metal plates. The gold medal is meant for an electrode of your own.
@@ -94,6 +94,7 @@ These are only **tested**:
 - Captions don't take turns. Once one says that the gauge is still wrong, the gauge only counts as moving again at a tenth of a point a second. One that climbs that fast while metal soaks in isn't called still. A caption can come back if the battery really changes, as when the last metal soaks in and the gauge drops.
 - The shapes that strokes make, by pointer or by keyboard, undo, the demo's schedule, the pit stop, the other captions, the charts and the figures on the page.
 - All of the brush's label is in the window, wherever the pointer or the keyboard puts the brush. The arrow keys scroll the picture into sight.
+- A finger that scrolls the page sets neither slider, and a tap or a sideways drag does. That's been tried only with Chromium's emulated touch.
 - At 1280 by 800, the picture, both charges, Health, the rate, the cold day's switch, the caption and the wear test's chart are in sight together. At 360 wide, nothing scrolls sideways.
 - The picture. Tests open it on a software GPU, and look for each color of graphite, open and sealed pores, ions, whiskers, crust, frost, the separator, the cathode's beads, the foils and the wire's electrons. It hasn't been run on a real GPU.
 

@@ -77,9 +77,10 @@ const swipes: List<List<(F64, F64)>> = [
   [(0, -120)],
   [(0, 120)],
   [(50, -120)],
+  [(-60, -64)],
   [(-13, 0), (-13, -120)],
-  [(5, -40), (140, -50)],
-  [(0, -120), (0, -30), (90, -30)],
+  [(5, -40), (70, -50)],
+  [(0, -120), (0, -30), (70, -30)],
 ]
 
 fn settings(tab: BrowserTab) -> List<Text> {
@@ -91,7 +92,7 @@ test "however a finger scrolls the page, and whichever slider it lands on, nothi
   set_time_limit(5m)
   tab = open_phone()
   expect tab.count(css("[type=range]")) == 2
-  (slider, x) = each(("Charging rate", 50.0), ("Charging rate", 230.0), ("Size", 85.0))
+  (slider, x) = each(("Charging rate", 70.0), ("Charging rate", 250.0), ("Size", 85.0))
   before = settings(tab)
   for swipe in swipes {
     tab.scroll_by(css("html"), 0, -2000)
@@ -112,4 +113,36 @@ test "however a finger scrolls the page, and whichever slider it lands on, nothi
     wait(100ms)
     expect top_of_page(tab) != top and settings(tab) == before
   }
+}
+
+test "a finger still sets the brush's size" {
+  set_time_limit(2m)
+  tab = open_phone()
+  tab.finger_down("Size", 2, 10)
+  tab.finger_up()
+  expect tab.value("Size") == "1"
+}
+
+test "the mouse and the keys set the rate at once, even after a touch that came to nothing" {
+  set_time_limit(2m)
+  tab = open_phone()
+  if each(true, false) {
+    swipe_up_from_rate(tab)
+  } else {
+    tab.finger_down("Charging rate", 50, 10)
+    tab.cancel_touch()
+  }
+
+  expect tab.value("Charging rate") == "60"
+  tab.press_in("Charging rate", "left")
+  expect tab.is_visible("5.5C, a fill in 11 min")
+
+  tab.point_at("Charging rate", 50, 10)
+  tab.pointer_down()
+  expect tab.is_visible("2.5C, a drain in 24 min")
+  tab.point_at("Charging rate", tab.bounding_box("Charging rate").width - 1, 60)
+  expect tab.is_visible("8.0C, a fill in 8 min")
+  tab.pointer_up()
+  tab.point_at("Charging rate", 50, 10)
+  expect tab.is_visible("8.0C, a fill in 8 min")
 }

@@ -7,7 +7,7 @@ label { color: var(--quiet); font-weight: normal; }
 .segmented button { flex: 1; }
 
 /* A rate of zero is a third of the way along, and the track is marked there. */
-[type=range] {
+.slider {
   appearance: none;
   width: 100%;
   height: 1.5rem;
@@ -17,7 +17,7 @@ label { color: var(--quiet); font-weight: normal; }
   cursor: grab;
 }
 
-[type=range]::-webkit-slider-runnable-track { height: 22px; background: none; }
-[type=range]::-moz-range-track { background: none; }
-[type=range]::-webkit-slider-thumb { appearance: none; width: 22px; height: 22px; margin: 0; border: 3px solid var(--panel); border-radius: 50%; background: white; }
-[type=range]::-moz-range-thumb { width: 16px; height: 16px; border: 3px solid var(--panel); border-radius: 50%; background: white; }
+.slider::-webkit-slider-runnable-track { height: 22px; background: none; }
+.slider::-moz-range-track { background: none; }
+.slider::-webkit-slider-thumb { appearance: none; width: 22px; height: 22px; margin: 0; border: 3px solid var(--panel); border-radius: 50%; background: white; }
+.slider::-moz-range-thumb { width: 16px; height: 16px; border: 3px solid var(--panel); border-radius: 50%; background: white; }

@@ -1,6 +1,7 @@
 // The slider that sets the charging rate, buttons for the usual rates, and two switches.
 import ../charger { Rate }
 import ../session
+import ./slider { Slider }
 
 table Setting | label: Str | rate: Rate {
   drain       | "Drain"    | -30
@@ -18,15 +19,15 @@ fn describe(rate: Rate) -> Text {
 pub view Dial() {
   <section class="dial">
     <header><h2>"Charging rate"</h2><span class="asked">{describe(session.rate)}</span></header>
-    <input
-      type="range"
+    <Slider
+      class="slider"
       aria-label="Charging rate"
       aria-valuetext={describe(session.rate)}
       min="-40"
       max="80"
       step="5"
-      value={session.rate}
-      on.input={session.send(:set_rate(value))}
+      setting={session.rate}
+      on.choose={session.send(:set_rate(Rate(value)))}
     />
     <div class="segmented">
       for setting in Setting.all {

@@ -4,6 +4,7 @@ import widgets/menus
 import ../designs { Design }
 import ../easel { Brush, BrushSize, Tool }
 import ../session
+import ./slider { Slider }
 
 var tool = Tool.grain
 var size: BrushSize = 3
@@ -31,7 +32,7 @@ pub view Toolbar() {
         <Icon name={icons.spline}/>"Channel"
       </button>
     </div>
-    <label>"Size" <input type="range" min="1" max="6" value={edit @size}/></label>
+    <label>"Size" <Slider class="slider" min="1" max="6" setting={@size} on.choose={@size = BrushSize(value)}/></label>
     <button class="ghost" disabled={not session.can_undo} on.click={session.send(:draw(:undo))}>
       <Icon name={icons.undo_2}/>"Undo"
     </button>
