@@ -1,0 +1,33 @@
+// How fast a drain runs. Times are by the clock, in which a second is 60 ticks.
+import shading { vec2 }
+import ./charger { Rate }
+import ./designs { Design }
+import ./easel { Brush }
+import ./grid
+import ./lab { Command, Lab }
+
+const second = 60
+
+fn Lab.run(edit self, rate: Rate, ticks: Int) {
+  @obey([:set_rate(rate)])
+  for _ in 0..ticks { @tick() }
+}
+
+fn stroke_along(row: grid.Row, brush: Brush) -> List<Command> {
+  y = F32(row) + 0.5
+  [:draw(:press(brush, vec2(0.5, y))), :draw(:drag(vec2(119.5, y))), :draw(:lift)]
+}
+
+test "a cold drain holds its rate while a new, empty grain catches up" {
+  set_time_limit(2m)
+  var lab = Lab()
+  lab.obey([:load(:powder)])
+  lab.run(10, 60 * second)
+  lab.obey([:set_weather(:cold)])
+  lab.run(-5, second / 2)
+  lab.obey(stroke_along(40, Brush { tool: :grain, size: 3 }))
+  for _ in 0..2 * second {
+    lab.tick()
+    expect -0.55 < lab.battery.current() < -0.35 and lab.battery.in_metal() == 0
+  }
+}
