@@ -119,6 +119,13 @@ pub fn Battery.tick(edit self, rate: Rate, weather: Weather) {
     @lithium.stored() == (old @lithium).stored() and has_no_new_metal(old @lithium, @lithium)
   }
 
+  // No drain runs more than 0.05C over its rate, by what the electrode loses or by the record of
+  // arrivals, which the meter shows.
+  claim if rate < 0 {
+    (old self).is_within_rate((old @lithium).taken_up() - @lithium.taken_up(), rate)
+      and (old self).is_within_rate(-@arrivals.sum(), rate)
+  }
+
   claim never panics
   claim terminates
 
@@ -156,6 +163,13 @@ pub spec fn Battery.has_reached_metal_limit(self) -> Bool {
 // Graphite, metal and dead lithium together reach what the graphite could hold.
 pub spec fn Battery.is_full(self) -> Bool {
   @lithium.taken_up() >= @lithium.cells.count(cell => cell.material == :graphite) * capacity
+}
+
+// Losing this many units in a tick is at most 0.05C over a drain's rate. 1C would take all that the
+// graphite could hold in 3,600 ticks, and a rate is in tenths of C.
+pub spec fn Battery.is_within_rate(self, lost: Int, rate: Rate) -> Bool {
+  could_hold = @lithium.cells.count(cell => cell.material == :graphite) * capacity
+  lost * 3600 * 100 <= (-rate * 10 + 5) * could_hold
 }
 
 // A charging tick that begins full is just a rest.

@@ -5,6 +5,7 @@ import ./designs { Design }
 import ./easel { Brush }
 import ./grid
 import ./lab { Command, Lab }
+import ./stock { Weather }
 
 const second = 60
 
@@ -29,5 +30,28 @@ test "a cold drain holds its rate while a new, empty grain catches up" {
   for _ in 0..2 * second {
     lab.tick()
     expect -0.55 < lab.battery.current() < -0.35 and lab.battery.in_metal() == 0
+  }
+}
+
+type Drain = Int where -40 <= it <= -1
+
+test "in either weather, and whatever is drawn, no drain runs more than 0.05C over its rate" (
+  design: Design,
+  weather: Weather,
+  turns: [(Brush, grid.Row, Drain); 2],
+) {
+  set_time_limit(5m)
+  var lab = Lab()
+  lab.obey([:load(design), :set_weather(weather)])
+  lab.run(80, 3 * second)
+  for (brush, row, rate) in turns {
+    lab.obey(stroke_along(row, brush))
+    for _ in 0..5 {
+      before = lab.battery.in_graphite() + lab.battery.in_metal() + lab.battery.in_dead()
+      lab.run(rate, 1)
+      left = before - lab.battery.in_graphite() - lab.battery.in_metal() - lab.battery.in_dead()
+      expect left * 3600 * 100 <= (5 - 10 * rate) * lab.battery.could_hold()
+      expect -lab.battery.current() <= F64(-rate) / 10 + 0.05
+    }
   }
 }
