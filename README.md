@@ -39,11 +39,13 @@ The gauge only feels the grains' skins. Rush, and it runs ahead of the true char
 
 The meter reads "A trickle" for a current under 0.05C, either way, that isn't zero.
 
+**A drain never runs more than 0.05C over the dial's rate,** in either weather. A tick that would go that far over is cut back to the rate, and the fuller grains all give less, in proportion.
+
 ## A cold day
 
 **In the cold, a surface can take only half as much from its pore:** a thirty-second of its remaining room in a tick, rounded down, instead of a sixteenth. The charger has no thermometer and presses just as hard, so a rush plates sooner and far more. Nothing else slows: not the liquid, the seeping, the soaking in of metal, or what a skin gives up.
 
-**Even in the cold, only a charge plates.** In a rest, in a drain, in a full battery and at the limit of metal, a surface is sent no more than its thirty-second, and any more stays in its pore. A rest still keeps its charge, so there the fuller grains give up just what the emptier ones took. In a drain they give as much as ever, so it can run over its rate while a much emptier grain catches up.
+**Even in the cold, only a charge plates.** In a rest, in a drain, in a full battery and at the limit of metal, a surface is sent no more than its thirty-second, and any more stays in its pore. A rest still keeps its charge, so there the fuller grains give up just what the emptier ones took. In a drain they give less if they have to, to keep to its rate.
 
 **The switch** starts off, and acts from the next tick. Only the user flips it, so it outlasts Empty, New battery, a change of electrode, the demo, a pit stop and a wear test. Flipping it leaves the dial alone. The demo and a pit stop carry on, and a wear test is called off. A cold pit stop competes for the same medals.
 
@@ -70,6 +72,7 @@ These are **proved**, for every shape of electrode and every rate, warm or cold:
 13. **Only a pit stop changes the best score,** so a wear test wins no medal.
 14. **In the cold, no surface takes more from its pore in a tick than a thirty-second of its room,** at any rate, not counting what plates on it. The seeping, the soaking in and the liquid's flow are the same in either weather.
 15. **Flipping the switch moves no lithium,** and leaves the dial alone. The demo and a pit stop carry on. A wear test is called off, so none runs in both weathers. Every tick runs in the weather that was last chosen, and only the switch changes it.
+16. **No drain runs more than 0.05C over its rate.** That holds for each tick, both of what the graphite, the metal and the dead lithium lose between them, and of the record that the meter is worked out from.
 
 The proofs have these limits:
 
@@ -77,7 +80,7 @@ The proofs have these limits:
 - **The demo and the wear test restart the battery between ticks,** with the next electrode or by emptying it. Either refills sealed pores too. The rules about a tick hold from the restarted battery. When the restarts come is only tested.
 - **They don't cover the page:** how clicks and keys become commands, how the figures are copied to the panels, or what's drawn.
 - **Outside rule 6, a panic isn't ruled out,** as in making a stroke or running the demo. Indexes and arithmetic that the compiler couldn't prove safe are **checked at run time**, and the rules say nothing about a call that panics.
-- **They don't say that any lithium moves,** or how much, or that it goes the way that the dial asks.
+- **They don't say that any lithium moves,** or that it goes the way that the dial asks, and they only give limits on how much.
 
 These are only **tested**:
 

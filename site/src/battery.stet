@@ -4,7 +4,9 @@ import ./grid { Spot, cell_count }
 import ./network { Network }
 import ./shares { Wish, share_out }
 import ./sketch { Sketch }
-import ./stock { Material, Stock, Weather, capacity, has_no_new_metal, has_same_dead, has_same_shape, is_redrawn }
+import ./stock {
+  Material, Stock, Weather, capacity, has_no_new_metal, has_same_dead, has_same_shape, is_redrawn,
+}
 import ./surfaces {
   is_traded, is_within_cold_intake, only_excess_plated, only_skin_metal_died, only_skin_plated,
 }
@@ -141,11 +143,11 @@ pub fn Battery.tick(edit self, rate: Rate, weather: Weather) {
   @is_held_back =
     allowed > 0 and is_limited and drive.is_hard_enough_to_plate(@lithium, @network, weather)
   if rate == 0 or is_full {
-    @even_out_skin(drive, rate < 0)
+    @even_out_skin(drive, rate)
   } else {
     @feed_skin(drive)
     prove @has_traded_from(old @lithium, rate < 0)
-    @drain_skin(drive, rate < 0)
+    @drain_skin(@offers(drive), rate)
   }
 
   prove is_traded(old @lithium, @lithium, @network, @arrivals, rate < 0, weather)
@@ -226,35 +228,49 @@ fn Battery.feed_skin(edit self, drive: Drive) {
   }
 }
 
-fn Battery.drain_skin(edit self, drive: Drive, is_drain: Bool) {
-  proved require every spot in 0..cell_count { @arrivals[spot] >= 0 }
-  claim every start: Stock {
-    if (old self).has_traded_from(start, is_drain) { @has_traded_from(start, is_drain) }
+// What the pressure would draw from each cell of skin that hasn't just been fed. They go by turns,
+// so each feels what those before it would have given to its pore.
+fn Battery.offers(self, drive: Drive) -> List<Wish> {
+  claim result.size == @network.skin.size
+  claim every i in 0..result.size {
+    result[i] <= @in_skin(i) and (result[i] == 0 or @arrived_at(i) == 0)
   }
 
-  claim every spot in 0..cell_count { max(@arrivals[spot], 0) == max((old @arrivals)[spot], 0) }
-  claim has_no_new_metal(old @lithium, @lithium)
-  claim @network.keeps_sealed(old @lithium, @lithium)
-
+  var offers = List<Wish>(), given = List.filled(cell_count, 0)
   for index, surface in @network.skin {
-    invariant every start: Stock {
-      if (old self).has_traded_from(start, is_drain) { @has_traded_from(start, is_drain) }
+    invariant offers.size == index and given.size == cell_count
+    invariant every spot in 0..cell_count { 0 <= given[spot] <= index * capacity }
+    invariant every i in 0..index {
+      offers[i] <= @in_skin(i) and (offers[i] == 0 or @arrived_at(i) == 0)
     }
 
-    invariant every i in index..@network.skin.size { @arrived_at(i) >= 0 }
-    invariant @network.keeps_sealed(old @lithium, @lithium)
-
     (pore, grain) = (surface.pore, surface.grain)
-    if @arrivals[grain] > 0 { continue }
-    @arrivals[grain] = -@lithium.release(grain, pore, -@wanted(drive, pore, grain), is_drain)
+    in_pore = @lithium.cells[pore].lithium + given[pore]
+    wanted = drive.wanted(in_pore, @lithium.cells[grain], @weather)
+    offer = if @arrivals[grain] == 0 { max(-wanted, 0) } else { 0 }
+    offers.push(offer)
+    given[pore] += offer
   }
+
+  offers
+}
+
+// The fuller cells give what they offer, or in a drain as much of it as keeps to the rate.
+fn Battery.drain_skin(edit self, offers: [Wish], rate: Rate) {
+  proved require offers.size == @network.skin.size
+  proved require every i in 0..offers.size { offers[i] <= @in_skin(i) }
+  proved require every i in 0..offers.size { offers[i] == 0 or @arrived_at(i) == 0 }
+
+  given = charger.most_given(offers.sum(), @arrivals.sum(), rate, @graphite_cells())
+  @give_to_pores(share_out(given, offers), rate < 0)
 }
 
 // The charger's pressure only balances the skin roughly, which is no good when no current flows at
 // all, or when the battery is full. So then the emptier cells take no more than the fuller ones
-// offer. Those give up exactly what was taken, or in a drain all that they offered.
-fn Battery.even_out_skin(edit self, drive: Drive, is_drain: Bool) {
+// offer. Those give up exactly what was taken, or in a drain what keeps to its rate.
+fn Battery.even_out_skin(edit self, drive: Drive, rate: Rate) {
   proved require not drive.may_plate
+  spec is_drain = rate < 0
   claim @has_traded_from(old @lithium, is_drain)
   claim is_drain or @lithium.stored() == (old @lithium).stored()
   claim @lithium.taken_up() <= (old @lithium).taken_up()
@@ -278,7 +294,7 @@ fn Battery.even_out_skin(edit self, drive: Drive, is_drain: Bool) {
   taken = @take_from_pores(share_out(offers.sum(), asks))
   prove every spot in 0..cell_count { @arrivals[spot] >= 0 }
   prove @has_traded_from(old @lithium, is_drain)
-  @give_to_pores(if is_drain { offers } else { share_out(taken, offers) }, is_drain)
+  if rate < 0 { @drain_skin(offers, rate) } else { @give_to_pores(share_out(taken, offers), false) }
 }
 
 // The lithium in one cell of skin, by its place in the network's list.

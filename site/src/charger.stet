@@ -32,7 +32,20 @@ pub data Drive { pressure: stock.Units, best_supply: F64, is_at_limit: Bool, may
 // With this much metal, the charger sends no surface more than it can take, so no more plates.
 pub fn metal_limit(graphite_cells: grid.CellCount) -> Int { graphite_cells * capacity * 15 / 100 }
 
-fn supply_from(in_pore: stock.Units) -> F64 { F64(in_pore) / (F64(in_pore) + half_starved) }
+fn units_per_tick(rate: Rate, graphite_cells: grid.CellCount) -> Int {
+  rate * graphite_cells * capacity / (10 * ticks_per_hour)
+}
+
+// How much the fuller cells of skin may give, of all that they `offered`. The pressure counts on
+// the emptier ones taking more than a cold surface can, so it's checked against what they have
+// `taken`. A drain that would run 0.05C over its rate, or more, is cut back to that rate.
+pub fn most_given(offered: Int, taken: Int, rate: Rate, graphite_cells: grid.CellCount) -> Int {
+  asked = -units_per_tick(rate, graphite_cells)
+  leeway = units_per_tick(1, graphite_cells) / 2
+  if rate < 0 and offered - taken >= asked + leeway { taken + asked } else { offered }
+}
+
+fn supply_from(in_pore: Size) -> F64 { F64(in_pore) / (F64(in_pore) + half_starved) }
 
 // `graphite_cells`, `metal` and `charge`, from 0.0 to 1.0, describe the whole electrode.
 pub fn drive(
@@ -55,7 +68,7 @@ pub fn drive(
   }
 
   // This is `Drive.pressed`, added up over the skin and solved for the pressure.
-  current = rate * graphite_cells * capacity / (10 * ticks_per_hour)
+  current = units_per_tick(rate, graphite_cells)
   needed = (F64(current * response_divisor + in_skin) * best_supply / all_supply).to_int_clamped()
   limit = if rate > 0 { pressure_limit(charge) } else { capacity }
   pressure = needed.clamp(0, limit)
@@ -89,14 +102,14 @@ pub fn Drive.is_hard_enough_to_plate(
 
 // How much lithium the pressure would send to a cell of skin in one tick, or draw from it if that's
 // negative. A pore that's running short passes on less of it.
-fn Drive.pressed(self, in_pore: stock.Units, in_skin: stock.Units) -> Int {
+fn Drive.pressed(self, in_pore: Size, in_skin: stock.Units) -> Int {
   reaching = (F64(@pressure) * supply_from(in_pore) / @best_supply).to_int_clamped(0, @pressure)
   (reaching - in_skin) / response_divisor
 }
 
 // How much is really sent or drawn. A cut only affects the cells that would plate, since lowering
 // the pressure for all would draw lithium back out of the ones that are poorly fed.
-pub fn Drive.wanted(self, in_pore: stock.Units, skin: Cell, weather: Weather) -> Int {
+pub fn Drive.wanted(self, in_pore: Size, skin: Cell, weather: Weather) -> Int {
   claim result <= max(@pressure - skin.lithium, 0) / 16
   claim @may_plate or result <= skin.intake(weather)
   claim result >= -skin.lithium

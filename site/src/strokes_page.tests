@@ -1,7 +1,7 @@
 // Whole strokes, as the page shows them. Times are by the clock.
 import test_tabs { BrowserTab, css, open_tab, wait }
 import ./looking {
-  color_at, develop, drag_along, figures, health_shown, is_gray, is_teal, ledger, load,
+  color_at, develop, drag_along, figures, health_shown, is_gray, is_teal, ledger, load, meter,
   open_with_gpu, point_at,
 }
 
@@ -65,6 +65,11 @@ test "a grain is in the picture before it's let go, with its outline" {
   expect is_gray(color_at(tab, 45, 33.5)) and color_at(tab, 45, 40.3).r < 35
 }
 
+fn hatched_to(tab: BrowserTab) -> F64 {
+  style = tab.attribute(css(".ghost-level"), "style") else panic("no hatching")
+  style.replace("width: ", "").replace("%;", "").to_float() else panic("no width")
+}
+
 test "a channel that's cut in a rest starts the count and the hatching afresh, and so does Undo" {
   set_time_limit(5m)
   tab = open_after("Solid slab", [("60", 8s), ("0", 1s)])
@@ -83,7 +88,15 @@ test "a channel that's cut in a rest starts the count and the hatching afresh, a
     and (hatched_to(tab) - F64(figures(tab).0)).abs() < 1
 }
 
-fn hatched_to(tab: BrowserTab) -> F64 {
-  style = tab.attribute(css(".ghost-level"), "style") else panic("no hatching")
-  style.replace("width: ", "").replace("%;", "").to_float() else panic("no width")
+test "the meter holds a cold drain's rate after a grain is drawn across full ones" {
+  set_time_limit(10m)
+  tab = open_after("Fine powder", [("10", 60s)])
+  tab.click("A cold day")
+  tab.type("Charging rate", "-5")
+  wait(500ms)
+  drag_along(tab, 40.5, 0.5, 119.5)
+  for _ in 0..20 {
+    wait(100ms)
+    expect meter(tab) is "0.4C flowing out" | "0.5C flowing out" and ledger(tab)[1] == 0
+  }
 }
