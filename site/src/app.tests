@@ -216,6 +216,23 @@ test "the caption answers Rest and Drain at once, but otherwise stays up for a s
   expect headline(tab) == "Metal is plating"
 }
 
+test "a drain of a new battery says that it's empty, unless there's no graphite" {
+  set_time_limit(2m)
+  tab = open_tab("/")
+  tab.click("Drain")
+  load(tab, "Mixed grains")
+  wait(200ms)
+  expect headline(tab) == "The battery is empty" and tab.is_visible("No current")
+  tab.click("Gentle")
+  wait(200ms)
+  expect headline(tab) == "Charging gently"
+
+  tab.click("Drain")
+  load(tab, "Blank")
+  wait(200ms)
+  expect headline(tab) == "There's no graphite yet"
+}
+
 test "without a GPU, the page says so" {
   expect open_tab("/").is_visible("The picture needs a browser with WebGPU.")
 }

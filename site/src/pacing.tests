@@ -4,7 +4,7 @@ import ./charger { Rate }
 import ./designs { Design }
 import ./easel { Brush }
 import ./lab { Command, Lab }
-import ./readings { Situation }
+import ./readings { Situation, percent }
 import ./stock { Weather }
 
 const second = 60
@@ -272,4 +272,30 @@ test "no caption comes back in a long, cold charge" {
   lab.obey([:set_weather(:cold)])
   story = lab.watch(80, 30 * second).map(change => change.to)
   expect story == [:rushing, :cold_plating, :held_back, :full]
+}
+
+// ## The end of a drain
+
+test "the skins aren't called empty while the gauge is high" {
+  set_time_limit(2m)
+  var lab = lab_with(:slab)
+  _ = lab.watch(5, second)
+  _ = lab.watch(-30, fifth)
+  expect lab.readings.gauge > 0.3 and lab.caption.situation == :draining
+
+  for _ in fifth..2 * second {
+    if percent(lab.readings.gauge) > 15 { expect lab.caption.situation == :draining }
+    lab.tick()
+  }
+
+  expect lab.caption.situation == :spent
+}
+
+test "a drain after a gentle charge empties the skins in its fourth second" {
+  set_time_limit(2m)
+  var lab = lab_with(:mixed)
+  _ = lab.watch(10, 20 * second)
+  changes = lab.watch(-30, 5 * second)
+  expect changes.map(change => change.to) == [:draining, :spent]
+  expect 3 * second <= changes[1].tick < 4 * second
 }
