@@ -299,3 +299,23 @@ test "a drain after a gentle charge empties the skins in its fourth second" {
   expect changes.map(change => change.to) == [:draining, :spent]
   expect 3 * second <= changes[1].tick < 4 * second
 }
+
+test "however it's played, the skins are only said to be empty when the figures bear that out" (
+  design: Design,
+  first_rate: Rate,
+  turns: [(Move, u8); 2],
+) {
+  set_time_limit(5m)
+  var lab = lab_with(design)
+  _ = lab.watch(first_rate, second)
+  lab.obey([:set_rate(-30)])
+  for (move, ticks) in turns {
+    for tick in 0..=Int(ticks) / 4 + fifth {
+      before = lab.caption.situation
+      if tick == fifth { lab.obey([command_for(move, lab.weather)]) } else { lab.tick() }
+      if lab.caption.situation == :spent and before != :spent {
+        expect percent(lab.readings.gauge) <= 15 and lab.readings.tally.graphite > 0
+      }
+    }
+  }
+}

@@ -132,6 +132,9 @@ pub type Situation =
   | spent
 
 pub fn Readings.situation(self) -> Situation {
+  // The skins are only called empty when the gauge agrees, and there's something left to seep out.
+  claim if result == :spent { percent(@gauge) <= 15 and @tally.graphite + @tally.metal != 0 }
+
   if not @has_skin { return :no_graphite }
   if @rate == 0 { return @situation_at_rest() }
   if @rate < 0 {
