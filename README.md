@@ -39,7 +39,11 @@ The gauge only feels the grains' skins. Rush, and it runs ahead of the true char
 
 The meter reads "A trickle" for a current under 0.05C, either way, that isn't zero.
 
+## A drain
+
 **A drain never runs more than 0.05C over the dial's rate,** in either weather. A tick that would go that far over is cut back to the rate, and the fuller grains all give less, in proportion.
+
+**"The skins are empty"** only comes up when the charger is drawing all that it can and the gauge shows 15% or under. Above that, it's "Running a lamp". A drain with no lithium in the graphite and no metal says "The battery is empty".
 
 ## A cold day
 
@@ -88,7 +92,7 @@ These are only **tested**:
 - The battery charges at the rate that's asked for until its skins fill. A rush fills the skins first and plates near the separator, and 1C fills the mixed grains without plating. The liquid settles after abuse.
 - At the limit of metal, each surface is still sent all that it can take, so the graphite goes on filling and the cathode doesn't run dry. Below it, the limit changes no figure, so metal plates again once some has soaked in or more graphite is drawn. The caption says that the charger has cut back from the first cut until it no longer presses hard enough to plate, or the metal is 0.1% under the limit.
 - In a rest, gold fades inward, metal soaks in, and fuller grains pass lithium to emptier ones through the open pores. The gauge falls after a charge, and rebounds after a drain.
-- While it has never been cold, the figures and captions are just what they were before there was a switch. A test compares checksums of a long run on each electrode that has graphite.
+- While it has never been cold, the figures with no drawing are just what they were before there was a switch. A test compares checksums of a long run on each electrode that has graphite, and pins its captions too.
 - In a cold charge below the limit of metal, each surface is sent just what it would be in the warm, and a slab drains just as it would. The cold's figures for a gentle charge, a rush, a pit stop and a wear test are tested too.
 - Dead lithium doesn't change what a charge stores. A full battery drains at the rate that's asked for, and then takes charge again.
 - Health's formula is proved, but that it's given the right figures is only tested. So are the wear test's schedule, that it remembers the last one's rate, what else calls it off, its chart and its labels.

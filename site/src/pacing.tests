@@ -229,7 +229,7 @@ test "a worn battery that's emptied in a drain isn't said to be dying" {
   lab.obey([:empty])
   expect lab.caption.situation != :dying
   _ = lab.watch(-30, 1)
-  expect lab.caption.situation == :spent
+  expect lab.caption.situation == :empty
 }
 
 // ## A cold day

@@ -130,16 +130,21 @@ pub type Situation =
   | draining
   | dying
   | spent
+  | empty
 
 pub fn Readings.situation(self) -> Situation {
   // The skins are only called empty when the gauge agrees, and there's something left to seep out.
-  claim if result == :spent { percent(@gauge) <= 15 and @tally.graphite + @tally.metal != 0 }
+  claim if result == :spent {
+    percent(@gauge) <= 15 and @tally.graphite + @tally.metal != 0
+  }
 
   if not @has_skin { return :no_graphite }
   if @rate == 0 { return @situation_at_rest() }
   if @rate < 0 {
+    if @tally.graphite + @tally.metal == 0 { return :empty }
     if @is_dying { return :dying }
-    return if @is_at_limit and not @has_metal_on_skin { :spent } else { :draining }
+    is_spent = @is_at_limit and not @has_metal_on_skin and percent(@gauge) <= 15
+    return if is_spent { :spent } else { :draining }
   }
 
   if @tally.graphite + @tally.metal + @tally.dead >= @could_hold {

@@ -50,4 +50,21 @@ test "graphite that the liquid can't reach leaves the gauge wrong for good" {
 }
 
 // A cell's last unit of metal leaves with none to snap off behind it.
-expect Readings { rate: -30, is_at_limit: true, has_metal_on_skin: true }.situation() == :draining
+test "a last unit of metal is neither empty skins nor an empty battery" {
+  tally = Tally { cathode: 0, liquid: 0, graphite: 0, metal: 1, dead: 0 }
+  now = Readings { rate: -30, tally, is_at_limit: true, has_metal_on_skin: true }
+  expect now.situation() == :draining
+}
+
+// The caption for a drain that's drawing all that it can.
+fn drained_to(gauge: F64, graphite: Int) -> Situation {
+  tally = Tally { cathode: 0, liquid: 0, graphite, metal: 0, dead: 500 }
+  Readings { rate: -30, gauge, tally, is_at_limit: true }.situation()
+}
+
+test drained_to {
+  0.156, 1 => :draining
+  0.154, 1 => :spent
+  0, 1     => :spent
+  0, 0     => :empty
+}

@@ -7,9 +7,10 @@ import ./lab { Lab }
 // Long enough for the slab to reach its limit of metal, and for the boulders to be full.
 const stages: List<(Rate, Int)> = [(80, 115), (0, 3), (-5, 2), (20, 4), (-40, 6), (0, 2), (60, 3)]
 
-// Sums up the ledger and the caption after each tick, and every cell after each stage.
-fn checksum(design: Design) -> Int {
-  var lab = Lab(), sum = 0
+// One sums up the ledger after each tick and every cell after each stage, and the other the caption
+// after each tick.
+fn checksums(design: Design) -> (Int, Int) {
+  var lab = Lab(), sum = 0, captions = 0
   lab.obey([:load(design)])
   for (rate, seconds) in stages {
     lab.obey([:set_rate(rate)])
@@ -17,13 +18,13 @@ fn checksum(design: Design) -> Int {
       lab.tick()
       now = lab.readings.tally
       sum = fold(sum, [now.cathode, now.liquid, now.graphite, now.metal, now.dead])
-      for letter in lab.caption.situation.name.bytes { sum = fold(sum, [Int(letter)]) }
+      for letter in lab.caption.situation.name.bytes { captions = fold(captions, [Int(letter)]) }
     }
 
     for cell in lab.battery.lithium.cells { sum = fold(sum, [cell.lithium, cell.metal, cell.dead]) }
   }
 
-  sum
+  (sum, captions)
 }
 
 fn fold(start: Int, figures: [Int]) -> Int {
@@ -34,12 +35,12 @@ fn fold(start: Int, figures: [Int]) -> Int {
 
 test "while it has never been cold, the same rates give the same figures, to the unit" {
   set_time_limit(5m)
-  (design, expected) = each(
-    (Design.mixed, 991_123_516_575),
-    (:boulders, 164_145_956_454),
-    (:powder, 356_263_809_160),
-    (:comb, 237_437_767_120),
-    (:slab, 673_324_846_344),
+  (design, figures, captions) = each(
+    (Design.mixed, 641_702_296_259, 269_764_915_525),
+    (:boulders, 130_081_252_883, 255_211_145_458),
+    (:powder, 241_937_114_375, 353_442_077_427),
+    (:comb, 537_345_200_160, 519_839_242_334),
+    (:slab, 800_556_544_061, 754_586_300_396),
   )
-  expect checksum(design) == expected
+  expect checksums(design) == (figures, captions)
 }

@@ -19,6 +19,7 @@ table headline(situation: Situation) -> Str {
   :draining      => "Running a lamp"
   :dying         => "Lithium is dying"
   :spent         => "The skins are empty"
+  :empty         => "The battery is empty"
 }
 
 table explanation(situation: Situation) -> Str {
@@ -39,6 +40,7 @@ table explanation(situation: Situation) -> Str {
   :draining      => "Lithium leaves the skins first, and crosses back to the cathode."
   :dying         => "A drain takes the plated metal first, and the whiskers snap off as they thin. What breaks away is dead for good. A rest would have let it soak in."
   :spent         => "The lamp dims, since whatever is left has to seep out from the cores."
+  :empty         => "There's no lithium in the graphite, so there's nothing to light the lamp. Charge it first."
 }
 
 pub view Narrator(situation: Situation) {
