@@ -67,6 +67,11 @@ pub fn Battery.reshape(edit self, shape: Sketch) -> ignorable Bool {
 
   var is_changed = false
   for spot in 0..cell_count {
+    invariant is_changed == not has_same_shape(old @lithium, @lithium)
+    invariant every later in spot..cell_count {
+      @lithium.cells[later] == (old @lithium).cells[later]
+    }
+
     material = material_in(shape, spot)
     if @lithium.cells[spot].material == material { continue }
     @lithium.renew(spot, material)
@@ -143,11 +148,11 @@ pub fn Battery.tick(edit self, rate: Rate, weather: Weather) {
   @is_held_back =
     allowed > 0 and is_limited and drive.is_hard_enough_to_plate(@lithium, @network, weather)
   if rate == 0 or is_full {
-    @even_out_skin(drive, rate)
+    @even_out_skin(drive, allowed)
   } else {
-    @feed_skin(drive)
+    taken = @feed_skin(drive)
     prove @has_traded_from(old @lithium, rate < 0)
-    @drain_skin(@offers(drive), rate)
+    @drain_skin(@offers(drive), taken, rate)
   }
 
   prove is_traded(old @lithium, @lithium, @network, @arrivals, rate < 0, weather)
@@ -201,7 +206,9 @@ spec fn Battery.has_traded_from(self, start: Stock, is_drain: Bool) -> Bool {
   is_traded(start, @lithium, @network, @arrivals, is_drain, @weather)
 }
 
-fn Battery.feed_skin(edit self, drive: Drive) {
+// Returns how much the skin was sent.
+fn Battery.feed_skin(edit self, drive: Drive) -> Size {
+  claim result == @arrivals.sum() == @lithium.taken_up() - (old @lithium).taken_up()
   claim @has_traded_from(old @lithium, false)
   claim every spot in 0..cell_count { @arrivals[spot] >= 0 }
   claim only_excess_plated(old @lithium, @lithium, @arrivals, @weather)
@@ -210,7 +217,10 @@ fn Battery.feed_skin(edit self, drive: Drive) {
   claim if not drive.may_plate { has_no_new_metal(old @lithium, @lithium) }
 
   @arrivals.fill(0)
+  var taken = 0
   for grain in 0..cell_count {
+    invariant 0 <= taken <= grain * stock.supply
+    invariant taken == @arrivals.sum() == @lithium.taken_up() - (old @lithium).taken_up()
     invariant @has_traded_from(old @lithium, false)
     invariant every spot in grain..cell_count { @arrivals[spot] == 0 }
 
@@ -225,7 +235,10 @@ fn Battery.feed_skin(edit self, drive: Drive) {
 
     pore = @network.feeders[grain] else continue
     @arrivals[grain] = @lithium.deliver(pore, grain, @wanted(drive, pore, grain), @weather)
+    taken += @arrivals[grain]
   }
+
+  taken
 }
 
 // What the pressure would draw from each cell of skin that hasn't just been fed. They go by turns,
@@ -256,12 +269,23 @@ fn Battery.offers(self, drive: Drive) -> List<Wish> {
 }
 
 // The fuller cells give what they offer, or in a drain as much of it as keeps to the rate.
-fn Battery.drain_skin(edit self, offers: [Wish], rate: Rate) {
+fn Battery.drain_skin(edit self, offers: [Wish], taken: Size, rate: Rate) {
   proved require offers.size == @network.skin.size
   proved require every i in 0..offers.size { offers[i] <= @in_skin(i) }
   proved require every i in 0..offers.size { offers[i] == 0 or @arrived_at(i) == 0 }
+  proved require taken == @arrivals.sum()
+  claim @lithium.taken_up() - (old @lithium).taken_up() == @arrivals.sum() - taken
+  claim if taken <= offers.sum() { @arrivals.sum() <= 0 }
+  claim if rate < 0 { (old self).is_within_rate(-@arrivals.sum(), rate) }
+  claim every start: Stock {
+    if (old self).has_traded_from(start, rate < 0) { @has_traded_from(start, rate < 0) }
+  }
 
-  given = charger.most_given(offers.sum(), @arrivals.sum(), rate, @graphite_cells())
+  claim every spot in 0..cell_count { max(@arrivals[spot], 0) == max((old @arrivals)[spot], 0) }
+  claim has_no_new_metal(old @lithium, @lithium)
+  claim @network.keeps_sealed(old @lithium, @lithium)
+
+  given = charger.most_given(offers.sum(), taken, rate, @graphite_cells())
   @give_to_pores(share_out(given, offers), rate < 0)
 }
 
@@ -274,6 +298,8 @@ fn Battery.even_out_skin(edit self, drive: Drive, rate: Rate) {
   claim @has_traded_from(old @lithium, is_drain)
   claim is_drain or @lithium.stored() == (old @lithium).stored()
   claim @lithium.taken_up() <= (old @lithium).taken_up()
+  claim @arrivals.sum() == @lithium.taken_up() - (old @lithium).taken_up()
+  claim if is_drain { (old self).is_within_rate(-@arrivals.sum(), rate) }
   claim has_no_new_metal(old @lithium, @lithium)
   claim @network.keeps_sealed(old @lithium, @lithium)
 
@@ -294,7 +320,11 @@ fn Battery.even_out_skin(edit self, drive: Drive, rate: Rate) {
   taken = @take_from_pores(share_out(offers.sum(), asks))
   prove every spot in 0..cell_count { @arrivals[spot] >= 0 }
   prove @has_traded_from(old @lithium, is_drain)
-  if rate < 0 { @drain_skin(offers, rate) } else { @give_to_pores(share_out(taken, offers), false) }
+  if rate < 0 {
+    @drain_skin(offers, taken, rate)
+  } else {
+    @give_to_pores(share_out(taken, offers), false)
+  }
 }
 
 // The lithium in one cell of skin, by its place in the network's list.
@@ -316,7 +346,7 @@ fn Battery.take_from_pores(edit self, shares: [Wish]) -> Int {
   claim @has_traded_from(old @lithium, false)
   claim every i in 0..shares.size { 0 <= @arrived_at(i) <= shares[i] }
   claim 0 <= result <= shares.sum() and @lithium.stored() == (old @lithium).stored() + result
-  claim @lithium.taken_up() == (old @lithium).taken_up() + result
+  claim @lithium.taken_up() == (old @lithium).taken_up() + result and @arrivals.sum() == result
   claim every i in 0..shares.size { @in_skin(i) >= (old self).in_skin(i) }
   claim has_no_new_metal(old @lithium, @lithium)
   claim @network.keeps_sealed(old @lithium, @lithium)
@@ -328,7 +358,7 @@ fn Battery.take_from_pores(edit self, shares: [Wish]) -> Int {
     invariant every i in index..shares.size { @arrived_at(i) == 0 }
     invariant 0 <= taken <= shares[..index].sum()
     invariant @lithium.stored() == (old @lithium).stored() + taken
-    invariant @lithium.taken_up() == (old @lithium).taken_up() + taken
+    invariant @lithium.taken_up() == (old @lithium).taken_up() + taken and @arrivals.sum() == taken
     invariant every i in 0..shares.size { @in_skin(i) >= (old self).in_skin(i) }
 
     @arrivals[surface.grain] = @lithium.move(surface.pore, surface.grain, shares[index])
@@ -348,12 +378,15 @@ fn Battery.give_to_pores(edit self, shares: [Wish], is_drain: Bool) {
 
   claim is_drain or @lithium.stored() == (old @lithium).stored() - shares.sum()
   claim @lithium.taken_up() == (old @lithium).taken_up() - shares.sum()
+  claim @arrivals.sum() == (old @arrivals).sum() - shares.sum()
+  claim every spot in 0..cell_count { max(@arrivals[spot], 0) == max((old @arrivals)[spot], 0) }
   claim has_no_new_metal(old @lithium, @lithium)
   claim @network.keeps_sealed(old @lithium, @lithium)
 
   for index, surface in @network.skin {
     invariant is_drain or @lithium.stored() == (old @lithium).stored() - shares[..index].sum()
     invariant @lithium.taken_up() == (old @lithium).taken_up() - shares[..index].sum()
+    invariant @arrivals.sum() == (old @arrivals).sum() - shares[..index].sum()
     invariant every i in index..shares.size { shares[i] <= @in_skin(i) }
     invariant @network.keeps_sealed(old @lithium, @lithium)
     invariant every i in index..shares.size { shares[i] == 0 or @arrived_at(i) == 0 }

@@ -39,7 +39,12 @@ fn units_per_tick(rate: Rate, graphite_cells: grid.CellCount) -> Int {
 // How much the fuller cells of skin may give, of all that they `offered`. The pressure counts on
 // the emptier ones taking more than a cold surface can, so it's checked against what they have
 // `taken`. A drain that would run 0.05C over its rate, or more, is cut back to that rate.
-pub fn most_given(offered: Int, taken: Int, rate: Rate, graphite_cells: grid.CellCount) -> Int {
+pub fn most_given(
+  offered: stock.Units,
+  taken: Size,
+  rate: Rate,
+  graphite_cells: grid.CellCount,
+) -> stock.Units {
   asked = -units_per_tick(rate, graphite_cells)
   leeway = units_per_tick(1, graphite_cells) / 2
   if rate < 0 and offered - taken >= asked + leeway { taken + asked } else { offered }

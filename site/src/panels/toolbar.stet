@@ -32,7 +32,10 @@ pub view Toolbar() {
         <Icon name={icons.spline}/>"Channel"
       </button>
     </div>
-    <label>"Size" <Slider class="slider" min="1" max="6" setting={@size} on.choose={@size = BrushSize(value)}/></label>
+    <label>
+      "Size"
+      <Slider class="slider" min="1" max="6" setting={@size} on.choose={@size = BrushSize(value)}/>
+    </label>
     <button class="ghost" disabled={not session.can_undo} on.click={session.send(:draw(:undo))}>
       <Icon name={icons.undo_2}/>"Undo"
     </button>
