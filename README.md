@@ -68,7 +68,7 @@ These are **proved**, for every shape of electrode and every rate, warm or cold:
 5. **A resting battery neither gains nor loses charge.** No tick of a rest changes Graphite plus Plated metal by even one unit, and the ledger is given the true sum after each. Liquid and Cathode may still trade as the liquid settles. Choosing a rate moves no lithium, and the demo never changes the electrode in a rest. Drawing can change the sum. Empty, New battery, choosing an electrode or starting a pit stop or a wear test makes it zero.
 6. **Moving the lithium in a tick never panics or hangs,** and nor does fitting the battery to a drawing.
 7. **Metal only plates on skin, and its lithium comes from an open pore that touches that cell.** Cells touch if they share a side. A pore is open just when a path of touching liquid joins it to the cathode, and skin is just the graphite that touches an open pore. No tick changes what a sealed pore holds. Metal that's already there can outlast its skin, if a stroke seals it in.
-8. **Drawing only affects the cells that it changes,** and the cathode. After a stroke or Undo, the battery has the drawing's shape, new graphite is empty, and every cell whose material stayed the same keeps what it held.
+8. **Drawing only affects the cells that it changes,** and the cathode. After a stroke or Undo, the battery has the drawing's shape. In each frame, new graphite is empty, and every cell whose material stayed the same keeps what it held. No stroke erases a cell in one frame and draws it again in a later one. So however it's drawn, it takes nothing from a cell that's graphite both before and after it.
 9. **Plating stops at a limit,** which is 15% of what the graphite could hold, as it's drawn now. No tick that begins with the metal at or over the limit plates any more, on any cell. The tick that crosses it may finish, and erasing graphite may leave the metal over it.
 10. **Lithium dies only in a drain, from a skin's metal.** There a cell gives its pore metal first, and nothing from its graphite while any metal is left. For each unit of metal that it gives, exactly one more dies, if any is left. No tick revives or moves dead lithium, even as a wear test empties the battery.
 11. **Only erasing or a new battery clears dead lithium.** There's none after New battery, a choice of electrode, the start of a pit stop or a wear test, or the demo's move to its next electrode. After any other command, each cell that's still graphite has just the dead lithium that it had.
@@ -77,11 +77,13 @@ These are **proved**, for every shape of electrode and every rate, warm or cold:
 14. **In the cold, no surface takes more from its pore in a tick than a thirty-second of its room,** at any rate, not counting what plates on it. The seeping, the soaking in and the liquid's flow are the same in either weather.
 15. **Flipping the switch moves no lithium,** and leaves the dial alone. The demo and a pit stop carry on. A wear test is called off, so none runs in both weathers. Every tick runs in the weather that was last chosen, and only the switch changes it.
 16. **No drain runs more than 0.05C over its rate.** That holds for each tick, both of what the graphite, the metal and the dead lithium lose between them, and of the record that the meter is worked out from.
+17. **The readings only say that the skins are empty with the gauge at 15% or under,** and with some lithium in the graphite or as metal. The caption's pace, which can keep that up for a second longer, is only tested.
 
 The proofs have these limits:
 
 - **New metal starts to soak in during the tick in which it plates.** So a cell can gain a little more than its sixteenth or thirty-second in a tick, with no metal left to show for it. The ledger, the caption and the pit stop only see metal that's left at the end of a tick.
 - **The demo and the wear test restart the battery between ticks,** with the next electrode or by emptying it. Either refills sealed pores too. The rules about a tick hold from the restarted battery. When the restarts come is only tested.
+- **Rule 8 is claimed a frame at a time,** from the graphite that a stroke found at its press. Whole strokes are tested too. Lithium still seeps and flows while one is drawn, and Empty or a new battery in the middle of one does what it always does.
 - **They don't cover the page:** how clicks and keys become commands, how the figures are copied to the panels, or what's drawn.
 - **Outside rule 6, a panic isn't ruled out,** as in making a stroke or running the demo. Indexes and arithmetic that the compiler couldn't prove safe are **checked at run time**, and the rules say nothing about a call that panics.
 - **They don't say that any lithium moves,** or that it goes the way that the dial asks, and they only give limits on how much.
@@ -115,6 +117,6 @@ Erasing graphite sends its lithium back to the cathode, and new graphite starts 
 
 It's all in site/src. Start with battery.stet, which runs one tick: charger.stet decides how hard to press, shares.stet keeps a rest's trades exact, transport.stet spreads the lithium along the routes in network.stet, and every unit moves through stock.stet. surfaces.stet and proofs/ are only for the proofs. lab.stet adds the drawing, the demo, the pit stop and the wear test, caption.stet paces the caption, and session.stet runs it all. picture/ has the shaders, and panels/ has the rest of the page.
 
-Rules 1 and 2 are claims on the types in stock.stet and lab.stet, and which pores are open and which cells are skin are claims on the type in network.stet, so those also cover code that's added later. The other rules are claims on the functions in battery.stet, in the words of surfaces.stet, and on `Lab.tick` and `Lab.obey`. Those are the only two calls by which session.stet changes its lab, and a third would need claims of its own.
+Rules 1 and 2 are claims on the types in stock.stet and lab.stet, and which pores are open and which cells are skin are claims on the type in network.stet, so those also cover code that's added later. The other rules are claims on the functions in battery.stet, in the words of surfaces.stet, on `Easel.follow` and `Readings.situation`, and on `Lab.tick` and `Lab.obey`. The last two are the only calls by which session.stet changes its lab, and a third would need claims of its own.
 
 The page uses Stet's look, icons, menus, tooltips, floating panel, shortcuts and undo. It leaves out extra/data_table, since the ledger is the key to a bar and has nothing to sort or filter, and extra/zoomable, since dragging on the picture draws.

@@ -1,6 +1,7 @@
 // Turns a pointer's presses and drags into strokes on the sketch, each of which can be undone.
 import shading { Vec2 }
 import extra/undo
+import ./grid { Spot, cell_count }
 import ./sketch { Sketch }
 
 pub type Tool = grain | channel
@@ -42,6 +43,25 @@ pub fn Easel.shape(self) -> Sketch {
   }
 }
 
+// A stroke is under way, and this cell was graphite when it began.
+pub spec fn Easel.found_graphite_at(self, spot: Spot) -> Bool {
+  @stroke is some(stroke) and stroke.found.is_graphite(spot)
+}
+
+// No new stroke has begun, one that's still under way remembers what it found, and each cell that
+// it had erased is still erased.
+pub spec fn is_same_stroke(before: Easel, after: Easel) -> Bool {
+  (after.stroke is none or before.stroke is not none) and every spot in 0..cell_count {
+    (after.stroke is none or after.found_graphite_at(spot) == before.found_graphite_at(spot))
+      and (not before.has_erased(spot) or after.has_erased(spot))
+  }
+}
+
+// The shape lacks this cell, and the stroke, if there is one, found it as graphite.
+spec fn Easel.has_erased(self, spot: Spot) -> Bool {
+  not @shape().is_graphite(spot) and (@stroke is none or @found_graphite_at(spot))
+}
+
 // Stops holding back the pore around what has been drawn so far. The stroke goes on.
 pub fn Easel.open_pore(edit self) {
   if edit @stroke is some(stroke) { stroke.found = @sketch }
@@ -64,6 +84,16 @@ pub fn Easel.switch_to(edit self, sketch: Sketch) {
 }
 
 pub fn Easel.follow(edit self, gesture: Gesture) {
+  // A stroke remembers what it found, and never erases a cell only to draw it again.
+  claim if gesture is :press(_, _) {
+    every spot in 0..cell_count { @found_graphite_at(spot) == (old @sketch).is_graphite(spot) }
+  }
+
+  claim if gesture is :drag(_) | :lift { is_same_stroke(old self, self) }
+
+  // Once it's over, the shape is just the sketch.
+  claim if gesture is :lift | :undo { identical(@shape(), @sketch) }
+
   match gesture {
     :press(brush, at) => {
       @earlier.record(@sketch)

@@ -3,7 +3,7 @@ import ./battery { Battery, after_tick }
 import ./caption { Caption }
 import ./charger { Rate }
 import ./designs { Design }
-import ./easel { Easel, Gesture }
+import ./easel { Easel, Gesture, is_same_stroke }
 import ./history { History, ticks_per_entry }
 import ./pit_stop { Outcome }
 import ./readings { Readings, Tally, ticks_per_reading }
@@ -58,7 +58,11 @@ spec fn Lab.is_ledger_up_to_date(self) -> Bool {
   @readings.tally.graphite + @readings.tally.metal == @battery.lithium.stored()
 }
 
+// This is true between any two calls of `obey` or `tick`, but not between a frame's commands.
+spec fn Lab.follows_easel(self) -> Bool { @battery.has_shape(@easel.shape()) }
+
 pub fn Lab.new() -> Lab {
+  claim result.follows_easel()
   claim result.readings.tally == Tally.of(result.battery.lithium)
 
   sketch = Design.mixed.sketch()
@@ -77,7 +81,18 @@ pub fn Lab.obey(edit self, commands: [Command]) {
   // changes.
   claim if commands.all(only_steers) { identical(@battery, old @battery) }
   claim if not commands.any(empties) { is_redrawn(old @battery.lithium, @battery.lithium) }
-  claim if commands.any(command => command is :draw(_)) { @battery.has_shape(@easel.shape()) }
+  claim if commands.any(draws) or (old self).follows_easel() { @follows_easel() }
+
+  // In each later frame of a stroke, a cell that it found as graphite, and that's graphite now, has
+  // just what it had. So one that's graphite at the release has lost nothing since the press.
+  claim if commands.all(lets_a_stroke_go_on) { is_same_stroke(old @easel, @easel) }
+  claim if (old self).follows_easel() and commands.all(lets_a_stroke_go_on) {
+    every spot, cell in @battery.lithium.cells {
+      if (old @easel).found_graphite_at(spot) and cell.material == :graphite {
+        cell == (old @battery.lithium).cells[spot]
+      }
+    }
+  }
 
   // Emptying, changing the electrode and starting a pit stop or a wear test leave nothing stored.
   claim if commands.any(empties) { @battery.lithium.stored() == 0 }
@@ -133,10 +148,21 @@ pub fn Lab.obey(edit self, commands: [Command]) {
       }
     }
 
+    invariant if commands[..index].last() is some(:set_rate(rate)) {
+      @rate == rate and @mode is not :demo(_)
+    }
+
+    invariant if commands.all(leaves_the_dial) {
+      @rate == old @rate and (@mode is :demo(_)) == (old @mode is :demo(_))
+    }
+
+    invariant if commands.all(lets_a_stroke_go_on) { is_same_stroke(old @easel, @easel) }
+    invariant if (old self).follows_easel() and not commands.any(draws) { @follows_easel() }
+
     @obey_one(command)
   }
 
-  if commands.any(command => command is :draw(_)) {
+  if commands.any(draws) {
     is_changed = @battery.reshape(@easel.shape())
     if is_changed { @readings.restart_slip(@battery) } else { @readings.recount(@battery) }
     @unread_ticks = 0
@@ -144,8 +170,14 @@ pub fn Lab.obey(edit self, commands: [Command]) {
   }
 }
 
+fn draws(command: Command) -> Bool { command is :draw(_) }
+
 spec fn only_steers(command: Command) -> Bool {
   command is :set_rate(_) | :set_weather(_) | :start_demo
+}
+
+spec fn lets_a_stroke_go_on(command: Command) -> Bool {
+  command is :draw(:drag(_) | :lift) or only_steers(command)
 }
 
 spec fn flips(command: Command) -> Bool { command is :set_weather(_) }
@@ -164,6 +196,8 @@ fn Lab.obey_one(edit self, command: Command) {
   // These claims only make the proof of `obey` quicker.
   claim @weather == (if command is :set_weather(weather) { weather } else { old @weather })
   claim if renews(command) or (old @battery.lithium).is_unworn() { @battery.lithium.is_unworn() }
+  claim if lets_a_stroke_go_on(command) { is_same_stroke(old @easel, @easel) }
+  claim if (old self).follows_easel() and not draws(command) { @follows_easel() }
   claim if empties(command) {
     @battery.lithium.stored() == 0 and @readings.tally == Tally.of(@battery.lithium)
   } else {
@@ -240,6 +274,10 @@ pub fn Lab.tick(edit self) {
 
   // The lab does nothing to its battery but tick it once, so all that's claimed of that holds here.
   claim identical(@battery, after_tick(start, rate, old @weather))
+
+  // A tick leaves the drawing and any stroke alone, unless the demo may choose the electrode.
+  claim (old @mode is :demo(_) and not old @is_personal) or identical(@easel, old @easel)
+  claim if (old self).follows_easel() { @follows_easel() }
 
   // Resting and draining plate no metal, and a rest keeps the charge, even in the demo.
   claim if rate <= 0 { has_no_new_metal(old @battery.lithium, @battery.lithium) }

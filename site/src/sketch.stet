@@ -51,6 +51,10 @@ pub fn Sketch.has_same_graphite(self, other: Sketch) -> Bool {
 
 // A sketch with graphite wherever either of these has it.
 pub fn Sketch.joined_with(self, other: Sketch) -> Sketch {
+  claim every spot in 0..cell_count {
+    result.is_graphite(spot) == (@is_graphite(spot) or other.is_graphite(spot))
+  }
+
   marks = List.filled_by(cell_count, spot => {
     if @is_graphite(spot) { @marks[spot] } else { other.marks[spot] }
   })
@@ -93,6 +97,10 @@ pub fn Sketch.draw_grain(edit self, from: Vec2, to: Vec2, radius: F32) {
 }
 
 pub fn Sketch.cut_channel(edit self, from: Vec2, to: Vec2, radius: F32) {
+  claim every spot in 0..cell_count {
+    if @is_graphite(spot) { (old self).is_graphite(spot) }
+  }
+
   for spot in 0..cell_count {
     edit mark = @marks[spot]
     mark.depth = min(mark.depth, distance_to_stroke(center_of(spot), from, to) - radius)
