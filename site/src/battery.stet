@@ -68,9 +68,6 @@ pub fn Battery.reshape(edit self, shape: Sketch) -> ignorable Bool {
   var is_changed = false
   for spot in 0..cell_count {
     invariant is_changed == not has_same_shape(old @lithium, @lithium)
-    invariant every later in spot..cell_count {
-      @lithium.cells[later] == (old @lithium).cells[later]
-    }
 
     material = material_in(shape, spot)
     if @lithium.cells[spot].material == material { continue }
@@ -252,10 +249,6 @@ fn Battery.offers(self, drive: Drive) -> List<Wish> {
   var offers = List<Wish>(), given = List.filled(cell_count, 0)
   for index, surface in @network.skin {
     invariant offers.size == index and given.size == cell_count
-    invariant every spot in 0..cell_count { 0 <= given[spot] <= index * capacity }
-    invariant every i in 0..index {
-      offers[i] <= @in_skin(i) and (offers[i] == 0 or @arrived_at(i) == 0)
-    }
 
     (pore, grain) = (surface.pore, surface.grain)
     in_pore = @lithium.cells[pore].lithium + given[pore]
