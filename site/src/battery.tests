@@ -1,16 +1,6 @@
 import shading { vec2 }
 import ./designs { Design }
-import ./sketch
-
-fn Battery.run(edit self, rate: Rate, minutes: Int) {
-  for _ in 0..minutes * charger.ticks_per_minute { @tick(rate, :warm) }
-}
-
-fn after(design: Design, rate: Rate, minutes: Int) -> Battery {
-  var battery = Battery(design.sketch())
-  battery.run(rate, minutes)
-  battery
-}
+import ./helpers { after, battery_minute, lab_with, tick_battery }
 
 // The lithium in graphite that's at least this deep inside a grain, for each cell of it.
 fn Battery.mean_below(self, shape: Sketch, depth: F32) -> Int {
@@ -25,14 +15,14 @@ fn Battery.mean_below(self, shape: Sketch, depth: F32) -> Int {
 }
 
 test "a rate of 2C stores a tenth of a charge in three minutes" {
-  battery = after(:mixed, 20, 3)
+  battery = after(:mixed, [(20, 3 * battery_minute)]).battery
   expect 0.099 < battery.charge() < 0.101
   expect 1.98 < battery.current() < 2.02
   expect not battery.is_at_limit
 }
 
 test "rushing fills only the skins, and the charger has to slow down" {
-  battery = after(:mixed, 60, 5)
+  battery = after(:mixed, [(60, 5 * battery_minute)]).battery
   expect battery.gauge() > 0.85 and battery.charge() < 0.5
   expect battery.mean_below(Design.mixed.sketch(), 6) < capacity / 20
   expect battery.is_at_limit and battery.current() < 4
@@ -40,9 +30,9 @@ test "rushing fills only the skins, and the charger has to slow down" {
 
 test "in a rest the gauge falls as the cores fill, though no charge is lost" {
   shape = Design.mixed.sketch()
-  rushed = after(:mixed, 60, 5)
+  rushed = after(:mixed, [(60, 5 * battery_minute)]).battery
   var rested = copy rushed
-  rested.run(0, 10)
+  tick_battery(edit rested, 10 * battery_minute, rate: 0)
   expect rested.gauge() < rushed.gauge() - 0.25
   expect rushed.charge() <= rested.charge() < rushed.charge() + 0.01
   expect rested.mean_below(shape, 6) > rushed.mean_below(shape, 6) + capacity / 10
@@ -50,7 +40,7 @@ test "in a rest the gauge falls as the cores fill, though no charge is lost" {
 }
 
 test "rushing plates metal, and more of it near the separator" {
-  battery = after(:mixed, 60, 5)
+  battery = after(:mixed, [(60, 5 * battery_minute)]).battery
   var front = 0, back = 0
   for spot, cell in battery.lithium.cells {
     if grid.column_of(spot) >= 60 { front += cell.metal } else { back += cell.metal }
@@ -63,7 +53,7 @@ test "a gentle charge fills the grains and never plates" {
   set_time_limit(120s)
   var battery = Battery(Design.mixed.sketch())
   for _ in 0..55 {
-    battery.run(10, 1)
+    tick_battery(edit battery, battery_minute, rate: 10)
     expect battery.in_metal() == 0
   }
 
@@ -71,31 +61,32 @@ test "a gentle charge fills the grains and never plates" {
 }
 
 test "small grains take a fast charge better than large ones" {
-  expect after(:powder, 60, 5).charge() > 1.5 * after(:boulders, 60, 5).charge()
+  rush: [(Rate, Int); 1] = [(60, 5 * battery_minute)]
+  expect after(:powder, rush).battery.charge() > 1.5 * after(:boulders, rush).battery.charge()
 }
 
 test "after a hard drain the gauge bounces back up" {
-  var battery = after(:mixed, 30, 10)
-  battery.run(-40, 5)
+  var battery = after(:mixed, [(30, 10 * battery_minute)]).battery
+  tick_battery(edit battery, 5 * battery_minute, rate: -40)
   drained = battery.gauge()
   expect battery.current() < 0
-  battery.run(0, 4)
+  tick_battery(edit battery, 4 * battery_minute, rate: 0)
   expect battery.gauge() > drained + 0.03
 }
 
 test "the cathode gives what the graphite takes, and the liquid stays as rich as it was" {
-  (before, charged) = (after(:mixed, 0, 0), after(:mixed, 30, 2))
+  (before, charged) = (lab_with(:mixed).battery, after(:mixed, [(30, 2 * battery_minute)]).battery)
   expect (charged.in_liquid() - before.in_liquid()).abs() < 1000
   expect (before.lithium.cathode - charged.lithium.cathode - charged.in_graphite()).abs() < 1000
 }
 
 test "with no graphite, nothing charges" {
-  battery = after(:blank, 80, 1)
+  battery = after(:blank, [(80, battery_minute)]).battery
   expect (battery.gauge(), battery.charge(), battery.current()) == (0, 0, 0)
 }
 
 test "a channel cut in mid charge opens new skin, and leaves the rest as full as it was" {
-  var shape = Design.slab.sketch(), battery = after(:slab, 40, 2)
+  var shape = Design.slab.sketch(), battery = after(:slab, [(40, 2 * battery_minute)]).battery
   (skin_before, far_corner) = (battery.network.skin.size, grid.spot_at(118, 2))
   held = battery.lithium.cells[far_corner]
   shape.cut_channel(vec2(60, 40), vec2(125, 40), 2)
@@ -105,14 +96,14 @@ test "a channel cut in mid charge opens new skin, and leaves the rest as full as
 }
 
 test "a drain takes the metal away" {
-  var battery = after(:mixed, 60, 8)
+  var battery = after(:mixed, [(60, 8 * battery_minute)]).battery
   expect battery.in_metal() > 10 * capacity
-  battery.run(-30, 15)
+  tick_battery(edit battery, 15 * battery_minute, rate: -30)
   expect battery.in_metal() == 0
 }
 
 test "the recorded arrivals are what the graphite and all that's on it really gained" {
-  var battery = after(:mixed, 60, 4)
+  var battery = after(:mixed, [(60, 4 * battery_minute)]).battery
   before = battery.in_graphite() + battery.in_metal()
   battery.tick(each(60, 0, -40), :warm)
   expect battery.arrivals.sum()
@@ -123,7 +114,7 @@ test "a pore that's sealed in mid charge keeps what it held, and the metal aroun
   var shape = Design.slab.sketch()
   shape.cut_channel(vec2(90, 40), vec2(125, 40), 2)
   var battery = Battery(shape)
-  battery.run(80, 2)
+  tick_battery(edit battery, 2 * battery_minute, rate: 80)
 
   shape = Design.slab.sketch()
   shape.cut_channel(vec2(90, 40), vec2(112, 40), 2)
@@ -132,13 +123,13 @@ test "a pore that's sealed in mid charge keeps what it held, and the metal aroun
   before = copy battery.lithium.cells
   expect before[pore].lithium != stock.liquid_level and before[wall].metal > 0
 
-  battery.run(each(80, 0, -40), 1)
+  tick_battery(edit battery, battery_minute, rate: each(80, 0, -40))
   expect battery.lithium.cells[pore] == before[pore]
   expect battery.lithium.cells[wall].metal < before[wall].metal
 }
 
 test "replaying the recorded arrivals gives every cell what the tick gave it" {
-  var battery = after(:mixed, 60, 4)
+  var battery = after(:mixed, [(60, 4 * battery_minute)]).battery
   expect battery.in_metal() > 0
   var replayed = copy battery.lithium
   (currents, rate) = (copy battery.currents, each(Rate(60), 5, 0, -40))
@@ -162,7 +153,7 @@ test "a speck of graphite gains what's recorded for it, and plates only the exce
   })
 
   var battery = Battery(shape)
-  battery.run(80, 1)
+  tick_battery(edit battery, battery_minute, rate: 80)
   (before, rate) = (copy battery.lithium.cells, each(Rate(80), 0, -40))
   battery.tick(rate, :warm)
 
@@ -178,19 +169,19 @@ test "a speck of graphite gains what's recorded for it, and plates only the exce
 }
 
 test "a drain runs at the rate that's asked for while the skins last" {
-  var battery = after(:mixed, 20, 10)
-  battery.run(-20, 1)
+  var battery = after(:mixed, [(20, 10 * battery_minute)]).battery
+  tick_battery(edit battery, battery_minute, rate: -20)
   expect -2.02 < battery.current() < -1.98 and 0.299 < battery.charge() < 0.301
 }
 
 test "plated metal doesn't count as charge" {
-  battery = after(:mixed, 60, 5)
+  battery = after(:mixed, [(60, 5 * battery_minute)]).battery
   in_graphite = battery.charge() * F64(battery.graphite_cells() * capacity)
   expect battery.in_metal() > capacity and (in_graphite - F64(battery.in_graphite())).abs() < 1
 }
 
 test "a grain that's drawn in a current stops the flows into it and out of it, and no others" {
-  var shape = Design.mixed.sketch(), battery = after(:mixed, 60, 1)
+  var shape = Design.mixed.sketch(), battery = after(:mixed, [(60, battery_minute)]).battery
   before = copy battery.currents.flows
   shape.start_grain()
   shape.draw_grain(vec2(90, 20), vec2(100, 60), 8)

@@ -1,18 +1,11 @@
-// How fast a drain runs. Times are by the clock, in which a second is 60 ticks.
+// How fast a drain runs.
 import shading { vec2 }
-import ./charger { Rate }
 import ./designs { Design }
 import ./easel { Brush }
 import ./grid
-import ./lab { Command, Lab }
+import ./helpers { after, lab_with, run_ticks, second }
+import ./lab { Command }
 import ./stock { Weather }
-
-const second = 60
-
-fn Lab.run(edit self, rate: Rate, ticks: Int) {
-  @obey([:set_rate(rate)])
-  for _ in 0..ticks { @tick() }
-}
 
 fn stroke_along(row: grid.Row, brush: Brush) -> List<Command> {
   y = F32(row) + 0.5
@@ -21,11 +14,9 @@ fn stroke_along(row: grid.Row, brush: Brush) -> List<Command> {
 
 test "a cold drain holds its rate while a new, empty grain catches up" {
   set_time_limit(2m)
-  var lab = Lab()
-  lab.obey([:load(:powder)])
-  lab.run(10, 60 * second)
+  var lab = after(:powder, [(10, 60 * second)])
   lab.obey([:set_weather(:cold)])
-  lab.run(-5, second / 2)
+  run_ticks(edit lab, second / 2, rate: -5)
   lab.obey(stroke_along(40, Brush { tool: :grain, size: 3 }))
   for _ in 0..2 * second {
     lab.tick()
@@ -41,14 +32,13 @@ test "in either weather, and whatever is drawn, no drain runs more than 0.05C ov
   turns: [(Brush, grid.Row, Drain); 2],
 ) {
   set_time_limit(5m)
-  var lab = Lab()
-  lab.obey([:load(design), :set_weather(weather)])
-  lab.run(80, 3 * second)
+  var lab = lab_with(design, weather)
+  run_ticks(edit lab, 3 * second, rate: 80)
   for (brush, row, rate) in turns {
     lab.obey(stroke_along(row, brush))
     for _ in 0..5 {
       before = lab.battery.in_graphite() + lab.battery.in_metal() + lab.battery.in_dead()
-      lab.run(rate, 1)
+      run_ticks(edit lab, 1, rate: rate)
       left = before - lab.battery.in_graphite() - lab.battery.in_metal() - lab.battery.in_dead()
       expect left * 3600 * 100 <= (5 - 10 * rate) * lab.battery.could_hold()
       expect -lab.battery.current() <= F64(-rate) / 10 + 0.05

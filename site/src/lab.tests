@@ -1,25 +1,21 @@
 import shading { vec2 }
-import ./charger { ticks_per_minute }
 import ./easel { Brush }
+import ./helpers { after, battery_minute, lab_with, run_ticks }
 import ./pit_stop { Medal }
 import ./readings { percent }
-
-fn Lab.run(edit self, minutes: Int) {
-  for _ in 0..minutes * ticks_per_minute { @tick() }
-}
 
 test "the demo rushes, rests, fills and drains, and then changes the electrode" {
   set_time_limit(2m)
   var lab = Lab()
-  lab.run(6)
+  run_ticks(edit lab, 6 * battery_minute)
   expect lab.readings.situation() == :plating
-  lab.run(6)
+  run_ticks(edit lab, 6 * battery_minute)
   expect lab.readings.situation() == :slipping
-  lab.run(31)
+  run_ticks(edit lab, 31 * battery_minute)
   expect lab.readings.charge > 0.8
-  lab.run(23)
+  run_ticks(edit lab, 23 * battery_minute)
   expect lab.readings.charge < 0.2 and lab.easel.sketch == Design.mixed.sketch()
-  lab.run(1)
+  run_ticks(edit lab, battery_minute)
   expect lab.easel.sketch == Design.boulders.sketch() and lab.rate == 60
   expect not lab.easel.can_undo()
 }
@@ -29,14 +25,13 @@ test "the demo never replaces an electrode that somebody drew or chose" {
   var lab = Lab()
   lab.obey([each(:draw(:press(Brush { tool: :grain, size: 3 }, vec2(40, 40))), :load(:powder))])
   theirs = copy lab.easel.sketch
-  lab.run(67)
+  run_ticks(edit lab, 67 * battery_minute)
   expect lab.mode is :demo(_) and lab.easel.sketch == theirs
 }
 
 test "setting the rate ends the demo" {
   var lab = Lab()
-  lab.obey([:set_rate(15)])
-  lab.run(9)
+  run_ticks(edit lab, 9 * battery_minute, rate: 15)
   expect lab.rate == 15 and lab.mode == :free_play
 }
 
@@ -44,12 +39,6 @@ fn Lab.pit_stop_at(edit self, rate: Rate) -> Outcome {
   @obey([:set_rate(rate), :start_pit_stop])
   while @mode is :pit_stop(_) { @tick() }
   @last_outcome else panic("A stop that ends has an outcome.")
-}
-
-fn lab_with(design: Design) -> Lab {
-  var lab = Lab()
-  lab.obey([:load(design)])
-  lab
 }
 
 // A slab that's cut into thin fingers with the thinnest channel.
@@ -86,7 +75,7 @@ test "each medal can be won, but not by the way that wins the one before" {
 test "changing the battery calls a pit stop off" {
   var lab = lab_with(:mixed)
   lab.obey([:start_pit_stop])
-  lab.run(1)
+  run_ticks(edit lab, battery_minute)
   lab.obey([each(:empty, :new_battery, :load(:powder))])
   expect lab.mode == :free_play and lab.last_outcome is none and lab.battery.in_graphite() == 0
 }
@@ -94,22 +83,18 @@ test "changing the battery calls a pit stop off" {
 fn Lab.stored_in_ledger(self) -> Int { @readings.tally.graphite + @readings.tally.metal }
 
 test "the ledger stops as soon as Rest is pressed, though that's between two readings" {
-  var lab = lab_with(:mixed)
-  lab.obey([:set_rate(10)])
-  for _ in 0..10 { lab.tick() }
+  var lab = after(:mixed, [(10, 10)])
 
   lab.obey([:set_rate(0)])
   lab.tick()
   at_first = lab.stored_in_ledger()
-  lab.run(1)
+  run_ticks(edit lab, battery_minute)
   expect lab.stored_in_ledger() == at_first
 }
 
 test "however and whenever a rest begins, the ledger shows what's stored all through it" {
   set_time_limit(2m)
-  var lab = lab_with(:mixed)
-  lab.obey([:set_rate(80)])
-  for _ in 0..10 + each(0..ticks_per_reading) { lab.tick() }
+  var lab = after(:mixed, [(80, 10 + each(0..ticks_per_reading))])
 
   lab.obey([each(:set_rate(0), :start_demo, :start_pit_stop)])
   lab.tick()
@@ -125,9 +110,7 @@ test "however and whenever a rest begins, the ledger shows what's stored all thr
 fn Lab.stored(self) -> Int { @battery.in_graphite() + @battery.in_metal() }
 
 test "a command that changes no cell leaves a plated battery just as it was" {
-  var lab = lab_with(:mixed)
-  lab.obey([:set_rate(80)])
-  lab.run(3)
+  var lab = after(:mixed, [(80, 3 * battery_minute)])
   before = copy lab.battery.lithium
   lab.obey([each(:set_rate(0), :set_rate(-40), :start_demo, :draw(:lift), :draw(:undo))])
   expect lab.battery.in_metal() > 0 and lab.battery.lithium == before
@@ -136,7 +119,7 @@ test "a command that changes no cell leaves a plated battery just as it was" {
 test "the demo's rests keep the charge, and nothing plates unless it's charging" {
   set_time_limit(2m)
   var lab = Lab(), resting_ticks = 0
-  for _ in 0..67 * ticks_per_minute {
+  for _ in 0..67 * battery_minute {
     (stored, metal) = (lab.stored(), lab.battery.in_metal())
     lab.tick()
     if lab.rate <= 0 { expect lab.battery.in_metal() <= metal }
@@ -146,15 +129,14 @@ test "the demo's rests keep the charge, and nothing plates unless it's charging"
     }
   }
 
-  expect resting_ticks == 17 * ticks_per_minute
+  expect resting_ticks == 17 * battery_minute
 }
 
 test "a dab of current that falls between two readings doesn't turn up during the next rest" {
   var lab = lab_with(:mixed)
   lab.obey([:set_rate(0)])
   lab.tick()
-  lab.obey([:set_rate(80)])
-  for _ in 0..each(1..ticks_per_reading) { lab.tick() }
+  run_ticks(edit lab, each(1..ticks_per_reading), rate: 80)
 
   lab.obey([:set_rate(0)])
   lab.tick()
@@ -162,9 +144,7 @@ test "a dab of current that falls between two readings doesn't turn up during th
 }
 
 test "after a stroke in a rest, the ledger shows the new sum at once" {
-  var lab = lab_with(:mixed)
-  lab.obey([:set_rate(60)])
-  lab.run(1)
+  var lab = after(:mixed, [(60, battery_minute)])
   lab.obey([:set_rate(0)])
   lab.tick()
   before = lab.stored()
@@ -189,9 +169,7 @@ test "a pit stop ends on the very tick that metal first plates" {
 }
 
 test "plated metal earns no score" {
-  var lab = lab_with(:mixed)
-  lab.obey([:set_rate(80)])
-  lab.run(5)
+  var lab = after(:mixed, [(80, 5 * battery_minute)])
   expect lab.battery.in_metal() > 2_000_000
   expect pit_stop.outcome(lab.battery, 300)?.score == lab.battery.in_graphite() / 1_000_000
 }
@@ -208,17 +186,17 @@ test "a pit stop that's started in a rest or a drain charges at the last stop's 
 test "a pit stop's clock runs on through a change of rate, a rest and a stroke" {
   var lab = lab_with(:mixed)
   lab.obey([:set_rate(20), :start_pit_stop])
-  lab.run(1)
+  run_ticks(edit lab, battery_minute)
   press = Gesture.press(Brush { tool: :channel, size: 3 }, vec2(100, 40))
   lab.obey([each(:set_rate(30), :set_rate(0), :draw(press))])
-  lab.run(1)
+  run_ticks(edit lab, battery_minute)
   expect lab.mode == :pit_stop(120)
 }
 
 test "emptying keeps the drawing, and starts the demo over" {
   var lab = lab_with(:blank)
   lab.obey([:draw(:press(Brush { tool: :grain, size: 3 }, vec2(40, 40)))])
-  lab.run(1)
+  run_ticks(edit lab, battery_minute)
   drawing = copy lab.easel.sketch
   expect lab.stored() > 0
 
@@ -241,13 +219,7 @@ test "choosing an electrode can be undone, which brings back the drawing and its
 }
 
 test "a gauge that falls after a short rush isn't said to have risen" {
-  var lab = lab_with(:boulders)
-  lab.obey([:set_rate(60)])
-  for _ in 0..12 { lab.tick() }
-
-  lab.obey([:set_rate(0)])
-  for _ in 0..13 { lab.tick() }
-  expect lab.readings.slip() == 4
+  expect after(:boulders, [(60, 12), (0, 13)]).readings.slip() == 4
 }
 
 type Stop = after_rush | after_drain | after_pit_stop
@@ -256,14 +228,14 @@ type Stop = after_rush | after_drain | after_pit_stop
 fn just_stopped(stop: Stop, delay: Int) -> Lab {
   var lab = lab_with(:boulders)
   lab.obey([:start_pit_stop, :set_rate(0)])
-  for _ in 0..delay { lab.tick() }
+  run_ticks(edit lab, delay)
 
   lab.obey([:set_rate(80)])
   while lab.mode is :pit_stop(_) { lab.tick() }
   if stop == :after_pit_stop { return lab }
 
   lab.obey([:set_rate(if stop == :after_rush { 80 } else { -40 })])
-  for _ in 0..20 { lab.tick() }
+  run_ticks(edit lab, 20)
 
   lab.obey([:set_rate(0)])
   lab
@@ -281,12 +253,7 @@ test "however and whenever a rest begins, the slip is how far the gauge has fall
 }
 
 test "a gauge that climbs while it's above the true charge isn't said to be slipping back" {
-  var lab = lab_with(:boulders)
-  for (rate, ticks) in [(Rate(60), 900), (-30, 150), (0, 60)] {
-    lab.obey([:set_rate(rate)])
-    for _ in 0..ticks { lab.tick() }
-  }
-
+  lab = after(:boulders, [(60, 900), (-30, 150), (0, 60)])
   expect lab.readings.gauge > lab.readings.charge and lab.readings.slip() < -10
   expect lab.readings.situation() == :rebounding
 }
@@ -295,13 +262,12 @@ test "whatever came before a rest, the caption says what the gauge is doing" {
   set_time_limit(2m)
   var lab = lab_with(each(:mixed, :boulders, :powder, :slab))
   for (rate, ticks) in [(Rate(80), 300), (-40, each(0, 20, 70, 150)), (80, each(0, 15))] {
-    lab.obey([:set_rate(rate)])
-    for _ in 0..ticks { lab.tick() }
+    run_ticks(edit lab, ticks, rate: rate)
   }
 
   lab.obey([:set_rate(0)])
   var shown = lab.battery.gauge()
-  for _ in 0..2 * ticks_per_minute {
+  for _ in 0..2 * battery_minute {
     lab.tick()
     rise = lab.readings.gauge - replace(edit shown, lab.readings.gauge)
     if rise == 0 { continue }
@@ -319,12 +285,11 @@ test "whatever came before a rest, the caption says what the gauge is doing" {
 test "a stroke that raises the gauge isn't taken for a rebound, or in a charge for a rest" {
   var lab = lab_with(:blank)
   lab.obey([:draw(:press(Brush { tool: :grain, size: 6 }, vec2(90, 40))), :set_rate(20)])
-  lab.run(3)
+  run_ticks(edit lab, 3 * battery_minute)
   lab.obey([:draw(:press(Brush { tool: :grain, size: 6 }, vec2(30, 40)))])
   expect lab.readings.gauge == lab.battery.gauge() and lab.readings.slip() == 0
 
-  lab.obey([:set_rate(0)])
-  for _ in 0..ticks_per_reading { lab.tick() }
+  run_ticks(edit lab, ticks_per_reading, rate: 0)
 
   before = lab.readings.gauge
   lab.obey([:draw(:undo)])
@@ -336,7 +301,7 @@ test "an undo with nothing to undo doesn't keep the demo on one electrode" {
   set_time_limit(2m)
   var lab = Lab()
   lab.obey([:draw(:undo)])
-  lab.run(67)
+  run_ticks(edit lab, 67 * battery_minute)
   expect lab.easel.sketch == Design.boulders.sketch()
 }
 
@@ -355,7 +320,7 @@ test "the demo moves on after any commands that neither draw nor choose an elect
 
   var lab = Lab()
   lab.obey(picks.map(pick => harmless[Int(pick) % harmless.size]))
-  lab.mode = :demo(66 * ticks_per_minute)
+  lab.mode = :demo(66 * battery_minute)
   lab.tick()
   expect lab.easel.sketch == Design.boulders.sketch()
 }

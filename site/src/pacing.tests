@@ -1,13 +1,13 @@
-// When the caption changes. Times are by the clock, in which a second is 60 ticks.
+// When the caption changes.
 import shading { vec2 }
 import ./charger { Rate }
 import ./designs { Design }
 import ./easel { Brush }
+import ./helpers { after, lab_with, run_ticks, second }
 import ./lab { Command, Lab }
 import ./readings { Situation, percent }
 import ./stock { Weather }
 
-const second = 60
 const fifth = second / 5
 
 data Change { tick: Int, to: Situation }
@@ -25,16 +25,9 @@ fn Lab.watch(edit self, rate: Rate, ticks: Int) -> List<Change> {
   changes
 }
 
-fn lab_with(design: Design) -> Lab {
-  var lab = Lab()
-  lab.obey([:load(design)])
-  lab
-}
-
 test "the caption doesn't flicker as the slab's gauge creeps to a stop" {
   set_time_limit(10m)
-  var lab = lab_with(:slab)
-  _ = lab.watch(60, second)
+  var lab = after(:slab, [(60, second)])
   changes = lab.watch(0, 500 * second)
   expect changes.count(change => change.tick >= 10 * second) <= 3
 
@@ -44,8 +37,7 @@ test "the caption doesn't flicker as the slab's gauge creeps to a stop" {
 
 test "a gauge that really stalls, climbs, and drops once the metal is gone has a caption for each" {
   set_time_limit(5m)
-  var lab = lab_with(:slab)
-  _ = lab.watch(60, 8 * second)
+  var lab = after(:slab, [(60, 8 * second)])
   story = lab.watch(0, 75 * second).map(change => change.to)
   expect story == [:slipping, :out_of_reach, :rebounding, :slipping] and lab.battery.in_metal() == 0
 }
@@ -160,8 +152,8 @@ test "a gauge that metal drives up past the true charge isn't said to be still o
   var lab = lab_with(:boulders)
 
   // A drain takes the metal first, so it takes a long rush to leave enough.
-  _ = lab.watch(60, 80 * second)
-  _ = lab.watch(-30, each(138, 140))
+  run_ticks(edit lab, 80 * second, rate: 60)
+  run_ticks(edit lab, each(138, 140), rate: -30)
   expect lab.watch(0, 12 * second).map(change => change.to) == [:rebounding]
   expect lab.readings.gauge > lab.readings.charge + 0.025
 }
@@ -169,26 +161,24 @@ test "a gauge that metal drives up past the true charge isn't said to be still o
 test "however a rest falls between two readings, its first caption isn't a flash" {
   set_time_limit(5m)
   var lab = lab_with(each(:mixed, :powder, :comb))
-  _ = lab.watch(60, 3 * second)
-  _ = lab.watch(-10, 5 * second + each(0..6))
+  run_ticks(edit lab, 3 * second, rate: 60)
+  run_ticks(edit lab, 5 * second + each(0..6), rate: -10)
   changes = lab.watch(0, second - 1)
   expect changes.size == 1 and changes[0].tick == 0
 }
 
 test "turning a plating rush down changes the caption within a fifth of a second" {
   set_time_limit(2m)
-  var lab = lab_with(:mixed)
-  _ = lab.watch(80, 3 * second + each(0..6))
+  var lab = after(:mixed, [(80, 3 * second + each(0..6))])
   expect lab.caption.situation == :plating
-  _ = lab.watch(5, fifth)
+  run_ticks(edit lab, fifth, rate: 5)
   expect lab.caption.situation == :rushing
 }
 
 test "a long stroke that's far from any skin doesn't set a stalled gauge's caption flickering" {
   set_time_limit(5m)
-  var lab = lab_with(:slab)
-  _ = lab.watch(10, 25 * second)
-  _ = lab.watch(0, 60 * second)
+  var lab = after(:slab, [(10, 25 * second)])
+  run_ticks(edit lab, 60 * second, rate: 0)
   lab.obey([:draw(:press(Brush { tool: :channel, size: 1 }, vec2(10, 10)))])
   for tick in 0..15 * second {
     lab.obey([:draw(:drag(vec2(10, 10 + F32(tick) / 20)))])
@@ -201,34 +191,31 @@ test "a long stroke that's far from any skin doesn't set a stalled gauge's capti
 
 test "however a drain falls between two readings, dying lithium is told of at once, and once" {
   set_time_limit(5m)
-  var lab = lab_with(:mixed)
-  _ = lab.watch(60, 8 * second + each(0..6))
+  var lab = after(:mixed, [(60, 8 * second + each(0..6))])
   changes = lab.watch(each(-30, -10), 5 * second)
   expect changes.map(change => change.to) == [:dying, :draining] and changes[0].tick < fifth
 }
 
 test "the skins aren't called empty while there's metal on them" {
   set_time_limit(5m)
-  var lab = lab_with(:slab)
-  _ = lab.watch(80, 60 * second)
+  var lab = after(:slab, [(80, 60 * second)])
   lab.obey([:set_rate(-30)])
   while lab.battery.in_metal() > 0 {
     expect lab.caption.situation != :spent
     lab.tick()
   }
 
-  _ = lab.watch(-30, 2 * second)
+  run_ticks(edit lab, 2 * second, rate: -30)
   expect lab.caption.situation == :spent
 }
 
 test "a worn battery that's emptied in a drain isn't said to be dying" {
-  var lab = lab_with(:mixed)
-  _ = lab.watch(60, 4 * second)
-  _ = lab.watch(-30, fifth)
+  var lab = after(:mixed, [(60, 4 * second)])
+  run_ticks(edit lab, fifth, rate: -30)
   expect lab.caption.situation == :dying
   lab.obey([:empty])
   expect lab.caption.situation != :dying
-  _ = lab.watch(-30, 1)
+  run_ticks(edit lab, 1, rate: -30)
   expect lab.caption.situation == :empty
 }
 
@@ -252,16 +239,16 @@ test "however a flip falls between two readings, the caption follows in a fifth 
   (rate, seconds, in_the_warm) = each((Rate(60), 8, Situation.plating), (30, 11, :rushing))
   var cold = lab_with(:mixed)
   cold.obey([:set_weather(:cold)])
-  _ = cold.watch(rate, seconds * second)
+  run_ticks(edit cold, seconds * second, rate: rate)
   for _ in 0..6 {
     cold.tick()
     var lab = copy cold
     expect lab.caption.situation == :cold_plating
     lab.obey([:set_weather(:warm)])
-    _ = lab.watch(rate, fifth)
+    run_ticks(edit lab, fifth, rate: rate)
     expect lab.caption.situation == in_the_warm
     lab.obey([:set_weather(:cold)])
-    _ = lab.watch(rate, fifth)
+    run_ticks(edit lab, fifth, rate: rate)
     expect lab.caption.situation == :cold_plating
   }
 }
@@ -278,9 +265,8 @@ test "no caption comes back in a long, cold charge" {
 
 test "the skins aren't called empty while the gauge is high" {
   set_time_limit(2m)
-  var lab = lab_with(:slab)
-  _ = lab.watch(5, second)
-  _ = lab.watch(-30, fifth)
+  var lab = after(:slab, [(5, second)])
+  run_ticks(edit lab, fifth, rate: -30)
   expect lab.readings.gauge > 0.3 and lab.caption.situation == :draining
 
   for _ in fifth..2 * second {
@@ -293,8 +279,7 @@ test "the skins aren't called empty while the gauge is high" {
 
 test "a drain after a gentle charge empties the skins in its fourth second" {
   set_time_limit(2m)
-  var lab = lab_with(:mixed)
-  _ = lab.watch(10, 20 * second)
+  var lab = after(:mixed, [(10, 20 * second)])
   changes = lab.watch(-30, 5 * second)
   expect changes.map(change => change.to) == [:draining, :spent]
   expect 3 * second <= changes[1].tick < 4 * second
@@ -306,8 +291,7 @@ test "however it's played, the skins are only said to be empty when the figures 
   turns: [(Move, u8); 2],
 ) {
   set_time_limit(5m)
-  var lab = lab_with(design)
-  _ = lab.watch(first_rate, second)
+  var lab = after(design, [(first_rate, second)])
   lab.obey([:set_rate(-30)])
   for (move, ticks) in turns {
     for tick in 0..=Int(ticks) / 4 + fifth {

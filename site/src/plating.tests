@@ -1,37 +1,25 @@
-// Where plating stops. Times are in the battery's minutes, and every lab here starts from empty.
+// Where plating stops. Every lab here starts from empty.
 import shading { vec2 }
-import ./charger { Rate, ticks_per_minute }
-import ./designs { Design }
 import ./easel { Brush, Gesture, Tool }
+import ./helpers { after, battery_minute, run_ticks }
 import ./lab { Command, Lab }
 import ./readings { Situation }
 
-fn Lab.run(edit self, minutes: Int) {
-  for _ in 0..minutes * ticks_per_minute { @tick() }
-}
-
-fn after(design: Design, rate: Rate, minutes: Int) -> Lab {
-  var lab = Lab()
-  lab.obey([:load(design), :set_rate(rate)])
-  lab.run(minutes)
-  lab
-}
-
 test "a slab that's left charging stops plating, and goes on filling" {
   set_time_limit(10m)
-  var lab = after(:slab, 10, 45)
+  var lab = after(:slab, [(10, 45 * battery_minute)])
   expect lab.battery.in_metal() < 142_800_000
-  lab.run(1)
+  run_ticks(edit lab, battery_minute)
   expect lab.battery.in_metal() >= 142_800_000
 
-  for tick in 46 * ticks_per_minute..480 * ticks_per_minute {
+  for tick in 46 * battery_minute..480 * battery_minute {
     lab.tick()
     expect lab.battery.in_metal() <= 143_000_000
 
     // The meter would say "flowing out".
     expect lab.readings.current > -0.05
     expect lab.readings.situation() == :held_back
-    if tick >= 47 * ticks_per_minute { expect lab.caption.situation == :held_back }
+    if tick >= 47 * battery_minute { expect lab.caption.situation == :held_back }
   }
 
   expect lab.readings.tally.graphite > 185_000_000 and lab.readings.tally.cathode > 1_000_000_000
@@ -47,12 +35,12 @@ fn Lab.draw_patch(edit self, tool: Tool) {
 
 test "erasing graphite takes no metal away, and no more plates until there's graphite for it" {
   set_time_limit(5m)
-  var lab = after(:slab, 80, 60)
+  var lab = after(:slab, [(80, 60 * battery_minute)])
   (graphite, plated) = lab.stored()
   lab.draw_patch(:channel)
   expect lab.battery.in_metal() == plated and lab.battery.graphite_cells() * 15_000 < 130_000_000
 
-  for _ in 0..10 * ticks_per_minute {
+  for _ in 0..10 * battery_minute {
     before = lab.battery.in_metal()
     lab.tick()
     expect lab.battery.in_metal() <= before and lab.readings.situation() == :held_back
@@ -63,15 +51,15 @@ test "erasing graphite takes no metal away, and no more plates until there's gra
   // Once the graphite is back, the metal that has soaked in is made up again.
   lab.obey([:draw(:undo)])
   expect lab.battery.in_metal() < 142_800_000
-  lab.run(1)
+  run_ticks(edit lab, battery_minute)
   expect lab.battery.in_metal() >= 142_800_000
 }
 
 test "the limit's caption gives way to a rest, a drain, or plating on more graphite" {
   set_time_limit(5m)
-  var held = after(:slab, 80, 0)
+  var held = after(:slab, [(80, 0)])
   held.draw_patch(:channel)
-  held.run(45)
+  run_ticks(edit held, 45 * battery_minute)
   expect held.readings.situation() == :held_back
 
   for (command, next) in [
@@ -82,14 +70,14 @@ test "the limit's caption gives way to a rest, a drain, or plating on more graph
   ] {
     var lab = copy held
     lab.obey([command])
-    for _ in 0..12 { lab.tick() }
+    run_ticks(edit lab, 12)
     expect lab.caption.situation == next
   }
 }
 
 test "the limit's caption gives way once the charger would have eased off anyway" {
   set_time_limit(5m)
-  var lab = after(:slab, 80, 5)
+  var lab = after(:slab, [(80, 5 * battery_minute)])
 
   // This leaves a thin wall, which has more metal than its limit, but not enough to make it full.
   for row in 0..=80 by 8 {
@@ -97,7 +85,7 @@ test "the limit's caption gives way once the charger would have eased off anyway
     lab.obey([:draw(press), :draw(:drag(vec2(104, F32(row))))])
   }
 
-  lab.run(1)
+  run_ticks(edit lab, battery_minute)
   expect lab.readings.situation() == :held_back
   while lab.readings.charge < 0.76 { lab.tick() }
   expect lab.battery.in_metal() > lab.battery.graphite_cells() * 15_000
@@ -108,14 +96,14 @@ test "the limit's caption gives way once the charger would have eased off anyway
 
 test "a rush that stays below the limit stores and plates just what it would with no limit" {
   set_time_limit(2m)
-  expect after(:mixed, 60, 8).stored() == (396_124_290, 9_621_860)
-  expect after(:slab, 80, 10).stored() == (29_837_812, 31_905_636)
+  expect after(:mixed, [(60, 8 * battery_minute)]).stored() == (396_124_290, 9_621_860)
+  expect after(:slab, [(80, 10 * battery_minute)]).stored() == (29_837_812, 31_905_636)
 }
 
 test "the boulders stay below their limit in the hardest rush" {
   set_time_limit(5m)
-  var lab = after(:boulders, 80, 0), peak = 0
-  for _ in 0..120 * ticks_per_minute {
+  var lab = after(:boulders, [(80, 0)]), peak = 0
+  for _ in 0..120 * battery_minute {
     lab.tick()
     peak = max(peak, lab.battery.in_metal())
     expect lab.readings.situation() != :held_back

@@ -4,6 +4,7 @@ import ./battery { Battery }
 import ./charger { Rate }
 import ./designs { Design }
 import ./easel { Brush }
+import ./helpers { after, lab_with, run_ticks }
 import ./lab { Command, Lab }
 import ./picture/ions { Swarm }
 import ./picture/whiskers
@@ -68,7 +69,7 @@ test "no way of playing breaks the rules" (
   set_time_limit(5m)
   var lab = Lab(), swarm = Swarm(lab.battery)
   lab.obey([:load(design), :set_weather(weather), :set_rate(80)])
-  for _ in 0..30 { lab.tick() }
+  run_ticks(edit lab, 30)
 
   for (move, rate) in turns {
     lab.obey([Command.set_rate(rate)] + commands_for(move))
@@ -89,13 +90,9 @@ test "no way of playing leads to a rest that changes the charge" (
   turns: [(Rate, Move); 2],
 ) {
   set_time_limit(5m)
-  var lab = Lab()
-  lab.obey([:load(design), :set_weather(weather), :set_rate(80)])
-  for _ in 0..30 { lab.tick() }
-
+  var lab = after(design, [(80, 30)], weather)
   for (rate, move) in turns {
-    lab.obey([:set_rate(rate)])
-    for _ in 0..8 { lab.tick() }
+    run_ticks(edit lab, 8, rate: rate)
 
     lab.obey(commands_for(move) + [Command.set_rate(0)])
     stored = lab.battery.in_graphite() + lab.battery.in_metal()
@@ -132,31 +129,17 @@ test "whatever replaces a drawing, Undo brings it back" (moves: [Move; 4]) {
 
 test "the liquid settles again after the worst that can be done to it" {
   set_time_limit(2m)
-  var lab = Lab()
-  lab.obey([:load(each(:boulders, :comb, :slab)), :set_weather(each(Weather.all))])
-  for rate in [Rate(80), -40, 80, -40, 80] {
-    lab.obey([:set_rate(rate)])
-    for _ in 0..100 { lab.tick() }
-  }
+  var lab = lab_with(each(:boulders, :comb, :slab), each(Weather.all))
+  for rate in [Rate(80), -40, 80, -40, 80] { run_ticks(edit lab, 100, rate: rate) }
 
-  lab.obey([:set_rate(0)])
-  for _ in 0..500 { lab.tick() }
+  run_ticks(edit lab, 500, rate: 0)
   for pore in lab.battery.network.open_pores {
     expect 70_000 < lab.battery.lithium.cells[pore].lithium < 90_000
   }
 }
 
 // A slab whose face has both metal and dead lithium on it.
-fn worn_slab() -> Lab {
-  var lab = Lab()
-  lab.obey([:load(:slab)])
-  for (rate, ticks) in [(Rate(80), 200), (-40, 2)] {
-    lab.obey([:set_rate(rate)])
-    for _ in 0..ticks { lab.tick() }
-  }
-
-  lab
-}
+fn worn_slab() -> Lab { after(:slab, [(80, 200), (-40, 2)]) }
 
 test "no way of playing revives lithium, kills it outside a drain, or adds to a full battery" (
   is_thin: Bool,

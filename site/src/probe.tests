@@ -1,5 +1,6 @@
 import shading { vec2 }
 import ./designs { Design }
+import ./helpers { tick_battery }
 
 test "the probe tells skin from core, and open liquid from sealed" {
   var shape = Design.slab.sketch()
@@ -8,7 +9,7 @@ test "the probe tells skin from core, and open liquid from sealed" {
   expect describe(battery, grid.spot_at(118, 40)) == "Skin: 0% full"
   expect describe(battery, grid.spot_at(124, 40)) == "Liquid: 100% of its usual lithium"
 
-  for _ in 0..120 { battery.tick(80, :warm) }
+  tick_battery(edit battery, 120, rate: 80)
   expect describe(battery, grid.spot_at(118, 40)).ends_with("% full, plated")
   expect describe(battery, grid.spot_at(60, 40)) == "Inside: 0% full"
   expect describe(battery, grid.spot_at(30, 40)) == "Sealed pore: cut a channel to it"

@@ -1,4 +1,5 @@
 import ./designs { Design }
+import ./helpers { tick_battery }
 import ./sketch
 
 // Each situation that a run passes through, and the readings at its end.
@@ -6,7 +7,7 @@ fn story_of(design: Design, stages: [(Rate, Int)]) -> (List<Situation>, Readings
   var battery = Battery(design.sketch()), readings = Readings {}, story = List<Situation>()
   for (rate, minutes) in stages {
     for _ in 0..minutes * 4 {
-      for _ in 0..15 { battery.tick(rate, :warm) }
+      tick_battery(edit battery, 15, rate: rate)
       readings = readings.next(battery, rate)
       if story.last() != readings.situation() { story.push(readings.situation()) }
     }

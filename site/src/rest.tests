@@ -1,27 +1,17 @@
 // What a rest may change, and what it may not. Every battery here starts from empty.
 import shading { Vec2, vec2 }
 import ./battery { Battery }
-import ./charger { Rate, ticks_per_minute }
 import ./designs { Design }
 import ./grid
+import ./helpers { after, battery_minute, tick_battery }
 import ./readings { percent }
 import ./sketch { Sketch }
 
-fn Battery.run(edit self, rate: Rate, minutes: Int) {
-  for _ in 0..minutes * ticks_per_minute { @tick(rate, :warm) }
-}
-
-fn after(design: Design, rate: Rate, minutes: Int) -> Battery {
-  var battery = Battery(design.sketch())
-  battery.run(rate, minutes)
-  battery
-}
-
 // Checks at every tick that no metal plates, and that the graphite gains just what the metal loses.
-fn Battery.rest(edit self, minutes: Int) {
+fn Battery.rest(edit self, ticks: Int) {
   var metal = @in_metal()
   stored = @in_graphite() + metal
-  for _ in 0..minutes * ticks_per_minute {
+  for _ in 0..ticks {
     @tick(0, :warm)
     before = replace(edit metal, @in_metal())
     expect metal <= before
@@ -31,38 +21,38 @@ fn Battery.rest(edit self, minutes: Int) {
 
 test "in a long rest after a gentle charge, only the gauge moves" {
   set_time_limit(5m)
-  var battery = after(:mixed, 10, 20)
+  var battery = after(:mixed, [(10, 20 * battery_minute)]).battery
   expect battery.in_metal() == 0 and percent(battery.charge()) == 33 and battery.gauge() > 0.4
-  battery.rest(4 * 60)
+  battery.rest(240 * battery_minute)
   expect percent(battery.charge()) == 33 and (battery.gauge() - battery.charge()).abs() < 0.02
 }
 
 test "a nearly empty battery gains nothing in a long rest" {
   set_time_limit(5m)
-  var battery = after(:mixed, 10, 3)
+  var battery = after(:mixed, [(10, 3 * battery_minute)]).battery
   expect battery.in_metal() == 0 and 33_350_000 < battery.in_graphite() < 33_450_000
-  battery.rest(4 * 60)
+  battery.rest(240 * battery_minute)
 }
 
 test "in a rest after a rush, the graphite gains exactly the metal that soaks in" {
   set_time_limit(5m)
-  var battery = after(:mixed, 60, 8)
+  var battery = after(:mixed, [(60, 8 * battery_minute)]).battery
   (graphite, metal, gauge) = (battery.in_graphite(), battery.in_metal(), battery.gauge())
   expect metal > 9_000_000
-  battery.rest(10)
+  battery.rest(10 * battery_minute)
   expect battery.gauge() < gauge - 0.2
-  battery.rest(110)
+  battery.rest(110 * battery_minute)
   expect battery.in_metal() == 0 and battery.in_graphite() == graphite + metal
 }
 
 test "in a rest after a drain, the gauge rebounds with no more lithium inside" {
   set_time_limit(5m)
-  var battery = after(:mixed, 30, 10)
-  battery.run(-40, 5)
+  var battery = after(:mixed, [(30, 10 * battery_minute)]).battery
+  tick_battery(edit battery, 5 * battery_minute, rate: -40)
   drained = battery.gauge()
-  battery.rest(4)
+  battery.rest(4 * battery_minute)
   expect battery.gauge() > drained + 0.03
-  battery.rest(56)
+  battery.rest(56 * battery_minute)
 }
 
 fn add_grain(edit shape: Sketch, at: Vec2) {
@@ -87,20 +77,20 @@ test "a grain that's drawn in a rest fills with exactly what the first one loses
   var shape = Design.blank.sketch()
   add_grain(edit shape, vec2(90, 40))
   var battery = Battery(shape)
-  battery.run(10, 30)
+  tick_battery(edit battery, 30 * battery_minute, rate: 10)
   in_first = battery.in_graphite()
-  battery.rest(1)
+  battery.rest(battery_minute)
 
   add_grain(edit shape, vec2(30, 40))
   battery.reshape(shape)
-  battery.rest(2 * 60)
+  battery.rest(120 * battery_minute)
   (first, second) = (battery.graphite_between(60, 120), battery.graphite_between(0, 60))
   expect second.sum() > second.size * 15_000 and second.sum() == in_first - first.sum()
 }
 
 test "a plated slab keeps its lithium in a rest" {
   set_time_limit(5m)
-  var battery = after(:slab, 80, 10)
+  var battery = after(:slab, [(80, 10 * battery_minute)]).battery
   expect battery.in_metal() > 0
-  battery.rest(60)
+  battery.rest(60 * battery_minute)
 }

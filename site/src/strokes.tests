@@ -1,38 +1,22 @@
-// What a whole stroke does to the battery, which runs on from press to release. Times are by the
-// clock, in which a second is 60 ticks.
+// What a whole stroke does to the battery, which runs on from press to release.
 import shading { Vec2, vec2 }
 import ./charger { Rate }
 import ./designs { Design }
 import ./easel { Brush, Gesture }
 import ./grid { cell_count }
+import ./helpers { after, lab_with, run_ticks, second }
 import ./lab { Command, Lab }
 import ./readings { percent }
 import ./stock
 
-const second = 60
 const grain = Brush { tool: :grain, size: 3 }
-
-fn Lab.run(edit self, ticks: Int) {
-  for _ in 0..ticks { @tick() }
-}
-
-fn after(design: Design, stages: [(Rate, Int)]) -> Lab {
-  var lab = Lab()
-  lab.obey([:load(design)])
-  for (rate, seconds) in stages {
-    lab.obey([:set_rate(rate)])
-    lab.run(seconds * second)
-  }
-
-  lab
-}
 
 // Draws as the arrow keys do, at twenty moves a second.
 fn Lab.draw_grain(edit self, from: Vec2, to: Vec2, stride: F32) {
   @obey([:draw(:press(grain, from))])
   var at = from
   while at != to {
-    @run(3)
+    run_ticks(edit self, 3)
     at += (to - at).map(left => min(left, stride))
     @obey([:draw(:drag(at))])
   }
@@ -42,7 +26,7 @@ fn Lab.draw_grain(edit self, from: Vec2, to: Vec2, stride: F32) {
 
 test "a grain that's drawn down a worn slab's face doesn't paint the wear away, at any speed" {
   set_time_limit(5m)
-  worn = after(:slab, [(80, 60), (-30, 4), (0, 1)])
+  worn = after(:slab, [(80, 60 * second), (-30, 4 * second), (0, second)])
   dead = worn.battery.in_dead()
   expect dead / 1000 == 71_334 and worn.readings.health() == 925
 
@@ -58,7 +42,7 @@ test "a grain that's drawn down a worn slab's face doesn't paint the wear away, 
 
 test "a grain that's drawn across charged ones keeps their lithium, at any speed" {
   set_time_limit(5m)
-  charged = after(:mixed, [(10, 60), (0, 1)])
+  charged = after(:mixed, [(10, 60 * second), (0, second)])
   for stride in [F32(1), 8] {
     var lab = copy charged
     lab.draw_grain(vec2(12.5, 40.5), vec2(108.5, 40.5), stride)
@@ -89,9 +73,8 @@ test "however it's drawn, a stroke leaves alone each cell that's graphite before
   steps: [Step; 8],
 ) {
   set_time_limit(5m)
-  var lab = after(design, [(80, 3)])
-  lab.obey([:set_rate(-40)])
-  lab.run(2)
+  var lab = after(design, [(80, 3 * second)])
+  run_ticks(edit lab, 2, rate: -40)
   lab.obey([:set_rate(rate)])
   before = copy lab.battery.lithium.cells
 
@@ -100,7 +83,7 @@ test "however it's drawn, a stroke leaves alone each cell that's graphite before
   var at_once = copy lab, whole = copy frame
   for step in steps {
     if step.ticks > 0 { lab.obey_noting(replace(edit frame, []), edit is_changed) }
-    lab.run(step.ticks)
+    run_ticks(edit lab, step.ticks)
     at += vec2(F32(step.right), F32(step.down))
     frame.push(:draw(:drag(at)))
     whole.push(:draw(:drag(at)))
@@ -119,7 +102,7 @@ test "however it's drawn, a stroke leaves alone each cell that's graphite before
 }
 
 test "the battery has a grain as it's drawn, and the pore around it once it's let go" {
-  var lab = after(:comb, [])
+  var lab = lab_with(:comb)
   (middle, beside) = (grid.spot_at(60, 33), grid.spot_at(60, 40))
   lab.obey([:draw(:press(grain, vec2(60.5, 33.5)))])
   expect lab.battery.lithium.cells[middle].material == :graphite
@@ -130,7 +113,7 @@ test "the battery has a grain as it's drawn, and the pore around it once it's le
 
 test "an undo in the middle of a grain leaves the slab just as it was" {
   set_time_limit(2m)
-  var lab = after(:slab, [(80, 3)])
+  var lab = after(:slab, [(80, 3 * second)])
   before = copy lab.battery.lithium
   for gesture in [Gesture.press(grain, vec2(116, 20)), :drag(vec2(116, 30)), :undo, :lift] {
     lab.obey([:draw(gesture)])
@@ -140,9 +123,9 @@ test "an undo in the middle of a grain leaves the slab just as it was" {
 }
 
 test "a wear test that starts in the middle of a grain keeps one shape through the release" {
-  var lab = after(:slab, [])
+  var lab = lab_with(:slab)
   lab.obey([:draw(:press(grain, vec2(116, 20))), :start_wear_test])
-  lab.run(3)
+  run_ticks(edit lab, 3)
   before = copy lab.battery.lithium
   lab.obey([:draw(:lift)])
   expect lab.mode is :wear_test(_) and lab.battery.lithium == before
@@ -155,7 +138,7 @@ const in_separator = vec2(124, 40.5)
 
 test "a channel that's cut in a rest doesn't count as the gauge's slip, and nor does its Undo" {
   set_time_limit(2m)
-  var lab = after(:slab, [(60, 8), (0, 1)])
+  var lab = after(:slab, [(60, 8 * second), (0, second)])
   expect percent(lab.readings.gauge) == 84 and lab.readings.slip() == 11
   at_stop = lab.readings.gauge_at_stop
   lab.obey([:draw(:press(channel, in_separator)), :draw(:lift)])
@@ -163,9 +146,9 @@ test "a channel that's cut in a rest doesn't count as the gauge's slip, and nor 
 
   lab.obey([:draw(:press(channel, in_separator)), :draw(:drag(vec2(12, 40.5))), :draw(:lift)])
   expect percent(lab.readings.gauge) == 23 and lab.readings.slip() == 0
-  lab.run(second / 5)
+  run_ticks(edit lab, second / 5)
   expect 0 <= lab.readings.slip() <= 1
-  lab.run(10 * second)
+  run_ticks(edit lab, 10 * second)
   expect 2 <= lab.readings.slip() <= 3
 
   lab.obey([:draw(:undo)])
@@ -190,7 +173,7 @@ test "whatever is drawn in a rest, the slip is counted from the last change to a
   turns: [(Act, Ticks); 6],
 ) {
   set_time_limit(5m)
-  var lab = after(design, [(80, 1)])
+  var lab = after(design, [(80, second)])
   var counted_from = lab.battery.gauge()
   lab.obey([:set_rate(0)])
   for (act, ticks) in turns {
@@ -198,7 +181,7 @@ test "whatever is drawn in a rest, the slip is counted from the last change to a
     lab.obey([:draw(gesture_for(act))])
     if lab.materials() != before { counted_from = lab.battery.gauge() }
     expect lab.readings.gauge_at_stop == counted_from
-    lab.run(ticks * 3)
+    run_ticks(edit lab, ticks * 3)
     expect lab.readings.gauge_at_stop == counted_from
   }
 }

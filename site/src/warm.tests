@@ -1,20 +1,20 @@
 // The figures that the battery gave before it had any weather, which it still has to give in the
-// warm. Times are by the clock, in which a second is 60 ticks.
+// warm.
 import ./charger { Rate }
 import ./designs { Design }
-import ./lab { Lab }
+import ./helpers { lab_with, second }
 
-// Long enough for the slab to reach its limit of metal, and for the boulders to be full.
+// Each has a rate and its seconds. That's long enough for the slab to reach its limit of metal, and
+// for the boulders to be full.
 const stages: List<(Rate, Int)> = [(80, 115), (0, 3), (-5, 2), (20, 4), (-40, 6), (0, 2), (60, 3)]
 
 // One sums up the ledger after each tick and every cell after each stage, and the other the caption
 // after each tick.
 fn checksums(design: Design) -> (Int, Int) {
-  var lab = Lab(), sum = 0, captions = 0
-  lab.obey([:load(design)])
+  var lab = lab_with(design), sum = 0, captions = 0
   for (rate, seconds) in stages {
     lab.obey([:set_rate(rate)])
-    for _ in 0..seconds * 60 {
+    for _ in 0..seconds * second {
       lab.tick()
       now = lab.readings.tally
       sum = fold(sum, [now.cathode, now.liquid, now.graphite, now.metal, now.dead])

@@ -1,62 +1,53 @@
-// How a battery wears. Times are by the clock, in which a second is 60 ticks.
+// How a battery wears.
 import shading { vec2 }
 import ./battery { Battery }
 import ./charger { Rate }
 import ./designs { Design }
 import ./easel { Brush, Gesture }
+import ./helpers { after, run_ticks, second }
 import ./lab { Command, Lab }
 import ./readings { Readings, Situation, Tally }
-
-const second = 60
-
-fn Lab.run(edit self, rate: Rate, seconds: Int) {
-  @obey([:set_rate(rate)])
-  for _ in 0..seconds * second { @tick() }
-}
-
-fn after(design: Design, stages: [(Rate, Int)]) -> Lab {
-  var lab = Lab()
-  lab.obey([:load(design)])
-  for (rate, seconds) in stages { lab.run(rate, seconds) }
-  lab
-}
 
 // ## Dead lithium
 
 test "a drain straight after a rush kills about half of the metal, for good" {
   set_time_limit(2m)
-  var lab = after(:mixed, [(60, 8)])
+  var lab = after(:mixed, [(60, 8 * second)])
   rushed = copy lab.battery
   expect (rushed.in_graphite(), rushed.in_metal(), rushed.in_dead()) == (396_124_290, 9_621_860, 0)
 
-  lab.run(-30, 3)
+  run_ticks(edit lab, 3 * second, rate: -30)
   expect lab.battery.in_metal() == 0 and 4_700_000 <= lab.battery.in_dead() <= 4_810_930
   dead = lab.battery.lithium.cells.map(cell => cell.dead)
   for spot, cell in rushed.lithium.cells { expect dead[spot] <= cell.metal / 2 }
 
-  lab.run(0, 10)
-  lab.run(10, 10)
+  run_ticks(edit lab, 10 * second, rate: 0)
+  run_ticks(edit lab, 10 * second, rate: 10)
   expect lab.battery.lithium.cells.map(cell => cell.dead) == dead
 }
 
+fn dead_after(stages: [(Rate, Int)]) -> Int { after(:mixed, stages).battery.in_dead() }
+
 test "metal that soaks in before the drain is saved" {
   set_time_limit(2m)
-  expect 3_000_000 <= after(:mixed, [(60, 8), (0, 5), (-30, 3)]).battery.in_dead() <= 3_220_000
-  expect after(:mixed, [(60, 8), (0, 30), (-30, 3)]).battery.in_dead() == 0
-  expect after(:mixed, [(10, 20), (-30, 20)]).battery.in_dead() == 0
+  rush = (Rate(60), 8 * second)
+  drain = (Rate(-30), 3 * second)
+  expect 3_000_000 <= dead_after([rush, (0, 5 * second), drain]) <= 3_220_000
+  expect dead_after([rush, (0, 30 * second), drain]) == 0
+  expect dead_after([(10, 20 * second), (-30, 20 * second)]) == 0
 }
 
 test "a plated slab gives up its metal before the lithium in its graphite" {
   set_time_limit(2m)
-  var lab = after(:slab, [(80, 60), (-30, 2)])
+  var lab = after(:slab, [(80, 60 * second), (-30, 2 * second)])
   expect lab.battery.in_graphite() > 70_000_000 and lab.battery.in_metal() > 0
-  lab.run(-30, 2)
+  run_ticks(edit lab, 2 * second, rate: -30)
   expect lab.battery.in_metal() == 0 and 71_000_000 <= lab.battery.in_dead() <= 71_500_000
 }
 
 // ## What clears it
 
-fn worn() -> Lab { after(:mixed, [(60, 8), (-30, 3)]) }
+fn worn() -> Lab { after(:mixed, [(60, 8 * second), (-30, 3 * second)]) }
 
 fn Lab.dead_by_cell(self) -> List<Int> { @battery.lithium.cells.map(cell => cell.dead) }
 
@@ -71,7 +62,7 @@ test "Empty leaves the dead lithium where it is, and it doesn't slow the next ch
   expect (lab.readings.tally.graphite, lab.readings.tally.metal) == (0, 0)
   expect (lab.readings.gauge, lab.readings.charge) == (0, 0)
 
-  lab.run(60, 8)
+  run_ticks(edit lab, 8 * second, rate: 60)
   expect (lab.battery.in_graphite(), lab.battery.in_metal()) == (396_124_290, 9_621_860)
 }
 
@@ -123,10 +114,10 @@ test "a pit stop after a harmful drain scores what it always did" {
 test "the demo starts on a worn battery as it is, and its next electrode is new" {
   set_time_limit(2m)
   var lab = Lab()
-  lab.run(60, 8)
-  lab.run(-30, 3)
+  run_ticks(edit lab, 8 * second, rate: 60)
+  run_ticks(edit lab, 3 * second, rate: -30)
   lab.obey([:start_demo])
-  for _ in 0..66 * second { lab.tick() }
+  run_ticks(edit lab, 66 * second)
   expect lab.battery.in_dead() >= 4_700_000
   lab.tick()
   expect lab.battery.in_dead() == 0
@@ -136,7 +127,7 @@ test "the demo starts on a worn battery as it is, and its next electrode is new"
 
 test "Health goes by the graphite as it's drawn now, and follows a stroke at once" {
   set_time_limit(2m)
-  var lab = after(:slab, [(80, 60), (-30, 4)])
+  var lab = after(:slab, [(80, 60 * second), (-30, 4 * second)])
   expect lab.readings.health() == 925
 
   // The dead lithium is all on the slab's face, which is the last thing to be erased.
@@ -164,9 +155,9 @@ fn Battery.taken(self) -> Int { @in_graphite() + @in_metal() + @in_dead() }
 
 test "boulders in the hardest rush are full in the 113th second, and then take no more" {
   set_time_limit(5m)
-  var lab = after(:boulders, [(80, 112)])
+  var lab = after(:boulders, [(80, 112 * second)])
   expect lab.battery.taken() < 808_000_000 and lab.caption.situation != :full
-  lab.run(80, 1)
+  run_ticks(edit lab, second, rate: 80)
   stored = lab.battery.taken()
   expect 808_000_000 <= stored < 808_100_000 and lab.battery.in_dead() == 0
   expect 89_000_000 < lab.battery.in_metal() < 91_000_000
@@ -183,7 +174,7 @@ test "boulders in the hardest rush are full in the 113th second, and then take n
 
 // A thin wall with far more metal than it could hold, and a gap that leads to a new, empty grain.
 fn overfull() -> Lab {
-  var lab = after(:slab, [(80, 40)])
+  var lab = after(:slab, [(80, 40 * second)])
   lab.erase_up_to(109)
   lab.obey([:draw(:press(Brush { tool: :channel, size: 6 }, vec2(118, 40)))])
   lab.obey([:draw(:press(Brush { tool: :grain, size: 3 }, vec2(100, 40)))])
@@ -206,7 +197,7 @@ test "no rate adds to a full battery, though its emptier cells still draw on the
 test "a full battery drains at the rate that's asked for, and its metal dies as usual" {
   set_time_limit(2m)
   var lab = overfull()
-  lab.run(-20, 1)
+  run_ticks(edit lab, second, rate: -20)
   expect lab.battery.taken() > lab.battery.could_hold()
   expect -2.02 < lab.readings.current < -1.98 and lab.caption.situation == :dying
 }

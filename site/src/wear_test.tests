@@ -1,14 +1,8 @@
-// Times are by the clock, in which a second is 60 ticks.
 import shading { vec2 }
 import ./easel { Brush }
+import ./helpers { run_ticks, second }
 import ./lab { Command, Lab }
 import ./readings { percent }
-
-const second = 60
-
-fn Lab.run(edit self, seconds: Int) {
-  for _ in 0..seconds * second { @tick() }
-}
 
 fn Lab.running(self) -> Trial {
   :wear_test(trial) = @mode else panic("No test is running.")
@@ -17,7 +11,7 @@ fn Lab.running(self) -> Trial {
 
 fn Lab.finish_test(edit self, design: Design, dial: Rate) -> Trial {
   @obey([:load(design), :set_rate(dial), :start_wear_test])
-  @run(65)
+  run_ticks(edit self, 65 * second)
   expect @mode == :free_play and @rate == 0
   @trials.last() else panic("A test that ends is kept.")
 }
@@ -51,21 +45,18 @@ test "the comb that a test has worn is full early, and takes charge again after 
   set_time_limit(5m)
   var lab = Lab()
   _ = lab.finish_test(:comb, 0)
-  lab.obey([:set_rate(10)])
-  lab.run(30)
+  run_ticks(edit lab, 30 * second, rate: 10)
   expect lab.readings.situation() != :full_and_worn
-  lab.run(2)
+  run_ticks(edit lab, 2 * second)
   expect lab.readings.situation() == :full_and_worn
-  lab.run(28)
+  run_ticks(edit lab, 28 * second)
   expect 689_400_000 <= lab.readings.tally.graphite <= 690_200_000
   expect percent(lab.readings.charge) == 92 and lab.readings.current == 0
   expect lab.caption.situation == :full_and_worn
 
-  lab.obey([:set_rate(-30)])
-  lab.run(1)
+  run_ticks(edit lab, second, rate: -30)
   drained = lab.battery.in_graphite()
-  lab.obey([:set_rate(10)])
-  lab.run(1)
+  run_ticks(edit lab, second, rate: 10)
   expect lab.battery.in_graphite() > drained + 5_000_000 and lab.caption.situation != :full_and_worn
 }
 
@@ -91,9 +82,8 @@ test "Rest in the second cycle calls a test off, and leaves the battery worn" {
   var lab = Lab()
   finished = lab.finish_test(:slab, 10)
   lab.obey([:load(:mixed), :set_rate(60), :start_wear_test])
-  lab.run(19)
-  lab.obey([:set_rate(0)])
-  lab.run(50)
+  run_ticks(edit lab, 19 * second)
+  run_ticks(edit lab, 50 * second, rate: 0)
   expect lab.mode == :free_play and lab.trials == [finished] and lab.readings.health() == 992
 }
 
@@ -127,10 +117,8 @@ test "a gesture that does nothing doesn't call a test off" {
 test "a test takes over from whatever is running, with a new battery" {
   set_time_limit(2m)
   var lab = Lab()
-  lab.obey([:set_rate(80)])
-  lab.run(3)
-  lab.obey([:set_rate(-40)])
-  lab.run(1)
+  run_ticks(edit lab, 3 * second, rate: 80)
+  run_ticks(edit lab, second, rate: -40)
   expect lab.battery.in_dead() > 0
 
   (before, rate) = each(
@@ -141,7 +129,7 @@ test "a test takes over from whatever is running, with a new battery" {
     (:start_wear_test, 60),
   )
   lab.obey([before])
-  lab.run(1)
+  run_ticks(edit lab, second)
   lab.obey([:start_wear_test])
   expect lab.running() == Trial { number: 0, design: :mixed, rate, weather: :warm }
     and lab.rate == rate
@@ -165,7 +153,7 @@ test "a test that's started over in its drain keeps its rate" {
   set_time_limit(2m)
   var lab = Lab()
   lab.obey([:set_rate(35), :start_wear_test])
-  lab.run(11)
+  run_ticks(edit lab, 11 * second)
   expect lab.rate == -40
   lab.obey([:start_wear_test])
   expect lab.running().rate == 35 and lab.rate == 35

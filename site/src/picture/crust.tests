@@ -1,13 +1,14 @@
 import ../designs { Design }
+import ../helpers { tick_battery }
 
 test "there's a patch on each cell that had metal, which thickens as more dies there" {
   shape = Design.mixed.sketch()
   var battery = Battery(shape), last = List<Patch>()
   for _ in 0..2 {
-    for _ in 0..300 { battery.tick(80, :warm) }
+    tick_battery(edit battery, 300, rate: 80)
     expect all(shape, battery) == last
     plated = battery.lithium.cells.count(cell => cell.metal > 1000)
-    for _ in 0..120 { battery.tick(-40, :warm) }
+    tick_battery(edit battery, 120, rate: -40)
 
     battery = battery.emptied()
     patches = all(shape, battery)

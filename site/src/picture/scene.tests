@@ -1,5 +1,6 @@
 import ../charger { Rate }
 import ../designs { Design }
+import ../helpers { tick_battery }
 
 // Where the electron that's between 30 and 35 cells along the wire is.
 fn Scene.electron_x(self) -> F32 {
@@ -18,7 +19,7 @@ fn electron_step(edit battery: Battery, rate: Rate) -> F32 {
 
 test "electrons run toward the copper in a charge, and away from it in a drain" {
   var battery = Battery(Design.mixed.sketch())
-  for _ in 0..120 { battery.tick(40, :warm) }
+  tick_battery(edit battery, 120, rate: 40)
   expect electron_step(edit battery, 40) < -0.2
   expect electron_step(edit battery, -40) > 0.2
 }
