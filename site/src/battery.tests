@@ -1,6 +1,6 @@
 import shading { vec2 }
 import ./designs { Design }
-import ./helpers { after, battery_minute, lab_with, tick_battery }
+import ./helpers { after, battery_minute, lab_with, stored, taken_up, tick_battery }
 
 // The lithium in graphite that's at least this deep inside a grain, for each cell of it.
 fn Battery.mean_below(self, shape: Sketch, depth: F32) -> Int {
@@ -104,10 +104,9 @@ test "a drain takes the metal away" {
 
 test "the recorded arrivals are what the graphite and all that's on it really gained" {
   var battery = after(:mixed, [(60, 4 * battery_minute)]).battery
-  before = battery.in_graphite() + battery.in_metal()
+  before = stored(battery)
   battery.tick(each(60, 0, -40), :warm)
-  expect battery.arrivals.sum()
-    == battery.in_graphite() + battery.in_metal() + battery.in_dead() - before
+  expect battery.arrivals.sum() == taken_up(battery) - before
 }
 
 test "a pore that's sealed in mid charge keeps what it held, and the metal around it stops growing" {

@@ -2,19 +2,18 @@
 import ./battery { Battery, after_tick }
 import ./charger { Rate }
 import ./grid
-import ./helpers { after, lab_with, run_ticks, second, tick_battery }
+import ./helpers { after, graphite_and_metal, lab_with, run_ticks, second, tick_battery }
 import ./lab { Command, Lab }
 import ./pit_stop { Outcome }
 import ./sketch { Mark, Sketch }
 import ./stock { Weather }
 
-fn Lab.stored(self) -> (Int, Int) { (@battery.in_graphite(), @battery.in_metal()) }
-
 test "a gentle charge is just as in the warm at first, but plates as the grains fill" {
   set_time_limit(2m)
   var cold = after(:mixed, [(10, 20 * second)], weather: :cold)
   var warm = after(:mixed, [(10, 20 * second)])
-  expect cold.stored() == (222_250_588, 0) and cold.battery.lithium == warm.battery.lithium
+  expect graphite_and_metal(cold.battery) == (222_250_588, 0)
+    and cold.battery.lithium == warm.battery.lithium
   for _ in 20 * second..46 * second {
     cold.tick()
     expect cold.battery.in_metal() == 0
@@ -29,9 +28,9 @@ test "a gentle charge is just as in the warm at first, but plates as the grains 
 
 test "a rush plates far more" {
   set_time_limit(2m)
-  (graphite, metal) = after(:mixed, [(60, 8 * second)], weather: :cold).stored()
+  (graphite, metal) = graphite_and_metal(after(:mixed, [(60, 8 * second)], weather: :cold).battery)
   expect 386_000_000 <= graphite <= 387_000_000 and 63_000_000 <= metal <= 63_700_000
-  expect after(:mixed, [(60, 8 * second)]).stored() == (396_124_290, 9_621_860)
+  expect graphite_and_metal(after(:mixed, [(60, 8 * second)]).battery) == (396_124_290, 9_621_860)
 }
 
 test "flipping the switch moves no lithium and leaves the dial, and the next tick feels it" {

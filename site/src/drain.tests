@@ -3,13 +3,13 @@ import shading { vec2 }
 import ./designs { Design }
 import ./easel { Brush }
 import ./grid
-import ./helpers { after, lab_with, run_ticks, second }
+import ./helpers { after, lab_with, run_ticks, second, stroke, taken_up }
 import ./lab { Command }
 import ./stock { Weather }
 
 fn stroke_along(row: grid.Row, brush: Brush) -> List<Command> {
   y = F32(row) + 0.5
-  [:draw(:press(brush, vec2(0.5, y))), :draw(:drag(vec2(119.5, y))), :draw(:lift)]
+  stroke(brush.tool, brush.size, vec2(0.5, y), vec2(119.5, y))
 }
 
 test "a cold drain holds its rate while a new, empty grain catches up" {
@@ -37,9 +37,9 @@ test "in either weather, and whatever is drawn, no drain runs more than 0.05C ov
   for (brush, row, rate) in turns {
     lab.obey(stroke_along(row, brush))
     for _ in 0..5 {
-      before = lab.battery.in_graphite() + lab.battery.in_metal() + lab.battery.in_dead()
+      before = taken_up(lab.battery)
       run_ticks(edit lab, 1, rate: rate)
-      left = before - lab.battery.in_graphite() - lab.battery.in_metal() - lab.battery.in_dead()
+      left = before - taken_up(lab.battery)
       expect left * 3600 * 100 <= (5 - 10 * rate) * lab.battery.could_hold()
       expect -lab.battery.current() <= F64(-rate) / 10 + 0.05
     }

@@ -1,11 +1,7 @@
 import shading { vec2 }
 import ./battery { Battery }
 import ./designs { Design }
-import ./grid
-
-fn Easel.has_graphite_at(self, column: grid.Column, row: grid.Row) -> Bool {
-  @sketch.is_graphite(grid.spot_at(column, row))
-}
+import ./helpers { has_graphite_at }
 
 const pencil = Brush { tool: :grain, size: 2 }
 
@@ -13,8 +9,8 @@ test "only a drag between a press and a lift draws" {
   var easel = Easel(Design.blank.sketch())
   gestures: List<Gesture> = [:drag(vec2(10, 10)), :press(pencil, vec2(30, 10)), :drag(vec2(50, 10))]
   for gesture in gestures + [:lift, :drag(vec2(70, 10))] { easel.follow(gesture) }
-  expect easel.has_graphite_at(40, 10)
-  expect not easel.has_graphite_at(each(20, 60), 10)
+  expect has_graphite_at(easel.sketch, 40, 10)
+  expect not has_graphite_at(easel.sketch, each(20, 60), 10)
 }
 
 test "undo takes back one whole stroke" {
@@ -26,9 +22,9 @@ test "undo takes back one whole stroke" {
   }
 
   easel.follow(:undo)
-  expect easel.has_graphite_at(50, 10) and not easel.has_graphite_at(30, 40)
+  expect has_graphite_at(easel.sketch, 50, 10) and not has_graphite_at(easel.sketch, 30, 40)
   easel.follow(:undo)
-  expect not easel.has_graphite_at(50, 10) and not easel.can_undo()
+  expect not has_graphite_at(easel.sketch, 50, 10) and not easel.can_undo()
 }
 
 test "the thinnest channel is open to its end at any slant" {

@@ -1,9 +1,12 @@
 // Helpers for the tests that don't open the page. They all count time in ticks.
+import shading { Vec2, vec2 }
 import ./battery { Battery }
 import ./charger { Rate, ticks_per_minute }
 import ./designs { Design }
+import ./easel { Brush, BrushSize, Tool }
 import ./grid { cell_count }
-import ./lab { Lab }
+import ./lab { Command, Lab }
+import ./sketch { Sketch }
 import ./stock { Stock, Weather }
 
 // ## Running
@@ -37,7 +40,39 @@ pub fn after(design: Design, stages: [(Rate, Int)], weather: Weather = :warm) ->
   lab
 }
 
-// ## Shapes
+// ## Measuring
+
+pub fn graphite_and_metal(battery: Battery) -> (Int, Int) {
+  (battery.in_graphite(), battery.in_metal())
+}
+
+pub fn stored(battery: Battery) -> Int { battery.in_graphite() + battery.in_metal() }
+
+pub fn taken_up(battery: Battery) -> Int { stored(battery) + battery.in_dead() }
+
+// ## Drawing
+
+// Begins a stroke, and doesn't let go.
+pub fn press(tool: Tool, size: BrushSize, at: Vec2) -> Command {
+  :draw(:press(Brush { tool, size }, at))
+}
+
+// A whole stroke, in one move.
+pub fn stroke(tool: Tool, size: BrushSize, from: Vec2, to: Vec2) -> List<Command> {
+  [press(tool, size, from), :draw(:drag(to)), :draw(:lift)]
+}
+
+// Cuts upright channels, which reach six cells past this column.
+pub fn erase_up_to(edit lab: Lab, column: Int) {
+  for back in 0..=column by 5 {
+    x = F32(column - back)
+    lab.obey(stroke(:channel, 6, vec2(x, -9), vec2(x, 89)))
+  }
+}
+
+pub fn has_graphite_at(drawing: Sketch, column: grid.Column, row: grid.Row) -> Bool {
+  drawing.is_graphite(grid.spot_at(column, row))
+}
 
 // A stock with graphite wherever `is_graphite` says, and fresh liquid elsewhere.
 pub fn stock_with(is_graphite: fn(Int, Int) -> Bool) -> Stock {

@@ -1,6 +1,5 @@
 import shading { vec2 }
-import ./easel { Brush }
-import ./helpers { after, battery_minute, lab_with, run_ticks }
+import ./helpers { after, battery_minute, lab_with, press, run_ticks, stored, stroke }
 import ./pit_stop { Medal }
 import ./readings { percent }
 
@@ -23,7 +22,7 @@ test "the demo rushes, rests, fills and drains, and then changes the electrode" 
 test "the demo never replaces an electrode that somebody drew or chose" {
   set_time_limit(2m)
   var lab = Lab()
-  lab.obey([each(:draw(:press(Brush { tool: :grain, size: 3 }, vec2(40, 40))), :load(:powder))])
+  lab.obey([each(press(:grain, 3, vec2(40, 40)), :load(:powder))])
   theirs = copy lab.easel.sketch
   run_ticks(edit lab, 67 * battery_minute)
   expect lab.mode is :demo(_) and lab.easel.sketch == theirs
@@ -45,8 +44,7 @@ fn Lab.pit_stop_at(edit self, rate: Rate) -> Outcome {
 fn fine_comb(pitch: Int) -> Lab {
   var lab = lab_with(:slab)
   for row in pitch / 2..80 by pitch {
-    press = Gesture.press(Brush { tool: :channel, size: 1 }, vec2(124, F32(row)))
-    lab.obey([:draw(press), :draw(:drag(vec2(3, F32(row)))), :draw(:lift)])
+    lab.obey(stroke(:channel, 1, vec2(124, F32(row)), vec2(3, F32(row))))
   }
 
   lab
@@ -100,14 +98,12 @@ test "however and whenever a rest begins, the ledger shows what's stored all thr
   lab.tick()
   while lab.rate != 0 { lab.tick() }
 
-  stored = lab.battery.in_graphite() + lab.battery.in_metal()
+  at_first = stored(lab.battery)
   for _ in 0..2 * ticks_per_reading {
-    expect lab.stored_in_ledger() == stored
+    expect lab.stored_in_ledger() == at_first
     lab.tick()
   }
 }
-
-fn Lab.stored(self) -> Int { @battery.in_graphite() + @battery.in_metal() }
 
 test "a command that changes no cell leaves a plated battery just as it was" {
   var lab = after(:mixed, [(80, 3 * battery_minute)])
@@ -120,11 +116,11 @@ test "the demo's rests keep the charge, and nothing plates unless it's charging"
   set_time_limit(2m)
   var lab = Lab(), resting_ticks = 0
   for _ in 0..67 * battery_minute {
-    (stored, metal) = (lab.stored(), lab.battery.in_metal())
+    (before, metal) = (stored(lab.battery), lab.battery.in_metal())
     lab.tick()
     if lab.rate <= 0 { expect lab.battery.in_metal() <= metal }
     if lab.rate == 0 {
-      expect lab.stored() == stored
+      expect stored(lab.battery) == before
       resting_ticks += 1
     }
   }
@@ -140,18 +136,18 @@ test "a dab of current that falls between two readings doesn't turn up during th
 
   lab.obey([:set_rate(0)])
   lab.tick()
-  expect lab.stored() > 0 and lab.stored_in_ledger() == lab.stored()
+  expect stored(lab.battery) > 0 and lab.stored_in_ledger() == stored(lab.battery)
 }
 
 test "after a stroke in a rest, the ledger shows the new sum at once" {
   var lab = after(:mixed, [(60, battery_minute)])
   lab.obey([:set_rate(0)])
   lab.tick()
-  before = lab.stored()
+  before = stored(lab.battery)
 
-  lab.obey([:draw(:press(Brush { tool: :channel, size: 6 }, vec2(100, 40)))])
+  lab.obey([press(:channel, 6, vec2(100, 40))])
   lab.tick()
-  expect lab.stored() < before and lab.stored_in_ledger() == lab.stored()
+  expect stored(lab.battery) < before and lab.stored_in_ledger() == stored(lab.battery)
 }
 
 test "a pit stop ends on the very tick that metal first plates" {
@@ -165,7 +161,7 @@ test "a pit stop ends on the very tick that metal first plates" {
 
   score = lab.battery.in_graphite() / 1_000_000
   expect lab.last_outcome == Outcome { score, ticks, has_plated: true }
-  expect lab.mode == :free_play and lab.rate == 0 and lab.stored_in_ledger() == lab.stored()
+  expect lab.mode == :free_play and lab.rate == 0 and lab.stored_in_ledger() == stored(lab.battery)
 }
 
 test "plated metal earns no score" {
@@ -187,18 +183,17 @@ test "a pit stop's clock runs on through a change of rate, a rest and a stroke" 
   var lab = lab_with(:mixed)
   lab.obey([:set_rate(20), :start_pit_stop])
   run_ticks(edit lab, battery_minute)
-  press = Gesture.press(Brush { tool: :channel, size: 3 }, vec2(100, 40))
-  lab.obey([each(:set_rate(30), :set_rate(0), :draw(press))])
+  lab.obey([each(:set_rate(30), :set_rate(0), press(:channel, 3, vec2(100, 40)))])
   run_ticks(edit lab, battery_minute)
   expect lab.mode == :pit_stop(120)
 }
 
 test "emptying keeps the drawing, and starts the demo over" {
   var lab = lab_with(:blank)
-  lab.obey([:draw(:press(Brush { tool: :grain, size: 3 }, vec2(40, 40)))])
+  lab.obey([press(:grain, 3, vec2(40, 40))])
   run_ticks(edit lab, battery_minute)
   drawing = copy lab.easel.sketch
-  expect lab.stored() > 0
+  expect stored(lab.battery) > 0
 
   lab.obey([each(:empty, :new_battery)])
   expect lab.easel.sketch == drawing and lab.easel.can_undo() and lab.mode == :demo(0)
@@ -207,7 +202,7 @@ test "emptying keeps the drawing, and starts the demo over" {
 
 test "choosing an electrode can be undone, which brings back the drawing and its strokes" {
   var lab = lab_with(:blank)
-  lab.obey([:draw(:press(Brush { tool: :grain, size: 3 }, vec2(40, 40))), :draw(:lift)])
+  lab.obey([press(:grain, 3, vec2(40, 40)), :draw(:lift)])
   drawing = copy lab.easel.sketch
 
   lab.obey([:load(:powder)])
@@ -284,9 +279,9 @@ test "whatever came before a rest, the caption says what the gauge is doing" {
 
 test "a stroke that raises the gauge isn't taken for a rebound, or in a charge for a rest" {
   var lab = lab_with(:blank)
-  lab.obey([:draw(:press(Brush { tool: :grain, size: 6 }, vec2(90, 40))), :set_rate(20)])
+  lab.obey([press(:grain, 6, vec2(90, 40)), :set_rate(20)])
   run_ticks(edit lab, 3 * battery_minute)
-  lab.obey([:draw(:press(Brush { tool: :grain, size: 6 }, vec2(30, 40)))])
+  lab.obey([press(:grain, 6, vec2(30, 40))])
   expect lab.readings.gauge == lab.battery.gauge() and lab.readings.slip() == 0
 
   run_ticks(edit lab, ticks_per_reading, rate: 0)

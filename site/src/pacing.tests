@@ -3,7 +3,7 @@ import shading { vec2 }
 import ./charger { Rate }
 import ./designs { Design }
 import ./easel { Brush }
-import ./helpers { after, lab_with, run_ticks, second }
+import ./helpers { after, lab_with, press, run_ticks, second }
 import ./lab { Command, Lab }
 import ./readings { Situation, percent }
 import ./stock { Weather }
@@ -179,7 +179,7 @@ test "a long stroke that's far from any skin doesn't set a stalled gauge's capti
   set_time_limit(5m)
   var lab = after(:slab, [(10, 25 * second)])
   run_ticks(edit lab, 60 * second, rate: 0)
-  lab.obey([:draw(:press(Brush { tool: :channel, size: 1 }, vec2(10, 10)))])
+  lab.obey([press(:channel, 1, vec2(10, 10))])
   for tick in 0..15 * second {
     lab.obey([:draw(:drag(vec2(10, 10 + F32(tick) / 20)))])
     lab.tick()

@@ -1,7 +1,7 @@
 // Where plating stops. Every lab here starts from empty.
 import shading { vec2 }
-import ./easel { Brush, Gesture, Tool }
-import ./helpers { after, battery_minute, run_ticks }
+import ./easel { Tool }
+import ./helpers { after, battery_minute, graphite_and_metal, press, run_ticks, stroke }
 import ./lab { Command, Lab }
 import ./readings { Situation }
 
@@ -25,18 +25,13 @@ test "a slab that's left charging stops plating, and goes on filling" {
   expect lab.readings.tally.graphite > 185_000_000 and lab.readings.tally.cathode > 1_000_000_000
 }
 
-fn Lab.stored(self) -> (Int, Int) { (@battery.in_graphite(), @battery.in_metal()) }
-
 // A long patch in the middle of the slab, far from its face, with the largest brush.
-fn Lab.draw_patch(edit self, tool: Tool) {
-  press = Gesture.press(Brush { tool, size: 6 }, vec2(20, 40))
-  @obey([:draw(press), :draw(:drag(vec2(90, 40))), :draw(:lift)])
-}
+fn Lab.draw_patch(edit self, tool: Tool) { @obey(stroke(tool, 6, vec2(20, 40), vec2(90, 40))) }
 
 test "erasing graphite takes no metal away, and no more plates until there's graphite for it" {
   set_time_limit(5m)
   var lab = after(:slab, [(80, 60 * battery_minute)])
-  (graphite, plated) = lab.stored()
+  (graphite, plated) = graphite_and_metal(lab.battery)
   lab.draw_patch(:channel)
   expect lab.battery.in_metal() == plated and lab.battery.graphite_cells() * 15_000 < 130_000_000
 
@@ -81,8 +76,7 @@ test "the limit's caption gives way once the charger would have eased off anyway
 
   // This leaves a thin wall, which has more metal than its limit, but not enough to make it full.
   for row in 0..=80 by 8 {
-    press = Gesture.press(Brush { tool: :channel, size: 6 }, vec2(0, F32(row)))
-    lab.obey([:draw(press), :draw(:drag(vec2(104, F32(row))))])
+    lab.obey([press(:channel, 6, vec2(0, F32(row))), :draw(:drag(vec2(104, F32(row))))])
   }
 
   run_ticks(edit lab, battery_minute)
@@ -96,8 +90,10 @@ test "the limit's caption gives way once the charger would have eased off anyway
 
 test "a rush that stays below the limit stores and plates just what it would with no limit" {
   set_time_limit(2m)
-  expect after(:mixed, [(60, 8 * battery_minute)]).stored() == (396_124_290, 9_621_860)
-  expect after(:slab, [(80, 10 * battery_minute)]).stored() == (29_837_812, 31_905_636)
+  mixed = after(:mixed, [(60, 8 * battery_minute)]).battery
+  expect graphite_and_metal(mixed) == (396_124_290, 9_621_860)
+  slab = after(:slab, [(80, 10 * battery_minute)]).battery
+  expect graphite_and_metal(slab) == (29_837_812, 31_905_636)
 }
 
 test "the boulders stay below their limit in the hardest rush" {

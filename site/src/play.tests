@@ -1,10 +1,9 @@
 // Plays with the lab at random, and checks the world's rules on the running code.
 import shading { Vec2, vec2 }
-import ./battery { Battery }
 import ./charger { Rate }
 import ./designs { Design }
 import ./easel { Brush }
-import ./helpers { after, lab_with, run_ticks }
+import ./helpers { after, lab_with, press, run_ticks, stored, stroke, taken_up }
 import ./lab { Command, Lab }
 import ./picture/ions { Swarm }
 import ./picture/whiskers
@@ -27,11 +26,8 @@ type Move =
 
 fn commands_for(move: Move) -> List<Command> {
   match move {
-    :stroke(brush, x, y, to_x, to_y) => [
-      :draw(:press(brush, place(x, y))),
-      :draw(:drag(place(to_x, to_y))),
-      :draw(:lift),
-    ]
+    :stroke(brush, x, y, to_x, to_y) =>
+      stroke(brush.tool, brush.size, place(x, y), place(to_x, to_y))
     :undo => [:draw(:undo)]
     :load(design) => [:load(design)]
     :empty => [:empty]
@@ -95,12 +91,12 @@ test "no way of playing leads to a rest that changes the charge" (
     run_ticks(edit lab, 8, rate: rate)
 
     lab.obey(commands_for(move) + [Command.set_rate(0)])
-    stored = lab.battery.in_graphite() + lab.battery.in_metal()
+    at_first = stored(lab.battery)
     for _ in 0..8 {
       before = copy lab.battery.lithium.cells
       lab.tick()
       check_rules(before, lab)
-      expect lab.battery.in_graphite() + lab.battery.in_metal() == stored
+      expect stored(lab.battery) == at_first
     }
   }
 }
@@ -154,11 +150,11 @@ test "no way of playing revives lithium, kills it outside a drain, or adds to a 
   if is_thin {
     for step in 0..10 {
       x = 111 - step * 12
-      lab.obey([:draw(:press(Brush { tool: :channel, size: 6 }, vec2(F32(x), -9)))])
+      lab.obey([press(:channel, 6, vec2(F32(x), -9))])
       lab.obey([:draw(:drag(vec2(F32(x), 89)))])
     }
 
-    expect lab.battery.in_graphite() + lab.battery.in_metal() > lab.battery.could_hold()
+    expect stored(lab.battery) > lab.battery.could_hold()
   }
 
   for (move, rate) in turns {
@@ -172,13 +168,9 @@ test "no way of playing revives lithium, kills it outside a drain, or adds to a 
         expect 0 <= died <= (if rate < 0 { max(-lab.battery.arrivals[spot], 0) } else { 0 })
       }
 
-      if taken_in(before) >= before.could_hold() {
-        expect taken_in(lab.battery) <= taken_in(before)
+      if taken_up(before) >= before.could_hold() {
+        expect taken_up(lab.battery) <= taken_up(before)
       }
     }
   }
-}
-
-fn taken_in(battery: Battery) -> Int {
-  battery.in_graphite() + battery.in_metal() + battery.in_dead()
 }

@@ -3,19 +3,19 @@ import shading { Vec2, vec2 }
 import ./battery { Battery }
 import ./designs { Design }
 import ./grid
-import ./helpers { after, battery_minute, tick_battery }
+import ./helpers { after, battery_minute, stored, tick_battery }
 import ./readings { percent }
 import ./sketch { Sketch }
 
 // Checks at every tick that no metal plates, and that the graphite gains just what the metal loses.
 fn Battery.rest(edit self, ticks: Int) {
   var metal = @in_metal()
-  stored = @in_graphite() + metal
+  at_first = stored(self)
   for _ in 0..ticks {
     @tick(0, :warm)
     before = replace(edit metal, @in_metal())
     expect metal <= before
-    expect @in_graphite() + metal == stored
+    expect stored(self) == at_first
   }
 }
 

@@ -3,9 +3,8 @@ import shading { vec2 }
 import ./battery { Battery }
 import ./charger { Rate }
 import ./designs { Design }
-import ./easel { Brush, Gesture }
-import ./helpers { after, run_ticks, second }
-import ./lab { Command, Lab }
+import ./helpers { after, erase_up_to, graphite_and_metal, press, run_ticks, second, taken_up }
+import ./lab { Lab }
 import ./readings { Readings, Situation, Tally }
 
 // ## Dead lithium
@@ -14,7 +13,7 @@ test "a drain straight after a rush kills about half of the metal, for good" {
   set_time_limit(2m)
   var lab = after(:mixed, [(60, 8 * second)])
   rushed = copy lab.battery
-  expect (rushed.in_graphite(), rushed.in_metal(), rushed.in_dead()) == (396_124_290, 9_621_860, 0)
+  expect graphite_and_metal(rushed) == (396_124_290, 9_621_860) and rushed.in_dead() == 0
 
   run_ticks(edit lab, 3 * second, rate: -30)
   expect lab.battery.in_metal() == 0 and 4_700_000 <= lab.battery.in_dead() <= 4_810_930
@@ -51,7 +50,7 @@ fn worn() -> Lab { after(:mixed, [(60, 8 * second), (-30, 3 * second)]) }
 
 fn Lab.dead_by_cell(self) -> List<Int> { @battery.lithium.cells.map(cell => cell.dead) }
 
-const erase_the_front = Command.draw(:press(Brush { tool: :channel, size: 6 }, vec2(112, 40)))
+const erase_the_front = press(:channel, 6, vec2(112, 40))
 
 test "Empty leaves the dead lithium where it is, and it doesn't slow the next charge" {
   set_time_limit(2m)
@@ -63,7 +62,7 @@ test "Empty leaves the dead lithium where it is, and it doesn't slow the next ch
   expect (lab.readings.gauge, lab.readings.charge) == (0, 0)
 
   run_ticks(edit lab, 8 * second, rate: 60)
-  expect (lab.battery.in_graphite(), lab.battery.in_metal()) == (396_124_290, 9_621_860)
+  expect graphite_and_metal(lab.battery) == (396_124_290, 9_621_860)
 }
 
 test "erasing sends a cell's dead lithium to the cathode, and Undo doesn't bring it back" {
@@ -131,42 +130,31 @@ test "Health goes by the graphite as it's drawn now, and follows a stroke at onc
   expect lab.readings.health() == 925
 
   // The dead lithium is all on the slab's face, which is the last thing to be erased.
-  lab.erase_up_to(59)
+  erase_up_to(edit lab, 59)
   expect lab.battery.graphite_cells() == 54 * 80 and lab.readings.health() == 835
-  lab.erase_up_to(109)
+  erase_up_to(edit lab, 109)
   expect lab.battery.in_dead() > lab.battery.graphite_cells() * 100_000
     and lab.readings.health() == 0
-  lab.erase_up_to(120)
+  erase_up_to(edit lab, 120)
   expect lab.battery.graphite_cells() == 0 and lab.readings.health() == 1000
-}
-
-// Cuts upright channels, which reach six cells past this column.
-fn Lab.erase_up_to(edit self, column: Int) {
-  for back in 0..=column by 5 {
-    x = F32(column - back)
-    press = Gesture.press(Brush { tool: :channel, size: 6 }, vec2(x, -9))
-    @obey([:draw(press), :draw(:drag(vec2(x, 89))), :draw(:lift)])
-  }
 }
 
 // ## A full battery
 
-fn Battery.taken(self) -> Int { @in_graphite() + @in_metal() + @in_dead() }
-
 test "boulders in the hardest rush are full in the 113th second, and then take no more" {
   set_time_limit(5m)
   var lab = after(:boulders, [(80, 112 * second)])
-  expect lab.battery.taken() < 808_000_000 and lab.caption.situation != :full
+  expect taken_up(lab.battery) < 808_000_000 and lab.caption.situation != :full
   run_ticks(edit lab, second, rate: 80)
-  stored = lab.battery.taken()
-  expect 808_000_000 <= stored < 808_100_000 and lab.battery.in_dead() == 0
+  at_full = taken_up(lab.battery)
+  expect 808_000_000 <= at_full < 808_100_000 and lab.battery.in_dead() == 0
   expect 89_000_000 < lab.battery.in_metal() < 91_000_000
 
   var resting = copy lab.battery
   for _ in 0..5 * second {
     lab.tick()
     resting.tick(0, :warm)
-    expect lab.battery.lithium == resting.lithium and lab.battery.taken() == stored
+    expect lab.battery.lithium == resting.lithium and taken_up(lab.battery) == at_full
   }
 
   expect lab.caption.situation == :full and lab.readings.current == 0
@@ -175,9 +163,9 @@ test "boulders in the hardest rush are full in the 113th second, and then take n
 // A thin wall with far more metal than it could hold, and a gap that leads to a new, empty grain.
 fn overfull() -> Lab {
   var lab = after(:slab, [(80, 40 * second)])
-  lab.erase_up_to(109)
-  lab.obey([:draw(:press(Brush { tool: :channel, size: 6 }, vec2(118, 40)))])
-  lab.obey([:draw(:press(Brush { tool: :grain, size: 3 }, vec2(100, 40)))])
+  erase_up_to(edit lab, 109)
+  lab.obey([press(:channel, 6, vec2(118, 40))])
+  lab.obey([press(:grain, 3, vec2(100, 40))])
   lab
 }
 
@@ -186,11 +174,11 @@ test "no rate adds to a full battery, though its emptier cells still draw on the
   var battery = overfull().battery
   rate = each(Rate(80), 5, 0, -1, -5, -20)
   for _ in 0..20 {
-    before = battery.taken()
+    before = taken_up(battery)
     expect before > battery.could_hold()
     battery.tick(rate, :warm)
     expect battery.arrivals.any(arrived => arrived > 0)
-    expect battery.taken() <= before and (battery.taken() < before) == (rate < 0)
+    expect taken_up(battery) <= before and (taken_up(battery) < before) == (rate < 0)
   }
 }
 
@@ -198,7 +186,7 @@ test "a full battery drains at the rate that's asked for, and its metal dies as 
   set_time_limit(2m)
   var lab = overfull()
   run_ticks(edit lab, second, rate: -20)
-  expect lab.battery.taken() > lab.battery.could_hold()
+  expect taken_up(lab.battery) > lab.battery.could_hold()
   expect -2.02 < lab.readings.current < -1.98 and lab.caption.situation == :dying
 }
 

@@ -1,6 +1,5 @@
 import shading { vec2 }
-import ./easel { Brush }
-import ./helpers { run_ticks, second }
+import ./helpers { press, run_ticks, second }
 import ./lab { Command, Lab }
 import ./readings { percent }
 
@@ -22,7 +21,7 @@ fn started() -> Lab {
   lab
 }
 
-const dab = Command.draw(:press(Brush { tool: :channel, size: 3 }, vec2(40, 40)))
+const dab = press(:channel, 3, vec2(40, 40))
 
 test "four wear tests give their scores and Healths, and the last three are kept" {
   set_time_limit(5m)
@@ -162,12 +161,12 @@ test "a test that's started over in its drain keeps its rate" {
 test "a drawing is named for the design that it matches, however it got that way" {
   var lab = Lab()
   design = each(Design.all)
-  grain = Command.draw(:press(Brush { tool: :grain, size: 3 }, vec2(40, 40)))
+  grain = press(:grain, 3, vec2(40, 40))
   lab.obey([:load(design), grain, :start_wear_test])
   expect lab.running().design is none
 
   // This channel is all in the separator, so it cuts nothing.
-  idle = Command.draw(:press(Brush { tool: :channel, size: 1 }, vec2(126, 40)))
+  idle = press(:channel, 1, vec2(126, 40))
   lab.obey([:draw(:undo), idle, :start_wear_test])
   expect lab.running().design == design
 }
