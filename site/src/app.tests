@@ -1,8 +1,8 @@
 import test_tabs { BrowserTab, css, open_tab, wait }
 import ./looking {
-  color_at, colors_along, develop, drag_along, figures, headline, is_blue, is_electron, is_fiber,
+  color_at, colors_along, develop, drag_along, gauge, headline, is_blue, is_electron, is_fiber,
   is_gold, is_gray, is_ion, is_red, is_silver, is_teal, ledger, line_end, load, open_with_gpu,
-  pixel_of, point_at,
+  pixel_of, point_at, really_inside, run_at,
 }
 import ./picture/layout
 
@@ -125,15 +125,14 @@ test "the gauge runs ahead in a rush, and slips back in a rest" {
   tab.click("Rush")
   wait(2s)
   expect tab.is_visible("6.0C, a fill in 10 min") and tab.is_visible("6.0C flowing in")
-  expect 19 <= figures(tab).1 <= 21
+  expect 19 <= really_inside(tab) <= 21
   wait(3s)
-  (rushed, stored) = figures(tab)
+  (rushed, stored) = (gauge(tab), really_inside(tab))
   expect rushed > stored + 35
   expect headline(tab) == "Metal is plating"
 
-  tab.type("Charging rate", "0")
-  wait(4s)
-  (rested, still_stored) = figures(tab)
+  run_at(tab, 0, 4s)
+  (rested, still_stored) = (gauge(tab), really_inside(tab))
   expect rested < rushed - 15 and stored <= still_stored <= stored + 1
   expect tab.texts(css(".slip")) == ["▼ {rushed - rested} at rest"]
   expect tab.is_visible("No current") and headline(tab) == "The gauge is slipping back"
@@ -150,7 +149,7 @@ test "the ledger's rows add up to the same total as the lithium moves" {
   tab = open_tab("/")
   tab.click("Rush")
   wait(5s)
-  [graphite, metal, liquid, cathode, dead, total] = ledger(tab) else panic("six figures")
+  looking.Ledger { graphite, metal, liquid, cathode, dead, total } = ledger(tab)
   expect 0 < metal < liquid < graphite < cathode
   expect graphite + metal + liquid + cathode == total == 1_500_000_000 and dead == 0
 }
@@ -162,14 +161,16 @@ test "in a rest the ledger's graphite stands still, while the gauge slips" {
   wait(3s)
   tab.click("Rest")
   wait(200ms)
-  (graphite, (says, inside)) = (ledger(tab)[0], figures(tab))
+  (graphite, says, inside) = (ledger(tab).graphite, gauge(tab), really_inside(tab))
   for _ in 0..8 {
     wait(500ms)
-    expect ledger(tab)[..2] == [graphite, 0] and figures(tab).1 == inside
+    expect ledger(tab).graphite == graphite
+      and ledger(tab).metal == 0
+      and really_inside(tab) == inside
     expect tab.is_visible("No current")
   }
 
-  expect graphite > 30_000_000 and figures(tab).0 < says - 2
+  expect graphite > 30_000_000 and gauge(tab) < says - 2
 }
 
 test "the page says when the charger has cut back, and a rest then keeps what's stored" {
@@ -177,18 +178,17 @@ test "the page says when the charger has cut back, and a rest then keeps what's 
   tab = open_tab("/")
   tab.set_frame_rate(15)
   load(tab, "Solid slab")
-  tab.type("Charging rate", "80")
-  wait(60s)
+  run_at(tab, 80, 60s)
   expect headline(tab) == "Too much metal has plated"
   expect tab.has_text(css(".narrator p"), "the charger has cut back")
-  expect 142_790_000 < ledger(tab)[1] < 143_000_000
+  expect 142_790_000 < ledger(tab).metal < 143_000_000
 
   tab.click("Rest")
   wait(200ms)
   expect headline(tab) == "The gauge is slipping back"
-  stored = ledger(tab)[..2].sum()
+  stored = ledger(tab).stored()
   wait(2s)
-  expect ledger(tab)[..2].sum() == stored
+  expect ledger(tab).stored() == stored
 }
 
 test "the caption answers Rest and Drain at once, but otherwise stays up for a second" {
@@ -207,11 +207,10 @@ test "the caption answers Rest and Drain at once, but otherwise stays up for a s
   // At this rate, the slab's gauge is well ahead in a third of a second, and metal plates after
   // one.
   load(tab, "Solid slab")
-  tab.type("Charging rate", "5")
-  wait(200ms)
+  run_at(tab, 5, 200ms)
   expect headline(tab) == "Charging gently"
   wait(800ms)
-  expect headline(tab) == "Charging gently" and figures(tab).0 - figures(tab).1 > 25
+  expect headline(tab) == "Charging gently" and gauge(tab) - really_inside(tab) > 25
   wait(2s)
   expect headline(tab) == "Metal is plating"
 }
@@ -242,7 +241,7 @@ test "the charts show the gauge above the true charge, and less current than was
   tab = open_tab("/")
   tab.click("Rush")
   wait(5s)
-  (says, inside) = figures(tab)
+  (says, inside) = (gauge(tab), really_inside(tab))
   expect (100 - line_end(tab, ".fullness polyline.apparent") - F64(says)).abs() < 2
   expect (100 - line_end(tab, ".fullness polyline.real") - F64(inside)).abs() < 2
   expect line_end(tab, ".rate polyline.apparent") == 16.7
@@ -254,8 +253,7 @@ test "the demo drives until the rate is set by hand, and can be asked to drive a
   tab = open_tab("/")
   wait(200ms)
   expect tab.is_checked("Let the demo drive") and tab.value("Charging rate") == "60"
-  tab.type("Charging rate", "25")
-  wait(200ms)
+  run_at(tab, 25, 200ms)
   expect not tab.is_checked("Let the demo drive") and tab.is_visible("2.5C, a fill in 24 min")
   tab.click("Let the demo drive")
   wait(200ms)
@@ -315,12 +313,19 @@ test "on a fast screen, emptying doesn't flash a ledger with no liquid, or the c
   for _ in 0..5 {
     tab.click("Empty")
     wait(7ms)
-    expect ledger(tab)[2] > 280_000_000 and headline(tab) == "Only the skins are filling"
+    expect ledger(tab).liquid > 280_000_000 and headline(tab) == "Only the skins are filling"
   }
 }
 
 test "the ledger has the liquid's lithium before the first frame" {
-  expect ledger(open_tab("/")) == [0, 0, 283_280_000, 1_216_720_000, 0, 1_500_000_000]
+  expect ledger(open_tab("/")) == looking.Ledger {
+    graphite: 0,
+    metal: 0,
+    liquid: 283_280_000,
+    cathode: 1_216_720_000,
+    dead: 0,
+    total: 1_500_000_000,
+  }
 }
 
 // ## The keyboard

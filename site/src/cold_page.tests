@@ -1,20 +1,11 @@
 // A cold day, as the page shows it. Times are by the clock.
-import test_tabs { BrowserTab, TestColor, css, open_tab, wait }
+import test_tabs { BrowserTab, TestColor, css, wait }
 import ./looking {
   color_at, colors_along, develop, headline, is_blue, is_gold, is_gray, is_red, ledger, load,
-  open_with_gpu,
+  open_page, open_with_gpu,
 }
 
 with test_tabs
-
-fn open_page() -> BrowserTab {
-  tab = open_tab("/")
-
-  // With any fewer frames, the battery would fall behind the clock.
-  tab.set_frame_rate(20)
-  wait(200ms)
-  tab
-}
 
 test "a cold rush blames the cold, until the switch is flipped off" {
   set_time_limit(2m)
@@ -24,13 +15,13 @@ test "a cold rush blames the cold, until the switch is flipped off" {
   tab.click("New battery")
   wait(8s)
   expect headline(tab) == "The cold is plating metal" and tab.count(css(".narrator.alarm")) == 1
-  metal = ledger(tab)[1]
+  metal = ledger(tab).metal
   expect 61_000_000 < metal < 64_000_000
 
   tab.click("A cold day")
   wait(200ms)
   expect not tab.is_checked("A cold day") and not tab.has_text(css(".narrator"), "cold")
-  expect tab.value("Charging rate") == "60" and ledger(tab)[1] >= metal
+  expect tab.value("Charging rate") == "60" and ledger(tab).metal >= metal
 }
 
 test "the switch starts off, and outlasts the demo, Empty, New battery and a change of electrode" {

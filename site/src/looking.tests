@@ -3,6 +3,27 @@ import shading { vec2 }
 import test_tabs { BrowserTab, TestColor, css, open_blank_tab, wait }
 import ./picture/layout
 
+// Opens the page at a frame rate that's cheap enough for a long wait.
+pub fn open_page(is_phone: Bool = false) -> BrowserTab {
+  tab = open_blank_tab()
+  if is_phone {
+    tab.add_touch_screen()
+    tab.resize(360, 740)
+  }
+
+  // With any fewer frames, the battery would fall behind the clock.
+  tab.set_frame_rate(20)
+  tab.visit("/")
+  wait(200ms)
+  tab
+}
+
+// Sets the dial, in tenths of C, and waits.
+pub fn run_at(tab: BrowserTab, rate: Int, time: Duration) {
+  tab.type("Charging rate", "{rate}")
+  wait(time)
+}
+
 pub fn open_with_gpu() -> BrowserTab {
   tab = open_blank_tab()
   tab.add_gpu()
@@ -50,18 +71,27 @@ pub fn is_fiber(c: TestColor) -> Bool { c.r > 40 and c.g < c.r + 35 }
 pub fn is_electron(c: TestColor) -> Bool { c.r > 235 and c.g > 215 }
 pub fn is_ion(c: TestColor) -> Bool { c.g > 150 and c.g > c.r + 20 and c.b > c.r + 15 }
 
-// The gauge's figure and the true one, in percent.
-pub fn figures(tab: BrowserTab) -> (Int, Int) {
-  [says, inside] = tab.texts(css(".meter strong"))
-      .filter_map(text => text.replace("%", "").to_int())
-    else panic("two figures")
-  (says, inside)
+fn number_in(text: Str) -> Int {
+  text.replace(",", "").replace("%", "").to_int() else panic("{text} isn't a number.")
 }
 
-// The units in the graphite, the metal, the liquid, the cathode and dead, and then their total.
-pub fn ledger(tab: BrowserTab) -> List<Int> {
-  tab.texts(css(".ledger dd")).filter_map(text => text.replace(",", "").to_int())
+pub fn gauge(tab: BrowserTab) -> Int { number_in(tab.texts(css(".says strong")).join(" ")) }
+
+pub fn really_inside(tab: BrowserTab) -> Int {
+  number_in(tab.texts(css(".inside strong")).join(" "))
 }
+
+pub data Ledger { graphite: Int, metal: Int, liquid: Int, cathode: Int, dead: Int, total: Int }
+
+pub fn ledger(tab: BrowserTab) -> Ledger {
+  expect tab.texts(css(".ledger dt"))
+    == ["Graphite", "Plated metal", "Liquid", "Cathode", "Dead lithium", "All units"]
+  [graphite, metal, liquid, cathode, dead, total] =
+    tab.texts(css(".ledger dd")).map(number_in) else panic("The ledger has six figures.")
+  Ledger { graphite, metal, liquid, cathode, dead, total }
+}
+
+pub fn Ledger.stored(self) -> Int { @graphite + @metal }
 
 pub fn headline(tab: BrowserTab) -> Text { tab.texts(css(".narrator h2")).join("") }
 

@@ -1,26 +1,11 @@
 // Whole strokes, as the page shows them. Times are by the clock.
-import test_tabs { BrowserTab, css, open_tab, wait }
+import test_tabs { BrowserTab, css, wait }
 import ./looking {
-  color_at, develop, drag_along, figures, health_shown, is_gray, is_teal, ledger, load, meter,
-  open_with_gpu, point_at,
+  color_at, develop, drag_along, gauge, health_shown, is_gray, is_teal, ledger, load, meter,
+  open_page, open_with_gpu, point_at, run_at,
 }
 
 with test_tabs
-
-fn open_after(design: Str, stages: [(Str, Duration)]) -> BrowserTab {
-  tab = open_tab("/")
-
-  // With any fewer frames, the battery would fall behind the clock.
-  tab.set_frame_rate(20)
-  wait(200ms)
-  load(tab, design)
-  for (rate, time) in stages {
-    tab.type("Charging rate", rate)
-    wait(time)
-  }
-
-  tab
-}
 
 fn press_times(tab: BrowserTab, key: Str, times: Int) {
   for _ in 0..times {
@@ -31,8 +16,12 @@ fn press_times(tab: BrowserTab, key: Str, times: Int) {
 
 test "a grain that's drawn slowly down a worn slab's face leaves its dead lithium" {
   set_time_limit(10m)
-  tab = open_after("Solid slab", [("80", 60s), ("-30", 4s), ("0", 1s)])
-  dead = ledger(tab)[4]
+  tab = open_page()
+  load(tab, "Solid slab")
+  run_at(tab, 80, 60s)
+  run_at(tab, -30, 4s)
+  run_at(tab, 0, 1s)
+  dead = ledger(tab).dead
   expect dead > 71_000_000 and health_shown(tab) == "Health 92.5%"
 
   tab.focus(css("canvas"))
@@ -42,7 +31,7 @@ test "a grain that's drawn slowly down a worn slab's face leaves its dead lithiu
   press_times(tab, "down", 79)
   tab.key_up("space")
   wait(100ms)
-  expect ledger(tab)[4] == dead and 50_000_000 < ledger(tab)[0] < 53_000_000
+  expect ledger(tab).dead == dead and 50_000_000 < ledger(tab).graphite < 53_000_000
   expect health_shown(tab) == "Health 92.3%"
 
   tab.click("Undo")
@@ -72,31 +61,34 @@ fn hatched_to(tab: BrowserTab) -> F64 {
 
 test "a channel that's cut in a rest starts the count and the hatching afresh, and so does Undo" {
   set_time_limit(5m)
-  tab = open_after("Solid slab", [("60", 8s), ("0", 1s)])
-  expect figures(tab).0 == 84 and tab.texts(css(".slip")) == ["▼ 11 at rest"]
+  tab = open_page()
+  load(tab, "Solid slab")
+  run_at(tab, 60, 8s)
+  run_at(tab, 0, 1s)
+  expect gauge(tab) == 84 and tab.texts(css(".slip")) == ["▼ 11 at rest"]
   tab.click("Channel")
   drag_along(tab, 40.5, 124, 12)
   wait(200ms)
-  expect 22 <= figures(tab).0 <= 23 and (hatched_to(tab) - 23).abs() < 1
+  expect 22 <= gauge(tab) <= 23 and (hatched_to(tab) - 23).abs() < 1
   expect tab.texts(css(".slip")).join("") is "" | "▼ 1 at rest"
   wait(10s)
   expect tab.texts(css(".slip")).join("") is "▼ 2 at rest" | "▼ 3 at rest"
 
   tab.click("Undo")
   wait(100ms)
-  expect tab.texts(css(".slip")).join("") == ""
-    and (hatched_to(tab) - F64(figures(tab).0)).abs() < 1
+  expect tab.texts(css(".slip")).join("") == "" and (hatched_to(tab) - F64(gauge(tab))).abs() < 1
 }
 
 test "the meter holds a cold drain's rate after a grain is drawn across full ones" {
   set_time_limit(10m)
-  tab = open_after("Fine powder", [("10", 60s)])
+  tab = open_page()
+  load(tab, "Fine powder")
+  run_at(tab, 10, 60s)
   tab.click("A cold day")
-  tab.type("Charging rate", "-5")
-  wait(500ms)
+  run_at(tab, -5, 500ms)
   drag_along(tab, 40.5, 0.5, 119.5)
   for _ in 0..20 {
     wait(100ms)
-    expect meter(tab) is "0.4C flowing out" | "0.5C flowing out" and ledger(tab)[1] == 0
+    expect meter(tab) is "0.4C flowing out" | "0.5C flowing out" and ledger(tab).metal == 0
   }
 }

@@ -1,19 +1,8 @@
 // The sliders under a finger, on a phone's screen. Times are by the clock.
-import test_tabs { BrowserTab, css, open_blank_tab, wait }
+import test_tabs { BrowserTab, css, wait }
+import ./looking { open_page }
 
 with test_tabs
-
-fn open_phone() -> BrowserTab {
-  tab = open_blank_tab()
-  tab.add_touch_screen()
-  tab.resize(360, 740)
-
-  // With any fewer frames, the battery would fall behind the clock.
-  tab.set_frame_rate(20)
-  tab.visit("/")
-  wait(200ms)
-  tab
-}
 
 fn top_of_page(tab: BrowserTab) -> F64 { tab.bounding_box(css("main")).y }
 
@@ -30,7 +19,7 @@ fn swipe_up_from_rate(tab: BrowserTab) {
 
 test "a swipe that starts on the rate's slider scrolls the page, and a wear test carries on" {
   set_time_limit(10m)
-  tab = open_phone()
+  tab = open_page(is_phone: true)
   tab.click("Rush")
   tab.click("Start the wear test")
   wait(2200ms)
@@ -42,7 +31,7 @@ test "a swipe that starts on the rate's slider scrolls the page, and a wear test
 
 test "the demo and a pit stop carry on through that swipe too" {
   set_time_limit(2m)
-  tab = open_phone()
+  tab = open_page(is_phone: true)
   swipe_up_from_rate(tab)
   expect tab.is_checked("Let the demo drive") and tab.value("Charging rate") == "60"
 
@@ -55,7 +44,7 @@ test "the demo and a pit stop carry on through that swipe too" {
 
 test "a tap sets the rate, and a sideways drag sets it before the finger lifts" {
   set_time_limit(2m)
-  tab = open_phone()
+  tab = open_page(is_phone: true)
   tab.finger_down("Charging rate", 50, 10)
   tab.finger_up()
   wait(100ms)
@@ -90,7 +79,7 @@ fn settings(tab: BrowserTab) -> List<Text> {
 
 test "however a finger scrolls the page, and whichever slider it lands on, nothing is set" {
   set_time_limit(5m)
-  tab = open_phone()
+  tab = open_page(is_phone: true)
   expect tab.count(css("[type=range]")) == 2
   (slider, x) = each(("Charging rate", 70.0), ("Charging rate", 250.0), ("Size", 85.0))
   before = settings(tab)
@@ -117,7 +106,7 @@ test "however a finger scrolls the page, and whichever slider it lands on, nothi
 
 test "a finger still sets the brush's size" {
   set_time_limit(2m)
-  tab = open_phone()
+  tab = open_page(is_phone: true)
   tab.finger_down("Size", 2, 10)
   tab.finger_up()
   expect tab.value("Size") == "1"
@@ -125,7 +114,7 @@ test "a finger still sets the brush's size" {
 
 test "the mouse and the keys set the rate at once, even after a touch that came to nothing" {
   set_time_limit(2m)
-  tab = open_phone()
+  tab = open_page(is_phone: true)
   if each(true, false) {
     swipe_up_from_rate(tab)
   } else {

@@ -1,27 +1,17 @@
 // Wear, as the page shows it. Times are by the clock.
-import test_tabs { BrowserTab, TestColor, css, open_tab, wait }
+import test_tabs { BrowserTab, TestColor, css, wait }
 import ./looking {
   color_at, develop, drag_along, headline, health_shown, is_brown, is_silver, ledger, load, meter,
-  open_with_gpu, point_at,
+  open_page, open_with_gpu, point_at, run_at,
 }
 
 with test_tabs
 
-fn open_with(design: Str, rate: Str) -> BrowserTab {
-  tab = open_tab("/")
-
-  // With any fewer frames, the battery would fall behind the clock.
-  tab.set_frame_rate(20)
-  wait(200ms)
-  load(tab, design)
-  tab.type("Charging rate", rate)
-  tab
-}
-
 test "a slab at its limit of metal takes a trickle" {
   set_time_limit(5m)
-  tab = open_with("Solid slab", "80")
-  wait(55s)
+  tab = open_page()
+  load(tab, "Solid slab")
+  run_at(tab, 80, 55s)
   var shown = List<Text>()
   for _ in 0..50 {
     wait(100ms)
@@ -33,8 +23,9 @@ test "a slab at its limit of metal takes a trickle" {
 
 test "a drain that has all but run out is a trickle too" {
   set_time_limit(2m)
-  tab = open_with("Solid slab", "5")
-  wait(500ms)
+  tab = open_page()
+  load(tab, "Solid slab")
+  run_at(tab, 5, 500ms)
   tab.click("Drain")
   wait(3s)
   expect meter(tab) == "A trickle"
@@ -45,8 +36,9 @@ test "a drain that has all but run out is a trickle too" {
 
 test "a drain after a rush costs Health, which Empty doesn't give back and New battery does" {
   set_time_limit(5m)
-  tab = open_with("Mixed grains", "60")
-  wait(8s)
+  tab = open_page()
+  load(tab, "Mixed grains")
+  run_at(tab, 60, 8s)
   expect health_shown(tab) == "Health 100.0%"
     and tab.attribute(css(".lost"), "style") == "width: 0%;"
   tab.click("Drain")
@@ -54,22 +46,21 @@ test "a drain after a rush costs Health, which Empty doesn't give back and New b
   expect headline(tab) == "Lithium is dying" and tab.has_text(css(".narrator p"), "snap off")
   wait(2800ms)
   expect headline(tab) == "Running a lamp"
-  [graphite, metal, liquid, cathode, dead, total] = ledger(tab) else panic("six figures")
-  expect metal == 0
-    and 4_700_000 <= dead <= 4_810_930
-    and tab.texts(css(".ledger dt"))[4] == "Dead lithium"
-  expect graphite + liquid + cathode + dead == total == 1_500_000_000
+  drained = ledger(tab)
+  expect drained.metal == 0 and 4_700_000 <= drained.dead <= 4_810_930
+  expect drained.graphite + drained.liquid + drained.cathode + drained.dead == 1_500_000_000
+  expect drained.total == 1_500_000_000
   expect health_shown(tab) == "Health 99.3%"
     and tab.attribute(css(".lost"), "style") == "width: 0.7%;"
 
   tab.click("Empty")
   wait(200ms)
-  expect ledger(tab)[..2] == [0, 0]
-    and ledger(tab)[4] == dead
-    and health_shown(tab) == "Health 99.3%"
+  emptied = ledger(tab)
+  expect (emptied.graphite, emptied.metal, emptied.dead) == (0, 0, drained.dead)
+  expect health_shown(tab) == "Health 99.3%"
   tab.click("New battery")
   wait(200ms)
-  expect ledger(tab)[4] == 0 and health_shown(tab) == "Health 100.0%"
+  expect ledger(tab).dead == 0 and health_shown(tab) == "Health 100.0%"
 }
 
 // The colors just off the slab's face.
@@ -99,13 +90,13 @@ test "a drain leaves a brown crust where the whiskers were, until there's a new 
 
 test "the label for a cell with both metal and crust fits a narrow window" {
   set_time_limit(2m)
-  tab = open_with("Solid slab", "80")
+  tab = open_page()
+  load(tab, "Solid slab")
+  tab.type("Charging rate", "80")
   tab.resize(360, 700)
-  for (rate, time) in [("80", 2s), ("-40", 500ms), ("80", 2s)] {
-    tab.type("Charging rate", rate)
-    wait(time)
-  }
-
+  run_at(tab, 80, 2s)
+  run_at(tab, -40, 500ms)
+  run_at(tab, 80, 2s)
   tab.scroll_by(css("html"), 0, -2000)
   point_at(tab, 118.5, 20)
   wait(140ms)
@@ -120,7 +111,9 @@ fn wear_lines(tab: BrowserTab) -> Int { tab.count(css(".wear polyline")) }
 
 test "a wear test plots each cycle and is labeled when it ends, and one that's called off goes" {
   set_time_limit(10m)
-  tab = open_with("Mixed grains", "60")
+  tab = open_page()
+  load(tab, "Mixed grains")
+  tab.type("Charging rate", "60")
   expect wear_lines(tab) == 0 and tab.count(css(".wear li")) == 0
   tab.click("Start the wear test")
   wait(1s)
@@ -151,7 +144,9 @@ test "a wear test plots each cycle and is labeled when it ends, and one that's c
 
 test "a drawing's line is labeled as your own, and the page fits a laptop and a phone" {
   set_time_limit(10m)
-  tab = open_with("Solid slab", "45")
+  tab = open_page()
+  load(tab, "Solid slab")
+  tab.type("Charging rate", "45")
   tab.resize(1280, 800)
   tab.click("Channel")
   drag_along(tab, 20, 60, 124)
@@ -172,8 +167,9 @@ test "a drawing's line is labeled as your own, and the page fits a laptop and a 
 
 test "the page says when the battery is full, and only blames dead lithium if there's some" {
   set_time_limit(10m)
-  tab = open_with("Boulders", "80")
-  wait(115s)
+  tab = open_page()
+  load(tab, "Boulders")
+  run_at(tab, 80, 115s)
   expect headline(tab) == "The battery is full" and meter(tab) == "No current"
   expect not tab.has_text(css(".narrator"), "Dead lithium")
 
