@@ -39,39 +39,9 @@ test "in a rest the gauge falls as the cores fill, though no charge is lost" {
   expect rested.in_metal() < rushed.in_metal()
 }
 
-test "rushing plates metal, and more of it near the separator" {
-  battery = after(:mixed, [(60, 5 * battery_minute)]).battery
-  var front = 0, back = 0
-  for spot, cell in battery.lithium.cells {
-    if grid.column_of(spot) >= 60 { front += cell.metal } else { back += cell.metal }
-  }
-
-  expect front > 10 * capacity and front > 5 * back
-}
-
-test "a gentle charge fills the grains and never plates" {
-  set_time_limit(120s)
-  var battery = Battery(Design.mixed.sketch())
-  for _ in 0..55 {
-    tick_battery(edit battery, battery_minute, rate: 10)
-    expect battery.in_metal() == 0
-  }
-
-  expect battery.charge() > 0.8
-}
-
 test "small grains take a fast charge better than large ones" {
   rush: [(Rate, Int); 1] = [(60, 5 * battery_minute)]
   expect after(:powder, rush).battery.charge() > 1.5 * after(:boulders, rush).battery.charge()
-}
-
-test "after a hard drain the gauge bounces back up" {
-  var battery = after(:mixed, [(30, 10 * battery_minute)]).battery
-  tick_battery(edit battery, 5 * battery_minute, rate: -40)
-  drained = battery.gauge()
-  expect battery.current() < 0
-  tick_battery(edit battery, 4 * battery_minute, rate: 0)
-  expect battery.gauge() > drained + 0.03
 }
 
 test "the cathode gives what the graphite takes, and the liquid stays as rich as it was" {
@@ -93,13 +63,6 @@ test "a channel cut in mid charge opens new skin, and leaves the rest as full as
   battery.reshape(shape)
   expect battery.network.skin.size > skin_before + 100
   expect held.lithium > 0 and battery.lithium.cells[far_corner] == held
-}
-
-test "a drain takes the metal away" {
-  var battery = after(:mixed, [(60, 8 * battery_minute)]).battery
-  expect battery.in_metal() > 10 * capacity
-  tick_battery(edit battery, 15 * battery_minute, rate: -30)
-  expect battery.in_metal() == 0
 }
 
 test "the recorded arrivals are what the graphite and all that's on it really gained" {
@@ -165,18 +128,6 @@ test "a speck of graphite gains what's recorded for it, and plates only the exce
     expect gained == battery.arrivals[speck]
     expect now.metal - was.metal <= max(gained - (100_000 - was.lithium) / 16, 0)
   }
-}
-
-test "a drain runs at the rate that's asked for while the skins last" {
-  var battery = after(:mixed, [(20, 10 * battery_minute)]).battery
-  tick_battery(edit battery, battery_minute, rate: -20)
-  expect -2.02 < battery.current() < -1.98 and 0.299 < battery.charge() < 0.301
-}
-
-test "plated metal doesn't count as charge" {
-  battery = after(:mixed, [(60, 5 * battery_minute)]).battery
-  in_graphite = battery.charge() * F64(battery.graphite_cells() * capacity)
-  expect battery.in_metal() > capacity and (in_graphite - F64(battery.in_graphite())).abs() < 1
 }
 
 test "a grain that's drawn in a current stops the flows into it and out of it, and no others" {

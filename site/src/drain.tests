@@ -3,9 +3,17 @@ import shading { vec2 }
 import ./designs { Design }
 import ./easel { Brush }
 import ./grid
-import ./helpers { after, lab_with, run_ticks, second, stroke, taken_up }
+import ./helpers {
+  after, battery_minute, lab_with, run_ticks, second, stroke, taken_up, tick_battery,
+}
 import ./lab { Command }
 import ./stock { Weather }
+
+test "a drain runs at the rate that's asked for while the skins last" {
+  var battery = after(:mixed, [(20, 10 * battery_minute)]).battery
+  tick_battery(edit battery, battery_minute, rate: -20)
+  expect -2.02 < battery.current() < -1.98 and 0.299 < battery.charge() < 0.301
+}
 
 fn stroke_along(row: grid.Row, brush: Brush) -> List<Command> {
   y = F32(row) + 0.5

@@ -1,9 +1,44 @@
-// Where plating stops. Every lab here starts from empty.
+// Where metal plates, and where it stops.
 import shading { vec2 }
+import ./battery { Battery }
+import ./designs { Design }
 import ./easel { Tool }
-import ./helpers { after, battery_minute, graphite_and_metal, press, run_ticks, stroke }
+import ./grid
+import ./helpers {
+  after, battery_minute, graphite_and_metal, press, run_ticks, stroke, tick_battery,
+}
 import ./lab { Command, Lab }
 import ./readings { Situation }
+import ./stock { capacity }
+
+test "rushing plates metal, and more of it near the separator" {
+  battery = after(:mixed, [(60, 5 * battery_minute)]).battery
+  var front = 0, back = 0
+  for spot, cell in battery.lithium.cells {
+    if grid.column_of(spot) >= 60 { front += cell.metal } else { back += cell.metal }
+  }
+
+  expect front > 10 * capacity and front > 5 * back
+}
+
+test "a gentle charge fills the grains and never plates" {
+  set_time_limit(120s)
+  var battery = Battery(Design.mixed.sketch())
+  for _ in 0..55 {
+    tick_battery(edit battery, battery_minute, rate: 10)
+    expect battery.in_metal() == 0
+  }
+
+  expect battery.charge() > 0.8
+}
+
+test "plated metal doesn't count as charge" {
+  battery = after(:mixed, [(60, 5 * battery_minute)]).battery
+  in_graphite = battery.charge() * F64(battery.graphite_cells() * capacity)
+  expect battery.in_metal() > capacity and (in_graphite - F64(battery.in_graphite())).abs() < 1
+}
+
+// ## At the limit
 
 test "a slab that's left charging stops plating, and goes on filling" {
   set_time_limit(10m)

@@ -1,5 +1,5 @@
 import ./designs { Design }
-import ./helpers { tick_battery }
+import ./helpers { after, battery_minute, lab_with, run_ticks, tick_battery }
 import ./sketch
 
 // Each situation that a run passes through, and the readings at its end.
@@ -68,4 +68,48 @@ test drained_to {
   0.154, 1 => :spent
   0, 1     => :spent
   0, 0     => :empty
+}
+
+// The caption for a charge, when all but this much of a full battery's lithium is in its graphite.
+fn when_full(dead: Int) -> Situation {
+  tally = Tally { cathode: 0, liquid: 0, graphite: 1_000_000 - dead, metal: 0, dead }
+  Readings {
+    rate: 10,
+    tally,
+    could_hold: 1_000_000,
+    is_plating: true,
+    is_held_back: true,
+  }.situation()
+}
+
+expect [0, 499, 501].map(when_full) == [:full, :full, :full_and_worn]
+
+test "a gauge that climbs while it's above the true charge isn't said to be slipping back" {
+  lab = after(:boulders, [(60, 900), (-30, 150), (0, 60)])
+  expect lab.readings.gauge > lab.readings.charge and lab.readings.slip() < -10
+  expect lab.readings.situation() == :rebounding
+}
+
+test "whatever came before a rest, the caption says what the gauge is doing" {
+  set_time_limit(2m)
+  var lab = lab_with(each(:mixed, :boulders, :powder, :slab))
+  for (rate, ticks) in [(Rate(80), 300), (-40, each(0, 20, 70, 150)), (80, each(0, 15))] {
+    run_ticks(edit lab, ticks, rate: rate)
+  }
+
+  lab.obey([:set_rate(0)])
+  var shown = lab.battery.gauge()
+  for _ in 0..2 * battery_minute {
+    lab.tick()
+    rise = lab.readings.gauge - replace(edit shown, lab.readings.gauge)
+    if rise == 0 { continue }
+    match lab.readings.situation() {
+      :slipping => expect rise < 0
+      :rebounding => expect rise > 0
+
+      // At ten readings a second, that's less than two points a second.
+      :settled | :out_of_reach => expect rise.abs() < 0.002
+      else => panic("That's no caption for a rest.")
+    }
+  }
 }

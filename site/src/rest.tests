@@ -45,6 +45,15 @@ test "in a rest after a rush, the graphite gains exactly the metal that soaks in
   expect battery.in_metal() == 0 and battery.in_graphite() == graphite + metal
 }
 
+test "after a hard drain the gauge bounces back up" {
+  var battery = after(:mixed, [(30, 10 * battery_minute)]).battery
+  tick_battery(edit battery, 5 * battery_minute, rate: -40)
+  drained = battery.gauge()
+  expect battery.current() < 0
+  tick_battery(edit battery, 4 * battery_minute, rate: 0)
+  expect battery.gauge() > drained + 0.03
+}
+
 test "in a rest after a drain, the gauge rebounds with no more lithium inside" {
   set_time_limit(5m)
   var battery = after(:mixed, [(30, 10 * battery_minute)]).battery

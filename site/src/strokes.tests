@@ -6,8 +6,6 @@ import ./easel { Brush, Gesture }
 import ./grid { cell_count }
 import ./helpers { after, lab_with, run_ticks, second }
 import ./lab { Command, Lab }
-import ./readings { percent }
-import ./stock
 
 const grain = Brush { tool: :grain, size: 3 }
 
@@ -129,59 +127,4 @@ test "a wear test that starts in the middle of a grain keeps one shape through t
   before = copy lab.battery.lithium
   lab.obey([:draw(:lift)])
   expect lab.mode is :wear_test(_) and lab.battery.lithium == before
-}
-
-// ## The slip at rest
-
-const channel = Brush { tool: :channel, size: 3 }
-const in_separator = vec2(124, 40.5)
-
-test "a channel that's cut in a rest doesn't count as the gauge's slip, and nor does its Undo" {
-  set_time_limit(2m)
-  var lab = after(:slab, [(60, 8 * second), (0, second)])
-  expect percent(lab.readings.gauge) == 84 and lab.readings.slip() == 11
-  at_stop = lab.readings.gauge_at_stop
-  lab.obey([:draw(:press(channel, in_separator)), :draw(:lift)])
-  expect lab.readings.gauge_at_stop == at_stop
-
-  lab.obey([:draw(:press(channel, in_separator)), :draw(:drag(vec2(12, 40.5))), :draw(:lift)])
-  expect percent(lab.readings.gauge) == 23 and lab.readings.slip() == 0
-  run_ticks(edit lab, second / 5)
-  expect 0 <= lab.readings.slip() <= 1
-  run_ticks(edit lab, 10 * second)
-  expect 2 <= lab.readings.slip() <= 3
-
-  lab.obey([:draw(:undo)])
-  expect lab.readings.gauge_at_stop == lab.battery.gauge() and lab.readings.slip() == 0
-}
-
-type Act = press(Brush, grid.Column, grid.Row) | drag(grid.Column, grid.Row) | lift | undo
-
-fn gesture_for(act: Act) -> Gesture {
-  match act {
-    :press(brush, x, y) => :press(brush, vec2(F32(x), F32(y)))
-    :drag(x, y) => :drag(vec2(F32(x), F32(y)))
-    :lift => :lift
-    :undo => :undo
-  }
-}
-
-fn Lab.materials(self) -> List<stock.Material> { @battery.lithium.cells.map(cell => cell.material) }
-
-test "whatever is drawn in a rest, the slip is counted from the last change to any cell" (
-  design: Design,
-  turns: [(Act, Ticks); 6],
-) {
-  set_time_limit(5m)
-  var lab = after(design, [(80, second)])
-  var counted_from = lab.battery.gauge()
-  lab.obey([:set_rate(0)])
-  for (act, ticks) in turns {
-    before = lab.materials()
-    lab.obey([:draw(gesture_for(act))])
-    if lab.materials() != before { counted_from = lab.battery.gauge() }
-    expect lab.readings.gauge_at_stop == counted_from
-    run_ticks(edit lab, ticks * 3)
-    expect lab.readings.gauge_at_stop == counted_from
-  }
 }

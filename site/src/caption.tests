@@ -1,11 +1,10 @@
-// When the caption changes.
 import shading { vec2 }
 import ./charger { Rate }
 import ./designs { Design }
 import ./easel { Brush }
 import ./helpers { after, lab_with, press, run_ticks, second }
 import ./lab { Command, Lab }
-import ./readings { Situation, percent }
+import ./readings { percent }
 import ./stock { Weather }
 
 const fifth = second / 5

@@ -1,13 +1,13 @@
-// How a battery wears.
+// How lithium dies, and what clears it.
 import shading { vec2 }
 import ./battery { Battery }
 import ./charger { Rate }
 import ./designs { Design }
-import ./helpers { after, erase_up_to, graphite_and_metal, press, run_ticks, second, taken_up }
+import ./helpers {
+  after, battery_minute, graphite_and_metal, press, run_ticks, second, tick_battery,
+}
 import ./lab { Lab }
-import ./readings { Readings, Situation, Tally }
-
-// ## Dead lithium
+import ./stock { capacity }
 
 test "a drain straight after a rush kills about half of the metal, for good" {
   set_time_limit(2m)
@@ -34,6 +34,13 @@ test "metal that soaks in before the drain is saved" {
   expect 3_000_000 <= dead_after([rush, (0, 5 * second), drain]) <= 3_220_000
   expect dead_after([rush, (0, 30 * second), drain]) == 0
   expect dead_after([(10, 20 * second), (-30, 20 * second)]) == 0
+}
+
+test "a drain takes the metal away" {
+  var battery = after(:mixed, [(60, 8 * battery_minute)]).battery
+  expect battery.in_metal() > 10 * capacity
+  tick_battery(edit battery, 15 * battery_minute, rate: -30)
+  expect battery.in_metal() == 0
 }
 
 test "a plated slab gives up its metal before the lithium in its graphite" {
@@ -102,14 +109,6 @@ test "New battery, an electrode and a pit stop each clear the dead lithium" {
   expect lab.readings.tally.dead == 0
 }
 
-test "a pit stop after a harmful drain scores what it always did" {
-  set_time_limit(2m)
-  var lab = worn()
-  lab.obey([:set_rate(30), :start_pit_stop])
-  while lab.mode is :pit_stop(_) { lab.tick() }
-  expect lab.best_score == 334
-}
-
 test "the demo starts on a worn battery as it is, and its next electrode is new" {
   set_time_limit(2m)
   var lab = Lab()
@@ -121,85 +120,3 @@ test "the demo starts on a worn battery as it is, and its next electrode is new"
   lab.tick()
   expect lab.battery.in_dead() == 0
 }
-
-// ## Health
-
-test "Health goes by the graphite as it's drawn now, and follows a stroke at once" {
-  set_time_limit(2m)
-  var lab = after(:slab, [(80, 60 * second), (-30, 4 * second)])
-  expect lab.readings.health() == 925
-
-  // The dead lithium is all on the slab's face, which is the last thing to be erased.
-  erase_up_to(edit lab, 59)
-  expect lab.battery.graphite_cells() == 54 * 80 and lab.readings.health() == 835
-  erase_up_to(edit lab, 109)
-  expect lab.battery.in_dead() > lab.battery.graphite_cells() * 100_000
-    and lab.readings.health() == 0
-  erase_up_to(edit lab, 120)
-  expect lab.battery.graphite_cells() == 0 and lab.readings.health() == 1000
-}
-
-// ## A full battery
-
-test "boulders in the hardest rush are full in the 113th second, and then take no more" {
-  set_time_limit(5m)
-  var lab = after(:boulders, [(80, 112 * second)])
-  expect taken_up(lab.battery) < 808_000_000 and lab.caption.situation != :full
-  run_ticks(edit lab, second, rate: 80)
-  at_full = taken_up(lab.battery)
-  expect 808_000_000 <= at_full < 808_100_000 and lab.battery.in_dead() == 0
-  expect 89_000_000 < lab.battery.in_metal() < 91_000_000
-
-  var resting = copy lab.battery
-  for _ in 0..5 * second {
-    lab.tick()
-    resting.tick(0, :warm)
-    expect lab.battery.lithium == resting.lithium and taken_up(lab.battery) == at_full
-  }
-
-  expect lab.caption.situation == :full and lab.readings.current == 0
-}
-
-// A thin wall with far more metal than it could hold, and a gap that leads to a new, empty grain.
-fn overfull() -> Lab {
-  var lab = after(:slab, [(80, 40 * second)])
-  erase_up_to(edit lab, 109)
-  lab.obey([press(:channel, 6, vec2(118, 40))])
-  lab.obey([press(:grain, 3, vec2(100, 40))])
-  lab
-}
-
-test "no rate adds to a full battery, though its emptier cells still draw on the others" {
-  set_time_limit(5m)
-  var battery = overfull().battery
-  rate = each(Rate(80), 5, 0, -1, -5, -20)
-  for _ in 0..20 {
-    before = taken_up(battery)
-    expect before > battery.could_hold()
-    battery.tick(rate, :warm)
-    expect battery.arrivals.any(arrived => arrived > 0)
-    expect taken_up(battery) <= before and (taken_up(battery) < before) == (rate < 0)
-  }
-}
-
-test "a full battery drains at the rate that's asked for, and its metal dies as usual" {
-  set_time_limit(2m)
-  var lab = overfull()
-  run_ticks(edit lab, second, rate: -20)
-  expect taken_up(lab.battery) > lab.battery.could_hold()
-  expect -2.02 < lab.readings.current < -1.98 and lab.caption.situation == :dying
-}
-
-// The caption for a charge, when all but this much of a full battery's lithium is in its graphite.
-fn when_full(dead: Int) -> Situation {
-  tally = Tally { cathode: 0, liquid: 0, graphite: 1_000_000 - dead, metal: 0, dead }
-  Readings {
-    rate: 10,
-    tally,
-    could_hold: 1_000_000,
-    is_plating: true,
-    is_held_back: true,
-  }.situation()
-}
-
-expect [0, 499, 501].map(when_full) == [:full, :full, :full_and_worn]

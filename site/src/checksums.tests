@@ -1,5 +1,4 @@
-// The figures that the battery gave before it had any weather, which it still has to give in the
-// warm.
+// Checksums of a long, warm run on each electrode, which notice a change to any figure or caption.
 import ./charger { Rate }
 import ./designs { Design }
 import ./helpers { lab_with, second }
@@ -33,7 +32,7 @@ fn fold(start: Int, figures: [Int]) -> Int {
   sum
 }
 
-test "while it has never been cold, the same rates give the same figures, to the unit" {
+test "a long, warm run gives these figures to the unit, and these captions to the tick" {
   set_time_limit(5m)
   (design, figures, captions) = each(
     (Design.mixed, 641_702_296_259, 269_764_915_525),
