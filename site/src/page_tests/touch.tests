@@ -1,6 +1,6 @@
-// The sliders under a finger, on a phone's screen. Times are by the clock.
+// The sliders under a finger, on a phone's screen.
 import test_tabs { BrowserTab, css, wait }
-import ./looking { open_page }
+import ./helpers { open_page }
 
 with test_tabs
 

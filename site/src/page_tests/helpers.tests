@@ -1,7 +1,7 @@
 // Helpers for the tests that open the page, draw on it and look at it.
 import shading { vec2 }
 import test_tabs { BrowserTab, TestColor, css, open_blank_tab, wait }
-import ./picture/layout
+import ../picture/layout
 
 // Opens the page at a frame rate that's cheap enough for a long wait.
 pub fn open_page(is_phone: Bool = false) -> BrowserTab {
@@ -110,12 +110,6 @@ pub fn drag_along(tab: BrowserTab, y: F32, from: F32, to: F32) {
 pub fn load(tab: BrowserTab, design: Str) {
   tab.click("Electrodes")
   tab.click(design)
-}
-
-// How far down its chart the newest point of a line is, from 0 to 100.
-pub fn line_end(tab: BrowserTab, line: Str) -> F64 {
-  points = tab.attribute(css(line), "points") else panic("no points")
-  points.cut_last(',').1?.to_float() else panic("no last point")
 }
 
 pub fn meter(tab: BrowserTab) -> Text { tab.texts(css(".on-wire")).join("") }
