@@ -97,6 +97,16 @@ test "the metal stops at its limit, and the caption says so until the battery is
   expect not lab.battery.is_held_back
 }
 
+test "a cold rush, a rest and a drain each give these figures to the unit" {
+  set_time_limit(2m)
+  var lab = after(:mixed, [(60, 8 * second)], weather: :cold)
+  expect graphite_and_metal(lab.battery) == (386_458_674, 63_317_823)
+  run_ticks(edit lab, 5 * second, rate: 0)
+  expect graphite_and_metal(lab.battery) == (396_991_713, 52_784_784)
+  run_ticks(edit lab, 3 * second, rate: -30)
+  expect graphite_and_metal(lab.battery) == (324_055_347, 0) and lab.battery.in_dead() == 25_405_893
+}
+
 // ## The switch
 
 test "only the user flips the switch" {

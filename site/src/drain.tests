@@ -32,6 +32,16 @@ test "a cold drain holds its rate while a new, empty grain catches up" {
   }
 }
 
+test "a cold drain that's cut back to its rate gives these figures to the unit" {
+  set_time_limit(2m)
+  var lab = after(:powder, [(10, 60 * second)])
+  lab.obey([:set_weather(:cold), :set_rate(-5)])
+  lab.obey(stroke(:grain, 3, vec2(12.5, 40.5), vec2(108.5, 40.5)))
+  expect lab.battery.in_graphite() == 500_512_702
+  run_ticks(edit lab, 2 * second)
+  expect lab.battery.in_graphite() == 490_935_140
+}
+
 type Drain = Int where -40 <= it <= -1
 
 test "in either weather, and whatever is drawn, no drain runs more than 0.05C over its rate" (

@@ -27,6 +27,24 @@ test "undo takes back one whole stroke" {
   expect not has_graphite_at(easel.sketch, 50, 10) and not easel.can_undo()
 }
 
+test "undo goes back 30 steps, so the first two of 32 grains remain" {
+  var easel = Easel(Design.blank.sketch())
+  places = List.filled_by(32, k => (grid.Column(10 + k % 8 * 14), grid.Row(10 + k / 8 * 20)))
+  for (column, row) in places {
+    easel.follow(:press(Brush { tool: :grain, size: 1 }, vec2(F32(column), F32(row))))
+    easel.follow(:lift)
+  }
+
+  expect places.all(((column, row)) => has_graphite_at(easel.sketch, column, row))
+  for _ in 0..30 {
+    expect easel.can_undo()
+    easel.follow(:undo)
+  }
+
+  expect not easel.can_undo()
+  expect places.filter(((column, row)) => has_graphite_at(easel.sketch, column, row)) == places[..2]
+}
+
 test "the thinnest channel is open to its end at any slant" {
   row = each(2, 17, 40, 63, 78)
   var easel = Easel(Design.slab.sketch())

@@ -1,7 +1,7 @@
 // A battery whose graphite, metal and dead lithium reach what the graphite could hold.
 import shading { vec2 }
 import ./charger { Rate }
-import ./helpers { after, erase_up_to, press, run_ticks, second, taken_up }
+import ./helpers { after, erase_up_to, graphite_and_metal, press, run_ticks, second, taken_up }
 import ./lab { Lab }
 
 test "boulders in the hardest rush are full in the 113th second, and then take no more" {
@@ -51,4 +51,14 @@ test "a full battery drains at the rate that's asked for, and its metal dies as 
   run_ticks(edit lab, second, rate: -20)
   expect taken_up(lab.battery) > lab.battery.could_hold()
   expect -2.02 < lab.readings.current < -1.98 and lab.caption.situation == :dying
+}
+
+test "boulders that a cold rush has filled give these figures in a drain, to the unit" {
+  set_time_limit(5m)
+  var lab = after(:boulders, [(80, 120 * second)], weather: :cold)
+  expect lab.caption.situation == :full
+  expect graphite_and_metal(lab.battery) == (693_298_714, 114_703_287)
+  run_ticks(edit lab, second, rate: -40)
+  expect graphite_and_metal(lab.battery) == (673_251_173, 47_492_551)
+  expect lab.battery.in_dead() == 33_455_040
 }

@@ -4,7 +4,7 @@ import ./charger { Rate }
 import ./designs { Design }
 import ./easel { Brush, Gesture }
 import ./grid { cell_count }
-import ./helpers { after, lab_with, run_ticks, second }
+import ./helpers { after, lab_with, press, run_ticks, second }
 import ./lab { Command, Lab }
 
 const grain = Brush { tool: :grain, size: 3 }
@@ -127,4 +127,18 @@ test "a wear test that starts in the middle of a grain keeps one shape through t
   before = copy lab.battery.lithium
   lab.obey([:draw(:lift)])
   expect lab.mode is :wear_test(_) and lab.battery.lithium == before
+}
+
+test "in the middle of a grain, Empty keeps the graphite under its pore and New battery doesn't" {
+  set_time_limit(5m)
+  var lab = after(:slab, [(80, 60 * second), (-30, 4 * second), (0, second)])
+  (button, cells, dead) = each((Command.empty, 9520, 71_334_601), (:new_battery, 9379, 0))
+  for command in [press(:grain, 3, vec2(116.5, 0.5)), :draw(:drag(vec2(116.5, 40.5))), button] {
+    lab.obey([command])
+  }
+
+  expect (lab.battery.graphite_cells(), lab.battery.in_dead()) == (cells, dead)
+  lab.obey([:draw(:drag(vec2(116.5, 79.5)))])
+  lab.obey([:draw(:lift)])
+  expect (lab.battery.graphite_cells(), lab.battery.in_dead()) == (9318, dead)
 }

@@ -1,9 +1,6 @@
 // Strokes, by pointer and by keyboard.
 import test_tabs { BrowserTab, css, open_tab, wait }
-import ./helpers {
-  color_at, develop, drag_along, health_shown, is_gray, is_teal, ledger, load, open_page,
-  open_with_gpu, point_at, run_at,
-}
+import ./helpers { Ledger, color_at, develop, drag_along, health_shown, is_gray, is_teal, ledger, load, open_page, open_with_gpu, point_at, run_at }
 
 with test_tabs
 
@@ -55,6 +52,63 @@ test "the drawing outlasts the GPU" {
   wait(3s)
   develop(tab)
   expect is_gray(color_at(tab, 45, 60)) and is_teal(color_at(tab, 45, 20))
+}
+
+fn rest_on_blank(tab: BrowserTab) {
+  tab.click("Rest")
+  load(tab, "Blank")
+  wait(200ms)
+}
+
+test "C and G pick the tools, a right click draws nothing, and Ctrl+Z takes a stroke back" {
+  set_time_limit(2m)
+  tab = open_page()
+  rest_on_blank(tab)
+  for (key, picked, other) in [("c", "Channel", "Grain"), ("g", "Grain", "Channel")] {
+    tab.press(key)
+    expect tab.attribute(picked, "aria-pressed") == "true"
+    expect tab.attribute(other, "aria-pressed") == "false"
+  }
+
+  blank = ledger(tab)
+  tab.right_click(css("canvas"))
+  wait(200ms)
+  expect ledger(tab) == blank
+
+  drag_along(tab, 40, 30, 60)
+  wait(200ms)
+  expect ledger(tab).liquid < blank.liquid
+  tab.press("ctrl+z")
+  wait(200ms)
+  expect ledger(tab) == blank
+}
+
+fn ledger_after_touch(has_second_finger: Bool) -> Ledger {
+  tab = open_page(is_phone: true)
+  rest_on_blank(tab)
+  tab.scroll_by(css("html"), 0, -2000)
+  wait(200ms)
+  (picture, blank) = (css("canvas"), ledger(tab))
+  tab.finger_down(picture, 60, 60)
+  tab.finger_move(picture, 120, 60)
+  if has_second_finger {
+    tab.finger_down(picture, 60, 140, finger: 2)
+    tab.finger_move(picture, 180, 140, finger: 2)
+    tab.finger_up(finger: 2)
+  }
+
+  tab.finger_move(picture, 200, 60)
+  tab.finger_up()
+  wait(200ms)
+  drawn = ledger(tab)
+  tab.close()
+  expect drawn.liquid < blank.liquid
+  drawn
+}
+
+test "a second finger that comes and goes in the middle of a stroke changes nothing" {
+  set_time_limit(2m)
+  expect ledger_after_touch(true) == ledger_after_touch(false)
 }
 
 // ## The keyboard

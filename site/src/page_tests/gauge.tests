@@ -1,8 +1,6 @@
 // The gauge, its slip, Really inside and Health.
 import test_tabs { BrowserTab, css, open_tab, wait }
-import ./helpers {
-  drag_along, gauge, headline, health_shown, ledger, load, open_page, really_inside, run_at,
-}
+import ./helpers { drag_along, gauge, headline, health_shown, ledger, load, open_page, really_inside, run_at }
 
 with test_tabs
 
@@ -29,6 +27,30 @@ test "the gauge runs ahead in a rush, and slips back in a rest" {
   expect tab.is_visible("3.0C flowing out") and headline(tab) == "Lithium is dying"
   wait(1s)
   expect tab.is_visible("3.0C flowing out") and headline(tab) == "Running a lamp"
+}
+
+// This is README.md's example.
+test "a rush takes the gauge to 93%, and a rest takes 25 points off it" {
+  set_time_limit(2m)
+  tab = open_page()
+  load(tab, "Mixed grains")
+  tab.click("Rush")
+  wait(8s)
+  expect (gauge(tab), really_inside(tab)) == (93, 59) and headline(tab) == "Metal is plating"
+  tab.click("Rest")
+  wait(10s)
+  expect (gauge(tab), really_inside(tab)) == (68, 60)
+  expect tab.texts(css(".slip")) == ["▼ 25 at rest"]
+}
+
+test "after a drain, the gauge is said to be creeping up" {
+  set_time_limit(2m)
+  tab = open_page()
+  load(tab, "Mixed grains")
+  run_at(tab, 30, 10s)
+  run_at(tab, -30, 3s)
+  run_at(tab, 0, 2s)
+  expect tab.texts(css(".slip")) == ["▲ 8 at rest"] and headline(tab) == "The gauge is creeping up"
 }
 
 fn hatched_to(tab: BrowserTab) -> F64 {

@@ -16,7 +16,16 @@ test "the demo drives until the rate is set by hand, and can be asked to drive a
   expect tab.is_checked("Let the demo drive") and tab.value("Charging rate") == "60"
 }
 
-test "the switch starts off, and outlasts the demo, Empty, New battery and a change of electrode" {
+test "switching the demo off leaves the dial where the demo had it" {
+  set_time_limit(2m)
+  tab = open_page()
+  wait(2300ms)
+  tab.click("Let the demo drive")
+  wait(10s)
+  expect not tab.is_checked("Let the demo drive") and tab.is_visible("6.0C, a fill in 10 min")
+}
+
+test "a cold day starts off, and outlasts the demo, Empty, New battery and a change of electrode" {
   set_time_limit(2m)
   tab = open_page()
   wait(1300ms)
