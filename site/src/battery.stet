@@ -5,11 +5,13 @@ import ./network { Network }
 import ./shares { Wish, share_out }
 import ./sketch { Sketch }
 import ./stock {
-  Material, Stock, Weather, capacity, has_no_new_metal, has_same_dead, has_same_shape, is_redrawn,
+  Material, Stock, Weather, capacity, fullness, has_no_new_metal, has_same_dead, has_same_shape,
+  is_redrawn,
 }
 import ./surfaces {
   is_traded, is_within_cold_intake, only_excess_plated, only_skin_metal_died, only_skin_plated,
 }
+import ./tally { Tally }
 import ./transport { Currents }
 
 // `arrivals` says how much lithium reached each cell's surface in the last tick. It's negative
@@ -133,15 +135,13 @@ pub fn Battery.tick(edit self, rate: Rate, weather: Weather) {
   claim never panics
   claim terminates
 
-  (graphite_cells, metal) = (@graphite_cells(), @in_metal())
-  is_full = @on_electrode() >= graphite_cells * capacity
+  tally = Tally.of(@lithium)
+  is_full = tally.is_full()
   prove is_full == (old self).is_full()
   allowed = if is_full { min(rate, 0) } else { rate }
-  charge = fullness(@in_graphite(), graphite_cells)
-  drive = charger.drive(@lithium, @network, allowed, graphite_cells, metal, charge)
+  drive = charger.drive(@lithium, @network, tally, allowed)
   (@weather, @is_at_limit) = (weather, drive.is_at_limit)
-  is_limited =
-    not drive.may_plate or (@is_held_back and charger.is_near_limit(metal, graphite_cells))
+  is_limited = not drive.may_plate or (@is_held_back and charger.is_near_limit(tally))
   @is_held_back =
     allowed > 0 and is_limited and drive.is_hard_enough_to_plate(@lithium, @network, weather)
   if rate == 0 or is_full {
@@ -417,13 +417,6 @@ pub fn Battery.in_metal(self) -> Int { @lithium.cells.sum(cell => cell.metal) }
 
 pub fn Battery.in_dead(self) -> Int { @lithium.cells.sum(cell => cell.dead) }
 
-// The graphite's lithium, its metal and its dead lithium.
-fn Battery.on_electrode(self) -> Int {
-  claim result == @lithium.taken_up()
-
-  @lithium.cells.sum(cell => if cell.material == :graphite { cell.held() } else { 0 })
-}
-
 pub fn Battery.has_metal_on_skin(self) -> Bool {
   @network.skin.any(surface => @lithium.cells[surface.grain].metal > 0)
 }
@@ -440,5 +433,3 @@ pub fn Battery.gauge(self) -> F64 {
 pub fn Battery.current(self) -> F64 {
   fullness(@arrivals.sum(), @graphite_cells()) * F64(charger.ticks_per_hour)
 }
-
-fn fullness(units: Int, cells: Int) -> F64 { F64(units) / F64(max(cells, 1) * capacity) }

@@ -4,7 +4,8 @@
 // also knows how much metal has plated.
 import ./grid
 import ./network { Network }
-import ./stock { Cell, Stock, Weather, capacity }
+import ./stock { Cell, Stock, Weather, capacity, fullness }
+import ./tally { Tally }
 
 // A tick is one second of the battery's time. The page runs 60 of them in each of ours.
 pub const ticks_per_minute = 60
@@ -30,7 +31,7 @@ const half_starved = 20_000.0
 pub data Drive { pressure: stock.Units, best_supply: F64, is_at_limit: Bool, may_plate: Bool }
 
 // With this much metal, the charger sends no surface more than it can take, so no more plates.
-pub fn metal_limit(graphite_cells: grid.CellCount) -> Int { graphite_cells * capacity * 15 / 100 }
+fn metal_limit(tally: Tally) -> Int { tally.could_hold() * 15 / 100 }
 
 fn units_per_tick(rate: Rate, graphite_cells: grid.CellCount) -> Int {
   rate * graphite_cells * capacity / (10 * ticks_per_hour)
@@ -52,16 +53,8 @@ pub fn most_given(
 
 fn supply_from(in_pore: Size) -> F64 { F64(in_pore) / (F64(in_pore) + half_starved) }
 
-// `graphite_cells`, `metal` and `charge`, from 0.0 to 1.0, describe the whole electrode.
-pub fn drive(
-  lithium: Stock,
-  network: Network,
-  rate: Rate,
-  graphite_cells: grid.CellCount,
-  metal: Int,
-  charge: F64,
-) -> Drive {
-  claim result.may_plate == (rate > 0 and metal < metal_limit(graphite_cells))
+pub fn drive(lithium: Stock, network: Network, tally: Tally, rate: Rate) -> Drive {
+  claim result.may_plate == (rate > 0 and tally.metal < metal_limit(tally))
   claim if rate <= 0 { result.pressure <= capacity }
 
   var best_supply = 0.001, all_supply = 0.001, in_skin = 0
@@ -73,23 +66,22 @@ pub fn drive(
   }
 
   // This is `Drive.pressed`, added up over the skin and solved for the pressure.
-  current = units_per_tick(rate, graphite_cells)
+  current = units_per_tick(rate, tally.graphite_cells)
   needed = (F64(current * response_divisor + in_skin) * best_supply / all_supply).to_int_clamped()
-  limit = if rate > 0 { pressure_limit(charge) } else { capacity }
+  limit = if rate > 0 { pressure_limit(tally) } else { capacity }
   pressure = needed.clamp(0, limit)
-  may_plate = rate > 0 and metal < metal_limit(graphite_cells)
+  may_plate = rate > 0 and tally.metal < metal_limit(tally)
   Drive { pressure, best_supply, is_at_limit: needed < 0 or needed > limit, may_plate }
 }
 
-fn pressure_limit(charge: F64) -> Int {
+fn pressure_limit(tally: Tally) -> Int {
+  charge = fullness(tally.graphite, tally.graphite_cells)
   extra = F64(capacity) * headroom * (headroom_ends_at - charge)
   capacity + extra.to_int_clamped(0, capacity)
 }
 
 // Metal keeps soaking in, so between two cuts it dips just under its limit and is made up again.
-pub fn is_near_limit(metal: Int, graphite_cells: grid.CellCount) -> Bool {
-  metal >= metal_limit(graphite_cells) * 999 / 1000
-}
+pub fn is_near_limit(tally: Tally) -> Bool { tally.metal >= metal_limit(tally) * 999 / 1000 }
 
 // In the warm, that takes more pressure than full graphite pushes back with. In the cold it takes
 // less, by how full each cell of skin is.

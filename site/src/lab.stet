@@ -6,9 +6,10 @@ import ./designs { Design }
 import ./easel { Easel, Gesture, is_same_stroke }
 import ./history { History, ticks_per_entry }
 import ./pit_stop { Outcome }
-import ./readings { Readings, Tally, ticks_per_reading }
+import ./readings { Readings, ticks_per_reading }
 import ./stock { Weather, has_no_new_metal, has_same_dead, has_same_shape, is_redrawn, keeps_dead }
 import ./surfaces { only_skin_metal_died }
+import ./tally { Tally }
 import ./tour
 import ./wear_test { ChargingRate, Trial }
 

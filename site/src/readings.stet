@@ -3,40 +3,10 @@ import ./battery { Battery }
 import ./charger { Rate }
 import ./health { Health, health_of }
 import ./stock
+import ./tally { Tally }
 
 // Figures that changed at every tick would be a blur.
 pub const ticks_per_reading = 6
-
-// Where the lithium is, in units.
-pub data Tally { cathode: Int, liquid: Int, graphite: Int, metal: Int, dead: Int }
-
-pub fn Tally.total(self) -> Int { @cathode + @liquid + @graphite + @metal + @dead }
-
-pub spec fn Tally.adds_up(self) -> Bool {
-  @cathode + @liquid + @graphite + @metal + @dead == stock.supply
-}
-
-pub fn Tally.of(lithium: stock.Stock) -> Tally {
-  claim result.adds_up() and result.total() == stock.supply
-  claim result.graphite + result.metal == lithium.stored()
-  claim result.cathode == lithium.cathode and result.metal == lithium.cells.sum(cell => cell.metal)
-  claim result.dead == lithium.cells.sum(cell => cell.dead)
-
-  var tally = Tally { cathode: lithium.cathode, liquid: 0, graphite: 0, metal: 0, dead: 0 }
-  for spot, cell in lithium.cells {
-    invariant tally.total() == lithium.cathode + lithium.cells[..spot].sum(stock.Cell.held)
-
-    match cell.material {
-      :liquid => tally.liquid += cell.lithium
-      :graphite => tally.graphite += cell.lithium
-    }
-
-    tally.metal += cell.metal
-    tally.dead += cell.dead
-  }
-
-  tally
-}
 
 // `rate` is what was asked for, and `current` is what flows, in C. `gauge_at_stop` is what the
 // gauge said when the battery was last left to rest or redrawn, and `gauge_rise` is how far it
@@ -48,8 +18,7 @@ pub data Readings {
   charge: F64 = 0,
   gauge_at_stop: F64 = 0,
   gauge_rise: F64 = 0,
-  tally: Tally = Tally { cathode: stock.supply, liquid: 0, graphite: 0, metal: 0, dead: 0 },
-  could_hold: stock.Units = 0,
+  tally: Tally = Tally { cathode: stock.supply },
   has_skin: Bool = true,
   has_metal_on_skin: Bool = false,
   is_at_limit: Bool = false,
@@ -80,7 +49,6 @@ pub fn Readings.next(
     gauge_at_stop: if rate == 0 { @gauge_at_stop } else { gauge },
     gauge_rise: (gauge - @gauge) * (F64(ticks_per_reading) / F64(ticks)),
     tally,
-    could_hold: battery.could_hold(),
     has_skin: not battery.network.skin.is_empty(),
     has_metal_on_skin: battery.has_metal_on_skin(),
     is_at_limit: battery.is_at_limit,
@@ -94,7 +62,6 @@ pub fn Readings.next(
 // Brings the figures up to date between two readings, so that the next one starts from here.
 pub fn Readings.recount(edit self, battery: Battery) {
   (@tally, @gauge, @charge) = (Tally.of(battery.lithium), battery.gauge(), battery.charge())
-  @could_hold = battery.could_hold()
   if @rate != 0 { @gauge_at_stop = @gauge }
 }
 
@@ -105,7 +72,7 @@ pub fn Readings.restart_slip(edit self, battery: Battery) {
   @gauge_at_stop = @gauge
 }
 
-pub fn Readings.health(self) -> Health { health_of(@tally.dead, @could_hold) }
+pub fn Readings.health(self) -> Health { health_of(@tally.dead, @tally.could_hold()) }
 
 pub fn percent(fraction: F64) -> Int { (fraction * 100).round().to_int_clamped(0, 100) }
 
@@ -141,13 +108,13 @@ pub fn Readings.situation(self) -> Situation {
   if not @has_skin { return :no_graphite }
   if @rate == 0 { return @situation_at_rest() }
   if @rate < 0 {
-    if @tally.graphite + @tally.metal == 0 { return :empty }
+    if @tally.stored() == 0 { return :empty }
     if @is_dying { return :dying }
     is_spent = @is_at_limit and not @has_metal_on_skin and percent(@gauge) <= 15
     return if is_spent { :spent } else { :draining }
   }
 
-  if @tally.graphite + @tally.metal + @tally.dead >= @could_hold {
+  if @tally.is_full() {
     return if @health() < health.perfect { :full_and_worn } else { :full }
   }
 

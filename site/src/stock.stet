@@ -15,6 +15,9 @@ pub table Weather | intake_divisor: Int {
   cold            | 32
 }
 
+// What share of their capacity some cells of graphite hold, from 0.0 to 1.0.
+pub fn fullness(units: Int, cells: Int) -> F64 { F64(units) / F64(max(cells, 1) * capacity) }
+
 pub type Units = Int where 0 <= it <= supply
 pub type Material = liquid | graphite
 
@@ -41,7 +44,8 @@ pub fn Cell.intake(self, weather: Weather) -> Int {
   @room() / weather.intake_divisor
 }
 
-pub fn Cell.held(self) -> Int { @lithium + @metal + @dead }
+// Every unit in a cell, whether it's liquid or graphite.
+pub fn Cell.total(self) -> Int { @lithium + @metal + @dead }
 
 pub spec fn Cell.stored(self) -> Int {
   if @material == :graphite { @lithium + @metal } else { 0 }
@@ -55,7 +59,7 @@ pub spec fn Cell.taken_up(self) -> Int {
 pub type Stock { pub readonly cells: List<Cell>, pub readonly cathode: Units }
   where cells.size == cell_count
   // No lithium is ever made or lost.
-  claim @cathode + @cells.sum(Cell.held) == supply
+  claim @cathode + @cells.sum(Cell.total) == supply
 
 // The lithium in the graphite, together with the metal on it.
 pub spec fn Stock.stored(self) -> Int { @cells.sum(Cell.stored) }
@@ -151,7 +155,7 @@ pub fn Stock.release(edit self, grain: Spot, pore: Spot, wanted: Int, is_drain: 
 
   claim result == wanted.clamp(0, exposed - exposed / 2 + before.lithium)
   claim @cells[pore].lithium == old @cells[pore].lithium + result
-  claim @cells[grain].held() == before.held() - result
+  claim @cells[grain].total() == before.total() - result
   claim @cells[grain].metal == before.metal - min(2 * result, exposed)
   claim @cells[grain].dead == before.dead + min(result, exposed / 2)
   claim every spot in 0..cell_count {
@@ -196,7 +200,7 @@ pub fn Stock.renew(edit self, spot: Spot, material: Material) {
   claim @cells[spot].material == material
   claim has_no_new_metal(old self, self)
 
-  available = @cathode + @cells[spot].held()
+  available = @cathode + @cells[spot].total()
   lithium = if material == :liquid { min(liquid_level, available) } else { 0 }
   @cells[spot] = Cell { material, lithium }
   @cathode = available - lithium

@@ -109,5 +109,5 @@ test "emptying keeps the dead lithium, even if the cathode then can't fill every
   _ = stock.release(grain, pore, 700_000_000, true)
   stock.empty()
   expect stock.cells[grain] == Cell { material: :graphite, dead: 700_000_000 }
-  expect stock.cathode == 0 and stock.cells.sum(Cell.held) == supply
+  expect stock.cathode == 0 and stock.cells.sum(Cell.total) == supply
 }

@@ -74,7 +74,7 @@ pub spec fn is_traded(
     and after.cathode == before.cathode
     and is_on_skin(arrivals, network)
     and (every spot in 0..cell_count {
-      after.cells[spot].held() == before.cells[spot].held() + net_inflow(spot, network, arrivals)
+      after.cells[spot].total() == before.cells[spot].total() + net_inflow(spot, network, arrivals)
     })
     and every spot in 0..cell_count {
       is_coated(before.cells[spot], after.cells[spot], arrivals[spot], is_drain, weather)

@@ -1,5 +1,5 @@
 // Where all the lithium is. The total is added up afresh from the cells, and never changes.
-import ../readings { Tally }
+import ../tally { Tally }
 
 table Place | label: Str {
   graphite  | "Graphite"
