@@ -1,5 +1,5 @@
 // The whole battery, a tick at a time.
-import ./charger { Drive, Rate }
+import ./charger { Drive, Rate, Status }
 import ./grid { Spot, cell_count }
 import ./network { Network }
 import ./shares { Wish, share_out }
@@ -14,17 +14,17 @@ import ./surfaces {
 import ./tally { Tally }
 import ./transport { Currents }
 
+part trades
+
 // `arrivals` says how much lithium reached each cell's surface in the last tick. It's negative
-// where lithium left, and `weather` is what that tick ran in. `is_held_back` says that the charger
-// is holding the metal at about its limit.
+// where lithium left, and `weather` is what that tick ran in.
 pub type Battery {
   pub readonly lithium: Stock,
   pub readonly network: Network,
   pub readonly currents: Currents = Currents(),
   pub readonly arrivals: List<Int> = List.filled(cell_count, 0),
   pub readonly weather: Weather = :warm,
-  pub readonly is_at_limit: Bool = false,
-  pub readonly is_held_back: Bool = false,
+  pub readonly charger: Status = Status {},
 } where arrivals.size == cell_count
   claim @network.fits(@lithium.cells)
 
@@ -135,25 +135,19 @@ pub fn Battery.tick(edit self, rate: Rate, weather: Weather) {
   claim never panics
   claim terminates
 
+  // The charger decides how hard to press. It lets a full battery rest, instead of charging it.
   tally = Tally.of(@lithium)
-  is_full = tally.is_full()
-  prove is_full == (old self).is_full()
-  allowed = if is_full { min(rate, 0) } else { rate }
+  allowed = if tally.is_full() { min(rate, 0) } else { rate }
   drive = charger.drive(@lithium, @network, tally, allowed)
-  (@weather, @is_at_limit) = (weather, drive.is_at_limit)
-  is_limited = not drive.may_plate or (@is_held_back and charger.is_near_limit(tally))
-  @is_held_back =
-    allowed > 0 and is_limited and drive.is_hard_enough_to_plate(@lithium, @network, weather)
-  if rate == 0 or is_full {
-    @even_out_skin(drive, allowed)
-  } else {
-    taken = @feed_skin(drive)
-    prove @has_traded_from(old @lithium, rate < 0)
-    @drain_skin(@offers(drive), taken, rate)
-  }
+  @weather = weather
+  @charger.follow(drive, @lithium, @network, tally, weather)
 
+  // Lithium crosses the grains' surfaces.
+  @trade(drive, tally)
   prove is_traded(old @lithium, @lithium, @network, @arrivals, rate < 0, weather)
   prove weather == :warm or is_within_cold_intake(old @lithium, @lithium)
+
+  // It spreads through the graphite, and then through the liquid.
   transport.seep(edit @lithium, @network)
   @currents.flow(edit @lithium, @network)
 }
@@ -196,205 +190,6 @@ fn after_spreading(take lithium: Stock, take currents: Currents, network: Networ
   transport.seep(edit lithium, network)
   currents.flow(edit lithium, network)
   lithium
-}
-
-// The record of arrivals accounts for all that has changed since `start`.
-spec fn Battery.has_traded_from(self, start: Stock, is_drain: Bool) -> Bool {
-  is_traded(start, @lithium, @network, @arrivals, is_drain, @weather)
-}
-
-// Returns how much the skin was sent.
-fn Battery.feed_skin(edit self, drive: Drive) -> Size {
-  claim result == @arrivals.sum() == @lithium.taken_up() - (old @lithium).taken_up()
-  claim @has_traded_from(old @lithium, false)
-  claim every spot in 0..cell_count { @arrivals[spot] >= 0 }
-  claim only_excess_plated(old @lithium, @lithium, @arrivals, @weather)
-  claim only_skin_plated(old @lithium, @lithium, @network, @weather)
-  claim @network.keeps_sealed(old @lithium, @lithium)
-  claim if not drive.may_plate { has_no_new_metal(old @lithium, @lithium) }
-
-  @arrivals.fill(0)
-  var taken = 0
-  for grain in 0..cell_count {
-    invariant 0 <= taken <= grain * stock.supply
-    invariant taken == @arrivals.sum() == @lithium.taken_up() - (old @lithium).taken_up()
-    invariant @has_traded_from(old @lithium, false)
-    invariant every spot in grain..cell_count { @arrivals[spot] == 0 }
-
-    // A grain that hasn't had its turn is untouched, so it can take what it could at the start.
-    invariant every spot in grain..cell_count {
-      if (old @lithium).cells[spot].material == :graphite {
-        @lithium.cells[spot] == (old @lithium).cells[spot]
-      } else {
-        @lithium.cells[spot].material == :liquid
-      }
-    }
-
-    pore = @network.feeders[grain] else continue
-    @arrivals[grain] = @lithium.deliver(pore, grain, @wanted(drive, pore, grain), @weather)
-    taken += @arrivals[grain]
-  }
-
-  taken
-}
-
-// What the pressure would draw from each cell of skin that hasn't just been fed. They go by turns,
-// so each feels what those before it would have given to its pore.
-fn Battery.offers(self, drive: Drive) -> List<Wish> {
-  claim result.size == @network.skin.size
-  claim every i in 0..result.size {
-    result[i] <= @in_skin(i) and (result[i] == 0 or @arrived_at(i) == 0)
-  }
-
-  var offers = List<Wish>(), given = List.filled(cell_count, 0)
-  for index, surface in @network.skin {
-    invariant offers.size == index and given.size == cell_count
-
-    (pore, grain) = (surface.pore, surface.grain)
-    in_pore = @lithium.cells[pore].lithium + given[pore]
-    wanted = drive.wanted(in_pore, @lithium.cells[grain], @weather)
-    offer = if @arrivals[grain] == 0 { max(-wanted, 0) } else { 0 }
-    offers.push(offer)
-    given[pore] += offer
-  }
-
-  offers
-}
-
-// The fuller cells give what they offer, or in a drain as much of it as keeps to the rate.
-fn Battery.drain_skin(edit self, offers: [Wish], taken: Size, rate: Rate) {
-  proved require offers.size == @network.skin.size
-  proved require every i in 0..offers.size { offers[i] <= @in_skin(i) }
-  proved require every i in 0..offers.size { offers[i] == 0 or @arrived_at(i) == 0 }
-  proved require taken == @arrivals.sum()
-  claim @lithium.taken_up() - (old @lithium).taken_up() == @arrivals.sum() - taken
-  claim if taken <= offers.sum() { @arrivals.sum() <= 0 }
-  claim if rate < 0 { (old self).is_within_rate(-@arrivals.sum(), rate) }
-  claim every start: Stock {
-    if (old self).has_traded_from(start, rate < 0) { @has_traded_from(start, rate < 0) }
-  }
-
-  claim every spot in 0..cell_count { max(@arrivals[spot], 0) == max((old @arrivals)[spot], 0) }
-  claim has_no_new_metal(old @lithium, @lithium)
-  claim @network.keeps_sealed(old @lithium, @lithium)
-
-  given = charger.most_given(offers.sum(), taken, rate, @graphite_cells())
-  @give_to_pores(share_out(given, offers), rate < 0)
-}
-
-// The charger's pressure only balances the skin roughly, which is no good when no current flows at
-// all, or when the battery is full. So then the emptier cells take no more than the fuller ones
-// offer. Those give up exactly what was taken, or in a drain what keeps to its rate.
-fn Battery.even_out_skin(edit self, drive: Drive, rate: Rate) {
-  proved require not drive.may_plate
-  spec is_drain = rate < 0
-  claim @has_traded_from(old @lithium, is_drain)
-  claim is_drain or @lithium.stored() == (old @lithium).stored()
-  claim @lithium.taken_up() <= (old @lithium).taken_up()
-  claim @arrivals.sum() == @lithium.taken_up() - (old @lithium).taken_up()
-  claim if is_drain { (old self).is_within_rate(-@arrivals.sum(), rate) }
-  claim has_no_new_metal(old @lithium, @lithium)
-  claim @network.keeps_sealed(old @lithium, @lithium)
-
-  var asks = List<Wish>(), offers = List<Wish>()
-  for index, surface in @network.skin {
-    invariant asks.size == index and offers.size == index
-    invariant every i in 0..index { offers[i] <= @in_skin(i) }
-    invariant every i in 0..index {
-      asks[i] <= @intake_at(i) and (asks[i] == 0 or offers[i] == 0)
-    }
-
-    wanted = @wanted(drive, surface.pore, surface.grain)
-    asks.push(max(wanted, 0))
-    offers.push(max(-wanted, 0))
-  }
-
-  @arrivals.fill(0)
-  taken = @take_from_pores(share_out(offers.sum(), asks))
-  prove every spot in 0..cell_count { @arrivals[spot] >= 0 }
-  prove @has_traded_from(old @lithium, is_drain)
-  if rate < 0 {
-    @drain_skin(offers, taken, rate)
-  } else {
-    @give_to_pores(share_out(taken, offers), false)
-  }
-}
-
-// The lithium in one cell of skin, by its place in the network's list.
-spec fn Battery.in_skin(self, index: Int) -> Int {
-  @lithium.cells[@network.skin[index].grain].lithium
-}
-
-spec fn Battery.intake_at(self, index: Int) -> Int {
-  @lithium.cells[@network.skin[index].grain].intake(@weather)
-}
-
-spec fn Battery.arrived_at(self, index: Int) -> Int { @arrivals[@network.skin[index].grain] }
-
-// Each cell of skin takes its share, unless its pore runs short. Returns how much they all took.
-fn Battery.take_from_pores(edit self, shares: [Wish]) -> Int {
-  proved require shares.size == @network.skin.size
-  proved require every i in 0..shares.size { shares[i] <= @intake_at(i) }
-  proved require every spot in 0..cell_count { @arrivals[spot] == 0 }
-  claim @has_traded_from(old @lithium, false)
-  claim every i in 0..shares.size { 0 <= @arrived_at(i) <= shares[i] }
-  claim 0 <= result <= shares.sum() and @lithium.stored() == (old @lithium).stored() + result
-  claim @lithium.taken_up() == (old @lithium).taken_up() + result and @arrivals.sum() == result
-  claim every i in 0..shares.size { @in_skin(i) >= (old self).in_skin(i) }
-  claim has_no_new_metal(old @lithium, @lithium)
-  claim @network.keeps_sealed(old @lithium, @lithium)
-
-  var taken = 0
-  for index, surface in @network.skin {
-    invariant @has_traded_from(old @lithium, false)
-    invariant every i in 0..shares.size { 0 <= @arrived_at(i) <= shares[i] }
-    invariant every i in index..shares.size { @arrived_at(i) == 0 }
-    invariant 0 <= taken <= shares[..index].sum()
-    invariant @lithium.stored() == (old @lithium).stored() + taken
-    invariant @lithium.taken_up() == (old @lithium).taken_up() + taken and @arrivals.sum() == taken
-    invariant every i in 0..shares.size { @in_skin(i) >= (old self).in_skin(i) }
-
-    @arrivals[surface.grain] = @lithium.move(surface.pore, surface.grain, shares[index])
-    taken += @arrivals[surface.grain]
-  }
-
-  taken
-}
-
-fn Battery.give_to_pores(edit self, shares: [Wish], is_drain: Bool) {
-  proved require shares.size == @network.skin.size
-  proved require every i in 0..shares.size { shares[i] <= @in_skin(i) }
-  proved require every i in 0..shares.size { shares[i] == 0 or @arrived_at(i) == 0 }
-  claim every start: Stock {
-    if (old self).has_traded_from(start, is_drain) { @has_traded_from(start, is_drain) }
-  }
-
-  claim is_drain or @lithium.stored() == (old @lithium).stored() - shares.sum()
-  claim @lithium.taken_up() == (old @lithium).taken_up() - shares.sum()
-  claim @arrivals.sum() == (old @arrivals).sum() - shares.sum()
-  claim every spot in 0..cell_count { max(@arrivals[spot], 0) == max((old @arrivals)[spot], 0) }
-  claim has_no_new_metal(old @lithium, @lithium)
-  claim @network.keeps_sealed(old @lithium, @lithium)
-
-  for index, surface in @network.skin {
-    invariant is_drain or @lithium.stored() == (old @lithium).stored() - shares[..index].sum()
-    invariant @lithium.taken_up() == (old @lithium).taken_up() - shares[..index].sum()
-    invariant @arrivals.sum() == (old @arrivals).sum() - shares[..index].sum()
-    invariant every i in index..shares.size { shares[i] <= @in_skin(i) }
-    invariant @network.keeps_sealed(old @lithium, @lithium)
-    invariant every i in index..shares.size { shares[i] == 0 or @arrived_at(i) == 0 }
-    invariant every start: Stock {
-      if (old self).has_traded_from(start, is_drain) { @has_traded_from(start, is_drain) }
-    }
-
-    if shares[index] == 0 { continue }
-    @arrivals[surface.grain] =
-      -@lithium.release(surface.grain, surface.pore, shares[index], is_drain)
-  }
-}
-
-fn Battery.wanted(self, drive: Drive, pore: Spot, grain: Spot) -> Int {
-  drive.wanted(@lithium.cells[pore].lithium, @lithium.cells[grain], @weather)
 }
 
 // ## Measurements

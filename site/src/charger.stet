@@ -26,9 +26,16 @@ const response_divisor = Weather.warm.intake_divisor
 // A pore that has only this much lithium left passes on half of the pressure.
 const half_starved = 20_000.0
 
-// `pressure` is felt at the best fed surface, and `best_supply` is that surface's `supply_from`.
-// `may_plate` is false in a rest, in a drain, and when there's too much metal already.
-pub data Drive { pressure: stock.Units, best_supply: F64, is_at_limit: Bool, may_plate: Bool }
+// How the charger presses in one tick, to drive a current of `rate`. `pressure` is felt at the best
+// fed surface, and `best_supply` is that surface's `supply_from`. `may_plate` is false in a rest,
+// in a drain, and when there's too much metal already.
+pub data Drive {
+  rate: Rate,
+  pressure: stock.Units,
+  best_supply: F64,
+  is_at_limit: Bool,
+  may_plate: Bool,
+}
 
 // With this much metal, the charger sends no surface more than it can take, so no more plates.
 fn metal_limit(tally: Tally) -> Int { tally.could_hold() * 15 / 100 }
@@ -37,23 +44,10 @@ fn units_per_tick(rate: Rate, graphite_cells: grid.CellCount) -> Int {
   rate * graphite_cells * capacity / (10 * ticks_per_hour)
 }
 
-// How much the fuller cells of skin may give, of all that they `offered`. The pressure counts on
-// the emptier ones taking more than a cold surface can, so it's checked against what they have
-// `taken`. A drain that would run 0.05C over its rate, or more, is cut back to that rate.
-pub fn most_given(
-  offered: stock.Units,
-  taken: Size,
-  rate: Rate,
-  graphite_cells: grid.CellCount,
-) -> stock.Units {
-  asked = -units_per_tick(rate, graphite_cells)
-  leeway = units_per_tick(1, graphite_cells) / 2
-  if rate < 0 and offered - taken >= asked + leeway { taken + asked } else { offered }
-}
-
 fn supply_from(in_pore: Size) -> F64 { F64(in_pore) / (F64(in_pore) + half_starved) }
 
 pub fn drive(lithium: Stock, network: Network, tally: Tally, rate: Rate) -> Drive {
+  claim result.rate == rate
   claim result.may_plate == (rate > 0 and tally.metal < metal_limit(tally))
   claim if rate <= 0 { result.pressure <= capacity }
 
@@ -71,30 +65,13 @@ pub fn drive(lithium: Stock, network: Network, tally: Tally, rate: Rate) -> Driv
   limit = if rate > 0 { pressure_limit(tally) } else { capacity }
   pressure = needed.clamp(0, limit)
   may_plate = rate > 0 and tally.metal < metal_limit(tally)
-  Drive { pressure, best_supply, is_at_limit: needed < 0 or needed > limit, may_plate }
+  Drive { rate, pressure, best_supply, is_at_limit: needed < 0 or needed > limit, may_plate }
 }
 
 fn pressure_limit(tally: Tally) -> Int {
   charge = fullness(tally.graphite, tally.graphite_cells)
   extra = F64(capacity) * headroom * (headroom_ends_at - charge)
   capacity + extra.to_int_clamped(0, capacity)
-}
-
-// Metal keeps soaking in, so between two cuts it dips just under its limit and is made up again.
-pub fn is_near_limit(tally: Tally) -> Bool { tally.metal >= metal_limit(tally) * 999 / 1000 }
-
-// In the warm, that takes more pressure than full graphite pushes back with. In the cold it takes
-// less, by how full each cell of skin is.
-pub fn Drive.is_hard_enough_to_plate(
-  self,
-  lithium: Stock,
-  network: Network,
-  weather: Weather,
-) -> Bool {
-  @pressure > capacity or network.skin.any(surface => {
-    (pore, skin) = (lithium.cells[surface.pore], lithium.cells[surface.grain])
-    @pressed(pore.lithium, skin.lithium) > skin.intake(weather)
-  })
 }
 
 // How much lithium the pressure would send to a cell of skin in one tick, or draw from it if that's
@@ -118,4 +95,49 @@ pub fn Drive.wanted(self, in_pore: Size, skin: Cell, weather: Weather) -> Int {
 
   pressed = @pressed(in_pore, skin.lithium)
   if @may_plate { pressed } else { min(pressed, skin.intake(weather)) }
+}
+
+// How much the fuller cells of skin give, of all that they `offered`, once the emptier ones have
+// `taken` so much. A rest gives back exactly that. A drain's pressure counts on the emptier ones
+// taking more than a cold surface can, so if it would run 0.05C over its rate, or more, it's cut
+// back to that rate.
+pub fn Drive.most_given(self, offered: stock.Units, taken: Size, tally: Tally) -> stock.Units {
+  if @rate > 0 { return offered }
+  if @rate == 0 { return taken }
+
+  asked = -units_per_tick(@rate, tally.graphite_cells)
+  leeway = units_per_tick(1, tally.graphite_cells) / 2
+  if offered - taken >= asked + leeway { taken + asked } else { offered }
+}
+
+// ## For the caption
+
+// What was slowing the charger in the last tick. No lithium moves by this.
+pub data Status { is_at_limit: Bool = false, is_held_back: Bool = false }
+
+// Call this before the tick moves any lithium.
+pub fn Status.follow(
+  edit self,
+  drive: Drive,
+  lithium: Stock,
+  network: Network,
+  tally: Tally,
+  weather: Weather,
+) {
+  @is_at_limit = drive.is_at_limit
+  @is_held_back = drive.rate > 0
+    and (not drive.may_plate or (@is_held_back and is_near_limit(tally)))
+    and drive.is_hard_enough_to_plate(lithium, network, weather)
+}
+
+// Metal keeps soaking in, so between two cuts it dips just under its limit and is made up again.
+fn is_near_limit(tally: Tally) -> Bool { tally.metal >= metal_limit(tally) * 999 / 1000 }
+
+// In the warm, that takes more pressure than full graphite pushes back with. In the cold it takes
+// less, by how full each cell of skin is.
+fn Drive.is_hard_enough_to_plate(self, lithium: Stock, network: Network, weather: Weather) -> Bool {
+  @pressure > capacity or network.skin.any(surface => {
+    (pore, skin) = (lithium.cells[surface.pore], lithium.cells[surface.grain])
+    @pressed(pore.lithium, skin.lithium) > skin.intake(weather)
+  })
 }

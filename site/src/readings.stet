@@ -51,8 +51,8 @@ pub fn Readings.next(
     tally,
     has_skin: not battery.network.skin.is_empty(),
     has_metal_on_skin: battery.has_metal_on_skin(),
-    is_at_limit: battery.is_at_limit,
-    is_held_back: battery.is_held_back,
+    is_at_limit: battery.charger.is_at_limit,
+    is_held_back: battery.charger.is_held_back,
     is_plating: tally.metal > @tally.metal,
     is_dying: tally.dead > @tally.dead,
     is_cold: battery.weather == :cold,

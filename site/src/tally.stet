@@ -4,11 +4,11 @@ import ./stock { Cell, Stock, capacity }
 
 // Where the lithium is, in units, and how many cells of graphite there are to hold it.
 pub data Tally {
-  cathode: Int = 0,
-  liquid: Int = 0,
-  graphite: Int = 0,
-  metal: Int = 0,
-  dead: Int = 0,
+  cathode: stock.Units = 0,
+  liquid: stock.Units = 0,
+  graphite: stock.Units = 0,
+  metal: stock.Units = 0,
+  dead: stock.Units = 0,
   graphite_cells: grid.CellCount = 0,
 }
 

@@ -1,6 +1,9 @@
 // Strokes, by pointer and by keyboard.
 import test_tabs { BrowserTab, css, open_tab, wait }
-import ./helpers { Ledger, color_at, develop, drag_along, health_shown, is_gray, is_teal, ledger, load, open_page, open_with_gpu, point_at, run_at }
+import ./helpers {
+  Ledger, color_at, develop, drag_along, health_shown, is_gray, is_teal, ledger, load, open_page,
+  open_with_gpu, point_at, run_at,
+}
 
 with test_tabs
 

@@ -1,6 +1,8 @@
 // The gauge, its slip, Really inside and Health.
 import test_tabs { BrowserTab, css, open_tab, wait }
-import ./helpers { drag_along, gauge, headline, health_shown, ledger, load, open_page, really_inside, run_at }
+import ./helpers {
+  drag_along, gauge, headline, health_shown, ledger, load, open_page, really_inside, run_at,
+}
 
 with test_tabs
 
