@@ -8,31 +8,39 @@ const lingering_ticks = 60
 // only counts as moving again at this much in a reading, which is a tenth of a point a second.
 const clear_movement = 0.0001
 
-// `true_at` is in ticks since the battery was new. The caption will follow the next
-// `prompt_readings` without waiting.
-pub type Caption { pub readonly situation: Situation, true_at: Int = 0, prompt_readings: Int = 1 }
+// How the caption meets the next reading.
+type Haste =
+  // It lingers, unless metal is plating.
+  | steady
+  // It follows the reading without waiting.
+  | prompt
+  // The same, and if that reading finds plating, it follows the one after it too. The first reading
+  // at a new rate or in new weather may count metal that plated before the change.
+  | after_change
+
+// `true_at` is in ticks since the battery was last empty.
+pub type Caption { pub readonly situation: Situation, true_at: Int = 0, haste: Haste = :prompt }
 
 pub fn Caption.new(first: Readings) -> Caption { Caption { situation: first.situation() } }
 
-// The first reading at a new rate or in new weather may count metal that plated before the change,
-// and then it takes a second reading to tell.
-pub fn Caption.expect_change(edit self) { @prompt_readings = 2 }
+// Call this when the rate or the weather changes.
+pub fn Caption.expect_change(edit self) { @haste = :after_change }
 
 // A stroke changes some of the figures at once, and the rest at the next reading.
 pub fn Caption.follow_stroke(edit self, now: Readings, tick: Int) {
   (@situation, @true_at) = (@situation_in(now), tick)
-  @prompt_readings = max(@prompt_readings, 1)
+  if @haste == :steady { @haste = :prompt }
 }
 
 pub fn Caption.follow(edit self, now: Readings, tick: Int) {
   found = @situation_in(now)
   is_plating = found is :plating | :cold_plating
-  is_prompt = @prompt_readings > 0 or is_plating
+  is_prompt = @haste != :steady or is_plating
   if is_prompt or found == @situation or tick - @true_at >= lingering_ticks {
     (@situation, @true_at) = (found, tick)
   }
 
-  @prompt_readings = if is_plating and @prompt_readings == 2 { 1 } else { 0 }
+  @haste = if is_plating and @haste == :after_change { :prompt } else { :steady }
 }
 
 // What the readings say, unless that would only interrupt this caption and then give way to it

@@ -16,9 +16,9 @@ fn Lab.watch(edit self, rate: Rate, ticks: Int) -> List<Change> {
   var changes = List<Change>()
   @obey([:set_rate(rate)])
   for tick in 0..ticks {
-    before = @caption.situation
+    before = @caption()
     @tick()
-    if @caption.situation != before { changes.push(Change { tick, to: @caption.situation }) }
+    if @caption() != before { changes.push(Change { tick, to: @caption() }) }
   }
 
   changes
@@ -44,23 +44,23 @@ test "a gauge that really stalls, climbs, and drops once the metal is gone has a
 // Runs the lab with no commands, and checks every tick against the rules for the caption's pace.
 fn Lab.check_pace(edit self, ticks: Int, edit pace: Pace) {
   for _ in 0..ticks {
-    (before, had) = (@caption.situation, copy @readings)
+    (before, had) = (@caption(), copy @readings())
     @tick()
     if replace(edit pace.rate, @rate) != @rate { pace.disturb() }
     pace.left_alone_for += 1
     pace.up_for += 1
 
     // It answers a disturbance at the first reading, and shows plating at once.
-    is_read = @readings != had
+    is_read = @readings() != had
     is_answer = is_read and replace(edit pace.awaits_answer, false) and pace.left_alone_for <= 6
-    is_prompt = is_answer or @readings.situation() is :plating | :cold_plating
-    is_true = @caption.situation == @readings.situation() or @is_true_of_gauge()
+    is_prompt = is_answer or @readings().situation() is :plating | :cold_plating
+    is_true = @caption() == @readings().situation() or @is_true_of_gauge()
     if is_prompt and is_read { expect is_true }
 
     pace.wrong_for = if is_true { 0 } else { pace.wrong_for + 1 }
     expect pace.wrong_for < second
 
-    if @caption.situation != before {
+    if @caption() != before {
       expect is_prompt
         or pace.up_for >= second
         or (before is :plating | :cold_plating and pace.left_alone_for <= fifth)
@@ -82,10 +82,10 @@ fn Pace.disturb(edit self) { (@left_alone_for, @awaits_answer) = (0, true) }
 
 // Near a border between two of a rest's captions, either may be true of the gauge.
 fn Lab.is_true_of_gauge(self) -> Bool {
-  (found, rise) = (@readings.situation(), @readings.gauge_rise)
-  match @caption.situation {
+  (found, rise) = (@readings().situation(), @readings().gauge_rise)
+  match @caption() {
     :out_of_reach => found is :slipping | :rebounding and rise.abs() < 0.0001
-    :rebounding => found == :settled and rise > 0 and @readings.tally.metal > 0
+    :rebounding => found == :settled and rise > 0 and @readings().tally.metal > 0
     else => false
   }
 }
@@ -115,10 +115,10 @@ test "however it's played, each caption is up for a second, and is prompt when i
   lab.obey([:set_weather(weather), :set_rate(first_rate)])
   lab.check_pace(90, edit pace)
   for (move, ticks) in turns {
-    before = lab.caption.situation
+    before = lab.caption()
     lab.obey([command_for(move, lab.weather)])
     if move is :dab(_, _) | :undo | :empty | :flip { pace.disturb() }
-    if lab.caption.situation != before { pace.up_for = 0 }
+    if lab.caption() != before { pace.up_for = 0 }
     lab.check_pace(Int(ticks) / 2, edit pace)
   }
 }
@@ -154,7 +154,7 @@ test "a gauge that metal drives up past the true charge isn't said to be still o
   run_ticks(edit lab, 80 * second, rate: 60)
   run_ticks(edit lab, each(138, 140), rate: -30)
   expect lab.watch(0, 12 * second).map(change => change.to) == [:rebounding]
-  expect lab.readings.gauge > lab.readings.charge + 0.025
+  expect lab.readings().gauge > lab.readings().charge + 0.025
 }
 
 test "however a rest falls between two readings, its first caption isn't a flash" {
@@ -169,9 +169,9 @@ test "however a rest falls between two readings, its first caption isn't a flash
 test "turning a plating rush down changes the caption within a fifth of a second" {
   set_time_limit(2m)
   var lab = after(:mixed, [(80, 3 * second + each(0..6))])
-  expect lab.caption.situation == :plating
+  expect lab.caption() == :plating
   run_ticks(edit lab, fifth, rate: 5)
-  expect lab.caption.situation == :rushing
+  expect lab.caption() == :rushing
 }
 
 test "a long stroke that's far from any skin doesn't set a stalled gauge's caption flickering" {
@@ -182,7 +182,7 @@ test "a long stroke that's far from any skin doesn't set a stalled gauge's capti
   for tick in 0..15 * second {
     lab.obey([:draw(:drag(vec2(10, 10 + F32(tick) / 20)))])
     lab.tick()
-    expect lab.caption.situation == :out_of_reach
+    expect lab.caption() == :out_of_reach
   }
 }
 
@@ -200,22 +200,22 @@ test "the skins aren't called empty while there's metal on them" {
   var lab = after(:slab, [(80, 60 * second)])
   lab.obey([:set_rate(-30)])
   while lab.battery.in_metal() > 0 {
-    expect lab.caption.situation != :spent
+    expect lab.caption() != :spent
     lab.tick()
   }
 
   run_ticks(edit lab, 2 * second, rate: -30)
-  expect lab.caption.situation == :spent
+  expect lab.caption() == :spent
 }
 
 test "a worn battery that's emptied in a drain isn't said to be dying" {
   var lab = after(:mixed, [(60, 4 * second)])
   run_ticks(edit lab, fifth, rate: -30)
-  expect lab.caption.situation == :dying
+  expect lab.caption() == :dying
   lab.obey([:empty])
-  expect lab.caption.situation != :dying
+  expect lab.caption() != :dying
   run_ticks(edit lab, 1, rate: -30)
-  expect lab.caption.situation == :empty
+  expect lab.caption() == :empty
 }
 
 // ## A cold day
@@ -225,12 +225,12 @@ test "a cold rush blames the cold at the first reading that finds metal" {
   var lab = lab_with(:mixed)
   lab.obey([:set_weather(:cold), :set_rate(60)])
   lab.tick()
-  while lab.readings.tally.metal == 0 {
-    expect lab.caption.situation == :rushing
+  while lab.readings().tally.metal == 0 {
+    expect lab.caption() == :rushing
     lab.tick()
   }
 
-  expect lab.caption.situation == :cold_plating and lab.watch(60, 5 * second).is_empty()
+  expect lab.caption() == :cold_plating and lab.watch(60, 5 * second).is_empty()
 }
 
 test "however a flip falls between two readings, the caption follows in a fifth of a second" {
@@ -242,13 +242,13 @@ test "however a flip falls between two readings, the caption follows in a fifth 
   for _ in 0..6 {
     cold.tick()
     var lab = copy cold
-    expect lab.caption.situation == :cold_plating
+    expect lab.caption() == :cold_plating
     lab.obey([:set_weather(:warm)])
     run_ticks(edit lab, fifth, rate: rate)
-    expect lab.caption.situation == in_the_warm
+    expect lab.caption() == in_the_warm
     lab.obey([:set_weather(:cold)])
     run_ticks(edit lab, fifth, rate: rate)
-    expect lab.caption.situation == :cold_plating
+    expect lab.caption() == :cold_plating
   }
 }
 
@@ -266,14 +266,14 @@ test "the skins aren't called empty while the gauge is high" {
   set_time_limit(2m)
   var lab = after(:slab, [(5, second)])
   run_ticks(edit lab, fifth, rate: -30)
-  expect lab.readings.gauge > 0.3 and lab.caption.situation == :draining
+  expect lab.readings().gauge > 0.3 and lab.caption() == :draining
 
   for _ in fifth..2 * second {
-    if percent(lab.readings.gauge) > 15 { expect lab.caption.situation == :draining }
+    if percent(lab.readings().gauge) > 15 { expect lab.caption() == :draining }
     lab.tick()
   }
 
-  expect lab.caption.situation == :spent
+  expect lab.caption() == :spent
 }
 
 test "a drain after a gentle charge empties the skins in its fourth second" {
@@ -294,10 +294,10 @@ test "however it's played, the skins are only said to be empty when the figures 
   lab.obey([:set_rate(-30)])
   for (move, ticks) in turns {
     for tick in 0..=Int(ticks) / 4 + fifth {
-      before = lab.caption.situation
+      before = lab.caption()
       if tick == fifth { lab.obey([command_for(move, lab.weather)]) } else { lab.tick() }
-      if lab.caption.situation == :spent and before != :spent {
-        expect percent(lab.readings.gauge) <= 15 and lab.readings.tally.graphite > 0
+      if lab.caption() == :spent and before != :spent {
+        expect percent(lab.readings().gauge) <= 15 and lab.readings().tally.graphite > 0
       }
     }
   }

@@ -15,9 +15,9 @@ fn checksums(design: Design) -> (Int, Int) {
     lab.obey([:set_rate(rate)])
     for _ in 0..seconds * second {
       lab.tick()
-      now = lab.readings.tally
+      now = lab.readings().tally
       sum = fold(sum, [now.cathode, now.liquid, now.graphite, now.metal, now.dead])
-      for letter in lab.caption.situation.name.bytes { captions = fold(captions, [Int(letter)]) }
+      for letter in lab.caption().name.bytes { captions = fold(captions, [Int(letter)]) }
     }
 
     for cell in lab.battery.lithium.cells { sum = fold(sum, [cell.lithium, cell.metal, cell.dead]) }

@@ -86,10 +86,10 @@ test "draining, seeping, soaking in and the liquid are no slower" {
 test "the metal stops at its limit, and the caption says so until the battery is full" {
   set_time_limit(5m)
   var lab = after(:boulders, [(80, 13 * second)], weather: :cold)
-  while lab.readings.charge < 0.84 {
+  while lab.readings().charge < 0.84 {
     lab.tick()
     expect 121_000_000 < lab.battery.in_metal() < 121_500_000
-    expect lab.readings.situation() == :held_back
+    expect lab.readings().situation() == :held_back
   }
 
   lab.obey([:set_weather(:warm)])

@@ -64,9 +64,9 @@ test "Empty leaves the dead lithium where it is, and it doesn't slow the next ch
   var lab = worn()
   dead = lab.dead_by_cell()
   lab.obey([:empty])
-  expect lab.dead_by_cell() == dead and lab.readings.tally.dead == dead.sum()
-  expect (lab.readings.tally.graphite, lab.readings.tally.metal) == (0, 0)
-  expect (lab.readings.gauge, lab.readings.charge) == (0, 0)
+  expect lab.dead_by_cell() == dead and lab.readings().tally.dead == dead.sum()
+  expect (lab.readings().tally.graphite, lab.readings().tally.metal) == (0, 0)
+  expect (lab.readings().gauge, lab.readings().charge) == (0, 0)
 
   run_ticks(edit lab, 8 * second, rate: 60)
   expect graphite_and_metal(lab.battery) == (396_124_290, 9_621_860)
@@ -76,7 +76,7 @@ test "erasing sends a cell's dead lithium to the cathode, and Undo doesn't bring
   set_time_limit(2m)
   var lab = worn()
   lab.obey([:empty])
-  (before, had) = (copy lab.battery.lithium, lab.readings.tally.dead)
+  (before, had) = (copy lab.battery.lithium, lab.readings().tally.dead)
   lab.obey([erase_the_front])
 
   var erased = 0, held = 0
@@ -86,10 +86,10 @@ test "erasing sends a cell's dead lithium to the cathode, and Undo doesn't bring
     held += before.cells[spot].dead
   }
 
-  expect held > 0 and lab.readings.tally.dead == had - held
-  expect lab.readings.tally.cathode == before.cathode + held - erased * 80_000
+  expect held > 0 and lab.readings().tally.dead == had - held
+  expect lab.readings().tally.cathode == before.cathode + held - erased * 80_000
   lab.obey([:draw(:undo)])
-  expect lab.easel.sketch == Design.mixed.sketch() and lab.readings.tally.dead == had - held
+  expect lab.easel.sketch == Design.mixed.sketch() and lab.readings().tally.dead == had - held
 }
 
 test "a stroke and Empty in one frame come to the same in either order" {
@@ -106,7 +106,7 @@ test "New battery, an electrode and a pit stop each clear the dead lithium" {
   var lab = worn()
   lab.obey([each(:new_battery, :load(:mixed), :start_pit_stop)])
   expect lab.battery.lithium == Battery(Design.mixed.sketch()).lithium
-  expect lab.readings.tally.dead == 0
+  expect lab.readings().tally.dead == 0
 }
 
 test "the demo starts on a worn battery as it is, and its next electrode is new" {

@@ -7,7 +7,7 @@ import ./lab { Lab }
 test "boulders in the hardest rush are full in the 113th second, and then take no more" {
   set_time_limit(5m)
   var lab = after(:boulders, [(80, 112 * second)])
-  expect taken_up(lab.battery) < 808_000_000 and lab.caption.situation != :full
+  expect taken_up(lab.battery) < 808_000_000 and lab.caption() != :full
   run_ticks(edit lab, second, rate: 80)
   at_full = taken_up(lab.battery)
   expect 808_000_000 <= at_full < 808_100_000 and lab.battery.in_dead() == 0
@@ -20,7 +20,7 @@ test "boulders in the hardest rush are full in the 113th second, and then take n
     expect lab.battery.lithium == resting.lithium and taken_up(lab.battery) == at_full
   }
 
-  expect lab.caption.situation == :full and lab.readings.current == 0
+  expect lab.caption() == :full and lab.readings().current == 0
 }
 
 // A thin wall with far more metal than it could hold, and a gap that leads to a new, empty grain.
@@ -50,13 +50,13 @@ test "a full battery drains at the rate that's asked for, and its metal dies as 
   var lab = overfull()
   run_ticks(edit lab, second, rate: -20)
   expect taken_up(lab.battery) > lab.battery.could_hold()
-  expect -2.02 < lab.readings.current < -1.98 and lab.caption.situation == :dying
+  expect -2.02 < lab.readings().current < -1.98 and lab.caption() == :dying
 }
 
 test "boulders that a cold rush has filled give these figures in a drain, to the unit" {
   set_time_limit(5m)
   var lab = after(:boulders, [(80, 120 * second)], weather: :cold)
-  expect lab.caption.situation == :full
+  expect lab.caption() == :full
   expect graphite_and_metal(lab.battery) == (693_298_714, 114_703_287)
   run_ticks(edit lab, second, rate: -40)
   expect graphite_and_metal(lab.battery) == (673_251_173, 47_492_551)

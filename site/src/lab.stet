@@ -1,12 +1,11 @@
 // The battery on its bench, with everything that a person can do to it.
 import ./battery { Battery, after_tick }
-import ./caption { Caption }
 import ./charger { Rate }
 import ./designs { Design }
 import ./easel { Easel, Gesture, is_same_stroke }
-import ./history { History, ticks_per_entry }
+import ./instruments { Instruments }
 import ./pit_stop { Outcome }
-import ./readings { Readings, ticks_per_reading }
+import ./readings { Readings, Situation }
 import ./stock { Weather, has_no_new_metal, has_same_dead, has_same_shape, is_redrawn, keeps_dead }
 import ./surfaces { only_skin_metal_died }
 import ./tally { Tally }
@@ -28,35 +27,29 @@ pub type Command =
 pub type Mode = free_play | demo(Size) | pit_stop(Size) | wear_test(Trial)
 
 // Once somebody has drawn an electrode or chosen one, `is_personal` keeps the demo from replacing
-// it. `last_rate` is the one that the last tick ran at, and `unread_ticks` is the age of the
-// readings. `trials` are the last few wear tests that finished, oldest first.
+// it. `trials` are the last few wear tests that finished, oldest first.
 pub type Lab {
   pub readonly easel: Easel,
   pub readonly battery: Battery,
   pub readonly rate: Rate = 0,
   pub readonly weather: Weather = :warm,
   pub readonly mode: Mode = :demo(0),
-  pub readonly readings: Readings,
-  pub readonly caption: Caption,
-  pub readonly history: History = History(),
+  pub readonly instruments: Instruments,
   pub readonly last_outcome: Outcome? = none,
   pub readonly best_score: Int = 0,
   pub readonly trials: List<Trial> = [],
   last_pit_rate: Rate = pit_stop.usual_rate,
   last_wear_rate: ChargingRate = wear_test.usual_rate,
   is_personal: Bool = false,
-  last_rate: Rate = 0,
-  ticks: Int = 0,
-  unread_ticks: Int = 0,
 }
-  // The ledger always adds up, and only a current can make it lag behind the charge.
-  claim @readings.tally.adds_up()
-  claim @last_rate != 0 or @is_ledger_up_to_date()
+  // Only a current can make the ledger lag behind the charge.
+  claim @instruments.last_rate != 0 or @is_ledger_up_to_date()
   // A wear test runs in one weather from start to finish, so its label is true.
   claim if @mode is :wear_test(trial) { trial.weather == @weather }
 
 spec fn Lab.is_ledger_up_to_date(self) -> Bool {
-  @readings.tally.graphite + @readings.tally.metal == @battery.lithium.stored()
+  tally = @instruments.readings.tally
+  tally.graphite + tally.metal == @battery.lithium.stored()
 }
 
 // This is true between any two calls of `obey` or `tick`, but not between a frame's commands.
@@ -64,13 +57,16 @@ spec fn Lab.follows_easel(self) -> Bool { @battery.has_shape(@easel.shape()) }
 
 pub fn Lab.new() -> Lab {
   claim result.follows_easel()
-  claim result.readings.tally == Tally.of(result.battery.lithium)
+  claim result.instruments.readings.tally == Tally.of(result.battery.lithium)
 
   sketch = Design.mixed.sketch()
   battery = Battery(sketch)
-  first = Readings.first(battery, 0)
-  Lab { easel: Easel(sketch), caption: Caption(first), readings: first, battery }
+  Lab { easel: Easel(sketch), instruments: Instruments(battery), battery }
 }
+
+pub fn Lab.readings(self) -> read Readings { @instruments.readings }
+
+pub fn Lab.caption(self) -> Situation { @instruments.caption.situation }
 
 // A quick pointer sends several commands in one frame, and the battery is only rebuilt once for all
 // of them.
@@ -106,7 +102,7 @@ pub fn Lab.obey(edit self, commands: [Command]) {
   }
 
   // Whatever a command does to the battery, all five of the ledger's figures show it at once.
-  claim commands.all(only_steers) or @readings.tally == Tally.of(@battery.lithium)
+  claim commands.all(only_steers) or @instruments.readings.tally == Tally.of(@battery.lithium)
 
   // Only the switch changes the weather, and the last flip is the one that counts.
   claim if not commands.any(flips) { @weather == old @weather }
@@ -140,7 +136,7 @@ pub fn Lab.obey(edit self, commands: [Command]) {
 
     invariant if commands[..index].any(renews) { @battery.lithium.is_unworn() }
     invariant if commands[..index].any(empties) {
-      @battery.lithium.stored() == 0 and @readings.tally == Tally.of(@battery.lithium)
+      @battery.lithium.stored() == 0 and @instruments.readings.tally == Tally.of(@battery.lithium)
     }
 
     invariant every i in 0..index {
@@ -165,9 +161,7 @@ pub fn Lab.obey(edit self, commands: [Command]) {
 
   if commands.any(draws) {
     is_changed = @battery.reshape(@easel.shape())
-    if is_changed { @readings.restart_slip(@battery) } else { @readings.recount(@battery) }
-    @unread_ticks = 0
-    @caption.follow_stroke(@readings, @ticks)
+    @instruments.follow_drawing(@battery, is_changed)
   }
 }
 
@@ -200,9 +194,10 @@ fn Lab.obey_one(edit self, command: Command) {
   claim if lets_a_stroke_go_on(command) { is_same_stroke(old @easel, @easel) }
   claim if (old self).follows_easel() and not draws(command) { @follows_easel() }
   claim if empties(command) {
-    @battery.lithium.stored() == 0 and @readings.tally == Tally.of(@battery.lithium)
+    @battery.lithium.stored() == 0 and @instruments.readings.tally == Tally.of(@battery.lithium)
   } else {
-    identical(@battery, old @battery) and @readings.tally == old @readings.tally
+    identical(@battery, old @battery)
+      and @instruments.readings.tally == old @instruments.readings.tally
   }
 
   if command is :draw(:press(_, _)) | :load(_) { @is_personal = true }
@@ -213,7 +208,7 @@ fn Lab.obey_one(edit self, command: Command) {
     }
     :set_weather(weather) => if weather != @weather {
       @weather = weather
-      @caption.expect_change()
+      @instruments.follow_weather()
       if @mode is :wear_test(_) { @mode = :free_play }
     }
     :draw(gesture) => {
@@ -245,9 +240,7 @@ fn Lab.renew(edit self) {
 
 fn Lab.start_from(edit self, take empty: Battery) {
   @battery = empty
-  @readings = Readings.first(@battery, @rate)
-  @caption = Caption(@readings)
-  (@ticks, @unread_ticks) = (0, 0)
+  @instruments.start_over(@battery, @rate)
 }
 
 // The rate at which the next tick will run.
@@ -318,32 +311,32 @@ pub fn Lab.tick(edit self) {
   // Only a pit stop wins a medal.
   claim old @mode is :pit_stop(_) or @best_score == old @best_score
 
-  if @mode is :demo(elapsed) { @follow_tour(elapsed) }
-  if @mode is :wear_test(trial) {
-    @rate = trial.next_rate()
-    if trial.begins_cycle() { @start_from(@battery.emptied()) }
+  @prepare_mode()
+  @instruments.before_tick(@battery, @rate)
+  @battery.tick(@rate, @weather)
+  @advance_mode()
+  @instruments.after_tick(@battery, @rate)
+}
+
+// Before a tick, the demo and a wear test set the dial, and may restart the battery.
+fn Lab.prepare_mode(edit self) {
+  match @mode {
+    :demo(elapsed) => @follow_tour(elapsed)
+    :wear_test(trial) => {
+      @rate = trial.next_rate()
+      if trial.begins_cycle() { @start_from(@battery.emptied()) }
+    }
+    :free_play | :pit_stop(_) => {}
   }
+}
 
-  ran_at = @rate
-  begins_rest = ran_at == 0 and @last_rate != 0
-  if begins_rest { @readings.restart_slip(@battery) }
-  if ran_at != @last_rate { @caption.expect_change() }
-
-  @battery.tick(ran_at, @weather)
-  @last_rate = ran_at
-  @unread_ticks = if begins_rest { 1 } else { @unread_ticks + 1 }
-  if @mode is :pit_stop(elapsed) { @judge_pit_stop(elapsed + 1) }
-  if @mode is :wear_test(trial) { @record_wear(trial) }
-
-  // The end of a pit stop or a wear test and the start of a rest are read at once, or the last of
-  // the current would seem to flow during the rest.
-  if begins_rest or @rate != ran_at or @ticks % ticks_per_reading == 0 {
-    @readings = @readings.next(@battery, ran_at, ticks: replace(edit @unread_ticks, 0))
-    @caption.follow(@readings, @ticks)
+// After a tick, a pit stop and a wear test keep their scores. One that ends turns the dial to rest.
+fn Lab.advance_mode(edit self) {
+  match @mode {
+    :pit_stop(elapsed) => @judge_pit_stop(elapsed + 1)
+    :wear_test(trial) => @record_wear(trial)
+    :free_play | :demo(_) => {}
   }
-
-  if @ticks % ticks_per_entry == 0 { @history.record(@readings) }
-  @ticks += 1
 }
 
 fn Lab.follow_tour(edit self, elapsed: Size) {

@@ -41,13 +41,13 @@ test "the demo rushes, rests, fills and drains, and then changes the electrode" 
   set_time_limit(2m)
   var lab = Lab()
   run_ticks(edit lab, 6 * battery_minute)
-  expect lab.readings.situation() == :plating
+  expect lab.readings().situation() == :plating
   run_ticks(edit lab, 6 * battery_minute)
-  expect lab.readings.situation() == :slipping
+  expect lab.readings().situation() == :slipping
   run_ticks(edit lab, 31 * battery_minute)
-  expect lab.readings.charge > 0.8
+  expect lab.readings().charge > 0.8
   run_ticks(edit lab, 23 * battery_minute)
-  expect lab.readings.charge < 0.2 and lab.easel.sketch == Design.mixed.sketch()
+  expect lab.readings().charge < 0.2 and lab.easel.sketch == Design.mixed.sketch()
   run_ticks(edit lab, battery_minute)
   expect lab.easel.sketch == Design.boulders.sketch() and lab.rate == 60
   expect not lab.easel.can_undo()

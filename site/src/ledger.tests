@@ -4,7 +4,7 @@ import ./helpers { after, battery_minute, lab_with, press, run_ticks, stored }
 import ./lab { Lab }
 import ./readings { ticks_per_reading }
 
-fn Lab.stored_in_ledger(self) -> Int { @readings.tally.graphite + @readings.tally.metal }
+fn Lab.stored_in_ledger(self) -> Int { @readings().tally.graphite + @readings().tally.metal }
 
 test "the ledger stops as soon as Rest is pressed, though that's between two readings" {
   var lab = after(:mixed, [(10, 10)])

@@ -52,12 +52,13 @@ test "a slab that's left charging stops plating, and goes on filling" {
     expect lab.battery.in_metal() <= 143_000_000
 
     // The meter would say "flowing out".
-    expect lab.readings.current > -0.05
-    expect lab.readings.situation() == :held_back
-    if tick >= 47 * battery_minute { expect lab.caption.situation == :held_back }
+    expect lab.readings().current > -0.05
+    expect lab.readings().situation() == :held_back
+    if tick >= 47 * battery_minute { expect lab.caption() == :held_back }
   }
 
-  expect lab.readings.tally.graphite > 185_000_000 and lab.readings.tally.cathode > 1_000_000_000
+  expect lab.readings().tally.graphite > 185_000_000
+    and lab.readings().tally.cathode > 1_000_000_000
 }
 
 // A long patch in the middle of the slab, far from its face, with the largest brush.
@@ -73,7 +74,7 @@ test "erasing graphite takes no metal away, and no more plates until there's gra
   for _ in 0..10 * battery_minute {
     before = lab.battery.in_metal()
     lab.tick()
-    expect lab.battery.in_metal() <= before and lab.readings.situation() == :held_back
+    expect lab.battery.in_metal() <= before and lab.readings().situation() == :held_back
   }
 
   expect lab.battery.in_graphite() > graphite and lab.battery.in_metal() > 142_000_000
@@ -90,7 +91,7 @@ test "the limit's caption gives way to a rest, a drain, or plating on more graph
   var held = after(:slab, [(80, 0)])
   held.draw_patch(:channel)
   run_ticks(edit held, 45 * battery_minute)
-  expect held.readings.situation() == :held_back
+  expect held.readings().situation() == :held_back
 
   for (command, next) in [
     (Command.set_rate(0), Situation.slipping),
@@ -101,7 +102,7 @@ test "the limit's caption gives way to a rest, a drain, or plating on more graph
     var lab = copy held
     lab.obey([command])
     run_ticks(edit lab, 12)
-    expect lab.caption.situation == next
+    expect lab.caption() == next
   }
 }
 
@@ -115,10 +116,10 @@ test "the limit's caption gives way once the charger would have eased off anyway
   }
 
   run_ticks(edit lab, battery_minute)
-  expect lab.readings.situation() == :held_back
-  while lab.readings.charge < 0.76 { lab.tick() }
+  expect lab.readings().situation() == :held_back
+  while lab.readings().charge < 0.76 { lab.tick() }
   expect lab.battery.in_metal() > lab.battery.graphite_cells() * 15_000
-  expect lab.readings.situation() == :throttled
+  expect lab.readings().situation() == :throttled
 }
 
 // ## Below the limit
@@ -137,7 +138,7 @@ test "the boulders stay below their limit in the hardest rush" {
   for _ in 0..120 * battery_minute {
     lab.tick()
     peak = max(peak, lab.battery.in_metal())
-    expect lab.readings.situation() != :held_back
+    expect lab.readings().situation() != :held_back
   }
 
   expect 91_000_000 < peak < 92_000_000 and lab.battery.graphite_cells() * 15_000 == 121_200_000

@@ -54,7 +54,7 @@ fn check_rules(before: [Cell], lab: Lab) {
   }
 
   expect units == 1_500_000_000
-  expect 0 <= lab.readings.gauge <= 1 and 0 <= lab.readings.charge <= 1
+  expect 0 <= lab.readings().gauge <= 1 and 0 <= lab.readings().charge <= 1
 }
 
 test "no way of playing breaks the rules" (
@@ -73,7 +73,7 @@ test "no way of playing breaks the rules" (
       before = copy lab.battery.lithium.cells
       lab.tick()
       check_rules(before, lab)
-      swarm.follow(lab.battery, F32(lab.readings.current))
+      swarm.follow(lab.battery, F32(lab.readings().current))
     }
 
     expect whiskers.all(lab.easel.sketch, lab.battery).all(whisker => whisker.length < 8)

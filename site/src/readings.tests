@@ -80,8 +80,8 @@ expect [0, 499, 501].map(when_full) == [:full, :full, :full_and_worn]
 
 test "a gauge that climbs while it's above the true charge isn't said to be slipping back" {
   lab = after(:boulders, [(60, 900), (-30, 150), (0, 60)])
-  expect lab.readings.gauge > lab.readings.charge and lab.readings.slip() < -10
-  expect lab.readings.situation() == :rebounding
+  expect lab.readings().gauge > lab.readings().charge and lab.readings().slip() < -10
+  expect lab.readings().situation() == :rebounding
 }
 
 test "whatever came before a rest, the caption says what the gauge is doing" {
@@ -95,9 +95,9 @@ test "whatever came before a rest, the caption says what the gauge is doing" {
   var shown = lab.battery.gauge()
   for _ in 0..2 * battery_minute {
     lab.tick()
-    rise = lab.readings.gauge - replace(edit shown, lab.readings.gauge)
+    rise = lab.readings().gauge - replace(edit shown, lab.readings().gauge)
     if rise == 0 { continue }
-    match lab.readings.situation() {
+    match lab.readings().situation() {
       :slipping => expect rise < 0
       :rebounding => expect rise > 0
 

@@ -52,11 +52,11 @@ fn publish(lab: Lab) {
   @last_outcome = lab.last_outcome
   @best_score = lab.best_score
   @can_undo = lab.easel.can_undo()
-  @latest = lab.readings
-  @caption = lab.caption.situation
+  @latest = lab.readings()
+  @caption = lab.caption()
   @under_probe = @probed.map(spot => probe.describe(lab.battery, spot)) else ""
   if @trials != lab.trials { @trials = lab.trials }
-  if @past != lab.history { @past = lab.history }
+  if @past != lab.instruments.history { @past = lab.instruments.history }
 }
 
 // A browser may take its GPU away, as after a long sleep, and then have none for a while.

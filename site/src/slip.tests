@@ -9,7 +9,7 @@ import ./readings { percent, ticks_per_reading }
 import ./stock
 
 test "a gauge that falls after a short rush isn't said to have risen" {
-  expect after(:boulders, [(60, 12), (0, 13)]).readings.slip() == 4
+  expect after(:boulders, [(60, 12), (0, 13)]).readings().slip() == 4
 }
 
 type Stop = after_rush | after_drain | after_pit_stop
@@ -37,8 +37,8 @@ test "however and whenever a rest begins, the slip is how far the gauge has fall
   at_stop = lab.battery.gauge()
   for _ in 0..3 * ticks_per_reading {
     lab.tick()
-    expect lab.readings.gauge_at_stop == at_stop
-    expect lab.readings.slip() == percent(at_stop) - percent(lab.readings.gauge)
+    expect lab.readings().gauge_at_stop == at_stop
+    expect lab.readings().slip() == percent(at_stop) - percent(lab.readings().gauge)
   }
 }
 
@@ -49,14 +49,14 @@ test "a stroke that raises the gauge isn't taken for a rebound, or in a charge f
   lab.obey([press(:grain, 6, vec2(90, 40)), :set_rate(20)])
   run_ticks(edit lab, 3 * battery_minute)
   lab.obey([press(:grain, 6, vec2(30, 40))])
-  expect lab.readings.gauge == lab.battery.gauge() and lab.readings.slip() == 0
+  expect lab.readings().gauge == lab.battery.gauge() and lab.readings().slip() == 0
 
   run_ticks(edit lab, ticks_per_reading, rate: 0)
 
-  before = lab.readings.gauge
+  before = lab.readings().gauge
   lab.obey([:draw(:undo)])
   lab.tick()
-  expect lab.readings.gauge > before and lab.readings.situation() == :slipping
+  expect lab.readings().gauge > before and lab.readings().situation() == :slipping
 }
 
 const channel = Brush { tool: :channel, size: 3 }
@@ -65,20 +65,20 @@ const in_separator = vec2(124, 40.5)
 test "a channel that's cut in a rest doesn't count as the gauge's slip, and nor does its Undo" {
   set_time_limit(2m)
   var lab = after(:slab, [(60, 8 * second), (0, second)])
-  expect percent(lab.readings.gauge) == 84 and lab.readings.slip() == 11
-  at_stop = lab.readings.gauge_at_stop
+  expect percent(lab.readings().gauge) == 84 and lab.readings().slip() == 11
+  at_stop = lab.readings().gauge_at_stop
   lab.obey([:draw(:press(channel, in_separator)), :draw(:lift)])
-  expect lab.readings.gauge_at_stop == at_stop
+  expect lab.readings().gauge_at_stop == at_stop
 
   lab.obey([:draw(:press(channel, in_separator)), :draw(:drag(vec2(12, 40.5))), :draw(:lift)])
-  expect percent(lab.readings.gauge) == 23 and lab.readings.slip() == 0
+  expect percent(lab.readings().gauge) == 23 and lab.readings().slip() == 0
   run_ticks(edit lab, second / 5)
-  expect 0 <= lab.readings.slip() <= 1
+  expect 0 <= lab.readings().slip() <= 1
   run_ticks(edit lab, 10 * second)
-  expect 2 <= lab.readings.slip() <= 3
+  expect 2 <= lab.readings().slip() <= 3
 
   lab.obey([:draw(:undo)])
-  expect lab.readings.gauge_at_stop == lab.battery.gauge() and lab.readings.slip() == 0
+  expect lab.readings().gauge_at_stop == lab.battery.gauge() and lab.readings().slip() == 0
 }
 
 type Pause = Int where 0 <= it <= 3
@@ -107,8 +107,8 @@ test "whatever is drawn in a rest, the slip is counted from the last change to a
     before = lab.materials()
     lab.obey([:draw(gesture_for(act))])
     if lab.materials() != before { counted_from = lab.battery.gauge() }
-    expect lab.readings.gauge_at_stop == counted_from
+    expect lab.readings().gauge_at_stop == counted_from
     run_ticks(edit lab, pause * 3)
-    expect lab.readings.gauge_at_stop == counted_from
+    expect lab.readings().gauge_at_stop == counted_from
   }
 }

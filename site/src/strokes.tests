@@ -26,15 +26,15 @@ test "a grain that's drawn down a worn slab's face doesn't paint the wear away, 
   set_time_limit(5m)
   worn = after(:slab, [(80, 60 * second), (-30, 4 * second), (0, second)])
   dead = worn.battery.in_dead()
-  expect dead / 1000 == 71_334 and worn.readings.health() == 925
+  expect dead / 1000 == 71_334 and worn.readings().health() == 925
 
   for stride in [F32(1), 8] {
     var lab = copy worn
     lab.draw_grain(vec2(116.5, 0.5), vec2(116.5, 79.5), stride)
-    expect lab.readings.tally.dead == dead and lab.readings.health() == 923
-    expect 50_000_000 < lab.readings.tally.graphite < 53_000_000
+    expect lab.readings().tally.dead == dead and lab.readings().health() == 923
+    expect 50_000_000 < lab.readings().tally.graphite < 53_000_000
     lab.obey([:draw(:undo)])
-    expect lab.readings.health() == 925
+    expect lab.readings().health() == 925
   }
 }
 
@@ -44,7 +44,7 @@ test "a grain that's drawn across charged ones keeps their lithium, at any speed
   for stride in [F32(1), 8] {
     var lab = copy charged
     lab.draw_grain(vec2(12.5, 40.5), vec2(108.5, 40.5), stride)
-    expect lab.readings.tally.graphite > 565_000_000
+    expect lab.readings().tally.graphite > 565_000_000
   }
 }
 

@@ -35,7 +35,7 @@ test "four wear tests give their scores and Healths, and the last three are kept
   comb = lab.finish_test(:comb, 0)
   expect (comb.rate, comb.score, comb.healths[5]) == (60, 486, 924)
 
-  expect lab.trials == [rushed, boulders, comb] and lab.readings.health() == 924
+  expect lab.trials == [rushed, boulders, comb] and lab.readings().health() == 924
   expect lab.trials.map(trial => trial.design) == [Design.mixed, Design.boulders, Design.comb]
   expect lab.best_score == 0 and lab.last_outcome is none
 }
@@ -45,18 +45,18 @@ test "the comb that a test has worn is full early, and takes charge again after 
   var lab = Lab()
   _ = lab.finish_test(:comb, 0)
   run_ticks(edit lab, 30 * second, rate: 10)
-  expect lab.readings.situation() != :full_and_worn
+  expect lab.readings().situation() != :full_and_worn
   run_ticks(edit lab, 2 * second)
-  expect lab.readings.situation() == :full_and_worn
+  expect lab.readings().situation() == :full_and_worn
   run_ticks(edit lab, 28 * second)
-  expect 689_400_000 <= lab.readings.tally.graphite <= 690_200_000
-  expect percent(lab.readings.charge) == 92 and lab.readings.current == 0
-  expect lab.caption.situation == :full_and_worn
+  expect 689_400_000 <= lab.readings().tally.graphite <= 690_200_000
+  expect percent(lab.readings().charge) == 92 and lab.readings().current == 0
+  expect lab.caption() == :full_and_worn
 
   run_ticks(edit lab, second, rate: -30)
   drained = lab.battery.in_graphite()
   run_ticks(edit lab, second, rate: 10)
-  expect lab.battery.in_graphite() > drained + 5_000_000 and lab.caption.situation != :full_and_worn
+  expect lab.battery.in_graphite() > drained + 5_000_000 and lab.caption() != :full_and_worn
 }
 
 test "each cycle empties the battery, charges for ten minutes and drains for three" {
@@ -83,7 +83,7 @@ test "Rest in the second cycle calls a test off, and leaves the battery worn" {
   lab.obey([:load(:mixed), :set_rate(60), :start_wear_test])
   run_ticks(edit lab, 19 * second)
   run_ticks(edit lab, 50 * second, rate: 0)
-  expect lab.mode == :free_play and lab.trials == [finished] and lab.readings.health() == 992
+  expect lab.mode == :free_play and lab.trials == [finished] and lab.readings().health() == 992
 }
 
 test "whatever changes the battery or takes the dial calls a test off" {
