@@ -18,14 +18,14 @@ test "a rate of 2C stores a tenth of a charge in three minutes" {
   battery = after(:mixed, [(20, 3 * battery_minute)]).battery
   expect 0.099 < battery.charge() < 0.101
   expect 1.98 < battery.current() < 2.02
-  expect not battery.charger.is_at_limit
+  expect not battery.charger.is_pressure_capped
 }
 
 test "rushing fills only the skins, and the charger has to slow down" {
   battery = after(:mixed, [(60, 5 * battery_minute)]).battery
   expect battery.gauge() > 0.85 and battery.charge() < 0.5
   expect battery.mean_below(Design.mixed.sketch(), 6) < capacity / 20
-  expect battery.charger.is_at_limit and battery.current() < 4
+  expect battery.charger.is_pressure_capped and battery.current() < 4
 }
 
 test "in a rest the gauge falls as the cores fill, though no charge is lost" {

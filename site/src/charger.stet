@@ -1,7 +1,7 @@
 // The charger. It can't see inside the grains, so it just presses as hard as it takes to drive the
-// current that was asked for, up to a limit. Pressure stands for voltage, and is measured as the
+// current that was asked for, up to a cap. Pressure stands for voltage, and is measured as the
 // amount of lithium at which a cell of skin would push back equally hard. Unlike a real charger, it
-// also knows how much metal has plated.
+// also knows how much metal has plated, and keeps that to a limit.
 import ./grid
 import ./network { Network }
 import ./stock { Cell, Stock, Weather, capacity, fullness }
@@ -15,7 +15,7 @@ pub const ticks_per_hour = 60 * ticks_per_minute
 // drains it.
 pub type Rate = Int where -40 <= it <= 80
 
-// A real charger limits the voltage between the two electrodes. While the cathode is still well
+// A real charger caps the voltage between the two electrodes. While the cathode is still well
 // stocked, that leaves it free to press harder than even full graphite pushes back.
 const headroom = 0.15
 const headroom_ends_at = 0.75
@@ -33,7 +33,7 @@ pub data Drive {
   rate: Rate,
   pressure: stock.Units,
   best_supply: F64,
-  is_at_limit: Bool,
+  is_pressure_capped: Bool,
   may_plate: Bool,
 }
 
@@ -62,13 +62,13 @@ pub fn drive(lithium: Stock, network: Network, tally: Tally, rate: Rate) -> Driv
   // This is `Drive.pressed`, added up over the skin and solved for the pressure.
   current = units_per_tick(rate, tally.graphite_cells)
   needed = (F64(current * response_divisor + in_skin) * best_supply / all_supply).to_int_clamped()
-  limit = if rate > 0 { pressure_limit(tally) } else { capacity }
-  pressure = needed.clamp(0, limit)
+  cap = if rate > 0 { pressure_cap(tally) } else { capacity }
+  pressure = needed.clamp(0, cap)
   may_plate = rate > 0 and tally.metal < metal_limit(tally)
-  Drive { rate, pressure, best_supply, is_at_limit: needed < 0 or needed > limit, may_plate }
+  Drive { rate, pressure, best_supply, is_pressure_capped: needed < 0 or needed > cap, may_plate }
 }
 
-fn pressure_limit(tally: Tally) -> Int {
+fn pressure_cap(tally: Tally) -> Int {
   charge = fullness(tally.graphite, tally.graphite_cells)
   extra = F64(capacity) * headroom * (headroom_ends_at - charge)
   capacity + extra.to_int_clamped(0, capacity)
@@ -112,8 +112,10 @@ pub fn Drive.most_given(self, offered: stock.Units, taken: Size, tally: Tally) -
 
 // ## For the caption
 
-// What was slowing the charger in the last tick. No lithium moves by this.
-pub data Status { is_at_limit: Bool = false, is_held_back: Bool = false }
+// What was slowing the charger in the last tick. No lithium moves by this. The pressure is capped
+// when the rate needs more than the charger can press or draw, and the charger is held back by
+// metal while it would plate but for the limit.
+pub data Status { is_pressure_capped: Bool = false, is_held_back_by_metal: Bool = false }
 
 // Call this before the tick moves any lithium.
 pub fn Status.follow(
@@ -124,14 +126,14 @@ pub fn Status.follow(
   tally: Tally,
   weather: Weather,
 ) {
-  @is_at_limit = drive.is_at_limit
-  @is_held_back = drive.rate > 0
-    and (not drive.may_plate or (@is_held_back and is_near_limit(tally)))
+  @is_pressure_capped = drive.is_pressure_capped
+  @is_held_back_by_metal = drive.rate > 0
+    and (not drive.may_plate or (@is_held_back_by_metal and is_near_metal_limit(tally)))
     and drive.is_hard_enough_to_plate(lithium, network, weather)
 }
 
 // Metal keeps soaking in, so between two cuts it dips just under its limit and is made up again.
-fn is_near_limit(tally: Tally) -> Bool { tally.metal >= metal_limit(tally) * 999 / 1000 }
+fn is_near_metal_limit(tally: Tally) -> Bool { tally.metal >= metal_limit(tally) * 999 / 1000 }
 
 // In the warm, that takes more pressure than full graphite pushes back with. In the cold it takes
 // less, by how full each cell of skin is.

@@ -94,7 +94,7 @@ test "the metal stops at its limit, and the caption says so until the battery is
 
   lab.obey([:set_weather(:warm)])
   lab.tick()
-  expect not lab.battery.charger.is_held_back
+  expect not lab.battery.charger.is_held_back_by_metal
 }
 
 test "a cold rush, a rest and a drain each give these figures to the unit" {

@@ -21,8 +21,8 @@ pub data Readings {
   tally: Tally = Tally { cathode: stock.supply },
   has_skin: Bool = true,
   has_metal_on_skin: Bool = false,
-  is_at_limit: Bool = false,
-  is_held_back: Bool = false,
+  is_pressure_capped: Bool = false,
+  is_held_back_by_metal: Bool = false,
   is_plating: Bool = false,
   is_dying: Bool = false,
   is_cold: Bool = false,
@@ -51,8 +51,8 @@ pub fn Readings.next(
     tally,
     has_skin: not battery.network.skin.is_empty(),
     has_metal_on_skin: battery.has_metal_on_skin(),
-    is_at_limit: battery.charger.is_at_limit,
-    is_held_back: battery.charger.is_held_back,
+    is_pressure_capped: battery.charger.is_pressure_capped,
+    is_held_back_by_metal: battery.charger.is_held_back_by_metal,
     is_plating: tally.metal > @tally.metal,
     is_dying: tally.dead > @tally.dead,
     is_cold: battery.weather == :cold,
@@ -99,6 +99,28 @@ pub type Situation =
   | spent
   | empty
 
+// A drain only blames the skins when the gauge shows this percentage or less, since the pressure
+// can be capped while they still hold plenty.
+const spent_percent = 15
+
+// Past this share of a full charge, a capped charger is topping off. Before it, the cores still
+// have plenty of room, and it's the skins that are in the way.
+const nearly_full = 0.85
+
+// A charge is a rush if it's faster than 2.5C, or once the gauge is 25 points ahead of the true
+// charge, as it is on a thick electrode even at a low rate.
+const fastest_gentle_rate: Rate = 25
+const rushing_lead = 0.25
+
+// A gauge within two and a half points of the true charge is about right.
+const settled_gap = 0.025
+
+// These two are speeds of the gauge, as shares of a full charge in a reading. One that's about
+// right has settled if it moves less than two points a second. One that's wrong has stalled if it
+// moves less than a point in 200 seconds, which nobody would see.
+const settled_speed = 0.002
+const stalled_speed = 0.000005
+
 pub fn Readings.situation(self) -> Situation {
   // The skins are only called empty when the gauge agrees, and there's something left to seep out.
   claim if result == :spent {
@@ -110,7 +132,7 @@ pub fn Readings.situation(self) -> Situation {
   if @rate < 0 {
     if @tally.stored() == 0 { return :empty }
     if @is_dying { return :dying }
-    is_spent = @is_at_limit and not @has_metal_on_skin and percent(@gauge) <= 15
+    is_spent = @is_pressure_capped and not @has_metal_on_skin and percent(@gauge) <= spent_percent
     return if is_spent { :spent } else { :draining }
   }
 
@@ -118,21 +140,24 @@ pub fn Readings.situation(self) -> Situation {
     return if @health() < health.perfect { :full_and_worn } else { :full }
   }
 
-  if @is_held_back { return :held_back }
+  if @is_held_back_by_metal { return :held_back }
   if @is_plating {
     return if @is_cold { :cold_plating } else { :plating }
   }
 
-  if @is_at_limit {
-    return if @charge > 0.85 { :topping_off } else { :throttled }
+  if @is_pressure_capped {
+    return if @charge > nearly_full { :topping_off } else { :throttled }
   }
 
-  if @gauge - @charge > 0.25 or @rate > 25 { :rushing } else { :gentle }
+  if @gauge - @charge > rushing_lead or @rate > fastest_gentle_rate { :rushing } else { :gentle }
 }
 
 fn Readings.situation_at_rest(self) -> Situation {
   // The gauge needn't head for the true charge. After a rush and a drain it can sweep right past.
-  if (@gauge - @charge).abs() <= 0.025 and @gauge_rise.abs() < 0.002 { return :settled }
-  if @gauge_rise.abs() < 0.000005 { return :out_of_reach }
+  if (@gauge - @charge).abs() <= settled_gap and @gauge_rise.abs() < settled_speed {
+    return :settled
+  }
+
+  if @gauge_rise.abs() < stalled_speed { return :out_of_reach }
   if @gauge_rise < 0 { :slipping } else { :rebounding }
 }

@@ -53,14 +53,14 @@ test "graphite that the liquid can't reach leaves the gauge wrong for good" {
 // A cell's last unit of metal leaves with none to snap off behind it.
 test "a last unit of metal is neither empty skins nor an empty battery" {
   tally = Tally { metal: 1 }
-  now = Readings { rate: -30, tally, is_at_limit: true, has_metal_on_skin: true }
+  now = Readings { rate: -30, tally, is_pressure_capped: true, has_metal_on_skin: true }
   expect now.situation() == :draining
 }
 
 // The caption for a drain that's drawing all that it can.
 fn drained_to(gauge: F64, graphite: Int) -> Situation {
   tally = Tally { graphite, dead: 500 }
-  Readings { rate: -30, gauge, tally, is_at_limit: true }.situation()
+  Readings { rate: -30, gauge, tally, is_pressure_capped: true }.situation()
 }
 
 test drained_to {
@@ -73,7 +73,7 @@ test drained_to {
 // The caption for a charge, when all but this much of a full battery's lithium is in its graphite.
 fn when_full(dead: Int) -> Situation {
   tally = Tally { graphite: 1_000_000 - dead, dead, graphite_cells: 10 }
-  Readings { rate: 10, tally, is_plating: true, is_held_back: true }.situation()
+  Readings { rate: 10, tally, is_plating: true, is_held_back_by_metal: true }.situation()
 }
 
 expect [0, 499, 501].map(when_full) == [:full, :full, :full_and_worn]
