@@ -12,6 +12,7 @@ import ./surfaces {
   is_traded, is_within_cold_intake, only_excess_plated, only_skin_metal_died, only_skin_plated,
 }
 import ./tally { Tally }
+import ./ticks { ticks_per_hour }
 import ./transport { Currents }
 
 part trades
@@ -226,5 +227,5 @@ pub fn Battery.gauge(self) -> F64 {
 
 // The rate that really flowed in the last tick, in C.
 pub fn Battery.current(self) -> F64 {
-  fullness(@arrivals.sum(), @graphite_cells()) * F64(charger.ticks_per_hour)
+  fullness(@arrivals.sum(), @graphite_cells()) * F64(ticks_per_hour)
 }

@@ -1,8 +1,9 @@
 // Chooses which situation the page describes, at a pace that a person can read.
 import ./readings { Readings, Situation }
+import ./ticks { ticks_per_second }
 
 // A caption stays up for a second after it was last true, which also bridges any shorter lapse.
-const lingering_ticks = 60
+const lingering_ticks = ticks_per_second
 
 // Lithium moves in whole units, so a gauge that has all but stopped goes by fits and starts. It
 // only counts as moving again at this much in a reading, which is a tenth of a point a second.

@@ -6,10 +6,7 @@ import ./grid
 import ./network { Network }
 import ./stock { Cell, Stock, Weather, capacity, fullness }
 import ./tally { Tally }
-
-// A tick is one second of the battery's time. The page runs 60 of them in each of ours.
-pub const ticks_per_minute = 60
-pub const ticks_per_hour = 60 * ticks_per_minute
+import ./ticks { ticks_per_hour }
 
 // A charging rate in tenths of C, where 1C would fill the graphite in an hour. A negative rate
 // drains it.

@@ -1,18 +1,19 @@
 // Helpers for the tests that don't open the page. They all count time in ticks.
 import shading { Vec2, vec2 }
 import ./battery { Battery }
-import ./charger { Rate, ticks_per_minute }
+import ./charger { Rate }
 import ./designs { Design }
 import ./easel { Brush, BrushSize, Tool }
 import ./grid { cell_count }
 import ./lab { Command, Lab }
 import ./sketch { Sketch }
 import ./stock { Stock, Weather }
+import ./ticks { ticks_per_minute, ticks_per_second }
 
 // ## Running
 
 // A second on the page is a minute in the battery.
-pub const second = 60
+pub const second = ticks_per_second
 pub const battery_minute = ticks_per_minute
 
 // With a rate, it sets the dial first.

@@ -1,6 +1,6 @@
 // The last hour of readings, for the charts.
-import ./charger { ticks_per_hour }
 import ./readings { Readings }
+import ./ticks { ticks_per_hour }
 
 pub const ticks_per_entry = 12
 const most_entries = ticks_per_hour / ticks_per_entry + 1

@@ -1,7 +1,8 @@
 // A game: starting from empty, store as much lithium as you can in ten minutes. The first trace of
 // metal ends the stop early.
 import ./battery { Battery }
-import ./charger { Rate, ticks_per_minute }
+import ./charger { Rate }
+import ./ticks { ticks_per_minute }
 
 pub const length_in_ticks = 10 * ticks_per_minute
 

@@ -11,9 +11,8 @@ import ./pit_stop { Outcome }
 import ./probe
 import ./readings { Readings, Situation }
 import ./stock { Weather }
+import ./ticks { tick_seconds }
 import ./wear_test { Trial }
-
-const tick_seconds = 1.0 / 60.0
 
 // A slow machine gets a slower battery, and not an ever longer queue of ticks.
 const most_ticks_per_frame = 4.25

@@ -1,6 +1,7 @@
 // The demonstration that runs until somebody takes the controls.
-import ./charger { Rate, ticks_per_minute }
+import ./charger { Rate }
 import ./designs { Design }
+import ./ticks { ticks_per_minute }
 
 data Stage { rate: Rate, minutes: Int }
 

@@ -1,11 +1,12 @@
 // An experiment: charge and drain a new battery five times over, and see what's left of its Health.
 import ./battery { Battery }
-import ./charger { Rate, ticks_per_minute }
+import ./charger { Rate }
 import ./designs { Design }
 import ./health { Health, health_of }
 import ./pit_stop { score_of }
 import ./sketch { Sketch }
 import ./stock { Weather }
+import ./ticks { ticks_per_minute }
 
 pub const cycles = 5
 

@@ -1,7 +1,7 @@
 // The ten-minute pit stop: its button, its clock and its medals.
-import ../charger { ticks_per_minute }
 import ../pit_stop { Medal, Outcome, score_of }
 import ../session
+import ../ticks { ticks_per_minute }
 
 fn clock(ticks: Int) -> Text {
   "{ticks / ticks_per_minute}:{(ticks % ticks_per_minute).zero_pad(2)}"

@@ -6,6 +6,7 @@ import ../battery { Battery }
 import ../grid { Spot }
 import ../sketch { Sketch }
 import ../stock { capacity, liquid_level }
+import ../ticks { ticks_per_second }
 
 // What there is to see at one place.
 pub data Sample {
@@ -63,7 +64,7 @@ fn texels_at(spot: Spot, sketch: Sketch, battery: Battery) -> Texels {
   }
 
   if cell.material == :graphite {
-    inflow = F32(battery.arrivals[spot]) * 60
+    inflow = F32(battery.arrivals[spot]) * ticks_per_second
     texels.solid = rgba(F32(cell.lithium), F32(cell.metal), inflow, capacity) / capacity
   } else if battery.network.is_open[spot] {
     texels.liquid = rgba(F32(cell.lithium) / liquid_level, 0, 0, 1)

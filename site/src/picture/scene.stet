@@ -6,6 +6,7 @@ import shading { Rgb, Rgba, Vec2, saturate, srgb }
 import ../battery { Battery }
 import ../sketch { Sketch }
 import ../stock
+import ../ticks { tick_seconds }
 import ./crust { Patch }
 import ./electrode
 import ./fields { Fields }
@@ -17,8 +18,6 @@ import ./whiskers { Whisker }
 
 // This matches the page around the picture.
 const backdrop = srgb(0x0a0e16)
-
-const tick_seconds: F32 = 1.0 / 60.0
 
 // The shaders' clock starts again after this long, while an F32 can still tell its frames apart.
 const clock_period: F32 = 3600
@@ -40,10 +39,11 @@ pub fn Scene.new(battery: Battery) -> Scene { Scene { swarm: Swarm(battery) } }
 
 // Call this after each of the battery's ticks.
 pub fn Scene.follow(edit self, battery: Battery) {
-  @time = shading.modulo(@time + tick_seconds, clock_period)
+  step = F32(tick_seconds)
+  @time = shading.modulo(@time + step, clock_period)
   @current = F32(battery.current())
-  @travel = shading.modulo(@travel + @current * 6 * tick_seconds, hardware.electron_pitch)
-  freezing = if battery.weather == :cold { tick_seconds } else { -tick_seconds }
+  @travel = shading.modulo(@travel + @current * 6 * step, hardware.electron_pitch)
+  freezing = if battery.weather == :cold { step } else { -step }
   @frostiness = saturate(@frostiness + freezing / frost_seconds)
   @swarm.follow(battery, @current)
 }
