@@ -1,6 +1,6 @@
 import shading { vec2 }
 import ./designs { Design }
-import ./helpers { after, battery_minute, lab_with, stored, taken_up, tick_battery }
+import ./helpers { add_grain, after, battery_minute, lab_with, stored, taken_up, tick_battery }
 
 // The lithium in graphite that's at least this deep inside a grain, for each cell of it.
 fn Battery.mean_below(self, shape: Sketch, depth: F32) -> Int {
@@ -133,8 +133,7 @@ test "a speck of graphite gains what's recorded for it, and plates only the exce
 test "a grain that's drawn in a current stops the flows into it and out of it, and no others" {
   var shape = Design.mixed.sketch(), battery = after(:mixed, [(60, battery_minute)]).battery
   before = copy battery.currents.flows
-  shape.start_grain()
-  shape.draw_grain(vec2(90, 20), vec2(100, 60), 8)
+  add_grain(edit shape, [vec2(90, 20), vec2(100, 60)], 8)
   battery.reshape(shape)
 
   var kept = List.filled(cell_count, transport.Flow {})

@@ -24,12 +24,12 @@ pub fn Lab.obey(edit self, commands: [Command]) {
   claim if not commands.any(empties) { is_redrawn(old @battery.lithium, @battery.lithium) }
   claim if commands.any(draws) or (old self).follows_easel() { @follows_easel() }
 
-  // In each later frame of a stroke, a cell that it found as graphite, and that's graphite now, has
+  // In each later frame of a stroke, a cell that's graphite both in its baseline and now has
   // just what it had. So one that's graphite at the release has lost nothing since the press.
   claim if commands.all(lets_a_stroke_go_on) { is_same_stroke(old @easel, @easel) }
   claim if (old self).follows_easel() and commands.all(lets_a_stroke_go_on) {
     every spot, cell in @battery.lithium.cells {
-      if (old @easel).found_graphite_at(spot) and cell.material == :graphite {
+      if (old @easel).has_baseline_graphite(spot) and cell.material == :graphite {
         cell == (old @battery.lithium).cells[spot]
       }
     }
@@ -104,7 +104,7 @@ pub fn Lab.obey(edit self, commands: [Command]) {
   }
 
   if commands.any(draws) {
-    is_changed = @battery.reshape(@easel.shape())
+    is_changed = @battery.reshape(@easel.for_battery())
     @instruments.follow_drawing(@battery, is_changed)
   }
 }
@@ -186,7 +186,7 @@ fn Lab.start_wear_test(edit self) {
 
   if @rate > 0 { @last_wear_rate = @rate }
   number = @trials.last().map(last => last.number + 1) else 0
-  trial = Trial(number, @easel.sketch, @last_wear_rate, @weather)
+  trial = Trial(number, @easel.on_screen, @last_wear_rate, @weather)
   @rate = trial.rate
   @renew()
   @mode = :wear_test(trial)

@@ -89,7 +89,7 @@ test "erasing sends a cell's dead lithium to the cathode, and Undo doesn't bring
   expect held > 0 and lab.readings().tally.dead == had - held
   expect lab.readings().tally.cathode == before.cathode + held - erased * 80_000
   lab.obey([:draw(:undo)])
-  expect lab.easel.sketch == Design.mixed.sketch() and lab.readings().tally.dead == had - held
+  expect lab.easel.on_screen == Design.mixed.sketch() and lab.readings().tally.dead == had - held
 }
 
 test "a stroke and Empty in one frame come to the same in either order" {

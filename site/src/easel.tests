@@ -9,8 +9,8 @@ test "only a drag between a press and a lift draws" {
   var easel = Easel(Design.blank.sketch())
   gestures: List<Gesture> = [:drag(vec2(10, 10)), :press(pencil, vec2(30, 10)), :drag(vec2(50, 10))]
   for gesture in gestures + [:lift, :drag(vec2(70, 10))] { easel.follow(gesture) }
-  expect has_graphite_at(easel.sketch, 40, 10)
-  expect not has_graphite_at(easel.sketch, each(20, 60), 10)
+  expect has_graphite_at(easel.on_screen, 40, 10)
+  expect not has_graphite_at(easel.on_screen, each(20, 60), 10)
 }
 
 test "undo takes back one whole stroke" {
@@ -22,9 +22,9 @@ test "undo takes back one whole stroke" {
   }
 
   easel.follow(:undo)
-  expect has_graphite_at(easel.sketch, 50, 10) and not has_graphite_at(easel.sketch, 30, 40)
+  expect has_graphite_at(easel.on_screen, 50, 10) and not has_graphite_at(easel.on_screen, 30, 40)
   easel.follow(:undo)
-  expect not has_graphite_at(easel.sketch, 50, 10) and not easel.can_undo()
+  expect not has_graphite_at(easel.on_screen, 50, 10) and not easel.can_undo()
 }
 
 test "undo goes back 30 steps, so the first two of 32 grains remain" {
@@ -35,14 +35,15 @@ test "undo goes back 30 steps, so the first two of 32 grains remain" {
     easel.follow(:lift)
   }
 
-  expect places.all(((column, row)) => has_graphite_at(easel.sketch, column, row))
+  expect places.all(((column, row)) => has_graphite_at(easel.on_screen, column, row))
   for _ in 0..30 {
     expect easel.can_undo()
     easel.follow(:undo)
   }
 
   expect not easel.can_undo()
-  expect places.filter(((column, row)) => has_graphite_at(easel.sketch, column, row)) == places[..2]
+  expect places.filter(((column, row)) => has_graphite_at(easel.on_screen, column, row))
+    == places[..2]
 }
 
 test "the thinnest channel is open to its end at any slant" {
@@ -50,14 +51,14 @@ test "the thinnest channel is open to its end at any slant" {
   var easel = Easel(Design.slab.sketch())
   easel.follow(:press(Brush { tool: :channel, size: 1 }, vec2(122, 40)))
   easel.follow(:drag(vec2(84.5, F32(row) + 0.5)))
-  expect Battery(easel.sketch).network.is_open[grid.spot_at(84, row)]
+  expect Battery(easel.on_screen).network.is_open[grid.spot_at(84, row)]
 }
 
 test "an undo in the middle of a stroke ends it" {
   var easel = Easel(Design.blank.sketch())
   gestures: List<Gesture> = [:press(pencil, vec2(30, 10)), :undo, :drag(vec2(50, 10))]
   for gesture in gestures { easel.follow(gesture) }
-  expect easel.sketch == Design.blank.sketch() and not easel.can_undo()
+  expect easel.on_screen == Design.blank.sketch() and not easel.can_undo()
 }
 
 test "switching sketches ends the stroke, and is no step if it changes nothing" {
@@ -68,5 +69,5 @@ test "switching sketches ends the stroke, and is no step if it changes nothing" 
   easel.follow(:press(pencil, vec2(30, 10)))
   easel.switch_to(Design.blank.sketch())
   easel.follow(:drag(vec2(50, 10)))
-  expect easel.sketch == Design.blank.sketch()
+  expect easel.on_screen == Design.blank.sketch()
 }

@@ -6,7 +6,7 @@ import ./designs { Design }
 import ./easel { Brush, BrushSize, Tool }
 import ./grid { cell_count }
 import ./lab { Command, Lab }
-import ./sketch { Sketch }
+import ./sketch { Grain, Sketch }
 import ./stock { Stock, Weather }
 import ./ticks { ticks_per_minute, ticks_per_second }
 
@@ -68,6 +68,15 @@ pub fn erase_up_to(edit lab: Lab, column: Int) {
   for back in 0..=column by 5 {
     x = F32(column - back)
     lab.obey(stroke(:channel, 6, vec2(x, -9), vec2(x, 89)))
+  }
+}
+
+// Draws a separate grain straight onto a sketch, through each of these places in turn.
+pub fn add_grain(edit drawing: Sketch, path: [Vec2], radius: F32) {
+  var grain = Grain()
+  drawing.count_stroke()
+  for to in 1..path.size {
+    drawing.draw_grain(edit grain, path[to - 1], path[to], radius)
   }
 }
 

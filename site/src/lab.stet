@@ -163,10 +163,10 @@ fn Lab.record_wear(edit self, take trial: Trial) {
 
 // ## Restarting the battery
 
-// A new battery has nothing to lose, so a grain that's being drawn has its pore from the start.
+// A new battery has nothing to lose, so a grain that's being drawn has its gap from the start.
 fn Lab.renew(edit self) {
-  @easel.open_pore()
-  @start_from(Battery(@easel.sketch))
+  @easel.reset_baseline()
+  @start_from(Battery(@easel.for_battery()))
 }
 
 fn Lab.start_from(edit self, take empty: Battery) {
@@ -182,7 +182,7 @@ spec fn Lab.is_ledger_up_to_date(self) -> Bool {
 }
 
 // This is true between any two calls of `obey` or `tick`, but not between a frame's commands.
-spec fn Lab.follows_easel(self) -> Bool { @battery.has_shape(@easel.shape()) }
+spec fn Lab.follows_easel(self) -> Bool { @battery.has_shape(@easel.for_battery()) }
 
 // The rate at which the next tick will run.
 spec fn Lab.next_rate(self) -> Rate {

@@ -14,22 +14,22 @@ test "emptying keeps the drawing, and starts the demo over" {
   var lab = lab_with(:blank)
   lab.obey([press(:grain, 3, vec2(40, 40))])
   run_ticks(edit lab, battery_minute)
-  drawing = copy lab.easel.sketch
+  drawing = copy lab.easel.on_screen
   expect stored(lab.battery) > 0
 
   lab.obey([each(:empty, :new_battery)])
-  expect lab.easel.sketch == drawing and lab.easel.can_undo() and lab.mode == :demo(0)
+  expect lab.easel.on_screen == drawing and lab.easel.can_undo() and lab.mode == :demo(0)
   expect lab.battery.lithium == Battery(drawing).lithium
 }
 
 test "choosing an electrode can be undone, which brings back the drawing and its strokes" {
   var lab = lab_with(:blank)
   lab.obey([press(:grain, 3, vec2(40, 40)), :draw(:lift)])
-  drawing = copy lab.easel.sketch
+  drawing = copy lab.easel.on_screen
 
   lab.obey([:load(:powder)])
   lab.obey([:draw(:undo)])
-  expect lab.easel.sketch == drawing
+  expect lab.easel.on_screen == drawing
     and lab.battery.lithium.cells[40 * 128 + 40].material == :graphite
   lab.obey([:draw(:undo)])
   expect lab.battery.graphite_cells() == 0
@@ -47,9 +47,9 @@ test "the demo rushes, rests, fills and drains, and then changes the electrode" 
   run_ticks(edit lab, 31 * battery_minute)
   expect lab.readings().charge > 0.8
   run_ticks(edit lab, 23 * battery_minute)
-  expect lab.readings().charge < 0.2 and lab.easel.sketch == Design.mixed.sketch()
+  expect lab.readings().charge < 0.2 and lab.easel.on_screen == Design.mixed.sketch()
   run_ticks(edit lab, battery_minute)
-  expect lab.easel.sketch == Design.boulders.sketch() and lab.rate == 60
+  expect lab.easel.on_screen == Design.boulders.sketch() and lab.rate == 60
   expect not lab.easel.can_undo()
 }
 
@@ -57,9 +57,9 @@ test "the demo never replaces an electrode that somebody drew or chose" {
   set_time_limit(2m)
   var lab = Lab()
   lab.obey([each(press(:grain, 3, vec2(40, 40)), :load(:powder))])
-  theirs = copy lab.easel.sketch
+  theirs = copy lab.easel.on_screen
   run_ticks(edit lab, 67 * battery_minute)
-  expect lab.mode is :demo(_) and lab.easel.sketch == theirs
+  expect lab.mode is :demo(_) and lab.easel.on_screen == theirs
 }
 
 test "setting the rate ends the demo" {
@@ -89,7 +89,7 @@ test "an undo with nothing to undo doesn't keep the demo on one electrode" {
   var lab = Lab()
   lab.obey([:draw(:undo)])
   run_ticks(edit lab, 67 * battery_minute)
-  expect lab.easel.sketch == Design.boulders.sketch()
+  expect lab.easel.on_screen == Design.boulders.sketch()
 }
 
 test "the demo moves on after any commands that neither draw nor choose an electrode" (
@@ -109,5 +109,5 @@ test "the demo moves on after any commands that neither draw nor choose an elect
   lab.obey(picks.map(pick => harmless[Int(pick) % harmless.size]))
   lab.mode = :demo(66 * battery_minute)
   lab.tick()
-  expect lab.easel.sketch == Design.boulders.sketch()
+  expect lab.easel.on_screen == Design.boulders.sketch()
 }

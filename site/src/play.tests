@@ -76,7 +76,7 @@ test "no way of playing breaks the rules" (
       swarm.follow(lab.battery, F32(lab.readings().current))
     }
 
-    expect whiskers.all(lab.easel.sketch, lab.battery).all(whisker => whisker.length < 8)
+    expect whiskers.all(lab.easel.on_screen, lab.battery).all(whisker => whisker.length < 8)
   }
 }
 
@@ -105,19 +105,19 @@ test "whatever replaces a drawing, Undo brings it back" (moves: [Move; 4]) {
   set_time_limit(5m)
   var lab = Lab(), replaced = List<Sketch>()
   for move in moves {
-    before = copy lab.easel.sketch
+    before = copy lab.easel.on_screen
     lab.obey(commands_for(move))
     lab.tick()
     if move == :undo {
-      expect lab.easel.sketch == (replaced.pop() else before)
-    } else if lab.easel.sketch != before {
+      expect lab.easel.on_screen == (replaced.pop() else before)
+    } else if lab.easel.on_screen != before {
       replaced.push(before)
     }
   }
 
   while replaced.pop() is some(drawing) {
     lab.obey([:draw(:undo)])
-    expect lab.easel.sketch == drawing
+    expect lab.easel.on_screen == drawing
   }
 
   expect not lab.easel.can_undo()

@@ -1,11 +1,10 @@
 // What a rest may change, and what it may not. Every battery here starts from empty.
-import shading { Vec2, vec2 }
+import shading { vec2 }
 import ./battery { Battery }
 import ./designs { Design }
 import ./grid
-import ./helpers { after, battery_minute, stored, tick_battery }
+import ./helpers { add_grain, after, battery_minute, stored, tick_battery }
 import ./readings { percent }
-import ./sketch { Sketch }
 
 // Checks at every tick that no metal plates, and that the graphite gains just what the metal loses.
 fn Battery.rest(edit self, ticks: Int) {
@@ -64,11 +63,6 @@ test "in a rest after a drain, the gauge rebounds with no more lithium inside" {
   battery.rest(56 * battery_minute)
 }
 
-fn add_grain(edit shape: Sketch, at: Vec2) {
-  shape.start_grain()
-  shape.draw_grain(at, at, 9)
-}
-
 // What each cell of graphite holds, in a range of columns.
 fn Battery.graphite_between(self, left: Int, right: Int) -> List<Int> {
   var amounts = List<Int>()
@@ -84,13 +78,13 @@ fn Battery.graphite_between(self, left: Int, right: Int) -> List<Int> {
 test "a grain that's drawn in a rest fills with exactly what the first one loses" {
   set_time_limit(5m)
   var shape = Design.blank.sketch()
-  add_grain(edit shape, vec2(90, 40))
+  add_grain(edit shape, [vec2(90, 40), vec2(90, 40)], 9)
   var battery = Battery(shape)
   tick_battery(edit battery, 30 * battery_minute, rate: 10)
   in_first = battery.in_graphite()
   battery.rest(battery_minute)
 
-  add_grain(edit shape, vec2(30, 40))
+  add_grain(edit shape, [vec2(30, 40), vec2(30, 40)], 9)
   battery.reshape(shape)
   battery.rest(120 * battery_minute)
   (first, second) = (battery.graphite_between(60, 120), battery.graphite_between(0, 60))

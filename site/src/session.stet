@@ -92,7 +92,7 @@ task play {
     publish(lab)
     if @has_gpu == true and @screen is some(canvas) {
       graphics.resize_to_display(canvas, most_pixels: 2_500_000)
-      scene.draw(canvas, lab.easel.sketch, lab.battery)
+      scene.draw(canvas, lab.easel.on_screen, lab.battery)
     }
   }
 }

@@ -12,9 +12,15 @@ const far_outside: F32 = -8
 // angle of the graphite's layers there.
 pub data Mark { depth: F32 = far_outside, tilt: F32 = 0 }
 
-// `stroke` has each cell's depth inside the one grain that's being drawn.
-pub type Sketch { pub readonly marks: List<Mark>, stroke: List<F32>, stroke_count: Int = 0 }
-  where marks.size == cell_count and stroke.size == cell_count
+// `stroke_count` decides the next grain's tilt and its lumps. It's a part of the sketch so that a
+// grain comes out the same when it's drawn again after Undo.
+pub type Sketch { pub readonly marks: List<Mark>, stroke_count: Int = 0 }
+  where marks.size == cell_count
+
+// One grain by itself, as far as it has been drawn. It has each cell's depth inside that grain.
+pub type Grain { depths: List<F32> } where depths.size == cell_count
+
+pub fn Grain.new() -> Grain { Grain { depths: List.filled(cell_count, far_outside) } }
 
 pub fn center_of(spot: Spot) -> Vec2 {
   vec2(F32(grid.column_of(spot)), F32(grid.row_of(spot))) + 0.5
@@ -32,7 +38,7 @@ pub fn Sketch.new(mark_at: fn(Vec2) -> Mark) -> Sketch {
     Mark { ..mark, depth: clear_of_separator(mark.depth, center_of(spot)) }
   })
 
-  Sketch { marks, stroke: List.filled(cell_count, far_outside) }
+  Sketch { marks }
 }
 
 fn clear_of_separator(depth: F32, at: Vec2) -> F32 {
@@ -73,14 +79,10 @@ pub fn Sketch.outward(self, spot: Spot) -> Vec2 {
   slope.normalize() else vec2(1, 0)
 }
 
-// What's drawn after this is a separate grain.
-pub fn Sketch.start_grain(edit self) {
-  @stroke.fill(far_outside)
-  @stroke_count += 1
-}
+pub fn Sketch.count_stroke(edit self) { @stroke_count += 1 }
 
-// Adds to the grain that's being drawn, and cuts older ones back to leave a pore around it.
-pub fn Sketch.draw_grain(edit self, from: Vec2, to: Vec2, radius: F32) {
+// Adds to a grain, and cuts the other graphite back to leave a gap around it.
+pub fn Sketch.draw_grain(edit self, edit grain: Grain, from: Vec2, to: Vec2, radius: F32) {
   tilt = random(@stroke_count) * 3
   for spot in 0..cell_count {
     at = center_of(spot)
@@ -88,8 +90,8 @@ pub fn Sketch.draw_grain(edit self, from: Vec2, to: Vec2, radius: F32) {
     if brush_depth < far_outside { continue }
 
     lumps = (noise(at / radius + tilt * 9) - 0.5) * radius * 0.35
-    inside = max(@stroke[spot], brush_depth + lumps)
-    @stroke[spot] = inside
+    inside = max(grain.depths[spot], brush_depth + lumps)
+    grain.depths[spot] = inside
     edit mark = @marks[spot]
     mark.depth = clear_of_separator(max(inside, min(mark.depth, -inside - gap)), at)
     if inside > -gap / 2 { mark.tilt = tilt }

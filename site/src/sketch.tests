@@ -1,20 +1,17 @@
-import ./helpers { has_graphite_at }
+import ./helpers { add_grain, has_graphite_at }
 
 fn slab() -> Sketch { Sketch(_ => Mark { depth: 99 }) }
 
 test "a grain follows the whole of a stroke" {
   var sketch = Sketch(_ => Mark {})
-  sketch.start_grain()
-  sketch.draw_grain(vec2(20, 30), vec2(60, 30), 4)
+  add_grain(edit sketch, [vec2(20, 30), vec2(60, 30)], 4)
   expect has_graphite_at(sketch, each(19, 40, 60), 30)
   expect not has_graphite_at(sketch, 40, 37) and not has_graphite_at(sketch, 67, 30)
 }
 
 test "a grain that's drawn over another has a pore around it, but none across it" {
   var sketch = slab()
-  sketch.start_grain()
-  sketch.draw_grain(vec2(30, 30), vec2(32, 30), 5)
-  sketch.draw_grain(vec2(32, 30), vec2(50, 30), 5)
+  add_grain(edit sketch, [vec2(30, 30), vec2(32, 30), vec2(50, 30)], 5)
   expect every column in 27..53 { has_graphite_at(sketch, column, 30) }
   expect any row in 33..39 { not has_graphite_at(sketch, 40, row) }
   expect has_graphite_at(sketch, 40, 40)
@@ -28,7 +25,7 @@ test "a channel is as wide as its brush" {
 
 test "nothing can be drawn in the separator" {
   var sketch = slab()
-  sketch.draw_grain(vec2(110, 40), vec2(140, 40), 9)
+  add_grain(edit sketch, [vec2(110, 40), vec2(140, 40)], 9)
   expect not has_graphite_at(sketch, each(grid.electrode_columns..grid.columns), 40)
 }
 
