@@ -18,7 +18,7 @@ import ./transport { Currents }
 part trades
 
 // `arrivals` says how much lithium reached each cell's surface in the last tick. It's negative
-// where lithium left, and `weather` is what that tick ran in.
+// where lithium left, and `weather` is what that tick ran in. `charger` is only for the caption.
 pub type Battery {
   pub readonly lithium: Stock,
   pub readonly network: Network,
@@ -203,10 +203,6 @@ pub fn Battery.could_hold(self) -> stock.Units { @graphite_cells() * capacity }
 
 pub fn Battery.in_graphite(self) -> Int {
   @lithium.cells.sum(cell => if cell.material == :graphite { cell.lithium } else { 0 })
-}
-
-pub fn Battery.in_liquid(self) -> Int {
-  @lithium.cells.sum(cell => if cell.material == :liquid { cell.lithium } else { 0 })
 }
 
 pub fn Battery.in_metal(self) -> Int { @lithium.cells.sum(cell => cell.metal) }

@@ -44,6 +44,10 @@ test "small grains take a fast charge better than large ones" {
   expect after(:powder, rush).battery.charge() > 1.5 * after(:boulders, rush).battery.charge()
 }
 
+fn Battery.in_liquid(self) -> Int {
+  @lithium.cells.sum(cell => if cell.material == :liquid { cell.lithium } else { 0 })
+}
+
 test "the cathode gives what the graphite takes, and the liquid stays as rich as it was" {
   (before, charged) = (lab_with(:mixed).battery, after(:mixed, [(30, 2 * battery_minute)]).battery)
   expect (charged.in_liquid() - before.in_liquid()).abs() < 1000

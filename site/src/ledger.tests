@@ -1,32 +1,27 @@
 // The ledger in a rest, which may begin between two readings.
 import shading { vec2 }
 import ./helpers { after, battery_minute, lab_with, press, run_ticks, stored }
-import ./lab { Lab }
 import ./readings { ticks_per_reading }
-
-fn Lab.stored_in_ledger(self) -> Int { @readings().tally.graphite + @readings().tally.metal }
 
 test "the ledger stops as soon as Rest is pressed, though that's between two readings" {
   var lab = after(:mixed, [(10, 10)])
-
   lab.obey([:set_rate(0)])
   lab.tick()
-  at_first = lab.stored_in_ledger()
+  at_first = lab.readings().tally.stored()
   run_ticks(edit lab, battery_minute)
-  expect lab.stored_in_ledger() == at_first
+  expect lab.readings().tally.stored() == at_first
 }
 
 test "however and whenever a rest begins, the ledger shows what's stored all through it" {
   set_time_limit(2m)
   var lab = after(:mixed, [(80, 10 + each(0..ticks_per_reading))])
-
   lab.obey([each(:set_rate(0), :start_demo, :start_pit_stop)])
   lab.tick()
   while lab.rate != 0 { lab.tick() }
 
   at_first = stored(lab.battery)
   for _ in 0..2 * ticks_per_reading {
-    expect lab.stored_in_ledger() == at_first
+    expect lab.readings().tally.stored() == at_first
     lab.tick()
   }
 }
@@ -39,7 +34,7 @@ test "a dab of current that falls between two readings doesn't turn up during th
 
   lab.obey([:set_rate(0)])
   lab.tick()
-  expect stored(lab.battery) > 0 and lab.stored_in_ledger() == stored(lab.battery)
+  expect stored(lab.battery) > 0 and lab.readings().tally.stored() == stored(lab.battery)
 }
 
 test "after a stroke in a rest, the ledger shows the new sum at once" {
@@ -50,5 +45,5 @@ test "after a stroke in a rest, the ledger shows the new sum at once" {
 
   lab.obey([press(:channel, 6, vec2(100, 40))])
   lab.tick()
-  expect stored(lab.battery) < before and lab.stored_in_ledger() == stored(lab.battery)
+  expect stored(lab.battery) < before and lab.readings().tally.stored() == stored(lab.battery)
 }

@@ -50,7 +50,7 @@ test "a pit stop ends on the very tick that metal first plates" {
   score = lab.battery.in_graphite() / 1_000_000
   expect lab.last_outcome == Outcome { score, ticks, has_plated: true }
   expect lab.mode == :free_play and lab.rate == 0
-  expect lab.readings().tally.graphite + lab.readings().tally.metal == stored(lab.battery)
+  expect lab.readings().tally.stored() == stored(lab.battery)
 }
 
 test "plated metal earns no score" {

@@ -3,7 +3,7 @@ import shading { vec2 }
 import ./designs { Design }
 import ./easel { Brush, Gesture }
 import ./grid
-import ./helpers { after, battery_minute, lab_with, press, run_ticks, second }
+import ./helpers { after, battery_minute, lab_with, press, run_ticks, second, stroke }
 import ./lab { Lab }
 import ./readings { percent, ticks_per_reading }
 import ./stock
@@ -52,14 +52,12 @@ test "a stroke that raises the gauge isn't taken for a rebound, or in a charge f
   expect lab.readings().gauge == lab.battery.gauge() and lab.readings().slip() == 0
 
   run_ticks(edit lab, ticks_per_reading, rate: 0)
-
   before = lab.readings().gauge
   lab.obey([:draw(:undo)])
   lab.tick()
   expect lab.readings().gauge > before and lab.readings().situation() == :slipping
 }
 
-const channel = Brush { tool: :channel, size: 3 }
 const in_separator = vec2(124, 40.5)
 
 test "a channel that's cut in a rest doesn't count as the gauge's slip, and nor does its Undo" {
@@ -67,10 +65,10 @@ test "a channel that's cut in a rest doesn't count as the gauge's slip, and nor 
   var lab = after(:slab, [(60, 8 * second), (0, second)])
   expect percent(lab.readings().gauge) == 84 and lab.readings().slip() == 11
   at_stop = lab.readings().gauge_at_stop
-  lab.obey([:draw(:press(channel, in_separator)), :draw(:lift)])
+  lab.obey([press(:channel, 3, in_separator), :draw(:lift)])
   expect lab.readings().gauge_at_stop == at_stop
 
-  lab.obey([:draw(:press(channel, in_separator)), :draw(:drag(vec2(12, 40.5))), :draw(:lift)])
+  lab.obey(stroke(:channel, 3, in_separator, vec2(12, 40.5)))
   expect percent(lab.readings().gauge) == 23 and lab.readings().slip() == 0
   run_ticks(edit lab, second / 5)
   expect 0 <= lab.readings().slip() <= 1

@@ -35,8 +35,8 @@ test "the gauge runs ahead in a rush, and slips back in a rest" {
 test "a rush takes the gauge to 93%, and a rest takes 25 points off it" {
   set_time_limit(2m)
   tab = open_page()
-  load(tab, "Mixed grains")
   tab.click("Rush")
+  load(tab, "Mixed grains")
   wait(8s)
   expect (gauge(tab), really_inside(tab)) == (93, 59) and headline(tab) == "Metal is plating"
   tab.click("Rest")

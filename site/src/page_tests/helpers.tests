@@ -43,7 +43,8 @@ pub fn develop(tab: BrowserTab) {
 
 // A place in the battery, in pixels from the canvas's corner.
 pub fn pixel_of(tab: BrowserTab, x: F32, y: F32) -> (F64, F64) {
-  (box, uv) = (tab.bounding_box(css("canvas")), layout.to_picture(vec2(x, y)))
+  box = tab.bounding_box(css("canvas"))
+  uv = (vec2(x, y) - layout.camera.top_left) / layout.camera.size
   (F64(uv.x) * box.width, F64(uv.y) * box.height)
 }
 

@@ -15,8 +15,6 @@ pub const camera = Camera2d { top_left: vec2(-5, -10), size: vec2(160, 92) }
 // `uv` runs from (0, 0) to (1, 1) across the picture.
 pub fn from_picture(uv: Vec2) -> Vec2 { camera.top_left + uv * camera.size }
 
-pub fn to_picture(at: Vec2) -> Vec2 { (at - camera.top_left) / camera.size }
-
 // The signed distance from a rectangle with round corners, which is negative inside it.
 pub fn box_distance(at: Vec2, top_left: Vec2, bottom_right: Vec2, rounding: F32) -> F32 {
   beyond =
