@@ -54,7 +54,7 @@ These are proved:
 These are only tested:
 
 - The battery charges at the rate that's asked for until its skins fill. A rush fills the skins first and plates near the separator, and in the warm 1C fills Mixed grains without plating.
-- At the limit of metal, each surface is still sent all that it can take, so the graphite goes on filling and the cathode doesn't run dry. Below the limit, it changes no figure, so metal plates again once some has soaked in or more graphite is drawn.
+- At the limit of metal, each surface is still sent all that it can take, so the graphite goes on filling and the cathode doesn't run dry. Below it, the limit changes no figure, so metal plates again once some has soaked in or more graphite is drawn.
 - A full battery drains at the rate that's asked for, and then takes charge again.
 
 ### Resting and draining
@@ -75,8 +75,8 @@ These are only tested:
 These are proved:
 
 - Lithium dies only in a drain. There a cell of skin gives its pore all of its metal before anything from its graphite, and for each unit of metal that it gives, one more dies, if any is left. So metal that has soaked in, or that a stroke has sealed in, doesn't die.
-- Dead lithium stays on its cell, even through Empty and a wear test's cycles. Erasing the cell sends it to the cathode, and otherwise only a new battery clears it.
-- Empty leaves no lithium in the graphite, and no metal. A new battery has no dead lithium either. It starts with New battery, a choice of electrode, a pit stop, a wear test or the demo's next electrode.
+- Dead lithium stays on its cell, even through Empty and a wear test's cycles. Only erasing the cell or starting a new battery clears it.
+- Empty leaves no lithium in the graphite, and no metal. A new battery has no dead lithium either. New battery, a choice of electrode, a pit stop, a wear test and the demo's next electrode each start one.
 - Health is 100% less dead lithium's share of what the graphite could hold. It's rounded to one decimal, is never under 0, and is 100% with no graphite.
 
 These are only tested:
@@ -100,12 +100,13 @@ These are only tested:
 
 These are proved:
 
-- Drawing only affects the cells that it changes, and the cathode. After a stroke or Undo, the battery has the drawing's shape. Erased graphite's lithium goes to the cathode and new graphite is empty, so Undo brings back a shape, but not its charge or its dead lithium.
+- Drawing only affects the cells that it changes, and the cathode. After a stroke or Undo, the battery has the drawing's shape. New graphite is empty, so Undo brings back neither charge nor dead lithium.
 - No stroke erases a cell and then draws it again. So from press to release, at any speed, it takes no lithium, metal or dead lithium from a cell that's graphite both before and after it.
 
 These are only tested:
 
 - A grain shows as it's drawn, and joins the battery at once, but the gap around it is cut at the release. Until then the picture is dark where the gap will be, and the battery still has the older graphite there. A new battery that starts in mid stroke has the gap that's been drawn so far.
+- Erasing a cell sends its lithium, its metal and its dead lithium to the cathode.
 - Undo, or Ctrl+Z, takes back a stroke or a choice of electrode, up to 30 steps. With nothing to undo, it does nothing.
 - The keyboard makes the same strokes as the pointer. A right click or a second finger draws nothing.
 
