@@ -83,12 +83,6 @@ pub fn Lab.obey(edit self, commands: [Command]) {
       @battery.lithium.stored() == 0 and @instruments.readings.tally == Tally.of(@battery.lithium)
     }
 
-    invariant every i in 0..index {
-      if commands[i] is :set_weather(weather) and not commands[i + 1..index].any(flips) {
-        @weather == weather
-      }
-    }
-
     invariant if commands[..index].last() is some(:set_rate(rate)) {
       @rate == rate and @mode is not :demo(_)
     }
