@@ -3,6 +3,9 @@ import shading { vec2 }
 import test_tabs { BrowserTab, TestColor, css, open_blank_tab, wait }
 import ../picture/layout
 
+// This is the page that a tab opens. Without the import, stet reports it as untested.
+import ../app
+
 // Opens the page at a frame rate that's cheap enough for a long wait.
 pub fn open_page(is_phone: Bool = false) -> BrowserTab {
   tab = open_blank_tab()
